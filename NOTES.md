@@ -1,0 +1,40 @@
+# Notes
+
+## Open questions about the spec
+- **How near is "nearly the same"?** Each rotor has a tolerance in grams, which an engineer sets. A difference of exactly the tolerance is allowed.
+- **Can a mismatched blade be recorded at all?** The spec says "must", so it can't. The fitting is refused, and not just flagged.
+- **What if the opposite blade is damaged too?** The spec's rule has no exception, so a single spare is still offered if one matches it. The offer says that taking the opposite blade out first gets a pair instead.
+- **Which pair is the least disruptive?** The one whose weight is nearest to what the slots held. Of two that are equally near, it's the better matched.
+- **Does every blade fit every rotor?** The spec gives a blade only a serial number and a weight, so it's taken to.
+- **May a technician who becomes an engineer approve their earlier work?** Today they may. The history shows who fitted each blade.
+
+## Rules that always hold
+1. A blade is in one slot at most, and a slot holds one blade at most.
+2. Blades in opposite slots never differ by more than their rotor's tolerance.
+3. A damaged blade is never fitted, or offered.
+4. For a damaged blade, the app offers the spare that's closest in weight to the opposite blade. It offers a matched pair only when no single spare is within tolerance of that blade.
+5. Only an engineer approves a rotor, in their own name, and only when every slot holds an undamaged blade.
+6. An engineer approves the layout that they saw. If it has changed since, they're asked to look again.
+7. Any change to a rotor's blades cancels its approval. So does a report of damage to one of them, or a new tolerance. Undoing the change doesn't bring the approval back.
+8. Engineers don't fit or remove blades, so the person who builds a rotor isn't the one who approves it.
+9. Nobody can rewrite the history, or add to it in someone else's name.
+10. Nobody sees or changes a blade or a rotor until an admin has let them in.
+
+### Who may do what
+| | Waiting | Technician | Engineer | Admin |
+|-|-|-|-|-|
+| See the rotors, the blades and the history | | yes | yes | yes |
+| Register and reweigh blades, and report damage | | yes | yes | yes |
+| Fit and remove blades | | yes | | yes |
+| Set up, edit and delete rotors | | | yes | yes |
+| Pass a damaged blade as sound, or strike one off the register | | | yes | yes |
+| Approve a rotor, or withdraw an approval | | | yes | |
+| Let people in, give roles, and see email addresses | | | | yes |
+
+## Other rules
+- Weights are in grams, to two decimal places, and at most 100 kg.
+- A serial number has up to 32 letters, digits and the marks `- . / _`, and starts with a letter or a digit. It's saved in capitals, so `fb-1` and `FB-1` are the same blade.
+- A rotor has an even number of slots, from 2 to 120, which can't be changed. They're numbered clockwise from the top. No two rotors have the same name.
+- A spare is an undamaged blade that's in no slot.
+- A blade has to be out of its rotor to be reweighed or struck off, and a rotor has to be empty to be deleted. Their history stays.
+- A damaged blade stays in its slot until a technician records that it's out.
