@@ -1,0 +1,25 @@
+// Serial numbers and weights, which the server and the page both use.
+
+// These are exact, so rounding never decides whether two blades match.
+pub type Grams = Decimal(2)
+
+// A form shows the message that follows each `where`.
+pub type Weight = Grams where 0 < it <= 100_000, "Enter a weight from 0.01 to 100,000 grams."
+
+// A serial number as someone types it. It's saved in the form that `tidy_serial` gives.
+pub type TypedSerial = Text
+  where is_serial(it.trim()),
+    "Enter up to 32 letters, digits and the marks - . / _, starting with a letter or a digit."
+
+const serial_marks = ascii_set("-./_")
+
+fn is_serial(text: Str) -> Bool {
+  first = text.bytes.first() else return false
+  text.size <= 32
+    and is_letter_or_digit(first)
+    and text.bytes.all(byte => is_letter_or_digit(byte) or serial_marks.has(byte))
+}
+
+fn is_letter_or_digit(byte: u8) -> Bool { byte is 'a'..='z' | 'A'..='Z' | '0'..='9' }
+
+pub fn tidy_serial(typed: Str) -> Text { typed.trim().upper_ascii() }
