@@ -2,10 +2,54 @@
 // these functions, and don't test the caller themselves.
 part of state
 
-// Someone on the team. Only this module can make one, so a query can't skip the check.
-pub check Member { pub readonly role: Role }
+// `record` is registering and reweighing blades, and reporting damage. `inspect` is passing a
+// damaged blade as sound, or striking one off.
+pub type Action = record | fit | set_up | inspect | approve | administer
 
-pub fn member(user: User) -> Member { Member { role: roles.with_rank(user.role) } }
+// The first row that matches wins.
+pub table may(role: Role, action: Action) -> Bool {
+  :waiting    | _                   => false
+  _           | :record             => true
+  :technician | :fit                => true
+  :engineer   | :set_up or :inspect => true
+  :engineer   | :approve            => true
+  :admin      | :approve            => false
+  :admin      | _                   => true
+  _           | _                   => false
+}
+
+// No role can both build a rotor and approve it.
+claim every role: Role { not (may(role, :fit) and may(role, :approve)) }
+
+table refusal(action: Action) -> Str {
+  :record     => "Only the team can change the register."
+  :fit        => "Only a technician can fit or remove blades."
+  :set_up     => "Only an engineer can set up or change a rotor."
+  :inspect    => "Only an engineer can pass a blade as sound, or strike one off."
+  :approve    => "Only an engineer can give or withdraw an approval."
+  :administer => "Only an admin can do that."
+}
+
+// Someone who has been let in. Only this module can make one, so a query can't skip the check.
+pub check Member { role: Role } where role != :waiting
+
+pub fn member(user: User) -> Member { member_with_rank(user.role) }
+
+// This takes the role from the change, since that's the one that the rules go by.
+pub fn permit(tx: Tx, action: Action) -> Member {
+  caller = member_with_rank(tx.role)
+  if not may(caller.role, action) { fail calls.forbidden(refusal(action)) }
+  caller
+}
+
+fn member_with_rank(rank: Int) -> Member {
+  role = roles.with_rank(rank)
+  if role == :waiting {
+    fail calls.forbidden("An admin has to let you in first.").with_code("waiting")
+  }
+
+  Member { role }
+}
 
 // ## Blades
 

@@ -2,55 +2,54 @@ import server/access_test { Customer }
 import server/scenarios { anonymous }
 import server/two_worlds
 import ./account { joined, signed_in }
+import ./blades
 import ./main { play }
-import ./people { invited }
+import ./people { engineer, invited, technician }
 
-// This fails if a user can see or change what's another's, or use what's only for staff. It finds
-// each export by itself, so keep it when you replace the example. If the app is meant to share
-// something, list that here.
-test "each route keeps users apart" with scenarios {
+// The team shares all of its data, so this is about roles. It finds each export by itself, and
+// fails if one serves someone who is `refused` it below.
+test "each route refuses the people that it isn't for" with scenarios {
   set_time_limit(5m)
-  access_test.run(play, set_up_users, [
-    :shared("/_calls/account/join"),
-    :shared("/_calls/reset/*"),
-    :shared("/_calls/blades/*"),
-  ])
+  access_test.run(play, set_up_users, [:shared("/*")])
 }
 
-// The test above lets a `:shared` route send anything. This one plays a scene twice, changing only
-// a secret, and fails if any route then sends an outsider something different. Copy it for each
-// thing that your app hides, such as a private title or a bid.
-test "only staff can tell what a member's email address is" with scenarios {
+// This plays a scene twice, changing only a secret, and fails if any route then sends an outsider
+// something different.
+test "only an admin can tell what a member's email address is" with scenarios {
   set_time_limit(5m)
   two_worlds.run(play, worlds => {
     (admin, (bo, _)) = (signed_in("admin"), invited("bo"))
     _ = worlds.secretly_either(
       owner: admin,
       outsiders: [bo, anonymous()],
-      () => admin.post_call(Server.people.invite("Ann", "ann@example.com", :member)),
-      () => admin.post_call(Server.people.invite("Ann", "amy@example.com", :member)),
+      () => admin.post_call(Server.people.invite("Ann", "ann@example.com", :engineer)),
+      () => admin.post_call(Server.people.invite("Ann", "amy@example.com", :engineer)),
     )
   })
 }
 
-// List what a lower role may use after `except`, so that a route that's added later is refused too.
-const only_for_admins = """
-  /_calls/people/* except /_calls/people/list /_calls/people/invite /_calls/people/withdraw
-  /_calls/people/set_disabled
+// Each list has what a role may use after `except`, so that a route that's added later is refused
+// until it's listed.
+const not_for_newcomers = """
+  /_calls/* except /_calls/account/* /_calls/reset/* /_calls/session /_calls/sign_out
+  /_calls/follow_changes
   """
 
-// This is called for each of two users, on one server. If the test can't make an export work, it
-// prints a line to add here, and a release waits for that.
 fn set_up_users(name: Str) -> Customer {
-  (user, signed_out, admin) = (joined(name), joined("old-{name}"), signed_in("admin"))
+  (newcomer, signed_out, admin) = (joined("new-{name}"), joined("old-{name}"), signed_in("admin"))
   expect signed_out.post("/_calls/sign_out", "").status() == 204
-  ((clerk, _), (leaver, leaver_id)) =
-    (invited("clerk-{name}", :staff), invited("left-{name}", :staff))
+  (tess, eve) = (technician("tess-{name}"), engineer("eve-{name}"))
+  (leaver, leaver_id) = invited("left-{name}", :admin)
+  admin.send(Server.people.set_disabled(leaver_id, true))
+  tess.send(Server.blades.register("{name}-1", 100))
   Customer {
-    people: [user],
-    staff: [copy admin, copy clerk],  // They may see every user's data.
+    people: [tess, eve],
+    staff: [admin],
     staff_only: ["/_calls/people/*"],
-    refused: [(signed_out, "/_calls/account/my_name"), (clerk, only_for_admins)],
-    leavers: [(leaver, admin.new_call(Server.people.set_disabled(leaver_id, true)))],
+    refused: [
+      (signed_out, "/_calls/account/me /_calls/blades/*"),
+      (leaver, "/_calls/account/me /_calls/blades/* /_calls/people/*"),
+      (newcomer, not_for_newcomers),
+    ],
   }
 }

@@ -1,7 +1,7 @@
 // The register of blades.
 import calls
 import fields
-import server/backend { User }
+import server/backend { Tx, User }
 import ../share/measures { TypedSerial, Weight, tidy_serial }
 import ./state { Blade, State }
 
@@ -14,9 +14,10 @@ export query list(user: User, db: State) -> List<ListedBlade> {
     .map(((serial, blade)) => ListedBlade { serial, weight: blade.weight })
 }
 
-export mutation register(user: User, edit db: State, serial: TypedSerial, weight: Weight) {
+export mutation register(edit db: State, edit tx: Tx, serial: TypedSerial, weight: Weight) {
+  member = state.permit(tx, :record)
   tidy = tidy_serial(serial)
-  if db.find_blade(state.member(user), tidy) is not none {
+  if db.find_blade(member, tidy) is not none {
     fail calls.invalid("{tidy} is already in the register.", field: "serial")
   }
 

@@ -1,11 +1,11 @@
 import test_tabs { css }
 import server/scenarios
-import ./account { joined }
 import ./main { play }
+import ./people { technician }
 
 test "a serial number is registered once, however it's typed" with scenarios {
   play(() => {
-    ann = joined("ann")
+    ann = technician()
     ann.send(Server.blades.register(" fb-1 ", 4512.3))
     expect ann.send(Server.blades.register("FB-1", 4000)) fails e
       and e.message == "FB-1 is already in the register."
@@ -15,7 +15,7 @@ test "a serial number is registered once, however it's typed" with scenarios {
 
 test "a mistake in a new blade is explained, and what was typed stays" with scenarios, test_tabs {
   play(() => {
-    tab = joined("ann").open_tab("/")
+    tab = technician().open_tab("/")
     tab.type("Serial number", "FB-1")
     tab.type("Weight in grams", "0")
     tab.click("Register")

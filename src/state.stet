@@ -3,7 +3,8 @@
 part access
 part rules
 
-import server/backend { User }
+import calls
+import server/backend { Tx, User }
 import server/members
 import server/saved_state
 import server/store

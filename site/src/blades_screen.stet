@@ -1,18 +1,15 @@
 // The register of blades.
 import extra/data_table { DataTable }
 import ../../src/blades
-import ./layout { Field, Layout }
+import ./layout { Field, Shell }
 
-view BladesScreen() at "/" in Layout {
+view BladesScreen() at "/" in Shell {
   live listed = await Server.blades.list()
   live columns = [data_table.column("serial", "Serial"), data_table.column("weight", "Weight (g)")]
   live table = data_table.table(@listed, blade => blade.serial, @columns)
 
   <title>"Blades"</title>
-  <header>
-    <h1>"Blades"</h1>
-    <button on.click={Server.sign_out("/")}>"Sign out"</button>
-  </header>
+  <header><h1>"Blades"</h1></header>
   <form
     on.submit={
       await Server.blades.register(form)
