@@ -1,4 +1,4 @@
-// Serial numbers and weights, which the server and the page both use.
+// Serial numbers, weights and tolerances, which the server and the page both use.
 
 // These are exact, so rounding never decides whether two blades match.
 pub type Grams = Decimal(2)
@@ -23,3 +23,18 @@ fn is_serial(text: Str) -> Bool {
 fn is_letter_or_digit(byte: u8) -> Bool { byte is 'a'..='z' | 'A'..='Z' | '0'..='9' }
 
 pub fn tidy_serial(typed: Str) -> Text { typed.trim().upper_ascii() }
+
+// The most that two blades in opposite slots may differ by.
+pub type Tolerance = Grams where 0 <= it <= 1_000, "Enter a tolerance from 0 to 1,000 grams."
+
+pub fn difference(a: Weight, b: Weight) -> Grams {
+  claim result >= 0 and (a + result == b or b + result == a)
+
+  max(a, b) - min(a, b)
+}
+
+pub fn are_matched(a: Weight, b: Weight, tolerance: Tolerance) -> Bool {
+  claim result == (a - tolerance <= b <= a + tolerance)
+
+  difference(a, b) <= tolerance
+}

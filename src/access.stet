@@ -55,5 +55,32 @@ fn member_with_rank(rank: Int) -> Member {
 
 pub fn State.find_blade(self, _member: Member, serial: Str) -> Blade? { @blades.get(serial) }
 
+pub fn State.blade(self, _member: Member, serial: Str) -> Blade {
+  @blades.get(serial) else fail calls.not_found("That blade isn't in the register.")
+}
+
 // In the order of their serial numbers.
 pub fn State.all_blades(self, _member: Member) -> List<(Text, Blade)> { @blades.all().to_list() }
+
+// This is none for a blade that's in stock.
+pub fn State.place_of(self, _member: Member, serial: Str) -> Place? {
+  @fittings.find(it => it.serial, serial)?.0
+}
+
+// ## Rotors
+
+pub fn State.rotor(self, _member: Member, id: Str) -> Rotor {
+  @rotors.get(id) else fail calls.not_found("That rotor isn't in the register.")
+}
+
+// In the order of their names.
+pub fn State.rotor_ids(self, _member: Member) -> List<Text> { @rotors.all_by(it => it.name).keys() }
+
+// Returns its id.
+pub fn State.rotor_named(self, _member: Member, name: Str) -> Text? {
+  @rotors.find(it => it.name, unicode.name_key(name))?.0
+}
+
+pub fn State.fitting(self, _member: Member, rotor_id: Str, slot: Slot) -> Fitting? {
+  @fittings.get((rotor_id, slot))
+}

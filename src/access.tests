@@ -3,8 +3,10 @@ import server/scenarios { anonymous }
 import server/two_worlds
 import ./account { joined, signed_in }
 import ./blades
+import ./fitting
 import ./main { play }
 import ./people { engineer, invited, technician }
+import ./rotors
 
 // The team shares all of its data, so this is about roles. It finds each export by itself, and
 // fails if one serves someone who is `refused` it below.
@@ -42,14 +44,18 @@ fn set_up_users(name: Str) -> Customer {
   (leaver, leaver_id) = invited("left-{name}", :admin)
   admin.send(Server.people.set_disabled(leaver_id, true))
   tess.send(Server.blades.register("{name}-1", 100))
+  rotor_id = eve.send(Server.rotors.create("{name}'s rig", 4, 1))
+  tess.send(Server.fitting.fit(rotor_id, 1, "{name}-1".upper_ascii()))
   Customer {
-    people: [tess, eve],
+    people: [copy tess, copy eve],
     staff: [admin],
     staff_only: ["/_calls/people/*"],
     refused: [
       (signed_out, "/_calls/account/me /_calls/blades/*"),
       (leaver, "/_calls/account/me /_calls/blades/* /_calls/people/*"),
       (newcomer, not_for_newcomers),
+      (tess, "/_calls/rotors/* except /_calls/rotors/list /_calls/rotors/one"),
+      (eve, "/_calls/fitting/*"),
     ],
   }
 }

@@ -4,24 +4,51 @@ part access
 part rules
 
 import calls
+import unicode
 import server/backend { Tx, User }
 import server/members
 import server/saved_state
 import server/store
-import ../share/measures { Weight }
+import ../share/measures { Tolerance, Weight, are_matched }
+import ../share/rotor_layout { Slot, SlotCount, opposite }
 import ./roles
 import ./roles { Role }
 
 pub type UserName = Text
   where not it.is_blank() and it.char_count() <= 100, "Enter a name of up to 100 characters."
 
+pub type RotorName = Text
+  where not it.is_blank() and it.char_count() <= 60, "Enter a name of up to 60 characters."
+
 pub data Blade { weight: Weight }
+
+pub data Rotor { name: RotorName, slot_count: SlotCount, tolerance: Tolerance }
+
+pub data RotorIndexes { name: store.Index<Text> }
+
+pub RotorIndexes is store.Indexes<Text, Rotor> {
+  fn add_keys(edit self, _id: Text, rotor: Rotor) { @name.add_unique(unicode.name_key(rotor.name)) }
+}
+
+// A rotor's id, and one of its slots.
+pub type Place = (Text, Int)
+
+// A blade that's in a slot. Nothing else says where a blade is, so no two rows can disagree.
+pub data Fitting { serial: Text, fitted_by: Text, fitted_at: Moment }
+
+pub data FittingIndexes { serial: store.Index<Text> }
+
+pub FittingIndexes is store.Indexes<Place, Fitting> {
+  fn add_keys(edit self, _place: Place, fitting: Fitting) { @serial.add_unique(fitting.serial) }
+}
 
 // The team's data is private to this module, so other code has to go through access.stet.
 pub type State {
   // By user id. Show these to others, and not email addresses.
   pub names: store.Table<Text, UserName> = store.Table(),
   blades: store.Table<Text, Blade> = store.Table(),  // by serial number
+  rotors: store.Table<Text, Rotor, store.InMemory, RotorIndexes> = store.Table(),  // by id
+  fittings: store.Table<Place, Fitting, store.InMemory, FittingIndexes> = store.Table(),
 }
 
 pub State is store.Tables
@@ -42,3 +69,13 @@ pub const store_options: saved_state.Options = saved_state.Options {
 // These check nothing themselves. Whatever they do has to pass the rules in rules.stet.
 
 pub fn State.put_blade(edit self, serial: Str, take blade: Blade) { @blades.put(serial, blade) }
+
+pub fn State.add_rotor(edit self, id: Str, take rotor: Rotor) { @rotors.insert(id, rotor) }
+
+pub fn State.put_fitting(edit self, rotor_id: Str, slot: Slot, take fitting: Fitting) {
+  @fittings.put((rotor_id, slot), fitting)
+}
+
+pub fn State.remove_fitting(edit self, rotor_id: Str, slot: Slot) {
+  @fittings.remove((rotor_id, slot))
+}

@@ -1,16 +1,76 @@
 // These tests break each rule in rules.stet on purpose. The mutations never do, so nothing else
 // would notice if a rule were weakened or removed.
 
-fn is_allowed(user_id: Str, role: Int = 0, make_edit: fn(edit State)) -> Bool {
-  before = State {}
-  var after = copy before, tx = saved_state.fake_tx(user_id, Moment.epoch(), role)
+// The rotor "rig" has four slots and a tolerance of 1 g. It has A in slot 1, C opposite that, and B
+// in slot 2. D is a spare that matches B, and E is one that doesn't.
+fn sample_state() -> State {
+  var sample = State {}
+  stock: [(Str, Weight)] = [("A", 100), ("B", 110), ("C", 100.4), ("D", 111), ("E", 111.01)]
+  for (serial, weight) in stock { sample.blades.insert(serial, Blade { weight }) }
+  sample.rotors.insert("rig", Rotor { name: "Rig", slot_count: 4, tolerance: 1 })
+  for index, serial in ["A", "B", "C"] { force_fit(edit sample, index + 1, serial) }
+  sample
+}
+
+fn force_fit(edit db: State, slot: Int, serial: Str, fitted_by: Str = "me") {
+  db.fittings.put(("rig", slot), Fitting { serial, fitted_by, fitted_at: Moment.epoch() })
+}
+
+fn edit_rig(edit db: State, change: fn(edit Rotor)) {
+  _ = db.rotors.update("rig", rotor => change(edit rotor))
+}
+
+// Returns the rule that the user "me" would break by making this edit, or "" if they'd break none.
+fn broken_by(role: Role, before: State = sample_state(), make_edit: fn(edit State)) -> Text {
+  var after = copy before, tx = saved_state.fake_tx("me", Moment.epoch(), role.rank())
   make_edit(edit after)
   saved_state.run_rules(before, after, edit tx)
-  tx.broken_rule is none
+  if tx.broken_rule is some(rule) { "{rule.text()}" } else { "" }
 }
 
 test "only an admin can set someone else's name" {
-  expect is_allowed("ann", current => current.names.put("ann", "Ann"))
-  expect not is_allowed("bo", current => current.names.put("ann", "Ann"))
-  expect is_allowed("bo", Role.admin.rank(), current => current.names.put("ann", "Ann"))
+  expect broken_by(:waiting, db => db.names.put("me", "Ann")) == ""
+  expect broken_by(:admin, db => db.names.put("bo", "Bo")) == ""
+  expect broken_by(:engineer, db => db.names.put("bo", "Bo")).contains("only an admin")
+}
+
+test "only the team changes the register" {
+  expect broken_by(:technician, db => db.blades.put("F", Blade { weight: 1 })) == ""
+  expect broken_by(:waiting, db => db.blades.put("F", Blade { weight: 1 })).contains("the team")
+}
+
+test "only a technician fits and removes blades, and in their own name" {
+  rule = "only a technician"
+  other = each(Role.waiting, Role.engineer)
+  expect broken_by(:technician, db => force_fit(edit db, 4, "D")) == ""
+  expect broken_by(other, db => force_fit(edit db, 4, "D")).contains(rule)
+  expect broken_by(other, db => db.fittings.remove(("rig", 1))).contains(rule)
+  expect broken_by(:technician, db => force_fit(edit db, 4, "D", "bo")).contains(rule)
+}
+
+test "only an engineer sets up a rotor" {
+  expect broken_by(:engineer, db => edit_rig(edit db, rig => { rig.tolerance = 5 })) == ""
+  expect broken_by(:technician, db => edit_rig(edit db, rig => { rig.tolerance = 5 }))
+    .contains("only an engineer")
+}
+
+test "a blade is in one slot at most" {
+  expect broken_by(:technician, db => force_fit(edit db, 4, "B")).contains("one slot at most")
+}
+
+test "a fitted blade and its slot both exist" {
+  rule = "both exist"
+  expect broken_by(:admin, db => force_fit(edit db, 4, "Z")).contains(rule)
+  expect broken_by(:admin, db => force_fit(edit db, each(0, 8), "D")).contains(rule)
+  expect broken_by(:admin, db => db.blades.remove("B")).contains(rule)
+  expect broken_by(:admin, db => db.rotors.remove("rig")).contains(rule)
+  expect broken_by(:admin, db => edit_rig(edit db, rig => { rig.slot_count = 6 })).contains(rule)
+}
+
+test "blades in opposite slots are within tolerance" {
+  rule = "within tolerance"
+  expect broken_by(:admin, db => force_fit(edit db, 4, "E")).contains(rule)
+  expect broken_by(:admin, db => db.blades.put("A", Blade { weight: 90 })).contains(rule)
+  expect broken_by(:admin, db => edit_rig(edit db, rig => { rig.tolerance = 0.4 })) == ""
+  expect broken_by(:admin, db => edit_rig(edit db, rig => { rig.tolerance = 0.39 })).contains(rule)
 }

@@ -1,0 +1,38 @@
+// A rotor's slots and the blades in them, as the server sends them to the page.
+import ./measures { Grams, Tolerance, Weight, difference }
+
+pub const max_slots = 120
+
+pub type SlotCount = Int
+  where 2 <= it <= max_slots and it % 2 == 0, "Enter an even number of slots, from 2 to 120."
+
+// Slots are numbered clockwise from the top.
+pub type Slot = Int where 1 <= it <= max_slots
+
+pub fn opposite(slot: Slot, slot_count: SlotCount) -> Slot {
+  // The two slots are half a turn apart.
+  claim if slot <= slot_count {
+    result <= slot_count and 2 * (result - slot).abs() == slot_count
+  }
+
+  half = slot_count / 2
+  if slot <= half { slot + half } else { slot - half }
+}
+
+pub data Fitted { serial: Text, weight: Weight, fitted_by: Text, fitted_at: Moment }
+
+// `blades` has an item for each slot, which is none if that's empty.
+pub data Layout { slot_count: SlotCount, tolerance: Tolerance, blades: List<Fitted?> }
+
+pub fn Layout.has_slot(self, number: Int) -> Bool { 1 <= number <= @slot_count }
+
+pub fn Layout.blade_in(self, slot: Slot) -> Fitted? { try @blades.get(slot - 1) }
+
+pub fn Layout.opposite(self, slot: Slot) -> Slot { opposite(slot, @slot_count) }
+
+pub fn Layout.fitted(self) -> List<Fitted> { @blades.filter_map(blade => blade) }
+
+// This is none unless the slot and its opposite both have a blade.
+pub fn Layout.difference_at(self, slot: Slot) -> Grams? {
+  difference((try @blade_in(slot)).weight, (try @blade_in(@opposite(slot))).weight)
+}

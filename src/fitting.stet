@@ -1,0 +1,61 @@
+// Recording that blades have been fitted and removed. Every change to a layout goes through
+// `put_in` or `take_out`.
+import calls
+import server/backend { Tx }
+import ../share/measures { Weight, are_matched, difference }
+import ../share/rotor_layout { Slot, opposite }
+import ./state { Fitting, Member, Rotor, State }
+
+export mutation fit(edit db: State, edit tx: Tx, rotor_id: Text, slot: Slot, serial: Text) {
+  put_in(edit db, edit tx, rotor_id, slot, serial)
+}
+
+// This takes the serial number too, so that a screen that's out of date can't remove another blade.
+export mutation remove(edit db: State, edit tx: Tx, rotor_id: Text, slot: Slot, serial: Text) {
+  member = state.permit(tx, :fit)
+  if db.fitting(member, rotor_id, slot)?.serial != serial {
+    fail calls.invalid("{serial} is no longer in slot {slot}.")
+  }
+
+  take_out(edit db, edit tx, rotor_id, slot)
+}
+
+pub fn put_in(edit db: State, edit tx: Tx, rotor_id: Str, slot: Slot, serial: Str) {
+  member = state.permit(tx, :fit)
+  rotor = db.rotor(member, rotor_id)
+  if slot > rotor.slot_count { fail calls.invalid("{rotor.name} has no slot {slot}.") }
+  if db.fitting(member, rotor_id, slot) is some(other) {
+    fail calls.invalid("Slot {slot} already holds {other.serial}.")
+  }
+
+  weight = weight_of_spare(db, member, serial)
+  if db.fitting(member, rotor_id, opposite(slot, rotor.slot_count)) is some(across) {
+    check_match(rotor, serial, weight, across.serial, db.blade(member, across.serial).weight)
+  }
+
+  db.put_fitting(rotor_id, slot, Fitting { serial, fitted_by: tx.user_id, fitted_at: tx.now })
+}
+
+// Does nothing if the slot is empty.
+pub fn take_out(edit db: State, edit tx: Tx, rotor_id: Str, slot: Slot) {
+  member = state.permit(tx, :fit)
+  if db.fitting(member, rotor_id, slot) is none { return }
+  db.remove_fitting(rotor_id, slot)
+}
+
+fn weight_of_spare(db: State, member: Member, serial: Str) -> Weight {
+  blade = db.blade(member, serial)
+  if db.place_of(member, serial) is some((rotor_id, slot)) {
+    fail calls.invalid("{serial} is already in slot {slot} of {db.rotor(member, rotor_id).name}.")
+  }
+
+  blade.weight
+}
+
+fn check_match(rotor: Rotor, serial: Str, weight: Weight, other_serial: Str, other_weight: Weight) {
+  if are_matched(weight, other_weight, rotor.tolerance) { return }
+  gap = difference(weight, other_weight)
+  fail calls.invalid(
+    "{serial} differs from {other_serial}, in the opposite slot, by {gap} g. The tolerance is {rotor.tolerance} g."
+  )
+}

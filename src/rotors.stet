@@ -1,0 +1,59 @@
+// Setting up rotors, and showing them.
+import calls
+import server/backend { Tx, User }
+import ../share/measures { Tolerance }
+import ../share/rotor_layout { Fitted, Layout, Slot, SlotCount }
+import ./account
+import ./state { Member, Rotor, RotorName, State }
+
+pub data ShownRotor { key id: Text, name: Text, layout: Layout }
+
+export query list(user: User, db: State) -> List<ShownRotor> {
+  member = state.member(user)
+  db.rotor_ids(member).map(id => show(db, member, id))
+}
+
+export query one(user: User, db: State, id: Text) -> ShownRotor { show(db, state.member(user), id) }
+
+pub fn show(db: State, member: Member, id: Str) -> ShownRotor {
+  rotor = db.rotor(member, id)
+  var blades = List<Fitted?>()
+  for slot in 1..=rotor.slot_count { blades.push(show_blade(db, member, id, slot)) }
+  ShownRotor {
+    id,
+    name: rotor.name,
+    layout: Layout { slot_count: rotor.slot_count, tolerance: rotor.tolerance, blades },
+  }
+}
+
+fn show_blade(db: State, member: Member, rotor_id: Str, slot: Slot) -> Fitted? {
+  fitting = try db.fitting(member, rotor_id, slot)
+  blade = db.blade(member, fitting.serial)
+  Fitted {
+    serial: fitting.serial,
+    weight: blade.weight,
+    fitted_by: account.name_of(db, fitting.fitted_by),
+    fitted_at: fitting.fitted_at,
+  }
+}
+
+// Returns the new rotor's id.
+export mutation create(
+  edit db: State,
+  edit tx: Tx,
+  name: RotorName,
+  slot_count: SlotCount,
+  tolerance: Tolerance,
+) -> Text {
+  member = state.permit(tx, :set_up)
+  id = tx.new_id()
+  check_name_is_free(db, member, id, name)
+  db.add_rotor(id, Rotor { name, slot_count, tolerance })
+  id
+}
+
+fn check_name_is_free(db: State, member: Member, id: Str, name: Str) {
+  if db.rotor_named(member, name) is some(other_id) and other_id != id {
+    fail calls.invalid("Another rotor has that name.", field: "name")
+  }
+}

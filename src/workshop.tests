@@ -1,0 +1,46 @@
+// A small team with one rotor, which most scenes start from.
+import server/scenarios { TestClient }
+import ../share/measures { Weight }
+import ../share/rotor_layout { Slot }
+import ./blades
+import ./fitting
+import ./people { engineer, technician }
+import ./rotors { ShownRotor }
+
+// Tess is a technician, and Eve is an engineer.
+pub data Workshop { tess: TestClient, eve: TestClient, rotor_id: Text }
+
+// "Rig A" has four empty slots and a tolerance of 1 g. A and C match, and so do B and D.
+pub fn empty_rig() -> Workshop {
+  (tess, eve) = (technician(), engineer())
+  rotor_id = eve.send(Server.rotors.create("Rig A", 4, 1))
+  shop = Workshop { tess, eve, rotor_id }
+  shop.register([("A", 100), ("B", 110), ("C", 100.4), ("D", 109.1)])
+  shop
+}
+
+// The same, with A, B, C and D in slots 1 to 4.
+pub fn full_rig() -> Workshop {
+  shop = empty_rig()
+  for index, serial in ["A", "B", "C", "D"] { shop.fit(index + 1, serial) }
+  shop
+}
+
+pub fn Workshop.register(self, stock: [(Str, Weight)]) {
+  for (serial, weight) in stock { @tess.send(Server.blades.register(serial, weight)) }
+}
+
+pub fn Workshop.fit(self, slot: Slot, serial: Str) {
+  @tess.send(Server.fitting.fit(@rotor_id, slot, serial))
+}
+
+pub fn Workshop.remove(self, slot: Slot, serial: Str) {
+  @tess.send(Server.fitting.remove(@rotor_id, slot, serial))
+}
+
+pub fn Workshop.rotor(self) -> ShownRotor { @eve.send(Server.rotors.one(@rotor_id)) }
+
+// The serial number in each slot, with "-" for one that's empty.
+pub fn Workshop.slots(self) -> Text {
+  @rotor().layout.blades.map(blade => Text(blade?.serial else "-")).join(" ")
+}
