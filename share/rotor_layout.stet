@@ -24,7 +24,9 @@ pub data Fitted { serial: Text, weight: Weight, fitted_by: Text, fitted_at: Mome
 // `blades` has an item for each slot, which is none if that's empty.
 pub data Layout { slot_count: SlotCount, tolerance: Tolerance, blades: List<Fitted?> }
 
-pub fn Layout.has_slot(self, number: Int) -> Bool { 1 <= number <= @slot_count }
+pub fn Layout.slot_numbered(self, number: Int) -> Slot? {
+  if 1 <= number <= @slot_count { number } else { none }
+}
 
 pub fn Layout.blade_in(self, slot: Slot) -> Fitted? { try @blades.get(slot - 1) }
 

@@ -20,3 +20,15 @@
 .sign-in-again > .row { order: -1 }
 .sign-in-again::backdrop { background: var(--background) }
 fieldset[name=code] { display: contents }
+
+/* The list of rotors */
+.rotor-cards { display: grid; grid-template-columns: repeat(auto-fill, minmax(min(21rem, 100%), 1fr)); gap: 1rem; padding: 0; list-style: none }
+.rotor-cards > li { margin: 0 }
+.rotor-card { display: grid; grid-template-columns: 7.5rem minmax(0, 1fr); align-items: center; gap: 1.25rem; height: 100%; color: inherit; text-decoration: none }
+.rotor-card:hover { border-color: var(--primary) }
+.rotor-card > div { display: grid; justify-items: start; gap: 0.25rem }
+.rotor-card h2 { font-size: 1.1rem; overflow-wrap: anywhere }
+
+/* One rotor */
+.bench { display: grid; grid-template-columns: minmax(0, 1fr) minmax(20rem, 27rem); align-items: start; gap: 2rem }
+@media (width < 52rem) { .bench { grid-template-columns: minmax(0, 1fr); gap: 1rem } }

@@ -15,7 +15,7 @@ test "a serial number is registered once, however it's typed" with scenarios {
 
 test "a mistake in a new blade is explained, and what was typed stays" with scenarios, test_tabs {
   play(() => {
-    tab = technician().open_tab("/")
+    tab = technician().open_tab("/blades")
     tab.type("Serial number", "FB-1")
     tab.type("Weight in grams", "0")
     tab.click("Register")

@@ -48,7 +48,7 @@ test "an admin invites an engineer, changes their role, and disables them"
 test "someone who joins sees nothing until an admin lets them in" with scenarios, test_tabs {
   play(() => {
     technician().send(Server.blades.register("FB-1", 100))
-    newcomer = open_tab("/")
+    newcomer = open_tab("/blades")
     join_by_form(newcomer, "bo")
     expect newcomer.is_visible("You're on the list") and not newcomer.is_visible("FB-1")
 

@@ -6,6 +6,8 @@ import ./account_screen
 import ./blades_screen
 import ./people_screen
 import ./reset_screens
+import ./rotor_screen
+import ./rotors_screen
 import ./sign_in { SignInForm }
 
 const config = site.Config {}

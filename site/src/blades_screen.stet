@@ -3,7 +3,7 @@ import extra/data_table { DataTable }
 import ../../src/blades
 import ./layout { Field, Shell }
 
-view BladesScreen() at "/" in Shell {
+view BladesScreen() at "/blades" in Shell {
   live listed = await Server.blades.list()
   live columns = [data_table.column("serial", "Serial"), data_table.column("weight", "Weight (g)")]
   live table = data_table.table(@listed, blade => blade.serial, @columns)

@@ -35,7 +35,8 @@ pub view Shell(children: view()) in Layout {
     <header>
       <Brand/>
       <nav>
-        <a href="/" aria-current={current_if("blades")}>
+        <a href="/" aria-current={current_if("rotors")}><Icon name={icons.fan}/>"Rotors"</a>
+        <a href="/blades" aria-current={current_if("blades")}>
           <Icon name={icons.weight}/>"Blades"
         </a>
         if @me.allowed.has(:administer) {
@@ -58,7 +59,7 @@ pub view Shell(children: view()) in Layout {
 }
 
 fn current_if(section: Str) -> Literal? {
-  if (router.segments().first() else "blades") == section { "page" } else { none }
+  if (router.segments().first() else "rotors") == section { "page" } else { none }
 }
 
 // Goes around the screens for getting in.

@@ -1,0 +1,34 @@
+// One rotor, drawn as a ring.
+import ../../share/rotor_layout { Layout, Slot }
+import ../../src/rotors
+import ./layout { Shell }
+import ./ring { Ring }
+
+view RotorScreen(id: Text, edit slot: Int? = none) at "/rotors/{id}" in Shell {
+  live rotor = await Server.rotors.one(id)
+  live layout = @rotor.layout
+  live selected = @layout.slot_numbered(@slot else 1) else 1
+
+  <title>{@rotor.name}</title>
+  <header>
+    <hgroup>
+      <h1>{@rotor.name}</h1>
+      <p>"{@layout.slot_count} slots · opposite blades within {@layout.tolerance} g"</p>
+    </hgroup>
+  </header>
+  <div class="bench">
+    <Ring layout={@layout} selected={@selected} on.select={@slot = value}>
+      <HubText layout={@layout} slot={@selected}/>
+    </Ring>
+  </div>
+}
+
+view HubText(layout: Layout, slot: Slot) {
+  <span>"Slots {slot} and {layout.opposite(slot)}"</span>
+  if layout.difference_at(slot) is some(gap) {
+    <strong>"{gap} g"</strong>
+    <span>"apart"</span>
+  } else {
+    <strong>"Unpaired"</strong>
+  }
+}
