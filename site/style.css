@@ -32,3 +32,14 @@ fieldset[name=code] { display: contents }
 /* One rotor */
 .bench { display: grid; grid-template-columns: minmax(0, 1fr) minmax(20rem, 27rem); align-items: start; gap: 2rem }
 @media (width < 52rem) { .bench { grid-template-columns: minmax(0, 1fr); gap: 1rem } }
+.serial { font-family: var(--font-mono, ui-monospace, monospace); font-size: 0.93em; overflow-wrap: anywhere }
+.facing { display: grid; grid-template-columns: repeat(2, minmax(0, 1fr)); gap: 0.75rem }
+.tile { display: grid; align-content: start; justify-items: start; gap: 0.1rem; padding: 0.7rem 0.85rem; border: 1px solid transparent; border-radius: var(--radius); background: var(--muted) }
+.tile > small { color: var(--muted-foreground) }
+.tile > strong { font-size: 1.3rem; font-variant-numeric: tabular-nums }
+.tile.vacant { border: 1px dashed var(--input); background: none; color: var(--muted-foreground) }
+.gauge { display: grid; gap: 0.3rem }
+.gauge meter { width: 100% }
+.picker { display: grid; grid-template-columns: minmax(0, 1fr) auto; align-items: start; gap: 0.5rem }
+.picker input { width: 100% }
+.picker > :not(div, button) { grid-column: 1 / -1 }

@@ -67,6 +67,17 @@ pub fn State.place_of(self, _member: Member, serial: Str) -> Place? {
   @fittings.find(it => it.serial, serial)?.0
 }
 
+// The blades that could be fitted, with the lightest first.
+pub fn State.spares(self, _member: Member) -> List<Spare> {
+  var spares = List<Spare>()
+  for (serial, blade) in @blades.all().to_list() {
+    if not @is_fitted(serial) { spares.push(Spare { serial, weight: blade.weight }) }
+  }
+
+  spares.sort_by(spare => spare.weight)
+  spares
+}
+
 // ## Rotors
 
 pub fn State.rotor(self, _member: Member, id: Str) -> Rotor {

@@ -2,7 +2,7 @@
 import calls
 import fields
 import server/backend { Tx, User }
-import ../share/measures { TypedSerial, Weight, tidy_serial }
+import ../share/measures { Spare, TypedSerial, Weight, tidy_serial }
 import ./state { Blade, State }
 
 pub data ListedBlade { key serial: Text, weight: Weight }
@@ -13,6 +13,8 @@ export query list(user: User, db: State) -> List<ListedBlade> {
   db.all_blades(state.member(user))
     .map(((serial, blade)) => ListedBlade { serial, weight: blade.weight })
 }
+
+export query spares(user: User, db: State) -> List<Spare> { db.spares(state.member(user)) }
 
 export mutation register(edit db: State, edit tx: Tx, serial: TypedSerial, weight: Weight) {
   member = state.permit(tx, :record)

@@ -1,5 +1,6 @@
 import tasks
-import server/scenarios { kill, start }
+import test_tabs { css, role }
+import server/scenarios { becomes_true, kill, start, wait }
 import ./main { play }
 import ./people { technician }
 import ./rotors
@@ -112,5 +113,66 @@ test "a fitting survives a restart, and sending it again isn't an error" {
     start([])
     same_call.send(Server.fitting.fit(shop.rotor_id, 2, "B"))
     expect shop.slots() == "- B - -"
+  })
+}
+
+// ## Through the page
+
+test "the picker offers only spares within tolerance, closest first" with test_tabs {
+  play(() => {
+    shop = empty_rig()
+    shop.register([("X1", 99.3), ("X2", 100.1), ("X3", 101.01)])
+    shop.fit(1, "A")
+    tab = shop.tess.open_tab("/rotors/{shop.rotor_id}?slot=3")
+    tab.press_in("Choose a spare", "down")
+    expect tab.texts(role(:option)) == ["X2 · 100.10 g", "C · 100.40 g", "X1 · 99.30 g"]
+    tab.click("X1 · 99.30 g")
+    tab.click("Fit")
+    expect shop.slots() == "A - X1 -"
+    expect tab.texts(css(".tile strong")) == ["99.30 g", "100.00 g"]
+    expect tab.is_visible("0.70 g apart, of 1.00 g allowed")
+    expect tab.has_text(css(".fitted-by"), "Fitted by tess")
+  })
+}
+
+test "a serial number that's typed in full is picked, and fitted once on any network"
+    with test_tabs {
+  play(() => {
+    shop = empty_rig()
+    shop.register([("FB-1", 200), ("FB-12", 50)])
+    tab = shop.tess.open_tab("/rotors/{shop.rotor_id}?slot=2")
+    tab.type("Choose a spare", "fb-1")
+    tab.press("enter")
+    tab.set_network(each(:ok, :lost_request(1), :lost_reply(1)))
+    tab.click("Fit")
+    wait(45s)
+    expect shop.slots() == "- FB-1 - -" and not tab.has_text(css("body"), "already")
+  })
+}
+
+test "a technician removes a blade after confirming, and an engineer sees it go" with test_tabs {
+  play(() => {
+    shop = full_rig()
+    address: Text = "/rotors/{shop.rotor_id}?slot=2"
+    (bench, desk) = (shop.tess.open_tab(address), shop.eve.open_tab(address))
+    expect not desk.is_visible("Remove blade")
+    bench.click("Remove blade")
+    bench.click("Cancel")
+    expect shop.slots() == "A B C D"
+    bench.click("Remove blade")
+    bench.click("Remove")
+    expect becomes_true(15s, () => desk.is_visible("Slot 2: empty"))
+    expect not desk.is_visible("Choose a spare")
+  })
+}
+
+test "the table has a row for each two opposite slots" with test_tabs {
+  play(() => {
+    shop = full_rig()
+    shop.remove(4, "D")
+    tab = shop.eve.open_tab("/rotors/{shop.rotor_id}")
+    cells = tab.texts(css("tbody td"))
+    expect cells[..7] == ["1", "A", "100.00", "3", "C", "100.40", "0.40"]
+    expect cells[7..] == ["2", "B", "110.00", "4", "Empty", "", ""]
   })
 }

@@ -9,7 +9,7 @@ import server/backend { Tx, User }
 import server/members
 import server/saved_state
 import server/store
-import ../share/measures { Tolerance, Weight, are_matched }
+import ../share/measures { Spare, Tolerance, Weight, are_matched }
 import ../share/rotor_layout { Slot, SlotCount, opposite }
 import ./roles
 import ./roles { Role }

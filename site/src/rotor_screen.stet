@@ -1,10 +1,14 @@
 // One rotor, drawn as a ring.
 import ../../share/rotor_layout { Layout, Slot }
+import ../../src/account
 import ../../src/rotors
 import ./layout { Shell }
+import ./pairs_table { PairsTable }
 import ./ring { Ring }
+import ./slot_panel { SlotPanel }
 
 view RotorScreen(id: Text, edit slot: Int? = none) at "/rotors/{id}" in Shell {
+  live me = await Server.account.me()
   live rotor = await Server.rotors.one(id)
   live layout = @rotor.layout
   live selected = @layout.slot_numbered(@slot else 1) else 1
@@ -20,7 +24,15 @@ view RotorScreen(id: Text, edit slot: Int? = none) at "/rotors/{id}" in Shell {
     <Ring layout={@layout} selected={@selected} on.select={@slot = value}>
       <HubText layout={@layout} slot={@selected}/>
     </Ring>
+    <SlotPanel
+      key={@selected}
+      rotor={@rotor}
+      slot={@selected}
+      allowed={@me.allowed}
+      on.select={@slot = value}
+    />
   </div>
+  <PairsTable layout={@layout}/>
 }
 
 view HubText(layout: Layout, slot: Slot) {

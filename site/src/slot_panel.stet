@@ -1,0 +1,80 @@
+// The chosen slot beside its opposite, with what can be done to it.
+import icons { Icon }
+import widgets/dialog
+import widgets/relative_time { RelativeTime }
+import widgets/toasts
+import ../../share/rotor_layout { Fitted, Layout, Slot }
+import ../../src/fitting
+import ../../src/rotors { ShownRotor }
+import ../../src/state { Action }
+import ./spare_picker { SparePicker }
+
+pub view SlotPanel(rotor: ShownRotor, slot: Slot, allowed: [Action], on.select: Slot) {
+  live layout = rotor.layout
+  live across = @layout.opposite(slot)
+  live blade = @layout.blade_in(slot)
+
+  <section class="card stack slot-panel" aria-label="Slot {slot}" tabindex="-1">
+    <div class="row">
+      <h2>"Slot {slot}"</h2>
+      <button class="ghost small end" on.click={on.select(@across)}>
+        <Icon name={icons.arrow_left_right}/>"Go to slot {@across}"
+      </button>
+    </div>
+    <div class="facing">
+      <BladeTile heading="This slot" fitted={@blade}/>
+      <BladeTile heading="Opposite" fitted={@layout.blade_in(@across)}/>
+    </div>
+    <MatchGauge layout={@layout} slot={slot}/>
+    if @blade is some(blade) {
+      <p class="muted fitted-by">
+        "Fitted by {blade.fitted_by} "
+        <RelativeTime at={blade.fitted_at} is_past={true}/>
+      </p>
+      <div class="row">
+        if allowed.has(:fit) {
+          <RemoveButton rotor={rotor} slot={slot} serial={blade.serial}/>
+        }
+      </div>
+    } else if allowed.has(:fit) {
+      <SparePicker rotor={rotor} slot={slot}/>
+    }
+  </section>
+}
+
+view BladeTile(heading: Str, fitted: Fitted?) {
+  <div class="tile" class.vacant={fitted is none}>
+    <small>{heading}</small>
+    if fitted is some(blade) {
+      <strong>"{blade.weight} g"</strong>
+      <span class="serial">{blade.serial}</span>
+    } else {
+      <strong>"Empty"</strong>
+    }
+  </div>
+}
+
+view MatchGauge(layout: Layout, slot: Slot) {
+  gap = layout.difference_at(slot) else return
+
+  <div class="gauge">
+    <p><strong>"{gap} g apart"</strong>", of {layout.tolerance} g allowed"</p>
+    <meter
+      aria-label="Share of the tolerance"
+      max={layout.tolerance.units}
+      value={gap.units}
+    ></meter>
+  </div>
+}
+
+view RemoveButton(rotor: ShownRotor, slot: Slot, serial: Str) {
+  action remove(removed: Text) {
+    skip if running
+
+    if not await dialog.confirm("Remove {removed} from slot {slot}?", accept: "Remove") { return }
+    await Server.fitting.remove(rotor.id, slot, removed)
+    toasts.show("{removed} is back in stock.", kind: :success)
+  }
+
+  <button on.click={remove(serial)}><Icon name={icons.minus}/>"Remove blade"</button>
+}
