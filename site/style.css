@@ -43,3 +43,11 @@ fieldset[name=code] { display: contents }
 .picker { display: grid; grid-template-columns: minmax(0, 1fr) auto; align-items: start; gap: 0.5rem }
 .picker input { width: 100% }
 .picker > :not(div, button) { grid-column: 1 / -1 }
+
+/* History */
+.history { display: grid; padding: 0; list-style: none }
+.history > li { display: grid; grid-template-columns: auto minmax(0, 1fr) auto; align-items: center; gap: 0.1rem 0.75rem; margin: 0; padding-block: 0.5rem; overflow-wrap: anywhere }
+.history > li + li { border-block-start: 1px solid var(--border) }
+.history svg { box-sizing: content-box; width: 0.95rem; height: 0.95rem; padding: 0.4rem; border-radius: 50%; background: var(--muted) }
+.history-pages:empty { display: none }
+@media (width < 52rem) { .history small { grid-column: 2 } }

@@ -95,3 +95,25 @@ pub fn State.rotor_named(self, _member: Member, name: Str) -> Text? {
 pub fn State.fitting(self, _member: Member, rotor_id: Str, slot: Slot) -> Fitting? {
   @fittings.get((rotor_id, slot))
 }
+
+// ## History
+
+pub type Topic = everything | blade(serial: Text) | rotor(id: Text)
+
+// Gives the newest entries first, each with its id.
+pub fn State.history_page(
+  self,
+  _member: Member,
+  topic: Topic,
+  cursor: Str,
+  size: Int,
+) -> store.Page<(Text, Entry)> {
+  match topic {
+    :everything => @history.all().reversed().page(cursor, size, with_id)
+    :blade(serial) =>
+      @history.all_with_key(it => it.serial, serial).reversed().page(cursor, size, with_id)
+    :rotor(id) => @history.all_with_key(it => it.rotor, id).reversed().page(cursor, size, with_id)
+  }
+}
+
+fn with_id(id: Text, entry: Entry) -> (Text, Entry)? { (id, entry) }

@@ -24,4 +24,5 @@ export mutation register(edit db: State, edit tx: Tx, serial: TypedSerial, weigh
   }
 
   db.put_blade(tidy, Blade { weight })
+  db.record(edit tx, :registered(weight), serial: tidy)
 }

@@ -49,6 +49,7 @@ export mutation create(
   id = tx.new_id()
   check_name_is_free(db, member, id, name)
   db.add_rotor(id, Rotor { name, slot_count, tolerance })
+  db.record(edit tx, :set_up(slot_count, tolerance), rotor_id: id)
   id
 }
 

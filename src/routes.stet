@@ -5,6 +5,7 @@ import ./account
 import ./account_mail
 import ./blades
 import ./fitting
+import ./history
 import ./people
 import ./reset
 import ./rotors
@@ -22,6 +23,7 @@ pub fn add(edit router: backend.Router) {
   account.add_routes(edit router)
   blades.add_routes(edit router)
   fitting.add_routes(edit router)
+  history.add_routes(edit router)
   people.add_routes(edit router)
   reset.add_routes(edit router)
   rotors.add_routes(edit router)

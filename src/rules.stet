@@ -9,7 +9,7 @@ pub State is saved_state.Stored {
 
   fn rules(before: State, after: State, edit tx: saved_state.Tx) {
     // A new table won't compile until it's listed here.
-    State { names, blades, rotors, fittings } = after
+    State { names, blades, rotors, fittings, history } = after
     role = roles.with_rank(tx.role)
 
     only_own_name = names.all_changes(before.names, (member_id, _, _) => member_id == tx.user_id)
@@ -32,6 +32,13 @@ pub State is saved_state.Stored {
 
     kept_only_designers = tx.keeps_rule("only an engineer sets up a rotor", only_designers)
     proved require kept_only_designers
+
+    only_added_to = history.all_changes(before.history, (_, old_entry, entry) => {
+      old_entry is none and entry?.author_id == tx.user_id and entry?.at == tx.now
+    })
+
+    kept_history = tx.keeps_rule("nobody rewrites or forges the history", only_added_to)
+    proved require kept_history
   }
 
   // A release also tests these on all the rows that it starts with.

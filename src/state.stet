@@ -42,6 +42,27 @@ pub FittingIndexes is store.Indexes<Place, Fitting> {
   fn add_keys(edit self, _place: Place, fitting: Fitting) { @serial.add_unique(fitting.serial) }
 }
 
+pub type Event =
+  | registered(Weight)
+  | fitted(Slot)
+  | removed(Slot)
+  | set_up(slot_count: SlotCount, tolerance: Tolerance)
+
+// The name is the one that the rotor had at the time, so that it outlasts the rotor.
+pub data Mention { id: Text, name: Text }
+
+// A line of the history, which is about a blade, a rotor or both.
+pub data Entry { at: Moment, author_id: Text, event: Event, serial: Text?, rotor: Mention? }
+
+pub data EntryIndexes { serial: store.Index<Text>, rotor: store.Index<Text> }
+
+pub EntryIndexes is store.Indexes<Text, Entry> {
+  fn add_keys(edit self, _id: Text, entry: Entry) {
+    if entry.serial is some(serial) { @serial.add(serial) }
+    if entry.rotor is some(rotor) { @rotor.add(rotor.id) }
+  }
+}
+
 // The team's data is private to this module, so other code has to go through access.stet.
 pub type State {
   // By user id. Show these to others, and not email addresses.
@@ -49,6 +70,7 @@ pub type State {
   blades: store.Table<Text, Blade> = store.Table(),  // by serial number
   rotors: store.Table<Text, Rotor, store.InMemory, RotorIndexes> = store.Table(),  // by id
   fittings: store.Table<Place, Fitting, store.InMemory, FittingIndexes> = store.Table(),
+  history: store.Table<Text, Entry, store.InMemory, EntryIndexes> = store.Table(),  // oldest first
 }
 
 pub State is store.Tables
@@ -78,4 +100,20 @@ pub fn State.put_fitting(edit self, rotor_id: Str, slot: Slot, take fitting: Fit
 
 pub fn State.remove_fitting(edit self, rotor_id: Str, slot: Slot) {
   @fittings.remove((rotor_id, slot))
+}
+
+// Adds to the history. The rotor has to be in the register at this point.
+pub fn State.record(
+  edit self,
+  edit tx: Tx,
+  event: Event,
+  serial: Str? = none,
+  rotor_id: Str? = none,
+) {
+  var entry = Entry { at: tx.now, author_id: tx.user_id, event, serial, rotor: none }
+  if rotor_id is some(id) {
+    entry.rotor = Mention { id, name: @rotors.get(id)?.name else panic("the caller has found it") }
+  }
+
+  @history.insert(tx.new_id(), entry)
 }

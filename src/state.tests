@@ -74,3 +74,16 @@ test "blades in opposite slots are within tolerance" {
   expect broken_by(:admin, db => edit_rig(edit db, rig => { rig.tolerance = 0.4 })) == ""
   expect broken_by(:admin, db => edit_rig(edit db, rig => { rig.tolerance = 0.39 })).contains(rule)
 }
+
+test "nobody rewrites or forges the history" {
+  rule = "rewrites or forges"
+  entry = Entry { at: Moment.epoch(), author_id: "me", event: :fitted(1), serial: "A", rotor: none }
+  var before = sample_state()
+  before.history.insert("1", entry)
+  forgery = each(Entry { ..entry, author_id: "bo" }, Entry { ..entry, at: entry.at + 1h })
+  expect broken_by(:admin, before, db => db.history.put("2", entry)) == ""
+  expect broken_by(:admin, before, db => db.history.put("2", forgery)).contains(rule)
+  expect broken_by(:admin, before, db => db.history.put("1", Entry { ..entry, serial: "B" }))
+    .contains(rule)
+  expect broken_by(:admin, before, db => db.history.remove("1")).contains(rule)
+}

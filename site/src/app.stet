@@ -4,6 +4,7 @@ import site
 import ./layout { Layout, Porch }
 import ./account_screen
 import ./blades_screen
+import ./history_screen
 import ./people_screen
 import ./reset_screens
 import ./rotor_screen

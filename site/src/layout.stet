@@ -39,6 +39,9 @@ pub view Shell(children: view()) in Layout {
         <a href="/blades" aria-current={current_if("blades")}>
           <Icon name={icons.weight}/>"Blades"
         </a>
+        <a href="/history" aria-current={current_if("history")}>
+          <Icon name={icons.history}/>"History"
+        </a>
         if @me.allowed.has(:administer) {
           <a href="/people" aria-current={current_if("people")}>
             <Icon name={icons.users}/>"People"

@@ -1,7 +1,9 @@
 // One rotor, drawn as a ring.
+import widgets/tabs
 import ../../share/rotor_layout { Layout, Slot }
 import ../../src/account
-import ../../src/rotors
+import ../../src/rotors { ShownRotor }
+import ./history_screen { HistoryList }
 import ./layout { Shell }
 import ./pairs_table { PairsTable }
 import ./ring { Ring }
@@ -32,7 +34,34 @@ view RotorScreen(id: Text, edit slot: Int? = none) at "/rotors/{id}" in Shell {
       on.select={@slot = value}
     />
   </div>
-  <PairsTable layout={@layout}/>
+  <Details rotor={@rotor}/>
+}
+
+table Detail | label: Str {
+  pairs      | "Pairs"
+  history    | "History"
+}
+
+view Details(rotor: ShownRotor) {
+  var shown = Detail.pairs
+
+  <div class="stack">
+    <tabs.Tabs
+      id="details"
+      aria-label="Details"
+      items={Detail.all}
+      selected={@shown}
+      on.select={@shown = value}
+    >
+      view label(detail) { {detail.label} }
+    </tabs.Tabs>
+    <tabs.Panel id="details">
+      match @shown {
+        :pairs => <PairsTable layout={rotor.layout}/>
+        :history => <HistoryList topic={:rotor(rotor.id)}/>
+      }
+    </tabs.Panel>
+  </div>
 }
 
 view HubText(layout: Layout, slot: Slot) {

@@ -1,0 +1,74 @@
+// The history of one rotor, of one blade, or of everything.
+import icons { Icon }
+import locale
+import ../../src/history { ShownEntry }
+import ../../src/state { Event, Topic }
+import ./layout { Shell }
+
+view HistoryScreen() at "/history" in Shell {
+  <title>"History"</title>
+  <header>
+    <hgroup>
+      <h1>"History"</h1><p>"Everything that's been recorded, with the latest first."</p>
+    </hgroup>
+  </header>
+  <HistoryList topic={:everything}/>
+}
+
+pub view HistoryList(topic: Topic) {
+  var before: Text? = none
+  live found = Server.history.page(topic, @before)
+
+  page = @found else return
+
+  if page.entries.is_empty() { <p class="empty">"Nothing has been recorded yet."</p> }
+  <ol class="history">
+    for entry in page.entries {
+      <li>
+        <EventIcon event={entry.event}/>
+        <p><Sentence entry={entry}/></p>
+        <small class="muted">"{entry.author} · {locale.date_time(entry.at)}"</small>
+      </li>
+    }
+  </ol>
+  <div class="row history-pages">
+    if @before is not none {
+      <button on.click={@before = none}>"Latest entries"</button>
+    }
+    if page.older is some(older) {
+      <button on.click={@before = older}>"Older entries"</button>
+    }
+  </div>
+}
+
+view Sentence(entry: ShownEntry) {
+  match entry.event {
+    :registered(weight) => { <Blade entry={entry}/>" was registered at {weight} g." }
+    :fitted(slot) => {
+      <Blade entry={entry}/>" was fitted in slot {slot} of "<Rotor entry={entry}/>"."
+    }
+    :removed(slot) => {
+      <Blade entry={entry}/>" was removed from slot {slot} of "<Rotor entry={entry}/>"."
+    }
+    :set_up(slot_count, tolerance) => {
+      <Rotor entry={entry}/>" was set up with {slot_count} slots and a tolerance of {tolerance} g."
+    }
+  }
+}
+
+view Blade(entry: ShownEntry) {
+  if entry.serial is some(serial) { <span class="serial">{serial}</span> }
+}
+
+view Rotor(entry: ShownEntry) {
+  if entry.rotor is some(rotor) { <a href="/rotors/{rotor.id}">{rotor.name}</a> }
+}
+
+view EventIcon(event: Event) {
+  match event {
+    :registered(_) => <Icon name={icons.weight}/>
+    :fitted(_) => <Icon name={icons.plus}/>
+    :removed(_) => <Icon name={icons.minus}/>
+    :set_up(_, _) => <Icon name={icons.fan}/>
+  }
+}
