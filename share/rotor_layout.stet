@@ -19,7 +19,7 @@ pub fn opposite(slot: Slot, slot_count: SlotCount) -> Slot {
   if slot <= half { slot + half } else { slot - half }
 }
 
-pub data Fitted { serial: Text, weight: Weight, fitted_by: Text, fitted_at: Moment }
+pub data Fitted { serial: Text, weight: Weight, damage: Text?, fitted_by: Text, fitted_at: Moment }
 
 // `blades` has an item for each slot, which is none if that's empty.
 pub data Layout { slot_count: SlotCount, tolerance: Tolerance, blades: List<Fitted?> }
@@ -33,6 +33,19 @@ pub fn Layout.blade_in(self, slot: Slot) -> Fitted? { try @blades.get(slot - 1) 
 pub fn Layout.opposite(self, slot: Slot) -> Slot { opposite(slot, @slot_count) }
 
 pub fn Layout.fitted(self) -> List<Fitted> { @blades.filter_map(blade => blade) }
+
+pub fn Layout.empty_slots(self) -> List<Slot> { @slots_where(blade => blade is none) }
+
+pub fn Layout.damaged_slots(self) -> List<Slot> { @slots_where(blade => blade?.damage is not none) }
+
+fn Layout.slots_where(self, is_wanted: fn(Fitted?) -> Bool) -> List<Slot> {
+  var slots = List<Slot>()
+  for slot in 1..=@slot_count {
+    if is_wanted(@blade_in(slot)) { slots.push(slot) }
+  }
+
+  slots
+}
 
 // This is none unless the slot and its opposite both have a blade.
 pub fn Layout.difference_at(self, slot: Slot) -> Grams? {

@@ -53,14 +53,13 @@ fn member_with_rank(rank: Int) -> Member {
 
 // ## Blades
 
-pub fn State.find_blade(self, _member: Member, serial: Str) -> Blade? { @blades.get(serial) }
+pub fn State.has_blade(self, _member: Member, serial: Str) -> Bool { @blades.has(serial) }
 
 pub fn State.blade(self, _member: Member, serial: Str) -> Blade {
   @blades.get(serial) else fail calls.not_found("That blade isn't in the register.")
 }
 
-// In the order of their serial numbers.
-pub fn State.all_blades(self, _member: Member) -> List<(Text, Blade)> { @blades.all().to_list() }
+pub fn State.serials(self, _member: Member) -> List<Text> { @blades.all().keys() }
 
 // This is none for a blade that's in stock.
 pub fn State.place_of(self, _member: Member, serial: Str) -> Place? {
@@ -71,7 +70,9 @@ pub fn State.place_of(self, _member: Member, serial: Str) -> Place? {
 pub fn State.spares(self, _member: Member) -> List<Spare> {
   var spares = List<Spare>()
   for (serial, blade) in @blades.all().to_list() {
-    if not @is_fitted(serial) { spares.push(Spare { serial, weight: blade.weight }) }
+    if blade.damage is none and not @is_fitted(serial) {
+      spares.push(Spare { serial, weight: blade.weight })
+    }
   }
 
   spares.sort_by(spare => spare.weight)

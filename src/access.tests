@@ -37,6 +37,11 @@ const not_for_newcomers = """
   /_calls/follow_changes
   """
 
+const not_for_technicians = """
+  /_calls/rotors/* /_calls/damage/* /_calls/blades/strike_off
+  except /_calls/rotors/list /_calls/rotors/one /_calls/damage/report
+  """
+
 fn set_up_users(name: Str) -> Customer {
   (newcomer, signed_out, admin) = (joined("new-{name}"), joined("old-{name}"), signed_in("admin"))
   expect signed_out.post("/_calls/sign_out", "").status() == 204
@@ -54,7 +59,7 @@ fn set_up_users(name: Str) -> Customer {
       (signed_out, "/_calls/account/me /_calls/blades/*"),
       (leaver, "/_calls/account/me /_calls/blades/* /_calls/people/*"),
       (newcomer, not_for_newcomers),
-      (tess, "/_calls/rotors/* except /_calls/rotors/list /_calls/rotors/one"),
+      (tess, not_for_technicians),
       (eve, "/_calls/fitting/*"),
     ],
   }

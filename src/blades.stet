@@ -1,28 +1,93 @@
 // The register of blades.
-import calls
+import calls { Edit, Seen }
 import fields
 import server/backend { Tx, User }
 import ../share/measures { Spare, TypedSerial, Weight, tidy_serial }
-import ./state { Blade, State }
+import ./state { Blade, Member, State }
 
-pub data ListedBlade { key serial: Text, weight: Weight }
+// A damaged blade counts as damaged even while it's in a slot.
+pub type Status = spare | fitted | damaged
 
-pub ListedBlade is fields.Fields
+pub data Position { rotor_id: Text, rotor_name: Text, slot: Int }
 
-export query list(user: User, db: State) -> List<ListedBlade> {
-  db.all_blades(state.member(user))
-    .map(((serial, blade)) => ListedBlade { serial, weight: blade.weight })
+pub Position is fields.Fields
+
+pub data ShownBlade {
+  key serial: Text,
+  weight: Weight,
+  status: Status,
+  damage: Text?,
+  position: Position?,
+}
+
+pub ShownBlade is fields.Fields
+
+export query list(user: User, db: State) -> List<ShownBlade> {
+  member = state.member(user)
+  db.serials(member).map(serial => show(db, member, serial))
+}
+
+export query one(user: User, db: State, serial: Text) -> ShownBlade {
+  show(db, state.member(user), tidy_serial(serial))
 }
 
 export query spares(user: User, db: State) -> List<Spare> { db.spares(state.member(user)) }
 
+pub fn show(db: State, member: Member, serial: Str) -> ShownBlade {
+  Blade { weight, damage } = db.blade(member, serial)
+  position = db.place_of(member, serial).map(((rotor_id, slot)) => {
+    Position { rotor_id, rotor_name: db.rotor(member, rotor_id).name, slot }
+  })
+
+  ShownBlade {
+    serial,
+    weight,
+    status: status_of(damage is not none, position is not none),
+    damage,
+    position,
+  }
+}
+
+table status_of(is_damaged: Bool, is_fitted: Bool) -> Status {
+  true  | _     => :damaged
+  false | true  => :fitted
+  false | false => :spare
+}
+
 export mutation register(edit db: State, edit tx: Tx, serial: TypedSerial, weight: Weight) {
   member = state.permit(tx, :record)
   tidy = tidy_serial(serial)
-  if db.find_blade(member, tidy) is not none {
+  if db.has_blade(member, tidy) {
     fail calls.invalid("{tidy} is already in the register.", field: "serial")
   }
 
   db.put_blade(tidy, Blade { weight })
   db.record(edit tx, :registered(weight), serial: tidy)
+}
+
+export mutation reweigh(edit db: State, edit tx: Tx, serial: Text, change: Edit<Weight>) -> Weight {
+  member = state.permit(tx, :record)
+  blade = db.blade(member, serial)
+  weight = change.over(blade.weight)
+  if weight == blade.weight { return weight }
+  check_is_in_stock(db, member, serial)
+  db.put_blade(serial, Blade { ..blade, weight })
+  db.record(edit tx, :reweighed(blade.weight, weight), serial: serial)
+  weight
+}
+
+// For a blade that's been scrapped, or was registered by mistake.
+export mutation strike_off(edit db: State, edit tx: Tx, seen: Seen<ShownBlade>) {
+  member = state.permit(tx, :inspect)
+  serial = seen.value.serial
+  check_is_in_stock(db, member, serial)
+  seen.check_unchanged(show(db, member, serial))
+  db.remove_blade(serial)
+  db.record(edit tx, :struck_off, serial: serial)
+}
+
+fn check_is_in_stock(db: State, member: Member, serial: Str) {
+  (rotor_id, slot) = db.place_of(member, serial) else return
+  name = db.rotor(member, rotor_id).name
+  fail calls.invalid("{serial} has to be removed from slot {slot} of {name} first.")
 }

@@ -47,6 +47,10 @@ pub fn take_out(edit db: State, edit tx: Tx, rotor_id: Str, slot: Slot) {
 
 fn weight_of_spare(db: State, member: Member, serial: Str) -> Weight {
   blade = db.blade(member, serial)
+  if blade.damage is not none {
+    fail calls.invalid("{serial} is damaged, so it can't be fitted.")
+  }
+
   if db.place_of(member, serial) is some((rotor_id, slot)) {
     fail calls.invalid("{serial} is already in slot {slot} of {db.rotor(member, rotor_id).name}.")
   }

@@ -32,6 +32,7 @@ fn show_blade(db: State, member: Member, rotor_id: Str, slot: Slot) -> Fitted? {
   Fitted {
     serial: fitting.serial,
     weight: blade.weight,
+    damage: blade.damage,
     fitted_by: account.name_of(db, fitting.fitted_by),
     fitted_at: fitting.fitted_at,
   }

@@ -4,6 +4,7 @@ import server/http
 import ./account
 import ./account_mail
 import ./blades
+import ./damage
 import ./fitting
 import ./history
 import ./people
@@ -22,6 +23,7 @@ pub fn config() -> http.Config {
 pub fn add(edit router: backend.Router) {
   account.add_routes(edit router)
   blades.add_routes(edit router)
+  damage.add_routes(edit router)
   fitting.add_routes(edit router)
   history.add_routes(edit router)
   people.add_routes(edit router)

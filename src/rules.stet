@@ -19,6 +19,24 @@ pub State is saved_state.Stored {
     kept_only_the_team = tx.keeps_rule("only the team changes the register", only_the_team)
     proved require kept_only_the_team
 
+    only_inspectors = blades.all_changes(before.blades, (_, old_blade, blade) => {
+      previous = old_blade else return true
+      is_struck_off_or_passed =
+        blade is none or (previous.damage is not none and blade?.damage != previous.damage)
+      role is :engineer | :admin or not is_struck_off_or_passed
+    })
+
+    kept_only_inspectors =
+      tx.keeps_rule("only an engineer passes or strikes off a blade", only_inspectors)
+    proved require kept_only_inspectors
+
+    only_sound = fittings.all_changes(before.fittings, (place, _, _) => {
+      after.blade_at(place.0, place.1)?.damage is none
+    })
+
+    kept_only_sound = tx.keeps_rule("a damaged blade is never fitted", only_sound)
+    proved require kept_only_sound
+
     only_fitters = fittings.all_changes(before.fittings, (_, _, fitting) => {
       role is :technician | :admin and (fitting is none or fitting?.fitted_by == tx.user_id)
     })

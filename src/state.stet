@@ -20,7 +20,10 @@ pub type UserName = Text
 pub type RotorName = Text
   where not it.is_blank() and it.char_count() <= 60, "Enter a name of up to 60 characters."
 
-pub data Blade { weight: Weight }
+pub type Note = Text
+  where not it.is_blank() and it.char_count() <= 300, "Enter a note of up to 300 characters."
+
+pub data Blade { weight: Weight, damage: Note? = none }
 
 pub data Rotor { name: RotorName, slot_count: SlotCount, tolerance: Tolerance }
 
@@ -44,6 +47,10 @@ pub FittingIndexes is store.Indexes<Place, Fitting> {
 
 pub type Event =
   | registered(Weight)
+  | reweighed(was: Weight, now: Weight)
+  | damaged(Note)
+  | passed
+  | struck_off
   | fitted(Slot)
   | removed(Slot)
   | set_up(slot_count: SlotCount, tolerance: Tolerance)
@@ -91,6 +98,8 @@ pub const store_options: saved_state.Options = saved_state.Options {
 // These check nothing themselves. Whatever they do has to pass the rules in rules.stet.
 
 pub fn State.put_blade(edit self, serial: Str, take blade: Blade) { @blades.put(serial, blade) }
+
+pub fn State.remove_blade(edit self, serial: Str) { @blades.remove(serial) }
 
 pub fn State.add_rotor(edit self, id: Str, take rotor: Rotor) { @rotors.insert(id, rotor) }
 

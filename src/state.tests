@@ -87,3 +87,21 @@ test "nobody rewrites or forges the history" {
     .contains(rule)
   expect broken_by(:admin, before, db => db.history.remove("1")).contains(rule)
 }
+
+fn with_damage(serial: Str) -> State {
+  var sample = sample_state()
+  _ = sample.blades.update(serial, blade => { blade.damage = "Cracked" })
+  sample
+}
+
+test "only an engineer passes or strikes off a blade" {
+  rule = "passes or strikes off"
+  sound = Blade { weight: 111 }
+  expect broken_by(:engineer, with_damage("D"), db => db.blades.put("D", sound)) == ""
+  expect broken_by(:technician, with_damage("D"), db => db.blades.put("D", sound)).contains(rule)
+  expect broken_by(:technician, db => db.blades.remove("D")).contains(rule)
+}
+
+test "a damaged blade is never fitted" {
+  expect broken_by(:admin, with_damage("D"), db => force_fit(edit db, 4, "D")).contains("damaged")
+}

@@ -2,7 +2,8 @@
 import server/scenarios { TestClient }
 import ../share/measures { Weight }
 import ../share/rotor_layout { Slot }
-import ./blades
+import ./blades { ShownBlade }
+import ./damage
 import ./fitting
 import ./people { engineer, technician }
 import ./rotors { ShownRotor }
@@ -37,6 +38,10 @@ pub fn Workshop.fit(self, slot: Slot, serial: Str) {
 pub fn Workshop.remove(self, slot: Slot, serial: Str) {
   @tess.send(Server.fitting.remove(@rotor_id, slot, serial))
 }
+
+pub fn Workshop.damage(self, serial: Str) { @tess.send(Server.damage.report(serial, "Cracked")) }
+
+pub fn Workshop.blade(self, serial: Str) -> ShownBlade { @eve.send(Server.blades.one(serial)) }
 
 pub fn Workshop.rotor(self) -> ShownRotor { @eve.send(Server.rotors.one(@rotor_id)) }
 

@@ -44,6 +44,12 @@ pub view HistoryList(topic: Topic) {
 view Sentence(entry: ShownEntry) {
   match entry.event {
     :registered(weight) => { <Blade entry={entry}/>" was registered at {weight} g." }
+    :reweighed(was, now) => {
+      <Blade entry={entry}/>" was reweighed at {now} g, from {was} g."
+    }
+    :damaged(note) => { <Blade entry={entry}/>" was reported as damaged: {note}" }
+    :passed => { <Blade entry={entry}/>" was passed as sound." }
+    :struck_off => { <Blade entry={entry}/>" was struck off the register." }
     :fitted(slot) => {
       <Blade entry={entry}/>" was fitted in slot {slot} of "<Rotor entry={entry}/>"."
     }
@@ -66,7 +72,10 @@ view Rotor(entry: ShownEntry) {
 
 view EventIcon(event: Event) {
   match event {
-    :registered(_) => <Icon name={icons.weight}/>
+    :registered(_) | :reweighed(_, _) => <Icon name={icons.weight}/>
+    :damaged(_) => <Icon name={icons.triangle_alert} class="danger"/>
+    :passed => <Icon name={icons.check}/>
+    :struck_off => <Icon name={icons.trash_2}/>
     :fitted(_) => <Icon name={icons.plus}/>
     :removed(_) => <Icon name={icons.minus}/>
     :set_up(_, _) => <Icon name={icons.fan}/>

@@ -1,0 +1,41 @@
+import server/scenarios
+import ./main { play }
+import ./workshop { empty_rig, full_rig }
+
+with scenarios
+
+test "a damaged blade isn't a spare, and can't be fitted until an engineer passes it" {
+  play(() => {
+    shop = empty_rig()
+    shop.damage("A")
+    expect shop.tess.send(Server.blades.spares()).map(spare => spare.serial) == ["C", "D", "B"]
+    expect shop.fit(1, "A") fails e and e.message == "A is damaged, so it can't be fitted."
+
+    passing = Server.damage.pass_as_sound(Seen.of(shop.blade("A")))
+    expect shop.tess.send(passing) fails e and e.kind is :forbidden
+    shop.eve.send(passing)
+    shop.fit(1, "A")
+  })
+}
+
+test "a damaged blade stays in its slot, and a second report doesn't replace the first" {
+  play(() => {
+    shop = full_rig()
+    shop.damage("B")
+    expect shop.slots() == "A B C D" and shop.rotor().layout.damaged_slots() == [2]
+    expect shop.eve.send(Server.damage.report("B", "Bent")) fails e
+      and e.message == "B has already been reported as damaged: Cracked"
+  })
+}
+
+test "passing a blade doesn't clear damage that the engineer hasn't seen" {
+  play(() => {
+    shop = empty_rig()
+    shop.damage("A")
+    passing = Server.damage.pass_as_sound(Seen.of(shop.blade("A")))
+    shop.eve.send(passing)
+    expect shop.eve.send(passing) fails e and e.message == "A isn't marked as damaged."
+    shop.tess.send(Server.damage.report("A", "Bent"))
+    expect shop.eve.send(passing) fails e and e.code == "changed_elsewhere"
+  })
+}
