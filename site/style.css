@@ -7,6 +7,8 @@
 
 .account-menu { height: auto; margin-inline-start: auto; text-align: start }
 .account-menu small { display: block; color: var(--muted-foreground); font-weight: 400; line-height: 1.1 }
+.titled { display: flex; flex-wrap: wrap; align-items: center; gap: 0.25rem 0.75rem; overflow-wrap: anywhere }
+.tally { margin-inline-end: auto; align-self: center }
 .short-form { max-width: 26rem }
 
 /* Getting in */
@@ -38,6 +40,8 @@ fieldset[name=code] { display: contents }
 .tile > small { color: var(--muted-foreground) }
 .tile > strong { font-size: 1.3rem; font-variant-numeric: tabular-nums }
 .tile.vacant { border: 1px dashed var(--input); background: none; color: var(--muted-foreground) }
+.tile.damaged { background: color-mix(in srgb, var(--destructive) 10%, var(--card)) }
+.tile > .danger { color: var(--destructive); overflow-wrap: anywhere }
 .gauge { display: grid; gap: 0.3rem }
 .gauge meter { width: 100% }
 .picker { display: grid; grid-template-columns: minmax(0, 1fr) auto; align-items: start; gap: 0.5rem }

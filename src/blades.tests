@@ -1,8 +1,9 @@
 import test_tabs { css }
 import server/scenarios
+import ./history { sentences }
 import ./main { play }
 import ./people { technician }
-import ./workshop { full_rig }
+import ./workshop { empty_rig, full_rig }
 
 test "a serial number is registered once, however it's typed" with scenarios {
   play(() => {
@@ -17,13 +18,16 @@ test "a serial number is registered once, however it's typed" with scenarios {
 test "a mistake in a new blade is explained, and what was typed stays" with scenarios, test_tabs {
   play(() => {
     tab = technician().open_tab("/blades")
-    tab.type("Serial number", "FB-1")
+    tab.click("Register blades")
+    tab.type(css("[name=serial]"), "FB-1")
     tab.type("Weight in grams", "0")
     tab.click("Register")
     expect tab.is_visible("Enter a weight from 0.01 to 100,000 grams.")
     tab.type("Weight in grams", "4512.3")
     tab.click("Register")
-    expect tab.texts(css("tbody td")) == ["FB-1", "4512.30"]
+    expect tab.is_visible("1 blade registered") and tab.is_focused(css("[name=serial]"))
+    tab.click("Done")
+    expect tab.texts(css("tbody td")) == ["FB-1", "4512.30", "Spare", "In stock", ""]
   })
 }
 
@@ -46,5 +50,54 @@ test "a blade is only reweighed or struck off once it's out of its rotor" with s
     expect shop.tess.send(striking) fails e and e.kind is :forbidden
     shop.eve.send(striking)
     expect shop.blade("A") fails e and e.kind is :not_found
+  })
+}
+
+test "the register counts each blade once, and says where it is" with scenarios, test_tabs {
+  play(() => {
+    shop = full_rig()
+    shop.register([("E", 90), ("F", 91)])
+    shop.damage("B")
+    shop.damage("F")
+    tab = shop.eve.open_tab("/blades")
+    expect tab.texts(css(".stats dt")) == ["Registered", "Spare", "Fitted", "Damaged"]
+    expect tab.texts(css(".stats dd")) == ["6", "1", "3", "2"]
+    cells = tab.texts(css("tbody td"))
+    expect cells[5..10] == ["B", "110.00", "Damaged", "Rig A, slot 2", "Cracked"]
+    expect cells[10..15] == ["C", "100.40", "Fitted", "Rig A, slot 3", ""]
+    tab.click("Rig A, slot 2")
+    expect tab.name_of(css(".slot[aria-pressed=true]")) == "Slot 2: B, 110.00 g, damaged"
+    expect tab.count(css(".ring .damaged")) == 1 and tab.count(css("#slot-2 .damaged")) == 1
+  })
+}
+
+test "a blade is damaged, passed, reweighed and struck off from its screen"
+    with scenarios, test_tabs {
+  play(() => {
+    shop = empty_rig()
+    shop.register([("P/7", 80)])
+    tab = shop.eve.open_tab("/blades")
+    tab.click("P/7")
+    tab.click("Report damage")
+    tab.type("What's wrong with it?", "Nicked tip")
+    tab.click("Mark as damaged")
+    expect tab.is_visible("Damaged: Nicked tip")
+    expect not shop.tess.open_tab(tab.address()).is_visible("Pass as sound")
+    tab.click("Pass as sound")
+    tab.click("Reweigh")
+    tab.type("Weight in grams", "79.85")
+    tab.click("Save")
+    expect tab.texts(css(".stats dd")) == ["79.85 g", "In stock"]
+    expect sentences(tab) == [
+      "P/7 was reweighed at 79.85 g, from 80.00 g.",
+      "P/7 was passed as sound.",
+      "P/7 was reported as damaged: Nicked tip",
+      "P/7 was registered at 80.00 g.",
+    ]
+
+    tab.click("Strike off")
+    tab.click("Strike it off")
+    expect tab.address() == "/blades" and tab.texts(css("tbody .serial")) == ["A", "B", "C", "D"]
+    expect tab.is_visible("P/7 has been struck off.")
   })
 }

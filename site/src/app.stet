@@ -3,6 +3,7 @@ import calls { CallError }
 import site
 import ./layout { Layout, Porch }
 import ./account_screen
+import ./blade_screen
 import ./blades_screen
 import ./history_screen
 import ./people_screen

@@ -1,24 +1,89 @@
 // The register of blades.
-import extra/data_table { DataTable }
-import ../../src/blades
+import icons { Icon }
+import extra/data_table { DataTable, FilterOption }
+import widgets/dialog
+import ../../src/blades { ShownBlade, Status }
+import ./blade_parts { BladeBadge, BladeLink, PositionLink, status_label }
 import ./layout { Field, Shell }
 
 view BladesScreen() at "/blades" in Shell {
   live listed = await Server.blades.list()
-  live columns = [data_table.column("serial", "Serial"), data_table.column("weight", "Weight (g)")]
-  live table = data_table.table(@listed, blade => blade.serial, @columns)
+  var is_adding = false
 
   <title>"Blades"</title>
-  <header><h1>"Blades"</h1></header>
-  <form
-    on.submit={
-      await Server.blades.register(form)
-      form.reset()
+  <header>
+    <hgroup>
+      <h1>"Blades"</h1><p>"Every trial blade that's been weighed, and where it is."</p>
+    </hgroup>
+    <button class="primary" on.click={@is_adding = true}>
+      <Icon name={icons.plus}/>"Register blades"
+    </button>
+  </header>
+  <dl class="stats">
+    <div><dt>"Registered"</dt><dd>"{@listed.size}"</dd></div>
+    for status in Status.all {
+      <div>
+        <dt>{status_label(status)}</dt><dd>"{@listed.count(it => it.status == status)}"</dd>
+      </div>
     }
-  >
-    <Field label="Serial number" name="serial" required autocomplete="off"/>
-    <Field label="Weight in grams" name="weight" required inputmode="decimal" autocomplete="off"/>
-    <button class="primary">"Register"</button>
-  </form>
-  <DataTable table={@table} label="Blades" empty="No blades have been registered yet."/>
+  </dl>
+  <BladesTable listed={@listed}/>
+  if @is_adding { <RegisterDialog on.close={@is_adding = false}/> }
+}
+
+view BladesTable(listed: List<ShownBlade>) {
+  live statuses = Status.all.map(it => FilterOption { value: it.name, label: status_label(it) })
+  live columns = [
+    data_table.column("serial", "Serial number"),
+    data_table.column("weight", "Weight (g)"),
+    data_table.column("status", "Status", options: @statuses),
+    data_table.column("position.rotor_name", "Where"),
+    data_table.column("damage", "Damage", cell_class: "wrap"),
+  ]
+  live table = data_table.table(listed, blade => blade.serial, @columns, default_sort: "serial")
+
+  <DataTable table={@table} label="Blades" empty="No blades have been registered yet.">
+    view cell(blade, field) {
+      match field {
+        "serial" => <BladeLink serial={blade.serial}/>
+        "status" => <BladeBadge status={blade.status}/>
+        "position.rotor_name" => <PositionLink position={blade.position}/>
+        else => "{@table.cell_text(blade, field)}"
+      }
+    }
+  </DataTable>
+}
+
+// This stays open after each blade, since they're usually weighed in batches.
+view RegisterDialog(on.close) {
+  var saved_count = 0
+
+  <dialog.Dialog aria-label="New blades" on.close={on.close()}>
+    <h2>"Register blades"</h2>
+    <form
+      on.submit={
+        await Server.blades.register(form)
+        form.reset()
+        @saved_count += 1
+        Window.focus("new-serial")
+      }
+    >
+      <Field
+        label="Serial number"
+        id="new-serial"
+        name="serial"
+        required
+        autocomplete="off"
+        autofocus
+      />
+      <Field label="Weight in grams" name="weight" required inputmode="decimal" autocomplete="off"/>
+      <footer>
+        <p role="status" class="success tally">
+          if @saved_count > 0 { "{@saved_count.with_noun("blade", "blades")} registered" }
+        </p>
+        <button type="button" on.click={on.close()}>"Done"</button>
+        <button class="primary">"Register"</button>
+      </footer>
+    </form>
+  </dialog.Dialog>
 }

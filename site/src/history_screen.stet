@@ -3,6 +3,7 @@ import icons { Icon }
 import locale
 import ../../src/history { ShownEntry }
 import ../../src/state { Event, Topic }
+import ./blade_parts { BladeLink }
 import ./layout { Shell }
 
 view HistoryScreen() at "/history" in Shell {
@@ -63,7 +64,7 @@ view Sentence(entry: ShownEntry) {
 }
 
 view Blade(entry: ShownEntry) {
-  if entry.serial is some(serial) { <span class="serial">{serial}</span> }
+  if entry.serial is some(serial) { <BladeLink serial={serial}/> }
 }
 
 view Rotor(entry: ShownEntry) {

@@ -3,6 +3,7 @@ import fields
 import extra/data_table
 import ../../share/measures { Grams, Weight }
 import ../../share/rotor_layout { Layout, Slot, max_slots }
+import ./blade_parts { BladeLink }
 
 data PairRow {
   slot: Slot,
@@ -63,7 +64,8 @@ pub view PairsTable(layout: Layout) {
 
 view SlotBlade(layout: Layout, slot: Slot) {
   if layout.blade_in(slot) is some(blade) {
-    <span class="serial">{blade.serial}</span>
+    <BladeLink serial={blade.serial}/>
+    if blade.damage is not none { " " <span class="badge danger">"Damaged"</span> }
   } else {
     <span class="muted">"Empty"</span>
   }

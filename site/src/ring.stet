@@ -87,6 +87,7 @@ view BladeShape(layout: Layout, slot: Slot) {
   <path
     class="blade"
     class.vacant={layout.blade_in(slot) is none}
+    class.damaged={layout.blade_in(slot)?.damage is not none}
     d={outline(layout.slot_count)}
     transform="rotate({angle_of(layout, slot)})"
   />
@@ -131,5 +132,6 @@ fn shorten(serial: Str) -> Text {
 
 fn describe(fitted: Fitted?) -> Text {
   blade = fitted else return "empty"
-  "{blade.serial}, {blade.weight} g"
+  mark = if blade.damage is none { "" } else { ", damaged" }
+  "{blade.serial}, {blade.weight} g{mark}"
 }

@@ -7,6 +7,7 @@ import ../../share/rotor_layout { Fitted, Layout, Slot }
 import ../../src/fitting
 import ../../src/rotors { ShownRotor }
 import ../../src/state { Action }
+import ./blade_parts { BladeLink, DamageButton }
 import ./spare_picker { SparePicker }
 
 pub view SlotPanel(rotor: ShownRotor, slot: Slot, allowed: [Action], on.select: Slot) {
@@ -32,6 +33,7 @@ pub view SlotPanel(rotor: ShownRotor, slot: Slot, allowed: [Action], on.select: 
         <RelativeTime at={blade.fitted_at} is_past={true}/>
       </p>
       <div class="row">
+        if blade.damage is none { <DamageButton key={blade.serial} serial={blade.serial}/> }
         if allowed.has(:fit) {
           <RemoveButton rotor={rotor} slot={slot} serial={blade.serial}/>
         }
@@ -43,11 +45,12 @@ pub view SlotPanel(rotor: ShownRotor, slot: Slot, allowed: [Action], on.select: 
 }
 
 view BladeTile(heading: Str, fitted: Fitted?) {
-  <div class="tile" class.vacant={fitted is none}>
+  <div class="tile" class.vacant={fitted is none} class.damaged={fitted?.damage is not none}>
     <small>{heading}</small>
     if fitted is some(blade) {
       <strong>"{blade.weight} g"</strong>
-      <span class="serial">{blade.serial}</span>
+      <BladeLink serial={blade.serial}/>
+      if blade.damage is some(note) { <small class="danger">"Damaged: {note}"</small> }
     } else {
       <strong>"Empty"</strong>
     }

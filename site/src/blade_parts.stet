@@ -1,0 +1,57 @@
+// What several screens use to show a blade, or to report it as damaged.
+import icons { Icon }
+import widgets/dialog
+import ../../src/blades { Position, Status }
+import ../../src/damage
+import ./layout { Field, FormButtons }
+
+pub view BladeLink(serial: Str) { <a class="serial" href="/blades/{serial}">{serial}</a> }
+
+pub view PositionLink(position: Position?) {
+  if position is some(place) {
+    <a href="/rotors/{place.rotor_id}?slot={place.slot}">"{place.rotor_name}, slot {place.slot}"</a>
+  } else {
+    <span class="muted">"In stock"</span>
+  }
+}
+
+pub view BladeBadge(status: Status) {
+  <span class="badge" class.success={status == :spare} class.danger={status == :damaged}>
+    {status_label(status)}
+  </span>
+}
+
+pub table status_label(status: Status) -> Str {
+  :spare   => "Spare"
+  :fitted  => "Fitted"
+  :damaged => "Damaged"
+}
+
+pub view DamageButton(serial: Str) {
+  var is_reporting = false
+
+  <button on.click={@is_reporting = true}>
+    <Icon name={icons.triangle_alert}/>"Report damage"
+  </button>
+  if @is_reporting {
+    <dialog.Dialog aria-label="Damage to {serial}" on.close={@is_reporting = false}>
+      <h2>"Report damage to {serial}"</h2>
+      <form
+        key={serial}
+        on.submit={
+          await Server.damage.report(serial, form)
+          @is_reporting = false
+        }
+      >
+        <Field
+          label="What's wrong with it?"
+          hint="It can't be fitted again until an engineer passes it as sound."
+          name="note"
+          required
+          autocomplete="off"
+        />
+        <FormButtons submit="Mark as damaged" on.cancel={@is_reporting = false}/>
+      </form>
+    </dialog.Dialog>
+  }
+}
