@@ -117,4 +117,13 @@ pub fn State.history_page(
   }
 }
 
+pub fn State.entry_count(self, _member: Member, rotor_id: Str) -> Int {
+  @history.count_by(it => it.rotor, rotor_id)
+}
+
+// The latest entry in which the rotor's approval was given, withdrawn or cancelled, with its id.
+pub fn State.latest_verdict(self, _member: Member, rotor_id: Str) -> (Text, Entry)? {
+  @history.all_with_key(it => it.verdict, rotor_id).reversed().limit(1).to_list().first()
+}
+
 fn with_id(id: Text, entry: Entry) -> (Text, Entry)? { (id, entry) }

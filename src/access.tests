@@ -38,7 +38,7 @@ const not_for_newcomers = """
   """
 
 const not_for_technicians = """
-  /_calls/rotors/* /_calls/damage/* /_calls/blades/strike_off
+  /_calls/approvals/* /_calls/rotors/* /_calls/damage/* /_calls/blades/strike_off
   except /_calls/rotors/list /_calls/rotors/one /_calls/damage/report
   """
 

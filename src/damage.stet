@@ -3,7 +3,7 @@ import calls { Seen }
 import server/backend { Tx }
 import ./blades
 import ./blades { ShownBlade }
-import ./state { Blade, Note, State }
+import ./state { Blade, Event, Member, Note, State }
 
 // A fitted blade stays in its slot, since nobody has taken it out yet.
 export mutation report(edit db: State, edit tx: Tx, serial: Text, note: Note) {
@@ -13,9 +13,7 @@ export mutation report(edit db: State, edit tx: Tx, serial: Text, note: Note) {
     fail calls.invalid("{serial} has already been reported as damaged: {earlier}")
   }
 
-  rotor_id = db.place_of(member, serial)?.0
-  db.put_blade(serial, Blade { ..blade, damage: note })
-  db.record(edit tx, :damaged(note), serial: serial, rotor_id: rotor_id)
+  set_damage(edit db, edit tx, member, serial, note)
 }
 
 // For a blade that's been repaired, or was reported by mistake.
@@ -25,6 +23,13 @@ export mutation pass_as_sound(edit db: State, edit tx: Tx, seen: Seen<ShownBlade
   blade = db.blade(member, serial)
   if blade.damage is none { fail calls.invalid("{serial} isn't marked as damaged.") }
   seen.check_unchanged(blades.show(db, member, serial))
-  db.put_blade(serial, Blade { ..blade, damage: none })
-  db.record(edit tx, :passed, serial: serial, rotor_id: db.place_of(member, serial)?.0)
+  set_damage(edit db, edit tx, member, serial, none)
+}
+
+fn set_damage(edit db: State, edit tx: Tx, member: Member, serial: Str, damage: Note?) {
+  rotor_id = db.place_of(member, serial)?.0
+  event: Event = if damage is some(note) { :damaged(note) } else { :passed }
+  db.put_blade(serial, Blade { ..db.blade(member, serial), damage })
+  db.record(edit tx, event, serial: serial, rotor_id: rotor_id)
+  if rotor_id is some(id) { db.cancel_approval(edit tx, id) }
 }

@@ -35,6 +35,7 @@ pub fn put_in(edit db: State, edit tx: Tx, rotor_id: Str, slot: Slot, serial: St
 
   db.put_fitting(rotor_id, slot, Fitting { serial, fitted_by: tx.user_id, fitted_at: tx.now })
   db.record(edit tx, :fitted(slot), serial: serial, rotor_id: rotor_id)
+  db.cancel_approval(edit tx, rotor_id)
 }
 
 // Does nothing if the slot is empty.
@@ -43,6 +44,7 @@ pub fn take_out(edit db: State, edit tx: Tx, rotor_id: Str, slot: Slot) {
   fitting = db.fitting(member, rotor_id, slot) else return
   db.remove_fitting(rotor_id, slot)
   db.record(edit tx, :removed(slot), serial: fitting.serial, rotor_id: rotor_id)
+  db.cancel_approval(edit tx, rotor_id)
 }
 
 fn weight_of_spare(db: State, member: Member, serial: Str) -> Weight {

@@ -23,7 +23,7 @@ export query page(user: User, db: State, topic: Topic, before: Text?) -> History
   HistoryPage { entries: found.items.map(((id, entry)) => show(db, id, entry)), older: found.next }
 }
 
-fn show(db: State, id: Str, entry: Entry) -> ShownEntry {
+pub fn show(db: State, id: Str, entry: Entry) -> ShownEntry {
   Entry { at, author_id, event, serial, rotor } = entry
   ShownEntry { id, at, author: account.name_of(db, author_id), event, serial, rotor }
 }

@@ -4,9 +4,24 @@ import server/backend { Tx, User }
 import ../share/measures { Tolerance }
 import ../share/rotor_layout { Fitted, Layout, Slot, SlotCount }
 import ./account
+import ./history
+import ./history { ShownEntry }
 import ./state { Member, Rotor, RotorName, State }
 
-pub data ShownRotor { key id: Text, name: Text, layout: Layout }
+pub type Stage = building | damaged | ready | approved
+
+// A rotor at one point in its history. Anything that's recorded about it makes a new revision.
+pub data Revision { rotor_id: Text, number: Int }
+
+// `verdict` says who last gave, withdrew or cancelled its approval.
+pub data ShownRotor {
+  key id: Text,
+  name: Text,
+  layout: Layout,
+  stage: Stage,
+  verdict: ShownEntry?,
+  revision: Revision,
+}
 
 export query list(user: User, db: State) -> List<ShownRotor> {
   member = state.member(user)
@@ -19,11 +34,25 @@ pub fn show(db: State, member: Member, id: Str) -> ShownRotor {
   rotor = db.rotor(member, id)
   var blades = List<Fitted?>()
   for slot in 1..=rotor.slot_count { blades.push(show_blade(db, member, id, slot)) }
+  layout = Layout { slot_count: rotor.slot_count, tolerance: rotor.tolerance, blades }
   ShownRotor {
     id,
     name: rotor.name,
-    layout: Layout { slot_count: rotor.slot_count, tolerance: rotor.tolerance, blades },
+    stage: stage_of(rotor, layout),
+    layout,
+    verdict: db.latest_verdict(member, id).map(((key, entry)) => history.show(db, key, entry)),
+    revision: revision(db, member, id),
   }
+}
+
+pub fn revision(db: State, member: Member, rotor_id: Str) -> Revision {
+  Revision { rotor_id, number: db.entry_count(member, rotor_id) }
+}
+
+fn stage_of(rotor: Rotor, layout: Layout) -> Stage {
+  if not layout.damaged_slots().is_empty() { return :damaged }
+  if not layout.empty_slots().is_empty() { return :building }
+  if rotor.approval is none { :ready } else { :approved }
 }
 
 fn show_blade(db: State, member: Member, rotor_id: Str, slot: Slot) -> Fitted? {

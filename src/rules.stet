@@ -51,6 +51,18 @@ pub State is saved_state.Stored {
     kept_only_designers = tx.keeps_rule("only an engineer sets up a rotor", only_designers)
     proved require kept_only_designers
 
+    only_approvers = rotors.all_changes(before.rotors, (_, old_rotor, rotor) => {
+      approval = rotor?.approval else return true
+      old_rotor?.approval == approval or (role == :engineer and approval.engineer_id == tx.user_id)
+    })
+
+    kept_only_approvers = tx.keeps_rule("only an engineer approves a rotor", only_approvers)
+    proved require kept_only_approvers
+
+    kept_cancelling =
+      tx.keeps_rule("any change cancels a rotor's approval", cancels_approvals(before, after))
+    proved require kept_cancelling
+
     only_added_to = history.all_changes(before.history, (_, old_entry, entry) => {
       old_entry is none and entry?.author_id == tx.user_id and entry?.at == tx.now
     })
@@ -80,6 +92,18 @@ pub State is saved_state.Stored {
       keeps_pairs_matched(before, after),
     )
     proved require kept_matches
+
+    // This only looks at new approvals, since any later change cancels one.
+    only_finished = after.rotors.all_changes(before.rotors, (id, old_rotor, new_rotor) => {
+      rotor = new_rotor else return true
+      rotor.approval is none
+        or old_rotor?.approval == rotor.approval
+        or after.is_finished(id, rotor)
+    })
+
+    kept_only_finished =
+      checks.keeps_rule("an approved rotor has a sound blade in every slot", only_finished)
+    proved require kept_only_finished
   }
 }
 
@@ -87,6 +111,24 @@ fn has_same_set_up(old_rotor: Rotor?, rotor: Rotor?) -> Bool {
   old_rotor?.name == rotor?.name
     and old_rotor?.slot_count == rotor?.slot_count
     and old_rotor?.tolerance == rotor?.tolerance
+}
+
+// An approval covers which blade is in each slot, the state of each blade, and the tolerance.
+fn cancels_approvals(before: State, after: State) -> Bool {
+  for_slots =
+    after.fittings.all_changes(before.fittings, (place, _, _) => { not after.is_approved(place.0) })
+
+  for_blades = after.blades.all_changes(before.blades, (serial, old_blade, _) => {
+    if old_blade is none { return true }  // A blade that's only now being registered is in no slot.
+    (place, _) = after.fittings.find(it => it.serial, serial) else return true
+    not after.is_approved(place.0)
+  })
+
+  for_tolerances = after.rotors.all_changes(before.rotors, (id, old_rotor, rotor) => {
+    old_rotor?.tolerance == rotor?.tolerance or not after.is_approved(id)
+  })
+
+  for_slots and for_blades and for_tolerances
 }
 
 // A fitting can be left hanging by a change to itself, to its blade or to its rotor.
@@ -158,4 +200,25 @@ fn State.are_all_matched(self, rotor_id: Str, rotor: Rotor) -> Bool {
   }
 
   true
+}
+
+fn State.is_approved(self, rotor_id: Str) -> Bool { @rotors.get(rotor_id)?.approval is not none }
+
+fn State.is_finished(self, rotor_id: Str, rotor: Rotor) -> Bool {
+  claim result == @has_sound_blades(rotor_id, rotor.slot_count)
+
+  for slot in 1..=rotor.slot_count {
+    blade = @blade_at(rotor_id, slot) else return false
+    if blade.damage is not none { return false }
+  }
+
+  true
+}
+
+pub spec fn State.has_sound_blades(self, rotor_id: Str, slot_count: Int) -> Bool {
+  every slot in 1..=slot_count {
+    @fittings.row((rotor_id, slot)) is some(fitting)
+      and @blades.row(fitting.serial) is some(blade)
+      and blade.damage is none
+  }
 }

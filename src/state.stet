@@ -25,7 +25,14 @@ pub type Note = Text
 
 pub data Blade { weight: Weight, damage: Note? = none }
 
-pub data Rotor { name: RotorName, slot_count: SlotCount, tolerance: Tolerance }
+pub data Approval { engineer_id: Text, at: Moment }
+
+pub data Rotor {
+  name: RotorName,
+  slot_count: SlotCount,
+  tolerance: Tolerance,
+  approval: Approval? = none,
+}
 
 pub data RotorIndexes { name: store.Index<Text> }
 
@@ -54,6 +61,9 @@ pub type Event =
   | fitted(Slot)
   | removed(Slot)
   | set_up(slot_count: SlotCount, tolerance: Tolerance)
+  | approved
+  | approval_withdrawn(Note)
+  | approval_cancelled
 
 // The name is the one that the rotor had at the time, so that it outlasts the rotor.
 pub data Mention { id: Text, name: Text }
@@ -61,12 +71,20 @@ pub data Mention { id: Text, name: Text }
 // A line of the history, which is about a blade, a rotor or both.
 pub data Entry { at: Moment, author_id: Text, event: Event, serial: Text?, rotor: Mention? }
 
-pub data EntryIndexes { serial: store.Index<Text>, rotor: store.Index<Text> }
+pub data EntryIndexes {
+  serial: store.Index<Text>,
+  rotor: store.Index<Text>,
+  verdict: store.Index<Text>,
+}
 
 pub EntryIndexes is store.Indexes<Text, Entry> {
   fn add_keys(edit self, _id: Text, entry: Entry) {
     if entry.serial is some(serial) { @serial.add(serial) }
-    if entry.rotor is some(rotor) { @rotor.add(rotor.id) }
+    rotor = entry.rotor else return
+    @rotor.add(rotor.id)
+    if entry.event is :approved | :approval_withdrawn(_) | :approval_cancelled {
+      @verdict.add(rotor.id)
+    }
   }
 }
 
@@ -103,12 +121,22 @@ pub fn State.remove_blade(edit self, serial: Str) { @blades.remove(serial) }
 
 pub fn State.add_rotor(edit self, id: Str, take rotor: Rotor) { @rotors.insert(id, rotor) }
 
+pub fn State.put_rotor(edit self, id: Str, take rotor: Rotor) { @rotors.put(id, rotor) }
+
 pub fn State.put_fitting(edit self, rotor_id: Str, slot: Slot, take fitting: Fitting) {
   @fittings.put((rotor_id, slot), fitting)
 }
 
 pub fn State.remove_fitting(edit self, rotor_id: Str, slot: Slot) {
   @fittings.remove((rotor_id, slot))
+}
+
+// Does nothing if the rotor isn't approved.
+pub fn State.cancel_approval(edit self, edit tx: Tx, rotor_id: Str) {
+  rotor = @rotors.get(rotor_id) else return
+  if rotor.approval is none { return }
+  @rotors.put(rotor_id, Rotor { ..rotor, approval: none })
+  @record(edit tx, :approval_cancelled, rotor_id: rotor_id)
 }
 
 // Adds to the history. The rotor has to be in the register at this point.

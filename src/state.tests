@@ -105,3 +105,40 @@ test "only an engineer passes or strikes off a blade" {
 test "a damaged blade is never fitted" {
   expect broken_by(:admin, with_damage("D"), db => force_fit(edit db, 4, "D")).contains("damaged")
 }
+
+fn finished_state() -> State {
+  var sample = sample_state()
+  force_fit(edit sample, 4, "D")
+  sample
+}
+
+fn force_approval(edit db: State, engineer_id: Str = "me") {
+  edit_rig(edit db, rig => { rig.approval = Approval { engineer_id, at: Moment.epoch() } })
+}
+
+test "only an engineer approves a rotor, and in their own name" {
+  (rule, before) = ("only an engineer approves", finished_state())
+  other = each(Role.waiting, Role.technician, Role.admin)
+  expect broken_by(:engineer, before, db => force_approval(edit db)) == ""
+  expect broken_by(:engineer, before, db => force_approval(edit db, "bo")).contains(rule)
+  expect broken_by(other, before, db => force_approval(edit db)).contains(rule)
+}
+
+test "an approved rotor has a sound blade in every slot" {
+  var damaged = with_damage(each("A", "D"))
+  force_fit(edit damaged, 4, "D")
+  expect broken_by(:engineer, db => force_approval(edit db)).contains("every slot")
+  expect broken_by(:engineer, damaged, db => force_approval(edit db)).contains("every slot")
+}
+
+test "any change cancels a rotor's approval" {
+  rule = "cancels"
+  var before = finished_state()
+  force_approval(edit before)
+  cracked = Blade { weight: 100, damage: "Cracked" }
+  expect broken_by(:admin, before, db => db.fittings.remove(("rig", 1))).contains(rule)
+  expect broken_by(:admin, before, db => db.blades.put("A", cracked)).contains(rule)
+  expect broken_by(:admin, before, db => db.blades.put("E", cracked)) == ""
+  expect broken_by(:admin, before, db => edit_rig(edit db, rig => { rig.tolerance = 2 }))
+    .contains(rule)
+}

@@ -1,7 +1,9 @@
 // A small team with one rotor, which most scenes start from.
+import calls { Seen }
 import server/scenarios { TestClient }
 import ../share/measures { Weight }
 import ../share/rotor_layout { Slot }
+import ./approvals
 import ./blades { ShownBlade }
 import ./damage
 import ./fitting
@@ -40,6 +42,10 @@ pub fn Workshop.remove(self, slot: Slot, serial: Str) {
 }
 
 pub fn Workshop.damage(self, serial: Str) { @tess.send(Server.damage.report(serial, "Cracked")) }
+
+pub fn Workshop.approve(self) {
+  @eve.send(Server.approvals.approve(Seen.of(@rotor().revision)))
+}
 
 pub fn Workshop.blade(self, serial: Str) -> ShownBlade { @eve.send(Server.blades.one(serial)) }
 

@@ -57,6 +57,13 @@ view Sentence(entry: ShownEntry) {
     :removed(slot) => {
       <Blade entry={entry}/>" was removed from slot {slot} of "<Rotor entry={entry}/>"."
     }
+    :approved => { <Rotor entry={entry}/>" was approved." }
+    :approval_withdrawn(reason) => {
+      "The approval of "<Rotor entry={entry}/>" was withdrawn: {reason}"
+    }
+    :approval_cancelled => {
+      "The approval of "<Rotor entry={entry}/>" was cancelled by a change."
+    }
     :set_up(slot_count, tolerance) => {
       <Rotor entry={entry}/>" was set up with {slot_count} slots and a tolerance of {tolerance} g."
     }
@@ -79,6 +86,8 @@ view EventIcon(event: Event) {
     :struck_off => <Icon name={icons.trash_2}/>
     :fitted(_) => <Icon name={icons.plus}/>
     :removed(_) => <Icon name={icons.minus}/>
+    :approved => <Icon name={icons.badge_check} class="success"/>
+    :approval_withdrawn(_) | :approval_cancelled => <Icon name={icons.badge_x} class="warning"/>
     :set_up(_, _) => <Icon name={icons.fan}/>
   }
 }

@@ -1,0 +1,47 @@
+// An engineer's approval of a finished layout. `State.cancel_approval` ends one when that changes.
+import calls { Seen }
+import server/backend { Tx }
+import ./account
+import ./rotors
+import ./rotors { Revision }
+import ./state { Approval, Member, Note, Rotor, State }
+
+export mutation approve(edit db: State, edit tx: Tx, seen: Seen<Revision>) {
+  member = state.permit(tx, :approve)
+  id = seen.value.rotor_id
+  rotor = db.rotor(member, id)
+  if rotor.approval is some(earlier) {
+    fail calls.invalid(
+      "{account.name_of(db, earlier.engineer_id)} has already approved this rotor."
+    )
+  }
+
+  seen.check_unchanged(
+    rotors.revision(db, member, id),
+    message: "This rotor has changed since you saw it. Check the layout, and then approve it again.",
+  )
+  check_is_finished(db, member, id, rotor)
+  db.put_rotor(id, Rotor { ..rotor, approval: Approval { engineer_id: tx.user_id, at: tx.now } })
+  db.record(edit tx, :approved, rotor_id: id)
+}
+
+fn check_is_finished(db: State, member: Member, id: Str, rotor: Rotor) {
+  claim succeeds == db.has_sound_blades(id, rotor.slot_count)
+
+  for slot in 1..=rotor.slot_count {
+    fitting = db.fitting(member, id, slot) else fail calls.invalid("Slot {slot} is still empty.")
+    if db.blade(member, fitting.serial).damage is not none {
+      fail calls.invalid("The blade in slot {slot} is damaged.")
+    }
+  }
+}
+
+export mutation withdraw(edit db: State, edit tx: Tx, seen: Seen<Revision>, reason: Note) {
+  member = state.permit(tx, :approve)
+  id = seen.value.rotor_id
+  rotor = db.rotor(member, id)
+  if rotor.approval is none { fail calls.invalid("This rotor is no longer approved.") }
+  seen.check_unchanged(rotors.revision(db, member, id))
+  db.put_rotor(id, Rotor { ..rotor, approval: none })
+  db.record(edit tx, :approval_withdrawn(reason), rotor_id: id)
+}

@@ -1,0 +1,109 @@
+import tasks
+import server/scenarios { kill, start }
+import ./account { signed_in }
+import ./damage
+import ./fitting
+import ./main { play }
+import ./people { engineer }
+import ./workshop { empty_rig, full_rig }
+
+with scenarios
+
+test "only a finished layout can be approved" {
+  play(() => {
+    shop = empty_rig()
+    for index, serial in ["A", "B", "C"] { shop.fit(index + 1, serial) }
+    expect shop.rotor().stage == :building
+    expect shop.approve() fails e and e.message == "Slot 4 is still empty."
+    shop.fit(4, "D")
+    shop.damage("D")
+    expect shop.rotor().stage == :damaged
+    expect shop.approve() fails e and e.message == "The blade in slot 4 is damaged."
+    shop.eve.send(Server.damage.pass_as_sound(Seen.of(shop.blade("D"))))
+    expect shop.rotor().stage == :ready
+    shop.approve()
+    kill()
+    start([])
+    expect shop.rotor().stage == :approved
+  })
+}
+
+test "neither a technician nor an admin can give or withdraw an approval" {
+  play(() => {
+    shop = full_rig()
+    other = if each(true, false) { copy shop.tess } else { signed_in("admin") }
+    refusal = "Only an engineer can give or withdraw an approval."
+    expect other.send(Server.approvals.approve(Seen.of(shop.rotor().revision))) fails e
+      and e.message == refusal
+    shop.approve()
+    expect other.send(Server.approvals.withdraw(Seen.of(shop.rotor().revision), "No")) fails e
+      and e.message == refusal
+  })
+}
+
+test "a change cancels the approval, and undoing it doesn't bring that back" {
+  play(() => {
+    shop = full_rig()
+    shop.approve()
+    if each(true, false) {
+      shop.remove(2, "B")
+      shop.fit(2, "B")
+    } else {
+      shop.damage("B")
+      shop.eve.send(Server.damage.pass_as_sound(Seen.of(shop.blade("B"))))
+    }
+
+    expect shop.slots() == "A B C D" and shop.rotor().stage == :ready
+  })
+}
+
+test "work on the stock or on another rotor leaves an approval alone, and so does a refusal" {
+  play(() => {
+    shop = full_rig()
+    shop.approve()
+    shop.register([("E", 50), ("F", 50)])
+    shop.damage("E")
+    shop.tess.send(Server.fitting.fit(shop.eve.send(Server.rotors.create("Rig B", 2, 1)), 1, "F"))
+    expect shop.remove(1, "B") fails _
+    expect shop.rotor().stage == :approved
+  })
+}
+
+test "an engineer can't approve a layout that changed after they saw it, even if it changed back" {
+  play(() => {
+    shop = full_rig()
+    shop.register([("E", 100)])
+    approving = Server.approvals.approve(Seen.of(shop.rotor().revision))
+    shop.remove(1, "A")
+    shop.fit(1, each("E", "A"))
+    expect shop.eve.send(approving) fails e and e.message.contains("has changed since you saw it")
+  })
+}
+
+test "a late approval doesn't undo another engineer's withdrawal" {
+  play(() => {
+    (shop, ed) = (full_rig(), engineer("ed"))
+    late = Server.approvals.approve(Seen.of(shop.rotor().revision))
+    shop.approve()
+    expect ed.send(late) fails e and e.message == "eve has already approved this rotor."
+    shop.eve.send(Server.approvals.withdraw(Seen.of(shop.rotor().revision), "Wrong rig"))
+    expect ed.send(late) fails e and e.code == "changed_elsewhere"
+    expect shop.rotor().stage == :ready
+  })
+}
+
+test "if an approval races a removal, the rotor ends up unapproved whichever wins" {
+  play(() => {
+    shop = full_rig()
+    approving = Server.approvals.approve(Seen.of(shop.rotor().revision))
+    simulate(only: [], () => {
+      _ = tasks.map_index(2, i => match i {
+        0 => shop.eve.post_call(approving)
+        else => shop.tess.post_call(Server.fitting.remove(shop.rotor_id, 1, "A"))
+      })
+
+      shop.fit(1, "A")
+      expect shop.rotor().stage == :ready
+    })
+  })
+}
