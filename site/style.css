@@ -32,6 +32,12 @@ fieldset[name=code] { display: contents }
 .rotor-card h2 { font-size: 1.1rem; overflow-wrap: anywhere }
 
 /* One rotor */
+.standing { --tone: var(--primary-text); display: flex; flex-wrap: wrap; align-items: center; gap: 0.5rem 0.85rem; min-height: 3.75rem; padding: 0.65rem 1rem; border: 1px solid color-mix(in srgb, var(--tone) 30%, transparent); border-radius: var(--radius); background: color-mix(in srgb, var(--tone) 7%, var(--card)) }
+.standing[data-stage=damaged] { --tone: var(--destructive) }
+.standing[data-stage=ready] { --tone: var(--warning) }
+.standing[data-stage=approved] { --tone: var(--success) }
+.standing > svg { width: 1.4rem; height: 1.4rem; color: var(--tone) }
+.standing > div { flex: 1 1 14rem; overflow-wrap: anywhere }
 .bench { display: grid; grid-template-columns: minmax(0, 1fr) minmax(20rem, 27rem); align-items: start; gap: 2rem }
 @media (width < 52rem) { .bench { grid-template-columns: minmax(0, 1fr); gap: 1rem } }
 .serial { font-family: var(--font-mono, ui-monospace, monospace); font-size: 0.93em; overflow-wrap: anywhere }

@@ -1,8 +1,10 @@
 import tasks
-import server/scenarios { kill, start }
+import test_tabs { BrowserTab, css }
+import server/scenarios { becomes_true, kill, start }
 import ./account { signed_in }
 import ./damage
 import ./fitting
+import ./history { sentences }
 import ./main { play }
 import ./people { engineer }
 import ./workshop { empty_rig, full_rig }
@@ -105,5 +107,81 @@ test "if an approval races a removal, the rotor ends up unapproved whichever win
       shop.fit(1, "A")
       expect shop.rotor().stage == :ready
     })
+  })
+}
+
+// ## Through the page
+
+fn banner(tab: BrowserTab) -> List<Text> { tab.texts(css(".standing strong, .standing p")) }
+
+test "an engineer approves, and sees who cancelled that" with test_tabs {
+  play(() => {
+    shop = full_rig()
+    address: Text = "/rotors/{shop.rotor_id}"
+    (desk, bench) = (shop.eve.open_tab(address), shop.tess.open_tab(address))
+    expect banner(bench) == ["The layout is finished, and needs an engineer's approval."]
+    expect not bench.is_visible("Approve layout")
+    desk.click("Approve layout")
+    expect banner(desk)[1].starts_with("Approved by eve on Mar 1, 2027")
+    expect becomes_true(15s, () => bench.is_visible("This layout is approved for test."))
+
+    bench.click("Remove blade")
+    expect bench.is_visible("This cancels the rotor's approval.")
+    bench.click("Remove")
+    expect becomes_true(15s, () => desk.is_visible("1 slot is still empty."))
+    expect banner(desk)[1].starts_with("A change by tess cancelled the last approval")
+    desk.click(css("[role=tab]", text: "History"))
+    expect sentences(desk)[..3] == [
+      "The approval of Rig A was cancelled by a change.",
+      "A was removed from slot 1 of Rig A.",
+      "Rig A was approved.",
+    ]
+  })
+}
+
+test "Approve is stopped once if the layout changed while the screen was open" with test_tabs {
+  play(() => {
+    shop = full_rig()
+    shop.register([("E", 100)])
+    desk = shop.eve.open_tab("/rotors/{shop.rotor_id}")
+    shop.remove(1, "A")
+    shop.fit(1, "E")
+    expect becomes_true(15s, () => desk.is_visible("Slot 1: E, 100.00 g"))
+    desk.click("Approve layout")
+    expect desk.has_text(css("body"), "changed since") and shop.rotor().stage == :ready
+    desk.click("Approve layout")
+    expect shop.rotor().stage == :approved
+  })
+}
+
+test "an engineer withdraws an approval, and the team sees why" with test_tabs {
+  play(() => {
+    shop = full_rig()
+    shop.approve()
+    desk = shop.eve.open_tab("/rotors/{shop.rotor_id}")
+    desk.click("Withdraw approval")
+    desk.type("Reason", "Scales out of calibration")
+    desk.click("Withdraw")
+    news = banner(shop.tess.open_tab(desk.address()))[1]
+    expect news.starts_with("eve withdrew") and news.ends_with(": Scales out of calibration")
+  })
+}
+
+test "the first screen counts the rotors at each stage, and opens one at its damage"
+    with test_tabs {
+  play(() => {
+    shop = full_rig()
+    for name in ["Zed", "alpha"] { _ = shop.eve.send(Server.rotors.create(name, 6, 2.5)) }
+    shop.damage("D")
+    shop.damage("B")
+    shop.remove(1, "A")
+    tab = shop.tess.open_tab("/")
+    expect tab.texts(css(".stats dd")) == ["2", "1", "0", "0"]
+    expect tab.texts(css(".rotor-card h2")) == ["alpha", "Rig A", "Zed"]
+    expect tab.texts(css(".rotor-card .badge")) == ["Being built", "Needs repair", "Being built"]
+    expect tab.texts(css(".rotor-card p"))[2..4] == ["3 of 4 blades fitted", "Tolerance 1.00 g"]
+    tab.click("Rig A")
+    expect banner(tab) == ["The blades in slots 2 and 4 are damaged."]
+    expect tab.is_visible("Slots 2 and 4")
   })
 }

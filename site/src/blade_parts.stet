@@ -45,7 +45,7 @@ pub view DamageButton(serial: Str) {
       >
         <Field
           label="What's wrong with it?"
-          hint="It can't be fitted again until an engineer passes it as sound."
+          hint="This cancels any approval of the rotor that it's in. It can't be fitted again until an engineer passes it as sound."
           name="note"
           required
           autocomplete="off"

@@ -8,20 +8,26 @@ import ./layout { Shell }
 import ./pairs_table { PairsTable }
 import ./ring { Ring }
 import ./slot_panel { SlotPanel }
+import ./standing { StageBadge, StandingBanner }
 
 view RotorScreen(id: Text, edit slot: Int? = none) at "/rotors/{id}" in Shell {
   live me = await Server.account.me()
   live rotor = await Server.rotors.one(id)
   live layout = @rotor.layout
-  live selected = @layout.slot_numbered(@slot else 1) else 1
+
+  // This doesn't follow the layout, or someone else's change would move the panel from under a
+  // click.
+  var first_slot = most_urgent_slot(@layout)
+  live selected = @layout.slot_numbered(@slot else @first_slot) else @first_slot
 
   <title>{@rotor.name}</title>
   <header>
     <hgroup>
-      <h1>{@rotor.name}</h1>
+      <h1 class="titled">{@rotor.name} <StageBadge stage={@rotor.stage}/></h1>
       <p>"{@layout.slot_count} slots · opposite blades within {@layout.tolerance} g"</p>
     </hgroup>
   </header>
+  <StandingBanner rotor={@rotor} may_approve={@me.allowed.has(:approve)}/>
   <div class="bench">
     <Ring layout={@layout} selected={@selected} on.select={@slot = value}>
       <HubText layout={@layout} slot={@selected}/>
@@ -35,6 +41,10 @@ view RotorScreen(id: Text, edit slot: Int? = none) at "/rotors/{id}" in Shell {
     />
   </div>
   <Details rotor={@rotor}/>
+}
+
+fn most_urgent_slot(layout: Layout) -> Slot {
+  layout.damaged_slots().first() else layout.empty_slots().first() else 1
 }
 
 table Detail | label: Str {

@@ -2,9 +2,10 @@
 import icons { Icon }
 import router
 import widgets/dialog
-import ../../src/rotors { ShownRotor }
+import ../../src/rotors { ShownRotor, Stage }
 import ./layout { Field, FormButtons, Shell }
 import ./ring { MiniRing }
+import ./standing { StageBadge, stage_label }
 import ../../src/account
 
 view RotorsScreen() at "/" in Shell {
@@ -14,7 +15,7 @@ view RotorsScreen() at "/" in Shell {
 
   <title>"Rotors"</title>
   <header>
-    <hgroup><h1>"Rotors"</h1></hgroup>
+    <hgroup><h1>"Rotors"</h1><p>"Each test rotor, and what it needs next."</p></hgroup>
     if @me.allowed.has(:set_up) {
       <button class="primary" on.click={@is_adding = true}>
         <Icon name={icons.plus}/>"New rotor"
@@ -28,6 +29,14 @@ view RotorsScreen() at "/" in Shell {
         "There are no rotors yet. An engineer sets one up, and technicians then fit its blades."
       </p>
     </div>
+  } else {
+    <dl class="stats">
+      for stage in Stage.all {
+        <div>
+          <dt>{stage_label(stage)}</dt><dd>"{@all_rotors.count(it => it.stage == stage)}"</dd>
+        </div>
+      }
+    </dl>
   }
   <ul class="rotor-cards">
     for rotor in @all_rotors { <RotorCard rotor={rotor}/> }
@@ -43,6 +52,7 @@ view RotorCard(rotor: ShownRotor) {
       <MiniRing layout={@layout}/>
       <div>
         <h2>{rotor.name}</h2>
+        <StageBadge stage={rotor.stage}/>
         <p class="muted">"{@layout.fitted().size} of {@layout.slot_count} blades fitted"</p>
         <p class="muted">"Tolerance {@layout.tolerance} g"</p>
       </div>

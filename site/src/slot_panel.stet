@@ -74,7 +74,9 @@ view RemoveButton(rotor: ShownRotor, slot: Slot, serial: Str) {
   action remove(removed: Text) {
     skip if running
 
-    if not await dialog.confirm("Remove {removed} from slot {slot}?", accept: "Remove") { return }
+    question: Text = "Remove {removed} from slot {slot}?"
+    detail = if rotor.stage == :approved { "This cancels the rotor's approval." } else { "" }
+    if not await dialog.confirm(question, detail, accept: "Remove") { return }
     await Server.fitting.remove(rotor.id, slot, removed)
     toasts.show("{removed} is back in stock.", kind: :success)
   }
