@@ -34,6 +34,10 @@ pub fn Layout.opposite(self, slot: Slot) -> Slot { opposite(slot, @slot_count) }
 
 pub fn Layout.fitted(self) -> List<Fitted> { @blades.filter_map(blade => blade) }
 
+pub fn Layout.needs_blade(self, slot: Slot) -> Bool {
+  slot <= @slot_count and (@blade_in(slot) is none or @blade_in(slot)?.damage is not none)
+}
+
 pub fn Layout.empty_slots(self) -> List<Slot> { @slots_where(blade => blade is none) }
 
 pub fn Layout.damaged_slots(self) -> List<Slot> { @slots_where(blade => blade?.damage is not none) }

@@ -68,8 +68,23 @@ pub fn State.place_of(self, _member: Member, serial: Str) -> Place? {
 
 // The blades that could be fitted, with the lightest first.
 pub fn State.spares(self, _member: Member) -> List<Spare> {
+  claim matching.is_lightest_first(result)
+
+  // They're just the undamaged blades that are in no slot, with the weights that are registered.
+  claim every spare in result { @is_spare(spare) }
+  claim every spare: Spare {
+    if @is_spare(spare) { result.has(spare) }
+  }
+
   var spares = List<Spare>()
-  for (serial, blade) in @blades.all().to_list() {
+  stock = @blades.all().to_list()
+  for done, (serial, blade) in stock {
+    invariant every (earlier, row) in stock[..done] {
+      if row.damage is none and not @is_fitted(earlier) {
+        spares.has(Spare { serial: earlier, weight: row.weight })
+      }
+    }
+
     if blade.damage is none and not @is_fitted(serial) {
       spares.push(Spare { serial, weight: blade.weight })
     }
@@ -77,6 +92,11 @@ pub fn State.spares(self, _member: Member) -> List<Spare> {
 
   spares.sort_by(spare => spare.weight)
   spares
+}
+
+spec fn State.is_spare(self, spare: Spare) -> Bool {
+  @blades.row(spare.serial) == Blade { weight: spare.weight, damage: none }
+    and not @is_fitted(spare.serial)
 }
 
 // ## Rotors

@@ -60,7 +60,7 @@ fn set_up_users(name: Str) -> Customer {
       (leaver, "/_calls/account/me /_calls/blades/* /_calls/people/*"),
       (newcomer, not_for_newcomers),
       (tess, not_for_technicians),
-      (eve, "/_calls/fitting/*"),
+      (eve, "/_calls/fitting/* /_calls/offers/* except /_calls/offers/advice"),
     ],
   }
 }

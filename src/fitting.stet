@@ -2,9 +2,12 @@
 // `put_in` or `take_out`.
 import calls
 import server/backend { Tx }
-import ../share/measures { Weight, are_matched, difference }
+import ../share/measures { Spare, Weight, are_matched, difference }
 import ../share/rotor_layout { Slot, opposite }
 import ./state { Fitting, Member, Rotor, State }
+
+// Putting a spare in a slot, in place of the blade that's there, if any.
+pub data Move { slot: Slot, outgoing: Text?, incoming: Spare }
 
 export mutation fit(edit db: State, edit tx: Tx, rotor_id: Text, slot: Slot, serial: Text) {
   put_in(edit db, edit tx, rotor_id, slot, serial)
@@ -20,7 +23,22 @@ export mutation remove(edit db: State, edit tx: Tx, rotor_id: Text, slot: Slot, 
   take_out(edit db, edit tx, rotor_id, slot)
 }
 
-pub fn put_in(edit db: State, edit tx: Tx, rotor_id: Str, slot: Slot, serial: Str) {
+// All the old blades come out first, or the first of a pair would have to match one that's leaving.
+pub fn make_moves(edit db: State, edit tx: Tx, rotor_id: Str, moves: [Move]) {
+  for move in moves {
+    invariant db.has_same_slots_as(old db)
+
+    take_out(edit db, edit tx, rotor_id, move.slot)
+  }
+
+  for move in moves {
+    invariant db.has_same_slots_as(old db)
+
+    put_in(edit db, edit tx, rotor_id, move.slot, move.incoming.serial)
+  }
+}
+
+fn put_in(edit db: State, edit tx: Tx, rotor_id: Str, slot: Slot, serial: Str) {
   member = state.permit(tx, :fit)
   rotor = db.rotor(member, rotor_id)
   if slot > rotor.slot_count { fail calls.invalid("{rotor.name} has no slot {slot}.") }
@@ -39,7 +57,7 @@ pub fn put_in(edit db: State, edit tx: Tx, rotor_id: Str, slot: Slot, serial: St
 }
 
 // Does nothing if the slot is empty.
-pub fn take_out(edit db: State, edit tx: Tx, rotor_id: Str, slot: Slot) {
+fn take_out(edit db: State, edit tx: Tx, rotor_id: Str, slot: Slot) {
   member = state.permit(tx, :fit)
   fitting = db.fitting(member, rotor_id, slot) else return
   db.remove_fitting(rotor_id, slot)

@@ -8,6 +8,7 @@ import ./blades
 import ./damage
 import ./fitting
 import ./history
+import ./offers
 import ./people
 import ./reset
 import ./rotors
@@ -28,6 +29,7 @@ pub fn add(edit router: backend.Router) {
   damage.add_routes(edit router)
   fitting.add_routes(edit router)
   history.add_routes(edit router)
+  offers.add_routes(edit router)
   people.add_routes(edit router)
   reset.add_routes(edit router)
   rotors.add_routes(edit router)

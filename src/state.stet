@@ -11,6 +11,7 @@ import server/saved_state
 import server/store
 import ../share/measures { Spare, Tolerance, Weight, are_matched }
 import ../share/rotor_layout { Slot, SlotCount, opposite }
+import ./matching
 import ./roles
 import ./roles { Role }
 

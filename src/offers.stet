@@ -1,0 +1,91 @@
+// What the app offers for a slot that's empty or has a damaged blade.
+import calls { Seen }
+import server/backend { Tx, User }
+import ../share/measures { Grams, Spare, Weight, are_matched, difference }
+import ../share/rotor_layout { Layout, Slot }
+import ./fitting
+import ./fitting { Move }
+import ./matching
+import ./rotors
+import ./state { Member, State }
+
+// The first move is for the slot itself. A pair has a second, for the opposite slot. `difference`
+// is how far apart the two slots would then be.
+pub data Offer { rotor_id: Text, slot: Slot, moves: List<Move>, difference: Grams }
+
+// `closest` is the spare that's nearest to the opposite blade, even if it's out of tolerance. It
+// lets the page say why no single spare would do.
+pub data Advice { offer: Offer?, closest: Spare? }
+
+export query advice(user: User, db: State, rotor_id: Text, slot: Slot) -> Advice {
+  advice_for(db, state.member(user), rotor_id, slot)
+}
+
+// This works the offer out again, so a pair isn't fitted if a single spare has turned up since.
+export mutation accept(edit db: State, edit tx: Tx, seen: Seen<Offer>) {
+  member = state.permit(tx, :fit)
+  offer = advice_for(db, member, seen.value.rotor_id, seen.value.slot).offer
+    else fail calls.invalid("That offer no longer stands, since the slot or the stock has changed.")
+
+  seen.check_unchanged(offer, message: "The offer has changed since you saw it. Check the new one.")
+  fitting.make_moves(edit db, edit tx, offer.rotor_id, offer.moves)
+}
+
+fn advice_for(db: State, member: Member, rotor_id: Str, slot: Slot) -> Advice {
+  claim if succeeds and result.offer is some(offer) {
+    offer.rotor_id == rotor_id and offer.slot == slot
+  }
+
+  layout = rotors.show(db, member, rotor_id).layout
+  if not layout.needs_blade(slot) { return Advice { offer: none, closest: none } }
+  spares = db.spares(member)
+  across = layout.blade_in(layout.opposite(slot))
+  Advice {
+    offer: offer_for(rotor_id, layout, slot, spares),
+    closest: if across is some(blade) { matching.closest(spares, blade.weight) } else { none },
+  }
+}
+
+fn offer_for(rotor_id: Str, layout: Layout, slot: Slot, spares: [Spare]) -> Offer? {
+  proved require matching.is_lightest_first(spares)
+
+  // The opposite blade is never disturbed if a spare could have been matched to it.
+  claim if result is some(offer) and layout.blade_in(layout.opposite(slot)) is some(staying) {
+    if spares.any(spare => are_matched(spare.weight, staying.weight, layout.tolerance)) {
+      offer.moves.all(move => move.slot == slot)
+    }
+  }
+
+  // What's offered is in stock, and leaves the two slots within tolerance.
+  claim if result is some(offer) {
+    offer.moves.all(move => spares.has(move.incoming)) and offer.difference <= layout.tolerance
+  }
+
+  far_slot = layout.opposite(slot)
+  across = layout.blade_in(far_slot)?.weight
+  target = across else layout.blade_in(slot)?.weight else try usual_weight(layout, spares)
+  match try matching.choose(spares, across, target, layout.tolerance) {
+    :single(spare) => Offer {
+      rotor_id,
+      slot,
+      moves: [move_into(layout, slot, spare)],
+      difference: difference(spare.weight, target),
+    }
+    :pair(lighter, heavier) => Offer {
+      rotor_id,
+      slot,
+      moves: [move_into(layout, slot, lighter), move_into(layout, far_slot, heavier)],
+      difference: difference(lighter.weight, heavier.weight),
+    }
+  }
+}
+
+fn move_into(layout: Layout, slot: Slot, spare: Spare) -> Move {
+  Move { slot, outgoing: layout.blade_in(slot)?.serial, incoming: spare }
+}
+
+// The median weight of the rotor's blades, or of the spares while it has none.
+pub fn usual_weight(layout: Layout, spares: [Spare]) -> Weight? {
+  fitted = layout.fitted().map(blade => blade.weight).sorted()
+  fitted.get(fitted.size / 2) else spares.get(spares.size / 2)?.weight
+}
