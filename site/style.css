@@ -50,6 +50,11 @@ fieldset[name=code] { display: contents }
 .tile > .danger { color: var(--destructive); overflow-wrap: anywhere }
 .gauge { display: grid; gap: 0.3rem }
 .gauge meter { width: 100% }
+.offer { --gap: 0.6rem; padding: 0.9rem 1rem; border-radius: var(--radius); background: var(--selected) }
+.offer.lacking { background: var(--warning-soft) }
+.moves { display: grid; grid-template-columns: auto minmax(0, 1fr) auto; gap: 0.25rem; padding: 0; list-style: none }
+.moves > li { display: grid; grid-column: 1 / -1; grid-template-columns: subgrid; align-items: baseline; gap: 0.75rem; margin: 0; padding: 0.45rem 0.7rem; border-radius: calc(var(--radius) - 2px); background: var(--card); font-variant-numeric: tabular-nums }
+.moves del { color: var(--muted-foreground) }
 .picker { display: grid; grid-template-columns: minmax(0, 1fr) auto; align-items: start; gap: 0.5rem }
 .picker input { width: 100% }
 .picker > :not(div, button) { grid-column: 1 / -1 }

@@ -1,5 +1,6 @@
 import tasks
-import server/scenarios
+import test_tabs { BrowserTab, css }
+import server/scenarios { becomes_true, wait }
 import ./fitting
 import ./main { play }
 import ./people { technician }
@@ -137,5 +138,88 @@ test "a pair is fitted whole or not at all, even if the server crashes or its di
     expect shop.slots() is "A B C D" | "P1 B P2 D"
     same_call.send(call)
     expect shop.slots() == "P1 B P2 D"
+  })
+}
+
+// ## Through the page
+
+fn card(tab: BrowserTab) -> List<Text> { tab.texts(css(".offer h3, .offer p, .moves li > *")) }
+
+test "a technician reports damage, and fits the spare that's offered" with test_tabs {
+  play(() => {
+    shop = full_rig()
+    shop.register([("S", 109.35)])
+    shop.approve()
+    tab = shop.tess.open_tab("/rotors/{shop.rotor_id}?slot=2")
+    expect card(tab).is_empty()
+    tab.click("Report damage")
+    tab.type("What's wrong with it?", "Bird strike")
+    tab.click("Mark as damaged")
+    expect card(tab) == [
+      "Closest single spare",
+      "It's 0.25 g from the opposite blade, which stays where it is.",
+      "Slot 2",
+      "B → S",
+      "109.35 g",
+    ]
+
+    desk = shop.eve.open_tab(tab.address())
+    expect card(desk) == card(tab) and not desk.is_visible("Fit this spare")
+    tab.set_network(each(:ok, :lost_reply(1)))
+    tab.click("Fit this spare")
+    wait(45s)
+    expect shop.slots() == "A S C D" and tab.is_visible("Awaiting approval")
+    expect not tab.has_text(css("body"), "no longer stands")
+  })
+}
+
+test "a pair comes with the reason that no single spare would do" with test_tabs {
+  play(() => {
+    shop = damaged_rig()
+    shop.register([("NEAR", 99.1), ("P1", 105), ("P2", 105.3)])
+    tab = shop.tess.open_tab("/rotors/{shop.rotor_id}")
+    expect card(tab) == [
+      "Matched pair",
+      "No single spare is within 1.00 g of C. The closest, NEAR, is 1.30 g away. These two are 0.30 g apart.",
+      "Slot 1",
+      "A → P1",
+      "105.00 g",
+      "Slot 3",
+      "C → P2",
+      "105.30 g",
+    ]
+
+    tab.click("Fit this pair")
+    expect shop.slots() == "P1 B P2 D" and tab.is_visible("P1 is in slot 1. P2 is in slot 3.")
+  })
+}
+
+test "if nothing fits, the card says what would, and follows the stock" with test_tabs {
+  play(() => {
+    shop = damaged_rig()
+    shop.damage("C")
+    tab = shop.tess.open_tab("/rotors/{shop.rotor_id}")
+    expect card(tab) == [
+      "Nothing in stock fits",
+      "There are no spares. It would take one blade of 99.40 to 101.40 g, or two spares within 1.00 g of each other.",
+    ]
+
+    shop.register([("S", 101.4)])
+    expect becomes_true(15s, () => tab.is_visible("Closest single spare"))
+    expect tab.has_text(css(".offer"), "The opposite blade is damaged too.")
+  })
+}
+
+test "a press is stopped once if the offer changed while the screen was open" with test_tabs {
+  play(() => {
+    shop = damaged_rig()
+    shop.register([("S1", 101)])
+    tab = shop.tess.open_tab("/rotors/{shop.rotor_id}")
+    shop.register([("S2", 100.4)])
+    expect becomes_true(15s, () => card(tab).has("A → S2"))
+    tab.click("Fit this spare")
+    expect shop.slots() == "A B C D" and tab.has_text(css("body"), "changed since")
+    tab.click("Fit this spare")
+    expect shop.slots() == "S2 B C D"
   })
 }

@@ -8,6 +8,7 @@ import ../../src/fitting
 import ../../src/rotors { ShownRotor }
 import ../../src/state { Action }
 import ./blade_parts { BladeLink, DamageButton }
+import ./offer_card { OfferCard }
 import ./spare_picker { SparePicker }
 
 pub view SlotPanel(rotor: ShownRotor, slot: Slot, allowed: [Action], on.select: Slot) {
@@ -26,7 +27,11 @@ pub view SlotPanel(rotor: ShownRotor, slot: Slot, allowed: [Action], on.select: 
       <BladeTile heading="This slot" fitted={@blade}/>
       <BladeTile heading="Opposite" fitted={@layout.blade_in(@across)}/>
     </div>
-    <MatchGauge layout={@layout} slot={slot}/>
+    if @layout.needs_blade(slot) {
+      <OfferCard rotor={rotor} slot={slot} may_fit={allowed.has(:fit)}/>
+    } else {
+      <MatchGauge layout={@layout} slot={slot}/>
+    }
     if @blade is some(blade) {
       <p class="muted fitted-by">
         "Fitted by {blade.fitted_by} "
