@@ -19,6 +19,11 @@ pub fn opposite(slot: Slot, slot_count: SlotCount) -> Slot {
   if slot <= half { slot + half } else { slot - half }
 }
 
+// In degrees, clockwise from the top.
+pub fn angle_of(slot: Slot, slot_count: SlotCount) -> F64 {
+  F64(slot - 1) * 360.0 / F64(slot_count)
+}
+
 pub data Fitted { serial: Text, weight: Weight, damage: Text?, fitted_by: Text, fitted_at: Moment }
 
 // `blades` has an item for each slot, which is none if that's empty.

@@ -1,6 +1,6 @@
 // A rotor drawn as a ring, seen from the front, with slot 1 at the top.
 import widgets/list_keys
-import ../../share/rotor_layout { Fitted, Layout, Slot }
+import ../../share/rotor_layout { Fitted, Layout, Slot, angle_of }
 
 // These are distances from the center, in a drawing that's 520 wide.
 const root_radius = 92.0
@@ -30,7 +30,12 @@ pub view Ring(layout: Layout, selected: Slot?, on.select: Slot, children: view()
     >
       <circle class="casing" r={tip_radius + 7.0}/>
       if selected is some(slot) {
-        <line class="axis" y1="-228" y2="228" transform="rotate({angle_of(layout, slot)})"/>
+        <line
+          class="axis"
+          y1="-228"
+          y2="228"
+          transform="rotate({angle_of(slot, layout.slot_count)})"
+        />
       }
       for slot in 1..=layout.slot_count {
         <SlotButton layout={layout} slot={slot} selected={selected} on.click={on.select(slot)}/>
@@ -53,7 +58,7 @@ pub view MiniRing(layout: Layout) {
 view SlotButton(layout: Layout, slot: Slot, selected: Slot?, on.click) {
   live is_selected = selected == slot
   live is_across = selected == layout.opposite(slot)
-  live angle = angle_of(layout, slot)
+  live angle = angle_of(slot, layout.slot_count)
 
   <g
     id="slot-{slot}"
@@ -89,7 +94,7 @@ view BladeShape(layout: Layout, slot: Slot) {
     class.vacant={layout.blade_in(slot) is none}
     class.damaged={layout.blade_in(slot)?.damage is not none}
     d={outline(layout.slot_count)}
-    transform="rotate({angle_of(layout, slot)})"
+    transform="rotate({angle_of(slot, layout.slot_count)})"
   />
 }
 
@@ -102,9 +107,6 @@ view BladeLabel(blade: Fitted, angle: F64) {
     <text y="5.5">"{blade.weight}"</text>
   </g>
 }
-
-// In degrees, clockwise from the top.
-fn angle_of(layout: Layout, slot: Slot) -> F64 { F64(slot - 1) * 360.0 / F64(layout.slot_count) }
 
 // A crowded ring numbers every fifth slot, apart from those that would touch the chosen pair's.
 fn is_numbered(layout: Layout, slot: Slot, selected: Slot?) -> Bool {

@@ -1,0 +1,91 @@
+// Planning which spares go in a rotor's empty slots. A plan is only a proposal, and each of its
+// moves is checked like any other when it's fitted.
+import ../share/balance { Imbalance }
+import ../share/measures { Grams, Spare, Tolerance, Weight, are_matched, difference }
+import ../share/rotor_layout { Layout, Slot }
+import ./fitting { Move }
+import ./matching
+import ./offers
+
+data Pair { lighter: Spare, heavier: Spare }
+
+fn Pair.difference(self) -> Grams { difference(@lighter.weight, @heavier.weight) }
+
+// `spares` are lightest first. A blade that's already fitted is never moved, and those that are
+// waiting for a partner have the first pick of the stock.
+pub fn plan(layout: Layout, spares: [Spare]) -> List<Move> {
+  target = offers.usual_weight(layout, spares) else return []
+  var left = copy spares
+  var moves = find_partners(layout, edit left)
+  open_slots = layout.empty_slots().filter(slot => {
+    slot < layout.opposite(slot) and layout.blade_in(layout.opposite(slot)) is none
+  })
+
+  pairs = nearest_pairs(left, layout.tolerance, target, open_slots.size)
+  moves.append(arrange(layout, pairs, open_slots, imbalance_after(layout, moves)))
+  moves.sorted_by(move => move.slot)
+}
+
+// Takes the partners out of `spares`. A damaged blade gets none, since it's going to be replaced.
+fn find_partners(layout: Layout, edit spares: List<Spare>) -> List<Move> {
+  var moves = List<Move>()
+  for slot in layout.empty_slots() {
+    across = layout.blade_in(layout.opposite(slot)) else continue
+    spare = matching.closest(spares, across.weight) else break
+    if across.damage is none and are_matched(spare.weight, across.weight, layout.tolerance) {
+      spares.retain(other => other != spare)
+      moves.push(Move { slot, outgoing: none, incoming: spare })
+    }
+  }
+
+  moves
+}
+
+// Pairing neighbors from the lightest up makes as many pairs as there can be. Taking the best pair
+// first wouldn't, since it can strand the blades on each side of it.
+fn nearest_pairs(spares: [Spare], tolerance: Tolerance, target: Weight, count: Size) -> List<Pair> {
+  var pairs = List<Pair>(), at = 1
+  while at < spares.size {
+    if are_matched(spares[at - 1].weight, spares[at].weight, tolerance) {
+      pairs.push(Pair { lighter: spares[at - 1], heavier: spares[at] })
+      at += 2
+    } else {
+      at += 1
+    }
+  }
+
+  pairs.sort_by(pair => max(target - pair.lighter.weight, pair.heavier.weight - target))
+  pairs.truncate(count)
+  pairs
+}
+
+// Turns each pair so that its heavier blade pulls against the imbalance so far. The worst matched
+// go first, which leaves the others to make up for them.
+fn arrange(layout: Layout, pairs: [Pair], slots: [Slot], start: Imbalance) -> List<Move> {
+  var moves = List<Move>(), imbalance = start
+  for index, pair in pairs.sorted_by(it => -it.difference()) {
+    (near, far) = (slots[index], layout.opposite(slots[index]))
+    if_near = imbalance.plus(pair.difference(), near, layout.slot_count)
+    if_far = imbalance.plus(pair.difference(), far, layout.slot_count)
+    (heavy_slot, light_slot) = if if_near.grams() <= if_far.grams() {
+      (near, far)
+    } else {
+      (far, near)
+    }
+
+    imbalance = if heavy_slot == near { if_near } else { if_far }
+    moves.push(Move { slot: heavy_slot, outgoing: none, incoming: pair.heavier })
+    moves.push(Move { slot: light_slot, outgoing: none, incoming: pair.lighter })
+  }
+
+  moves
+}
+
+fn imbalance_after(layout: Layout, moves: [Move]) -> Imbalance {
+  var imbalance = Imbalance.of(layout)
+  for move in moves {
+    imbalance = imbalance.plus(move.incoming.weight, move.slot, layout.slot_count)
+  }
+
+  imbalance
+}

@@ -1,0 +1,68 @@
+import ../share/rotor_layout { Fitted }
+import ./matching { stock }
+
+// A rotor with a tolerance of 1 g, which has a blade of each weight that's given.
+fn rotor(weights: [Weight?]) -> Layout {
+  blades = weights.map(slot => slot.map(weight => {
+    Fitted { serial: "F", weight, damage: none, fitted_by: "", fitted_at: Moment.epoch() }
+  }))
+
+  Layout { slot_count: weights.size, tolerance: 1, blades }
+}
+
+fn planned(layout: Layout, weights: [Weight]) -> Text {
+  plan(layout, stock(weights)).map(move => "{move.slot}={move.incoming.weight}").join(" ")
+}
+
+test "a stock that's just enough is all used, though its best pair would strand the rest" {
+  expect planned(rotor([none, none, none, none]), [100, 101, 101.1, 102]).words().list().size == 4
+}
+
+test "a blade that's waiting for a partner gets the closest, before any pair is made" {
+  layout = rotor([100, none, none, none])
+  expect planned(layout, [99.5, 99.5, 100.1]) == "2=99.50 3=100.10 4=99.50"
+  expect planned(layout, [100.1, 100.2]) == "3=100.10"
+}
+
+test "a damaged blade gets no partner" {
+  var layout = rotor([100, none])
+  if edit layout.blades[0] is some(blade) { blade.damage = "Cracked" }
+  expect planned(layout, [100]) == ""
+}
+
+test "the pairs that are nearest to the rotor's blades are used" {
+  expect planned(rotor([100, none, 100, none]), [40, 40, 103, 103, 200, 200]) == "2=103.00 4=103.00"
+}
+
+test "a new pair is turned to offset the one beside it" {
+  expect planned(rotor([101, none, 100, 100, 100, none, 100, 100]), [100, 101])
+    == "2=100.00 6=101.00"
+  expect planned(rotor([100, none, 100, 100, 101, none, 100, 100]), [100, 101])
+    == "2=101.00 6=100.00"
+}
+
+type Step = Int where 0 <= it <= 12
+
+// Tries every way of pairing the weights.
+fn most_pairs(weights: [Weight]) -> Int {
+  first = weights.first() else return 0
+  var most = most_pairs(weights[1..])
+  for at in 1..weights.size {
+    if (first - weights[at]).abs() > 1 { continue }
+    most = max(most, 1 + most_pairs(weights[1..at] + weights[at + 1..]))
+  }
+
+  most
+}
+
+test "an empty rotor gets as many matched pairs as the stock allows" (steps: List<Step>) {
+  weights = steps[..min(steps.size, 9)].map(step => Weight(Grams.units(10_000 + 50 * step)))
+  moves = plan(rotor([none, none, none, none, none, none]), stock(weights))
+  expect moves.size == 2 * min(3, most_pairs(weights))
+  expect Set.of(moves.map(move => copy move.incoming.serial)).size == moves.size
+  for move in moves {
+    across =
+      moves.first_where(it => (it.slot - move.slot).abs() == 3) else panic("it has no partner")
+    expect (across.incoming.weight - move.incoming.weight).abs() <= 1
+  }
+}
