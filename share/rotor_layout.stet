@@ -60,3 +60,7 @@ fn Layout.slots_where(self, is_wanted: fn(Fitted?) -> Bool) -> List<Slot> {
 pub fn Layout.difference_at(self, slot: Slot) -> Grams? {
   difference((try @blade_in(slot)).weight, (try @blade_in(@opposite(slot))).weight)
 }
+
+pub fn Layout.largest_difference(self) -> Grams? {
+  @slots_where(blade => blade is not none).filter_map(slot => @difference_at(slot)).max()
+}

@@ -55,6 +55,8 @@ fieldset[name=code] { display: contents }
 .moves { display: grid; grid-template-columns: auto minmax(0, 1fr) auto; gap: 0.25rem; padding: 0; list-style: none }
 .moves > li { display: grid; grid-column: 1 / -1; grid-template-columns: subgrid; align-items: baseline; gap: 0.75rem; margin: 0; padding: 0.45rem 0.7rem; border-radius: calc(var(--radius) - 2px); background: var(--card); font-variant-numeric: tabular-nums }
 .moves del { color: var(--muted-foreground) }
+.plan .moves { max-height: 50dvh; overflow-y: auto }
+.plan .moves > li { background: var(--muted) }
 .picker { display: grid; grid-template-columns: minmax(0, 1fr) auto; align-items: start; gap: 0.5rem }
 .picker input { width: 100% }
 .picker > :not(div, button) { grid-column: 1 / -1 }

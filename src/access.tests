@@ -42,6 +42,11 @@ const not_for_technicians = """
   except /_calls/rotors/list /_calls/rotors/one /_calls/damage/report
   """
 
+const not_for_engineers = """
+  /_calls/fitting/* /_calls/offers/* /_calls/plans/*
+  except /_calls/offers/advice /_calls/plans/propose
+  """
+
 fn set_up_users(name: Str) -> Customer {
   (newcomer, signed_out, admin) = (joined("new-{name}"), joined("old-{name}"), signed_in("admin"))
   expect signed_out.post("/_calls/sign_out", "").status() == 204
@@ -60,7 +65,7 @@ fn set_up_users(name: Str) -> Customer {
       (leaver, "/_calls/account/me /_calls/blades/* /_calls/people/*"),
       (newcomer, not_for_newcomers),
       (tess, not_for_technicians),
-      (eve, "/_calls/fitting/* /_calls/offers/* except /_calls/offers/advice"),
+      (eve, not_for_engineers),
     ],
   }
 }

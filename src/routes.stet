@@ -10,6 +10,7 @@ import ./fitting
 import ./history
 import ./offers
 import ./people
+import ./plans
 import ./reset
 import ./rotors
 import ./state { database }
@@ -31,6 +32,7 @@ pub fn add(edit router: backend.Router) {
   history.add_routes(edit router)
   offers.add_routes(edit router)
   people.add_routes(edit router)
+  plans.add_routes(edit router)
   reset.add_routes(edit router)
   rotors.add_routes(edit router)
   backend.add_sign_out(edit router, database)

@@ -41,7 +41,7 @@ pub view OfferCard(rotor: ShownRotor, slot: Slot, may_fit: Bool) {
   </div>
 }
 
-view MoveList(moves: [Move]) {
+pub view MoveList(moves: [Move]) {
   <ul class="moves">
     for move in moves key move.slot {
       <li>

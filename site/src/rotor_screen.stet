@@ -1,5 +1,6 @@
 // One rotor, drawn as a ring.
 import widgets/tabs
+import ../../share/balance { Imbalance }
 import ../../share/rotor_layout { Layout, Slot }
 import ../../src/account
 import ../../src/rotors { ShownRotor }
@@ -27,7 +28,7 @@ view RotorScreen(id: Text, edit slot: Int? = none) at "/rotors/{id}" in Shell {
       <p>"{@layout.slot_count} slots · opposite blades within {@layout.tolerance} g"</p>
     </hgroup>
   </header>
-  <StandingBanner rotor={@rotor} may_approve={@me.allowed.has(:approve)}/>
+  <StandingBanner rotor={@rotor} allowed={@me.allowed}/>
   <div class="bench">
     <Ring layout={@layout} selected={@selected} on.select={@slot = value}>
       <HubText layout={@layout} slot={@selected}/>
@@ -40,11 +41,37 @@ view RotorScreen(id: Text, edit slot: Int? = none) at "/rotors/{id}" in Shell {
       on.select={@slot = value}
     />
   </div>
+  <Figures layout={@layout}/>
   <Details rotor={@rotor}/>
 }
 
 fn most_urgent_slot(layout: Layout) -> Slot {
   layout.damaged_slots().first() else layout.empty_slots().first() else 1
+}
+
+view Figures(layout: Layout) {
+  live fitted = layout.fitted()
+
+  <dl class="stats figures">
+    <div><dt>"Blades fitted"</dt><dd>"{@fitted.size} of {layout.slot_count}"</dd></div>
+    <div><dt>"Their weight"</dt><dd>"{@fitted.sum(blade => blade.weight)} g"</dd></div>
+    <div>
+      <dt>"Largest difference"</dt>
+      <dd>
+        if layout.largest_difference() is some(gap) { "{gap} g" } else { "—" }
+      </dd>
+    </div>
+    <div>
+      <dt>"Net imbalance at the blades"</dt>
+      <dd>
+        if @fitted.size == layout.slot_count {
+          "{Imbalance.of(layout).grams().to_fixed(2)} g"
+        } else {
+          "—"
+        }
+      </dd>
+    </div>
+  </dl>
 }
 
 table Detail | label: Str {

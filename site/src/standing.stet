@@ -7,7 +7,9 @@ import ../../share/rotor_layout { Layout, Slot }
 import ../../src/approvals
 import ../../src/history { ShownEntry }
 import ../../src/rotors { ShownRotor, Stage }
+import ../../src/state { Action }
 import ./layout { Field, FormButtons }
+import ./plan_dialog { PlanDialog }
 
 pub view StageBadge(stage: Stage) {
   <span class="badge {tone(stage)}">{stage_label(stage)}</span>
@@ -27,9 +29,11 @@ table tone(stage: Stage) -> Literal {
   :approved => "success"
 }
 
-pub view StandingBanner(rotor: ShownRotor, may_approve: Bool) {
+pub view StandingBanner(rotor: ShownRotor, allowed: [Action]) {
+  live may_approve = allowed.has(:approve)
   live decision = calls.deciding_on(rotor.revision)
   var is_withdrawing = false
+  var is_planning = false
 
   <div class="standing" data-stage={rotor.stage.name}>
     <StageIcon stage={rotor.stage}/>
@@ -37,15 +41,23 @@ pub view StandingBanner(rotor: ShownRotor, may_approve: Bool) {
       <strong>{headline(rotor.stage, rotor.layout)}</strong>
       if rotor.verdict is some(verdict) { <p class="muted">{verdict_text(verdict)}</p> }
     </div>
-    if may_approve and rotor.stage == :ready {
+    if allowed.has(:fit) and not rotor.layout.empty_slots().is_empty() {
+      <button on.click={@is_planning = true}>
+        <Icon name={icons.shuffle}/>"Pair up from stock"
+      </button>
+    }
+    if @may_approve and rotor.stage == :ready {
       <button class="primary" on.click={await Server.approvals.approve(@decision.seen)}>
         "Approve layout"
       </button>
     }
-    if may_approve and rotor.stage == :approved {
+    if @may_approve and rotor.stage == :approved {
       <button on.click={@is_withdrawing = true}>"Withdraw approval"</button>
     }
   </div>
+  if @is_planning {
+    <PlanDialog rotor={rotor} on.close={@is_planning = false}/>
+  }
   if @is_withdrawing {
     <dialog.Dialog aria-label="Withdrawal" on.close={@is_withdrawing = false}>
       <h2>"Withdraw the approval of {rotor.name}"</h2>

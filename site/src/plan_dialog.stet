@@ -1,0 +1,51 @@
+// The plan for a rotor's empty slots, for a technician to check and then fit.
+import calls
+import widgets/dialog
+import widgets/toasts
+import ../../src/plans { Plan }
+import ../../src/rotors { ShownRotor }
+import ./offer_card { MoveList }
+
+pub view PlanDialog(rotor: ShownRotor, on.close) {
+  live found = Server.plans.propose(rotor.id)
+
+  <dialog.Dialog aria-label="Plan" class="plan" on.close={on.close()}>
+    <h2>"Pair up the empty slots"</h2>
+    if @found is some(plan) {
+      <PlanForm plan={plan} empty_count={rotor.layout.empty_slots().size} on.close={on.close()}/>
+    } else {
+      <p class="skeleton">"Working it out…"</p>
+    }
+  </dialog.Dialog>
+}
+
+view PlanForm(plan: Plan, empty_count: Int, on.close) {
+  live decision = calls.deciding_on(plan)
+  live blades = plan.moves.size.with_noun("blade", "blades")
+  live left_empty = empty_count - plan.moves.size
+
+  <form
+    on.submit={
+      news: Text = "{@blades} fitted."
+      await Server.plans.accept(@decision.seen)
+      toasts.show(news, kind: :success)
+      await on.close()
+    }
+  >
+    if not plan.moves.is_empty() {
+      <p class="muted">
+        "Every pair is within tolerance, and is turned to help balance the rotor."
+      </p>
+      <MoveList moves={plan.moves}/>
+    }
+    if @left_empty > 0 {
+      <p class="alert warning">
+        "{@left_empty.with_noun("slot", "slots")} would stay empty. Choose one on the ring to see what it needs."
+      </p>
+    }
+    <footer>
+      <button type="button" on.click={on.close()}>"Cancel"</button>
+      if not plan.moves.is_empty() { <button class="primary">"Fit {@blades}"</button> }
+    </footer>
+  </form>
+}

@@ -1,0 +1,25 @@
+// Filling a rotor's empty slots from the stock, all at once.
+import calls { Seen }
+import server/backend { Tx, User }
+import ./fitting
+import ./fitting { Move }
+import ./pairing
+import ./rotors
+import ./state { Member, State }
+
+pub data Plan { rotor_id: Text, moves: List<Move> }
+
+export query propose(user: User, db: State, rotor_id: Text) -> Plan {
+  plan_for(db, state.member(user), rotor_id)
+}
+
+export mutation accept(edit db: State, edit tx: Tx, seen: Seen<Plan>) {
+  plan = plan_for(db, state.permit(tx, :fit), seen.value.rotor_id)
+  seen.check_unchanged(plan, message: "The plan has changed since you saw it. Check the new one.")
+  fitting.make_moves(edit db, edit tx, plan.rotor_id, plan.moves)
+}
+
+fn plan_for(db: State, member: Member, rotor_id: Str) -> Plan {
+  layout = rotors.show(db, member, rotor_id).layout
+  Plan { rotor_id, moves: pairing.plan(layout, db.spares(member)) }
+}
