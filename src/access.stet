@@ -117,6 +117,10 @@ pub fn State.fitting(self, _member: Member, rotor_id: Str, slot: Slot) -> Fittin
   @fittings.get((rotor_id, slot))
 }
 
+pub fn State.fitted_count(self, _member: Member, rotor_id: Str) -> Int {
+  @fittings.count_under(rotor_id)
+}
+
 // ## History
 
 pub type Topic = everything | blade(serial: Text) | rotor(id: Text)

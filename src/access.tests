@@ -6,7 +6,7 @@ import ./blades
 import ./fitting
 import ./main { play }
 import ./people { engineer, invited, technician }
-import ./rotors
+import ./rotor_set_up
 
 // The team shares all of its data, so this is about roles. It finds each export by itself, and
 // fails if one serves someone who is `refused` it below.
@@ -38,8 +38,8 @@ const not_for_newcomers = """
   """
 
 const not_for_technicians = """
-  /_calls/approvals/* /_calls/rotors/* /_calls/damage/* /_calls/blades/strike_off
-  except /_calls/rotors/list /_calls/rotors/one /_calls/damage/report
+  /_calls/approvals/* /_calls/rotor_set_up/* /_calls/damage/* /_calls/blades/strike_off
+  except /_calls/damage/report
   """
 
 const not_for_engineers = """
@@ -54,7 +54,7 @@ fn set_up_users(name: Str) -> Customer {
   (leaver, leaver_id) = invited("left-{name}", :admin)
   admin.send(Server.people.set_disabled(leaver_id, true))
   tess.send(Server.blades.register("{name}-1", 100))
-  rotor_id = eve.send(Server.rotors.create("{name}'s rig", 4, 1))
+  rotor_id = eve.send(Server.rotor_set_up.create("{name}'s rig", 4, 1))
   tess.send(Server.fitting.fit(rotor_id, 1, "{name}-1".upper_ascii()))
   Customer {
     people: [copy tess, copy eve],

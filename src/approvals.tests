@@ -8,6 +8,7 @@ import ./history { sentences }
 import ./main { play }
 import ./people { engineer }
 import ./workshop { empty_rig, full_rig }
+import ./rotor_set_up
 
 with scenarios
 
@@ -65,7 +66,9 @@ test "work on the stock or on another rotor leaves an approval alone, and so doe
     shop.approve()
     shop.register([("E", 50), ("F", 50)])
     shop.damage("E")
-    shop.tess.send(Server.fitting.fit(shop.eve.send(Server.rotors.create("Rig B", 2, 1)), 1, "F"))
+    shop.tess.send(
+      Server.fitting.fit(shop.eve.send(Server.rotor_set_up.create("Rig B", 2, 1)), 1, "F")
+    )
     expect shop.remove(1, "B") fails _
     expect shop.rotor().stage == :approved
   })
@@ -171,7 +174,7 @@ test "the first screen counts the rotors at each stage, and opens one at its dam
     with test_tabs {
   play(() => {
     shop = full_rig()
-    for name in ["Zed", "alpha"] { _ = shop.eve.send(Server.rotors.create(name, 6, 2.5)) }
+    for name in ["Zed", "alpha"] { _ = shop.eve.send(Server.rotor_set_up.create(name, 6, 2.5)) }
     shop.damage("D")
     shop.damage("B")
     shop.remove(1, "A")

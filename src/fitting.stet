@@ -1,9 +1,11 @@
 // Recording that blades have been fitted and removed. Every change to a layout goes through
 // `put_in` or `take_out`.
-import calls
+import calls { Seen }
 import server/backend { Tx }
 import ../share/measures { Spare, Weight, are_matched, difference }
 import ../share/rotor_layout { Slot, opposite }
+import ./rotors
+import ./rotors { Revision }
 import ./state { Fitting, Member, Rotor, State }
 
 // Putting a spare in a slot, in place of the blade that's there, if any.
@@ -21,6 +23,19 @@ export mutation remove(edit db: State, edit tx: Tx, rotor_id: Text, slot: Slot, 
   }
 
   take_out(edit db, edit tx, rotor_id, slot)
+}
+
+// Returns all of a rotor's blades to the stock.
+export mutation strip(edit db: State, edit tx: Tx, seen: Seen<Revision>) {
+  member = state.permit(tx, :fit)
+  rotor_id = seen.value.rotor_id
+  slot_count = db.rotor(member, rotor_id).slot_count
+  seen.check_unchanged(rotors.revision(db, member, rotor_id))
+  for slot in 1..=slot_count {
+    invariant db.has_same_slots_as(old db)
+
+    take_out(edit db, edit tx, rotor_id, slot)
+  }
 }
 
 // All the old blades come out first, or the first of a pair would have to match one that's leaving.

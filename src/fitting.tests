@@ -3,8 +3,8 @@ import test_tabs { css, role }
 import server/scenarios { becomes_true, kill, start, wait }
 import ./main { play }
 import ./people { technician }
-import ./rotors
 import ./workshop { empty_rig, full_rig }
+import ./rotor_set_up
 
 with scenarios
 
@@ -23,7 +23,7 @@ test "a fitted blade can't go in a second slot, of this rotor or another" {
   play(() => {
     shop = empty_rig()
     shop.fit(1, "A")
-    other_id = shop.eve.send(Server.rotors.create("Rig B", 2, 1))
+    other_id = shop.eve.send(Server.rotor_set_up.create("Rig B", 2, 1))
     expect shop.tess.send(Server.fitting.fit(each(shop.rotor_id, other_id), 2, "A")) fails e
       and e.message == "A is already in slot 1 of Rig A."
   })

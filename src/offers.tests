@@ -4,8 +4,8 @@ import server/scenarios { becomes_true, wait }
 import ./fitting
 import ./main { play }
 import ./people { technician }
-import ./rotors
 import ./workshop { Workshop, empty_rig, full_rig }
+import ./rotor_set_up
 
 with scenarios
 
@@ -54,7 +54,7 @@ test "a blade that's damaged, or in another rotor, isn't offered" {
     shop = damaged_rig()
     shop.register([("BENT", 100.4), ("BUSY", 100.4), ("FREE", 101.4)])
     shop.damage("BENT")
-    other_id = shop.eve.send(Server.rotors.create("Rig B", 2, 1))
+    other_id = shop.eve.send(Server.rotor_set_up.create("Rig B", 2, 1))
     shop.tess.send(Server.fitting.fit(other_id, 1, "BUSY"))
     expect incoming(shop, 1) == ["FREE"]
   })

@@ -1,7 +1,6 @@
-// Setting up rotors, and showing them.
+// Rotors, as the page shows them.
 import calls
 import server/backend { Tx, User }
-import ../share/measures { Tolerance }
 import ../share/rotor_layout { Fitted, Layout, Slot, SlotCount }
 import ./account
 import ./history
@@ -16,7 +15,7 @@ pub data Revision { rotor_id: Text, number: Int }
 // `verdict` says who last gave, withdrew or cancelled its approval.
 pub data ShownRotor {
   key id: Text,
-  name: Text,
+  name: RotorName,
   layout: Layout,
   stage: Stage,
   verdict: ShownEntry?,
@@ -64,27 +63,5 @@ fn show_blade(db: State, member: Member, rotor_id: Str, slot: Slot) -> Fitted? {
     damage: blade.damage,
     fitted_by: account.name_of(db, fitting.fitted_by),
     fitted_at: fitting.fitted_at,
-  }
-}
-
-// Returns the new rotor's id.
-export mutation create(
-  edit db: State,
-  edit tx: Tx,
-  name: RotorName,
-  slot_count: SlotCount,
-  tolerance: Tolerance,
-) -> Text {
-  member = state.permit(tx, :set_up)
-  id = tx.new_id()
-  check_name_is_free(db, member, id, name)
-  db.add_rotor(id, Rotor { name, slot_count, tolerance })
-  db.record(edit tx, :set_up(slot_count, tolerance), rotor_id: id)
-  id
-}
-
-fn check_name_is_free(db: State, member: Member, id: Str, name: Str) {
-  if db.rotor_named(member, name) is some(other_id) and other_id != id {
-    fail calls.invalid("Another rotor has that name.", field: "name")
   }
 }

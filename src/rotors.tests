@@ -1,7 +1,11 @@
+import calls { Seen }
 import test_tabs { css }
 import server/scenarios
+import ./fitting
+import ./history { sentences }
 import ./main { play }
 import ./workshop { empty_rig, full_rig }
+import ./rotor_set_up
 
 with scenarios, test_tabs
 
@@ -28,7 +32,7 @@ test "a technician isn't offered a new rotor, and is refused one" {
   play(() => {
     tess = empty_rig().tess
     expect not tess.open_tab("/").is_visible("New rotor")
-    expect tess.send(Server.rotors.create("Rig B", 4, 1)) fails e
+    expect tess.send(Server.rotor_set_up.create("Rig B", 4, 1)) fails e
       and e.message == "Only an engineer can set up or change a rotor."
   })
 }
@@ -61,5 +65,67 @@ test "choosing a slot marks its opposite, and shows how far apart the two are" {
     expect tab.texts(css(".hub-text > *")) == ["Slots 1 and 3", "0.40 g", "apart"]
     tab.visit("/rotors/{shop.rotor_id}?slot={each(0, 5, 999)}")
     expect tab.is_visible("Slots 1 and 3")
+  })
+}
+
+test "a new name keeps the approval, but a new tolerance has to fit and cancels it" {
+  play(() => {
+    shop = full_rig()
+    shop.approve()
+    tab = shop.eve.open_tab("/rotors/{shop.rotor_id}")
+    tab.click("More for this rotor")
+    tab.click("Edit name or tolerance")
+    tab.type("Name", "Rig One")
+    tab.click("Save")
+    expect shop.rotor().name == "Rig One" and shop.rotor().stage == :approved
+
+    tab.click("More for this rotor")
+    tab.click("Edit name or tolerance")
+    tab.type("Tolerance in grams", "0.89")
+    tab.click("Save")
+    expect tab.has_text(css(".field-error"), "The blades in slots 2 and 4 are 0.90 g apart.")
+    expect shop.rotor().stage == :approved
+    tab.type("Tolerance in grams", "0.9")
+    tab.click("Save")
+    tab.click(css("[role=tab]", text: "History"))
+    expect sentences(tab)[..3] == [
+      "The approval of Rig One was cancelled by a change.",
+      "The tolerance of Rig One was changed from 1.00 g to 0.90 g.",
+      "Rig A was renamed Rig One.",
+    ]
+  })
+}
+
+test "a technician strips a rotor, and only then can an engineer delete it" {
+  play(() => {
+    shop = full_rig()
+    deleting = Server.rotor_set_up.delete(Seen.of(shop.rotor().revision))
+    expect shop.eve.send(deleting) fails e
+      and e.message == "A technician has to remove the blades from Rig A first."
+
+    bench = shop.tess.open_tab("/rotors/{shop.rotor_id}")
+    bench.click("More for this rotor")
+    expect bench.texts(css("[role=menuitem]")) == ["Print build sheet", "Remove all blades"]
+    bench.click("Remove all blades")
+    bench.click("Remove them")
+    expect shop.slots() == "- - - -"
+
+    desk = shop.eve.open_tab(bench.address())
+    desk.click("More for this rotor")
+    desk.click("Delete rotor")
+    desk.click("Delete")
+    expect desk.address() == "/" and desk.count(css(".rotor-card")) == 0
+    expect shop.fit(1, "A") fails e and e.message == "That rotor isn't in the register."
+    desk.click("History")
+    expect sentences(desk)[0] == "Rig A was deleted."
+  })
+}
+
+test "a rotor isn't stripped from a screen that hasn't seen its approval" {
+  play(() => {
+    shop = full_rig()
+    stripping = Server.fitting.strip(Seen.of(shop.rotor().revision))
+    shop.approve()
+    expect shop.tess.send(stripping) fails e and e.code == "changed_elsewhere"
   })
 }

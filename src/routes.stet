@@ -12,6 +12,7 @@ import ./offers
 import ./people
 import ./plans
 import ./reset
+import ./rotor_set_up
 import ./rotors
 import ./state { database }
 
@@ -34,6 +35,7 @@ pub fn add(edit router: backend.Router) {
   people.add_routes(edit router)
   plans.add_routes(edit router)
   reset.add_routes(edit router)
+  rotor_set_up.add_routes(edit router)
   rotors.add_routes(edit router)
   backend.add_sign_out(edit router, database)
   router.background(() => account_mail.send_codes(database))

@@ -195,6 +195,8 @@ fn State.is_matched(
 }
 
 fn State.are_all_matched(self, rotor_id: Str, rotor: Rotor) -> Bool {
+  claim result == @has_matched_pairs(rotor_id, rotor.slot_count, rotor.tolerance)
+
   for slot in 1..=rotor.slot_count {
     if not @is_matched(rotor_id, slot, rotor.slot_count, rotor.tolerance) { return false }
   }
@@ -227,4 +229,13 @@ pub spec fn State.has_same_slots_as(self, other: State) -> Bool {
   every id: Text {
     @rotors.row(id)?.slot_count == other.rotors.row(id)?.slot_count
   }
+}
+
+pub spec fn State.has_matched_pairs(
+  self,
+  rotor_id: Str,
+  slot_count: SlotCount,
+  tolerance: Tolerance,
+) -> Bool {
+  every slot in 1..=slot_count { @is_matched(rotor_id, slot, slot_count, tolerance) }
 }

@@ -62,6 +62,9 @@ pub type Event =
   | fitted(Slot)
   | removed(Slot)
   | set_up(slot_count: SlotCount, tolerance: Tolerance)
+  | renamed(was: Text)
+  | tolerance_changed(was: Tolerance, now: Tolerance)
+  | deleted
   | approved
   | approval_withdrawn(Note)
   | approval_cancelled
@@ -123,6 +126,8 @@ pub fn State.remove_blade(edit self, serial: Str) { @blades.remove(serial) }
 pub fn State.add_rotor(edit self, id: Str, take rotor: Rotor) { @rotors.insert(id, rotor) }
 
 pub fn State.put_rotor(edit self, id: Str, take rotor: Rotor) { @rotors.put(id, rotor) }
+
+pub fn State.remove_rotor(edit self, id: Str) { @rotors.remove(id) }
 
 pub fn State.put_fitting(edit self, rotor_id: Str, slot: Slot, take fitting: Fitting) {
   @fittings.put((rotor_id, slot), fitting)

@@ -9,6 +9,7 @@ import ./damage
 import ./fitting
 import ./people { engineer, technician }
 import ./rotors { ShownRotor }
+import ./rotor_set_up
 
 // Tess is a technician, and Eve is an engineer.
 pub data Workshop { tess: TestClient, eve: TestClient, rotor_id: Text }
@@ -16,7 +17,7 @@ pub data Workshop { tess: TestClient, eve: TestClient, rotor_id: Text }
 // "Rig A" has four empty slots and a tolerance of 1 g. A and C match, and so do B and D.
 pub fn empty_rig() -> Workshop {
   (tess, eve) = (technician(), engineer())
-  rotor_id = eve.send(Server.rotors.create("Rig A", 4, 1))
+  rotor_id = eve.send(Server.rotor_set_up.create("Rig A", 4, 1))
   shop = Workshop { tess, eve, rotor_id }
   shop.register([("A", 100), ("B", 110), ("C", 100.4), ("D", 109.1)])
   shop

@@ -57,6 +57,11 @@ view Sentence(entry: ShownEntry) {
     :removed(slot) => {
       <Blade entry={entry}/>" was removed from slot {slot} of "<Rotor entry={entry}/>"."
     }
+    :renamed(was) => { "{was} was renamed "<Rotor entry={entry}/>"." }
+    :tolerance_changed(was, now) => {
+      "The tolerance of "<Rotor entry={entry}/>" was changed from {was} g to {now} g."
+    }
+    :deleted => "{entry.rotor?.name else "A rotor"} was deleted."
     :approved => { <Rotor entry={entry}/>" was approved." }
     :approval_withdrawn(reason) => {
       "The approval of "<Rotor entry={entry}/>" was withdrawn: {reason}"
@@ -83,11 +88,12 @@ view EventIcon(event: Event) {
     :registered(_) | :reweighed(_, _) => <Icon name={icons.weight}/>
     :damaged(_) => <Icon name={icons.triangle_alert} class="danger"/>
     :passed => <Icon name={icons.check}/>
-    :struck_off => <Icon name={icons.trash_2}/>
+    :struck_off | :deleted => <Icon name={icons.trash_2}/>
     :fitted(_) => <Icon name={icons.plus}/>
     :removed(_) => <Icon name={icons.minus}/>
     :approved => <Icon name={icons.badge_check} class="success"/>
     :approval_withdrawn(_) | :approval_cancelled => <Icon name={icons.badge_x} class="warning"/>
+    :renamed(_) | :tolerance_changed(_, _) => <Icon name={icons.pencil}/>
     :set_up(_, _) => <Icon name={icons.fan}/>
   }
 }

@@ -8,6 +8,7 @@ import ./history_screen { HistoryList }
 import ./layout { Shell }
 import ./pairs_table { PairsTable }
 import ./ring { Ring }
+import ./rotor_menu { RotorMenu }
 import ./slot_panel { SlotPanel }
 import ./standing { StageBadge, StandingBanner }
 
@@ -27,6 +28,7 @@ view RotorScreen(id: Text, edit slot: Int? = none) at "/rotors/{id}" in Shell {
       <h1 class="titled">{@rotor.name} <StageBadge stage={@rotor.stage}/></h1>
       <p>"{@layout.slot_count} slots · opposite blades within {@layout.tolerance} g"</p>
     </hgroup>
+    <RotorMenu rotor={@rotor} allowed={@me.allowed}/>
   </header>
   <StandingBanner rotor={@rotor} allowed={@me.allowed}/>
   <div class="bench">

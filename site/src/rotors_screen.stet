@@ -7,6 +7,7 @@ import ./layout { Field, FormButtons, Shell }
 import ./ring { MiniRing }
 import ./standing { StageBadge, stage_label }
 import ../../src/account
+import ../../src/rotor_set_up
 
 view RotorsScreen() at "/" in Shell {
   live me = await Server.account.me()
@@ -65,7 +66,7 @@ view NewRotorDialog(on.close) {
     <h2>"New rotor"</h2>
     <form
       on.submit={
-        id = await Server.rotors.create(form)
+        id = await Server.rotor_set_up.create(form)
         router.push("/rotors/{id}")
       }
     >
