@@ -9,6 +9,7 @@
 .account-menu small { display: block; color: var(--muted-foreground); font-weight: 400; line-height: 1.1 }
 .titled { display: flex; flex-wrap: wrap; align-items: center; gap: 0.25rem 0.75rem; overflow-wrap: anywhere }
 .tally { margin-inline-end: auto; align-self: center }
+.weigh-list { min-height: 9rem; max-height: 45dvh }
 .short-form { max-width: 26rem }
 
 /* Getting in */

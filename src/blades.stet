@@ -4,6 +4,7 @@ import fields
 import server/backend { Tx, User }
 import ../share/measures { Spare, TypedSerial, Weight, tidy_serial }
 import ./state { Blade, Member, State }
+import ./weigh_list
 
 // A damaged blade counts as damaged even while it's in a slot.
 pub type Status = spare | fitted | damaged
@@ -55,14 +56,25 @@ table status_of(is_damaged: Bool, is_fitted: Bool) -> Status {
 }
 
 export mutation register(edit db: State, edit tx: Tx, serial: TypedSerial, weight: Weight) {
-  member = state.permit(tx, :record)
-  tidy = tidy_serial(serial)
-  if db.has_blade(member, tidy) {
-    fail calls.invalid("{tidy} is already in the register.", field: "serial")
+  add(edit db, edit tx, Spare { serial: tidy_serial(serial), weight }, field: "serial")
+}
+
+// Registers every blade in a pasted list, or else none of them. Returns how many there were.
+export mutation register_list(edit db: State, edit tx: Tx, text: Text) -> Int {
+  _ = state.permit(tx, :record)
+  listed = weigh_list.parse(text)
+  for spare in listed { add(edit db, edit tx, spare, field: "text") }
+  listed.size
+}
+
+// `field` is where the form shows a refusal.
+pub fn add(edit db: State, edit tx: Tx, spare: Spare, field: Str? = none) {
+  if db.has_blade(state.permit(tx, :record), spare.serial) {
+    fail calls.invalid("{spare.serial} is already in the register.", field: field)
   }
 
-  db.put_blade(tidy, Blade { weight })
-  db.record(edit tx, :registered(weight), serial: tidy)
+  db.put_blade(spare.serial, Blade { weight: spare.weight })
+  db.record(edit tx, :registered(spare.weight), serial: spare.serial)
 }
 
 export mutation reweigh(edit db: State, edit tx: Tx, serial: Text, change: Edit<Weight>) -> Weight {

@@ -101,3 +101,19 @@ test "a blade is damaged, passed, reweighed and struck off from its screen"
     expect tab.is_visible("P/7 has been struck off.")
   })
 }
+
+test "a pasted list is registered whole or not at all" with scenarios, test_tabs {
+  play(() => {
+    shop = empty_rig()
+    tab = shop.tess.open_tab("/blades")
+    tab.click("Register blades")
+    tab.click("Paste a list")
+    tab.type("Serial numbers and weights", "E\t90\nb\t91")
+    tab.click("Register all")
+    expect tab.is_visible("B is already in the register.")
+    expect shop.blade("E") fails e and e.kind is :not_found
+    tab.type("Serial numbers and weights", "E\t90\nF\t91")
+    tab.click("Register all")
+    expect tab.is_visible("2 blades registered.") and shop.blade("F").weight == 91
+  })
+}

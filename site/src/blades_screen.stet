@@ -1,10 +1,10 @@
 // The register of blades.
 import icons { Icon }
 import extra/data_table { DataTable, FilterOption }
-import widgets/dialog
 import ../../src/blades { ShownBlade, Status }
 import ./blade_parts { BladeBadge, BladeLink, PositionLink, status_label }
-import ./layout { Field, Shell }
+import ./layout { Shell }
+import ./register_dialog { RegisterDialog }
 
 view BladesScreen() at "/blades" in Shell {
   live listed = await Server.blades.list()
@@ -52,38 +52,4 @@ view BladesTable(listed: List<ShownBlade>) {
       }
     }
   </DataTable>
-}
-
-// This stays open after each blade, since they're usually weighed in batches.
-view RegisterDialog(on.close) {
-  var saved_count = 0
-
-  <dialog.Dialog aria-label="New blades" on.close={on.close()}>
-    <h2>"Register blades"</h2>
-    <form
-      on.submit={
-        await Server.blades.register(form)
-        form.reset()
-        @saved_count += 1
-        Window.focus("new-serial")
-      }
-    >
-      <Field
-        label="Serial number"
-        id="new-serial"
-        name="serial"
-        required
-        autocomplete="off"
-        autofocus
-      />
-      <Field label="Weight in grams" name="weight" required inputmode="decimal" autocomplete="off"/>
-      <footer>
-        <p role="status" class="success tally">
-          if @saved_count > 0 { "{@saved_count.with_noun("blade", "blades")} registered" }
-        </p>
-        <button type="button" on.click={on.close()}>"Done"</button>
-        <button class="primary">"Register"</button>
-      </footer>
-    </form>
-  </dialog.Dialog>
 }

@@ -1,0 +1,61 @@
+// Reading a list of blades that's been pasted from a spreadsheet or a balance's log.
+import calls
+import unicode
+import ../share/measures { Grams, Spare, TypedSerial, Weight, tidy_serial }
+
+const max_blades = 1_000
+
+// Each line has a serial number and then a weight. A mistake fails with its line's number.
+pub fn parse(text: Str) -> List<Spare> {
+  var blades = List<Spare>(), seen = Set<Text>()
+  for index, line in text.lines() {
+    cells = cells_of(line)
+    if cells.is_empty() or (blades.is_empty() and is_heading(cells)) { continue }
+    blade = parse_cells(cells, index + 1)
+    if seen.has(blade.serial) {
+      fail mistake(index + 1, "{blade.serial} is in the list twice.")
+    }
+
+    if blades.size == max_blades { fail refusal("Paste up to 1,000 blades at a time.") }
+    seen.add(blade.serial)
+    blades.push(blade)
+  }
+
+  if blades.is_empty() { fail refusal("Enter a line for each blade.") }
+  blades
+}
+
+// A comma always ends a cell, so "4,512" is refused instead of being taken for 4.512 or 4512.
+fn cells_of(line: Str) -> List<Text> {
+  spaced = unicode.trim(line).replace(",", " ").replace(";", " ")
+  spaced.words().list().map(word => Text(word))
+}
+
+// A line that has a digit might be a blade, so it's never skipped.
+fn is_heading(cells: [Text]) -> Bool {
+  cells[0].lower_ascii().starts_with("serial")
+    and not cells.any(cell => cell.bytes.any(byte => byte.is_digit()))
+}
+
+fn parse_cells(cells: [Text], line_number: Int) -> Spare {
+  [typed_serial, typed_weight] = cells
+    else fail mistake(line_number, "Write a serial number and a weight, as in FB-101 4512.30.")
+
+  serial = TypedSerial.of(typed_serial) else fail mistake(
+    line_number,
+    "A serial number has up to 32 letters, digits and - . / _ marks.",
+  )
+
+  weight = read_weight(typed_weight)
+    else fail mistake(line_number, "A weight is 0.01 to 100000 grams, with up to two decimals.")
+
+  Spare { serial: tidy_serial(serial), weight }
+}
+
+fn read_weight(text: Str) -> Weight? { Weight.of(try Grams.read(text)) }
+
+fn mistake(line_number: Int, message: Str) -> calls.CallError {
+  refusal("Line {line_number}: {message}")
+}
+
+fn refusal(message: Str) -> calls.CallError { calls.invalid(message, field: "text") }

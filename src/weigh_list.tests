@@ -1,0 +1,33 @@
+test "cells may be parted by tabs, commas, semicolons or spaces, under a heading" {
+  expect parse(
+    "Serial number\tWeight (g)\r\nfb-1\t4512.3\r\n\r\nFB-2, 7\nFB-3;0.01\n  FB-4  100000\n"
+  )
+    == [
+      Spare { serial: "FB-1", weight: 4512.3 },
+      Spare { serial: "FB-2", weight: 7 },
+      Spare { serial: "FB-3", weight: 0.01 },
+      Spare { serial: "FB-4", weight: 100_000 },
+    ]
+}
+
+test "a line that could be misread is refused by its number" {
+  line =
+    each("B 4,512", "B 45,12", "B", "B 0", "B -1", "B 1.234", "B 100000.01", "B x", "é 1", "a 2")
+  expect parse("A 1\n\n{line}") fails e and e.message.starts_with("Line 3: ")
+}
+
+test "a first line that might be a blade isn't taken for a heading" {
+  expect parse("SERIAL-1 5") == [Spare { serial: "SERIAL-1", weight: 5 }]
+  expect parse("SERIAL-1 heavy\nA 1") fails e and e.message.starts_with("Line 1: ")
+}
+
+test "a list has from 1 to 1,000 blades" {
+  lines = List.filled_by(1_001, i => "B{i} 1")
+  expect parse(lines[..1_000].join("\n")).size == 1_000
+  expect parse(lines.join("\n")) fails e and e.message == "Paste up to 1,000 blades at a time."
+  expect parse(" \n") fails e and e.message == "Enter a line for each blade."
+}
+
+test "any weight reads back as it's shown" (weight: Weight) {
+  expect parse("A {weight}") == [Spare { serial: "A", weight }]
+}
