@@ -56,19 +56,24 @@ table status_of(is_damaged: Bool, is_fitted: Bool) -> Status {
 }
 
 export mutation register(edit db: State, edit tx: Tx, serial: TypedSerial, weight: Weight) {
-  add(edit db, edit tx, Spare { serial: tidy_serial(serial), weight }, field: "serial")
+  add(edit db, edit tx, Spare { serial: tidy_serial(serial), weight }, "serial")
 }
 
 // Registers every blade in a pasted list, or else none of them. Returns how many there were.
 export mutation register_list(edit db: State, edit tx: Tx, text: Text) -> Int {
   _ = state.permit(tx, :record)
   listed = weigh_list.parse(text)
-  for spare in listed { add(edit db, edit tx, spare, field: "text") }
+  for spare in listed {
+    invariant db.keeps_blades_of(old db)
+
+    add(edit db, edit tx, spare, "text")
+  }
+
   listed.size
 }
 
 // `field` is where the form shows a refusal.
-pub fn add(edit db: State, edit tx: Tx, spare: Spare, field: Str? = none) {
+fn add(edit db: State, edit tx: Tx, spare: Spare, field: Str) {
   if db.has_blade(state.permit(tx, :record), spare.serial) {
     fail calls.invalid("{spare.serial} is already in the register.", field: field)
   }

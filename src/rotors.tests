@@ -1,11 +1,14 @@
 import calls { Seen }
 import test_tabs { css }
 import server/scenarios
+import ./account { signed_in }
 import ./fitting
 import ./history { sentences }
 import ./main { play }
+import ./people { technician }
 import ./workshop { empty_rig, full_rig }
 import ./rotor_set_up
+import ./blades
 
 with scenarios, test_tabs
 
@@ -127,5 +130,26 @@ test "a rotor isn't stripped from a screen that hasn't seen its approval" {
     stripping = Server.fitting.strip(Seen.of(shop.rotor().revision))
     shop.approve()
     expect shop.tess.send(stripping) fails e and e.code == "changed_elsewhere"
+  })
+}
+
+test "the admin loads sample data, which shows both kinds of offer" {
+  play(() => {
+    tab = signed_in("admin").open_tab("/")
+    tab.click("Load sample data")
+    tab.click("Load it")
+    expect tab.texts(css(".stats dd")) == ["1", "1", "2", "0"]
+    for (serial, offer) in [("BS-101", "Closest single spare"), ("BS-107", "Matched pair")] {
+      tab.visit("/blades/{serial}")
+      tab.click(css(".stats a"))
+      expect tab.is_visible(offer)
+    }
+  })
+}
+
+test "sample data isn't offered once there's a real blade" {
+  play(() => {
+    technician().send(Server.blades.register("FB-1", 4500))
+    expect not signed_in("admin").open_tab("/").is_visible("Load sample data")
   })
 }

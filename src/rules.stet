@@ -239,3 +239,9 @@ pub spec fn State.has_matched_pairs(
 ) -> Bool {
   every slot in 1..=slot_count { @is_matched(rotor_id, slot, slot_count, tolerance) }
 }
+
+pub spec fn State.keeps_blades_of(self, other: State) -> Bool {
+  every serial: Text {
+    if other.blades.row(serial) is some(blade) { @blades.row(serial) == blade }
+  }
+}

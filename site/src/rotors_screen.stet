@@ -5,6 +5,7 @@ import widgets/dialog
 import ../../src/rotors { ShownRotor, Stage }
 import ./layout { Field, FormButtons, Shell }
 import ./ring { MiniRing }
+import ./sample { SampleButton }
 import ./standing { StageBadge, stage_label }
 import ../../src/account
 import ../../src/rotor_set_up
@@ -29,6 +30,9 @@ view RotorsScreen() at "/" in Shell {
       <p>
         "There are no rotors yet. An engineer sets one up, and technicians then fit its blades."
       </p>
+      if @me.allowed.has(:administer) {
+        <SampleButton/>
+      }
     </div>
   } else {
     <dl class="stats">
