@@ -8,6 +8,9 @@
 .account-menu { height: auto; margin-inline-start: auto; text-align: start }
 .account-menu small { display: block; color: var(--muted-foreground); font-weight: 400; line-height: 1.1 }
 .titled { display: flex; flex-wrap: wrap; align-items: center; gap: 0.25rem 0.75rem; overflow-wrap: anywhere }
+.titled .badge { letter-spacing: normal }
+main > .stats { margin-block-end: 1.5rem }
+main > .alert { max-width: none; margin-block-end: 1.5rem; overflow-wrap: anywhere }
 .tally { margin-inline-end: auto; align-self: center }
 .weigh-list { min-height: 9rem; max-height: 45dvh }
 .short-form { max-width: 26rem }
@@ -16,7 +19,8 @@
 .porch { max-width: 28rem; padding-block-start: 10vh }
 .porch > .brand { display: flex; align-items: center; gap: 0.6rem; color: inherit; font-size: 1.5rem; font-weight: 650; text-decoration: none }
 .porch > .brand svg { width: 2.25rem; height: 2.25rem; color: var(--primary-text) }
-.sign-in { width: 100% }
+.porch h1 { font-size: 1.3rem }
+.sign-in, .sign-in > button, .sign-in form > button { width: 100% }
 .signed-out { visibility: hidden }
 .sign-in-again { width: 26rem; border: 0; background: none; box-shadow: none }
 .sign-in-again[open] { display: grid; gap: 1rem }
@@ -30,6 +34,8 @@ fieldset[name=code] { display: contents }
 .rotor-card { display: grid; grid-template-columns: 7.5rem minmax(0, 1fr); align-items: center; gap: 1.25rem; height: 100%; color: inherit; text-decoration: none }
 .rotor-card:hover { border-color: var(--primary) }
 .rotor-card > div { display: grid; justify-items: start; gap: 0.25rem }
+.rotor-card > div > * { margin: 0 }
+.rotor-card .badge { margin-block: 0.15rem 0.35rem }
 .rotor-card h2 { font-size: 1.1rem; overflow-wrap: anywhere }
 
 /* One rotor */
@@ -38,9 +44,12 @@ fieldset[name=code] { display: contents }
 .standing[data-stage=ready] { --tone: var(--warning) }
 .standing[data-stage=approved] { --tone: var(--success) }
 .standing > svg { width: 1.4rem; height: 1.4rem; color: var(--tone) }
+.standing > button:not(.primary) { border: 1px solid var(--input); background: var(--card) }
 .standing > div { flex: 1 1 14rem; overflow-wrap: anywhere }
 .bench { display: grid; grid-template-columns: minmax(0, 1fr) minmax(20rem, 27rem); align-items: start; gap: 2rem }
 @media (width < 52rem) { .bench { grid-template-columns: minmax(0, 1fr); gap: 1rem } }
+.slot-panel > .row:first-child { --gap: 0.25rem }
+.slot-panel h2 { min-width: 4.25rem; text-align: center }
 .serial { font-family: var(--font-mono, ui-monospace, monospace); font-size: 0.93em; overflow-wrap: anywhere }
 .facing { display: grid; grid-template-columns: repeat(2, minmax(0, 1fr)); gap: 0.75rem }
 .tile { display: grid; align-content: start; justify-items: start; gap: 0.1rem; padding: 0.7rem 0.85rem; border: 1px solid transparent; border-radius: var(--radius); background: var(--muted) }
@@ -62,10 +71,25 @@ fieldset[name=code] { display: contents }
 .picker input { width: 100% }
 .picker > :not(div, button) { grid-column: 1 / -1 }
 
+/* A phone has no room for the weights, which the slot's panel shows. */
+@media screen and (width < 40rem) {
+  .pairs :is(th, td):is(:nth-child(3), :nth-child(4), :nth-child(6)) { display: none }
+  .pairs :is(th, td) { padding-inline: 0.3rem }
+  .pairs td { white-space: normal }
+}
+
+/* On paper, a rotor's screen is its build sheet. */
+@media screen { .paper-only { display: none } }
+@media print {
+  .slot-panel, .account-menu, .screen-only, main button:not(th button), [role=tablist] { display: none }
+  .bench { grid-template-columns: minmax(0, 1fr) }
+}
+
 /* History */
 .history { display: grid; padding: 0; list-style: none }
 .history > li { display: grid; grid-template-columns: auto minmax(0, 1fr) auto; align-items: center; gap: 0.1rem 0.75rem; margin: 0; padding-block: 0.5rem; overflow-wrap: anywhere }
 .history > li + li { border-block-start: 1px solid var(--border) }
+.history p { margin: 0 }
 .history svg { box-sizing: content-box; width: 0.95rem; height: 0.95rem; padding: 0.4rem; border-radius: 50%; background: var(--muted) }
 .history-pages:empty { display: none }
 @media (width < 52rem) { .history small { grid-column: 2 } }

@@ -1,5 +1,5 @@
 import test_tabs { css }
-import server/scenarios
+import server/scenarios { becomes_true }
 import ./history { sentences }
 import ./main { play }
 import ./people { technician }
@@ -65,6 +65,11 @@ test "the register counts each blade once, and says where it is" with scenarios,
     cells = tab.texts(css("tbody td"))
     expect cells[5..10] == ["B", "110.00", "Damaged", "Rig A, slot 2", "Cracked"]
     expect cells[10..15] == ["C", "100.40", "Fitted", "Rig A, slot 3", ""]
+    tab.type(css("input[type=search]"), "cracked")
+    expect becomes_true(2s, () => tab.texts(css("tbody .serial")) == ["B", "F"])
+    tab.click("F")
+    tab.back()
+    expect tab.texts(css("tbody .serial")) == ["B", "F"]
     tab.click("Rig A, slot 2")
     expect tab.name_of(css(".slot[aria-pressed=true]")) == "Slot 2: B, 110.00 g, damaged"
     expect tab.count(css(".ring .damaged")) == 1 and tab.count(css("#slot-2 .damaged")) == 1

@@ -66,6 +66,11 @@ test "choosing a slot marks its opposite, and shows how far apart the two are" {
     expect tab.texts(css(".hub-text > *")) == ["Slots 4 and 2", "0.90 g", "apart"]
     tab.press("right")
     expect tab.texts(css(".hub-text > *")) == ["Slots 1 and 3", "0.40 g", "apart"]
+    tab.click("Previous slot")
+    expect tab.is_visible("Slots 4 and 2") and tab.is_focused("Previous slot")
+    tab.click("Go to slot 2")
+    tab.click("Next slot")
+    expect tab.is_visible("Slots 3 and 1")
     tab.visit("/rotors/{shop.rotor_id}?slot={each(0, 5, 999)}")
     expect tab.is_visible("Slots 1 and 3")
   })

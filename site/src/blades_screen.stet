@@ -1,13 +1,28 @@
 // The register of blades.
 import icons { Icon }
-import extra/data_table { DataTable, FilterOption }
+import extra/data_table { DataTable, FilterOption, Query }
 import ../../src/blades { ShownBlade, Status }
 import ./blade_parts { BladeBadge, BladeLink, PositionLink, status_label }
 import ./layout { Shell }
 import ./register_dialog { RegisterDialog }
 
-view BladesScreen() at "/blades" in Shell {
+// The table's search, filter and order are in the address, so Back returns to the same rows.
+view BladesScreen(
+  edit search: Text = "",
+  edit filter: Text = "",
+  edit sort: Text = "",
+  edit page: Int = 1,
+  edit page_size: Int = 25,
+) at "/blades" in Shell {
   live listed = await Server.blades.list()
+  live query = Query {
+    search: @search,
+    filter: @filter,
+    sort: @sort,
+    page: @page,
+    page_size: @page_size,
+  }
+
   var is_adding = false
 
   <title>"Blades"</title>
@@ -27,11 +42,15 @@ view BladesScreen() at "/blades" in Shell {
       </div>
     }
   </dl>
-  <BladesTable listed={@listed}/>
+  <BladesTable
+    listed={@listed}
+    query={@query}
+    on.query={(@search, @filter, @sort, @page, @page_size) = value.parts()}
+  />
   if @is_adding { <RegisterDialog on.close={@is_adding = false}/> }
 }
 
-view BladesTable(listed: List<ShownBlade>) {
+view BladesTable(listed: List<ShownBlade>, query: Query, on.query: Query) {
   live statuses = Status.all.map(it => FilterOption { value: it.name, label: status_label(it) })
   live columns = [
     data_table.column("serial", "Serial number"),
@@ -40,7 +59,14 @@ view BladesTable(listed: List<ShownBlade>) {
     data_table.column("position.rotor_name", "Where"),
     data_table.column("damage", "Damage", cell_class: "wrap"),
   ]
-  live table = data_table.table(listed, blade => blade.serial, @columns, default_sort: "serial")
+  live table = data_table.table(
+    listed,
+    blade => blade.serial,
+    @columns,
+    query,
+    default_sort: "serial",
+    on.query: on.query(value),
+  )
 
   <DataTable table={@table} label="Blades" empty="No blades have been registered yet.">
     view cell(blade, field) {

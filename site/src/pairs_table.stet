@@ -42,7 +42,7 @@ pub view PairsTable(layout: Layout) {
     data_table.column("serial", "Blade"),
     data_table.column("weight", "Weight (g)"),
     data_table.column("far_slot", "Opposite slot", numeric: true),
-    data_table.column("far_serial", "Opposite blade"),
+    data_table.column("far_serial", "Opposite"),
     data_table.column("far_weight", "Its weight (g)"),
     data_table.column("difference", "Difference (g)"),
   ]
@@ -51,7 +51,7 @@ pub view PairsTable(layout: Layout) {
   live table =
     data_table.table(@rows, row => "{row.slot}", @columns, @query, on.query: @query = value)
 
-  <data_table.Table table={@table} label="Pairs" cards={false}>
+  <data_table.Table table={@table} label="Pairs" class="pairs" cards={false}>
     view cell(row, field) {
       match field {
         "serial" => <SlotBlade layout={layout} slot={row.slot}/>

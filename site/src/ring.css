@@ -1,24 +1,25 @@
 .ring, .mini {
   --steel: light-dark(#c3d0df, #3d4d61);
   --steel-edge: light-dark(#7488a1, #7c90a9);
+  --well: light-dark(#f3f6fa, #131a23);
   --damage: #c9302c;
 }
 
-.ring { position: relative; container-type: inline-size; width: 100%; max-width: 38rem; margin-inline: auto }
+.ring { position: relative; container-type: inline-size; width: 100%; max-width: clamp(28rem, 100dvh - 15.5rem, 40rem); margin-inline: auto }
 .ring > svg, .mini { display: block; width: 100%; height: auto }
 
-.casing { fill: light-dark(#f3f6fa, #131a23); stroke: var(--border); stroke-width: 5 }
+.casing { fill: var(--well); stroke: var(--border); stroke-width: 5 }
 .hub { fill: var(--card); stroke: var(--steel-edge); stroke-width: 2 }
 .axis { stroke: var(--primary); stroke-width: 2 }
 
 .blade { fill: var(--steel); stroke: var(--steel-edge); stroke-width: 1; stroke-linejoin: round; transition: fill 0.15s }
-.blade.vacant { fill: transparent; stroke-dasharray: 4 4 }
+.blade.vacant { fill: var(--well); stroke-dasharray: 4 4 }
 .blade.damaged { fill: var(--damage); stroke: var(--damage) }
 .mini .blade { stroke-width: 3 }
 .mini .blade.vacant { stroke-dasharray: 8 10 }
 
 .slot { cursor: pointer; outline: none }
-.slot:hover .blade { stroke: var(--primary); stroke-width: 2 }
+.slot:hover .blade:not(.damaged) { fill: color-mix(in srgb, var(--primary) 25%, var(--steel)) }
 .slot.across .blade { stroke: var(--primary); stroke-width: 2.5 }
 .slot[aria-pressed=true] .blade { fill: var(--primary); stroke: var(--primary); stroke-width: 2.5 }
 .slot[aria-pressed=true] .blade.vacant { fill: color-mix(in srgb, var(--primary) 22%, var(--card)) }

@@ -102,7 +102,7 @@ view BladeShape(layout: Layout, slot: Slot) {
 view BladeLabel(blade: Fitted, angle: F64) {
   live turn = if angle < 180.0 { -90 } else { 90 }
 
-  <g class="blade-label" transform="rotate({angle}) translate(0 -168) rotate({@turn})">
+  <g class="blade-label" transform="rotate({angle}) translate(0 -175) rotate({@turn})">
     <text y="-5.5" class="blade-serial">{shorten(blade.serial)}</text>
     <text y="5.5">"{blade.weight}"</text>
   </g>

@@ -35,13 +35,7 @@ view RotorScreen(id: Text, edit slot: Int? = none) at "/rotors/{id}" in Shell {
     <Ring layout={@layout} selected={@selected} on.select={@slot = value}>
       <HubText layout={@layout} slot={@selected}/>
     </Ring>
-    <SlotPanel
-      key={@selected}
-      rotor={@rotor}
-      slot={@selected}
-      allowed={@me.allowed}
-      on.select={@slot = value}
-    />
+    <SlotPanel rotor={@rotor} slot={@selected} allowed={@me.allowed} on.select={@slot = value}/>
   </div>
   <Figures layout={@layout}/>
   <Details rotor={@rotor}/>
@@ -64,7 +58,7 @@ view Figures(layout: Layout) {
       </dd>
     </div>
     <div>
-      <dt>"Net imbalance at the blades"</dt>
+      <dt>"Net imbalance"</dt>
       <dd>
         if @fitted.size == layout.slot_count {
           "{Imbalance.of(layout).grams().to_fixed(2)} g"
@@ -97,7 +91,10 @@ view Details(rotor: ShownRotor) {
     <tabs.Panel id="details">
       match @shown {
         :pairs => <PairsTable layout={rotor.layout}/>
-        :history => <HistoryList topic={:rotor(rotor.id)}/>
+        :history => {
+          <div class="screen-only"><HistoryList topic={:rotor(rotor.id)}/></div>
+          <div class="paper-only"><PairsTable layout={rotor.layout}/></div>
+        }
       }
     </tabs.Panel>
   </div>

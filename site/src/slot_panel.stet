@@ -16,9 +16,19 @@ pub view SlotPanel(rotor: ShownRotor, slot: Slot, allowed: [Action], on.select: 
   live across = @layout.opposite(slot)
   live blade = @layout.blade_in(slot)
 
+  fn step(by_slots: Int) {
+    on.select((slot - 1 + by_slots).floor_mod(@layout.slot_count) + 1)
+  }
+
   <section class="card stack slot-panel" aria-label="Slot {slot}" tabindex="-1">
     <div class="row">
+      <button class="ghost small icon" aria-label="Previous slot" on.click={step(-1)}>
+        <Icon name={icons.chevron_left}/>
+      </button>
       <h2>"Slot {slot}"</h2>
+      <button class="ghost small icon" aria-label="Next slot" on.click={step(1)}>
+        <Icon name={icons.chevron_right}/>
+      </button>
       <button class="ghost small end" on.click={on.select(@across)}>
         <Icon name={icons.arrow_left_right}/>"Go to slot {@across}"
       </button>
@@ -28,13 +38,13 @@ pub view SlotPanel(rotor: ShownRotor, slot: Slot, allowed: [Action], on.select: 
       <BladeTile heading="Opposite" fitted={@layout.blade_in(@across)}/>
     </div>
     if @layout.needs_blade(slot) {
-      <OfferCard rotor={rotor} slot={slot} may_fit={allowed.has(:fit)}/>
+      <OfferCard key={slot} rotor={rotor} slot={slot} may_fit={allowed.has(:fit)}/>
     } else {
       <MatchGauge layout={@layout} slot={slot}/>
     }
     if @blade is some(blade) {
       <p class="muted fitted-by">
-        "Fitted by {blade.fitted_by} "
+        "Fitted by {blade.fitted_by} · "
         <RelativeTime at={blade.fitted_at} is_past={true}/>
       </p>
       <div class="row">
@@ -44,7 +54,7 @@ pub view SlotPanel(rotor: ShownRotor, slot: Slot, allowed: [Action], on.select: 
         }
       </div>
     } else if allowed.has(:fit) {
-      <SparePicker rotor={rotor} slot={slot}/>
+      <SparePicker key={slot} rotor={rotor} slot={slot}/>
     }
   </section>
 }
