@@ -223,3 +223,13 @@ test "a press is stopped once if the offer changed while the screen was open" wi
     expect shop.slots() == "S2 B C D"
   })
 }
+
+test "a pair that's far from the rotor's other blades comes with a warning" with test_tabs {
+  play(() => {
+    shop = damaged_rig()
+    weight: Weight = each(99, 110.01)
+    shop.register([("P1", weight), ("P2", weight)])
+    tab = shop.tess.open_tab("/rotors/{shop.rotor_id}")
+    expect card(tab)[0] == "Matched pair" and tab.has_text(css(".offer"), "over a tenth")
+  })
+}

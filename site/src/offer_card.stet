@@ -4,10 +4,9 @@ import icons { Icon }
 import widgets/toasts
 import ../../share/measures { Grams, Spare, difference }
 import ../../share/rotor_layout { Fitted, Layout, Slot }
-import ../../src/fitting { Move }
 import ../../src/offers { Offer }
 import ../../src/rotors { ShownRotor }
-import ./blade_parts { BladeLink }
+import ./move_list { MoveList }
 
 pub view OfferCard(rotor: ShownRotor, slot: Slot, may_fit: Bool) {
   live found = Server.offers.advice(rotor.id, slot)
@@ -27,7 +26,7 @@ pub view OfferCard(rotor: ShownRotor, slot: Slot, may_fit: Bool) {
           "{why_no_single(@layout, @across, advice.closest)} These two are {offer.difference} g apart."
         </p>
       }
-      <MoveList moves={offer.moves}/>
+      <MoveList layout={@layout} moves={offer.moves}/>
       if offer.moves.size == 1 and @across?.damage is not none {
         <p class="warning">
           "The opposite blade is damaged too. Remove it first to be offered a pair for both slots."
@@ -39,24 +38,6 @@ pub view OfferCard(rotor: ShownRotor, slot: Slot, may_fit: Bool) {
       <p>"{why_no_single(@layout, @across, advice.closest)} {what_would_do(@layout, @across)}"</p>
     }
   </div>
-}
-
-pub view MoveList(moves: [Move]) {
-  <ul class="moves">
-    for move in moves key move.slot {
-      <li>
-        <span class="muted">"Slot {move.slot}"</span>
-        <span>
-          if move.outgoing is some(serial) {
-            <del class="serial">{serial}</del>
-            " → "
-          }
-          <BladeLink serial={move.incoming.serial}/>
-        </span>
-        <strong>"{move.incoming.weight} g"</strong>
-      </li>
-    }
-  </ul>
 }
 
 view AcceptButton(offer: Offer) {

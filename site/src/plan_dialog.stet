@@ -2,9 +2,10 @@
 import calls
 import widgets/dialog
 import widgets/toasts
+import ../../share/rotor_layout { Layout }
 import ../../src/plans { Plan }
 import ../../src/rotors { ShownRotor }
-import ./offer_card { MoveList }
+import ./move_list { MoveList }
 
 pub view PlanDialog(rotor: ShownRotor, on.close) {
   live found = Server.plans.propose(rotor.id)
@@ -12,17 +13,17 @@ pub view PlanDialog(rotor: ShownRotor, on.close) {
   <dialog.Dialog aria-label="Plan" class="plan" on.close={on.close()}>
     <h2>"Pair up the empty slots"</h2>
     if @found is some(plan) {
-      <PlanForm plan={plan} empty_count={rotor.layout.empty_slots().size} on.close={on.close()}/>
+      <PlanForm plan={plan} layout={rotor.layout} on.close={on.close()}/>
     } else {
       <p class="skeleton">"Working it out…"</p>
     }
   </dialog.Dialog>
 }
 
-view PlanForm(plan: Plan, empty_count: Int, on.close) {
+view PlanForm(plan: Plan, layout: Layout, on.close) {
   live decision = calls.deciding_on(plan)
   live blades = plan.moves.size.with_noun("blade", "blades")
-  live left_empty = empty_count - plan.moves.size
+  live left_empty = layout.empty_slots().size - plan.moves.size
 
   <form
     on.submit={
@@ -36,7 +37,7 @@ view PlanForm(plan: Plan, empty_count: Int, on.close) {
       <p class="muted">
         "Every pair is within tolerance, and is turned to help balance the rotor."
       </p>
-      <MoveList moves={plan.moves}/>
+      <MoveList layout={layout} moves={plan.moves}/>
     }
     if @left_empty > 0 {
       <p class="alert warning">
