@@ -49,11 +49,15 @@ fn advice_for(db: State, member: Member, rotor_id: Str, slot: Slot) -> Advice {
 fn offer_for(rotor_id: Str, layout: Layout, slot: Slot, spares: [Spare]) -> Offer? {
   proved require matching.is_lightest_first(spares)
 
-  // The opposite blade is never disturbed if a spare could have been matched to it.
-  claim if result is some(offer) and layout.blade_in(layout.opposite(slot)) is some(staying) {
-    if spares.any(spare => are_matched(spare.weight, staying.weight, layout.tolerance)) {
-      offer.moves.all(move => move.slot == slot)
-    }
+  // If any spare matches the opposite blade, the closest is offered, and that blade isn't
+  // disturbed.
+  claim if layout.blade_in(layout.opposite(slot)) is some(staying)
+      and spares.any(spare => are_matched(spare.weight, staying.weight, layout.tolerance)) {
+    result is some(offer)
+      and offer.moves.size == 1
+      and offer.moves[0].slot == slot
+      and offer.difference == difference(offer.moves[0].incoming.weight, staying.weight)
+      and spares.all(spare => offer.difference <= difference(spare.weight, staying.weight))
   }
 
   // What's offered is in stock, and leaves the two slots within tolerance.
