@@ -1,5 +1,6 @@
+import calls { Seen }
 import server/access_test { Customer }
-import server/scenarios { anonymous }
+import server/scenarios { TestClient, anonymous }
 import server/two_worlds
 import ./account { joined, signed_in }
 import ./blades
@@ -7,6 +8,12 @@ import ./fitting
 import ./main { play }
 import ./people { engineer, invited, technician }
 import ./rotor_set_up
+import ./workshop { empty_rig }
+import ./plans
+import ./approvals
+import ./rotors
+import ./damage
+import ./offers
 
 // The team shares all of its data, so this is about roles. It finds each export by itself, and
 // fails if one serves someone who is `refused` it below.
@@ -20,14 +27,40 @@ test "each route refuses the people that it isn't for" with scenarios {
 test "only an admin can tell what a member's email address is" with scenarios {
   set_time_limit(5m)
   two_worlds.run(play, worlds => {
-    (admin, (bo, _)) = (signed_in("admin"), invited("bo"))
+    (admin, shop) = (signed_in("admin"), empty_rig())
     _ = worlds.secretly_either(
       owner: admin,
-      outsiders: [bo, anonymous()],
+      outsiders: [copy shop.tess, anonymous()],
       () => admin.post_call(Server.people.invite("Ann", "ann@example.com", :engineer)),
       () => admin.post_call(Server.people.invite("Ann", "amy@example.com", :engineer)),
     )
+    shop.fit(1, "A")
+    try_writes([copy shop.tess, anonymous()], shop.rotor_id, "A")
   })
+}
+
+test "someone who hasn't been let in can't tell what a blade weighs" with scenarios {
+  set_time_limit(5m)
+  two_worlds.run(play, worlds => {
+    (shop, outsiders) = (empty_rig(), [joined("mal"), anonymous()])
+    _ = worlds.secretly_either(
+      owner: shop.tess,
+      outsiders: outsiders,
+      () => shop.tess.post_call(Server.blades.register("X", 100)),
+      () => shop.tess.post_call(Server.blades.register("X", 200)),
+    )
+    shop.fit(1, "X")
+    try_writes(outsiders, shop.rotor_id, "X")
+  })
+}
+
+// These are the writes that two_worlds can't make up by itself.
+fn try_writes(outsiders: [TestClient], rotor_id: Str, serial: Str) {
+  for outsider in outsiders {
+    _ = outsider.post_call(Server.blades.register_list("X 100"))
+    _ = outsider.post_call(Server.fitting.remove(rotor_id, 1, serial))
+    _ = outsider.post_call(Server.rotor_set_up.create("Rig A", 4, 1))
+  }
 }
 
 // Each list has what a role may use after `except`, so that a route that's added later is refused
@@ -53,9 +86,7 @@ fn set_up_users(name: Str) -> Customer {
   (tess, eve) = (technician("tess-{name}"), engineer("eve-{name}"))
   (leaver, leaver_id) = invited("left-{name}", :admin)
   admin.send(Server.people.set_disabled(leaver_id, true))
-  tess.send(Server.blades.register("{name}-1", 100))
-  rotor_id = eve.send(Server.rotor_set_up.create("{name}'s rig", 4, 1))
-  tess.send(Server.fitting.fit(rotor_id, 1, "{name}-1".upper_ascii()))
+  work_through(tess, eve, name)
   Customer {
     people: [copy tess, copy eve],
     staff: [admin],
@@ -68,4 +99,22 @@ fn set_up_users(name: Str) -> Customer {
       (eve, not_for_engineers),
     ],
   }
+}
+
+// Takes a small rotor through each of its stages, so that every route has a request that works.
+fn work_through(tess: TestClient, eve: TestClient, name: Str) {
+  prefix = name.upper_ascii()
+  var text = ""
+
+  // The two customers share one stock, so their blades are kept far apart in weight.
+  for index, extra in [0, 0, 5, 5, 6] { text.add("{prefix}-{index} {100 * name.size + extra}\n") }
+  _ = tess.send(Server.blades.register_list(text))
+  id = eve.send(Server.rotor_set_up.create("{name}'s rig", 2, 1))
+  tess.send(Server.fitting.fit(id, 1, "{prefix}-0"))
+  tess.send(Server.plans.accept(Seen.of(tess.send(Server.plans.propose(id)))))
+  eve.send(Server.approvals.approve(Seen.of(eve.send(Server.rotors.one(id)).revision)))
+  tess.send(Server.damage.report("{prefix}-0", "Cracked"))
+  offer = tess.send(Server.offers.advice(id, 1)).offer else panic("a pair is in stock")
+  tess.send(Server.offers.accept(Seen.of(offer)))
+  eve.send(Server.approvals.approve(Seen.of(eve.send(Server.rotors.one(id)).revision)))
 }
