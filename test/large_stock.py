@@ -1,0 +1,76 @@
+#!/usr/bin/env python3
+# Runs the built server at its largest: 10,000 blades, pasted in lists of the longest length, and a
+# rotor with 120 slots. It fills the rotor, repairs it, and checks it again after a restart.
+import contextlib
+import http.cookiejar
+import json
+import os
+import subprocess
+import time
+import urllib.request
+import uuid
+
+URL = os.environ["URL"]
+ADMIN = {"email": "admin@example.com", "password": "a-long-test-password"}
+opener = urllib.request.build_opener(
+    urllib.request.ProxyHandler({}),
+    urllib.request.HTTPCookieProcessor(http.cookiejar.CookieJar()),
+)
+
+
+def call(export, **arguments):
+    headers = {"Content-Type": "application/json", "Idempotency-Key": str(uuid.uuid4()), "Origin": URL}
+    request = urllib.request.Request(f"{URL}/_calls/{export}", json.dumps(arguments).encode(), headers)
+    started = time.monotonic()
+    with opener.open(request, timeout=30) as reply:
+        body = reply.read()
+    print(f"{export}: {len(body)} bytes in {time.monotonic() - started:.3f} s")
+    return json.loads(body or "null")
+
+
+def wait_for_server():
+    for _ in range(300):
+        with contextlib.suppress(OSError):
+            return opener.open(f"{URL}/healthz", timeout=5).close()
+        time.sleep(0.1)
+    raise SystemExit("the server didn't start")
+
+
+@contextlib.contextmanager
+def server():
+    settings = {"ADMIN_EMAIL": ADMIN["email"], "ADMIN_PASSWORD": ADMIN["password"]}
+    process = subprocess.Popen([os.environ["PROGRAM"]], env={**os.environ, **settings})
+    try:
+        wait_for_server()
+        call("account/sign_in", **ADMIN)
+        yield
+    finally:
+        process.terminate()
+        process.wait()
+
+
+def checked_serials(rotor_id):
+    blades = call("rotors/one", id=rotor_id)["layout"]["blades"]
+    serials = [blade["serial"] for blade in blades]
+    assert len(set(serials)) == 120
+    assert all(round(abs(a["weight"] - b["weight"]), 2) <= 0.5 for a, b in zip(blades, blades[60:]))
+    return serials
+
+
+with server():
+    for start in range(0, 10_000, 1_000):
+        lines = [f"B{n:031} {4000 + n * 7919 % 100_000 / 100:.2f}" for n in range(start, start + 1_000)]
+        assert call("blades/register_list", text="\n".join(lines)) == 1_000
+
+    rotor_id = call("rotor_set_up/create", name="Largest", slot_count=120, tolerance=0.5)
+    call("plans/accept", seen=call("plans/propose", rotor_id=rotor_id))
+    built = checked_serials(rotor_id)
+    call("damage/report", serial=built[119], note="Cracked")
+    call("offers/accept", seen=call("offers/advice", rotor_id=rotor_id, slot=120)["offer"])
+    repaired = checked_serials(rotor_id)
+    assert repaired[119] != built[119] and repaired[:59] == built[:59]
+
+with server():
+    assert checked_serials(rotor_id) == repaired
+    assert len(call("blades/list")) == 10_000
+    assert len(call("blades/spares")) == 10_000 - 121
