@@ -183,6 +183,8 @@ test "the first screen counts the rotors at each stage, and opens one at its dam
     expect tab.texts(css(".rotor-card h2")) == ["alpha", "Rig A", "Zed"]
     expect tab.texts(css(".rotor-card .badge")) == ["Being built", "Needs repair", "Being built"]
     expect tab.texts(css(".rotor-card p"))[2..4] == ["3 of 4 blades fitted", "Tolerance 1.00 g"]
+    (blades, gaps) = (tab.count(css(".mini .blade")), tab.count(css(".mini .vacant")))
+    expect blades == 16 and gaps == 13 and tab.count(css(".mini .damaged")) == 2
     tab.click("Rig A")
     expect banner(tab) == ["The blades in slots 2 and 4 are damaged."]
     expect tab.is_visible("Slots 2 and 4")

@@ -131,6 +131,8 @@ test "the picker offers only spares within tolerance, closest first" with test_t
     expect shop.slots() == "A - X1 -"
     expect tab.texts(css(".tile strong")) == ["99.30 g", "100.00 g"]
     expect tab.is_visible("0.70 g apart, of 1.00 g allowed")
+    expect tab.attribute(css("meter"), "max") == "100"
+      and tab.attribute(css("meter"), "value") == "70"
     expect tab.has_text(css(".fitted-by"), "Fitted by tess")
   })
 }

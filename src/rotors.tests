@@ -52,6 +52,7 @@ test "the ring shows each blade in its slot, clockwise from the top" {
     }
 
     expect tab.count(css(".ring .vacant")) == 1 and tab.count(css("#slot-2 .vacant")) == 1
+    expect tab.texts(css("#slot-4 text")) == ["D", "109.10", "4"]
     expect tab.attribute(css("#slot-2 .slot-number"), "x") == "243"
     expect tab.attribute(css("#slot-3 .slot-number"), "y") == "243"
   })

@@ -111,7 +111,7 @@ fn Model.repair(edit self, shop: Workshop, index: Int) {
   for at, move in offer.moves { @set((index + 2 * at) % 4, move.incoming.serial) }
 }
 
-test "the server agrees with a plain model, whatever the team does" (steps: List<Step>)
+test "the server agrees with a plain model, whatever the team does" (steps: [Step; 60])
     with scenarios {
   set_time_limit(2m)
   play(() => {

@@ -38,7 +38,7 @@ text { text-anchor: middle; dominant-baseline: central; font-variant-numeric: ta
 .hub-text :global(strong) { color: var(--foreground); font-size: 5.2cqi; font-variant-numeric: tabular-nums }
 
 /* On a phone the words on a blade would be too small to read. */
-@container (width < 26rem) {
+@media screen and (width < 28rem) {
   .blade-label { display: none }
   .slot-number { font-size: 16px }
 }
