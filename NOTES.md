@@ -4,8 +4,8 @@
 - **How near is "nearly the same"?** Each rotor has a tolerance in grams, which an engineer sets. A difference of exactly the tolerance is allowed.
 - **Can a mismatched blade be recorded at all?** The spec says "must", so it can't. The fitting is refused, and not just flagged.
 - **What if the opposite blade is damaged too?** The spec's rule has no exception, so a single spare is still offered if one matches it. The offer says that taking the opposite blade out first gets a pair instead.
-- **Which pair is the least disruptive?** The one whose weight is nearest to what the slots held. Of two that are equally near, it's the better matched.
-- **Does every blade fit every rotor?** The spec gives a blade only a serial number and a weight, so it's taken to.
+- **Which pair is the least disruptive?** The one that's nearest in weight to the opposite blade, going by whichever of its two is farther. Of two that are equally near, it's the better matched. With no opposite blade, it goes by the damaged one, or else by the rotor's median, or else by the stock's.
+- **Does every blade fit every rotor?** The spec gives a blade only a serial number and a weight, so it's taken to. An offer has a warning if it would leave the rotor's blades more than a tenth apart in weight.
 - **May a technician who becomes an engineer approve their earlier work?** Today they may. The history shows who fitted each blade.
 
 ## Rules that always hold
@@ -16,7 +16,7 @@
 5. Only an engineer approves a rotor, in their own name, and only when every slot holds an undamaged blade.
 6. An engineer approves the layout that they saw. If it has changed since, they're asked to look again.
 7. Any change to a rotor's blades cancels its approval. So does a report of damage to one of them, or a new tolerance. Undoing the change doesn't bring the approval back.
-8. Engineers don't fit or remove blades, so the person who builds a rotor isn't the one who approves it.
+8. No role can both fit blades and approve a rotor.
 9. Nobody can rewrite the history, or add to it in someone else's name.
 10. Nobody sees or changes a blade or a rotor until an admin has let them in.
 
@@ -38,3 +38,11 @@
 - A spare is an undamaged blade that's in no slot.
 - A blade has to be out of its rotor to be reweighed or struck off, and a rotor has to be empty to be deleted. Their history stays.
 - A damaged blade stays in its slot until a technician records that it's out.
+- Of two spares that are equally close, the lighter is offered. An empty slot gets an offer too.
+- An offer reserves nothing, so two slots may be offered the same spare. Whoever accepts first gets it.
+- A pair goes in all at once or not at all, and the sound blade that it replaces becomes a spare.
+- "Pair up from stock" fills only empty slots. A sound blade that has no partner gets the first pick of the spares.
+- A rotor's tolerance is at most 1,000 g, and can't be tightened past a pair that's fitted. Renaming a rotor keeps its approval.
+- Withdrawing an approval takes a reason, which the whole team can read.
+- A pasted list has up to 1,000 blades, and is registered whole or not at all. A comma always ends a cell, so a weight needs a decimal point.
+- Sample data is only offered to an admin, and only while there are no rotors or blades.
