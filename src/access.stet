@@ -80,12 +80,12 @@ pub fn State.spares(self, _member: Member) -> List<Spare> {
   stock = @blades.all().to_list()
   for done, (serial, blade) in stock {
     invariant every (earlier, row) in stock[..done] {
-      if row.damage is none and not @is_fitted(earlier) {
+      if row.damage is none and @is_in_stock(earlier) {
         spares.has(Spare { serial: earlier, weight: row.weight })
       }
     }
 
-    if blade.damage is none and not @is_fitted(serial) {
+    if blade.damage is none and @is_in_stock(serial) {
       spares.push(Spare { serial, weight: blade.weight })
     }
   }
@@ -94,9 +94,15 @@ pub fn State.spares(self, _member: Member) -> List<Spare> {
   spares
 }
 
+fn State.is_in_stock(self, serial: Str) -> Bool {
+  claim result == every place: Place { @fittings.row(place)?.serial != serial }
+
+  @fittings.count_by(it => it.serial, serial) == 0
+}
+
 spec fn State.is_spare(self, spare: Spare) -> Bool {
   @blades.row(spare.serial) == Blade { weight: spare.weight, damage: none }
-    and not @is_fitted(spare.serial)
+    and @is_in_stock(spare.serial)
 }
 
 // ## Rotors

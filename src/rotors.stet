@@ -1,7 +1,6 @@
 // Rotors, as the page shows them.
-import calls
-import server/backend { Tx, User }
-import ../share/rotor_layout { Fitted, Layout, Slot, SlotCount }
+import server/backend { User }
+import ../share/rotor_layout { Fitted, Layout, Slot }
 import ./account
 import ./history
 import ./history { ShownEntry }
