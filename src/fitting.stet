@@ -32,28 +32,41 @@ export mutation strip(edit db: State, edit tx: Tx, seen: Seen<Revision>) {
   slot_count = db.rotor(member, rotor_id).slot_count
   seen.check_unchanged(rotors.revision(db, member, rotor_id))
   for slot in 1..=slot_count {
-    invariant db.has_same_slots_as(old db)
+    invariant db.is_refit_of(old db, rotor_id, old tx) and state.is_same_change(tx, old tx)
 
+    spec before = db
     take_out(edit db, edit tx, rotor_id, slot)
+    proof state.refits_add_up(old db, before, db, rotor_id, old tx)
   }
 }
 
 // All the old blades come out first, or the first of a pair would have to match one that's leaving.
 pub fn make_moves(edit db: State, edit tx: Tx, rotor_id: Str, moves: [Move]) {
-  for move in moves {
-    invariant db.has_same_slots_as(old db)
+  claim if succeeds { db.is_refit_of(old db, rotor_id, old tx) }
 
+  _ = state.permit(tx, :fit)
+  for move in moves {
+    invariant db.is_refit_of(old db, rotor_id, old tx) and state.is_same_change(tx, old tx)
+
+    spec before = db
     take_out(edit db, edit tx, rotor_id, move.slot)
+    proof state.refits_add_up(old db, before, db, rotor_id, old tx)
   }
 
   for move in moves {
-    invariant db.has_same_slots_as(old db)
+    invariant db.is_refit_of(old db, rotor_id, old tx) and state.is_same_change(tx, old tx)
 
+    spec before = db
     put_in(edit db, edit tx, rotor_id, move.slot, move.incoming.serial)
+    proof state.refits_add_up(old db, before, db, rotor_id, old tx)
   }
 }
 
 fn put_in(edit db: State, edit tx: Tx, rotor_id: Str, slot: Slot, serial: Str) {
+  claim if succeeds {
+    db.is_refit_of(old db, rotor_id, old tx) and state.is_same_change(tx, old tx)
+  }
+
   member = state.permit(tx, :fit)
   rotor = db.rotor(member, rotor_id)
   if slot > rotor.slot_count { fail calls.invalid("{rotor.name} has no slot {slot}.") }
@@ -73,6 +86,10 @@ fn put_in(edit db: State, edit tx: Tx, rotor_id: Str, slot: Slot, serial: Str) {
 
 // Does nothing if the slot is empty.
 fn take_out(edit db: State, edit tx: Tx, rotor_id: Str, slot: Slot) {
+  claim if succeeds {
+    db.is_refit_of(old db, rotor_id, old tx) and state.is_same_change(tx, old tx)
+  }
+
   member = state.permit(tx, :fit)
   fitting = db.fitting(member, rotor_id, slot) else return
   db.remove_fitting(rotor_id, slot)

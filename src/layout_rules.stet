@@ -117,12 +117,6 @@ pub spec fn State.has_sound_blades(self, rotor_id: Str, slot_count: Int) -> Bool
   }
 }
 
-pub spec fn State.has_same_slots_as(self, other: State) -> Bool {
-  every id: Text {
-    @rotors.row(id)?.slot_count == other.rotors.row(id)?.slot_count
-  }
-}
-
 pub spec fn State.has_matched_pairs(
   self,
   rotor_id: Str,

@@ -2,6 +2,7 @@
 // the reply is sent.
 part access
 part layout_rules
+part refits
 part rules
 
 import calls
@@ -140,6 +141,8 @@ pub fn State.remove_fitting(edit self, rotor_id: Str, slot: Slot) {
 
 // Does nothing if the rotor isn't approved.
 pub fn State.cancel_approval(edit self, edit tx: Tx, rotor_id: Str) {
+  claim @adds_to_history_of(old self, old tx)
+
   rotor = @rotors.get(rotor_id) else return
   if rotor.approval is none { return }
   @rotors.put(rotor_id, Rotor { ..rotor, approval: none })
@@ -154,6 +157,8 @@ pub fn State.record(
   serial: Str? = none,
   rotor_id: Str? = none,
 ) {
+  claim @adds_to_history_of(old self, old tx)
+
   var entry = Entry { at: tx.now, author_id: tx.user_id, event, serial, rotor: none }
   if rotor_id is some(id) {
     entry.rotor = Mention { id, name: @rotors.get(id)?.name else panic("the caller has found it") }

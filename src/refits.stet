@@ -1,0 +1,101 @@
+// What fitting and removing blades does to the saved rows. fitting.stet claims this of its loops,
+// so that the rules are proved from one summary instead of from every path through them.
+part of state
+
+// Whether the only work since `earlier` has been the caller's, on this rotor's slots.
+pub spec fn State.is_refit_of(self, earlier: State, rotor_id: Str, tx: Tx) -> Bool {
+  opaque
+  roles.with_rank(tx.role) is :technician | :admin
+    and identical(@names, earlier.names)
+    and identical(@blades, earlier.blades)
+    and @keeps_rotors_of(earlier, rotor_id)
+    and @refits_slots_of(earlier, rotor_id, tx)
+    and @keeps_pairs_of(earlier)
+    and @doubles_no_blade_of(earlier)
+    and @adds_to_history_of(earlier, tx)
+}
+
+// One refit after another is a refit.
+pub proof fn refits_add_up(first: State, second: State, third: State, rotor_id: Str, tx: Tx) {
+  require second.is_refit_of(first, rotor_id, tx), third.is_refit_of(second, rotor_id, tx)
+  claim third.is_refit_of(first, rotor_id, tx)
+
+  prove third.keeps_rotors_of(first, rotor_id)
+  prove third.refits_slots_of(first, rotor_id, tx)
+  prove third.keeps_pairs_of(first)
+  prove third.doubles_no_blade_of(first)
+  prove third.adds_to_history_of(first, tx)
+}
+
+// At most, this rotor has lost its approval.
+spec fn State.keeps_rotors_of(self, earlier: State, rotor_id: Str) -> Bool {
+  (was, now) = (earlier.rotors.row(rotor_id), @rotors.row(rotor_id))
+  @rotors.differs_only_at(earlier.rotors, rotor_id)
+    and has_same_set_up(was, now)
+    and (now?.approval is none or now?.approval == was?.approval)
+}
+
+spec fn State.refits_slots_of(self, earlier: State, rotor_id: Str, tx: Tx) -> Bool {
+  @fittings.has_same_origin(earlier.fittings) and every place: Place {
+    if @fittings.row(place) != earlier.fittings.row(place) {
+      place.0 == rotor_id and not @is_approved(rotor_id) and @is_well_fitted(place, tx)
+    }
+  }
+}
+
+// An empty slot counts.
+spec fn State.is_well_fitted(self, place: Place, tx: Tx) -> Bool {
+  fitting = @fittings.row(place) else return true
+  blade = @blades.row(fitting.serial) else return false
+  rotor = @rotors.row(place.0) else return false
+  fitting.fitted_by == tx.user_id
+    and fitting.fitted_at == tx.now
+    and blade.damage is none
+    and 1 <= place.1 <= rotor.slot_count
+}
+
+spec fn State.keeps_pairs_of(self, earlier: State) -> Bool {
+  every place: Place {
+    if @fittings.row(place) != earlier.fittings.row(place) and @rotors.row(place.0) is some(rotor) {
+      @is_matched(place.0, place.1, rotor.slot_count, rotor.tolerance)
+    }
+  }
+}
+
+spec fn State.doubles_no_blade_of(self, earlier: State) -> Bool {
+  every place: Place {
+    if @fittings.row(place) is some(fitting) and earlier.fittings.row(place) != fitting {
+      @is_only_at(fitting.serial, place)
+    }
+  }
+}
+
+spec fn State.is_only_at(self, serial: Text, place: Place) -> Bool {
+  opaque
+  every other: Place { other == place or @fittings.row(other)?.serial != serial }
+}
+
+// The rule counts a blade's slots by the index.
+proof fn is_counted_once(db: State, serial: Text, place: Place) {
+  about db.is_only_at(serial, place)
+
+  require db.is_only_at(serial, place)
+
+  claim db.fittings.count_by(it => it.serial, serial) <= 1
+
+  places = db.fittings.rows_with(it => it.serial, serial).keys()
+  if places.size > 1 { prove places[0] == place and places[1] == place }
+}
+
+spec fn State.adds_to_history_of(self, earlier: State, tx: Tx) -> Bool {
+  @history.has_same_origin(earlier.history) and every id: Text {
+    @history.row(id) == earlier.history.row(id)
+      or (earlier.history.row(id) is none
+        and @history.row(id)?.author_id == tx.user_id
+        and @history.row(id)?.at == tx.now)
+  }
+}
+
+pub spec fn is_same_change(a: Tx, b: Tx) -> Bool {
+  a.user_id == b.user_id and a.role == b.role and a.now == b.now
+}
