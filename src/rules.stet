@@ -14,9 +14,14 @@ pub State is saved_state.Stored {
     role = roles.with_rank(tx.role)
 
     only_own_name = names.all_changes(before.names, (member_id, _, _) => member_id == tx.user_id)
-    tx.guard_rule("only an admin can set someone else's name", only_own_name or role == :admin)
+    kept_own_name =
+      tx.keeps_rule("only an admin can set someone else's name", only_own_name or role == :admin)
+    proved require kept_own_name
 
-    only_the_team = role != :waiting or blades.all_changes(before.blades, (_, _, _) => false)
+    only_the_team = role != :waiting
+      or (blades.all_changes(before.blades, (_, _, _) => false)
+        and rotors.all_changes(before.rotors, (_, _, _) => false)
+        and history.all_changes(before.history, (_, _, _) => false))
     kept_only_the_team = tx.keeps_rule("only the team changes the register", only_the_team)
     proved require kept_only_the_team
 
@@ -39,7 +44,9 @@ pub State is saved_state.Stored {
     proved require kept_only_sound
 
     only_fitters = fittings.all_changes(before.fittings, (_, _, fitting) => {
-      role is :technician | :admin and (fitting is none or fitting?.fitted_by == tx.user_id)
+      is_signed =
+        fitting is none or (fitting?.fitted_by == tx.user_id and fitting?.fitted_at == tx.now)
+      role is :technician | :admin and is_signed
     })
 
     kept_only_fitters = tx.keeps_rule("only a technician fits and removes blades", only_fitters)
@@ -52,9 +59,17 @@ pub State is saved_state.Stored {
     kept_only_designers = tx.keeps_rule("only an engineer sets up a rotor", only_designers)
     proved require kept_only_designers
 
+    same_slots = rotors.all_changes(before.rotors, (_, old_rotor, rotor) => {
+      old_rotor is none or rotor is none or old_rotor?.slot_count == rotor?.slot_count
+    })
+
+    kept_same_slots = tx.keeps_rule("a rotor's number of slots never changes", same_slots)
+    proved require kept_same_slots
+
     only_approvers = rotors.all_changes(before.rotors, (_, old_rotor, rotor) => {
       approval = rotor?.approval else return true
-      old_rotor?.approval == approval or (role == :engineer and approval.engineer_id == tx.user_id)
+      is_signed = approval.engineer_id == tx.user_id and approval.at == tx.now
+      old_rotor?.approval == approval or (role == :engineer and is_signed)
     })
 
     kept_only_approvers = tx.keeps_rule("only an engineer approves a rotor", only_approvers)

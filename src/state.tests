@@ -12,12 +12,23 @@ fn sample_state() -> State {
   sample
 }
 
-fn force_fit(edit db: State, slot: Int, serial: Str, fitted_by: Str = "me") {
-  db.fittings.put(("rig", slot), Fitting { serial, fitted_by, fitted_at: Moment.epoch() })
+fn force_fit(
+  edit db: State,
+  slot: Int,
+  serial: Str,
+  fitted_by: Str = "me",
+  fitted_at: Moment = Moment.epoch(),
+) {
+  db.fittings.put(("rig", slot), Fitting { serial, fitted_by, fitted_at })
 }
 
 fn edit_rig(edit db: State, change: fn(edit Rotor)) {
   _ = db.rotors.update("rig", rotor => change(edit rotor))
+}
+
+fn entry_about(rotor_id: Str, event: Event = :fitted(1)) -> Entry {
+  rotor = Mention { id: rotor_id, name: "Rig" }
+  Entry { at: Moment.epoch(), author_id: "me", event, serial: none, rotor }
 }
 
 // Returns the rule that the user "me" would break by making this edit, or "" if they'd break none.
@@ -37,6 +48,8 @@ test "only an admin can set someone else's name" {
 test "only the team changes the register" {
   expect broken_by(:technician, db => db.blades.put("F", Blade { weight: 1 })) == ""
   expect broken_by(:waiting, db => db.blades.put("F", Blade { weight: 1 })).contains("the team")
+  expect broken_by(:waiting, db => db.rotors.remove("rig")).contains("the team")
+  expect broken_by(:waiting, db => db.history.put("1", entry_about("rig"))).contains("the team")
 }
 
 test "only a technician fits and removes blades, and in their own name" {
@@ -46,6 +59,8 @@ test "only a technician fits and removes blades, and in their own name" {
   expect broken_by(other, db => force_fit(edit db, 4, "D")).contains(rule)
   expect broken_by(other, db => db.fittings.remove(("rig", 1))).contains(rule)
   expect broken_by(:technician, db => force_fit(edit db, 4, "D", "bo")).contains(rule)
+  expect broken_by(:technician, db => force_fit(edit db, 4, "D", fitted_at: Moment.epoch() + 1h))
+    .contains(rule)
 }
 
 test "only an engineer sets up a rotor" {
@@ -64,7 +79,13 @@ test "a fitted blade and its slot both exist" {
   expect broken_by(:admin, db => force_fit(edit db, each(0, 8), "D")).contains(rule)
   expect broken_by(:admin, db => db.blades.remove("B")).contains(rule)
   expect broken_by(:admin, db => db.rotors.remove("rig")).contains(rule)
-  expect broken_by(:admin, db => edit_rig(edit db, rig => { rig.slot_count = 6 })).contains(rule)
+}
+
+test "a rotor's number of slots never changes, even while it's empty" {
+  var before = sample_state()
+  if each(true, false) { before.fittings.clear() }
+  expect broken_by(:admin, before, db => edit_rig(edit db, rig => { rig.slot_count = each(2, 6) }))
+    .contains("number of slots")
 }
 
 test "blades in opposite slots are within tolerance" {
@@ -112,16 +133,19 @@ fn finished_state() -> State {
   sample
 }
 
-fn force_approval(edit db: State, engineer_id: Str = "me") {
-  edit_rig(edit db, rig => { rig.approval = Approval { engineer_id, at: Moment.epoch() } })
+fn force_approval(edit db: State, engineer_id: Str = "me", at: Moment = Moment.epoch()) {
+  edit_rig(edit db, rig => { rig.approval = Approval { engineer_id, at } })
 }
 
 test "only an engineer approves a rotor, and in their own name" {
   (rule, before) = ("only an engineer approves", finished_state())
-  other = each(Role.waiting, Role.technician, Role.admin)
+  other = each(Role.technician, Role.admin)
   expect broken_by(:engineer, before, db => force_approval(edit db)) == ""
   expect broken_by(:engineer, before, db => force_approval(edit db, "bo")).contains(rule)
+  expect broken_by(:engineer, before, db => force_approval(edit db, at: Moment.epoch() + 1h))
+    .contains(rule)
   expect broken_by(other, before, db => force_approval(edit db)).contains(rule)
+  expect broken_by(:waiting, before, db => force_approval(edit db)).contains("the team")
 }
 
 test "an approved rotor has a sound blade in every slot" {
