@@ -2,11 +2,24 @@
 import calls { Seen }
 import server/backend { Tx }
 import ./account
+import ./roles
 import ./rotors
 import ./rotors { Revision }
 import ./state { Approval, Member, Note, Rotor, State }
 
 export mutation approve(edit db: State, edit tx: Tx, seen: Seen<Revision>) {
+  spec shown = seen.value
+  spec is_ready = old db.rotor_row(shown.rotor_id) is some(rotor)
+    and rotor.approval is none
+    and old db.has_sound_blades(shown.rotor_id, rotor.slot_count)
+  spec is_unchanged = shown.number == old db.revision_of(shown.rotor_id)
+
+  // A finished layout can always be approved, but only as the engineer saw it.
+  claim succeeds == (roles.with_rank(old tx.role) == :engineer and is_ready and is_unchanged)
+  claim if succeeds {
+    db.rotor_row(shown.rotor_id)?.approval?.engineer_id == old tx.user_id
+  }
+
   member = state.permit(tx, :approve)
   id = seen.value.rotor_id
   rotor = db.rotor(member, id)

@@ -19,6 +19,29 @@ fn cancels_approvals(before: State, after: State) -> Bool {
   for_slots and for_blades and for_tolerances
 }
 
+// An engineer approves a revision, which is the number of entries about the rotor. So a change
+// that added none could be approved unseen.
+fn records_changes(before: State, after: State) -> Bool {
+  for_slots = after.fittings.all_changes(before.fittings, (place, _, _) => {
+    after.has_new_entry(before, place.0)
+  })
+
+  for_blades = after.blades.all_changes(before.blades, (serial, old_blade, _) => {
+    if old_blade is none { return true }
+    (place, _) = after.fittings.find(it => it.serial, serial) else return true
+    after.has_new_entry(before, place.0)
+  })
+
+  for_rotors =
+    after.rotors.all_changes(before.rotors, (id, _, _) => after.has_new_entry(before, id))
+
+  for_slots and for_blades and for_rotors
+}
+
+fn State.has_new_entry(self, earlier: State, rotor_id: Str) -> Bool {
+  not @history.all_changes(earlier.history, (_, _, entry) => entry?.rotor?.id != rotor_id)
+}
+
 // A fitting can be left hanging by a change to itself, to its blade or to its rotor.
 fn keeps_fittings_real(before: State, after: State) -> Bool {
   fittings_are_real = after.fittings.all_changes(before.fittings, (place, _, new_fitting) => {
@@ -108,6 +131,12 @@ fn State.is_finished(self, rotor_id: Str, rotor: Rotor) -> Bool {
 }
 
 // ## What the mutations claim, so that the rules can be proved
+
+pub spec fn State.revision_of(self, rotor_id: Str) -> Int {
+  @history.count_by(it => it.rotor, rotor_id)
+}
+
+pub spec fn State.rotor_row(self, id: Str) -> Rotor? { @rotors.row(id) }
 
 pub spec fn State.has_sound_blades(self, rotor_id: Str, slot_count: Int) -> Bool {
   every slot in 1..=slot_count {

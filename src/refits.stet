@@ -13,6 +13,7 @@ pub spec fn State.is_refit_of(self, earlier: State, rotor_id: Str, tx: Tx) -> Bo
     and @keeps_pairs_of(earlier)
     and @doubles_no_blade_of(earlier)
     and @adds_to_history_of(earlier, tx)
+    and @records_refit_of(earlier, rotor_id)
 }
 
 // One refit after another is a refit.
@@ -25,6 +26,7 @@ pub proof fn refits_add_up(first: State, second: State, third: State, rotor_id: 
   prove third.keeps_pairs_of(first)
   prove third.doubles_no_blade_of(first)
   prove third.adds_to_history_of(first, tx)
+  prove third.records_refit_of(first, rotor_id)
 }
 
 // At most, this rotor has lost its approval.
@@ -93,6 +95,17 @@ spec fn State.adds_to_history_of(self, earlier: State, tx: Tx) -> Bool {
       or (earlier.history.row(id) is none
         and @history.row(id)?.author_id == tx.user_id
         and @history.row(id)?.at == tx.now)
+  }
+}
+
+spec fn State.records_refit_of(self, earlier: State, rotor_id: Str) -> Bool {
+  @adds_entry_about(earlier, rotor_id)
+    or (identical(@rotors, earlier.rotors) and identical(@fittings, earlier.fittings))
+}
+
+spec fn State.adds_entry_about(self, earlier: State, rotor_id: Str) -> Bool {
+  any id: Text {
+    earlier.history.row(id) is none and @history.row(id)?.rotor?.id == rotor_id
   }
 }
 

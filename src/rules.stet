@@ -79,6 +79,10 @@ pub State is saved_state.Stored {
       tx.keeps_rule("any change cancels a rotor's approval", cancels_approvals(before, after))
     proved require kept_cancelling
 
+    kept_recording =
+      tx.keeps_rule("any change to a rotor is in its history", records_changes(before, after))
+    proved require kept_recording
+
     only_added_to = history.all_changes(before.history, (_, old_entry, entry) => {
       old_entry is none and entry?.author_id == tx.user_id and entry?.at == tx.now
     })

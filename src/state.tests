@@ -32,7 +32,15 @@ fn entry_about(rotor_id: Str, event: Event = :fitted(1)) -> Entry {
 }
 
 // Returns the rule that the user "me" would break by making this edit, or "" if they'd break none.
+// If they're on the team, it comes with an entry in the rig's history.
 fn broken_by(role: Role, before: State = sample_state(), make_edit: fn(edit State)) -> Text {
+  broken_by_just(role, before, db => {
+    make_edit(edit db)
+    if role != :waiting { db.history.insert("latest", entry_about("rig")) }
+  })
+}
+
+fn broken_by_just(role: Role, before: State, make_edit: fn(edit State)) -> Text {
   var after = copy before, tx = saved_state.fake_tx("me", Moment.epoch(), role.rank())
   make_edit(edit after)
   saved_state.run_rules(before, after, edit tx)
@@ -165,4 +173,40 @@ test "any change cancels a rotor's approval" {
   expect broken_by(:admin, before, db => db.blades.put("E", cracked)) == ""
   expect broken_by(:admin, before, db => edit_rig(edit db, rig => { rig.tolerance = 2 }))
     .contains(rule)
+}
+
+type RigChange = fit | remove | damage | rename | widen | approve | withdraw
+
+test "any change to a rotor needs a new entry about that rotor" {
+  change = each(RigChange.all)
+  var before = if change == :fit { sample_state() } else { finished_state() }
+  if change == :withdraw { force_approval(edit before) }
+  before.history.insert("earlier", entry_about("rig"))
+  role: Role = if change is :fit | :remove { :technician } else { :engineer }
+  about: Str? = each(none, "other", "rig")
+  broken = broken_by_just(role, before, db => {
+    match change {
+      :fit => force_fit(edit db, 4, "D")
+      :remove => db.fittings.remove(("rig", 1))
+      :damage => db.blades.put("A", Blade { weight: 100, damage: "Cracked" })
+      :rename => edit_rig(edit db, rig => { rig.name = "Other" })
+      :widen => edit_rig(edit db, rig => { rig.tolerance = 2 })
+      :approve => force_approval(edit db)
+      :withdraw => edit_rig(edit db, rig => { rig.approval = none })
+    }
+
+    if about is some(id) { db.history.insert("latest", entry_about(id)) }
+  })
+
+  expect broken == if about == "rig" { "" } else { "any change to a rotor is in its history" }
+}
+
+test "a rotor's revision counts the entries about it, whatever they say" (events: List<Event>) {
+  var db = sample_state(), tx = saved_state.fake_tx("me", Moment.epoch())
+  for event in events {
+    db.record(edit tx, event, rotor_id: "rig")
+    db.record(edit tx, event, serial: "E")
+  }
+
+  expect db.entry_count(Member { role: :engineer }, "rig") == events.size
 }
