@@ -68,7 +68,7 @@ pub fn State.place_of(self, _member: Member, serial: Str) -> Place? {
 
 // The blades that could be fitted, with the lightest first.
 pub fn State.spares(self, _member: Member) -> List<Spare> {
-  claim matching.is_lightest_first(result)
+  claim matching.is_lightest_first(result) and matching.are_distinct(result)
 
   // They're just the undamaged blades that are in no slot, with the weights that are registered.
   claim every spare in result { @is_spare(spare) }
@@ -80,7 +80,7 @@ pub fn State.spares(self, _member: Member) -> List<Spare> {
   stock = @blades.all().to_list()
   for done, (serial, blade) in stock {
     invariant every (earlier, row) in stock[..done] {
-      if row.damage is none and @is_in_stock(earlier) {
+      if row.damage is none and @is_in_no_slot(earlier) {
         spares.has(Spare { serial: earlier, weight: row.weight })
       }
     }
@@ -95,14 +95,18 @@ pub fn State.spares(self, _member: Member) -> List<Spare> {
 }
 
 fn State.is_in_stock(self, serial: Str) -> Bool {
-  claim result == every place: Place { @fittings.row(place)?.serial != serial }
+  claim result == @is_in_no_slot(serial)
 
   @fittings.count_by(it => it.serial, serial) == 0
 }
 
-spec fn State.is_spare(self, spare: Spare) -> Bool {
+spec fn State.is_in_no_slot(self, serial: Str) -> Bool {
+  every place: Place { @fittings.row(place)?.serial != serial }
+}
+
+pub spec fn State.is_spare(self, spare: Spare) -> Bool {
   @blades.row(spare.serial) == Blade { weight: spare.weight, damage: none }
-    and @is_in_stock(spare.serial)
+    and @is_in_no_slot(spare.serial)
 }
 
 // ## Rotors

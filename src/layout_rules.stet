@@ -138,6 +138,14 @@ pub spec fn State.revision_of(self, rotor_id: Str) -> Int {
 
 pub spec fn State.rotor_row(self, id: Str) -> Rotor? { @rotors.row(id) }
 
+pub spec fn State.serial_in(self, rotor_id: Str, slot: Int) -> Text? {
+  @fittings.row((rotor_id, slot))?.serial
+}
+
+pub spec fn State.blade_in(self, rotor_id: Str, slot: Int) -> Blade? {
+  @blades.row(try @serial_in(rotor_id, slot))
+}
+
 pub spec fn State.has_sound_blades(self, rotor_id: Str, slot_count: Int) -> Bool {
   every slot in 1..=slot_count {
     @fittings.row((rotor_id, slot)) is some(fitting)

@@ -5,6 +5,12 @@ import ../share/measures { Grams, Spare, Tolerance, Weight, are_matched, differe
 // A single spare leaves the opposite blade where it is, and a pair replaces that too.
 pub type Choice = single(Spare) | pair(lighter: Spare, heavier: Spare)
 
+pub spec fn are_distinct(spares: [Spare]) -> Bool {
+  every j in 0..spares.size {
+    every i in 0..j { spares[i].serial != spares[j].serial }
+  }
+}
+
 pub spec fn is_lightest_first(spares: [Spare]) -> Bool {
   every i in 0..spares.size {
     every j in i..spares.size { spares[i].weight <= spares[j].weight }
@@ -27,7 +33,13 @@ pub fn choose(spares: [Spare], across: Weight?, target: Weight, tolerance: Toler
       and spares.all(it => difference(chosen.weight, weight) <= difference(it.weight, weight))
   }
 
-  // A pair is two of the spares that match each other, and no other such two are nearer.
+  // Of two that are equally close, it's the lighter.
+  claim if result is some(:single(chosen)) and across is some(weight) {
+    spares.all(it => is_as_close(chosen, it, weight))
+  }
+
+  // A pair is two of the spares that match each other, and no other such two are nearer. Of two
+  // pairs that are equally near, it's the better matched.
   claim if result is some(:pair(lighter, heavier)) {
     is_best_pair(spares, lighter, heavier, target, tolerance)
   }
@@ -94,12 +106,23 @@ pub spec fn is_best_pair(
   is_nearest = every j in 0..spares.size {
     every i in 0..j {
       if are_matched(spares[i].weight, spares[j].weight, tolerance) {
-        farther_from(target, a, b) <= farther_from(target, spares[i], spares[j])
+        is_as_near(a, b, spares[i], spares[j], target)
       }
     }
   }
 
   are_two_spares and are_matched(a.weight, b.weight, tolerance) and is_nearest
+}
+
+// Whether `a` is at least as good a single spare as `b`.
+pub spec fn is_as_close(a: Spare, b: Spare, weight: Weight) -> Bool {
+  (difference(a.weight, weight), a.weight) <= (difference(b.weight, weight), b.weight)
+}
+
+// Whether `a` and `b` are at least as good a pair as `c` and `d`.
+pub spec fn is_as_near(a: Spare, b: Spare, c: Spare, d: Spare, target: Weight) -> Bool {
+  (farther_from(target, a, b), difference(a.weight, b.weight))
+    <= (farther_from(target, c, d), difference(c.weight, d.weight))
 }
 
 spec fn farther_from(target: Weight, a: Spare, b: Spare) -> Grams {

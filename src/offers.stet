@@ -36,7 +36,7 @@ fn advice_for(db: State, member: Member, rotor_id: Str, slot: Slot) -> Advice {
     offer.rotor_id == rotor_id and offer.slot == slot
   }
 
-  layout = rotors.show(db, member, rotor_id).layout
+  layout = rotors.layout_of(db, member, rotor_id)
   if not layout.needs_blade(slot) { return Advice { offer: none, closest: none } }
   spares = db.spares(member)
   across = layout.blade_in(layout.opposite(slot))

@@ -20,6 +20,6 @@ export mutation accept(edit db: State, edit tx: Tx, seen: Seen<Plan>) {
 }
 
 fn plan_for(db: State, member: Member, rotor_id: Str) -> Plan {
-  layout = rotors.show(db, member, rotor_id).layout
+  layout = rotors.layout_of(db, member, rotor_id)
   Plan { rotor_id, moves: pairing.plan(layout, db.spares(member)) }
 }

@@ -29,10 +29,17 @@ export query list(user: User, db: State) -> List<ShownRotor> {
 export query one(user: User, db: State, id: Text) -> ShownRotor { show(db, state.member(user), id) }
 
 pub fn show(db: State, member: Member, id: Str) -> ShownRotor {
+  // The revision that an engineer sends back is that of the layout which they're shown.
+  claim if succeeds {
+    is_saved_layout(db, id, result.layout)
+      and result.revision.rotor_id == id
+      and result.revision.number == db.revision_of(id)
+  }
+
+  claim if succeeds and result.stage == :approved { db.rotor_row(id)?.approval is not none }
+
   rotor = db.rotor(member, id)
-  var blades = List<Fitted?>()
-  for slot in 1..=rotor.slot_count { blades.push(show_blade(db, member, id, slot)) }
-  layout = Layout { slot_count: rotor.slot_count, tolerance: rotor.tolerance, blades }
+  layout = layout_of(db, member, id)
   ShownRotor {
     id,
     name: rotor.name,
@@ -41,6 +48,21 @@ pub fn show(db: State, member: Member, id: Str) -> ShownRotor {
     verdict: db.latest_verdict(member, id).map(((key, entry)) => history.show(db, key, entry)),
     revision: revision(db, member, id),
   }
+}
+
+pub fn layout_of(db: State, member: Member, id: Str) -> Layout {
+  claim if succeeds { is_saved_layout(db, id, result) }
+
+  rotor = db.rotor(member, id)
+  var blades = List<Fitted?>()
+  for slot in 1..=rotor.slot_count {
+    invariant blades.size == slot - 1
+    invariant every at in 0..blades.size { is_saved_blade(db, id, at + 1, blades[at]) }
+
+    blades.push(show_blade(db, member, id, slot))
+  }
+
+  Layout { slot_count: rotor.slot_count, tolerance: rotor.tolerance, blades }
 }
 
 pub fn revision(db: State, member: Member, rotor_id: Str) -> Revision {
@@ -63,4 +85,21 @@ fn show_blade(db: State, member: Member, rotor_id: Str, slot: Slot) -> Fitted? {
     fitted_by: account.name_of(db, fitting.fitted_by),
     fitted_at: fitting.fitted_at,
   }
+}
+
+// ## What the claims mean
+
+pub spec fn is_saved_layout(db: State, id: Str, layout: Layout) -> Bool {
+  db.rotor_row(id) is some(rotor)
+    and layout.slot_count == rotor.slot_count
+    and layout.tolerance == rotor.tolerance
+    and layout.blades.size == rotor.slot_count
+    and every at in 0..layout.blades.size { is_saved_blade(db, id, at + 1, layout.blades[at]) }
+}
+
+spec fn is_saved_blade(db: State, rotor_id: Str, slot: Int, shown: Fitted?) -> Bool {
+  saved = db.blade_in(rotor_id, slot)
+  shown?.serial == db.serial_in(rotor_id, slot)
+    and shown?.weight == saved?.weight
+    and (shown?.damage is none) == (saved?.damage is none)
 }
