@@ -1,8 +1,10 @@
 // What the app offers for a slot that's empty or has a damaged blade.
+part offer_rules
+
 import calls { Seen }
 import server/backend { Tx, User }
-import ../share/measures { Grams, Spare, Weight, are_matched, difference }
-import ../share/rotor_layout { Layout, Slot }
+import ../share/measures { Grams, Spare, Tolerance, Weight, are_matched, difference }
+import ../share/rotor_layout { Layout, Slot, opposite }
 import ./fitting
 import ./fitting { Move }
 import ./matching
@@ -18,11 +20,18 @@ pub data Offer { rotor_id: Text, slot: Slot, moves: List<Move>, difference: Gram
 pub data Advice { offer: Offer?, closest: Spare? }
 
 export query advice(user: User, db: State, rotor_id: Text, slot: Slot) -> Advice {
+  claim if succeeds { is_right_offer(db, rotor_id, slot, result.offer) }
+
   advice_for(db, state.member(user), rotor_id, slot)
 }
 
 // This works the offer out again, so a pair isn't fitted if a single spare has turned up since.
 export mutation accept(edit db: State, edit tx: Tx, seen: Seen<Offer>) {
+  spec offered = seen.value
+  claim if succeeds {
+    is_right_offer(old db, offered.rotor_id, offered.slot, offered)
+  }
+
   member = state.permit(tx, :fit)
   offer = advice_for(db, member, seen.value.rotor_id, seen.value.slot).offer
     else fail calls.invalid("That offer no longer stands, since the slot or the stock has changed.")
@@ -35,6 +44,8 @@ fn advice_for(db: State, member: Member, rotor_id: Str, slot: Slot) -> Advice {
   claim if succeeds and result.offer is some(offer) {
     offer.rotor_id == rotor_id and offer.slot == slot
   }
+
+  claim if succeeds { is_right_offer(db, rotor_id, slot, result.offer) }
 
   layout = rotors.layout_of(db, member, rotor_id)
   if not layout.needs_blade(slot) { return Advice { offer: none, closest: none } }
@@ -58,6 +69,24 @@ fn offer_for(rotor_id: Str, layout: Layout, slot: Slot, spares: [Spare]) -> Offe
       and offer.moves[0].slot == slot
       and offer.difference == difference(offer.moves[0].incoming.weight, staying.weight)
       and spares.all(spare => offer.difference <= difference(spare.weight, staying.weight))
+      and spares.all(spare => matching.is_as_close(offer.moves[0].incoming, spare, staying.weight))
+  } else if result is some(offer) {
+    // Otherwise it's the nearest pair, for this slot and its opposite.
+    offer.moves.size == 2
+      and offer.moves[0].slot == slot
+      and offer.moves[1].slot == layout.opposite(slot)
+      and offer.difference
+        == difference(offer.moves[0].incoming.weight, offer.moves[1].incoming.weight)
+      and target_for(layout, slot, spares) is some(target)
+      and matching.is_best_pair(
+        spares,
+        offer.moves[0].incoming,
+        offer.moves[1].incoming,
+        target,
+        layout.tolerance,
+      )
+  } else {
+    matching.has_no_pair(spares, layout.tolerance)
   }
 
   // What's offered is in stock, and leaves the two slots within tolerance.
@@ -67,7 +96,7 @@ fn offer_for(rotor_id: Str, layout: Layout, slot: Slot, spares: [Spare]) -> Offe
 
   far_slot = layout.opposite(slot)
   across = layout.blade_in(far_slot)?.weight
-  target = across else layout.blade_in(slot)?.weight else try usual_weight(layout, spares)
+  target = try target_for(layout, slot, spares)
   match try matching.choose(spares, across, target, layout.tolerance) {
     :single(spare) => Offer {
       rotor_id,
@@ -82,6 +111,13 @@ fn offer_for(rotor_id: Str, layout: Layout, slot: Slot, spares: [Spare]) -> Offe
       difference: difference(lighter.weight, heavier.weight),
     }
   }
+}
+
+// The weight that the incoming blades should be near.
+fn target_for(layout: Layout, slot: Slot, spares: [Spare]) -> Weight? {
+  layout.blade_in(layout.opposite(slot))?.weight
+    else layout.blade_in(slot)?.weight
+    else usual_weight(layout, spares)
 }
 
 fn move_into(layout: Layout, slot: Slot, spare: Spare) -> Move {
