@@ -43,18 +43,21 @@ export mutation strip(edit db: State, edit tx: Tx, seen: Seen<Revision>) {
 // All the old blades come out first, or the first of a pair would have to match one that's leaving.
 pub fn make_moves(edit db: State, edit tx: Tx, rotor_id: Str, moves: [Move]) {
   claim if succeeds { db.is_refit_of(old db, rotor_id, old tx) }
+  claim if succeeds { are_made(old db, db, rotor_id, moves) }
 
   _ = state.permit(tx, :fit)
   for move in moves {
     invariant db.is_refit_of(old db, rotor_id, old tx) and state.is_same_change(tx, old tx)
+    invariant keeps_other_slots(old db, db, rotor_id, moves)
 
     spec before = db
     take_out(edit db, edit tx, rotor_id, move.slot)
     proof state.refits_add_up(old db, before, db, rotor_id, old tx)
   }
 
-  for move in moves {
+  for done, move in moves {
     invariant db.is_refit_of(old db, rotor_id, old tx) and state.is_same_change(tx, old tx)
+    invariant keeps_other_slots(old db, db, rotor_id, moves) and are_in(db, rotor_id, moves[..done])
 
     spec before = db
     put_in(edit db, edit tx, rotor_id, move.slot, move.incoming.serial)
@@ -65,6 +68,11 @@ pub fn make_moves(edit db: State, edit tx: Tx, rotor_id: Str, moves: [Move]) {
 fn put_in(edit db: State, edit tx: Tx, rotor_id: Str, slot: Slot, serial: Str) {
   claim if succeeds {
     db.is_refit_of(old db, rotor_id, old tx) and state.is_same_change(tx, old tx)
+  }
+
+  claim if succeeds {
+    old db.serial_in(rotor_id, slot) is none
+      and db.changes_only_slot(old db, rotor_id, slot, serial)
   }
 
   member = state.permit(tx, :fit)
@@ -89,6 +97,8 @@ fn take_out(edit db: State, edit tx: Tx, rotor_id: Str, slot: Slot) {
   claim if succeeds {
     db.is_refit_of(old db, rotor_id, old tx) and state.is_same_change(tx, old tx)
   }
+
+  claim if succeeds { db.changes_only_slot(old db, rotor_id, slot, none) }
 
   member = state.permit(tx, :fit)
   fitting = db.fitting(member, rotor_id, slot) else return
@@ -116,4 +126,22 @@ fn check_match(rotor: Rotor, serial: Str, weight: Weight, other_serial: Str, oth
   fail calls.invalid(
     "{serial} differs from {other_serial}, in the opposite slot, by {gap} g. The tolerance is {rotor.tolerance} g."
   )
+}
+
+// ## What the claims mean
+
+// Each move's spare is in its slot, and no other slot of any rotor has changed.
+pub spec fn are_made(before: State, after: State, rotor_id: Str, moves: [Move]) -> Bool {
+  are_in(after, rotor_id, moves) and keeps_other_slots(before, after, rotor_id, moves)
+}
+
+spec fn are_in(db: State, rotor_id: Str, moves: [Move]) -> Bool {
+  every move in moves { db.serial_in(rotor_id, move.slot) == move.incoming.serial }
+}
+
+spec fn keeps_other_slots(before: State, after: State, rotor_id: Str, moves: [Move]) -> Bool {
+  every place: state.Place {
+    after.serial_in(place.0, place.1) == before.serial_in(place.0, place.1)
+      or (place.0 == rotor_id and any move in moves { move.slot == place.1 })
+  }
 }

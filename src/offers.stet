@@ -29,6 +29,10 @@ export query advice(user: User, db: State, rotor_id: Text, slot: Slot) -> Advice
 export mutation accept(edit db: State, edit tx: Tx, seen: Seen<Offer>) {
   spec offered = seen.value
   claim if succeeds {
+    fitting.are_made(old db, db, offered.rotor_id, offered.moves)
+  }
+
+  claim if succeeds {
     is_right_offer(old db, offered.rotor_id, offered.slot, offered)
   }
 

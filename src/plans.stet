@@ -14,6 +14,10 @@ export query propose(user: User, db: State, rotor_id: Text) -> Plan {
 }
 
 export mutation accept(edit db: State, edit tx: Tx, seen: Seen<Plan>) {
+  claim if succeeds {
+    fitting.are_made(old db, db, seen.value.rotor_id, seen.value.moves)
+  }
+
   plan = plan_for(db, state.permit(tx, :fit), seen.value.rotor_id)
   seen.check_unchanged(plan, message: "The plan has changed since you saw it. Check the new one.")
   fitting.make_moves(edit db, edit tx, plan.rotor_id, plan.moves)

@@ -29,6 +29,18 @@ pub proof fn refits_add_up(first: State, second: State, third: State, rotor_id: 
   prove third.records_refit_of(first, rotor_id)
 }
 
+// The slot now has this blade, or none, and every other slot is as it was.
+pub spec fn State.changes_only_slot(
+  self,
+  earlier: State,
+  rotor_id: Str,
+  slot: Slot,
+  serial: Str?,
+) -> Bool {
+  @serial_in(rotor_id, slot) == serial
+    and @fittings.differs_only_at(earlier.fittings, (rotor_id, slot))
+}
+
 // At most, this rotor has lost its approval.
 spec fn State.keeps_rotors_of(self, earlier: State, rotor_id: Str) -> Bool {
   (was, now) = (earlier.rotors.row(rotor_id), @rotors.row(rotor_id))
