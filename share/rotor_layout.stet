@@ -43,7 +43,18 @@ pub fn Layout.needs_blade(self, slot: Slot) -> Bool {
   slot <= @slot_count and (@blade_in(slot) is none or @blade_in(slot)?.damage is not none)
 }
 
-pub fn Layout.empty_slots(self) -> List<Slot> { @slots_where(blade => blade is none) }
+pub fn Layout.empty_slots(self) -> List<Slot> {
+  claim every slot in result { slot <= @slot_count and @blade_in(slot) is none }
+  claim every slot in 1..=@slot_count {
+    if @blade_in(slot) is none { result.has(slot) }
+  }
+
+  claim every j in 0..result.size {
+    every i in 0..j { result[i] < result[j] }
+  }
+
+  @slots_where(blade => blade is none)
+}
 
 pub fn Layout.damaged_slots(self) -> List<Slot> { @slots_where(blade => blade?.damage is not none) }
 

@@ -1,5 +1,7 @@
 // Planning which spares go in a rotor's empty slots. A plan is only a proposal, and each of its
 // moves is checked like any other when it's fitted.
+part plan_rules
+
 import ../share/balance { Imbalance }
 import ../share/measures { Grams, Spare, Tolerance, Weight, are_matched, difference }
 import ../share/rotor_layout { Layout, Slot }
@@ -14,6 +16,10 @@ fn Pair.difference(self) -> Grams { difference(@lighter.weight, @heavier.weight)
 // `spares` are lightest first. A blade that's already fitted is never moved, and those that are
 // waiting for a partner have the first pick of the stock.
 pub fn plan(layout: Layout, spares: [Spare]) -> List<Move> {
+  proved require matching.are_distinct(spares)
+  claim is_sound_plan(layout, spares, result)
+  claim leaves_no_partner(layout, spares, result)
+
   target = offers.usual_weight(layout, spares) else return []
   var left = copy spares
   var moves = find_partners(layout, edit left)
@@ -28,8 +34,33 @@ pub fn plan(layout: Layout, spares: [Spare]) -> List<Move> {
 
 // Takes the partners out of `spares`. A damaged blade gets none, since it's going to be replaced.
 fn find_partners(layout: Layout, edit spares: List<Spare>) -> List<Move> {
+  proved require matching.are_distinct(spares)
+  claim matching.are_distinct(spares) and are_apart(result)
+  claim every spare in spares { (old spares).has(spare) }
+  claim every move in result {
+    fills_gap(layout, move)
+      and partners_fitted(layout, move)
+      and (old spares).has(move.incoming)
+      and spares.all(it => it.serial != move.incoming.serial)
+  }
+
+  claim leaves_no_partner(layout, old spares, result)
+
   var moves = List<Move>()
-  for slot in layout.empty_slots() {
+  slots = layout.empty_slots()
+  for done, slot in slots {
+    invariant matching.are_distinct(spares) and are_apart(moves)
+    invariant every spare in spares { (old spares).has(spare) }
+    invariant every spare in old spares {
+      spares.has(spare) or moves.any(it => it.incoming == spare)
+    }
+
+    invariant every move in moves {
+      slots[..done].has(move.slot) and spares.all(it => it.serial != move.incoming.serial)
+    }
+
+    invariant every earlier in slots[..done] { is_served(layout, old spares, moves, earlier) }
+
     across = layout.blade_in(layout.opposite(slot)) else continue
     spare = matching.closest(spares, across.weight) else break
     if across.damage is none and are_matched(spare.weight, across.weight, layout.tolerance) {
@@ -44,8 +75,13 @@ fn find_partners(layout: Layout, edit spares: List<Spare>) -> List<Move> {
 // Pairing neighbors from the lightest up makes as many pairs as there can be. Taking the best pair
 // first wouldn't, since it can strand the blades on each side of it.
 fn nearest_pairs(spares: [Spare], tolerance: Tolerance, target: Weight, count: Size) -> List<Pair> {
+  proved require matching.are_distinct(spares)
+  claim result.size <= count and are_pairs_from(spares, result, tolerance)
+
   var pairs = List<Pair>(), at = 1
   while at < spares.size {
+    invariant at <= spares.size + 1 and are_pairs_from(spares[..at - 1], pairs, tolerance)
+
     if are_matched(spares[at - 1].weight, spares[at].weight, tolerance) {
       pairs.push(Pair { lighter: spares[at - 1], heavier: spares[at] })
       at += 2
@@ -62,8 +98,27 @@ fn nearest_pairs(spares: [Spare], tolerance: Tolerance, target: Weight, count: S
 // Turns each pair so that its heavier blade pulls against the imbalance so far. The worst matched
 // go first, which leaves the others to make up for them.
 fn arrange(layout: Layout, pairs: [Pair], slots: [Slot], start: Imbalance) -> List<Move> {
+  proved require pairs.size <= slots.size
+    and are_open(layout, slots)
+    and are_pairs(pairs, layout.tolerance)
+  claim are_apart(result)
+  claim every move in result {
+    fills_gap(layout, move)
+      and layout.blade_in(layout.opposite(move.slot)) is none
+      and is_paired_in(layout, result, move)
+      and pairs.any(pair => move.incoming == pair.lighter or move.incoming == pair.heavier)
+  }
+
   var moves = List<Move>(), imbalance = start
-  for index, pair in pairs.sorted_by(it => -it.difference()) {
+  worst_first = pairs.sorted_by(it => -it.difference())
+  for index, pair in worst_first {
+    invariant are_apart(moves)
+    invariant every move in moves {
+      every later in index..worst_first.size {
+        is_clear_of(layout, move, worst_first[later], slots[later])
+      }
+    }
+
     (near, far) = (slots[index], layout.opposite(slots[index]))
     if_near = imbalance.plus(pair.difference(), near, layout.slot_count)
     if_far = imbalance.plus(pair.difference(), far, layout.slot_count)

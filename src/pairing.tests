@@ -56,7 +56,7 @@ fn most_pairs(weights: [Weight]) -> Int {
 }
 
 test "an empty rotor gets as many matched pairs as the stock allows" (steps: List<Step>) {
-  weights = steps[..min(steps.size, 9)].map(step => Weight(Grams.units(10_000 + 50 * step)))
+  weights = steps[..min(steps.size, 9)].map(weight_of)
   moves = plan(rotor([none, none, none, none, none, none]), stock(weights))
   expect moves.size == 2 * min(3, most_pairs(weights))
   expect Set.of(moves.map(move => copy move.incoming.serial)).size == moves.size
@@ -65,4 +65,62 @@ test "an empty rotor gets as many matched pairs as the stock allows" (steps: Lis
       moves.first_where(it => (it.slot - move.slot).abs() == 3) else panic("it has no partner")
     expect (across.incoming.weight - move.incoming.weight).abs() <= 1
   }
+}
+
+type Holding = empty | sound(Step) | damaged(Step)
+
+// What a slot and its opposite hold.
+type Opening = neither | near(Holding) | far(Holding) | both(Step)
+
+fn weight_of(step: Step) -> Weight { Weight(Grams.units(10_000 + 50 * step)) }
+
+fn held(holding: Holding) -> Fitted? {
+  (step, damage): (Step, Text?) = match holding {
+    :empty => return none
+    :sound(step) => (step, none)
+    :damaged(step) => (step, "Cracked")
+  }
+
+  Fitted { serial: "F", weight: weight_of(step), damage, fitted_by: "", fitted_at: Moment.epoch() }
+}
+
+fn partly_built(openings: [Opening; 4]) -> Layout {
+  var blades = List<Fitted?>.filled(8, none)
+  for at, opening in openings {
+    (blades[at], blades[at + 4]) = match opening {
+      :neither => (none, none)
+      :near(holding) => (held(holding), none)
+      :far(holding) => (none, held(holding))
+      :both(step) => (held(:sound(step)), held(:sound(step)))
+    }
+  }
+
+  Layout { slot_count: 8, tolerance: 1, blades }
+}
+
+test "a partly built rotor gets the closest partners, and then as many pairs as are left" (
+  openings: [Opening; 4],
+  steps: List<Step>,
+) {
+  layout = partly_built(openings)
+  var left: List<Weight> = steps[..min(steps.size, 9)].map(weight_of).sorted()
+  moves = plan(layout, stock(left))
+  planned_at = Map.of(moves, move => (Int(move.slot) - 1, move.incoming.weight))
+  for at in 0..8 {
+    if layout.blades[at] is not none {
+      expect not planned_at.has(at)
+      continue
+    }
+
+    across = layout.blades[(at + 4) % 8] else continue
+    matches = left.filter(it => across.damage is none and (it - across.weight).abs() <= 1)
+    partner = matches.min_by(it => (it - across.weight).abs())
+    expect planned_at.get(at) == partner
+    if partner is some(weight) { left.remove(left.find(weight) else never) }
+  }
+
+  open = [0, 1, 2, 3].filter(at => layout.blades[at] is none and layout.blades[at + 4] is none)
+  filled = open.filter(at => planned_at.has(at) or planned_at.has(at + 4))
+  expect filled.size == min(open.size, most_pairs(left))
+  for at in filled { expect (planned_at[at] - planned_at[at + 4]).abs() <= 1 }
 }

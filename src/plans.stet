@@ -10,10 +10,16 @@ import ./state { Member, State }
 pub data Plan { rotor_id: Text, moves: List<Move> }
 
 export query propose(user: User, db: State, rotor_id: Text) -> Plan {
+  claim if succeeds { only_fills_gaps(db, rotor_id, result.moves) }
+
   plan_for(db, state.member(user), rotor_id)
 }
 
 export mutation accept(edit db: State, edit tx: Tx, seen: Seen<Plan>) {
+  claim if succeeds {
+    only_fills_gaps(old db, seen.value.rotor_id, seen.value.moves)
+  }
+
   claim if succeeds {
     fitting.are_made(old db, db, seen.value.rotor_id, seen.value.moves)
   }
@@ -24,6 +30,17 @@ export mutation accept(edit db: State, edit tx: Tx, seen: Seen<Plan>) {
 }
 
 fn plan_for(db: State, member: Member, rotor_id: Str) -> Plan {
+  claim if succeeds {
+    result.rotor_id == rotor_id and only_fills_gaps(db, rotor_id, result.moves)
+  }
+
   layout = rotors.layout_of(db, member, rotor_id)
   Plan { rotor_id, moves: pairing.plan(layout, db.spares(member)) }
+}
+
+// A plan disturbs no blade that's fitted, in this rotor or another.
+spec fn only_fills_gaps(db: State, rotor_id: Str, moves: [Move]) -> Bool {
+  every move in moves {
+    db.serial_in(rotor_id, move.slot) is none and db.is_spare(move.incoming)
+  }
 }
