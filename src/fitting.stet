@@ -34,6 +34,11 @@ export mutation strip(edit db: State, edit tx: Tx, seen: Seen<Revision>) {
   for slot in 1..=slot_count {
     invariant db.is_refit_of(old db, rotor_id, old tx) and state.is_same_change(tx, old tx)
 
+    // An approval is only lost along with a blade.
+    invariant identical(db, old db) or any emptied in 1..slot {
+      (old db).serial_in(rotor_id, emptied) is not none and db.serial_in(rotor_id, emptied) is none
+    }
+
     spec before = db
     take_out(edit db, edit tx, rotor_id, slot)
     proof state.refits_add_up(old db, before, db, rotor_id, old tx)
@@ -44,6 +49,16 @@ export mutation strip(edit db: State, edit tx: Tx, seen: Seen<Revision>) {
 pub fn make_moves(edit db: State, edit tx: Tx, rotor_id: Str, moves: [Move]) {
   claim if succeeds { db.is_refit_of(old db, rotor_id, old tx) }
   claim if succeeds { are_made(old db, db, rotor_id, moves) }
+
+  // So an approval is only lost along with a change of blade.
+  proved require are_spares(db, moves)
+  claim if succeeds {
+    if moves.first() is some(move) {
+      db.serial_in(rotor_id, move.slot) != (old db).serial_in(rotor_id, move.slot)
+    } else {
+      identical(db, old db)
+    }
+  }
 
   _ = state.permit(tx, :fit)
   for move in moves {
@@ -99,6 +114,7 @@ fn take_out(edit db: State, edit tx: Tx, rotor_id: Str, slot: Slot) {
   }
 
   claim if succeeds { db.changes_only_slot(old db, rotor_id, slot, none) }
+  claim if old db.serial_in(rotor_id, slot) is none { identical(db, old db) }
 
   member = state.permit(tx, :fit)
   fitting = db.fitting(member, rotor_id, slot) else return
@@ -132,7 +148,13 @@ fn check_match(rotor: Rotor, serial: Str, weight: Weight, other_serial: Str, oth
 
 // Each move's spare is in its slot, and no other slot of any rotor has changed.
 pub spec fn are_made(before: State, after: State, rotor_id: Str, moves: [Move]) -> Bool {
+  opaque
   are_in(after, rotor_id, moves) and keeps_other_slots(before, after, rotor_id, moves)
+}
+
+pub spec fn are_spares(db: State, moves: [Move]) -> Bool {
+  opaque
+  every move in moves { db.is_spare(move.incoming) }
 }
 
 spec fn are_in(db: State, rotor_id: Str, moves: [Move]) -> Bool {

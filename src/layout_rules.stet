@@ -19,6 +19,26 @@ fn cancels_approvals(before: State, after: State) -> Bool {
   for_slots and for_blades and for_tolerances
 }
 
+// Whether anything that an approval covers has changed, for this one rotor.
+fn State.has_new_layout(self, earlier: State, rotor_id: Str) -> Bool {
+  claim if @has_edited_blade(earlier, rotor_id) { result }
+
+  same_slots = @fittings.all_changes(earlier.fittings, (place, _, _) => place.0 != rotor_id)
+  same_blades = @fittings.all().under(rotor_id).values().all(fitting => {
+    @blades.get(fitting.serial) == earlier.blades.get(fitting.serial)
+  })
+
+  same_tolerance = @rotors.get(rotor_id)?.tolerance == earlier.rotors.get(rotor_id)?.tolerance
+  not (same_slots and same_blades and same_tolerance)
+}
+
+fn State.has_withdrawal(self, earlier: State, rotor_id: Str) -> Bool {
+  not @history.all_changes(earlier.history, (_, _, new_entry) => {
+    entry = new_entry else return true
+    entry.rotor?.id != rotor_id or entry.event is not :approval_withdrawn(_)
+  })
+}
+
 // An engineer approves a revision, which is the number of entries about the rotor. So a change
 // that added none could be approved unseen.
 fn records_changes(before: State, after: State) -> Bool {
@@ -39,6 +59,10 @@ fn records_changes(before: State, after: State) -> Bool {
 }
 
 fn State.has_new_entry(self, earlier: State, rotor_id: Str) -> Bool {
+  claim if @history.has_same_origin(earlier.history) and @adds_entry_about(earlier, rotor_id) {
+    result
+  }
+
   not @history.all_changes(earlier.history, (_, _, entry) => entry?.rotor?.id != rotor_id)
 }
 
@@ -144,6 +168,14 @@ pub spec fn State.serial_in(self, rotor_id: Str, slot: Int) -> Text? {
 
 pub spec fn State.blade_in(self, rotor_id: Str, slot: Int) -> Blade? {
   @blades.row(try @serial_in(rotor_id, slot))
+}
+
+pub spec fn State.has_edited_blade(self, earlier: State, rotor_id: Str) -> Bool {
+  any place: Place {
+    place.0 == rotor_id
+      and @fittings.row(place) is some(fitting)
+      and @blades.row(fitting.serial) != earlier.blades.row(fitting.serial)
+  }
 }
 
 pub spec fn State.has_sound_blades(self, rotor_id: Str, slot_count: Int) -> Bool {

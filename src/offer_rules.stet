@@ -3,6 +3,7 @@ part of offers
 
 // Whether `found` is just what this slot should be offered.
 spec fn is_right_offer(db: State, rotor_id: Str, slot: Slot, found: Offer?) -> Bool {
+  opaque
   rotor = db.rotor_row(rotor_id) else return false
   own = db.blade_in(rotor_id, slot)
   if slot > rotor.slot_count or (own is not none and own?.damage is none) { return found is none }

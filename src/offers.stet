@@ -46,7 +46,7 @@ export mutation accept(edit db: State, edit tx: Tx, seen: Seen<Offer>) {
 
 fn advice_for(db: State, member: Member, rotor_id: Str, slot: Slot) -> Advice {
   claim if succeeds and result.offer is some(offer) {
-    offer.rotor_id == rotor_id and offer.slot == slot
+    offer.rotor_id == rotor_id and offer.slot == slot and fitting.are_spares(db, offer.moves)
   }
 
   claim if succeeds { is_right_offer(db, rotor_id, slot, result.offer) }

@@ -40,7 +40,6 @@ fn plan_for(db: State, member: Member, rotor_id: Str) -> Plan {
 
 // A plan disturbs no blade that's fitted, in this rotor or another.
 spec fn only_fills_gaps(db: State, rotor_id: Str, moves: [Move]) -> Bool {
-  every move in moves {
-    db.serial_in(rotor_id, move.slot) is none and db.is_spare(move.incoming)
-  }
+  fitting.are_spares(db, moves)
+    and every move in moves { db.serial_in(rotor_id, move.slot) is none }
 }

@@ -75,6 +75,15 @@ pub State is saved_state.Stored {
     kept_only_approvers = tx.keeps_rule("only an engineer approves a rotor", only_approvers)
     proved require kept_only_approvers
 
+    only_withdrawers = rotors.all_changes(before.rotors, (id, old_rotor, rotor) => {
+      if old_rotor?.approval is none or rotor?.approval is not none { return true }
+      after.has_new_layout(before, id) or (role == :engineer and after.has_withdrawal(before, id))
+    })
+
+    kept_only_withdrawers =
+      tx.keeps_rule("only an engineer withdraws an approval, and with a reason", only_withdrawers)
+    proved require kept_only_withdrawers
+
     kept_cancelling =
       tx.keeps_rule("any change cancels a rotor's approval", cancels_approvals(before, after))
     proved require kept_cancelling

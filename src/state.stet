@@ -142,6 +142,8 @@ pub fn State.remove_fitting(edit self, rotor_id: Str, slot: Slot) {
 // Does nothing if the rotor isn't approved.
 pub fn State.cancel_approval(edit self, edit tx: Tx, rotor_id: Str) {
   claim @adds_to_history_of(old self, old tx) and @records_refit_of(old self, rotor_id)
+  claim identical(self, State { ..old self, rotors: @rotors, history: @history })
+  claim @keeps_rotors_of(old self, rotor_id) and not @is_approved(rotor_id)
 
   rotor = @rotors.get(rotor_id) else return
   if rotor.approval is none { return }
@@ -158,6 +160,7 @@ pub fn State.record(
   rotor_id: Str? = none,
 ) {
   claim @adds_to_history_of(old self, old tx)
+  claim identical(self, State { ..old self, history: @history })
   claim if rotor_id is some(id) { @adds_entry_about(old self, id) }
 
   // That makes a new revision. To a proof, an index stops counting at 2^50 rows.

@@ -165,8 +165,7 @@ test "an approved rotor has a sound blade in every slot" {
 
 test "any change cancels a rotor's approval" {
   rule = "cancels"
-  var before = finished_state()
-  force_approval(edit before)
+  before = approved_state()
   cracked = Blade { weight: 100, damage: "Cracked" }
   expect broken_by(:admin, before, db => db.fittings.remove(("rig", 1))).contains(rule)
   expect broken_by(:admin, before, db => db.blades.put("A", cracked)).contains(rule)
@@ -175,12 +174,11 @@ test "any change cancels a rotor's approval" {
     .contains(rule)
 }
 
-type RigChange = fit | remove | damage | rename | widen | approve | withdraw
+type RigChange = fit | remove | damage | rename | widen | approve
 
 test "any change to a rotor needs a new entry about that rotor" {
   change = each(RigChange.all)
   var before = if change == :fit { sample_state() } else { finished_state() }
-  if change == :withdraw { force_approval(edit before) }
   before.history.insert("earlier", entry_about("rig"))
   role: Role = if change is :fit | :remove { :technician } else { :engineer }
   about: Str? = each(none, "other", "rig")
@@ -192,7 +190,6 @@ test "any change to a rotor needs a new entry about that rotor" {
       :rename => edit_rig(edit db, rig => { rig.name = "Other" })
       :widen => edit_rig(edit db, rig => { rig.tolerance = 2 })
       :approve => force_approval(edit db)
-      :withdraw => edit_rig(edit db, rig => { rig.approval = none })
     }
 
     if about is some(id) { db.history.insert("latest", entry_about(id)) }
@@ -209,4 +206,54 @@ test "a rotor's revision counts the entries about it, whatever they say" (events
   }
 
   expect db.entry_count(Member { role: :engineer }, "rig") == events.size
+}
+
+fn approved_state() -> State {
+  var sample = finished_state()
+  force_approval(edit sample)
+  sample
+}
+
+fn force_withdrawal(edit db: State, entry: Entry = entry_about("rig", :approval_withdrawn("Why"))) {
+  edit_rig(edit db, rig => { rig.approval = none })
+  db.history.insert("reason", entry)
+}
+
+test "only an engineer withdraws an approval, and with a reason" {
+  (rule, before) = ("only an engineer withdraws", approved_state())
+  other = each(Role.technician, Role.admin)
+  no_reason =
+    each(entry_about("rig", :approval_cancelled), entry_about("other", :approval_withdrawn("Why")))
+  expect broken_by(:engineer, before, db => force_withdrawal(edit db)) == ""
+  expect broken_by(other, before, db => force_withdrawal(edit db)).contains(rule)
+  expect broken_by(:waiting, before, db => force_withdrawal(edit db)).contains("the team")
+  expect broken_by(:engineer, before, db => force_withdrawal(edit db, no_reason)).contains(rule)
+}
+
+// What an admin would break by clearing the rig's approval along with this edit. E is in a second
+// rotor.
+fn broken_by_cancelling(make_edit: fn(edit State)) -> Text {
+  var before = approved_state()
+  before.rotors.insert("other", Rotor { name: "Other", slot_count: 2, tolerance: 1 })
+  before.fittings.put(("other", 1), Fitting {
+    serial: "E",
+    fitted_by: "me",
+    fitted_at: Moment.epoch(),
+  })
+
+  broken_by(:admin, before, db => {
+    make_edit(edit db)
+    edit_rig(edit db, rig => { rig.approval = none })
+    db.history.insert("elsewhere", entry_about("other"))
+  })
+}
+
+test "an approval is only cancelled by a change to what it covers" {
+  (rule, cracked) = ("only an engineer withdraws", Blade { weight: 100, damage: "Cracked" })
+  expect broken_by_cancelling(db => db.fittings.remove(("rig", 1))) == ""
+  expect broken_by_cancelling(db => db.blades.put("A", cracked)) == ""
+  expect broken_by_cancelling(db => edit_rig(edit db, rig => { rig.tolerance = 2 })) == ""
+  expect broken_by_cancelling(db => edit_rig(edit db, rig => { rig.name = "New" })).contains(rule)
+  expect broken_by_cancelling(db => db.fittings.remove(("other", 1))).contains(rule)
+  expect broken_by_cancelling(db => db.blades.put("E", cracked)).contains(rule)
 }
