@@ -1,133 +1,254 @@
-// Plays a shift of generated steps on the server and on a plain model of one rotor, and compares
-// the two after each step. The model shares no code with the server, and counts in hundredths of a
-// gram.
-import calls { Seen }
-import server/scenarios
-import ../share/measures { Grams }
+// Plays a shift of generated steps on the server and on a plain model, and compares the two after
+// each step. Whatever the model allows has to succeed, and whatever it doesn't has to be refused.
+import calls { Edit, ExportCall, Seen }
+import server/scenarios { TestClient }
+import ../share/measures { Grams, Tolerance, Weight }
+import ./approvals
+import ./blades
+import ./damage
+import ./fitting
 import ./main { play }
 import ./offers
+import ./plans
+import ./rotor_set_up
+import ./rotor_set_up { Settings }
+import ./rotors { Revision }
+import ./shift_model { Model, Rig }
 import ./workshop { Workshop, full_rig }
 
-type Pick = Int where 0 <= it <= 7
-type SlotIndex = Int where 0 <= it <= 3
+// These are chosen to give ties, and gaps of exactly a tolerance.
+const weights = [
+  9_900, 9_950, 10_000, 10_050, 10_100, 10_150, 10_500, 10_550, 10_900, 11_000, 11_050, 11_100,
+]
+
+const tolerances = [100, 50, 90, 0, 500]
+
+// A position in a list, which wraps around if the list is shorter.
+type Pick = Int where 0 <= it <= 11
+
+type BladeStep = reweigh(Pick) | damage | pass | strike_off
+
+type RigStep =
+  | fit(slot: Pick, blade: Pick)
+  | remove(Pick)
+  | strip
+  | repair(Pick)
+  | pair_up
+  | approve
+  | withdraw
+  | set_tolerance(Pick)
 
 type Step =
   | register(Pick)
-  | fit(SlotIndex, Pick)
-  | remove(SlotIndex)
-  | damage(Pick)
-  | repair(SlotIndex)
-  | approve
+  | on_blade(Pick, BladeStep)
+  | on_first_rig(RigStep)
+  | on_second_rig(RigStep)
 
-data Model {
-  hundredths: Map<Text, Int>,
-  damaged: Set<Text> = Set(),
-  slots: List<Text?>,
-  is_approved: Bool = false,
+// `revisions` has each rig's latest.
+type Shift { shop: Workshop, model: Model, revisions: List<Revision> = [], registered: Int = 0 }
+
+// The first rig is finished. The second has six slots, a tighter tolerance, and one blade.
+fn Shift.start() -> Shift {
+  shop = full_rig()
+  second_id = shop.eve.send(Server.rotor_set_up.create("Rig B", 6, 0.5))
+  stock = [("A", 10_000), ("B", 11_000), ("C", 10_040), ("D", 10_910)]
+  rigs = [
+    Rig { id: shop.rotor_id, tolerance: 100, slots: ["A", "B", "C", "D"] },
+    Rig { id: second_id, tolerance: 50, slots: ["N0", none, none, none, none, none] },
+  ]
+
+  var shift = Shift {
+    shop,
+    model: Model { hundredths: Map.of(stock, it => (Text(it.0), it.1)), rigs },
+  }
+
+  for hundredths in [10_100, 10_150, 9_900, 9_950, 10_500, 10_550] { shift.register(hundredths) }
+  shift.shop.tess.send(Server.fitting.fit(second_id, 1, "N0"))
+  shift.compare()
+  shift
 }
 
-fn Model.serial(self, pick: Pick) -> Text { @hundredths.keys()[pick % @hundredths.size] }
-
-fn Model.gap(self, a: Str, b: Str) -> Int {
-  ((@hundredths.get(a) else never) - (@hundredths.get(b) else never)).abs()
+// Sends the call, which has to succeed just if the model allows it.
+fn attempt<T: Owned>(client: TestClient, call: ExportCall<T>, is_allowed: Bool) -> Bool {
+  expect is_allowed != (client.send(call) fails e and e.kind is :invalid)
+  is_allowed
 }
 
-fn Model.spares(self) -> List<Text> {
-  @hundredths.keys().filter(serial => not @damaged.has(serial) and not @slots.has(serial))
+fn Shift.register(edit self, hundredths: Int) {
+  serial: Text = "N{@registered}"
+  @shop.register([(serial, Grams.units(hundredths))])
+  @model.hundredths[serial] = hundredths
+  @registered += 1
 }
 
-fn Model.is_sound(self, index: Int) -> Bool {
-  @slots[index] is some(serial) and not @damaged.has(serial)
+fn Shift.serial(self, pick: Pick) -> Text? {
+  serials = @model.hundredths.keys()
+  serials.get(pick % max(serials.size, 1))
 }
 
-// The spares that could go in a slot without disturbing the one opposite.
-fn Model.candidates(self, index: Int) -> List<Text> {
-  across = @slots[(index + 2) % 4] else return @spares()
-  @spares().filter(serial => @gap(serial, across) <= 100)
-}
-
-fn Model.set(edit self, index: Int, serial: Text?) {
-  @slots[index] = serial
-  @is_approved = false
-}
-
-fn Model.take_step(edit self, shop: Workshop, step: Step) {
+fn Shift.work_on_blade(edit self, serial: Text, step: BladeStep) {
+  (is_damaged, is_in_stock) = (@model.damaged.has(serial), not @model.is_fitted(serial))
   match step {
-    :register(pick) => {
-      serial: Text = "N{@hundredths.size}"
-      @hundredths[serial] = [9_900, 9_950, 10_100, 10_150, 10_500, 10_550, 10_900, 11_100][pick]
-      shop.register([(serial, Grams.units(@hundredths.get(serial) else never))])
+    :reweigh(pick) => {
+      (was, now) = (@model.hundredths[serial], weights[pick])
+      call = Server.blades.reweigh(serial, Edit<Weight>.of(Grams.units(was), Grams.units(now)))
+      if attempt(@shop.tess, call, is_in_stock or was == now) { @model.hundredths[serial] = now }
     }
-    :fit(index, pick) => {
-      serial = @serial(pick)
-      is_allowed = @slots[index] is none and @candidates(index).has(serial)
-      expect is_allowed != (shop.fit(index + 1, serial) fails e and e.kind is :invalid)
-      if is_allowed { @set(index, serial) }
+    :damage => if attempt(@shop.tess, Server.damage.report(serial, "Cracked"), not is_damaged) {
+      @model.set_damaged(serial, true)
     }
-    :remove(index) => {
-      shop.remove(index + 1, @slots[index] else return)
-      @set(index, none)
+    :pass => {
+      call = Server.damage.pass_as_sound(Seen.of(@shop.blade(serial)))
+      if attempt(@shop.eve, call, is_damaged) { @model.set_damaged(serial, false) }
     }
-    :damage(pick) => {
-      serial = @serial(pick)
-      if @damaged.has(serial) { return }
-      shop.damage(serial)
-      @damaged.add(serial)
-      if @slots.has(serial) { @is_approved = false }
-    }
-    :repair(index) => @repair(shop, index)
-    :approve => {
-      is_allowed = not @is_approved and [0, 1, 2, 3].all(index => @is_sound(index))
-      expect is_allowed != (shop.approve() fails e and e.kind is :invalid)
-      if is_allowed { @is_approved = true }
+    :strike_off => {
+      call = Server.blades.strike_off(Seen.of(@shop.blade(serial)))
+      if attempt(@shop.eve, call, is_in_stock) { _ = @model.hundredths.swap_remove(serial) }
     }
   }
+}
+
+fn Shift.work_on_rig(edit self, at: Int, step: RigStep) {
+  (rig, seen) = (copy @model.rigs[at], Seen.of(@revisions[at]))
+  match step {
+    :fit(slot, blade) => {
+      (index, serial) = (slot % rig.slots.size, @serial(blade) else return)
+      is_allowed = rig.slots[index] is none and @model.candidates(rig, index).has(serial)
+      if attempt(@shop.tess, Server.fitting.fit(rig.id, index + 1, serial), is_allowed) {
+        @model.rigs[at].set(index, serial)
+      }
+    }
+    :remove(slot) => {
+      index = slot % rig.slots.size
+      @shop.tess.send(Server.fitting.remove(rig.id, index + 1, rig.slots[index] else return))
+      @model.rigs[at].set(index, none)
+    }
+    :strip => {
+      @shop.tess.send(Server.fitting.strip(seen))
+      for index in 0..rig.slots.size { @model.rigs[at].set(index, none) }
+    }
+    :repair(slot) => @repair(at, slot % rig.slots.size)
+    :pair_up => @pair_up(at)
+    :approve => if attempt(
+      @shop.eve,
+      Server.approvals.approve(seen),
+      @model.stage(rig) == "ready",
+    ) {
+      @model.rigs[at].is_approved = true
+    }
+    :withdraw => if attempt(@shop.eve, Server.approvals.withdraw(seen, "Why"), rig.is_approved) {
+      @model.rigs[at].is_approved = false
+    }
+    :set_tolerance(pick) => {
+      tolerance = tolerances[pick % tolerances.size]
+      call = Server.rotor_set_up.update(
+        rig.id,
+        Edit.of(settings(at, rig.tolerance), settings(at, tolerance)),
+      )
+      if attempt(@shop.eve, call, @model.largest_gap(rig) <= tolerance)
+          and tolerance != rig.tolerance {
+        @model.rigs[at] = Rig { ..rig, tolerance, is_approved: false }
+      }
+    }
+  }
+}
+
+fn settings(at: Int, tolerance: Int) -> Settings {
+  Settings { name: ["Rig A", "Rig B"][at], tolerance: Grams.units(tolerance) }
 }
 
 // Checks the offer for a slot, and accepts it.
-fn Model.repair(edit self, shop: Workshop, index: Int) {
-  found = shop.tess.send(Server.offers.advice(shop.rotor_id, index + 1)).offer
-  (spares, across) = (@spares(), copy @slots[(index + 2) % 4])
-  has_single = across is not none and not @candidates(index).is_empty()
-  has_pair = spares.any(a => spares.any(b => a != b and @gap(a, b) <= 100))
-  expected_size = if @is_sound(index) {
-    0
-  } else if has_single {
-    1
-  } else if has_pair {
-    2
+fn Shift.repair(edit self, at: Int, index: Int) {
+  (model, rig) = (copy @model, copy @model.rigs[at])
+  found = @shop.tess.send(Server.offers.advice(rig.id, index + 1)).offer
+  moves = found?.moves else []
+  incoming = moves.map(move => copy move.incoming.serial)
+  singles = model.candidates(rig, index)
+  if model.is_sound(rig.slots[index]) {
+    expect found is none
+  } else if rig.across(index) is some(staying) and not singles.is_empty() {
+    best = singles.map(it => (model.gap(it, staying), model.hundredths[it])).min()
+    expect moves.map(move => move.slot - 1) == [index] and singles.has(incoming[0])
+    expect (model.gap(incoming[0], staying), model.hundredths[incoming[0]]) == best
+  } else if model.pairs(rig).map(it => model.pair_cost(rig, index, it)).min() is some(best) {
+    expect moves.map(move => move.slot - 1) == [index, rig.opposite(index)]
+    pair = (copy incoming[0], copy incoming[1])
+    expect model.pairs(rig).has(pair) and model.pair_cost(rig, index, pair) == best
   } else {
-    0
+    expect found is none
   }
 
-  expect (found?.moves.size else 0) == expected_size
-  offer = found else return
-  if has_single and across is some(staying) {
-    expect @gap(offer.moves[0].incoming.serial, staying)
-      == spares.map(it => @gap(it, staying)).min()
+  @shop.tess.send(Server.offers.accept(Seen.of(found else return)))
+  for move in moves {
+    expect move.outgoing == rig.slots[move.slot - 1]
+    @model.rigs[at].set(move.slot - 1, move.incoming.serial)
+  }
+}
+
+// The model has to allow each of the plan's moves, and then have nothing more to fit.
+fn Shift.pair_up(edit self, at: Int) {
+  plan = @shop.tess.send(Server.plans.propose(@model.rigs[at].id))
+  @shop.tess.send(Server.plans.accept(Seen.of(plan)))
+  for move in plan.moves {
+    (index, serial) = (move.slot - 1, move.incoming.serial)
+    expect @model.rigs[at].slots[index] is none
+    expect @model.candidates(@model.rigs[at], index).has(serial)
+    @model.rigs[at].set(index, serial)
   }
 
-  shop.tess.send(Server.offers.accept(Seen.of(offer)))
-  for at, move in offer.moves { @set((index + 2 * at) % 4, move.incoming.serial) }
+  rig = @model.rigs[at]
+  for index, held in rig.slots {
+    if held is not none { continue }
+    if rig.across(index) is none { expect @model.pairs(rig).is_empty() }
+    if @model.is_sound(rig.across(index)) { expect @model.candidates(rig, index).is_empty() }
+  }
+}
+
+fn Shift.compare(edit self) {
+  shown = @shop.eve.send(Server.rotors.list())
+  for at, rig in @model.rigs {
+    expect shown[at].layout.blades.map(blade => blade.map(it => copy it.serial)) == rig.slots
+    expect shown[at].layout.tolerance.units == rig.tolerance
+    expect shown[at].stage.name == @model.stage(rig)
+  }
+
+  register = @shop.eve.send(Server.blades.list())
+  expect Map.of(register, blade => (copy blade.serial, Int(blade.weight.units)))
+    == @model.hundredths
+  for blade in register {
+    expect (blade.status == :damaged) == @model.damaged.has(blade.serial)
+    expect (blade.position is not none) == @model.is_fitted(blade.serial)
+  }
+
+  @revisions = shown.map(rotor => copy rotor.revision)
+}
+
+// All that an engineer sees of a rig.
+fn Shift.looks(self, at: Int) -> (Rig, List<Bool>) {
+  rig = @model.rigs[at]
+  (rig, rig.slots.map(held => @model.is_sound(held)))
+}
+
+fn Shift.take_step(edit self, step: Step) {
+  (looks, revisions) = ([@looks(0), @looks(1)], copy @revisions)
+  match step {
+    :register(pick) => @register(weights[pick])
+    :on_blade(pick, work) => @work_on_blade(@serial(pick) else return, work)
+    :on_first_rig(work) => @work_on_rig(0, work)
+    :on_second_rig(work) => @work_on_rig(1, work)
+  }
+
+  @compare()
+  for at in 0..2 {
+    expect (@revisions[at] == revisions[at]) == (@looks(at) == looks[at])
+  }
 }
 
 test "the server agrees with a plain model, whatever the team does" (steps: [Step; 60])
     with scenarios {
   set_time_limit(2m)
   play(() => {
-    shop = full_rig()
-    var model = Model {
-      hundredths: Map.of(
-        [("A", 10_000), ("B", 11_000), ("C", 10_040), ("D", 10_910)],
-        it => (Text(it.0), it.1),
-      ),
-      slots: ["A", "B", "C", "D"],
-    }
-
-    for step in steps {
-      model.take_step(shop, step)
-      expect shop.slots() == model.slots.map(serial => Text(serial else "-")).join(" ")
-      expect (shop.rotor().stage == :approved) == model.is_approved
-    }
+    var shift = Shift.start()
+    for step in steps { shift.take_step(step) }
   })
 }
