@@ -50,7 +50,7 @@ pub fn make_moves(edit db: State, edit tx: Tx, rotor_id: Str, moves: [Move]) {
   claim if succeeds { db.is_refit_of(old db, rotor_id, old tx) }
   claim if succeeds { are_made(old db, db, rotor_id, moves) }
 
-  // So an approval is only lost along with a change of blade.
+  // A blade can't be replaced by itself, so an approval is only lost along with a real change.
   proved require are_spares(db, moves)
   claim if succeeds {
     if moves.first() is some(move) {

@@ -121,6 +121,7 @@ spec fn State.adds_entry_about(self, earlier: State, rotor_id: Str) -> Bool {
   }
 }
 
+// Whether they're made by the same person, in the same role, at the same time.
 pub spec fn is_same_change(a: Tx, b: Tx) -> Bool {
   a.user_id == b.user_id and a.role == b.role and a.now == b.now
 }

@@ -26,17 +26,14 @@ export query list(user: User, db: State) -> List<ShownRotor> {
   db.rotor_ids(member).map(id => show(db, member, id))
 }
 
-export query one(user: User, db: State, id: Text) -> ShownRotor { show(db, state.member(user), id) }
+export query one(user: User, db: State, id: Text) -> ShownRotor {
+  claim if succeeds { is_saved_rotor(db, id, result) }
+
+  show(db, state.member(user), id)
+}
 
 pub fn show(db: State, member: Member, id: Str) -> ShownRotor {
-  // The revision that an engineer sends back is that of the layout which they're shown.
-  claim if succeeds {
-    is_saved_layout(db, id, result.layout)
-      and result.revision.rotor_id == id
-      and result.revision.number == db.revision_of(id)
-  }
-
-  claim if succeeds and result.stage == :approved { db.rotor_row(id)?.approval is not none }
+  claim if succeeds { is_saved_rotor(db, id, result) }
 
   rotor = db.rotor(member, id)
   layout = layout_of(db, member, id)
@@ -88,6 +85,14 @@ fn show_blade(db: State, member: Member, rotor_id: Str, slot: Slot) -> Fitted? {
 }
 
 // ## What the claims mean
+
+// So the revision that an engineer sends back is that of the layout which they were shown.
+spec fn is_saved_rotor(db: State, id: Str, shown: ShownRotor) -> Bool {
+  is_saved_layout(db, id, shown.layout)
+    and shown.revision.rotor_id == id
+    and shown.revision.number == db.revision_of(id)
+    and if shown.stage == :approved { db.rotor_row(id)?.approval is not none }
+}
 
 pub spec fn is_saved_layout(db: State, id: Str, layout: Layout) -> Bool {
   db.rotor_row(id) is some(rotor)

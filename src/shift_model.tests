@@ -12,7 +12,11 @@ pub fn Rig.set(edit self, index: Int, serial: Text?) {
   @is_approved = false
 }
 
-pub data Model { hundredths: Map<Text, Int> = Map(), damaged: Set<Text> = Set(), rigs: List<Rig> = [] }
+pub data Model {
+  hundredths: Map<Text, Int> = Map(),
+  damaged: Set<Text> = Set(),
+  rigs: List<Rig> = [],
+}
 
 pub fn Model.gap(self, a: Str, b: Str) -> Int { (@hundredths[a] - @hundredths[b]).abs() }
 
@@ -22,7 +26,9 @@ pub fn Model.spares(self) -> List<Text> {
   @hundredths.keys().filter(serial => not @damaged.has(serial) and not @is_fitted(serial))
 }
 
-pub fn Model.is_sound(self, held: Text?) -> Bool { held is some(serial) and not @damaged.has(serial) }
+pub fn Model.is_sound(self, held: Text?) -> Bool {
+  held is some(serial) and not @damaged.has(serial)
+}
 
 pub fn Model.set_damaged(edit self, serial: Text, is_damaged: Bool) {
   if is_damaged { @damaged.add(serial) } else { @damaged.swap_remove(serial) }
@@ -55,7 +61,9 @@ pub fn Model.candidates(self, rig: Rig, index: Int) -> List<Text> {
 // Every two spares that match, both ways round.
 pub fn Model.pairs(self, rig: Rig) -> List<(Text, Text)> {
   spares = @spares()
-  spares.flat_map(a => spares.filter(b => a != b and @gap(a, b) <= rig.tolerance).map(b => (Text(a), Text(b))))
+  spares.flat_map(
+    a => spares.filter(b => a != b and @gap(a, b) <= rig.tolerance).map(b => (Text(a), Text(b)))
+  )
 }
 
 // How disruptive a pair would be for this slot. Less is better.
