@@ -11,33 +11,42 @@ Open http://127.0.0.1:8081, sign in as that admin, and press **Load sample data*
 Anyone can create an account, but sees nothing until an admin gives them a role. Admins can demote or disable each other.
 
 ## What's proved
-`stet prove` shows that no mutation can break these, and the server also checks them on every save (src/rules.stet):
+**Of every change.** `stet prove` shows that no mutation can break these, and the server also checks them on every save (src/rules.stet). No change may skip the proof.
 - A blade is in one slot at most, and a damaged one is never fitted.
-- Blades in opposite slots are within their rotor's tolerance.
+- Blades in opposite slots are within their rotor's tolerance, and a rotor's number of slots never changes.
 - Only an engineer approves a rotor, in their own name, and only with a sound blade in every slot.
 - Fitting or removing a blade, reporting damage to a fitted one, or changing the tolerance leaves that rotor unapproved.
-- Only technicians and admins fit and remove blades. Only engineers and admins set up rotors, and pass or strike off blades.
+- Without a change to its blades or its tolerance, a rotor only loses its approval if an engineer withdraws it, with a reason in the history.
+- Any change to a rotor, or to a blade in it, adds an entry to that rotor's history. What the entry says is only tested.
 - An entry in the history is never edited or removed, or added in someone else's name.
+- Only technicians and admins fit and remove blades. Only engineers and admins set up rotors, and pass or strike off blades. Only an admin sets someone else's name.
+- Someone who hasn't been let in changes no blade, rotor or entry.
 
-These are proved of the functions that choose a replacement (src/matching.stet, `offer_for` and `State.spares`):
-- The spares are exactly the undamaged blades that are in no slot.
-- If any spare is within tolerance of the opposite blade, the closest is offered by itself.
-- Otherwise the choice is the matched pair that's nearest to the weight it's given. It's nothing only if no two spares match.
+**Of today's queries and mutations,** for any saved rows. One that's added later needs claims of its own.
+- *Approving* (src/approvals.stet, src/rotors.stet). A rotor's screen is sent its saved layout, with the revision that goes with it, and each entry that's recorded about the rotor makes a new revision. An engineer's approval succeeds just when the layout is finished, isn't approved yet, and is still at the revision that they saw.
+- *Replacing* (src/offer_rules.stet). The spares are exactly the undamaged blades that are in no slot. If any is within tolerance of the opposite blade, the closest is offered by itself. Otherwise the offer is two matched spares, for this slot and its opposite, and it's nothing only if no two match. They're the pair that's nearest to the opposite blade, or else to the damaged one. If both slots are empty they go by a median, which is only tested.
+- *Pairing up* (src/plan_rules.stet, src/plans.stet). A plan puts different spares in different empty slots, and leaves each within tolerance of its opposite. A sound blade is only left without a partner if no spare that's left over would match it.
+- *Accepting* (src/fitting.stet). An offer is only accepted while it's still the right one. Accepting an offer or a plan puts the blades that were shown in their slots, and changes no other slot.
+- *Outsiders* (src/privacy.stet). Someone who hasn't been let in gets one fixed refusal from each export about blades, rotors or the history, whatever is saved.
+
+**Where the proofs stop.** They take the store's word for what its tables and indexes do, and sign-in's for who is calling and in what role. They don't cover the page, or a call that panics. Apart from approving, they'd allow a server that refused everything. Rows that another release saved are checked at start-up and not proved, and only for the rules in `State.invariants`. That no two rotors have the same name is checked on every save.
 
 ## What's only tested
-- That an offer is worked out from the right rotor and weight, and that accepting it fits those blades. Generated shifts compare the server with a plain model (src/shift.tests).
-- That allowed work succeeds, and is written in the history.
-- That an approval, an offer or a plan from a screen that's out of date is refused.
+- That allowed work succeeds. Generated shifts do every kind of work on the blades of two rotors, and compare the server with a plain model after each step (src/shift.tests).
+- That a plan gives each waiting blade its closest partner, and then makes as many pairs as the stock allows (src/pairing.tests). Which pairs it picks, and which way it turns them, have only examples.
+- That each rule refuses a bad change (src/state.tests).
+- What the history says, and that work on a blade in stock is written in it.
+- That other work from a screen that's out of date is refused, such as a plan, a withdrawal or stripping a rotor.
 - Races, lost replies, crashes and restarts.
-- That outsiders see nothing. The tables are private to one module, whose readers all need a `Member`.
-- Pairing up a whole rotor, pasted lists, the imbalance figure, and everything that the page shows.
+- That each export refuses visitors and the roles that it isn't for, and that only an admin can tell someone's email address (src/access.tests).
+- Pasted lists, the imbalance figure, and everything that the page shows.
 
 Pairing up a rotor reduces its imbalance, but doesn't find the least there could be. That figure takes every blade's weight to act at the same radius, so it doesn't replace a balancing run.
 
 `stet test --scripts` runs the tests, including the built server with 10,000 blades and a rotor of 120 slots.
 
 ## The code
-- src/ is the server. Start with state.stet for the data, rules.stet for what has to stay true, and access.stet for who may do what. routes.stet lists the files that the page calls.
+- src/ is the server. Start with state.stet for the data, rules.stet for what has to stay true, and access.stet for who may do what. routes.stet lists the files that the page calls. refits.stet, offer_rules.stet, plan_rules.stet and privacy.stet are only for the proofs.
 - site/src/ is the page, which starts in app.stet. share/ has the weights and geometry that both sides use.
 - The page uses Stet's look, data tables, dialogs, menus, tabs, toasts and combobox. It leaves out extra/zoomable, whose arrow keys pan while the ring's move between slots, and extra/sortable, since dragging one blade mustn't shift the others. Its two columns don't need extra/panes, and it has too few commands for shortcuts, and no button that needs a tooltip.
 - After changing a saved type, run `stet accept` and commit what it writes.
