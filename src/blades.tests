@@ -104,6 +104,9 @@ test "a blade is damaged, passed, reweighed and struck off from its screen"
     tab.click("Strike it off")
     expect tab.address() == "/blades" and tab.texts(css("tbody .serial")) == ["A", "B", "C", "D"]
     expect tab.is_visible("P/7 has been struck off.")
+    tab.visit("/history")
+    expect sentences(tab)[..2]
+      == ["P/7 was struck off the register.", "P/7 was reweighed at 79.85 g, from 80.00 g."]
   })
 }
 
