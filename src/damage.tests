@@ -1,6 +1,7 @@
 import server/scenarios
 import ./main { play }
 import ./workshop { empty_rig, full_rig }
+import ./offers
 
 with scenarios
 
@@ -37,5 +38,20 @@ test "passing a blade doesn't clear damage that the engineer hasn't seen" {
     expect shop.eve.send(passing) fails e and e.message == "A isn't marked as damaged."
     shop.tess.send(Server.damage.report("A", "Bent"))
     expect shop.eve.send(passing) fails e and e.code == "changed_elsewhere"
+  })
+}
+
+test "a blade that was scrapped is still damaged if an old list brings it back" {
+  play(() => {
+    shop = full_rig()
+    shop.damage("A")
+    shop.remove(1, "A")
+    shop.eve.send(Server.blades.strike_off(Seen.of(shop.blade("A"))))
+    _ = shop.tess.send(Server.blades.register_list("a 100\nE 50"))
+    expect shop.tess.send(Server.offers.advice(shop.rotor_id, 1)).offer is none
+    expect shop.blade("A").damage == "Cracked" and shop.blade("E").damage is none
+
+    shop.eve.send(Server.damage.pass_as_sound(Seen.of(shop.blade("A"))))
+    shop.fit(1, "A")
   })
 }
