@@ -160,4 +160,11 @@ pub fn State.latest_verdict(self, _member: Member, rotor_id: Str) -> (Text, Entr
   @history.all_with_key(it => it.verdict, rotor_id).reversed().limit(1).to_list().first()
 }
 
+// Damage that's been reported and not passed since. The history keeps it even if the blade has been
+// struck off.
+fn State.damage_on_record(self, serial: Str) -> Note? {
+  latest = @history.all_with_key(it => it.condition, serial).reversed().limit(1).values()
+  if latest.first()?.event is some(:damaged(note)) { note } else { none }
+}
+
 fn with_id(id: Text, entry: Entry) -> (Text, Entry)? { (id, entry) }

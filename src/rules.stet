@@ -36,6 +36,14 @@ pub State is saved_state.Stored {
       tx.keeps_rule("only an engineer passes or strikes off a blade", only_inspectors)
     proved require kept_only_inspectors
 
+    stays_damaged = blades.all_changes(before.blades, (serial, old_blade, blade) => {
+      is_new_and_sound = old_blade is none and blade is not none and blade?.damage is none
+      not is_new_and_sound or before.damage_on_record(serial) is none
+    })
+
+    kept_damage = tx.keeps_rule("a blade's damage outlasts being struck off", stays_damaged)
+    proved require kept_damage
+
     only_sound = fittings.all_changes(before.fittings, (place, _, _) => {
       after.blade_at(place.0, place.1)?.damage is none
     })

@@ -26,7 +26,7 @@ const tolerances = [100, 50, 90, 0, 500]
 // A position in a list, which wraps around if the list is shorter.
 type Pick = Int where 0 <= it <= 11
 
-type BladeStep = reweigh(Pick) | damage | pass | strike_off
+type BladeStep = reweigh(Pick) | damage | pass | strike_off(comes_back: Bool)
 
 type RigStep =
   | fit(slot: Pick, blade: Pick)
@@ -101,9 +101,13 @@ fn Shift.work_on_blade(edit self, serial: Text, step: BladeStep) {
       call = Server.damage.pass_as_sound(Seen.of(@shop.blade(serial)))
       if attempt(@shop.eve, call, is_damaged) { @model.set_damaged(serial, false) }
     }
-    :strike_off => {
-      call = Server.blades.strike_off(Seen.of(@shop.blade(serial)))
-      if attempt(@shop.eve, call, is_in_stock) { _ = @model.hundredths.swap_remove(serial) }
+    :strike_off(comes_back) => {
+      blade = @shop.blade(serial)
+      if not attempt(@shop.eve, Server.blades.strike_off(Seen.of(blade)), is_in_stock) { return }
+
+      // It's the same blade if it's registered again, so the model has nothing to change.
+      if comes_back { return @shop.register([(serial, blade.weight)]) }
+      _ = @model.hundredths.swap_remove(serial)
     }
   }
 }

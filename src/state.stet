@@ -81,11 +81,16 @@ pub data EntryIndexes {
   serial: store.Index<Text>,
   rotor: store.Index<Text>,
   verdict: store.Index<Text>,
+  condition: store.Index<Text>,
 }
 
 pub EntryIndexes is store.Indexes<Text, Entry> {
   fn add_keys(edit self, _id: Text, entry: Entry) {
-    if entry.serial is some(serial) { @serial.add(serial) }
+    if entry.serial is some(serial) {
+      @serial.add(serial)
+      if entry.event is :damaged(_) | :passed { @condition.add(serial) }
+    }
+
     rotor = entry.rotor else return
     @rotor.add(rotor.id)
     if entry.event is :approved | :approval_withdrawn(_) | :approval_cancelled {

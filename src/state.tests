@@ -131,6 +131,21 @@ test "only an engineer passes or strikes off a blade" {
   expect broken_by(:technician, db => db.blades.remove("D")).contains(rule)
 }
 
+test "a blade's damage outlasts being struck off" {
+  var before = sample_state(), tx = saved_state.fake_tx("me", Moment.epoch())
+  is_passed = each(true, false)
+  before.record(edit tx, :damaged("Bent"), serial: "F")
+  before.record(edit tx, :passed, serial: "F")
+  if not is_passed { before.record(edit tx, :damaged("Cracked"), serial: "F") }
+  before.record(edit tx, :struck_off, serial: "F")
+
+  (sound, cracked) = (Blade { weight: 1 }, Blade { weight: 1, damage: "Cracked" })
+  expect broken_by(:engineer, before, db => db.blades.put("F", sound))
+    == if is_passed { "" } else { "a blade's damage outlasts being struck off" }
+  expect broken_by(:engineer, before, db => db.blades.put("F", cracked)) == ""
+  expect broken_by(:engineer, before, db => db.blades.put("G", sound)) == ""
+}
+
 test "a damaged blade is never fitted" {
   expect broken_by(:admin, with_damage("D"), db => force_fit(edit db, 4, "D")).contains("damaged")
 }
