@@ -11,7 +11,7 @@
 ## Rules that always hold
 1. A blade is in one slot at most, and a slot holds one blade at most.
 2. Blades in opposite slots never differ by more than their rotor's tolerance.
-3. A damaged blade is never fitted, or offered.
+3. A damaged blade is never fitted, or offered. It stays damaged until an engineer or an admin passes it, even if it's struck off and registered again.
 4. For a damaged blade, the app offers the spare that's closest in weight to the opposite blade. It offers a matched pair only when no single spare is within tolerance of that blade.
 5. Only an engineer approves a rotor, in their own name, and only when every slot holds an undamaged blade.
 6. An engineer approves the layout that they saw. If it has changed since, they're asked to look again.

@@ -13,6 +13,7 @@ Anyone can create an account, but sees nothing until an admin gives them a role.
 ## What's proved
 **Of every change.** `stet prove` shows that no mutation can break these, and the server also checks them on every save (src/rules.stet). No change may skip the proof.
 - A blade is in one slot at most, and a damaged one is never fitted.
+- A blade can't be registered as sound if damage to it was found in the history, and hasn't been passed. Finding that damage is only tested.
 - Blades in opposite slots are within their rotor's tolerance, and a rotor's number of slots never changes.
 - Only an engineer approves a rotor, in their own name, and only with a sound blade in every slot.
 - Fitting or removing a blade, reporting damage to a fitted one, or changing the tolerance leaves that rotor unapproved.

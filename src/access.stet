@@ -160,6 +160,8 @@ pub fn State.latest_verdict(self, _member: Member, rotor_id: Str) -> (Text, Entr
   @history.all_with_key(it => it.verdict, rotor_id).reversed().limit(1).to_list().first()
 }
 
+pub fn State.past_damage(self, _member: Member, serial: Str) -> Note? { @damage_on_record(serial) }
+
 // Damage that's been reported and not passed since. The history keeps it even if the blade has been
 // struck off.
 fn State.damage_on_record(self, serial: Str) -> Note? {

@@ -56,30 +56,32 @@ table status_of(is_damaged: Bool, is_fitted: Bool) -> Status {
 }
 
 export mutation register(edit db: State, edit tx: Tx, serial: TypedSerial, weight: Weight) {
-  add(edit db, edit tx, Spare { serial: tidy_serial(serial), weight }, "serial")
+  add(edit db, edit tx, [Spare { serial: tidy_serial(serial), weight }], "serial")
 }
 
 // Registers every blade in a pasted list, or else none of them. Returns how many there were.
 export mutation register_list(edit db: State, edit tx: Tx, text: Text) -> Int {
   _ = state.permit(tx, :record)
   listed = weigh_list.parse(text)
-  for spare in listed {
-    invariant db.keeps_blades_of(old db)
-
-    add(edit db, edit tx, spare, "text")
-  }
-
+  add(edit db, edit tx, listed, "text")
   listed.size
 }
 
-// `field` is where the form shows a refusal.
-fn add(edit db: State, edit tx: Tx, spare: Spare, field: Str) {
-  if db.has_blade(state.permit(tx, :record), spare.serial) {
-    fail calls.invalid("{spare.serial} is already in the register.", field: field)
-  }
+// A blade that was struck off while damaged comes back damaged. `field` is where the form shows a
+// refusal.
+fn add(edit db: State, edit tx: Tx, listed: [Spare], field: Str) {
+  member = state.permit(tx, :record)
+  damages = listed.map(spare => db.past_damage(member, spare.serial))
+  for at, spare in listed {
+    invariant db.keeps_blades_of(old db) and db.keeps_damage_of(old db)
 
-  db.put_blade(spare.serial, Blade { weight: spare.weight })
-  db.record(edit tx, :registered(spare.weight), serial: spare.serial)
+    if db.has_blade(member, spare.serial) {
+      fail calls.invalid("{spare.serial} is already in the register.", field: field)
+    }
+
+    db.put_blade(spare.serial, Blade { weight: spare.weight, damage: damages[at] })
+    db.record(edit tx, :registered(spare.weight), serial: spare.serial)
+  }
 }
 
 export mutation reweigh(edit db: State, edit tx: Tx, serial: Text, change: Edit<Weight>) -> Weight {

@@ -200,3 +200,11 @@ pub spec fn State.keeps_blades_of(self, other: State) -> Bool {
     if other.blades.row(serial) is some(blade) { @blades.row(serial) == blade }
   }
 }
+
+pub spec fn State.keeps_damage_of(self, other: State) -> Bool {
+  every serial: Text {
+    if other.blades.row(serial) is none and @blades.row(serial) is some(blade) {
+      blade.damage == other.damage_on_record(serial)
+    }
+  }
+}
