@@ -55,3 +55,15 @@ test "a blade that was scrapped is still damaged if an old list brings it back" 
     shop.fit(1, "A")
   })
 }
+
+test "passing a blade doesn't clear new damage that's described in the same words" {
+  play(() => {
+    shop = full_rig()
+    shop.damage("A")
+    passing = Server.damage.pass_as_sound(Seen.of(shop.blade("A")))
+    shop.eve.send(passing)
+    shop.damage("A")
+    expect shop.eve.send(passing) fails e and e.code == "changed_elsewhere"
+    expect shop.rotor().stage == :damaged
+  })
+}
