@@ -3,7 +3,8 @@ import server/scenarios { becomes_true }
 import ./history { sentences }
 import ./main { play }
 import ./people { technician }
-import ./workshop { empty_rig, full_rig }
+import ./workshop { Workshop, empty_rig, full_rig }
+import ./damage
 
 test "a serial number is registered once, however it's typed" with scenarios {
   play(() => {
@@ -123,5 +124,49 @@ test "a pasted list is registered whole or not at all" with scenarios, test_tabs
     tab.type("Serial numbers and weights", "E\t90\nF\t91")
     tab.click("Register all")
     expect tab.is_visible("2 blades registered.") and shop.blade("F").weight == 91
+  })
+}
+
+type Work = damage | pass | reweigh(is_heavier: Bool) | fit | remove | register_again
+
+// Does the work on blade A, if that's allowed and would change it. Returns whether it did.
+fn try_work(shop: Workshop, work: Work) -> Bool {
+  blade = shop.blade("A")
+  (is_damaged, is_fitted) = (blade.damage is not none, blade.position is not none)
+  match work {
+    :damage if not is_damaged => shop.damage("A")
+    :pass if is_damaged => shop.eve.send(Server.damage.pass_as_sound(Seen.of(blade)))
+    :reweigh(is_heavier) if not is_fitted and is_heavier != (blade.weight > 100) => {
+      change = Edit<Weight>.of(blade.weight, if is_heavier { 101 } else { 100 })
+      _ = shop.tess.send(Server.blades.reweigh("A", change))
+    }
+    :fit if not is_fitted and not is_damaged => shop.fit(1, "A")
+    :remove if is_fitted => shop.remove(1, "A")
+    :register_again if not is_fitted => {
+      shop.eve.send(Server.blades.strike_off(Seen.of(blade)))
+      shop.register([("A", blade.weight)])
+    }
+    else => return false
+  }
+
+  true
+}
+
+test "no decision on a blade is taken from before any work on it, even if that was undone" (
+  steps: [Work; 12],
+) with scenarios {
+  play(() => {
+    shop = empty_rig()
+    var old_screens = List<ShownBlade>()
+    for work in steps {
+      shown = shop.blade("A")
+      if try_work(shop, work) { old_screens.push(shown) }
+      for screen in old_screens {
+        expect shop.eve.send(Server.damage.pass_as_sound(Seen.of(screen))) fails e
+          and e.kind is :invalid
+        expect shop.eve.send(Server.blades.strike_off(Seen.of(screen))) fails e
+          and e.kind is :invalid
+      }
+    }
   })
 }
