@@ -14,7 +14,7 @@
 3. A damaged blade is never fitted, or offered. It stays damaged until an engineer or an admin passes it, even if it's struck off and registered again.
 4. For a damaged blade, the app offers the spare that's closest in weight to the opposite blade. It offers a matched pair only when no single spare is within tolerance of that blade.
 5. Only an engineer approves a rotor, in their own name, and only when every slot holds an undamaged blade.
-6. An engineer approves the layout that they saw. If it has changed since, they're asked to look again.
+6. An engineer approves the layout that they saw. If it has changed since, they're asked to look again. So is someone who passes or strikes off a blade that has had any work since they saw it.
 7. Any change to a rotor's blades cancels its approval. So does a report of damage to one of them, or a new tolerance. Undoing the change doesn't bring the approval back. Otherwise an approval only ends if an engineer withdraws it.
 8. No role can both fit blades and approve a rotor.
 9. Every change to a rotor, or to a blade in it, is in that rotor's history. Nobody can rewrite the history, or add to it in someone else's name.

@@ -155,6 +155,10 @@ pub fn State.entry_count(self, _member: Member, rotor_id: Str) -> Int {
   @history.count_by(it => it.rotor, rotor_id)
 }
 
+pub fn State.blade_entry_count(self, _member: Member, serial: Str) -> Int {
+  @history.count_by(it => it.serial, serial)
+}
+
 // The latest entry in which the rotor's approval was given, withdrawn or cancelled, with its id.
 pub fn State.latest_verdict(self, _member: Member, rotor_id: Str) -> (Text, Entry)? {
   @history.all_with_key(it => it.verdict, rotor_id).reversed().limit(1).to_list().first()

@@ -13,12 +13,15 @@ pub data Position { rotor_id: Text, rotor_name: Text, slot: Int }
 
 pub Position is fields.Fields
 
+// Anything that's recorded about a blade makes a new `revision`. So a decision on it goes out of
+// date even if it's changed and then changed back.
 pub data ShownBlade {
   key serial: Text,
   weight: Weight,
   status: Status,
   damage: Text?,
   position: Position?,
+  revision: Int,
 }
 
 pub ShownBlade is fields.Fields
@@ -29,6 +32,8 @@ export query list(user: User, db: State) -> List<ShownBlade> {
 }
 
 export query one(user: User, db: State, serial: Text) -> ShownBlade {
+  claim if succeeds { is_saved_blade(db, result) }
+
   show(db, state.member(user), tidy_serial(serial))
 }
 
@@ -46,6 +51,7 @@ pub fn show(db: State, member: Member, serial: Str) -> ShownBlade {
     status: status_of(damage is not none, position is not none),
     damage,
     position,
+    revision: db.blade_entry_count(member, serial),
   }
 }
 
@@ -97,6 +103,8 @@ export mutation reweigh(edit db: State, edit tx: Tx, serial: Text, change: Edit<
 
 // For a blade that's been scrapped, or was registered by mistake.
 export mutation strike_off(edit db: State, edit tx: Tx, seen: Seen<ShownBlade>) {
+  claim if succeeds { is_saved_blade(old db, seen.value) }
+
   member = state.permit(tx, :inspect)
   serial = seen.value.serial
   check_is_in_stock(db, member, serial)
@@ -109,4 +117,13 @@ fn check_is_in_stock(db: State, member: Member, serial: Str) {
   (rotor_id, slot) = db.place_of(member, serial) else return
   name = db.rotor(member, rotor_id).name
   fail calls.invalid("{serial} has to be removed from slot {slot} of {name} first.")
+}
+
+// ## What the claims mean
+
+pub spec fn is_saved_blade(db: State, shown: ShownBlade) -> Bool {
+  db.blade_row(shown.serial) is some(blade)
+    and shown.weight == blade.weight
+    and shown.damage == blade.damage
+    and shown.revision == db.revision_of_blade(shown.serial)
 }

@@ -18,6 +18,8 @@ export mutation report(edit db: State, edit tx: Tx, serial: Text, note: Note) {
 
 // For a blade that's been repaired, or was reported by mistake.
 export mutation pass_as_sound(edit db: State, edit tx: Tx, seen: Seen<ShownBlade>) {
+  claim if succeeds { blades.is_saved_blade(old db, seen.value) }
+
   member = state.permit(tx, :inspect)
   serial = seen.value.serial
   blade = db.blade(member, serial)

@@ -160,6 +160,12 @@ pub spec fn State.revision_of(self, rotor_id: Str) -> Int {
   @history.count_by(it => it.rotor, rotor_id)
 }
 
+pub spec fn State.revision_of_blade(self, serial: Str) -> Int {
+  @history.count_by(it => it.serial, serial)
+}
+
+pub spec fn State.blade_row(self, serial: Str) -> Blade? { @blades.row(serial) }
+
 pub spec fn State.rotor_row(self, id: Str) -> Rotor? { @rotors.row(id) }
 
 pub spec fn State.serial_in(self, rotor_id: Str, slot: Int) -> Text? {

@@ -170,6 +170,9 @@ pub fn State.record(
 
   // That makes a new revision. To a proof, an index stops counting at 2^50 rows.
   claim if rotor_id is some(id) { @revision_of(id) == min(old @revision_of(id) + 1, 1 << 50) }
+  claim if serial is some(it) {
+    @revision_of_blade(it) == min(old @revision_of_blade(it) + 1, 1 << 50)
+  }
 
   var entry = Entry { at: tx.now, author_id: tx.user_id, event, serial, rotor: none }
   if rotor_id is some(id) {
