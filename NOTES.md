@@ -17,7 +17,7 @@
 6. An engineer approves the layout that they saw. If it has changed since, they're asked to look again. So is someone who passes or strikes off a blade that has had any work since they saw it.
 7. Any change to a rotor's blades cancels its approval. So does a report of damage to one of them, or a new tolerance. Undoing the change doesn't bring the approval back. Otherwise an approval only ends if an engineer withdraws it.
 8. No role can both fit blades and approve a rotor.
-9. Every change to a rotor, or to a blade in it, is in that rotor's history. Nobody can rewrite the history, or add to it in someone else's name.
+9. Every change to a rotor, or to a blade in it, is in that rotor's history, and every change to a blade is in its own. Nobody can rewrite the history, or add to it in someone else's name.
 10. Nobody sees or changes a blade or a rotor until an admin has let them in.
 
 ### Who may do what

@@ -18,7 +18,7 @@ Anyone can create an account, but sees nothing until an admin gives them a role.
 - Only an engineer approves a rotor, in their own name, and only with a sound blade in every slot.
 - Fitting or removing a blade, reporting damage to a fitted one, or changing the tolerance leaves that rotor unapproved.
 - Without a change to its blades or its tolerance, a rotor only loses its approval if an engineer withdraws it, with a reason in the history.
-- Any change to a rotor, or to a blade in it, adds an entry to that rotor's history. What the entry says is only tested.
+- Any change to a rotor, or to a blade in it, adds an entry to that rotor's history. Registering a blade, striking it off, or changing its weight or damage adds one to the blade's. What an entry says is only tested.
 - An entry in the history is never edited or removed, or added in someone else's name.
 - Only technicians and admins fit and remove blades. Only engineers and admins set up rotors, and pass or strike off blades. Only an admin sets someone else's name.
 - Someone who hasn't been let in changes no blade, rotor or entry.
@@ -37,7 +37,7 @@ Anyone can create an account, but sees nothing until an admin gives them a role.
 - That allowed work succeeds. Generated shifts do every kind of work on the blades of two rotors, and compare the server with a plain model after each step (src/shift.tests).
 - That a plan gives each waiting blade its closest partner, and then makes as many pairs as the stock allows (src/pairing.tests). Which pairs it picks, and which way it turns them, have only examples.
 - That each rule refuses a bad change (src/state.tests).
-- What the history says, and that work on a blade in stock is written in it.
+- What the history says.
 - That other work from a screen that's out of date is refused, such as a plan, a withdrawal or stripping a rotor.
 - Races, lost replies, crashes and restarts.
 - That each export refuses visitors and the roles that it isn't for, and that only an admin can tell someone's email address (src/access.tests).

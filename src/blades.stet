@@ -80,13 +80,16 @@ fn add(edit db: State, edit tx: Tx, listed: [Spare], field: Str) {
   damages = listed.map(spare => db.past_damage(member, spare.serial))
   for at, spare in listed {
     invariant db.keeps_blades_of(old db) and db.keeps_damage_of(old db)
+    invariant db.records_blades_since(old db)
 
     if db.has_blade(member, spare.serial) {
       fail calls.invalid("{spare.serial} is already in the register.", field: field)
     }
 
+    spec before = db
     db.put_blade(spare.serial, Blade { weight: spare.weight, damage: damages[at] })
     db.record(edit tx, :registered(spare.weight), serial: spare.serial)
+    proof state.records_add_up(old db, before, db)
   }
 }
 

@@ -66,6 +66,13 @@ fn State.has_new_entry(self, earlier: State, rotor_id: Str) -> Bool {
   not @history.all_changes(earlier.history, (_, _, entry) => entry?.rotor?.id != rotor_id)
 }
 
+// This goes by the index, since one change may register a thousand blades.
+fn State.has_new_blade_entry(self, earlier: State, serial: Str) -> Bool {
+  claim if @adds_entry_about_blade(earlier, serial) { result }
+
+  @history.all_with_key(it => it.serial, serial).keys().any(id => not earlier.history.has(id))
+}
+
 // A fitting can be left hanging by a change to itself, to its blade or to its rotor.
 fn keeps_fittings_real(before: State, after: State) -> Bool {
   fittings_are_real = after.fittings.all_changes(before.fittings, (place, _, new_fitting) => {
@@ -212,5 +219,27 @@ pub spec fn State.keeps_damage_of(self, other: State) -> Bool {
     if other.blades.row(serial) is none and @blades.row(serial) is some(blade) {
       blade.damage == other.damage_on_record(serial)
     }
+  }
+}
+
+// Each blade that has changed has a new entry, and no entry has been lost.
+pub spec fn State.records_blades_since(self, earlier: State) -> Bool {
+  keeps_entries = every id: Text {
+    earlier.history.row(id) is none or @history.row(id) == earlier.history.row(id)
+  }
+
+  keeps_entries and every serial: Text {
+    @blades.row(serial) == earlier.blades.row(serial) or @adds_entry_about_blade(earlier, serial)
+  }
+}
+
+pub proof fn records_add_up(first: State, second: State, third: State) {
+  require second.records_blades_since(first), third.records_blades_since(second)
+  claim third.records_blades_since(first)
+}
+
+spec fn State.adds_entry_about_blade(self, earlier: State, serial: Str) -> Bool {
+  any id: Text {
+    earlier.history.row(id) is none and @history.row(id)?.serial == serial
   }
 }

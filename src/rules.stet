@@ -100,6 +100,12 @@ pub State is saved_state.Stored {
       tx.keeps_rule("any change to a rotor is in its history", records_changes(before, after))
     proved require kept_recording
 
+    // A blade's revision counts its entries, so a change that added none could be passed unseen.
+    blades_recorded =
+      blades.all_changes(before.blades, (serial, _, _) => after.has_new_blade_entry(before, serial))
+    kept_blades_recorded = tx.keeps_rule("any change to a blade is in its history", blades_recorded)
+    proved require kept_blades_recorded
+
     only_added_to = history.all_changes(before.history, (_, old_entry, entry) => {
       old_entry is none and entry?.author_id == tx.user_id and entry?.at == tx.now
     })

@@ -167,6 +167,7 @@ pub fn State.record(
   claim @adds_to_history_of(old self, old tx)
   claim identical(self, State { ..old self, history: @history })
   claim if rotor_id is some(id) { @adds_entry_about(old self, id) }
+  claim if serial is some(it) { @adds_entry_about_blade(old self, it) }
 
   // That makes a new revision. To a proof, an index stops counting at 2^50 rows.
   claim if rotor_id is some(id) { @revision_of(id) == min(old @revision_of(id) + 1, 1 << 50) }

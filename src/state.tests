@@ -31,12 +31,20 @@ fn entry_about(rotor_id: Str, event: Event = :fitted(1)) -> Entry {
   Entry { at: Moment.epoch(), author_id: "me", event, serial: none, rotor }
 }
 
+fn entry_about_blade(serial: Str) -> Entry {
+  Entry { at: Moment.epoch(), author_id: "me", event: :registered(1), serial, rotor: none }
+}
+
 // Returns the rule that the user "me" would break by making this edit, or "" if they'd break none.
-// If they're on the team, it comes with an entry in the rig's history.
+// If they're on the team, it comes with an entry in the history of the rig and of each blade.
 fn broken_by(role: Role, before: State = sample_state(), make_edit: fn(edit State)) -> Text {
   broken_by_just(role, before, db => {
     make_edit(edit db)
-    if role != :waiting { db.history.insert("latest", entry_about("rig")) }
+    if role == :waiting { return }
+    db.history.insert("latest", entry_about("rig"))
+    for serial in ["A", "B", "C", "D", "E", "F", "G"] {
+      db.history.insert(serial, entry_about_blade(serial))
+    }
   })
 }
 
@@ -207,10 +215,26 @@ test "any change to a rotor needs a new entry about that rotor" {
       :approve => force_approval(edit db)
     }
 
+    db.history.insert("A", entry_about_blade("A"))
     if about is some(id) { db.history.insert("latest", entry_about(id)) }
   })
 
   expect broken == if about == "rig" { "" } else { "any change to a rotor is in its history" }
+}
+
+test "any change to a blade needs a new entry about that blade" {
+  var before = sample_state()
+  before.history.insert("earlier", entry_about_blade("D"))
+  if each(true, false) { before.blades.remove("D") }
+  changed: Blade? = each(none, Blade { weight: 5 }, Blade { weight: 111, damage: "Cracked" })
+  about: Str? = each(none, "E", "D")
+  broken = broken_by_just(:engineer, before, db => {
+    if changed is some(blade) { db.blades.put("D", blade) } else { db.blades.remove("D") }
+    if about is some(serial) { db.history.insert("latest", entry_about_blade(serial)) }
+  })
+
+  is_fine = about == "D" or changed == before.blades.get("D")
+  expect broken == if is_fine { "" } else { "any change to a blade is in its history" }
 }
 
 test "a rotor's revision counts the entries about it, whatever they say" (events: List<Event>) {
