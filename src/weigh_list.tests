@@ -16,6 +16,15 @@ test "a line that could be misread is refused by its number" {
   expect parse("A 1\n\n{line}") fails e and e.message.starts_with("Line 3: ")
 }
 
+test "a row with a blank cell isn't made into a blade from the halves of the other" {
+  line = each("FB 101\t", "FB 101,", "\t4,512", ";4512,30")
+  expect parse("A\t1\n{line}") fails e and e.message.starts_with("Line 2: ")
+}
+
+test "a weight that a spreadsheet has grouped or rounded isn't taken at face value" {
+  expect parse("A\t1\nB\t{each("4.500", "4.51E+03")}") fails e and e.message.starts_with("Line 2: ")
+}
+
 test "a first line that might be a blade isn't taken for a heading" {
   expect parse("SERIAL-1 5") == [Spare { serial: "SERIAL-1", weight: 5 }]
   expect parse("SERIAL-1 heavy\nA 1") fails e and e.message.starts_with("Line 1: ")
