@@ -40,3 +40,41 @@ test "a list has from 1 to 1,000 blades" {
 test "any weight reads back as it's shown" (weight: Weight) {
   expect parse("A {weight}") == [Spare { serial: "A", weight }]
 }
+
+type Kilos = Int where 1 <= it <= 99
+type Tens = Int where 0 <= it <= 99
+
+// The ways that a spreadsheet may show a weight. The first is the one that's asked for.
+fn spellings(kilos: Kilos, tens: Tens) -> List<Text> {
+  rest = (10 * tens).zero_pad(3)
+  [
+    "{kilos}{rest}.00",
+    "{kilos}{rest},00",
+    "{kilos},{rest}",
+    "{kilos}.{rest}",
+    "{kilos} {rest}",
+    "{kilos}E+03",
+    "",
+  ]
+}
+
+test "a spreadsheet's row is read as the blade that it shows, or else refused" (
+  kilos: Kilos,
+  tens: Tens,
+) {
+  weight = Weight(Grams.units(100_000 * kilos + 1_000 * tens))
+  for separator in ["\t", ";", ","] {
+    for serial in ["FB-101", "101", "FB 101", "1,101", ""] {
+      for at, spelling in spellings(kilos, tens) {
+        cells =
+          [serial, spelling].map(it => if it.contains(separator) { "\"{it}\"" } else { Text(it) })
+        blades = parse(cells.join(separator)) catch _ {
+          expect not (at == 0 and serial is "FB-101" | "101")
+          continue
+        }
+
+        expect blades == [Spare { serial, weight }]
+      }
+    }
+  }
+}
