@@ -44,5 +44,5 @@
 - "Pair up from stock" fills only empty slots. A sound blade that has no partner gets the first pick of the spares.
 - A rotor's tolerance is at most 1,000 g, and can't be tightened past a pair that's fitted. Renaming a rotor keeps its approval.
 - Withdrawing an approval takes a reason, which the whole team can read.
-- A pasted list has up to 1,000 blades, and is registered whole or not at all. A comma always ends a cell, so a weight needs a decimal point.
+- A pasted list has up to 1,000 blades, and is registered whole or not at all. A line's cells are parted by tabs if it has any, or else by semicolons, commas or spaces, in that order. A weight has no thousands mark or exponent, and up to two decimals after a point.
 - Sample data is only offered to an admin, and only while there are no rotors or blades.

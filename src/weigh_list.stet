@@ -4,6 +4,7 @@ import unicode
 import ../share/measures { Grams, Spare, TypedSerial, Weight, tidy_serial }
 
 const max_blades = 1_000
+const separators: List<u8> = ['\t', ';', ',']
 
 // Each line has a serial number and then a weight. A mistake fails with its line's number.
 pub fn parse(text: Str) -> List<Spare> {
@@ -25,10 +26,12 @@ pub fn parse(text: Str) -> List<Spare> {
   blades
 }
 
-// A comma always ends a cell, so "4,512" is refused instead of being taken for 4.512 or 4512.
+// A line has just one kind of separator. Otherwise, beside a blank cell, the halves of "FB 101" or
+// "4,512" would pass for a serial number and a weight.
 fn cells_of(line: Str) -> List<Text> {
-  spaced = unicode.trim(line).replace(",", " ").replace(";", " ")
-  spaced.words().list().map(word => Text(word))
+  separator = separators.first_where(it => line.has(it)) else ' '
+  cells = line.split(separator).list().map(cell => Text(unicode.trim(cell)))
+  cells.filter(cell => not cell.is_empty())
 }
 
 // A line that has a digit might be a blade, so it's never skipped.
@@ -38,9 +41,11 @@ fn is_heading(cells: [Text]) -> Bool {
 }
 
 fn parse_cells(cells: [Text], line_number: Int) -> Spare {
-  [typed_serial, typed_weight] = cells
-    else fail mistake(line_number, "Write a serial number and a weight, as in FB-101 4512.30.")
+  if cells.size != 2 or cells[0].has(' ') {
+    fail mistake(line_number, "Write a serial number and a weight, as in FB-101 4512.30.")
+  }
 
+  (typed_serial, typed_weight) = (cells[0], cells[1])
   serial = TypedSerial.of(typed_serial) else fail mistake(
     line_number,
     "A serial number has up to 32 letters, digits and - . / _ marks.",
@@ -52,7 +57,13 @@ fn parse_cells(cells: [Text], line_number: Int) -> Spare {
   Spare { serial: tidy_serial(serial), weight }
 }
 
-fn read_weight(text: Str) -> Weight? { Weight.of(try Grams.read(text)) }
+// `Grams.read` would also take 4.500, which may mean 4500, and 4.51E+03, which a spreadsheet has
+// rounded to fit its column.
+fn read_weight(text: Str) -> Weight? {
+  decimals = text.cut('.').1 else ""
+  if decimals.size > 2 or text.lower_ascii().has('e') { return none }
+  Weight.of(try Grams.read(text))
+}
 
 fn mistake(line_number: Int, message: Str) -> calls.CallError {
   refusal("Line {line_number}: {message}")
