@@ -1,4 +1,5 @@
-import server/scenarios
+import test_tabs { css }
+import server/scenarios { becomes_true }
 import ./main { play }
 import ./workshop { empty_rig, full_rig }
 import ./offers
@@ -65,5 +66,18 @@ test "passing a blade doesn't clear new damage that's described in the same word
     shop.damage("A")
     expect shop.eve.send(passing) fails e and e.code == "changed_elsewhere"
     expect shop.rotor().stage == :damaged
+  })
+}
+
+test "a report that's being typed still goes in if someone takes the blade out" with test_tabs {
+  play(() => {
+    shop = full_rig()
+    desk = shop.eve.open_tab("/rotors/{shop.rotor_id}?slot=1")
+    desk.click("Report damage")
+    desk.type("What's wrong with it?", "Root cracked")
+    shop.remove(1, "A")
+    expect becomes_true(15s, () => desk.has_text(css(".standing"), "1 slot is still empty."))
+    desk.click("Mark as damaged")
+    expect shop.blade("A").damage == "Root cracked"
   })
 }
