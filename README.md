@@ -39,6 +39,7 @@ Anyone can create an account, but sees nothing until an admin gives them a role.
 - That each rule refuses a bad change (src/state.tests).
 - What the history says.
 - That other work from a screen that's out of date is refused, such as a plan, a withdrawal or stripping a rotor.
+- That a dialog keeps what's been typed while other people work (src/dialogs.tests). It does close if its blade is struck off or its rotor is deleted.
 - Races, lost replies, crashes and restarts.
 - That each export refuses visitors and the roles that it isn't for, and that only an admin can tell someone's email address (src/access.tests).
 - Pasted lists, the imbalance figure, and everything that the page shows.

@@ -27,31 +27,29 @@ pub table status_label(status: Status) -> Str {
   :damaged => "Damaged"
 }
 
-pub view DamageButton(serial: Str) {
-  var is_reporting = false
+pub view DamageButton(on.click) {
+  <button on.click={on.click()}><Icon name={icons.triangle_alert}/>"Report damage"</button>
+}
 
-  <button on.click={@is_reporting = true}>
-    <Icon name={icons.triangle_alert}/>"Report damage"
-  </button>
-  if @is_reporting {
-    <dialog.Dialog aria-label="Damage to {serial}" on.close={@is_reporting = false}>
-      <h2>"Report damage to {serial}"</h2>
-      <form
-        key={serial}
-        on.submit={
-          await Server.damage.report(serial, form)
-          @is_reporting = false
-        }
-      >
-        <Field
-          label="What's wrong with it?"
-          hint="This cancels any approval of the rotor that it's in. It can't be fitted again until an engineer passes it as sound."
-          name="note"
-          required
-          autocomplete="off"
-        />
-        <FormButtons submit="Mark as damaged" on.cancel={@is_reporting = false}/>
-      </form>
-    </dialog.Dialog>
-  }
+// Draw this apart from its button, which goes away if someone else removes or reports the blade.
+pub view DamageDialog(serial: Str, on.close) {
+  <dialog.Dialog aria-label="Damage to {serial}" on.close={on.close()}>
+    <h2>"Report damage to {serial}"</h2>
+    <form
+      key={serial}
+      on.submit={
+        await Server.damage.report(serial, form)
+        await on.close()
+      }
+    >
+      <Field
+        label="What's wrong with it?"
+        hint="This cancels any approval of the rotor that it's in. It can't be fitted again until an engineer passes it as sound."
+        name="note"
+        required
+        autocomplete="off"
+      />
+      <FormButtons submit="Mark as damaged" on.cancel={on.close()}/>
+    </form>
+  </dialog.Dialog>
 }

@@ -8,7 +8,7 @@ import widgets/toasts
 import ../../src/account
 import ../../src/blades { ShownBlade }
 import ../../src/damage
-import ./blade_parts { BladeBadge, DamageButton, PositionLink }
+import ./blade_parts { BladeBadge, DamageButton, DamageDialog, PositionLink }
 import ./history_screen { HistoryList }
 import ./layout { Field, FormButtons, Shell }
 
@@ -17,6 +17,7 @@ view BladeScreen(serial: Text) at "/blades/{serial}" in Shell {
   live blade = await Server.blades.one(serial)
   live is_in_stock = @blade.position is none
   var is_reweighing = false
+  var is_reporting = false
 
   <title>{@blade.serial}</title>
   <header>
@@ -25,7 +26,7 @@ view BladeScreen(serial: Text) at "/blades/{serial}" in Shell {
       if @is_in_stock {
         <button on.click={@is_reweighing = true}><Icon name={icons.weight}/>"Reweigh"</button>
       }
-      if @blade.damage is none { <DamageButton serial={@blade.serial}/> }
+      if @blade.damage is none { <DamageButton on.click={@is_reporting = true}/> }
       if @me.allowed.has(:inspect) { <Inspection blade={@blade}/> }
     </div>
   </header>
@@ -38,6 +39,9 @@ view BladeScreen(serial: Text) at "/blades/{serial}" in Shell {
     <h2>"History"</h2>
     <HistoryList topic={:blade(@blade.serial)}/>
   </section>
+  if @is_reporting {
+    <DamageDialog serial={@blade.serial} on.close={@is_reporting = false}/>
+  }
   if @is_reweighing {
     <ReweighDialog blade={@blade} on.close={@is_reweighing = false}/>
   }

@@ -7,7 +7,7 @@ import ../../share/rotor_layout { Fitted, Layout, Slot }
 import ../../src/fitting
 import ../../src/rotors { ShownRotor }
 import ../../src/state { Action }
-import ./blade_parts { BladeLink, DamageButton }
+import ./blade_parts { BladeLink, DamageButton, DamageDialog }
 import ./offer_card { OfferCard }
 import ./spare_picker { SparePicker }
 
@@ -15,6 +15,7 @@ pub view SlotPanel(rotor: ShownRotor, slot: Slot, allowed: [Action], on.select: 
   live layout = rotor.layout
   live across = @layout.opposite(slot)
   live blade = @layout.blade_in(slot)
+  var reported_serial: Text? = none
 
   fn step(by_slots: Int) {
     on.select((slot - 1 + by_slots).floor_mod(@layout.slot_count) + 1)
@@ -48,13 +49,16 @@ pub view SlotPanel(rotor: ShownRotor, slot: Slot, allowed: [Action], on.select: 
         <RelativeTime at={blade.fitted_at} is_past={true}/>
       </p>
       <div class="row">
-        if blade.damage is none { <DamageButton key={blade.serial} serial={blade.serial}/> }
+        if blade.damage is none { <DamageButton on.click={@reported_serial = blade.serial}/> }
         if allowed.has(:fit) {
           <RemoveButton rotor={rotor} slot={slot} serial={blade.serial}/>
         }
       </div>
     } else if allowed.has(:fit) {
       <SparePicker key={slot} rotor={rotor} slot={slot}/>
+    }
+    if @reported_serial is some(serial) {
+      <DamageDialog serial={serial} on.close={@reported_serial = none}/>
     }
   </section>
 }
