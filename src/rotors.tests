@@ -31,6 +31,13 @@ test "an engineer sets up a rotor, and is told what's wrong with their first tri
   })
 }
 
+test "a stray space doesn't make a rotor's name a new one" {
+  play(() => {
+    expect empty_rig().eve.send(Server.rotor_set_up.create("Rig  A", 4, 1)) fails e
+      and e.message == "Another rotor has that name."
+  })
+}
+
 test "a technician isn't offered a new rotor, and is refused one" {
   play(() => {
     tess = empty_rig().tess
