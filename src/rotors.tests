@@ -1,4 +1,4 @@
-import calls { Seen }
+import calls { Edit, Seen }
 import test_tabs { css }
 import server/scenarios
 import ./account { signed_in }
@@ -8,6 +8,7 @@ import ./main { play }
 import ./people { technician }
 import ./workshop { empty_rig, full_rig }
 import ./rotor_set_up
+import ./rotor_set_up { Settings }
 import ./blades
 
 with scenarios, test_tabs
@@ -35,6 +36,29 @@ test "a stray space doesn't make a rotor's name a new one" {
   play(() => {
     expect empty_rig().eve.send(Server.rotor_set_up.create("Rig  A", 4, 1)) fails e
       and e.message == "Another rotor has that name."
+  })
+}
+
+const spaces: List<Text> = [" ", "  ", "\t", "\n", "\u{a0}", " \u{2009}"]
+const invisibles: List<Text> = ["", "\u{ad}", "\u{200b}", "\u{200e}", "\u{2060}", "\u{feff}"]
+
+type Pick = Int where 0 <= it <= 5
+
+test "no rotor is given a name that looks like another's" (space: Pick, marks: [Pick; 4]) {
+  play(() => {
+    shop = empty_rig()
+    hidden = marks.map(pick => copy invisibles[pick])
+    name: Text = "{hidden[0]} Ri{hidden[1]}g{spaces[space]}{hidden[2]}{spaces[space]}a{hidden[3]}"
+    refusal = "Another rotor has that name."
+    expect shop.eve.send(Server.rotor_set_up.create(name, 4, 1)) fails e and e.message == refusal
+
+    // A space that can be seen does count.
+    was = Settings { name: "RigA", tolerance: 1 }
+    id = shop.eve.send(Server.rotor_set_up.create(was.name, 4, 1))
+    expect shop.eve.send(Server.rotor_set_up.update(id, Edit.of(was, Settings {
+      ..was,
+      name,
+    }))) fails e and e.message == refusal
   })
 }
 
