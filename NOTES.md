@@ -34,7 +34,7 @@
 ## Other rules
 - Weights are in grams, to two decimal places, and at most 100 kg.
 - A serial number has up to 32 letters, digits and the marks `- . / _`, and starts with a letter or a digit. It's saved in capitals, so `fb-1` and `FB-1` are the same blade.
-- A rotor has an even number of slots, from 2 to 120, which can't be changed. They're numbered clockwise from the top. No two rotors have the same name.
+- A rotor has an even number of slots, from 2 to 120, which can't be changed. They're numbered clockwise from the top. A rotor can't be given another's name, even in a different case, with more spaces or with invisible marks.
 - A spare is an undamaged blade that's in no slot.
 - A blade has to be out of its rotor to be reweighed or struck off, and a rotor has to be empty to be deleted. Their history stays.
 - A damaged blade stays in its slot until a technician records that it's out.

@@ -31,7 +31,7 @@ Anyone can create an account, but sees nothing until an admin gives them a role.
 - *Accepting* (src/fitting.stet). An offer is only accepted while it's still the right one. Accepting an offer or a plan puts the blades that were shown in their slots, and changes no other slot.
 - *Outsiders* (src/privacy.stet). Someone who hasn't been let in gets one fixed refusal from each export about blades, rotors or the history, whatever is saved.
 
-**Where the proofs stop.** They take the store's word for what its tables and indexes do, and sign-in's for who is calling and in what role. They don't cover the page, or a call that panics. Apart from approving, they'd allow a server that refused everything. Rows that another release saved are checked at start-up and not proved, and only for the rules in `State.invariants`. That no two rotors have the same name is checked on every save.
+**Where the proofs stop.** They take the store's word for what its tables and indexes do, and sign-in's for who is calling and in what role. They don't cover the page, or a call that panics. Apart from approving, they'd allow a server that refused everything. Rows that another release saved are checked at start-up and not proved, and only for the rules in `State.invariants`. That a rotor isn't given another's name is checked on every save.
 
 ## What's only tested
 - That allowed work succeeds. Generated shifts do every kind of work on the blades of two rotors, and compare the server with a plain model after each step (src/shift.tests).

@@ -118,9 +118,9 @@ pub fn State.rotor(self, _member: Member, id: Str) -> Rotor {
 // In the order of their names.
 pub fn State.rotor_ids(self, _member: Member) -> List<Text> { @rotors.all_by(it => it.name).keys() }
 
-// Returns its id.
-pub fn State.rotor_named(self, _member: Member, name: Str) -> Text? {
-  @rotors.find(it => it.name, unicode.name_key(name))?.0
+// Returns their ids.
+pub fn State.rotors_named(self, _member: Member, name: Str) -> List<Text> {
+  @rotors.all_with_key(it => it.name, name_key(name)).keys()
 }
 
 pub fn State.fitting(self, _member: Member, rotor_id: Str, slot: Slot) -> Fitting? {

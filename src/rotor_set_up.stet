@@ -30,7 +30,7 @@ export mutation update(edit db: State, edit tx: Tx, id: Text, change: Edit<Setti
   rotor = db.rotor(member, id)
   Settings { name, tolerance } =
     change.over(Settings { name: rotor.name, tolerance: rotor.tolerance })
-  check_name_is_free(db, member, id, name)
+  if name != rotor.name { check_name_is_free(db, member, id, name) }
   db.put_rotor(id, Rotor { ..rotor, name, tolerance })
   if name != rotor.name { db.record(edit tx, :renamed(rotor.name), rotor_id: id) }
   if tolerance != rotor.tolerance {
@@ -56,7 +56,7 @@ export mutation delete(edit db: State, edit tx: Tx, seen: Seen<Revision>) {
 }
 
 fn check_name_is_free(db: State, member: Member, id: Str, name: Str) {
-  if db.rotor_named(member, name) is some(other_id) and other_id != id {
+  if db.rotors_named(member, name).any(other_id => other_id != id) {
     fail calls.invalid("Another rotor has that name.", field: "name")
   }
 }

@@ -67,6 +67,14 @@ pub State is saved_state.Stored {
     kept_only_designers = tx.keeps_rule("only an engineer sets up a rotor", only_designers)
     proved require kept_only_designers
 
+    // A unique index would refuse to load the look-alikes that an earlier release let in.
+    own_names = rotors.all_new_values(
+      before.rotors,
+      rotor => rotor.name,
+      name => rotors.count_by(it => it.name, name_key(name)) <= 1,
+    )
+    tx.guard_rule("a rotor isn't given another's name", own_names)
+
     same_slots = rotors.all_changes(before.rotors, (_, old_rotor, rotor) => {
       old_rotor is none or rotor is none or old_rotor?.slot_count == rotor?.slot_count
     })

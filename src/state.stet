@@ -40,7 +40,13 @@ pub data Rotor {
 pub data RotorIndexes { name: store.Index<Text> }
 
 pub RotorIndexes is store.Indexes<Text, Rotor> {
-  fn add_keys(edit self, _id: Text, rotor: Rotor) { @name.add_unique(unicode.name_key(rotor.name)) }
+  fn add_keys(edit self, _id: Text, rotor: Rotor) { @name.add(name_key(rotor.name)) }
+}
+
+// Two names that differ only in case, in spacing or by invisible marks have the same key.
+fn name_key(name: Str) -> Text {
+  visible = unicode.split_where(name, unicode.is_default_ignorable).join("")
+  unicode.name_key(unicode.words(visible).join(" "))
 }
 
 // A rotor's id, and one of its slots.

@@ -85,6 +85,16 @@ test "only an engineer sets up a rotor" {
     .contains("only an engineer")
 }
 
+test "a rotor isn't given another's name, though one that has it can still be edited" {
+  (rule, twin) = ("another's name", Rotor { name: " RIG", slot_count: 2, tolerance: 1 })
+  var before = sample_state()
+  before.rotors.insert("twin", twin)
+  expect broken_by(:engineer, db => db.rotors.insert("twin", twin)).contains(rule)
+  expect broken_by(:engineer, before, db => edit_rig(edit db, rig => { rig.name = "rig" }))
+    .contains(rule)
+  expect broken_by(:engineer, before, db => edit_rig(edit db, rig => { rig.tolerance = 5 })) == ""
+}
+
 test "a blade is in one slot at most" {
   expect broken_by(:technician, db => force_fit(edit db, 4, "B")).contains("one slot at most")
 }
