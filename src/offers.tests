@@ -227,9 +227,18 @@ test "a press is stopped once if the offer changed while the screen was open" wi
 test "a pair that's far from the rotor's other blades comes with a warning" with test_tabs {
   play(() => {
     shop = damaged_rig()
-    weight: Weight = each(99, 110.01)
+    weight: Weight = each(99, 120.02)
     shop.register([("P1", weight), ("P2", weight)])
     tab = shop.tess.open_tab("/rotors/{shop.rotor_id}")
     expect card(tab)[0] == "Matched pair" and tab.has_text(css(".offer"), "over a tenth")
+  })
+}
+
+test "a pair that evens the rotor out has no warning" with test_tabs {
+  play(() => {
+    shop = damaged_rig()
+    shop.register([("P1", 110.01), ("P2", 110.01)])
+    tab = shop.tess.open_tab("/rotors/{shop.rotor_id}")
+    expect card(tab)[0] == "Matched pair" and not tab.has_text(css(".offer"), "over a tenth")
   })
 }
