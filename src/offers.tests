@@ -242,3 +242,19 @@ test "a pair that evens the rotor out has no warning" with test_tabs {
     expect card(tab)[0] == "Matched pair" and not tab.has_text(css(".offer"), "over a tenth")
   })
 }
+
+type WholeGrams = Int where 85 <= it <= 125
+
+test "an offer says that the blades would be uneven just if they then are" (grams: WholeGrams)
+    with test_tabs {
+  play(() => {
+    shop = damaged_rig()
+    weight = Weight(Grams.units(100 * grams))
+    shop.register([("P1", weight), ("P2", weight)])
+    tab = shop.tess.open_tab("/rotors/{shop.rotor_id}")
+    has_warning = tab.has_text(css(".offer"), "would differ in weight by over a tenth")
+    shop.tess.send(accepting(shop, 1))
+    fitted = shop.rotor().layout.fitted().map(blade => Int(blade.weight.units)).sorted()
+    expect has_warning == (10 * fitted[3] > 11 * fitted[0])
+  })
+}
