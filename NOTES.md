@@ -5,7 +5,7 @@
 - **Can a mismatched blade be recorded at all?** The spec says "must", so it can't. The fitting is refused, and not just flagged.
 - **What if the opposite blade is damaged too?** The spec's rule has no exception, so a single spare is still offered if one matches it. The offer says that taking the opposite blade out first gets a pair instead.
 - **Which pair is the least disruptive?** The one that's nearest in weight to the opposite blade, going by whichever of its two is farther. Of two that are equally near, it's the better matched. With no opposite blade, it goes by the damaged one, or else by the rotor's median, or else by the stock's.
-- **Does every blade fit every rotor?** The spec gives a blade only a serial number and a weight, so it's taken to. An offer has a warning if it would leave the rotor's blades more than a tenth apart in weight.
+- **Does every blade fit every rotor?** The spec gives a blade only a serial number and a weight, so it's taken to. An offer has a warning if it would leave the rotor's blades more than a tenth apart in weight, or if it replaces them all with blades that far from the old. A spare that's picked by hand has no such warning.
 - **May a technician who becomes an engineer approve their earlier work?** Today they may. The history shows who fitted each blade.
 
 ## Rules that always hold

@@ -243,6 +243,22 @@ test "a pair that evens the rotor out has no warning" with test_tabs {
   })
 }
 
+test "if no blade stays, a pair is compared with the one that it replaces" with test_tabs {
+  play(() => {
+    shop = damaged_rig()
+    for (slot, serial) in [(2, "B"), (4, "D")] {
+      shop.remove(slot, serial)
+      shop.damage(serial)
+    }
+
+    weight: Weight = each(110, 110.01)
+    shop.register([("P1", weight), ("P2", weight)])
+    tab = shop.tess.open_tab("/rotors/{shop.rotor_id}")
+    expect card(tab)[0] == "Matched pair"
+    expect tab.has_text(css(".offer"), "from the old by over a tenth") == (weight > 110)
+  })
+}
+
 type WholeGrams = Int where 85 <= it <= 125
 
 test "an offer says that the blades would be uneven just if they then are" (grams: WholeGrams)

@@ -1,5 +1,5 @@
 // The blades that an offer or a plan would fit.
-import ../../share/rotor_layout { Layout }
+import ../../share/rotor_layout { Fitted, Layout }
 import ../../src/fitting { Move }
 import ./blade_parts { BladeLink }
 
@@ -19,17 +19,30 @@ pub view MoveList(layout: Layout, moves: [Move]) {
       </li>
     }
   </ul>
-  if has_odd_weights(layout, moves) {
-    <p class="warning">
-      "The rotor's blades would differ in weight by over a tenth. Check that these are the right kind."
-    </p>
+  if weight_warning(layout, moves) is some(warning) {
+    <p class="warning">"{warning} Check that these are the right kind."</p>
   }
 }
 
 // The register doesn't know one kind of blade from another, and two that were made for a different
 // rotor still match each other.
-fn has_odd_weights(layout: Layout, moves: [Move]) -> Bool {
-  weights = layout.fitted().map(blade => blade.weight) + moves.map(move => move.incoming.weight)
+fn weight_warning(layout: Layout, moves: [Move]) -> Str? {
+  fitted = layout.fitted()
+  staying = fitted.filter(blade => moves.all(move => move.outgoing != blade.serial))
+  if are_uneven(staying, moves) {
+    return "The rotor's blades would differ in weight by over a tenth."
+  }
+
+  // If no blade stays, those that come out are all that there is to go by.
+  if staying.is_empty() and are_uneven(fitted, moves) {
+    return "The new blades differ in weight from the old by over a tenth."
+  }
+
+  none
+}
+
+fn are_uneven(fitted: [Fitted], moves: [Move]) -> Bool {
+  weights = fitted.map(blade => blade.weight) + moves.map(move => move.incoming.weight)
   lightest = weights.min() else return false
   weights.any(weight => (weight - lightest) * 10 > lightest)
 }
