@@ -25,6 +25,7 @@ Anyone can create an account, but sees nothing until an admin gives them a role.
 
 **Of today's queries and mutations,** for any saved rows. One that's added later needs claims of its own.
 - *Approving* (src/approvals.stet, src/rotors.stet). A rotor's screen is sent its saved layout, with the revision that goes with it, and each entry that's recorded about the rotor makes a new revision. An engineer's approval succeeds just when the layout is finished, isn't approved yet, and is still at the revision that they saw.
+- *Recording* (src/damage.stet, src/fitting.stet). A damage report that's accepted leaves that blade marked with its note. Fitting or removing one blade does so in the slot that was named, and changes no other slot.
 - *Passing and striking off* (src/damage.stet, src/blades.stet). A blade's screen is sent its saved weight, damage and revision, and each entry that's recorded about the blade makes a new revision. It's only passed or struck off while those are still what was seen.
 - *Replacing* (src/offer_rules.stet). The spares are exactly the undamaged blades that are in no slot. If any is within tolerance of the opposite blade, the closest is offered by itself. Otherwise the offer is two matched spares, for this slot and its opposite, and it's nothing only if no two match. They're the pair that's nearest to the opposite blade, or else to the damaged one. If both slots are empty they go by a median, which is only tested.
 - *Pairing up* (src/plan_rules.stet, src/plans.stet). A plan puts different spares in different empty slots, and leaves each within tolerance of its opposite. A sound blade is only left without a partner if no spare that's left over would match it.

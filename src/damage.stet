@@ -7,6 +7,8 @@ import ./state { Blade, Event, Member, Note, State }
 
 // A fitted blade stays in its slot, since nobody has taken it out yet.
 export mutation report(edit db: State, edit tx: Tx, serial: Text, note: Note) {
+  claim if succeeds { db.blade_row(serial)?.damage == note }
+
   member = state.permit(tx, :record)
   blade = db.blade(member, serial)
   if blade.damage is some(earlier) {

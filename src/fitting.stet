@@ -12,11 +12,18 @@ import ./state { Fitting, Member, Rotor, State }
 pub data Move { slot: Slot, outgoing: Text?, incoming: Spare }
 
 export mutation fit(edit db: State, edit tx: Tx, rotor_id: Text, slot: Slot, serial: Text) {
+  claim if succeeds { db.changes_only_slot(old db, rotor_id, slot, serial) }
+
   put_in(edit db, edit tx, rotor_id, slot, serial)
 }
 
 // This takes the serial number too, so that a screen that's out of date can't remove another blade.
 export mutation remove(edit db: State, edit tx: Tx, rotor_id: Text, slot: Slot, serial: Text) {
+  claim if succeeds {
+    old db.serial_in(rotor_id, slot) == serial
+      and db.changes_only_slot(old db, rotor_id, slot, none)
+  }
+
   member = state.permit(tx, :fit)
   if db.fitting(member, rotor_id, slot)?.serial != serial {
     fail calls.invalid("{serial} is no longer in slot {slot}.")
