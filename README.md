@@ -36,7 +36,7 @@ Anyone can create an account, but sees nothing until an admin gives them a role.
 
 ## What's only tested
 - That allowed work succeeds. Generated shifts do every kind of work on the blades of two rotors, and compare the server with a plain model after each step (src/shift.tests).
-- That a plan gives each waiting blade its closest partner, and then makes as many pairs as the stock allows (src/pairing.tests). Which pairs it picks, and which way it turns them, have only examples.
+- That a plan gives each waiting blade in turn the closest spare that's left, and then makes as many pairs as the rest allow (src/pairing.tests). That isn't always the fullest rotor that the stock could make. Which pairs it picks, and which way it turns them, have only examples.
 - That each rule refuses a bad change (src/state.tests).
 - What the history says.
 - That other work from a screen that's out of date is refused, such as a plan, a withdrawal or stripping a rotor.
