@@ -62,6 +62,7 @@ pub fn make_moves(edit db: State, edit tx: Tx, rotor_id: Str, moves: [Move]) {
   claim if succeeds {
     if moves.first() is some(move) {
       db.serial_in(rotor_id, move.slot) != (old db).serial_in(rotor_id, move.slot)
+        and db.has_refitted_slot(old db, rotor_id)
     } else {
       identical(db, old db)
     }

@@ -22,6 +22,7 @@ fn cancels_approvals(before: State, after: State) -> Bool {
 // Whether anything that an approval covers has changed, for this one rotor.
 fn State.has_new_layout(self, earlier: State, rotor_id: Str) -> Bool {
   claim if @has_edited_blade(earlier, rotor_id) { result }
+  claim if @has_refitted_slot(earlier, rotor_id) { result }
 
   same_slots = @fittings.all_changes(earlier.fittings, (place, _, _) => place.0 != rotor_id)
   same_blades = @fittings.all().under(rotor_id).values().all(fitting => {
@@ -188,6 +189,13 @@ pub spec fn State.has_edited_blade(self, earlier: State, rotor_id: Str) -> Bool 
     place.0 == rotor_id
       and @fittings.row(place) is some(fitting)
       and @blades.row(fitting.serial) != earlier.blades.row(fitting.serial)
+  }
+}
+
+pub spec fn State.has_refitted_slot(self, earlier: State, rotor_id: Str) -> Bool {
+  opaque
+  @fittings.has_same_origin(earlier.fittings) and any slot: Int {
+    @serial_in(rotor_id, slot) != earlier.serial_in(rotor_id, slot)
   }
 }
 

@@ -89,6 +89,9 @@ fn ask(db: State, user: User, query: Query) {
 }
 
 fn send(edit db: State, edit tx: Tx, mutation: Mutation) {
+  proved require roles.with_rank(tx.role) == :waiting
+  claim fails CallError(refusal) and identical(refusal, fixed_refusal())
+
   match mutation {
     :register(serial, weight) => blades.register(edit db, edit tx, serial, weight)
     :register_list(text) => _ = blades.register_list(edit db, edit tx, text)
