@@ -49,6 +49,7 @@ fn find_partners(layout: Layout, edit spares: List<Spare>) -> List<Move> {
   var moves = List<Move>()
   slots = layout.empty_slots()
   for done, slot in slots {
+    // No blade or slot is used twice.
     invariant matching.are_distinct(spares) and are_apart(moves)
     invariant every spare in spares { (old spares).has(spare) }
     invariant every spare in old spares {

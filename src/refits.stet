@@ -21,6 +21,7 @@ pub proof fn refits_add_up(first: State, second: State, third: State, rotor_id: 
   require second.is_refit_of(first, rotor_id, tx), third.is_refit_of(second, rotor_id, tx)
   claim third.is_refit_of(first, rotor_id, tx)
 
+  // Each part of the summary that a step can change carries over by itself.
   prove third.keeps_rotors_of(first, rotor_id)
   prove third.refits_slots_of(first, rotor_id, tx)
   prove third.keeps_pairs_of(first)

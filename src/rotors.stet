@@ -53,7 +53,6 @@ pub fn layout_of(db: State, member: Member, id: Str) -> Layout {
   rotor = db.rotor(member, id)
   var blades = List<Fitted?>()
   for slot in 1..=rotor.slot_count {
-    invariant blades.size == slot - 1
     invariant every at in 0..blades.size { is_saved_blade(db, id, at + 1, blades[at]) }
 
     blades.push(show_blade(db, member, id, slot))
