@@ -155,6 +155,7 @@ fn try_work(shop: Workshop, work: Work) -> Bool {
 test "no decision on a blade is taken from before any work on it, even if that was undone" (
   steps: [Work; 12],
 ) with scenarios {
+  set_time_limit(2m)
   play(() => {
     shop = empty_rig()
     var old_screens = List<ShownBlade>()
