@@ -1,16 +1,9 @@
 # Notes
 
 ## Open questions about the spec
-- **How near is "nearly the same"?** Each rotor has a tolerance in grams, which an engineer sets. A difference of exactly the tolerance is allowed.
-- **Can a mismatched blade be recorded at all?** The spec says "must", so it can't. The fitting is refused, and not just flagged.
-- **What if the opposite blade is damaged too?** The spec's rule has no exception, so a single spare is still offered if one matches it. The offer says that taking the opposite blade out first gets a pair instead.
-- **Which pair is the least disruptive?** The one that's nearest in weight to the opposite blade, going by whichever of its two is farther. Of two that are equally near, it's the better matched. With no opposite blade, it goes by the damaged one, or else by the rotor's median, or else by the stock's.
 - **Does every blade fit every rotor?** The spec gives a blade only a serial number and a weight, so it's taken to. An offer has a warning if it would leave the rotor's blades more than a tenth apart in weight, or if it replaces them all with blades that far from the old. A spare that's picked by hand has no such warning.
-- **May a technician who becomes an engineer approve their earlier work?** Today they may, and an admin who fits blades can invite a second address of their own as an engineer. The history shows who fitted each blade. The alternative is to refuse an approval from any account that fitted one of the rotor's blades.
 - **Can a damaged blade be reported again?** Today a second report is refused, so an engineer may pass a blade with a nicked tip and never hear of its cracked root. The alternative is to keep every note until the blade is passed.
-- **Should "Pair up from stock" take the closest blades, or fill the most slots?** Today each waiting blade takes its closest, in the order of the slots. With a tolerance of 1 g, waiting blades of 100 and 101 g, and spares of 99.2 and 100.5 g, it leaves a slot empty that could have been filled. It can also use up a damaged blade's only single spare. Its new pairs are made from the lightest up, so of 99.1, 100 and 100 g it pairs the first two.
-- **Should a damaged blade with an empty opposite be offered a single spare?** Today it's offered a pair or nothing, even if one spare weighs just the same. That spare can still be fitted by hand.
-- **May two people have the same name?** Today they may, and the history can't tell them apart. Only an admin sees their addresses.
+- **Should "Pair up from stock" take the closest blades, or fill the most slots?** Today each waiting blade takes its closest, in the order of the slots. With a tolerance of 1 g, waiting blades of 100 and 101 g, and spares of 99.2 and 100.5 g, it leaves a slot empty that could have been filled.
 
 ## Rules that always hold
 1. A blade is in one slot at most, and a slot holds one blade at most.
@@ -39,15 +32,23 @@
 - Weights are in grams, to two decimal places, and at most 100 kg.
 - A serial number has up to 32 letters, digits and the marks `- . / _`, and starts with a letter or a digit. It's saved in capitals, so `fb-1` and `FB-1` are the same blade.
 - A rotor has an even number of slots, from 2 to 120, which can't be changed. They're numbered clockwise from the top. A rotor can't be given another's name, even in a different case, with more spaces or with invisible marks.
+- Each rotor has a tolerance in grams, which an engineer sets. A difference of exactly the tolerance is allowed. A fitting that would exceed it is refused, and not just flagged.
 - A spare is an undamaged blade that's in no slot.
 - A blade has to be out of its rotor to be reweighed or struck off, and a rotor has to be empty to be deleted. Their entries stay on the History screen, but they no longer have screens of their own.
 - A damaged blade stays in its slot until a technician records that it's out.
 - Fitting or removing one blade, or reporting damage, records something that has happened. So it's accepted from a screen that's out of date, as long as it's still possible.
 - Of two spares that are equally close, the lighter is offered. An empty slot gets an offer too.
+- The pair that's offered is the one that's nearest in weight to the opposite blade, going by whichever of its two is farther. Of two that are equally near, it's the better matched. With no opposite blade, it goes by the damaged one, or else by the rotor's median, or else by the stock's.
+- If the opposite blade is damaged too, a single spare is still offered if one matches it. The offer says that taking the opposite blade out first gets a pair instead.
+- A damaged blade with an empty opposite is offered a pair or nothing, since a single spare would have no partner.
 - An offer reserves nothing, so two slots may be offered the same spare. Whoever accepts first gets it.
 - A pair goes in all at once or not at all, and the sound blade that it replaces becomes a spare.
 - "Pair up from stock" fills only empty slots. A sound blade that has no partner gets the first pick of the spares.
+- A plan reserves nothing for a damaged blade that's still fitted, so it can use up that blade's only single spare.
+- A plan's new pairs needn't be the best matched. They're made from the lightest up, so of 99.1, 100 and 100 g it pairs the first two.
 - A rotor's tolerance is at most 1,000 g, and can't be tightened past a pair that's fitted. Renaming a rotor keeps its approval.
+- Someone who becomes an engineer may approve their earlier work. The history shows who fitted each blade.
+- Two people may share a name, and the history can't tell them apart.
 - Withdrawing an approval takes a reason, which the whole team can read.
-- A pasted list has up to 1,000 blades, and is registered whole or not at all. A line's cells are parted by tabs if it has any, or else by semicolons, commas or spaces, in that order. A weight has no thousands mark or exponent, and up to two decimals after a point.
+- A pasted list has up to 1,000 blades, and is registered whole or not at all. A line's cells are parted by tabs if it has any, or else by semicolons, commas or spaces, in that order. A weight has no thousands mark or exponent, and up to two decimals after a point. So the line `4512,30` is blade 4512, of 30 g.
 - Sample data is only offered to an admin, and only while there are no rotors or blades.

@@ -10,6 +10,8 @@ Open http://127.0.0.1:8081, sign in as that admin, and press **Load sample data*
 
 Anyone can create an account, but sees nothing until an admin gives them a role. Admins can demote or disable each other.
 
+When you paste a list of blades, write each weight with a decimal point. A comma parts the cells, so a line that's only `4512,30` is read as blade 4512, of 30 g, and isn't refused.
+
 ## What's proved
 **Of every change.** `stet prove` shows that no mutation can break these, and the server also checks them on every save (src/rules.stet). No change may skip the proof.
 - A blade is in one slot at most, and a damaged one is never fitted.

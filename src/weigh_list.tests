@@ -21,6 +21,10 @@ test "a row with a blank cell isn't made into a blade from the halves of the oth
   expect parse("A\t1\n{line}") fails e and e.message.starts_with("Line 2: ")
 }
 
+test "a line that's only a weight with a decimal comma is read as two cells" {
+  expect parse("4512,30") == [Spare { serial: "4512", weight: 30 }]
+}
+
 test "a weight that a spreadsheet has grouped or rounded isn't taken at face value" {
   expect parse("A\t1\nB\t{each("4.500", "4.51E+03")}") fails e and e.message.starts_with("Line 2: ")
 }
