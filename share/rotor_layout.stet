@@ -24,7 +24,16 @@ pub fn angle_of(slot: Slot, slot_count: SlotCount) -> F64 {
   F64(slot - 1) * 360.0 / F64(slot_count)
 }
 
-pub data Fitted { serial: Text, weight: Weight, damage: Text?, fitted_by: Text, fitted_at: Moment }
+// `damage` has every report since the blade was last passed, oldest first.
+pub data Fitted {
+  serial: Text,
+  weight: Weight,
+  damage: List<Text>,
+  fitted_by: Text,
+  fitted_at: Moment,
+}
+
+pub fn Fitted.is_damaged(self) -> Bool { not @damage.is_empty() }
 
 // `blades` has an item for each slot, which is none if that's empty.
 pub data Layout { slot_count: SlotCount, tolerance: Tolerance, blades: List<Fitted?> }
@@ -40,7 +49,7 @@ pub fn Layout.opposite(self, slot: Slot) -> Slot { opposite(slot, @slot_count) }
 pub fn Layout.fitted(self) -> List<Fitted> { @blades.filter_map(blade => blade) }
 
 pub fn Layout.needs_blade(self, slot: Slot) -> Bool {
-  slot <= @slot_count and (@blade_in(slot) is none or @blade_in(slot)?.damage is not none)
+  slot <= @slot_count and (@blade_in(slot) is none or @blade_in(slot)?.is_damaged() == true)
 }
 
 pub fn Layout.empty_slots(self) -> List<Slot> {
@@ -56,7 +65,9 @@ pub fn Layout.empty_slots(self) -> List<Slot> {
   @slots_where(blade => blade is none)
 }
 
-pub fn Layout.damaged_slots(self) -> List<Slot> { @slots_where(blade => blade?.damage is not none) }
+pub fn Layout.damaged_slots(self) -> List<Slot> {
+  @slots_where(blade => blade?.is_damaged() == true)
+}
 
 fn Layout.slots_where(self, is_wanted: fn(Fitted?) -> Bool) -> List<Slot> {
   var slots = List<Slot>()

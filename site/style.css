@@ -11,6 +11,8 @@
 .titled .badge { letter-spacing: normal }
 main > .stats { margin-block-end: 1.5rem }
 main > .alert { max-width: none; margin-block-end: 1.5rem; overflow-wrap: anywhere }
+.reports { display: grid; gap: 0.25rem; margin: 0; padding: 0; list-style: none; overflow-wrap: anywhere }
+.reports > li { margin: 0 }
 .tally { margin-inline-end: auto; align-self: center }
 .weigh-list { min-height: 9rem; max-height: 45dvh }
 .short-form { max-width: 26rem }
@@ -57,7 +59,7 @@ fieldset[name=code] { display: contents }
 .tile > strong { font-size: 1.3rem; font-variant-numeric: tabular-nums }
 .tile.vacant { border: 1px dashed var(--input); background: none; color: var(--muted-foreground) }
 .tile.damaged { background: color-mix(in srgb, var(--destructive) 10%, var(--card)) }
-.tile > .danger { color: var(--destructive); overflow-wrap: anywhere }
+.tile > .reports { color: var(--destructive); font-size: 0.875em }
 .gauge { display: grid; gap: 0.3rem }
 .gauge meter { width: 100% }
 .offer { --gap: 0.6rem; padding: 0.9rem 1rem; border-radius: var(--radius); background: var(--selected) }

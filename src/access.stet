@@ -80,12 +80,12 @@ pub fn State.spares(self, _member: Member) -> List<Spare> {
   stock = @blades.all().to_list()
   for done, (serial, blade) in stock {
     invariant every (earlier, row) in stock[..done] {
-      if row.damage is none and @is_in_no_slot(earlier) {
+      if not row.is_damaged() and @is_in_no_slot(earlier) {
         spares.has(Spare { serial: earlier, weight: row.weight })
       }
     }
 
-    if blade.damage is none and @is_in_stock(serial) {
+    if not blade.is_damaged() and @is_in_stock(serial) {
       spares.push(Spare { serial, weight: blade.weight })
     }
   }
@@ -105,7 +105,7 @@ spec fn State.is_in_no_slot(self, serial: Str) -> Bool {
 }
 
 pub spec fn State.is_spare(self, spare: Spare) -> Bool {
-  @blades.row(spare.serial) == Blade { weight: spare.weight, damage: none }
+  @blades.row(spare.serial) == Blade { weight: spare.weight, damage: [] }
     and @is_in_no_slot(spare.serial)
 }
 
@@ -164,13 +164,15 @@ pub fn State.latest_verdict(self, _member: Member, rotor_id: Str) -> (Text, Entr
   @history.all_with_key(it => it.verdict, rotor_id).reversed().limit(1).to_list().first()
 }
 
-pub fn State.past_damage(self, _member: Member, serial: Str) -> Note? { @damage_on_record(serial) }
+pub fn State.past_damage(self, _member: Member, serial: Str) -> List<Note> {
+  @damage_on_record(serial)
+}
 
 // Damage that's been reported and not passed since. The history keeps it even if the blade has been
 // struck off.
-fn State.damage_on_record(self, serial: Str) -> Note? {
+fn State.damage_on_record(self, serial: Str) -> List<Note> {
   latest = @history.all_with_key(it => it.condition, serial).reversed().limit(1).values()
-  if latest.first()?.event is some(:damaged(note)) { note } else { none }
+  if latest.first()?.event is some(:damaged(note)) { [note] } else { [] }
 }
 
 fn with_id(id: Text, entry: Entry) -> (Text, Entry)? { (id, entry) }

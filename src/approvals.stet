@@ -43,7 +43,7 @@ fn check_is_finished(db: State, member: Member, id: Str, rotor: Rotor) {
 
   for slot in 1..=rotor.slot_count {
     fitting = db.fitting(member, id, slot) else fail calls.invalid("Slot {slot} is still empty.")
-    if db.blade(member, fitting.serial).damage is not none {
+    if db.blade(member, fitting.serial).is_damaged() {
       fail calls.invalid("The blade in slot {slot} is damaged.")
     }
   }

@@ -3,7 +3,7 @@ import calls { Edit, Seen }
 import fields
 import server/backend { Tx, User }
 import ../share/measures { Spare, TypedSerial, Weight, tidy_serial }
-import ./state { Blade, Member, State }
+import ./state { Blade, Member, Note, State }
 import ./weigh_list
 
 // A damaged blade counts as damaged even while it's in a slot.
@@ -19,7 +19,7 @@ pub data ShownBlade {
   key serial: Text,
   weight: Weight,
   status: Status,
-  damage: Text?,
+  damage: List<Note>,
   position: Position?,
   revision: Int,
 }
@@ -48,7 +48,7 @@ pub fn show(db: State, member: Member, serial: Str) -> ShownBlade {
   ShownBlade {
     serial,
     weight,
-    status: status_of(damage is not none, position is not none),
+    status: status_of(not damage.is_empty(), position is not none),
     damage,
     position,
     revision: db.blade_entry_count(member, serial),

@@ -132,7 +132,7 @@ type Work = damage | pass | reweigh(is_heavier: Bool) | fit | remove | register_
 // Does the work on blade A, if that's allowed and would change it. Returns whether it did.
 fn try_work(shop: Workshop, work: Work) -> Bool {
   blade = shop.blade("A")
-  (is_damaged, is_fitted) = (blade.damage is not none, blade.position is not none)
+  (is_damaged, is_fitted) = (not blade.damage.is_empty(), blade.position is not none)
   match work {
     :damage if not is_damaged => shop.damage("A")
     :pass if is_damaged => shop.eve.send(Server.damage.pass_as_sound(Seen.of(blade)))

@@ -7,15 +7,15 @@ import ./state { Blade, Event, Member, Note, State }
 
 // A fitted blade stays in its slot, since nobody has taken it out yet.
 export mutation report(edit db: State, edit tx: Tx, serial: Text, note: Note) {
-  claim if succeeds { db.blade_row(serial)?.damage == note }
+  claim if succeeds { db.blade_row(serial)?.damage == [note] }
 
   member = state.permit(tx, :record)
   blade = db.blade(member, serial)
-  if blade.damage is some(earlier) {
+  if blade.damage.first() is some(earlier) {
     fail calls.invalid("{serial} has already been reported as damaged: {earlier}")
   }
 
-  set_damage(edit db, edit tx, member, serial, note)
+  set_damage(edit db, edit tx, member, serial, [note], :damaged(note))
 }
 
 // For a blade that's been repaired, or was reported by mistake.
@@ -25,14 +25,20 @@ export mutation pass_as_sound(edit db: State, edit tx: Tx, seen: Seen<ShownBlade
   member = state.permit(tx, :inspect)
   serial = seen.value.serial
   blade = db.blade(member, serial)
-  if blade.damage is none { fail calls.invalid("{serial} isn't marked as damaged.") }
+  if not blade.is_damaged() { fail calls.invalid("{serial} isn't marked as damaged.") }
   seen.check_unchanged(blades.show(db, member, serial))
-  set_damage(edit db, edit tx, member, serial, none)
+  set_damage(edit db, edit tx, member, serial, [], :passed)
 }
 
-fn set_damage(edit db: State, edit tx: Tx, member: Member, serial: Str, damage: Note?) {
+fn set_damage(
+  edit db: State,
+  edit tx: Tx,
+  member: Member,
+  serial: Str,
+  take damage: List<Note>,
+  event: Event,
+) {
   rotor_id = db.place_of(member, serial)?.0
-  event: Event = if damage is some(note) { :damaged(note) } else { :passed }
   db.put_blade(serial, Blade { ..db.blade(member, serial), damage })
   db.record(edit tx, event, serial: serial, rotor_id: rotor_id)
   if rotor_id is some(id) { db.cancel_approval(edit tx, id) }

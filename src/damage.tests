@@ -53,7 +53,7 @@ test "a blade that was scrapped is still damaged if an old list brings it back" 
     shop.eve.send(Server.blades.strike_off(Seen.of(shop.blade("A"))))
     _ = shop.tess.send(Server.blades.register_list("a 100\nE 50"))
     expect shop.tess.send(Server.offers.advice(shop.rotor_id, 1)).offer is none
-    expect shop.blade("A").damage == "Cracked" and shop.blade("E").damage is none
+    expect shop.blade("A").damage == ["Cracked"] and shop.blade("E").damage.is_empty()
 
     shop.eve.send(Server.damage.pass_as_sound(Seen.of(shop.blade("A"))))
     shop.fit(1, "A")
@@ -81,7 +81,7 @@ test "a report that's being typed still goes in if someone takes the blade out" 
     shop.remove(1, "A")
     expect becomes_true(15s, () => desk.has_text(css(".standing"), "1 slot is still empty."))
     desk.click("Mark as damaged")
-    expect shop.blade("A").damage == "Root cracked"
+    expect shop.blade("A").damage == ["Root cracked"]
   })
 }
 

@@ -133,7 +133,7 @@ fn take_out(edit db: State, edit tx: Tx, rotor_id: Str, slot: Slot) {
 
 fn weight_of_spare(db: State, member: Member, serial: Str) -> Weight {
   blade = db.blade(member, serial)
-  if blade.damage is not none {
+  if blade.is_damaged() {
     fail calls.invalid("{serial} is damaged, so it can't be fitted.")
   }
 

@@ -156,7 +156,7 @@ fn State.is_finished(self, rotor_id: Str, rotor: Rotor) -> Bool {
 
   for slot in 1..=rotor.slot_count {
     blade = @blade_at(rotor_id, slot) else return false
-    if blade.damage is not none { return false }
+    if blade.is_damaged() { return false }
   }
 
   true
@@ -203,7 +203,7 @@ pub spec fn State.has_sound_blades(self, rotor_id: Str, slot_count: Int) -> Bool
   every slot in 1..=slot_count {
     @fittings.row((rotor_id, slot)) is some(fitting)
       and @blades.row(fitting.serial) is some(blade)
-      and blade.damage is none
+      and not blade.is_damaged()
   }
 }
 

@@ -7,7 +7,7 @@ spec fn is_right_offer(db: State, rotor_id: Str, slot: Slot, found: Offer?) -> B
   rotor = db.rotor_row(rotor_id) else return false
   if found is some(offer) and (offer.rotor_id != rotor_id or offer.slot != slot) { return false }
   own = db.blade_in(rotor_id, slot)
-  if slot > rotor.slot_count or (own is not none and own?.damage is none) { return found is none }
+  if slot > rotor.slot_count or own?.is_damaged() == false { return found is none }
 
   far_slot = opposite(slot, rotor.slot_count)
   across = db.blade_in(rotor_id, far_slot)?.weight

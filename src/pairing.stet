@@ -64,7 +64,7 @@ fn find_partners(layout: Layout, edit spares: List<Spare>) -> List<Move> {
 
     across = layout.blade_in(layout.opposite(slot)) else continue
     spare = matching.closest(spares, across.weight) else break
-    if across.damage is none and are_matched(spare.weight, across.weight, layout.tolerance) {
+    if not across.is_damaged() and are_matched(spare.weight, across.weight, layout.tolerance) {
       spares.retain(other => other != spare)
       moves.push(Move { slot, outgoing: none, incoming: spare })
     }

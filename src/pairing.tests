@@ -4,7 +4,7 @@ import ./matching { stock }
 // A rotor with a tolerance of 1 g, which has a blade of each weight that's given.
 fn rotor(weights: [Weight?]) -> Layout {
   blades = weights.map(slot => slot.map(weight => {
-    Fitted { serial: "F", weight, damage: none, fitted_by: "", fitted_at: Moment.epoch() }
+    Fitted { serial: "F", weight, damage: [], fitted_by: "", fitted_at: Moment.epoch() }
   }))
 
   Layout { slot_count: weights.size, tolerance: 1, blades }
@@ -26,7 +26,7 @@ test "a blade that's waiting for a partner gets the closest, before any pair is 
 
 test "a damaged blade gets no partner" {
   var layout = rotor([100, none])
-  if edit layout.blades[0] is some(blade) { blade.damage = "Cracked" }
+  if edit layout.blades[0] is some(blade) { blade.damage = ["Cracked"] }
   expect planned(layout, [100]) == ""
 }
 
@@ -75,10 +75,10 @@ type Opening = neither | near(Holding) | far(Holding) | both(Step)
 fn weight_of(step: Step) -> Weight { Weight(Grams.units(10_000 + 50 * step)) }
 
 fn held(holding: Holding) -> Fitted? {
-  (step, damage): (Step, Text?) = match holding {
+  (step, damage): (Step, List<Text>) = match holding {
     :empty => return none
-    :sound(step) => (step, none)
-    :damaged(step) => (step, "Cracked")
+    :sound(step) => (step, [])
+    :damaged(step) => (step, ["Cracked"])
   }
 
   Fitted { serial: "F", weight: weight_of(step), damage, fitted_by: "", fitted_at: Moment.epoch() }
@@ -113,7 +113,7 @@ test "a partly built rotor gets the closest partners, and then as many pairs as 
     }
 
     across = layout.blades[(at + 4) % 8] else continue
-    matches = left.filter(it => across.damage is none and (it - across.weight).abs() <= 1)
+    matches = left.filter(it => across.damage.is_empty() and (it - across.weight).abs() <= 1)
     partner = matches.min_by(it => (it - across.weight).abs())
     expect planned_at.get(at) == partner
     if partner is some(weight) { left.remove(left.find(weight) else never) }

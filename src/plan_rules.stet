@@ -39,7 +39,7 @@ spec fn fills_gap(layout: Layout, move: Move) -> Bool {
 
 spec fn partners_fitted(layout: Layout, move: Move) -> Bool {
   layout.blade_in(layout.opposite(move.slot)) is some(across)
-    and across.damage is none
+    and not across.is_damaged()
     and are_matched(move.incoming.weight, across.weight, layout.tolerance)
 }
 

@@ -65,7 +65,7 @@ spec fn State.is_well_fitted(self, place: Place, tx: Tx) -> Bool {
   rotor = @rotors.row(place.0) else return false
   fitting.fitted_by == tx.user_id
     and fitting.fitted_at == tx.now
-    and blade.damage is none
+    and not blade.is_damaged()
     and 1 <= place.1 <= rotor.slot_count
 }
 

@@ -105,5 +105,5 @@ spec fn is_saved_blade(db: State, rotor_id: Str, slot: Int, shown: Fitted?) -> B
   saved = db.blade_in(rotor_id, slot)
   shown?.serial == db.serial_in(rotor_id, slot)
     and shown?.weight == saved?.weight
-    and (shown?.damage is none) == (saved?.damage is none)
+    and shown?.damage == saved?.damage
 }

@@ -28,7 +28,7 @@ pub State is saved_state.Stored {
     only_inspectors = blades.all_changes(before.blades, (_, old_blade, blade) => {
       previous = old_blade else return true
       is_struck_off_or_passed =
-        blade is none or (previous.damage is not none and blade?.damage != previous.damage)
+        blade is none or (previous.is_damaged() and blade?.damage != previous.damage)
       role is :engineer | :admin or not is_struck_off_or_passed
     })
 
@@ -37,15 +37,15 @@ pub State is saved_state.Stored {
     proved require kept_only_inspectors
 
     stays_damaged = blades.all_changes(before.blades, (serial, old_blade, blade) => {
-      is_new_and_sound = old_blade is none and blade is not none and blade?.damage is none
-      not is_new_and_sound or before.damage_on_record(serial) is none
+      is_new_and_sound = old_blade is none and blade?.is_damaged() == false
+      not is_new_and_sound or before.damage_on_record(serial).is_empty()
     })
 
     kept_damage = tx.keeps_rule("a blade's damage outlasts being struck off", stays_damaged)
     proved require kept_damage
 
     only_sound = fittings.all_changes(before.fittings, (place, _, _) => {
-      after.blade_at(place.0, place.1)?.damage is none
+      after.blade_at(place.0, place.1)?.is_damaged() != true
     })
 
     kept_only_sound = tx.keeps_rule("a damaged blade is never fitted", only_sound)

@@ -26,7 +26,22 @@ pub type RotorName = Text
 pub type Note = Text
   where not it.is_blank() and it.char_count() <= 300, "Enter a note of up to 300 characters."
 
-pub data Blade { weight: Weight, damage: Note? = none }
+// `damage` has every report since the blade was last passed, oldest first.
+pub data Blade { weight: Weight, damage: List<Note> = [] }
+
+pub Blade is store.Row {
+  version = 2
+
+  fn upgrade(take old: BladeV1) -> Blade {
+    Blade { weight: old.weight, damage: if old.damage is some(note) { [note] } else { [] } }
+  }
+}
+
+data BladeV1 { weight: Weight, damage: Note? = none }
+
+pub BladeV1 is store.Row
+
+pub fn Blade.is_damaged(self) -> Bool { not @damage.is_empty() }
 
 pub data Approval { engineer_id: Text, at: Moment }
 

@@ -137,7 +137,7 @@ test "nobody rewrites or forges the history" {
 
 fn with_damage(serial: Str) -> State {
   var sample = sample_state()
-  _ = sample.blades.update(serial, blade => { blade.damage = "Cracked" })
+  _ = sample.blades.update(serial, blade => { blade.damage = ["Cracked"] })
   sample
 }
 
@@ -157,7 +157,7 @@ test "a blade's damage outlasts being struck off" {
   if not is_passed { before.record(edit tx, :damaged("Cracked"), serial: "F") }
   before.record(edit tx, :struck_off, serial: "F")
 
-  (sound, cracked) = (Blade { weight: 1 }, Blade { weight: 1, damage: "Cracked" })
+  (sound, cracked) = (Blade { weight: 1 }, Blade { weight: 1, damage: ["Cracked"] })
   expect broken_by(:engineer, before, db => db.blades.put("F", sound))
     == if is_passed { "" } else { "a blade's damage outlasts being struck off" }
   expect broken_by(:engineer, before, db => db.blades.put("F", cracked)) == ""
@@ -199,7 +199,7 @@ test "an approved rotor has a sound blade in every slot" {
 test "any change cancels a rotor's approval" {
   rule = "cancels"
   before = approved_state()
-  cracked = Blade { weight: 100, damage: "Cracked" }
+  cracked = Blade { weight: 100, damage: ["Cracked"] }
   expect broken_by(:admin, before, db => db.fittings.remove(("rig", 1))).contains(rule)
   expect broken_by(:admin, before, db => db.blades.put("A", cracked)).contains(rule)
   expect broken_by(:admin, before, db => db.blades.put("E", cracked)) == ""
@@ -219,7 +219,7 @@ test "any change to a rotor needs a new entry about that rotor" {
     match change {
       :fit => force_fit(edit db, 4, "D")
       :remove => db.fittings.remove(("rig", 1))
-      :damage => db.blades.put("A", Blade { weight: 100, damage: "Cracked" })
+      :damage => db.blades.put("A", Blade { weight: 100, damage: ["Cracked"] })
       :rename => edit_rig(edit db, rig => { rig.name = "Other" })
       :widen => edit_rig(edit db, rig => { rig.tolerance = 2 })
       :approve => force_approval(edit db)
@@ -236,7 +236,7 @@ test "any change to a blade needs a new entry about that blade" {
   var before = sample_state()
   before.history.insert("earlier", entry_about_blade("D"))
   if each(true, false) { before.blades.remove("D") }
-  changed: Blade? = each(none, Blade { weight: 5 }, Blade { weight: 111, damage: "Cracked" })
+  changed: Blade? = each(none, Blade { weight: 5 }, Blade { weight: 111, damage: ["Cracked"] })
   about: Str? = each(none, "E", "D")
   broken = broken_by_just(:engineer, before, db => {
     if changed is some(blade) { db.blades.put("D", blade) } else { db.blades.remove("D") }
@@ -298,11 +298,17 @@ fn broken_by_cancelling(make_edit: fn(edit State)) -> Text {
 }
 
 test "an approval is only cancelled by a change to what it covers" {
-  (rule, cracked) = ("only an engineer withdraws", Blade { weight: 100, damage: "Cracked" })
+  (rule, cracked) = ("only an engineer withdraws", Blade { weight: 100, damage: ["Cracked"] })
   expect broken_by_cancelling(db => db.fittings.remove(("rig", 1))) == ""
   expect broken_by_cancelling(db => db.blades.put("A", cracked)) == ""
   expect broken_by_cancelling(db => edit_rig(edit db, rig => { rig.tolerance = 2 })) == ""
   expect broken_by_cancelling(db => edit_rig(edit db, rig => { rig.name = "New" })).contains(rule)
   expect broken_by_cancelling(db => db.fittings.remove(("other", 1))).contains(rule)
   expect broken_by_cancelling(db => db.blades.put("E", cracked)).contains(rule)
+}
+
+test "a blade that an earlier release saved keeps its note, as its first report" {
+  expect Blade.upgrade(BladeV1 { weight: 5, damage: "Bent" })
+    == Blade { weight: 5, damage: ["Bent"] }
+  expect Blade.upgrade(BladeV1 { weight: 5 }) == Blade { weight: 5, damage: [] }
 }

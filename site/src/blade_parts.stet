@@ -27,6 +27,15 @@ pub table status_label(status: Status) -> Str {
   :damaged => "Damaged"
 }
 
+// Two reports may have the same words, so they're told apart by their position.
+pub view DamageReports(notes: [Text], prefix: Str = "Damaged: ") {
+  if notes.is_empty() { return }
+
+  <ol class="reports">
+    for at, note in notes key at { <li>"{prefix}{note}"</li> }
+  </ol>
+}
+
 pub view DamageButton(on.click) {
   <button on.click={on.click()}><Icon name={icons.triangle_alert}/>"Report damage"</button>
 }

@@ -8,7 +8,7 @@ import widgets/toasts
 import ../../src/account
 import ../../src/blades { ShownBlade }
 import ../../src/damage
-import ./blade_parts { BladeBadge, DamageButton, DamageDialog, PositionLink }
+import ./blade_parts { BladeBadge, DamageButton, DamageDialog, DamageReports, PositionLink }
 import ./history_screen { HistoryList }
 import ./layout { Field, FormButtons, Shell }
 
@@ -26,11 +26,13 @@ view BladeScreen(serial: Text) at "/blades/{serial}" in Shell {
       if @is_in_stock {
         <button on.click={@is_reweighing = true}><Icon name={icons.weight}/>"Reweigh"</button>
       }
-      if @blade.damage is none { <DamageButton on.click={@is_reporting = true}/> }
+      if @blade.status != :damaged { <DamageButton on.click={@is_reporting = true}/> }
       if @me.allowed.has(:inspect) { <Inspection blade={@blade}/> }
     </div>
   </header>
-  if @blade.damage is some(note) { <p class="alert danger">"Damaged: {note}"</p> }
+  if @blade.status == :damaged {
+    <div class="alert danger"><DamageReports notes={@blade.damage}/></div>
+  }
   <dl class="stats">
     <div><dt>"Weight"</dt><dd>"{@blade.weight} g"</dd></div>
     <div><dt>"Where"</dt><dd><PositionLink position={@blade.position}/></dd></div>
@@ -67,7 +69,7 @@ view Inspection(blade: ShownBlade) {
     }
   }
 
-  if blade.damage is not none {
+  if blade.status == :damaged {
     <button on.click={await Server.damage.pass_as_sound(@decision.seen)}>
       <Icon name={icons.check}/>"Pass as sound"
     </button>

@@ -2,7 +2,7 @@
 import icons { Icon }
 import extra/data_table { DataTable, FilterOption, Query }
 import ../../src/blades { ShownBlade, Status }
-import ./blade_parts { BladeBadge, BladeLink, PositionLink, status_label }
+import ./blade_parts { BladeBadge, BladeLink, DamageReports, PositionLink, status_label }
 import ./layout { Shell }
 import ./register_dialog { RegisterDialog }
 
@@ -74,6 +74,7 @@ view BladesTable(listed: List<ShownBlade>, query: Query, on.query: Query) {
         "serial" => <BladeLink serial={blade.serial}/>
         "status" => <BladeBadge status={blade.status}/>
         "position.rotor_name" => <PositionLink position={blade.position}/>
+        "damage" => <DamageReports notes={blade.damage} prefix=""/>
         else => "{@table.cell_text(blade, field)}"
       }
     }

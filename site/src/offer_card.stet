@@ -27,7 +27,7 @@ pub view OfferCard(rotor: ShownRotor, slot: Slot, may_fit: Bool) {
         </p>
       }
       <MoveList layout={@layout} moves={offer.moves}/>
-      if offer.moves.size == 1 and @across?.damage is not none {
+      if offer.moves.size == 1 and @across?.is_damaged() == true {
         <p class="warning">
           "The opposite blade is damaged too. Remove it first to be offered a pair for both slots."
         </p>

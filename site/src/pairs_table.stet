@@ -65,7 +65,7 @@ pub view PairsTable(layout: Layout) {
 view SlotBlade(layout: Layout, slot: Slot) {
   if layout.blade_in(slot) is some(blade) {
     <BladeLink serial={blade.serial}/>
-    if blade.damage is not none { " " <span class="badge danger">"Damaged"</span> }
+    if blade.is_damaged() { " " <span class="badge danger">"Damaged"</span> }
   } else {
     <span class="muted">"Empty"</span>
   }

@@ -92,7 +92,7 @@ view BladeShape(layout: Layout, slot: Slot) {
   <path
     class="blade"
     class.vacant={layout.blade_in(slot) is none}
-    class.damaged={layout.blade_in(slot)?.damage is not none}
+    class.damaged={layout.blade_in(slot)?.is_damaged() == true}
     d={outline(layout.slot_count)}
     transform="rotate({angle_of(slot, layout.slot_count)})"
   />
@@ -134,6 +134,6 @@ fn shorten(serial: Str) -> Text {
 
 fn describe(fitted: Fitted?) -> Text {
   blade = fitted else return "empty"
-  mark = if blade.damage is none { "" } else { ", damaged" }
+  mark = if blade.is_damaged() { ", damaged" } else { "" }
   "{blade.serial}, {blade.weight} g{mark}"
 }

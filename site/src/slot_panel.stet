@@ -7,7 +7,7 @@ import ../../share/rotor_layout { Fitted, Layout, Slot }
 import ../../src/fitting
 import ../../src/rotors { ShownRotor }
 import ../../src/state { Action }
-import ./blade_parts { BladeLink, DamageButton, DamageDialog }
+import ./blade_parts { BladeLink, DamageButton, DamageDialog, DamageReports }
 import ./offer_card { OfferCard }
 import ./spare_picker { SparePicker }
 
@@ -49,7 +49,7 @@ pub view SlotPanel(rotor: ShownRotor, slot: Slot, allowed: [Action], on.select: 
         <RelativeTime at={blade.fitted_at} is_past={true}/>
       </p>
       <div class="row">
-        if blade.damage is none { <DamageButton on.click={@reported_serial = blade.serial}/> }
+        if not blade.is_damaged() { <DamageButton on.click={@reported_serial = blade.serial}/> }
         if allowed.has(:fit) {
           <RemoveButton rotor={rotor} slot={slot} serial={blade.serial}/>
         }
@@ -64,12 +64,12 @@ pub view SlotPanel(rotor: ShownRotor, slot: Slot, allowed: [Action], on.select: 
 }
 
 view BladeTile(heading: Str, fitted: Fitted?) {
-  <div class="tile" class.vacant={fitted is none} class.damaged={fitted?.damage is not none}>
+  <div class="tile" class.vacant={fitted is none} class.damaged={fitted?.is_damaged() == true}>
     <small>{heading}</small>
     if fitted is some(blade) {
       <strong>"{blade.weight} g"</strong>
       <BladeLink serial={blade.serial}/>
-      if blade.damage is some(note) { <small class="danger">"Damaged: {note}"</small> }
+      <DamageReports notes={blade.damage}/>
     } else {
       <strong>"Empty"</strong>
     }
