@@ -134,7 +134,7 @@ fn try_work(shop: Workshop, work: Work) -> Bool {
   blade = shop.blade("A")
   (is_damaged, is_fitted) = (not blade.damage.is_empty(), blade.position is not none)
   match work {
-    :damage if not is_damaged => shop.damage("A")
+    :damage => shop.damage("A")
     :pass if is_damaged => shop.eve.send(Server.damage.pass_as_sound(Seen.of(blade)))
     :reweigh(is_heavier) if not is_fitted and is_heavier != (blade.weight > 100) => {
       change = Edit<Weight>.of(blade.weight, if is_heavier { 101 } else { 100 })

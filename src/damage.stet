@@ -3,11 +3,20 @@ import calls { Seen }
 import server/backend { Tx }
 import ./blades
 import ./blades { ShownBlade }
+import ./roles
 import ./state { Blade, Event, Member, Note, State }
 
 // A fitted blade stays in its slot, since nobody has taken it out yet.
 export mutation report(edit db: State, edit tx: Tx, serial: Text, note: Note) {
-  claim if succeeds { db.blade_row(serial)?.damage == [note] }
+  // Nobody on the team is turned away, whatever has been reported before.
+  claim succeeds
+    == (roles.with_rank(old tx.role) != :waiting and (old db).blade_row(serial) is not none)
+
+  // The report follows the earlier ones, and has its own entry in the history.
+  claim if succeeds and (old db).blade_row(serial) is some(earlier) {
+    db.blade_row(serial)?.damage == earlier.damage + [note]
+      and db.records_report(old db, serial, note)
+  }
 
   member = state.permit(tx, :record)
   blade = db.blade(member, serial)
@@ -21,6 +30,7 @@ export mutation report(edit db: State, edit tx: Tx, serial: Text, note: Note) {
 // For a blade that's been repaired, or was reported by mistake.
 export mutation pass_as_sound(edit db: State, edit tx: Tx, seen: Seen<ShownBlade>) {
   claim if succeeds { blades.is_saved_blade(old db, seen.value) }
+  claim if succeeds { db.blade_row(seen.value.serial)?.is_damaged() == false }
 
   member = state.permit(tx, :inspect)
   serial = seen.value.serial

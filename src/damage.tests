@@ -1,8 +1,10 @@
+import tasks
 import test_tabs { BrowserTab, css }
 import server/scenarios { becomes_true, kill, start }
 import ./account { signed_in }
 import ./history { sentences }
 import ./main { play }
+import ./people { technician }
 import ./state { Topic }
 import ./workshop { empty_rig, full_rig }
 import ./offers
@@ -28,8 +30,8 @@ test "a damaged blade stays in its slot, and a second report doesn't replace the
     shop = full_rig()
     shop.damage("B")
     expect shop.slots() == "A B C D" and shop.rotor().layout.damaged_slots() == [2]
-    expect shop.eve.send(Server.damage.report("B", "Bent")) fails e
-      and e.message == "B has already been reported as damaged: Cracked"
+    shop.eve.send(Server.damage.report("B", "Bent"))
+    expect shop.slots() == "A B C D" and shop.blade("B").damage == ["Cracked", "Bent"]
   })
 }
 
@@ -157,5 +159,70 @@ test "a blade that's struck off comes back with every report, even after a resta
       == ["Damaged: Tip nicked", "Damaged: Root cracked"]
     expect shop.blade("A").status == :damaged
     expect shop.tess.send(Server.blades.spares()).all(spare => spare.serial != "A")
+  })
+}
+
+// Unlike a shift, this keeps to one blade, so that its reports pile up.
+type Step = report(is_dent: Bool) | pass | register_again
+
+test "a blade has just the reports since it was last passed, whatever is done to it" (
+  steps: [Step; 16],
+) {
+  set_time_limit(2m)
+  play(() => {
+    shop = empty_rig()
+    var notes = List<Text>()
+    for step in steps {
+      seen = Seen.of(shop.blade("A"))
+      match step {
+        :report(is_dent) => {
+          note = if is_dent { "Dent" } else { "Nick" }
+          shop.tess.send(Server.damage.report("A", note))
+          notes.push(note)
+        }
+        :pass => if not notes.is_empty() {
+          shop.eve.send(Server.damage.pass_as_sound(seen))
+          notes.clear()
+        }
+        :register_again => {
+          shop.eve.send(Server.blades.strike_off(seen))
+          shop.register([("a", 100)])
+        }
+      }
+
+      expect shop.blade("A").damage == notes
+    }
+  })
+}
+
+test "reports that race with a pass are all kept" {
+  play(() => {
+    (shop, bo) = (full_rig(), technician("bo"))
+    shop.damage("A")
+    passing = Server.damage.pass_as_sound(Seen.of(shop.blade("A")))
+    simulate(only: [], () => {
+      replies = tasks.map_index(3, i => match i {
+        0 => shop.eve.post_call(passing)
+        1 => shop.tess.post_call(Server.damage.report("A", "Dent"))
+        else => bo.post_call(Server.damage.report("A", "Nick"))
+      })
+
+      // The pass only goes through if it's first.
+      is_passed = replies[0].status() == 200
+      expect replies[1].status() == 200 and replies[2].status() == 200
+      expect shop.blade("A").damage.sorted()
+        == if is_passed { ["Dent", "Nick"] } else { ["Cracked", "Dent", "Nick"] }
+    })
+  })
+}
+
+test "a report is saved once if its reply is lost" with test_tabs {
+  play(() => {
+    shop = empty_rig()
+    tab = shop.tess.open_tab("/blades/A")
+    tab.set_network(:lost_reply(1))
+    report_on_screen(tab, "Dent")
+    expect becomes_true(1m, () => tab.count(css("dialog")) == 0)
+    expect shop.blade("A").damage == ["Dent"]
   })
 }

@@ -40,6 +40,13 @@ fn State.has_withdrawal(self, earlier: State, rotor_id: Str) -> Bool {
   })
 }
 
+fn State.has_pass(self, earlier: State, serial: Str) -> Bool {
+  not @history.all_changes(earlier.history, (_, _, new_entry) => {
+    entry = new_entry else return true
+    entry.serial != serial or entry.event != :passed
+  })
+}
+
 // An engineer approves a revision, which is the number of entries about the rotor. So a change
 // that added none could be approved unseen.
 fn records_changes(before: State, after: State) -> Bool {
@@ -238,6 +245,19 @@ pub spec fn State.records_blades_since(self, earlier: State) -> Bool {
 
   keeps_entries and every serial: Text {
     @blades.row(serial) == earlier.blades.row(serial) or @adds_entry_about_blade(earlier, serial)
+  }
+}
+
+// A new entry has the report, in the history of the blade and of any rotor that it's in.
+pub spec fn State.records_report(self, earlier: State, serial: Str, note: Note) -> Bool {
+  any id: Text {
+    earlier.history.row(id) is none
+      and @history.row(id) is some(entry)
+      and entry.event == :damaged(note)
+      and entry.serial == serial
+      and every place: Place {
+        if @serial_in(place.0, place.1) == serial { entry.rotor?.id == place.0 }
+      }
   }
 }
 

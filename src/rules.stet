@@ -28,7 +28,7 @@ pub State is saved_state.Stored {
     only_inspectors = blades.all_changes(before.blades, (_, old_blade, blade) => {
       previous = old_blade else return true
       is_struck_off_or_passed =
-        blade is none or (previous.is_damaged() and blade?.damage != previous.damage)
+        blade is none or (previous.is_damaged() and blade?.is_damaged() == false)
       role is :engineer | :admin or not is_struck_off_or_passed
     })
 
@@ -36,9 +36,20 @@ pub State is saved_state.Stored {
       tx.keeps_rule("only an engineer passes or strikes off a blade", only_inspectors)
     proved require kept_only_inspectors
 
-    stays_damaged = blades.all_changes(before.blades, (serial, old_blade, blade) => {
-      is_new_and_sound = old_blade is none and blade?.is_damaged() == false
-      not is_new_and_sound or before.damage_on_record(serial).is_empty()
+    // Reports are only added at the end, until a pass clears them all together.
+    keeps_reports = blades.all_changes(before.blades, (serial, old_blade, new_blade) => {
+      previous = old_blade else return true
+      blade = new_blade else return true
+      blade.has_reports(previous.damage)
+        or (not blade.is_damaged() and after.has_pass(before, serial))
+    })
+
+    kept_reports = tx.keeps_rule("no report of damage is dropped", keeps_reports)
+    proved require kept_reports
+
+    stays_damaged = blades.all_changes(before.blades, (serial, old_blade, new_blade) => {
+      blade = new_blade else return true
+      old_blade is not none or blade.has_reports(before.damage_on_record(serial))
     })
 
     kept_damage = tx.keeps_rule("a blade's damage outlasts being struck off", stays_damaged)
@@ -156,6 +167,11 @@ pub State is saved_state.Stored {
       checks.keeps_rule("an approved rotor has a sound blade in every slot", only_finished)
     proved require kept_only_finished
   }
+}
+
+// Whether these are its first reports, in this order.
+fn Blade.has_reports(self, notes: [Note]) -> Bool {
+  notes.size <= @damage.size and @damage[..notes.size] == notes
 }
 
 fn has_same_set_up(old_rotor: Rotor?, rotor: Rotor?) -> Bool {

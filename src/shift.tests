@@ -23,10 +23,12 @@ const weights = [
 
 const tolerances = [100, 50, 90, 0, 500]
 
+const notes: List<Text> = ["Cracked", "Bent", "Nicked"]
+
 // A position in a list, which wraps around if the list is shorter.
 type Pick = Int where 0 <= it <= 11
 
-type BladeStep = reweigh(Pick) | damage | pass | strike_off(comes_back: Bool)
+type BladeStep = reweigh(Pick) | damage(Pick) | pass | strike_off(comes_back: Bool)
 
 type RigStep =
   | fit(slot: Pick, blade: Pick)
@@ -87,19 +89,21 @@ fn Shift.serial(self, pick: Pick) -> Text? {
 }
 
 fn Shift.work_on_blade(edit self, serial: Text, step: BladeStep) {
-  (is_damaged, is_in_stock) = (@model.damaged.has(serial), not @model.is_fitted(serial))
+  (is_damaged, is_in_stock) = (@model.is_damaged(serial), not @model.is_fitted(serial))
   match step {
     :reweigh(pick) => {
       (was, now) = (@model.hundredths[serial], weights[pick])
       call = Server.blades.reweigh(serial, Edit<Weight>.of(Grams.units(was), Grams.units(now)))
       if attempt(@shop.tess, call, is_in_stock or was == now) { @model.hundredths[serial] = now }
     }
-    :damage => if attempt(@shop.tess, Server.damage.report(serial, "Cracked"), not is_damaged) {
-      @model.set_damaged(serial, true)
+    :damage(pick) => {
+      note = notes[pick % notes.size]
+      @shop.tess.send(Server.damage.report(serial, note))
+      @model.set_reports(serial, @model.reports_on(serial) + [note])
     }
     :pass => {
       call = Server.damage.pass_as_sound(Seen.of(@shop.blade(serial)))
-      if attempt(@shop.eve, call, is_damaged) { @model.set_damaged(serial, false) }
+      if attempt(@shop.eve, call, is_damaged) { @model.set_reports(serial, []) }
     }
     :strike_off(comes_back) => {
       blade = @shop.blade(serial)
@@ -214,13 +218,15 @@ fn Shift.compare(edit self) {
     expect shown[at].layout.blades.map(blade => blade.map(it => copy it.serial)) == rig.slots
     expect shown[at].layout.tolerance.units == rig.tolerance
     expect shown[at].stage.name == @model.stage(rig)
+    expect shown[at].layout.fitted().all(it => it.damage == @model.reports_on(it.serial))
   }
 
   register = @shop.eve.send(Server.blades.list())
   expect Map.of(register, blade => (copy blade.serial, Int(blade.weight.units)))
     == @model.hundredths
   for blade in register {
-    expect (blade.status == :damaged) == @model.damaged.has(blade.serial)
+    expect (blade.status == :damaged) == @model.is_damaged(blade.serial)
+    expect blade.damage == @model.reports_on(blade.serial)
     expect (blade.position is not none) == @model.is_fitted(blade.serial)
   }
 
@@ -228,9 +234,9 @@ fn Shift.compare(edit self) {
 }
 
 // All that an engineer sees of a rig.
-fn Shift.looks(self, at: Int) -> (Rig, List<Bool>) {
+fn Shift.looks(self, at: Int) -> (Rig, List<List<Text>>) {
   rig = @model.rigs[at]
-  (rig, rig.slots.map(held => @model.is_sound(held)))
+  (rig, rig.slots.filter_map(held => held).map(serial => @model.reports_on(serial)))
 }
 
 fn Shift.take_step(edit self, step: Step) {

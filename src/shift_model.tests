@@ -14,7 +14,7 @@ pub fn Rig.set(edit self, index: Int, serial: Text?) {
 
 pub data Model {
   hundredths: Map<Text, Int> = Map(),
-  damaged: Set<Text> = Set(),
+  reports: Map<Text, List<Text>> = Map(),  // on each blade since it was last passed
   rigs: List<Rig> = [],
 }
 
@@ -22,16 +22,20 @@ pub fn Model.gap(self, a: Str, b: Str) -> Int { (@hundredths[a] - @hundredths[b]
 
 pub fn Model.is_fitted(self, serial: Str) -> Bool { @rigs.any(rig => rig.slots.has(Text(serial))) }
 
+pub fn Model.reports_on(self, serial: Str) -> List<Text> { @reports.get(serial) else [] }
+
+pub fn Model.is_damaged(self, serial: Str) -> Bool { not @reports_on(serial).is_empty() }
+
 pub fn Model.spares(self) -> List<Text> {
-  @hundredths.keys().filter(serial => not @damaged.has(serial) and not @is_fitted(serial))
+  @hundredths.keys().filter(serial => not @is_damaged(serial) and not @is_fitted(serial))
 }
 
 pub fn Model.is_sound(self, held: Text?) -> Bool {
-  held is some(serial) and not @damaged.has(serial)
+  held is some(serial) and not @is_damaged(serial)
 }
 
-pub fn Model.set_damaged(edit self, serial: Text, is_damaged: Bool) {
-  if is_damaged { @damaged.add(serial) } else { @damaged.swap_remove(serial) }
+pub fn Model.set_reports(edit self, serial: Text, take notes: List<Text>) {
+  @reports[serial] = notes
   for edit rig in @rigs {
     if rig.slots.has(serial) { rig.is_approved = false }
   }

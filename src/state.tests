@@ -141,12 +141,42 @@ fn with_damage(serial: Str) -> State {
   sample
 }
 
+// Saves the blade as D, with an entry which says that a blade was passed.
+fn force_pass(edit db: State, blade: Blade, about: Str = "D") {
+  db.blades.put("D", blade)
+  db.history.insert("pass", Entry { ..entry_about_blade(about), event: :passed })
+}
+
 test "only an engineer passes or strikes off a blade" {
   rule = "passes or strikes off"
   sound = Blade { weight: 111 }
-  expect broken_by(:engineer, with_damage("D"), db => db.blades.put("D", sound)) == ""
-  expect broken_by(:technician, with_damage("D"), db => db.blades.put("D", sound)).contains(rule)
+  expect broken_by(:engineer, with_damage("D"), db => force_pass(edit db, sound)) == ""
+  expect broken_by(:technician, with_damage("D"), db => force_pass(edit db, sound)).contains(rule)
   expect broken_by(:technician, db => db.blades.remove("D")).contains(rule)
+}
+
+test "no report of damage is dropped, except by a pass that clears them all" {
+  rule = "no report of damage is dropped"
+  (blade, role) =
+    (Blade { weight: 111, damage: ["Bent", "Cracked"] }, each(Role.technician, Role.engineer))
+  var before = sample_state()
+  before.blades.put("D", blade)
+  repeated = Blade { ..blade, damage: ["Bent", "Cracked", "Bent"] }
+  expect broken_by(role, before, db => db.blades.put("D", repeated)) == ""
+
+  lacking: List<List<Note>> = [
+    ["Bent"],
+    ["Cracked"],
+    ["Cracked", "Bent"],
+    ["Bent", "Dent", "Cracked"],
+  ]
+  for damage in lacking {
+    expect broken_by(role, before, db => force_pass(edit db, Blade { ..blade, damage })) == rule
+  }
+
+  sound = Blade { weight: 111 }
+  expect broken_by(:engineer, before, db => db.blades.put("D", sound)) == rule
+  expect broken_by(:engineer, before, db => force_pass(edit db, sound, about: "E")) == rule
 }
 
 test "a blade's damage outlasts being struck off" {
@@ -162,6 +192,19 @@ test "a blade's damage outlasts being struck off" {
     == if is_passed { "" } else { "a blade's damage outlasts being struck off" }
   expect broken_by(:engineer, before, db => db.blades.put("F", cracked)) == ""
   expect broken_by(:engineer, before, db => db.blades.put("G", sound)) == ""
+}
+
+test "a blade comes back with every report since it was last passed" {
+  var before = sample_state(), tx = saved_state.fake_tx("me", Moment.epoch())
+  for event in [
+    Event.damaged("Dent"), :passed, :damaged("Bent"), :damaged("Cracked"), :struck_off,
+  ] {
+    before.record(edit tx, event, serial: "F")
+  }
+
+  damage: List<Note> = each(["Bent", "Cracked"], ["Cracked"], ["Bent"], ["Cracked", "Bent"])
+  expect broken_by(:engineer, before, db => db.blades.put("F", Blade { weight: 1, damage }))
+    == if damage == ["Bent", "Cracked"] { "" } else { "a blade's damage outlasts being struck off" }
 }
 
 test "a damaged blade is never fitted" {
