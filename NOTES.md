@@ -2,7 +2,6 @@
 
 ## Open questions about the spec
 - **Does every blade fit every rotor?** The spec gives a blade only a serial number and a weight, so it's taken to. An offer has a warning if it would leave the rotor's blades more than a tenth apart in weight, or if it replaces them all with blades that far from the old. A spare that's picked by hand has no such warning.
-- **Can a damaged blade be reported again?** Today a second report is refused, so an engineer may pass a blade with a nicked tip and never hear of its cracked root. The alternative is to keep every note until the blade is passed.
 - **Should "Pair up from stock" take the closest blades, or fill the most slots?** Today each waiting blade takes its closest, in the order of the slots. With a tolerance of 1 g, waiting blades of 100 and 101 g, and spares of 99.2 and 100.5 g, it leaves a slot empty that could have been filled.
 
 ## Rules that always hold
@@ -16,6 +15,7 @@
 8. No role can both fit blades and approve a rotor.
 9. Every change to a rotor, or to a blade in it, is in that rotor's history, and every change to a blade is in its own. Nobody can rewrite the history, or add to it in someone else's name.
 10. Nobody sees or changes a blade or a rotor until an admin has let them in.
+11. No report of damage is dropped, and nobody passes a blade without having been shown every report on it.
 
 ### Who may do what
 | | Waiting | Technician | Engineer | Admin |
@@ -35,6 +35,8 @@
 - Each rotor has a tolerance in grams, which an engineer sets. A difference of exactly the tolerance is allowed. A fitting that would exceed it is refused, and not just flagged.
 - A spare is an undamaged blade that's in no slot.
 - A blade has to be out of its rotor to be reweighed or struck off, and a rotor has to be empty to be deleted. Their entries stay on the History screen, but they no longer have screens of their own.
+- A damaged blade can be reported again, just as a sound one can. Each report is kept and has its own entry in the history, even if its words repeat an earlier one's.
+- Wherever a blade's damage is shown, that's all its reports since it was last passed, oldest first. Passing it clears them all together. If it's struck off and registered again, it comes back with them all.
 - A damaged blade stays in its slot until a technician records that it's out.
 - Fitting or removing one blade, or reporting damage, records something that has happened. So it's accepted from a screen that's out of date, as long as it's still possible.
 - Of two spares that are equally close, the lighter is offered. An empty slot gets an offer too.

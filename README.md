@@ -15,32 +15,34 @@ When you paste a list of blades, write each weight with a decimal point. A comma
 ## What's proved
 **Of every change.** `stet prove` shows that no mutation can break these, and the server also checks them on every save (src/rules.stet). No change may skip the proof.
 - A blade is in one slot at most, and a damaged one is never fitted.
-- A blade can't be registered as sound if damage to it was found in the history, and hasn't been passed. Finding that damage is only tested.
+- While a blade is registered, its reports of damage are only added to, in order, until a pass clears them all together.
+- A blade can't be registered without the reports that were found in its history since it was last passed. Finding them is only tested.
 - Blades in opposite slots are within their rotor's tolerance, and a rotor's number of slots never changes.
 - Only an engineer approves a rotor, in their own name, and only with a sound blade in every slot.
 - Fitting or removing a blade, reporting damage to a fitted one, or changing the tolerance leaves that rotor unapproved.
 - Without a change to its blades or its tolerance, a rotor only loses its approval if an engineer withdraws it, with a reason in the history.
-- Any change to a rotor, or to a blade in it, adds an entry to that rotor's history. Registering a blade, striking it off, or changing its weight or damage adds one to the blade's. What an entry says is only tested.
+- Any change to a rotor, or to a blade in it, adds an entry to that rotor's history. Registering a blade, striking it off, or changing its weight or damage adds one to the blade's.
 - An entry in the history is never edited or removed, or added in someone else's name.
 - Only technicians and admins fit and remove blades. Only engineers and admins set up rotors, and pass or strike off blades. Only an admin sets someone else's name.
 - Someone who hasn't been let in changes no blade, rotor or entry.
 
 **Of today's queries and mutations,** for any saved rows. One that's added later needs claims of its own.
 - *Approving* (src/approvals.stet, src/rotors.stet). A rotor's screen is sent its saved layout, with the revision that goes with it, and each entry that's recorded about the rotor makes a new revision. An engineer's approval succeeds just when the layout is finished, isn't approved yet, and is still at the revision that they saw.
-- *Recording* (src/damage.stet, src/fitting.stet). A damage report that's accepted leaves that blade marked with its note. Fitting or removing one blade does so in the slot that was named, and changes no other slot.
-- *Passing and striking off* (src/damage.stet, src/blades.stet). A blade's screen is sent its saved weight, damage and revision, and each entry that's recorded about the blade makes a new revision. It's only passed or struck off while those are still what was seen.
+- *Recording* (src/damage.stet, src/fitting.stet). A damage report is accepted just when it's from someone on the team, and about a registered blade. It's then saved after the blade's earlier reports, and has an entry with its words in the history of the blade and of any rotor that it's in. Fitting or removing one blade does so in the slot that was named, and changes no other slot.
+- *Passing and striking off* (src/damage.stet, src/blades.stet). A blade's screen is sent its saved weight and revision and all its reports, and each entry that's recorded about the blade makes a new revision. It's only passed or struck off while those are still what was seen, and a pass leaves it with no reports.
 - *Replacing* (src/offer_rules.stet). The spares are exactly the undamaged blades that are in no slot. If any is within tolerance of the opposite blade, the closest is offered by itself. Otherwise the offer is two matched spares, for this slot and its opposite, and it's nothing only if no two match. They're the pair that's nearest to the opposite blade, or else to the damaged one. If both slots are empty they go by a median, which is only tested.
 - *Pairing up* (src/plan_rules.stet, src/plans.stet). A plan puts different spares in different empty slots, and leaves each within tolerance of its opposite. A sound blade is only left without a partner if no spare that's left over would match it.
 - *Accepting* (src/fitting.stet). An offer is only accepted while it's still the right one. Accepting an offer or a plan puts the blades that were shown in their slots, and changes no other slot.
 - *Outsiders* (src/privacy.stet). Someone who hasn't been let in gets one fixed refusal from each export about blades, rotors or the history, whatever is saved.
 
-**Where the proofs stop.** They take the store's word for what its tables and indexes do, and sign-in's for who is calling and in what role. They don't cover the page, or a call that panics. Apart from approving, they'd allow a server that refused everything. Rows that another release saved are checked at start-up and not proved, and only for the rules in `State.invariants`. That a rotor isn't given another's name is checked on every save.
+**Where the proofs stop.** They take the store's word for what its tables and indexes do, and sign-in's for who is calling and in what role. They don't cover the page, or a call that panics. Apart from approving and reporting damage, they'd allow a server that refused everything. Rows that another release saved are checked at start-up and not proved, and only for the rules in `State.invariants`. That a rotor isn't given another's name is checked on every save.
 
 ## What's only tested
 - That allowed work succeeds. Generated shifts do every kind of work on the blades of two rotors, and compare the server with a plain model after each step (src/shift.tests).
 - That a plan gives each waiting blade in turn the closest spare that's left, and then makes as many pairs as the rest allow (src/pairing.tests). That isn't always the fullest rotor that the stock could make. Which pairs it picks, and which way it turns them, have only examples.
 - That each rule refuses a bad change (src/state.tests).
-- What the history says.
+- What the history says, apart from a report of damage.
+- That a blade which an earlier release saved as damaged keeps its note, as its first report.
 - That other work from a screen that's out of date is refused, such as a plan, a withdrawal or stripping a rotor.
 - That a dialog keeps what's been typed while other people work (src/dialogs.tests). It does close if its blade is struck off or its rotor is deleted.
 - Races, lost replies, crashes and restarts.
@@ -61,6 +63,6 @@ Pairing up a rotor reduces its imbalance, but doesn't find the least there could
 For a hosting service, run `stet release --verify --target x86_64-linux-gnu` and then `stet deploy docker`, which adds a Dockerfile and out/backup. Ship everything in out/, and give it these settings. `stet doc DEPLOY BACKUPS` has the rest.
 - HOST=0.0.0.0 serves other machines, and PORT is 8080 by default. HOSTS lists the names that people call it by, separated by commas, such as notes.example.com or a router's nas.lan or nas.fritz.box. The server refuses any other, apart from an address or a local name such as localhost.
 - STET_BEHIND_PROXY=https says that a proxy in front of it handles TLS. With no proxy, as on a local network, set it to `none`. Passwords and cookies then travel unencrypted.
-- DATA is the folder that it saves in, which has to be on a disk that lasts. After the first start, set DATA_THERE=1, so that it won't start empty if that disk is missing. Back it up with `out/backup --from FOLDER --to NEW_FOLDER`, and never with cp.
+- DATA is the folder that it saves in, which has to be on a disk that lasts. After the first start, set DATA_THERE=1, so that it won't start empty if that disk is missing. Back it up with `out/backup --from FOLDER --to NEW_FOLDER`, and never with cp. Do that before an upgrade too, since a release that kept only one report on a blade won't start on newer data.
 - ADMIN_EMAIL and ADMIN_PASSWORD add an admin. Use an address that's yours, since its mail can reset the password. If no admin can sign in, a new address adds another.
 - SMTP is the mail relay's HOST:PORT, and SMTP_LOGIN is user:password@HOST if it needs a login. MAIL_FROM is the sender's address, and SITE_URL is where a mail's links lead.

@@ -168,11 +168,16 @@ pub fn State.past_damage(self, _member: Member, serial: Str) -> List<Note> {
   @damage_on_record(serial)
 }
 
-// Damage that's been reported and not passed since. The history keeps it even if the blade has been
-// struck off.
+// The reports since a blade was last passed, oldest first. The history keeps them even if the blade
+// has been struck off.
 fn State.damage_on_record(self, serial: Str) -> List<Note> {
-  latest = @history.all_with_key(it => it.condition, serial).reversed().limit(1).values()
-  if latest.first()?.event is some(:damaged(note)) { [note] } else { [] }
+  var notes = List<Note>()
+  for entry in @history.all_with_key(it => it.condition, serial).values() {
+    if entry.event is :damaged(note) { notes.push(note) }
+    if entry.event is :passed { notes.clear() }
+  }
+
+  notes
 }
 
 fn with_id(id: Text, entry: Entry) -> (Text, Entry)? { (id, entry) }

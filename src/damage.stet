@@ -19,12 +19,8 @@ export mutation report(edit db: State, edit tx: Tx, serial: Text, note: Note) {
   }
 
   member = state.permit(tx, :record)
-  blade = db.blade(member, serial)
-  if blade.damage.first() is some(earlier) {
-    fail calls.invalid("{serial} has already been reported as damaged: {earlier}")
-  }
-
-  set_damage(edit db, edit tx, member, serial, [note], :damaged(note))
+  damage = db.blade(member, serial).damage + [note]
+  set_damage(edit db, edit tx, member, serial, damage, :damaged(note))
 }
 
 // For a blade that's been repaired, or was reported by mistake.

@@ -107,6 +107,8 @@ test "a damaged blade is reported again, and every screen and history has both r
 
     tab = shop.eve.open_tab("/blades")
     expect reports_on_screen(tab) == ["Tip nicked", "Root cracked"]
+    tab.type(css("input[type=search]"), "root")
+    expect becomes_true(2s, () => tab.texts(css("tbody .serial")) == ["A"])
     for address in [slot, "/rotors/{shop.rotor_id}?slot=3", "/blades/A"] {
       tab.visit(address)
       expect reports_on_screen(tab) == ["Damaged: Tip nicked", "Damaged: Root cracked"]

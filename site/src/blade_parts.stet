@@ -40,7 +40,7 @@ pub view DamageButton(on.click) {
   <button on.click={on.click()}><Icon name={icons.triangle_alert}/>"Report damage"</button>
 }
 
-// Draw this apart from its button, which goes away if someone else removes or reports the blade.
+// Draw this apart from its button, which goes away if someone else removes the blade.
 pub view DamageDialog(serial: Str, on.close) {
   <dialog.Dialog aria-label="Damage to {serial}" on.close={on.close()}>
     <h2>"Report damage to {serial}"</h2>

@@ -26,7 +26,7 @@ view BladeScreen(serial: Text) at "/blades/{serial}" in Shell {
       if @is_in_stock {
         <button on.click={@is_reweighing = true}><Icon name={icons.weight}/>"Reweigh"</button>
       }
-      if @blade.status != :damaged { <DamageButton on.click={@is_reporting = true}/> }
+      <DamageButton on.click={@is_reporting = true}/>
       if @me.allowed.has(:inspect) { <Inspection blade={@blade}/> }
     </div>
   </header>

@@ -49,7 +49,7 @@ pub view SlotPanel(rotor: ShownRotor, slot: Slot, allowed: [Action], on.select: 
         <RelativeTime at={blade.fitted_at} is_past={true}/>
       </p>
       <div class="row">
-        if not blade.is_damaged() { <DamageButton on.click={@reported_serial = blade.serial}/> }
+        <DamageButton on.click={@reported_serial = blade.serial}/>
         if allowed.has(:fit) {
           <RemoveButton rotor={rotor} slot={slot} serial={blade.serial}/>
         }
