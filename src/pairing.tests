@@ -24,6 +24,30 @@ test "a blade that's waiting for a partner gets the closest, before any pair is 
   expect planned(layout, [100.1, 100.2]) == "3=100.10"
 }
 
+test "a blade does without its closest spare if another needs it" {
+  expect planned(rotor([100, 101, none, none]), [99.2, 100.5]) == "3=99.20 4=100.50"
+}
+
+test "a blade does without its closest spare if a new pair needs it" {
+  expect planned(rotor([100, none, none, none]), [
+    99.1, 100.2, 101.1,
+  ]) is "2=100.20 3=99.10 4=101.10" | "2=101.10 3=99.10 4=100.20"
+}
+
+test "a partner comes before a new pair" {
+  expect planned(rotor([100, none, none, none]), [100.5, 101.2]) == "3=100.50"
+}
+
+test "a blade keeps its closest spare if no other would make the rotor fuller" {
+  expect planned(rotor([100, none, none, none]), [99.6, 100, 100.4]) == "2=99.60 3=100.00 4=100.40"
+}
+
+test "a damaged blade doesn't compete with the sound ones for spares" {
+  var layout = rotor([100, 101, 100, none, none, none])
+  if edit layout.blades[2] is some(blade) { blade.damage = ["Cracked"] }
+  expect planned(layout, [99.2, 100.5]) == "4=99.20 5=100.50"
+}
+
 test "a damaged blade gets no partner" {
   var layout = rotor([100, none])
   if edit layout.blades[0] is some(blade) { blade.damage = ["Cracked"] }

@@ -24,6 +24,22 @@ test "a technician fills a rotor from the stock, and reads off its figures" {
   })
 }
 
+test "a rotor is finished if the stock can finish it" {
+  play(() => {
+    shop = empty_rig()
+    shop.damage("C")
+    shop.register([("E", 101), ("F", 99.2), ("G", 100.5)])
+    shop.fit(1, "A")
+    shop.fit(2, "E")
+    tab = shop.tess.open_tab("/rotors/{shop.rotor_id}")
+    tab.click("Pair up from stock")
+    expect tab.texts(css("dialog .moves li > *"))
+      == ["Slot 3", "F", "99.20 g", "Slot 4", "G", "100.50 g"]
+    tab.click("Fit 2 blades")
+    expect shop.slots() == "A E F G" and shop.rotor().stage == :ready
+  })
+}
+
 test "the plan says how many slots it can't fill" {
   play(() => {
     shop = empty_rig()
