@@ -1,4 +1,4 @@
-import ../share/rotor_layout { Fitted }
+import ../share/rotor_layout { Fitted, SlotCount }
 import ./matching { stock }
 
 // A rotor with a tolerance of 1 g, which has a blade of each weight that's given.
@@ -122,29 +122,101 @@ fn partly_built(openings: [Opening; 4]) -> Layout {
   Layout { slot_count: 8, tolerance: 1, blades }
 }
 
-test "a partly built rotor gets the closest partners, and then as many pairs as are left" (
+// The weights of the sound blades that have an empty opposite, by the index of that empty slot.
+fn waiting_in(layout: Layout) -> List<(Int, Weight)> {
+  [0, 1, 2, 3, 4, 5, 6, 7].filter_map(at => {
+    across = try layout.blades[(at + 4) % 8]
+    if layout.blades[at] is none and across.damage.is_empty() { (at, across.weight) } else { none }
+  })
+}
+
+// Tries every choice of partners. Gives the most that there can be, and then the most new pairs.
+fn most_filled(waiting: [(Int, Weight)], weights: [Weight], open_count: Int) -> (Int, Int) {
+  (_, across) = waiting.first() else return (0, min(open_count, most_pairs(weights)))
+  var most = most_filled(waiting[1..], weights, open_count)
+  for at, weight in weights {
+    if (weight - across).abs() > 1 { continue }
+    (partners, pairs) = most_filled(waiting[1..], weights[..at] + weights[at + 1..], open_count)
+    most = max(most, (partners + 1, pairs))
+  }
+
+  most
+}
+
+// Gives each waiting blade in turn the closest spare that matches it, and takes that out of `left`.
+fn closest_partners(waiting: [(Int, Weight)], edit left: List<Weight>) -> List<Weight?> {
+  var partners = List<Weight?>()
+  for (_, across) in waiting {
+    partner = left.filter(it => (it - across).abs() <= 1).min_by(it => (it - across).abs())
+    if partner is some(weight) { left.remove(left.find(weight) else never) }
+    partners.push(partner)
+  }
+
+  partners
+}
+
+fn check_plan(layout: Layout, weights: [Weight]) {
+  moves = plan(layout, stock(weights))
+  planned_at = Map.of(moves, move => (Int(move.slot) - 1, move.incoming.weight))
+  waiting = waiting_in(layout)
+  partners = waiting.map(((at, _)) => planned_at.get(at))
+  open = [0, 1, 2, 3].filter(at => layout.blades[at] is none and layout.blades[at + 4] is none)
+  filled = open.filter(at => planned_at.has(at) or planned_at.has(at + 4))
+  for at in filled { expect (planned_at[at] - planned_at[at + 4]).abs() <= 1 }
+
+  // No other slot gets a blade, and no other plan is fuller.
+  most = most_filled(waiting, weights, open.size)
+  expect (partners.count(it => it is not none), filled.size) == most
+  expect moves.size == most.0 + 2 * most.1
+
+  var left: List<Weight> = weights.sorted()
+  closest = closest_partners(waiting, edit left)
+  if (closest.count(it => it is not none), min(open.size, most_pairs(left))) == most {
+    expect partners == closest
+  }
+}
+
+test "a partly built rotor is made as full as it can be, and by the closest partners if they'll do" (
   openings: [Opening; 4],
   steps: List<Step>,
 ) {
-  layout = partly_built(openings)
-  var left: List<Weight> = steps[..min(steps.size, 9)].map(weight_of).sorted()
-  moves = plan(layout, stock(left))
-  planned_at = Map.of(moves, move => (Int(move.slot) - 1, move.incoming.weight))
-  for at in 0..8 {
-    if layout.blades[at] is not none {
-      expect not planned_at.has(at)
-      continue
-    }
+  check_plan(partly_built(openings), steps[..min(steps.size, 9)].map(weight_of))
+}
 
-    across = layout.blades[(at + 4) % 8] else continue
-    matches = left.filter(it => across.damage.is_empty() and (it - across.weight).abs() <= 1)
-    partner = matches.min_by(it => (it - across.weight).abs())
-    expect planned_at.get(at) == partner
-    if partner is some(weight) { left.remove(left.find(weight) else never) }
+// Drawn weights are often too far apart to compete.
+test "so is one whose blades compete for any small stock" {
+  set_time_limit(2m)
+  waiting = [each(1, 3), each(2, 3, 5), each(0, 4)].map(step => Opening.near(:sound(step)))
+  layout = partly_built([waiting[0], waiting[1], each(waiting[2], :neither), :neither])
+  for chosen in 0..256 {
+    check_plan(
+      layout,
+      [0, 1, 2, 3, 4, 5, 6, 7]
+        .filter(step => (chosen >> step) & 1 == 1)
+        .map(step => weight_of(step)),
+    )
+  }
+}
+
+type Gap = Int where -2 <= it <= 2
+
+// Two opposite blades of a finished rotor, and which of them have been taken out.
+data Emptied { step: Step, gap: Gap, is_near_out: Bool, is_far_out: Bool }
+
+test "a rotor of any size is finished again from the blades that came out of it" (
+  pairs: [Emptied; 60],
+  slot_count: SlotCount,
+  others: List<Step>,
+) {
+  half = slot_count / 2
+  var fitted = List<Weight?>.filled(slot_count, none), weights = others.map(weight_of)
+  for at, pair in pairs[..half] {
+    near = weight_of(pair.step)
+    far = Weight(near + Grams.units(50 * pair.gap))
+    if pair.is_near_out { weights.push(near) } else { fitted[at] = near }
+    if pair.is_far_out { weights.push(far) } else { fitted[at + half] = far }
   }
 
-  open = [0, 1, 2, 3].filter(at => layout.blades[at] is none and layout.blades[at + 4] is none)
-  filled = open.filter(at => planned_at.has(at) or planned_at.has(at + 4))
-  expect filled.size == min(open.size, most_pairs(left))
-  for at in filled { expect (planned_at[at] - planned_at[at + 4]).abs() <= 1 }
+  for move in plan(rotor(fitted), stock(weights)) { fitted[move.slot - 1] = move.incoming.weight }
+  expect not fitted.has(none)
 }
