@@ -2,7 +2,6 @@
 
 ## Open questions about the spec
 - **Does every blade fit every rotor?** The spec gives a blade only a serial number and a weight, so it's taken to. An offer has a warning if it would leave the rotor's blades more than a tenth apart in weight, or if it replaces them all with blades that far from the old. A spare that's picked by hand has no such warning.
-- **Should "Pair up from stock" take the closest blades, or fill the most slots?** Today each waiting blade takes its closest, in the order of the slots. With a tolerance of 1 g, waiting blades of 100 and 101 g, and spares of 99.2 and 100.5 g, it leaves a slot empty that could have been filled.
 
 ## Rules that always hold
 1. A blade is in one slot at most, and a slot holds one blade at most.
@@ -16,6 +15,7 @@
 9. Every change to a rotor, or to a blade in it, is in that rotor's history, and every change to a blade is in its own. Nobody can rewrite the history, or add to it in someone else's name.
 10. Nobody sees or changes a blade or a rotor until an admin has let them in.
 11. No report of damage is dropped, and nobody passes a blade without having been shown every report on it.
+12. If the spares can finish a rotor that has no damaged blade, without moving a fitted one, "Pair up from stock" finishes it.
 
 ### Who may do what
 | | Waiting | Technician | Engineer | Admin |
@@ -45,7 +45,8 @@
 - A damaged blade with an empty opposite is offered a pair or nothing, since a single spare would have no partner.
 - An offer reserves nothing, so two slots may be offered the same spare. Whoever accepts first gets it.
 - A pair goes in all at once or not at all, and the sound blade that it replaces becomes a spare.
-- "Pair up from stock" fills only empty slots. A sound blade that has no partner gets the first pick of the spares.
+- "Pair up from stock" fills only empty slots, and gives a damaged blade no partner. First it partners as many of the sound blades that have an empty opposite as any choice of spares could. Of the choices that do so, it takes one that fits the most new pairs.
+- Each waiting blade gets the closest spare that's left, in the order of the empty slots, if that makes the rotor as full as it can be. Otherwise its partner may be any that's within tolerance. The same rotor and stock always give the same plan.
 - A plan reserves nothing for a damaged blade that's still fitted, so it can use up that blade's only single spare.
 - A plan's new pairs needn't be the best matched. They're made from the lightest up, so of 99.1, 100 and 100 g it pairs the first two.
 - A rotor's tolerance is at most 1,000 g, and can't be tightened past a pair that's fitted. Renaming a rotor keeps its approval.

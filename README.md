@@ -12,6 +12,8 @@ Anyone can create an account, but sees nothing until an admin gives them a role.
 
 When you paste a list of blades, write each weight with a decimal point. A comma parts the cells, so a line that's only `4512,30` is read as blade 4512, of 30 g, and isn't refused.
 
+A blade can have any number of damage reports. Passing it or striking it off sends them back in one request, so neither works past 2 MB of them, which takes over a thousand of the longest.
+
 ## What's proved
 **Of every change.** `stet prove` shows that no mutation can break these, and the server also checks them on every save (src/rules.stet). No change may skip the proof.
 - A blade is in one slot at most, and a damaged one is never fitted.
@@ -39,7 +41,7 @@ When you paste a list of blades, write each weight with a decimal point. A comma
 
 ## What's only tested
 - That allowed work succeeds. Generated shifts do every kind of work on the blades of two rotors, and compare the server with a plain model after each step (src/shift.tests).
-- That a plan gives each waiting blade in turn the closest spare that's left, and then makes as many pairs as the rest allow (src/pairing.tests). That isn't always the fullest rotor that the stock could make. Which pairs it picks, and which way it turns them, have only examples.
+- That a plan has as many partners as any choice of spares could, and then as many new pairs, and that it takes the closest partners whenever those are as full (src/pairing.tests). Plans for 8 slots are compared with a search of every choice, and rotors of up to 120 have to be finished again from the blades that came out of them. Which pairs it picks, and which way it turns them, have only examples.
 - That each rule refuses a bad change (src/state.tests).
 - What the history says, apart from a report of damage.
 - That a blade which an earlier release saved as damaged keeps its note, as its first report.

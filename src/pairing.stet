@@ -6,6 +6,8 @@ import ../share/balance { Imbalance }
 import ../share/measures { Grams, Spare, Tolerance, Weight, are_matched, difference }
 import ../share/rotor_layout { Layout, Slot }
 import ./fitting { Move }
+import ./fullest
+import ./fullest { Fullness }
 import ./matching
 import ./offers
 
@@ -13,16 +15,33 @@ data Pair { lighter: Spare, heavier: Spare }
 
 fn Pair.difference(self) -> Grams { difference(@lighter.weight, @heavier.weight) }
 
-// `spares` are lightest first. A blade that's already fitted is never moved, and those that are
-// waiting for a partner have the first pick of the stock.
+// A blade that's already fitted is never moved. Those that are waiting for a partner get the
+// closest spares, unless another choice would make the rotor fuller.
 pub fn plan(layout: Layout, spares: [Spare]) -> List<Move> {
+  proved require matching.are_distinct(spares) and matching.is_lightest_first(spares)
+  claim is_sound_plan(layout, spares, result)
+  claim leaves_no_partner(layout, spares, result)
+
+  closest = plan_with(layout, spares, Map())
+  full = plan_with(layout, spares, fullest.partners(layout, spares))
+  if fullness(layout, full) > fullness(layout, closest) { full } else { closest }
+}
+
+fn fullness(layout: Layout, moves: [Move]) -> Fullness {
+  partners = moves.count(move => layout.blade_in(layout.opposite(move.slot)) is not none)
+  (partners, (moves.size - partners) / 2)
+}
+
+// The partners have the first pick of the stock. `aims` has the weight that's wanted in any slot
+// where that isn't the opposite blade's.
+fn plan_with(layout: Layout, spares: [Spare], aims: Map<Slot, Weight>) -> List<Move> {
   proved require matching.are_distinct(spares)
   claim is_sound_plan(layout, spares, result)
   claim leaves_no_partner(layout, spares, result)
 
   target = offers.usual_weight(layout, spares) else return []
   var left = copy spares
-  var moves = find_partners(layout, edit left)
+  var moves = find_partners(layout, edit left, aims)
   open_slots = layout.empty_slots().filter(slot => {
     slot < layout.opposite(slot) and layout.blade_in(layout.opposite(slot)) is none
   })
@@ -33,7 +52,9 @@ pub fn plan(layout: Layout, spares: [Spare]) -> List<Move> {
 }
 
 // Takes the partners out of `spares`. A damaged blade gets none, since it's going to be replaced.
-fn find_partners(layout: Layout, edit spares: List<Spare>) -> List<Move> {
+// If the aims are the fullest choice, a slot with none can only match a spare that's meant for a
+// later slot. That one then goes without, so the plan is just as full and leaves the same stock.
+fn find_partners(layout: Layout, edit spares: List<Spare>, aims: Map<Slot, Weight>) -> List<Move> {
   proved require matching.are_distinct(spares)
   claim matching.are_distinct(spares) and are_apart(result)
   claim every spare in spares { (old spares).has(spare) }
@@ -63,7 +84,13 @@ fn find_partners(layout: Layout, edit spares: List<Spare>) -> List<Move> {
     invariant every earlier in slots[..done] { is_served(layout, old spares, moves, earlier) }
 
     across = layout.blade_in(layout.opposite(slot)) else continue
-    spare = matching.closest(spares, across.weight) else break
+    aim = aims.get(slot) else across.weight
+    spare = spares.min_by(
+      it => (
+        not are_matched(it.weight, across.weight, layout.tolerance),
+        difference(it.weight, aim),
+      )
+    ) else break
     if not across.is_damaged() and are_matched(spare.weight, across.weight, layout.tolerance) {
       spares.retain(other => other != spare)
       moves.push(Move { slot, outgoing: none, incoming: spare })

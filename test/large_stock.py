@@ -1,6 +1,7 @@
 #!/usr/bin/env python3
 # Runs the built server at its largest: 10,000 blades, pasted in lists of the longest length, and a
-# rotor with 120 slots. It fills the rotor, repairs it, and checks it again after a restart.
+# rotor with 120 slots. It fills the rotor, pairs it up again from one half, repairs it, and checks
+# it after a restart.
 import contextlib
 import http.cookiejar
 import json
@@ -12,6 +13,7 @@ import uuid
 
 URL = os.environ["URL"]
 ADMIN = {"email": "admin@example.com", "password": "a-long-test-password"}
+NOTES = ["Tip nicked", "Root cracked", "Tip nicked"]
 opener = urllib.request.build_opener(
     urllib.request.ProxyHandler({}),
     urllib.request.HTTPCookieProcessor(http.cookiejar.CookieJar()),
@@ -64,13 +66,24 @@ with server():
 
     rotor_id = call("rotor_set_up/create", name="Largest", slot_count=120, tolerance=0.5)
     call("plans/accept", seen=call("plans/propose", rotor_id=rotor_id))
+
+    # A plan is the most work when 60 blades are waiting for partners.
+    for slot, serial in enumerate(checked_serials(rotor_id)[60:], 61):
+        call("fitting/remove", rotor_id=rotor_id, slot=slot, serial=serial)
+    asked = time.monotonic()
+    plan = call("plans/propose", rotor_id=rotor_id)
+    assert time.monotonic() - asked < 1
+    call("plans/accept", seen=plan)
+
     built = checked_serials(rotor_id)
-    call("damage/report", serial=built[119], note="Cracked")
+    for note in NOTES:
+        call("damage/report", serial=built[119], note=note)
     call("offers/accept", seen=call("offers/advice", rotor_id=rotor_id, slot=120)["offer"])
     repaired = checked_serials(rotor_id)
     assert repaired[119] != built[119] and repaired[:59] == built[:59]
 
 with server():
     assert checked_serials(rotor_id) == repaired
+    assert call("blades/one", serial=built[119])["damage"] == NOTES
     assert len(call("blades/list")) == 10_000
     assert len(call("blades/spares")) == 10_000 - 121
