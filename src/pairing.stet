@@ -32,8 +32,8 @@ fn fullness(layout: Layout, moves: [Move]) -> Fullness {
   (partners, (moves.size - partners) / 2)
 }
 
-// The partners have the first pick of the stock. `aims` has the weight that's wanted in any slot
-// where that isn't the opposite blade's.
+// The partners have the first pick of the stock. Each is the matching spare that's closest to its
+// slot's weight in `aims`, or else to the opposite blade's.
 fn plan_with(layout: Layout, spares: [Spare], aims: Map<Slot, Weight>) -> List<Move> {
   proved require matching.are_distinct(spares)
   claim is_sound_plan(layout, spares, result)
@@ -85,12 +85,11 @@ fn find_partners(layout: Layout, edit spares: List<Spare>, aims: Map<Slot, Weigh
 
     across = layout.blade_in(layout.opposite(slot)) else continue
     aim = aims.get(slot) else across.weight
-    spare = spares.min_by(
-      it => (
-        not are_matched(it.weight, across.weight, layout.tolerance),
-        difference(it.weight, aim),
-      )
-    ) else break
+    spare = spares.min_by(it => {
+      is_too_far = not are_matched(it.weight, across.weight, layout.tolerance)
+      (is_too_far, difference(it.weight, aim))
+    }) else break
+
     if not across.is_damaged() and are_matched(spare.weight, across.weight, layout.tolerance) {
       spares.retain(other => other != spare)
       moves.push(Move { slot, outgoing: none, incoming: spare })

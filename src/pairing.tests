@@ -184,7 +184,7 @@ test "a partly built rotor is made as full as it can be, and by the closest part
 }
 
 // Drawn weights are often too far apart to compete.
-test "so is one whose blades compete for any small stock" {
+test "a rotor whose blades compete for spares is made as full as each small stock allows" {
   set_time_limit(2m)
   waiting = [each(1, 3), each(2, 3, 5), each(0, 4)].map(step => Opening.near(:sound(step)))
   layout = partly_built([waiting[0], waiting[1], each(waiting[2], :neither), :neither])
