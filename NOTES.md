@@ -1,7 +1,7 @@
 # Notes
 
 ## Open questions about the spec
-- **Does every blade fit every rotor?** The spec gives a blade only a serial number and a weight, so it's taken to. An offer has a warning if it would leave the rotor's blades more than a tenth apart in weight, or if it replaces them all with blades that far from the old. A spare that's picked by hand has no such warning.
+None.
 
 ## Rules that always hold
 1. A blade is in one slot at most, and a slot holds one blade at most.
@@ -10,20 +10,23 @@
 4. For a damaged blade, the app offers the spare that's closest in weight to the opposite blade. It offers a matched pair only when no single spare is within tolerance of that blade.
 5. Only an engineer approves a rotor, in their own name, and only when every slot holds an undamaged blade.
 6. An engineer approves the layout that they saw. If it has changed since, they're asked to look again. So is someone who passes or strikes off a blade that has had any work since they saw it.
-7. Any change to a rotor's blades cancels its approval. So does a report of damage to one of them, or a new tolerance. Undoing the change doesn't bring the approval back. Otherwise an approval only ends if an engineer withdraws it.
+7. Any change to a rotor's blades cancels its approval. So does a report of damage to one of them, a new part number for one, a new tolerance, or a new list of the part numbers that it takes. Undoing the change doesn't bring the approval back. Otherwise an approval only ends if an engineer withdraws it.
 8. No role can both fit blades and approve a rotor.
 9. Every change to a rotor, or to a blade in it, is in that rotor's history, and every change to a blade is in its own. Nobody can rewrite the history, or add to it in someone else's name.
 10. Nobody sees or changes a blade or a rotor until an admin has let them in.
 11. No report of damage is dropped, and nobody passes a blade without having been shown every report on it.
 12. If the spares can finish a rotor that has no damaged blade, without moving a fitted one, "Pair up from stock" finishes it.
+13. A rotor never holds a blade that it doesn't take, whatever is changed and in whatever order. A rotor with a list of part numbers takes only blades that have one of them, and one with no list takes any blade.
+14. Spares that a rotor doesn't take make no difference to its offers or plans. Wherever a rule about those says "spare" or "stock", here or in SPEC.md, it means only the spares that the rotor takes.
 
 ### Who may do what
 | | Waiting | Technician | Engineer | Admin |
 |-|-|-|-|-|
 | See the rotors, the blades and the history | | yes | yes | yes |
-| Register and reweigh blades, and report damage | | yes | yes | yes |
+| Register blades, with or without a part number, reweigh them, and report damage | | yes | yes | yes |
 | Fit and remove blades | | yes | | yes |
 | Set up, edit and delete rotors | | | yes | yes |
+| Set, change or clear a registered blade's part number | | | yes | yes |
 | Pass a damaged blade as sound, or strike one off the register | | | yes | yes |
 | Approve a rotor, or withdraw an approval | | | yes | |
 | Let people in, give roles, and see email addresses | | | | yes |
@@ -31,6 +34,15 @@
 ## Other rules
 - Weights are in grams, to two decimal places, and at most 100 kg.
 - A serial number has up to 32 letters, digits and the marks `- . / _`, and starts with a letter or a digit. It's saved in capitals, so `fb-1` and `FB-1` are the same blade.
+- A blade has one part number, or none. It's written and saved just as a serial number is. The one that's given with a pasted list goes to every line, and the form for one blade keeps it for the next. A blade that's registered again has whatever is given then.
+- A part number can be changed on the blade's screen, even if the blade is damaged, or for up to 1,000 blades at once by pasting their serial numbers, one to a line. Blank lines and repeats are ignored, and don't count toward the 1,000. The list is done whole or not at all, and a refusal names the first blade that's unknown or can't be changed. A blank part number clears theirs.
+- A fitted blade's part number can only be changed if its rotor would still take it. Each change is in the history with the old and new numbers.
+- A rotor lists up to 8 different part numbers, and order and repeats don't matter. Blades that have them may be mixed freely, even in opposite slots.
+- A new list is refused if the rotor would no longer take a blade that's in it, damaged or not, and the refusal names one such blade and its slot. Otherwise the history has both lists.
+- Saving a list or a part number that's unchanged records nothing, and keeps the approval.
+- Fitting a blade that the rotor doesn't take is refused, saying what it takes, and picking by hand lists only the spares that it takes. When nothing fits, the message gives the part numbers that would do.
+- A blade's part number is on its screen, in the slot's panel, in offers and plans, and in the list of blades, which can be searched and filtered by it, including for none. A rotor's screen shows its list, or "Takes any blade", and how many spares it takes.
+- Blades that were saved before there were part numbers have none, and rotors have no list.
 - A rotor has an even number of slots, from 2 to 120, which can't be changed. They're numbered clockwise from the top. A rotor can't be given another's name, even in a different case, with more spaces or with invisible marks.
 - Each rotor has a tolerance in grams, which an engineer sets. A difference of exactly the tolerance is allowed. A fitting that would exceed it is refused, and not just flagged.
 - A spare is an undamaged blade that's in no slot.
@@ -43,6 +55,7 @@
 - The pair that's offered is the one that's nearest in weight to the opposite blade, going by whichever of its two is farther. Of two that are equally near, it's the better matched. With no opposite blade, it goes by the damaged one, or else by the rotor's median, or else by the stock's.
 - If the opposite blade is damaged too, a single spare is still offered if one matches it. The offer says that taking the opposite blade out first gets a pair instead.
 - A damaged blade with an empty opposite is offered a pair or nothing, since a single spare would have no partner.
+- An offer or a plan has a warning if it would leave the rotor's blades more than a tenth apart in weight, or if it replaces them all with blades that far from the old, whatever their part numbers. A spare that's picked by hand has no such warning.
 - An offer reserves nothing, so two slots may be offered the same spare. Whoever accepts first gets it.
 - A pair goes in all at once or not at all, and the sound blade that it replaces becomes a spare.
 - "Pair up from stock" fills only empty slots, and gives a damaged blade no partner. First it partners as many of the sound blades that have an empty opposite as any choice of spares could. Of the choices that do so, it takes one that fits the most new pairs.
@@ -54,4 +67,4 @@
 - Two people may share a name, and the history can't tell them apart.
 - Withdrawing an approval takes a reason, which the whole team can read.
 - A pasted list has up to 1,000 blades, and is registered whole or not at all. A line's cells are parted by tabs if it has any, or else by semicolons, commas or spaces, in that order. A weight has no thousands mark or exponent, and up to two decimals after a point. So the line `4512,30` is blade 4512, of 30 g.
-- Sample data is only offered to an admin, and only while there are no rotors or blades.
+- Sample data is only offered to an admin, and only while there are no rotors or blades. Each sample rotor has its own part number, as do its blades and spares.
