@@ -28,7 +28,7 @@ pub fn tidy_serial(typed: Str) -> Text { typed.trim().upper_ascii() }
 pub type Tolerance = Grams where 0 <= it <= 1_000, "Enter a tolerance from 0 to 1,000 grams."
 
 // A blade that could be fitted.
-pub data Spare { key serial: Text, weight: Weight }
+pub data Spare { key serial: Text, weight: Weight, part_number: Text? = none }
 
 pub fn difference(a: Weight, b: Weight) -> Grams {
   claim result >= 0 and (a + result == b or b + result == a)

@@ -28,6 +28,7 @@ pub fn angle_of(slot: Slot, slot_count: SlotCount) -> F64 {
 pub data Fitted {
   serial: Text,
   weight: Weight,
+  part_number: Text? = none,
   damage: List<Text>,
   fitted_by: Text,
   fitted_at: Moment,

@@ -53,6 +53,8 @@ fieldset[name=code] { display: contents }
 .slot-panel > .row:first-child { --gap: 0.25rem }
 .slot-panel h2 { min-width: 4.25rem; text-align: center }
 .serial { font-family: var(--font-mono, ui-monospace, monospace); font-size: 0.93em; overflow-wrap: anywhere }
+.part-number { overflow-wrap: anywhere }
+span.part-number { display: block; color: var(--muted-foreground); font-size: 0.875em }
 .facing { display: grid; grid-template-columns: repeat(2, minmax(0, 1fr)); gap: 0.75rem }
 .tile { display: grid; align-content: start; justify-items: start; gap: 0.1rem; padding: 0.7rem 0.85rem; border: 1px solid transparent; border-radius: var(--radius); background: var(--muted) }
 .tile > small { color: var(--muted-foreground) }

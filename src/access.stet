@@ -70,7 +70,7 @@ pub fn State.place_of(self, _member: Member, serial: Str) -> Place? {
 pub fn State.spares(self, _member: Member) -> List<Spare> {
   claim matching.is_lightest_first(result) and matching.are_distinct(result)
 
-  // They're just the undamaged blades that are in no slot, with the weights that are registered.
+  // They're just the undamaged blades that are in no slot, as they're registered.
   claim every spare in result { @is_spare(spare) }
   claim every spare: Spare {
     if @is_spare(spare) { result.has(spare) }
@@ -81,12 +81,12 @@ pub fn State.spares(self, _member: Member) -> List<Spare> {
   for done, (serial, blade) in stock {
     invariant every (earlier, row) in stock[..done] {
       if not row.is_damaged() and @is_in_no_slot(earlier) {
-        spares.has(Spare { serial: earlier, weight: row.weight })
+        spares.has(Spare { serial: earlier, weight: row.weight, part_number: row.part_number })
       }
     }
 
     if not blade.is_damaged() and @is_in_stock(serial) {
-      spares.push(Spare { serial, weight: blade.weight })
+      spares.push(Spare { serial, weight: blade.weight, part_number: blade.part_number })
     }
   }
 
@@ -105,7 +105,8 @@ spec fn State.is_in_no_slot(self, serial: Str) -> Bool {
 }
 
 pub spec fn State.is_spare(self, spare: Spare) -> Bool {
-  @blades.row(spare.serial) == Blade { weight: spare.weight, damage: [] }
+  @blades.row(spare.serial)
+      == Blade { weight: spare.weight, damage: [], part_number: spare.part_number }
     and @is_in_no_slot(spare.serial)
 }
 

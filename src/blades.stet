@@ -3,7 +3,8 @@ import calls { Edit, Seen }
 import fields
 import server/backend { Tx, User }
 import ../share/measures { Spare, TypedSerial, Weight, tidy_serial }
-import ./state { Blade, Member, Note, State }
+import ../share/parts { TypedPartNumber, tidy_part_number }
+import ./state { Blade, Event, Member, Note, State }
 import ./weigh_list
 
 // A damaged blade counts as damaged even while it's in a slot.
@@ -18,6 +19,7 @@ pub Position is fields.Fields
 pub data ShownBlade {
   key serial: Text,
   weight: Weight,
+  part_number: Text?,
   status: Status,
   damage: List<Note>,
   position: Position?,
@@ -40,7 +42,7 @@ export query one(user: User, db: State, serial: Text) -> ShownBlade {
 export query spares(user: User, db: State) -> List<Spare> { db.spares(state.member(user)) }
 
 pub fn show(db: State, member: Member, serial: Str) -> ShownBlade {
-  Blade { weight, damage } = db.blade(member, serial)
+  Blade { weight, damage, part_number } = db.blade(member, serial)
   position = db.place_of(member, serial).map(((rotor_id, slot)) => {
     Position { rotor_id, rotor_name: db.rotor(member, rotor_id).name, slot }
   })
@@ -48,6 +50,7 @@ pub fn show(db: State, member: Member, serial: Str) -> ShownBlade {
   ShownBlade {
     serial,
     weight,
+    part_number,
     status: status_of(not damage.is_empty(), position is not none),
     damage,
     position,
@@ -61,21 +64,38 @@ table status_of(is_damaged: Bool, is_fitted: Bool) -> Status {
   false | false => :spare
 }
 
-export mutation register(edit db: State, edit tx: Tx, serial: TypedSerial, weight: Weight) {
-  add(edit db, edit tx, [Spare { serial: tidy_serial(serial), weight }], "serial")
+export mutation register(
+  edit db: State,
+  edit tx: Tx,
+  serial: TypedSerial,
+  weight: Weight,
+  part_number: TypedPartNumber? = none,
+) {
+  add(
+    edit db,
+    edit tx,
+    [Spare { serial: tidy_serial(serial), weight }],
+    tidy_part_number(part_number),
+    "serial",
+  )
 }
 
 // Registers every blade in a pasted list, or else none of them. Returns how many there were.
-export mutation register_list(edit db: State, edit tx: Tx, text: Text) -> Int {
+export mutation register_list(
+  edit db: State,
+  edit tx: Tx,
+  text: Text,
+  part_number: TypedPartNumber? = none,
+) -> Int {
   _ = state.permit(tx, :record)
   listed = weigh_list.parse(text)
-  add(edit db, edit tx, listed, "text")
+  add(edit db, edit tx, listed, tidy_part_number(part_number), "text")
   listed.size
 }
 
 // A blade that was struck off while damaged comes back damaged. `field` is where the form shows a
 // refusal.
-fn add(edit db: State, edit tx: Tx, listed: [Spare], field: Str) {
+fn add(edit db: State, edit tx: Tx, listed: [Spare], part_number: Text?, field: Str) {
   member = state.permit(tx, :record)
   damages = listed.map(spare => db.past_damage(member, spare.serial))
   for at, spare in listed {
@@ -87,10 +107,14 @@ fn add(edit db: State, edit tx: Tx, listed: [Spare], field: Str) {
     }
 
     spec before = db
-    db.put_blade(spare.serial, Blade { weight: spare.weight, damage: damages[at] })
-    db.record(edit tx, :registered(spare.weight), serial: spare.serial)
+    db.put_blade(spare.serial, Blade { weight: spare.weight, damage: damages[at], part_number })
+    db.record(edit tx, registration(spare.weight, part_number), serial: spare.serial)
     proof state.records_add_up(old db, before, db)
   }
+}
+
+fn registration(weight: Weight, part_number: Text?) -> Event {
+  if part_number is some(number) { :registered_as(weight, number) } else { :registered(weight) }
 }
 
 export mutation reweigh(edit db: State, edit tx: Tx, serial: Text, change: Edit<Weight>) -> Weight {
@@ -127,6 +151,7 @@ fn check_is_in_stock(db: State, member: Member, serial: Str) {
 pub spec fn is_saved_blade(db: State, shown: ShownBlade) -> Bool {
   db.blade_row(shown.serial) is some(blade)
     and shown.weight == blade.weight
+    and shown.part_number == blade.part_number
     and shown.damage == blade.damage
     and shown.revision == db.revision_of_blade(shown.serial)
 }

@@ -28,7 +28,7 @@ test "a mistake in a new blade is explained, and what was typed stays" with scen
     tab.click("Register")
     expect tab.is_visible("1 blade registered") and tab.is_focused(css("[name=serial]"))
     tab.click("Done")
-    expect tab.texts(css("tbody td")) == ["FB-1", "4512.30", "Spare", "In stock", ""]
+    expect tab.texts(css("tbody td")) == ["FB-1", "None", "4512.30", "Spare", "In stock", ""]
   })
 }
 
@@ -64,8 +64,8 @@ test "the register counts each blade once, and says where it is" with scenarios,
     expect tab.texts(css(".stats dt")) == ["Registered", "Spare", "Fitted", "Damaged"]
     expect tab.texts(css(".stats dd")) == ["6", "1", "3", "2"]
     cells = tab.texts(css("tbody td"))
-    expect cells[5..10] == ["B", "110.00", "Damaged", "Rig A, slot 2", "Cracked"]
-    expect cells[10..15] == ["C", "100.40", "Fitted", "Rig A, slot 3", ""]
+    expect cells[6..12] == ["B", "None", "110.00", "Damaged", "Rig A, slot 2", "Cracked"]
+    expect cells[12..18] == ["C", "None", "100.40", "Fitted", "Rig A, slot 3", ""]
     tab.type(css("input[type=search]"), "cracked")
     expect becomes_true(2s, () => tab.texts(css("tbody .serial")) == ["B", "F"])
     tab.click("F")
@@ -93,7 +93,7 @@ test "a blade is damaged, passed, reweighed and struck off from its screen"
     tab.click("Reweigh")
     tab.type("Weight in grams", "79.85")
     tab.click("Save")
-    expect tab.texts(css(".stats dd")) == ["79.85 g", "In stock"]
+    expect tab.texts(css(".stats dd")) == ["79.85 g", "None", "In stock"]
     expect sentences(tab) == [
       "P/7 was reweighed at 79.85 g, from 80.00 g.",
       "P/7 was passed as sound.",
@@ -169,5 +169,103 @@ test "no decision on a blade is taken from before any work on it, even if that w
           and e.kind is :invalid
       }
     }
+  })
+}
+
+// ## Part numbers
+
+test "a pasted list's part number is tidied, and goes to every line" with scenarios, test_tabs {
+  play(() => {
+    shop = empty_rig()
+    tab = shop.tess.open_tab("/blades")
+    tab.click("Register blades")
+    tab.click("Paste a list")
+    tab.type("Serial numbers and weights", "P-1 100\nP-2 100.5")
+    tab.type(css("[name=part_number]"), "FAN A")
+    tab.click("Register all")
+    expect tab.has_text(css(".field-error"), "Enter up to 32 letters, digits and the marks")
+    expect shop.blade("P-1") fails e and e.kind is :not_found
+    tab.type(css("[name=part_number]"), " fan-a ")
+    tab.click("Register all")
+    expect shop.blade("P-1").part_number == "FAN-A" and shop.blade("P-2").part_number == "FAN-A"
+    expect shop.tess.send(Server.blades.register_list("P-3 100 FAN-A")) fails e
+      and e.message.starts_with("Line 1: Write a serial number and a weight")
+  })
+}
+
+test "a blade that's registered again has the part number that's given then, and its damage"
+    with scenarios, test_tabs {
+  play(() => {
+    shop = empty_rig()
+    shop.register([("P-1", 100)], part_number: "FAN-A")
+    shop.damage("P-1")
+    expect shop.blade("P-1").part_number == "FAN-A"
+    shop.eve.send(Server.blades.strike_off(Seen.of(shop.blade("P-1"))))
+    given: Text? = each("NOISE", none)
+    shop.register([("P-1", 100)], part_number: given)
+    expect shop.blade("P-1").part_number == given and shop.blade("P-1").status == :damaged
+
+    tab = shop.tess.open_tab("/blades/P-1")
+    expect tab.texts(css(".stats dd")) == ["100.00 g", given else "None", "In stock"]
+    expect sentences(tab)[3] == "P-1 was registered at 100.00 g, with the part number FAN-A."
+  })
+}
+
+test "the form for one blade keeps the part number for the next" with scenarios, test_tabs {
+  play(() => {
+    tess = technician()
+    tab = tess.open_tab("/blades")
+    tab.click("Register blades")
+    for (serial, typed) in [
+      ("A", some("fan")), ("B", none), ("C", none), ("D", some(" ")), ("E", none),
+    ] {
+      tab.type(css("[name=serial]"), serial)
+      tab.type("Weight in grams", "100")
+      if typed is some(number) { tab.type(css("[name=part_number]"), number) }
+      tab.click("Register")
+      expect tab.value(css("[name=serial]")) == "" and tab.value("Weight in grams") == ""
+    }
+
+    expect tess.send(Server.blades.list()).map(blade => blade.part_number else "-")
+      == ["FAN", "FAN", "FAN", "-", "-"]
+  })
+}
+
+test "the register is searched and filtered by part number, or for none" with scenarios, test_tabs {
+  play(() => {
+    shop = empty_rig()
+    shop.register([("E", 90), ("F", 91)], part_number: "NOISE")
+    shop.register([("G", 92)], part_number: "NONE")
+    tab = shop.tess.open_tab("/blades")
+    expect tab.texts(css("tbody td"))[24..27] == ["E", "NOISE", "90.00"]
+    tab.type(css("input[type=search]"), "noise")
+    expect becomes_true(2s, () => tab.texts(css("tbody .serial")) == ["E", "F"])
+    tab.type(css("input[type=search]"), "none")
+    expect becomes_true(2s, () => tab.texts(css("tbody .serial")) == ["A", "B", "C", "D", "G"])
+
+    tab.visit("/blades")
+    tab.click("Filter by Part number")
+    tab.click("None")
+    expect tab.texts(css("tbody .serial")) == ["A", "B", "C", "D"]
+    tab.click("NOISE")
+    tab.reload()
+    expect tab.texts(css("tbody .serial")) == ["A", "B", "C", "D", "E", "F"]
+    tab.click("Filter by Part number (2)")
+    tab.click("None")
+    expect tab.texts(css("tbody .serial")) == ["E", "F"]
+  })
+}
+
+test "a slot's panel, an offer and a plan show each blade's part number" with scenarios, test_tabs {
+  play(() => {
+    shop = empty_rig()
+    shop.register([("E", 90)], part_number: "FAN-A")
+    shop.register([("F", 90.5)], part_number: "FAN-B")
+    shop.fit(1, "E")
+    tab = shop.tess.open_tab("/rotors/{shop.rotor_id}?slot=3")
+    expect tab.texts(css(".tile .part-number")) == ["FAN-A"]
+    expect tab.texts(css(".offer .part-number")) == ["FAN-B"]
+    tab.click("Pair up from stock")
+    expect tab.texts(css("dialog .moves .part-number")) == ["FAN-B"]
   })
 }

@@ -77,6 +77,7 @@ fn show_blade(db: State, member: Member, rotor_id: Str, slot: Slot) -> Fitted? {
   Fitted {
     serial: fitting.serial,
     weight: blade.weight,
+    part_number: blade.part_number,
     damage: blade.damage,
     fitted_by: account.name_of(db, fitting.fitted_by),
     fitted_at: fitting.fitted_at,
@@ -105,5 +106,6 @@ spec fn is_saved_blade(db: State, rotor_id: Str, slot: Int, shown: Fitted?) -> B
   saved = db.blade_in(rotor_id, slot)
   shown?.serial == db.serial_in(rotor_id, slot)
     and shown?.weight == saved?.weight
+    and shown?.part_number == saved?.part_number
     and shown?.damage == saved?.damage
 }

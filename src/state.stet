@@ -27,7 +27,7 @@ pub type Note = Text
   where not it.is_blank() and it.char_count() <= 300, "Enter a note of up to 300 characters."
 
 // `damage` has every report since the blade was last passed, oldest first.
-pub data Blade { weight: Weight, damage: List<Note> = [] }
+pub data Blade { weight: Weight, damage: List<Note> = [], part_number: Text? = none }
 
 pub Blade is store.Row {
   version = 2
@@ -78,6 +78,7 @@ pub FittingIndexes is store.Indexes<Place, Fitting> {
 
 pub type Event =
   | registered(Weight)
+  | registered_as(weight: Weight, part_number: Text)
   | reweighed(was: Weight, now: Weight)
   | damaged(Note)
   | passed

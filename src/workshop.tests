@@ -30,8 +30,10 @@ pub fn full_rig() -> Workshop {
   shop
 }
 
-pub fn Workshop.register(self, stock: [(Str, Weight)]) {
-  for (serial, weight) in stock { @tess.send(Server.blades.register(serial, weight)) }
+pub fn Workshop.register(self, stock: [(Str, Weight)], part_number: Text? = none) {
+  for (serial, weight) in stock {
+    @tess.send(Server.blades.register(serial, weight, part_number))
+  }
 }
 
 pub fn Workshop.fit(self, slot: Slot, serial: Str) {

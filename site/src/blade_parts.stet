@@ -7,6 +7,10 @@ import ./layout { Field, FormButtons }
 
 pub view BladeLink(serial: Str) { <a class="serial" href="/blades/{serial}">{serial}</a> }
 
+pub view PartNumber(number: Text?) {
+  if number is some(shown) { <span class="part-number">{shown}</span> }
+}
+
 pub view PositionLink(position: Position?) {
   if position is some(place) {
     <a href="/rotors/{place.rotor_id}?slot={place.slot}">"{place.rotor_name}, slot {place.slot}"</a>

@@ -35,6 +35,16 @@ view BladeScreen(serial: Text) at "/blades/{serial}" in Shell {
   }
   <dl class="stats">
     <div><dt>"Weight"</dt><dd>"{@blade.weight} g"</dd></div>
+    <div>
+      <dt>"Part number"</dt>
+      <dd class="part-number">
+        if @blade.part_number is some(number) {
+          {number}
+        } else {
+          <span class="muted">"None"</span>
+        }
+      </dd>
+    </div>
     <div><dt>"Where"</dt><dd><PositionLink position={@blade.position}/></dd></div>
   </dl>
   <section>

@@ -50,17 +50,24 @@ view BladesScreen(
   if @is_adding { <RegisterDialog on.close={@is_adding = false}/> }
 }
 
+// The table can't search or filter for a blank, so its rows have this in place of one. A real part
+// number is all in capitals.
+const no_part_number = "None"
+
 view BladesTable(listed: List<ShownBlade>, query: Query, on.query: Query) {
+  live rows = listed.map(it => ShownBlade { ..it, part_number: it.part_number else no_part_number })
   live statuses = Status.all.map(it => FilterOption { value: it.name, label: status_label(it) })
+  live part_numbers = part_number_options(listed)
   live columns = [
     data_table.column("serial", "Serial number"),
+    data_table.column("part_number", "Part number", options: @part_numbers),
     data_table.column("weight", "Weight (g)"),
     data_table.column("status", "Status", options: @statuses),
     data_table.column("position.rotor_name", "Where"),
     data_table.column("damage", "Damage", cell_class: "wrap"),
   ]
   live table = data_table.table(
-    listed,
+    @rows,
     blade => blade.serial,
     @columns,
     query,
@@ -72,6 +79,9 @@ view BladesTable(listed: List<ShownBlade>, query: Query, on.query: Query) {
     view cell(blade, field) {
       match field {
         "serial" => <BladeLink serial={blade.serial}/>
+        "part_number" if blade.part_number == no_part_number => <span class="muted">
+          {no_part_number}
+        </span>
         "status" => <BladeBadge status={blade.status}/>
         "position.rotor_name" => <PositionLink position={blade.position}/>
         "damage" => <DamageReports notes={blade.damage} prefix=""/>
@@ -79,4 +89,9 @@ view BladesTable(listed: List<ShownBlade>, query: Query, on.query: Query) {
       }
     }
   </DataTable>
+}
+
+fn part_number_options(listed: [ShownBlade]) -> List<FilterOption> {
+  numbers = Set.of(listed.filter_map(blade => blade.part_number)).into_list().sorted()
+  ([Text(no_part_number)] + numbers).map(number => FilterOption { value: number, label: number })
 }

@@ -45,6 +45,9 @@ pub view HistoryList(topic: Topic) {
 view Sentence(entry: ShownEntry) {
   match entry.event {
     :registered(weight) => { <Blade entry={entry}/>" was registered at {weight} g." }
+    :registered_as(weight, part_number) => {
+      <Blade entry={entry}/>" was registered at {weight} g, with the part number {part_number}."
+    }
     :reweighed(was, now) => {
       <Blade entry={entry}/>" was reweighed at {now} g, from {was} g."
     }
@@ -85,7 +88,7 @@ view Rotor(entry: ShownEntry) {
 
 view EventIcon(event: Event) {
   match event {
-    :registered(_) | :reweighed(_, _) => <Icon name={icons.weight}/>
+    :registered(_) | :registered_as(_, _) | :reweighed(_, _) => <Icon name={icons.weight}/>
     :damaged(_) => <Icon name={icons.triangle_alert} class="danger"/>
     :passed => <Icon name={icons.check}/>
     :struck_off | :deleted => <Icon name={icons.trash_2}/>

@@ -1,7 +1,7 @@
 // The blades that an offer or a plan would fit.
 import ../../share/rotor_layout { Fitted, Layout }
 import ../../src/fitting { Move }
-import ./blade_parts { BladeLink }
+import ./blade_parts { BladeLink, PartNumber }
 
 pub view MoveList(layout: Layout, moves: [Move]) {
   <ul class="moves">
@@ -14,6 +14,7 @@ pub view MoveList(layout: Layout, moves: [Move]) {
             " → "
           }
           <BladeLink serial={move.incoming.serial}/>
+          <PartNumber number={move.incoming.part_number}/>
         </span>
         <strong>"{move.incoming.weight} g"</strong>
       </li>
@@ -24,8 +25,8 @@ pub view MoveList(layout: Layout, moves: [Move]) {
   }
 }
 
-// The register doesn't know one kind of blade from another, and two that were made for a different
-// rotor still match each other.
+// A rotor with no list takes any blade, and two that were made for a different rotor still match
+// each other.
 fn weight_warning(layout: Layout, moves: [Move]) -> Str? {
   fitted = layout.fitted()
   staying = fitted.filter(blade => moves.all(move => move.outgoing != blade.serial))

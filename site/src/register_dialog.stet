@@ -38,6 +38,7 @@ pub view RegisterDialog(on.close) {
 // This stays open after each blade, since they're usually weighed in batches.
 view OneBladeForm(on.close) {
   var saved_count = 0
+  var part_number = ""
 
   <form
     on.submit={
@@ -56,6 +57,13 @@ view OneBladeForm(on.close) {
       autofocus
     />
     <Field label="Weight in grams" name="weight" required inputmode="decimal" autocomplete="off"/>
+    <Field
+      label="Part number"
+      hint="Optional. It's kept for the next blade."
+      name="part_number"
+      value={edit @part_number}
+      autocomplete="off"
+    />
     <footer>
       <p role="status" class="success tally">
         if @saved_count > 0 { "{@saved_count.with_noun("blade", "blades")} registered" }
@@ -88,6 +96,12 @@ view PasteForm(on.close) {
         "Put each blade on a line, with its weight in grams. Two columns from a spreadsheet will do."
       </small>
     </div>
+    <Field
+      label="Part number"
+      hint="Optional. Every blade in the list gets it."
+      name="part_number"
+      autocomplete="off"
+    />
     <FormButtons submit="Register all" on.cancel={on.close()}/>
   </form>
 }

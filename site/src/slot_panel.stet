@@ -7,7 +7,7 @@ import ../../share/rotor_layout { Fitted, Layout, Slot }
 import ../../src/fitting
 import ../../src/rotors { ShownRotor }
 import ../../src/state { Action }
-import ./blade_parts { BladeLink, DamageButton, DamageDialog, DamageReports }
+import ./blade_parts { BladeLink, DamageButton, DamageDialog, DamageReports, PartNumber }
 import ./offer_card { OfferCard }
 import ./spare_picker { SparePicker }
 
@@ -69,6 +69,7 @@ view BladeTile(heading: Str, fitted: Fitted?) {
     if fitted is some(blade) {
       <strong>"{blade.weight} g"</strong>
       <BladeLink serial={blade.serial}/>
+      <PartNumber number={blade.part_number}/>
       <DamageReports notes={blade.damage}/>
     } else {
       <strong>"Empty"</strong>
