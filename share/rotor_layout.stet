@@ -1,5 +1,6 @@
 // A rotor's slots and the blades in them, as the server sends them to the page.
 import ./measures { Grams, Tolerance, Weight, difference }
+import ./parts { PartList }
 
 pub const max_slots = 120
 
@@ -37,7 +38,12 @@ pub data Fitted {
 pub fn Fitted.is_damaged(self) -> Bool { not @damage.is_empty() }
 
 // `blades` has an item for each slot, which is none if that's empty.
-pub data Layout { slot_count: SlotCount, tolerance: Tolerance, blades: List<Fitted?> }
+pub data Layout {
+  slot_count: SlotCount,
+  tolerance: Tolerance,
+  takes: PartList = [],
+  blades: List<Fitted?>,
+}
 
 pub fn Layout.slot_numbered(self, number: Int) -> Slot? {
   if 1 <= number <= @slot_count { number } else { none }

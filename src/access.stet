@@ -66,26 +66,26 @@ pub fn State.place_of(self, _member: Member, serial: Str) -> Place? {
   @fittings.find(it => it.serial, serial)?.0
 }
 
-// The blades that could be fitted, with the lightest first.
-pub fn State.spares(self, _member: Member) -> List<Spare> {
+// The blades that could be fitted in a rotor that has this list, with the lightest first.
+pub fn State.spares(self, _member: Member, takes: [Text]) -> List<Spare> {
   claim matching.is_lightest_first(result) and matching.are_distinct(result)
 
-  // They're just the undamaged blades that are in no slot, as they're registered.
-  claim every spare in result { @is_spare(spare) }
+  // They're just the undamaged blades that it takes and that are in no slot, as they're registered.
+  claim every spare in result { @is_spare(spare) and is_taken(spare.part_number, takes) }
   claim every spare: Spare {
-    if @is_spare(spare) { result.has(spare) }
+    if @is_spare(spare) and is_taken(spare.part_number, takes) { result.has(spare) }
   }
 
   var spares = List<Spare>()
   stock = @blades.all().to_list()
   for done, (serial, blade) in stock {
     invariant every (earlier, row) in stock[..done] {
-      if not row.is_damaged() and @is_in_no_slot(earlier) {
+      if not row.is_damaged() and is_taken(row.part_number, takes) and @is_in_no_slot(earlier) {
         spares.has(Spare { serial: earlier, weight: row.weight, part_number: row.part_number })
       }
     }
 
-    if not blade.is_damaged() and @is_in_stock(serial) {
+    if not blade.is_damaged() and is_taken(blade.part_number, takes) and @is_in_stock(serial) {
       spares.push(Spare { serial, weight: blade.weight, part_number: blade.part_number })
     }
   }

@@ -39,7 +39,11 @@ export query one(user: User, db: State, serial: Text) -> ShownBlade {
   show(db, state.member(user), tidy_serial(serial))
 }
 
-export query spares(user: User, db: State) -> List<Spare> { db.spares(state.member(user)) }
+// Only those that the rotor takes.
+export query spares(user: User, db: State, rotor_id: Text) -> List<Spare> {
+  member = state.member(user)
+  db.spares(member, db.rotor(member, rotor_id).takes)
+}
 
 pub fn show(db: State, member: Member, serial: Str) -> ShownBlade {
   Blade { weight, damage, part_number } = db.blade(member, serial)

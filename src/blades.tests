@@ -2,7 +2,8 @@ import test_tabs { css }
 import server/scenarios { becomes_true }
 import ./history { sentences }
 import ./main { play }
-import ./people { technician }
+import ./people { engineer, technician }
+import ./rotor_set_up
 import ./workshop { Workshop, empty_rig, full_rig }
 import ./damage
 
@@ -12,7 +13,8 @@ test "a serial number is registered once, however it's typed" with scenarios {
     ann.send(Server.blades.register(" fb-1 ", 4512.3))
     expect ann.send(Server.blades.register("FB-1", 4000)) fails e
       and e.message == "FB-1 is already in the register."
-    expect ann.send(Server.blades.spares()) == [Spare { serial: "FB-1", weight: 4512.3 }]
+    rotor_id = engineer().send(Server.rotor_set_up.create("Rig A", 2, 1))
+    expect ann.send(Server.blades.spares(rotor_id)) == [Spare { serial: "FB-1", weight: 4512.3 }]
   })
 }
 

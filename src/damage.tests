@@ -15,7 +15,8 @@ test "a damaged blade isn't a spare, and can't be fitted until an engineer passe
   play(() => {
     shop = empty_rig()
     shop.damage("A")
-    expect shop.tess.send(Server.blades.spares()).map(spare => spare.serial) == ["C", "D", "B"]
+    expect shop.tess.send(Server.blades.spares(shop.rotor_id)).map(spare => spare.serial)
+      == ["C", "D", "B"]
     expect shop.fit(1, "A") fails e and e.message == "A is damaged, so it can't be fitted."
 
     passing = Server.damage.pass_as_sound(Seen.of(shop.blade("A")))
@@ -160,7 +161,7 @@ test "a blade that's struck off comes back with every report, even after a resta
     expect reports_on_screen(shop.eve.open_tab("/blades/A"))
       == ["Damaged: Tip nicked", "Damaged: Root cracked"]
     expect shop.blade("A").status == :damaged
-    expect shop.tess.send(Server.blades.spares()).all(spare => spare.serial != "A")
+    expect shop.tess.send(Server.blades.spares(shop.rotor_id)).all(spare => spare.serial != "A")
   })
 }
 

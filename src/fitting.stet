@@ -3,10 +3,11 @@
 import calls { Seen }
 import server/backend { Tx }
 import ../share/measures { Spare, Weight, are_matched, difference }
+import ../share/parts { describe_blade, describe_list, is_taken }
 import ../share/rotor_layout { Slot, opposite }
 import ./rotors
 import ./rotors { Revision }
-import ./state { Fitting, Member, Rotor, State }
+import ./state { Blade, Fitting, Member, Rotor, State }
 
 // Putting a spare in a slot, in place of the blade that's there, if any.
 pub data Move { slot: Slot, outgoing: Text?, incoming: Spare }
@@ -105,9 +106,10 @@ fn put_in(edit db: State, edit tx: Tx, rotor_id: Str, slot: Slot, serial: Str) {
     fail calls.invalid("Slot {slot} already holds {other.serial}.")
   }
 
-  weight = weight_of_spare(db, member, serial)
+  blade = spare_blade(db, member, serial)
+  check_is_taken(rotor, serial, blade.part_number)
   if db.fitting(member, rotor_id, opposite(slot, rotor.slot_count)) is some(across) {
-    check_match(rotor, serial, weight, across.serial, db.blade(member, across.serial).weight)
+    check_match(rotor, serial, blade.weight, across.serial, db.blade(member, across.serial).weight)
   }
 
   db.put_fitting(rotor_id, slot, Fitting { serial, fitted_by: tx.user_id, fitted_at: tx.now })
@@ -131,7 +133,7 @@ fn take_out(edit db: State, edit tx: Tx, rotor_id: Str, slot: Slot) {
   db.cancel_approval(edit tx, rotor_id)
 }
 
-fn weight_of_spare(db: State, member: Member, serial: Str) -> Weight {
+fn spare_blade(db: State, member: Member, serial: Str) -> Blade {
   blade = db.blade(member, serial)
   if blade.is_damaged() {
     fail calls.invalid("{serial} is damaged, so it can't be fitted.")
@@ -141,7 +143,14 @@ fn weight_of_spare(db: State, member: Member, serial: Str) -> Weight {
     fail calls.invalid("{serial} is already in slot {slot} of {db.rotor(member, rotor_id).name}.")
   }
 
-  blade.weight
+  blade
+}
+
+fn check_is_taken(rotor: Rotor, serial: Str, part_number: Text?) {
+  if is_taken(part_number, rotor.takes) { return }
+  fail calls.invalid(
+    "{describe_blade(serial, part_number)}, and {rotor.name} takes {describe_list(rotor.takes)}."
+  )
 }
 
 fn check_match(rotor: Rotor, serial: Str, weight: Weight, other_serial: Str, other_weight: Weight) {

@@ -1,7 +1,8 @@
 // What has to be true of the blades in a rotor, whoever changes them. rules.stet applies these.
 part of state
 
-// An approval covers which blade is in each slot, the state of each blade, and the tolerance.
+// An approval covers which blade is in each slot, the state of each blade, the tolerance, and the
+// part numbers that the rotor takes.
 fn cancels_approvals(before: State, after: State) -> Bool {
   for_slots =
     after.fittings.all_changes(before.fittings, (place, _, _) => { not after.is_approved(place.0) })
@@ -12,11 +13,15 @@ fn cancels_approvals(before: State, after: State) -> Bool {
     not after.is_approved(place.0)
   })
 
-  for_tolerances = after.rotors.all_changes(before.rotors, (id, old_rotor, rotor) => {
-    old_rotor?.tolerance == rotor?.tolerance or not after.is_approved(id)
+  for_limits = after.rotors.all_changes(before.rotors, (id, old_rotor, rotor) => {
+    has_same_limits(old_rotor, rotor) or not after.is_approved(id)
   })
 
-  for_slots and for_blades and for_tolerances
+  for_slots and for_blades and for_limits
+}
+
+fn has_same_limits(old_rotor: Rotor?, rotor: Rotor?) -> Bool {
+  old_rotor?.tolerance == rotor?.tolerance and old_rotor?.takes == rotor?.takes
 }
 
 // Whether anything that an approval covers has changed, for this one rotor.
@@ -29,8 +34,8 @@ fn State.has_new_layout(self, earlier: State, rotor_id: Str) -> Bool {
     @blades.get(fitting.serial) == earlier.blades.get(fitting.serial)
   })
 
-  same_tolerance = @rotors.get(rotor_id)?.tolerance == earlier.rotors.get(rotor_id)?.tolerance
-  not (same_slots and same_blades and same_tolerance)
+  same_limits = has_same_limits(earlier.rotors.get(rotor_id), @rotors.get(rotor_id))
+  not (same_slots and same_blades and same_limits)
 }
 
 fn State.has_withdrawal(self, earlier: State, rotor_id: Str) -> Bool {
@@ -122,6 +127,29 @@ fn keeps_pairs_matched(before: State, after: State) -> Bool {
   blades_match and weights_stay and tolerances_fit
 }
 
+// A rotor can be left with the wrong blade by a new fitting, a new part number or a new list.
+fn keeps_blades_taken(before: State, after: State) -> Bool {
+  for_slots = after.fittings.all_changes(before.fittings, (place, _, _) => {
+    rotor = after.rotors.get(place.0) else return true
+    after.is_taken_at(place.0, place.1, rotor.takes)
+  })
+
+  for_blades = after.blades.all_changes(before.blades, (serial, old_blade, blade) => {
+    if old_blade is none or old_blade?.part_number == blade?.part_number { return true }
+    (place, _) = after.fittings.find(it => it.serial, serial) else return true
+    rotor = after.rotors.get(place.0) else return true
+    after.is_taken_at(place.0, place.1, rotor.takes)
+  })
+
+  for_lists = after.rotors.all_changes(before.rotors, (id, old_rotor, new_rotor) => {
+    rotor = new_rotor else return true
+    previous = old_rotor else return true
+    rotor.takes == previous.takes or after.are_all_taken(id, rotor)
+  })
+
+  for_slots and for_blades and for_lists
+}
+
 // ## Reading a layout
 
 fn State.is_fitted(self, serial: Str) -> Bool {
@@ -151,6 +179,22 @@ fn State.are_all_matched(self, rotor_id: Str, rotor: Rotor) -> Bool {
 
   for slot in 1..=rotor.slot_count {
     if not @is_matched(rotor_id, slot, rotor.slot_count, rotor.tolerance) { return false }
+  }
+
+  true
+}
+
+// An empty slot counts.
+fn State.is_taken_at(self, rotor_id: Str, slot: Int, takes: [Text]) -> Bool {
+  blade = @blade_at(rotor_id, slot) else return true
+  is_taken(blade.part_number, takes)
+}
+
+fn State.are_all_taken(self, rotor_id: Str, rotor: Rotor) -> Bool {
+  claim result == @holds_only(rotor_id, rotor.slot_count, rotor.takes)
+
+  for slot in 1..=rotor.slot_count {
+    if not @is_taken_at(rotor_id, slot, rotor.takes) { return false }
   }
 
   true
@@ -221,6 +265,10 @@ pub spec fn State.has_matched_pairs(
   tolerance: Tolerance,
 ) -> Bool {
   every slot in 1..=slot_count { @is_matched(rotor_id, slot, slot_count, tolerance) }
+}
+
+pub spec fn State.holds_only(self, rotor_id: Str, slot_count: SlotCount, takes: [Text]) -> Bool {
+  every slot in 1..=slot_count { @is_taken_at(rotor_id, slot, takes) }
 }
 
 pub spec fn State.keeps_blades_of(self, other: State) -> Bool {

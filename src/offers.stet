@@ -53,7 +53,7 @@ fn advice_for(db: State, member: Member, rotor_id: Str, slot: Slot) -> Advice {
 
   layout = rotors.layout_of(db, member, rotor_id)
   if not layout.needs_blade(slot) { return Advice { offer: none, closest: none } }
-  spares = db.spares(member)
+  spares = db.spares(member, layout.takes)
   across = layout.blade_in(layout.opposite(slot))
   Advice {
     offer: offer_for(rotor_id, layout, slot, spares),

@@ -35,7 +35,7 @@ fn plan_for(db: State, member: Member, rotor_id: Str) -> Plan {
   }
 
   layout = rotors.layout_of(db, member, rotor_id)
-  Plan { rotor_id, moves: pairing.plan(layout, db.spares(member)) }
+  Plan { rotor_id, moves: pairing.plan(layout, db.spares(member, layout.takes)) }
 }
 
 // A plan disturbs no blade that's fitted, in this rotor or another.

@@ -3,6 +3,7 @@
 import calls { CallError, Edit, Seen }
 import server/backend { Tx, User }
 import ../share/measures { Tolerance, TypedSerial, Weight }
+import ../share/parts { TypedPartNumber }
 import ../share/rotor_layout { Slot, SlotCount }
 import ./approvals
 import ./blades
@@ -20,7 +21,7 @@ import ./state { Note, RotorName, State, Topic }
 pub type Query =
   | blades
   | blade(serial: Text)
-  | spares
+  | spares(rotor_id: Text)
   | rotors
   | rotor(id: Text)
   | advice(rotor_id: Text, slot: Slot)
@@ -28,8 +29,8 @@ pub type Query =
   | history(topic: Topic, before: Text?)
 
 pub type Mutation =
-  | register(serial: TypedSerial, weight: Weight)
-  | register_list(Text)
+  | register(serial: TypedSerial, weight: Weight, part_number: TypedPartNumber?)
+  | register_list(text: Text, part_number: TypedPartNumber?)
   | reweigh(serial: Text, change: Edit<Weight>)
   | strike_off(Seen<blades.ShownBlade>)
   | report_damage(serial: Text, note: Note)
@@ -39,7 +40,7 @@ pub type Mutation =
   | strip(Seen<Revision>)
   | accept_offer(Seen<offers.Offer>)
   | accept_plan(Seen<plans.Plan>)
-  | create_rotor(name: RotorName, slot_count: SlotCount, tolerance: Tolerance)
+  | create_rotor(name: RotorName, slot_count: SlotCount, tolerance: Tolerance, takes: List<Text>)
   | update_rotor(id: Text, change: Edit<rotor_set_up.Settings>)
   | delete_rotor(Seen<Revision>)
   | approve(Seen<Revision>)
@@ -79,7 +80,7 @@ fn ask(db: State, user: User, query: Query) {
   match query {
     :blades => _ = blades.list(user, db)
     :blade(serial) => _ = blades.one(user, db, serial)
-    :spares => _ = blades.spares(user, db)
+    :spares(rotor_id) => _ = blades.spares(user, db, rotor_id)
     :rotors => _ = rotors.list(user, db)
     :rotor(id) => _ = rotors.one(user, db, id)
     :advice(rotor_id, slot) => _ = offers.advice(user, db, rotor_id, slot)
@@ -93,8 +94,10 @@ fn send(edit db: State, edit tx: Tx, mutation: Mutation) {
   claim fails CallError(refusal) and identical(refusal, fixed_refusal())
 
   match mutation {
-    :register(serial, weight) => blades.register(edit db, edit tx, serial, weight)
-    :register_list(text) => _ = blades.register_list(edit db, edit tx, text)
+    :register(serial, weight, part_number) =>
+      blades.register(edit db, edit tx, serial, weight, part_number)
+    :register_list(text, part_number) =>
+      _ = blades.register_list(edit db, edit tx, text, part_number)
     :reweigh(serial, change) => _ = blades.reweigh(edit db, edit tx, serial, change)
     :strike_off(seen) => blades.strike_off(edit db, edit tx, seen)
     :report_damage(serial, note) => damage.report(edit db, edit tx, serial, note)
@@ -104,8 +107,8 @@ fn send(edit db: State, edit tx: Tx, mutation: Mutation) {
     :strip(seen) => fitting.strip(edit db, edit tx, seen)
     :accept_offer(seen) => offers.accept(edit db, edit tx, seen)
     :accept_plan(seen) => plans.accept(edit db, edit tx, seen)
-    :create_rotor(name, slot_count, tolerance) =>
-      _ = rotor_set_up.create(edit db, edit tx, name, slot_count, tolerance)
+    :create_rotor(name, slot_count, tolerance, takes) =>
+      _ = rotor_set_up.create(edit db, edit tx, name, slot_count, tolerance, takes)
     :update_rotor(id, change) => _ = rotor_set_up.update(edit db, edit tx, id, change)
     :delete_rotor(seen) => rotor_set_up.delete(edit db, edit tx, seen)
     :approve(seen) => approvals.approve(edit db, edit tx, seen)

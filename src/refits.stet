@@ -66,6 +66,7 @@ spec fn State.is_well_fitted(self, place: Place, tx: Tx) -> Bool {
   fitting.fitted_by == tx.user_id
     and fitting.fitted_at == tx.now
     and not blade.is_damaged()
+    and is_taken(blade.part_number, rotor.takes)
     and 1 <= place.1 <= rotor.slot_count
 }
 

@@ -1,13 +1,15 @@
 // Creating, editing and deleting rotors.
 import calls { Edit, Seen }
 import server/backend { Tx }
-import ../share/measures { Tolerance, are_matched, difference }
+import ../share/measures { Tolerance, are_matched, difference, tidy_serial }
+import ../share/parts { PartList, TypedPartNumber, describe_blade, is_taken }
 import ../share/rotor_layout { SlotCount, opposite }
 import ./rotors
 import ./rotors { Revision }
-import ./state { Member, Rotor, RotorName, State }
+import ./state { Event, Member, Rotor, RotorName, State }
 
-pub data Settings { name: RotorName, tolerance: Tolerance }
+// `takes` has the part numbers as they're typed.
+pub data Settings { name: RotorName, tolerance: Tolerance, takes: List<Text> = [] }
 
 // Returns the new rotor's id.
 export mutation create(
@@ -16,30 +18,42 @@ export mutation create(
   name: RotorName,
   slot_count: SlotCount,
   tolerance: Tolerance,
+  takes: List<Text> = [],
 ) -> Text {
   member = state.permit(tx, :set_up)
   id = tx.new_id()
   check_name_is_free(db, member, id, name)
-  db.add_rotor(id, Rotor { name, slot_count, tolerance })
-  db.record(edit tx, :set_up(slot_count, tolerance), rotor_id: id)
+  rotor = Rotor { name, slot_count, tolerance, takes: read_list(takes) }
+  db.add_rotor(id, rotor)
+  db.record(edit tx, setting_up(rotor), rotor_id: id)
   id
+}
+
+fn setting_up(rotor: Rotor) -> Event {
+  if rotor.takes.is_empty() { return :set_up(rotor.slot_count, rotor.tolerance) }
+  :set_up_for(rotor.slot_count, rotor.tolerance, rotor.takes)
 }
 
 export mutation update(edit db: State, edit tx: Tx, id: Text, change: Edit<Settings>) -> Settings {
   member = state.permit(tx, :set_up)
   rotor = db.rotor(member, id)
-  Settings { name, tolerance } =
-    change.over(Settings { name: rotor.name, tolerance: rotor.tolerance })
+  typed = change.over(Settings { name: rotor.name, tolerance: rotor.tolerance, takes: rotor.takes })
+  (name, tolerance, takes) = (typed.name, typed.tolerance, read_list(typed.takes))
   if name != rotor.name { check_name_is_free(db, member, id, name) }
-  db.put_rotor(id, Rotor { ..rotor, name, tolerance })
+  db.put_rotor(id, Rotor { ..rotor, name, tolerance, takes })
   if name != rotor.name { db.record(edit tx, :renamed(rotor.name), rotor_id: id) }
   if tolerance != rotor.tolerance {
-    db.record(edit tx, :tolerance_changed(rotor.tolerance, tolerance), rotor_id: id)
-    db.cancel_approval(edit tx, id)
     check_pairs(db, member, id, rotor.slot_count, tolerance)
+    db.record(edit tx, :tolerance_changed(rotor.tolerance, tolerance), rotor_id: id)
   }
 
-  Settings { name, tolerance }
+  if takes != rotor.takes {
+    check_blades(db, member, id, rotor.slot_count, takes)
+    db.record(edit tx, :list_changed(rotor.takes, takes), rotor_id: id)
+  }
+
+  if tolerance != rotor.tolerance or takes != rotor.takes { db.cancel_approval(edit tx, id) }
+  Settings { name, tolerance, takes }
 }
 
 export mutation delete(edit db: State, edit tx: Tx, seen: Seen<Revision>) {
@@ -73,6 +87,32 @@ fn check_pairs(db: State, member: Member, id: Str, slot_count: SlotCount, tolera
     fail calls.invalid(
       "The blades in slots {slot} and {far_slot} are {gap} g apart. One of them has to come out first.",
       field: "tolerance",
+    )
+  }
+}
+
+fn read_list(typed: [Text]) -> PartList {
+  if typed.first_where(it => TypedPartNumber.of(it) is none) is some(wrong) {
+    fail calls.invalid(
+      "{wrong} isn't a part number. One has up to 32 letters, digits and - . / _ marks, and starts with a letter or a digit.",
+      field: "takes",
+    )
+  }
+
+  PartList.of(Set.of(typed.map(it => tidy_serial(it))).into_list().sorted())
+    else fail calls.invalid("List up to 8 different part numbers.", field: "takes")
+}
+
+fn check_blades(db: State, member: Member, id: Str, slot_count: SlotCount, takes: [Text]) {
+  claim if succeeds { db.holds_only(id, slot_count, takes) }
+
+  for slot in 1..=slot_count {
+    fitting = db.fitting(member, id, slot) else continue
+    part_number = db.blade(member, fitting.serial).part_number
+    if is_taken(part_number, takes) { continue }
+    fail calls.invalid(
+      "{describe_blade(fitting.serial, part_number)}, and is in slot {slot}. The rotor has to take every blade that's in it.",
+      field: "takes",
     )
   }
 }

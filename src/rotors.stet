@@ -58,7 +58,7 @@ pub fn layout_of(db: State, member: Member, id: Str) -> Layout {
     blades.push(show_blade(db, member, id, slot))
   }
 
-  Layout { slot_count: rotor.slot_count, tolerance: rotor.tolerance, blades }
+  Layout { slot_count: rotor.slot_count, tolerance: rotor.tolerance, takes: rotor.takes, blades }
 }
 
 pub fn revision(db: State, member: Member, rotor_id: Str) -> Revision {
@@ -98,6 +98,7 @@ pub spec fn is_saved_layout(db: State, id: Str, layout: Layout) -> Bool {
   db.rotor_row(id) is some(rotor)
     and layout.slot_count == rotor.slot_count
     and layout.tolerance == rotor.tolerance
+    and layout.takes == rotor.takes
     and layout.blades.size == rotor.slot_count
     and every at in 0..layout.blades.size { is_saved_blade(db, id, at + 1, layout.blades[at]) }
 }

@@ -155,6 +155,12 @@ pub State is saved_state.Stored {
     )
     proved require kept_matches
 
+    kept_parts = checks.keeps_rule(
+      "a rotor holds only blades that it takes",
+      keeps_blades_taken(before, after),
+    )
+    proved require kept_parts
+
     // This only looks at new approvals, since any later change cancels one.
     only_finished = after.rotors.all_changes(before.rotors, (id, old_rotor, new_rotor) => {
       rotor = new_rotor else return true
@@ -178,4 +184,5 @@ fn has_same_set_up(old_rotor: Rotor?, rotor: Rotor?) -> Bool {
   old_rotor?.name == rotor?.name
     and old_rotor?.slot_count == rotor?.slot_count
     and old_rotor?.tolerance == rotor?.tolerance
+    and old_rotor?.takes == rotor?.takes
 }

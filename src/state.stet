@@ -12,6 +12,7 @@ import server/members
 import server/saved_state
 import server/store
 import ../share/measures { Spare, Tolerance, Weight, are_matched }
+import ../share/parts { PartList, is_taken }
 import ../share/rotor_layout { Slot, SlotCount, opposite }
 import ./matching
 import ./roles
@@ -50,6 +51,7 @@ pub data Rotor {
   slot_count: SlotCount,
   tolerance: Tolerance,
   approval: Approval? = none,
+  takes: PartList = [],
 }
 
 pub data RotorIndexes { name: store.Index<Text> }
@@ -86,8 +88,10 @@ pub type Event =
   | fitted(Slot)
   | removed(Slot)
   | set_up(slot_count: SlotCount, tolerance: Tolerance)
+  | set_up_for(slot_count: SlotCount, tolerance: Tolerance, takes: PartList)
   | renamed(was: Text)
   | tolerance_changed(was: Tolerance, now: Tolerance)
+  | list_changed(was: PartList, now: PartList)
   | deleted
   | approved
   | approval_withdrawn(Note)

@@ -122,6 +122,50 @@ test "blades in opposite slots are within tolerance" {
   expect broken_by(:admin, db => edit_rig(edit db, rig => { rig.tolerance = 0.39 })).contains(rule)
 }
 
+// The rig takes FAN, which A, B, C and D are. E is NOISE.
+fn listed_state() -> State {
+  var sample = sample_state()
+  for serial in ["A", "B", "C", "D"] { force_part_number(edit sample, serial, "FAN") }
+  force_part_number(edit sample, "E", "NOISE")
+  edit_rig(edit sample, rig => { rig.takes = ["FAN"] })
+  sample
+}
+
+fn force_part_number(edit db: State, serial: Str, part_number: Text?) {
+  _ = db.blades.update(serial, blade => { blade.part_number = part_number })
+}
+
+test "a rotor holds only blades that it takes" {
+  (rule, before) = ("a rotor holds only blades that it takes", listed_state())
+  wrong: Text? = each(none, "NOISE")
+  var with_wrong_spare = listed_state()
+  force_part_number(edit with_wrong_spare, "D", wrong)
+  expect broken_by(:admin, before, db => force_fit(edit db, 4, "D")) == ""
+  expect broken_by(:admin, with_wrong_spare, db => force_fit(edit db, 4, "D")) == rule
+  expect broken_by(:admin, before, db => force_part_number(edit db, "D", wrong)) == ""
+  expect broken_by(:admin, before, db => force_part_number(edit db, "C", wrong)) == rule
+  expect broken_by(:admin, before, db => edit_rig(edit db, rig => { rig.takes = [] })) == ""
+  expect broken_by(:admin, before, db => edit_rig(edit db, rig => { rig.takes = ["NOISE"] }))
+    == rule
+  expect broken_by(:admin, db => edit_rig(edit db, rig => { rig.takes = ["FAN"] })) == rule
+}
+
+test "only an engineer changes a rotor's list, and that cancels its approval" {
+  var before = listed_state()
+  expect broken_by(:technician, before, db => edit_rig(edit db, rig => { rig.takes = [] }))
+    == "only an engineer sets up a rotor"
+
+  force_fit(edit before, 4, "D")
+  force_approval(edit before)
+  keeps_approval = each(true, false)
+  broken = broken_by(:admin, before, db => edit_rig(edit db, rig => {
+    rig.takes = ["FAN", "NOISE"]
+    if not keeps_approval { rig.approval = none }
+  }))
+
+  expect broken == if keeps_approval { "any change cancels a rotor's approval" } else { "" }
+}
+
 test "nobody rewrites or forges the history" {
   rule = "rewrites or forges"
   entry = Entry { at: Moment.epoch(), author_id: "me", event: :fitted(1), serial: "A", rotor: none }

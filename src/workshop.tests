@@ -1,8 +1,8 @@
 // A small team with one rotor, which most scenes start from.
-import calls { Seen }
+import calls { Edit, Seen }
 import server/scenarios { TestClient }
 import ../share/measures { Weight }
-import ../share/rotor_layout { Slot }
+import ../share/rotor_layout { Slot, SlotCount }
 import ./approvals
 import ./blades { ShownBlade }
 import ./damage
@@ -10,15 +10,21 @@ import ./fitting
 import ./people { engineer, technician }
 import ./rotors { ShownRotor }
 import ./rotor_set_up
+import ./rotor_set_up { Settings }
 
 // Tess is a technician, and Eve is an engineer.
 pub data Workshop { tess: TestClient, eve: TestClient, rotor_id: Text }
 
-// "Rig A" has four empty slots and a tolerance of 1 g. A and C match, and so do B and D.
-pub fn empty_rig() -> Workshop {
+// "Rig A" is empty and has a tolerance of 1 g, and there are no blades.
+pub fn bare_rig(slot_count: SlotCount, takes: List<Text>) -> Workshop {
   (tess, eve) = (technician(), engineer())
-  rotor_id = eve.send(Server.rotor_set_up.create("Rig A", 4, 1))
-  shop = Workshop { tess, eve, rotor_id }
+  rotor_id = eve.send(Server.rotor_set_up.create("Rig A", slot_count, 1, takes))
+  Workshop { tess, eve, rotor_id }
+}
+
+// It has four empty slots, and takes any blade. A and C match, and so do B and D.
+pub fn empty_rig() -> Workshop {
+  shop = bare_rig(4, [])
   shop.register([("A", 100), ("B", 110), ("C", 100.4), ("D", 109.1)])
   shop
 }
@@ -45,6 +51,12 @@ pub fn Workshop.remove(self, slot: Slot, serial: Str) {
 }
 
 pub fn Workshop.damage(self, serial: Str) { @tess.send(Server.damage.report(serial, "Cracked")) }
+
+pub fn Workshop.set_list(self, takes: List<Text>) {
+  rotor = @rotor()
+  was = Settings { name: rotor.name, tolerance: rotor.layout.tolerance, takes: rotor.layout.takes }
+  _ = @eve.send(Server.rotor_set_up.update(@rotor_id, Edit.of(was, Settings { ..was, takes })))
+}
 
 pub fn Workshop.approve(self) {
   @eve.send(Server.approvals.approve(Seen.of(@rotor().revision)))

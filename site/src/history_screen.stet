@@ -1,6 +1,7 @@
 // The history of one rotor, of one blade, or of everything.
 import icons { Icon }
 import locale
+import ../../share/parts { describe_list }
 import ../../src/history { ShownEntry }
 import ../../src/state { Event, Topic }
 import ./blade_parts { BladeLink }
@@ -64,6 +65,10 @@ view Sentence(entry: ShownEntry) {
     :tolerance_changed(was, now) => {
       "The tolerance of "<Rotor entry={entry}/>" was changed from {was} g to {now} g."
     }
+    :list_changed(was, now) => {
+      <Rotor entry={entry}/>
+      " was changed from taking {describe_list(was)} to taking {describe_list(now)}."
+    }
     :deleted => "{entry.rotor?.name else "A rotor"} was deleted."
     :approved => { <Rotor entry={entry}/>" was approved." }
     :approval_withdrawn(reason) => {
@@ -74,6 +79,10 @@ view Sentence(entry: ShownEntry) {
     }
     :set_up(slot_count, tolerance) => {
       <Rotor entry={entry}/>" was set up with {slot_count} slots and a tolerance of {tolerance} g."
+    }
+    :set_up_for(slot_count, tolerance, takes) => {
+      <Rotor entry={entry}/>
+      " was set up with {slot_count} slots and a tolerance of {tolerance} g, to take {describe_list(takes)}."
     }
   }
 }
@@ -96,7 +105,7 @@ view EventIcon(event: Event) {
     :removed(_) => <Icon name={icons.minus}/>
     :approved => <Icon name={icons.badge_check} class="success"/>
     :approval_withdrawn(_) | :approval_cancelled => <Icon name={icons.badge_x} class="warning"/>
-    :renamed(_) | :tolerance_changed(_, _) => <Icon name={icons.pencil}/>
-    :set_up(_, _) => <Icon name={icons.fan}/>
+    :renamed(_) | :tolerance_changed(_, _) | :list_changed(_, _) => <Icon name={icons.pencil}/>
+    :set_up(_, _) | :set_up_for(_, _, _) => <Icon name={icons.fan}/>
   }
 }

@@ -60,7 +60,11 @@ pub view RotorMenu(rotor: ShownRotor, allowed: [Action]) {
 }
 
 view SettingsDialog(rotor: ShownRotor, on.close) {
-  var draft = Draft.of(Settings { name: rotor.name, tolerance: rotor.layout.tolerance })
+  var draft = Draft.of(Settings {
+    name: rotor.name,
+    tolerance: rotor.layout.tolerance,
+    takes: rotor.layout.takes,
+  })
 
   <dialog.Dialog aria-label="Rotor settings" on.close={on.close()}>
     <h2>"Edit {rotor.name}"</h2>

@@ -11,7 +11,7 @@ import ../../src/rotors { ShownRotor }
 const max_options = 50
 
 pub view SparePicker(rotor: ShownRotor, slot: Slot) {
-  live spares = Server.blades.spares()
+  live spares = Server.blades.spares(rotor.id)
   live across = rotor.layout.blade_in(rotor.layout.opposite(slot))?.weight
   var typed = ""
   live options = @spares.map(all => options_for(all, @typed, @across, rotor))
