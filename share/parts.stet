@@ -34,3 +34,7 @@ pub fn describe_list(takes: [Text]) -> Text {
 pub fn describe_blade(serial: Str, part_number: Text?) -> Text {
   if part_number is some(number) { "{serial} is {number}" } else { "{serial} has no part number" }
 }
+
+pub fn parts_that_would_do(takes: [Text]) -> Text {
+  "A spare needs the part number {either_of(takes)}."
+}

@@ -15,6 +15,7 @@ main > .alert { max-width: none; margin-block-end: 1.5rem; overflow-wrap: anywhe
 .reports > li { margin: 0 }
 .tally { margin-inline-end: auto; align-self: center }
 .weigh-list { min-height: 9rem; max-height: 45dvh }
+label[for=takes] { margin-block-end: 0.35rem }
 .short-form { max-width: 26rem }
 
 /* Getting in */
@@ -53,7 +54,7 @@ fieldset[name=code] { display: contents }
 .slot-panel > .row:first-child { --gap: 0.25rem }
 .slot-panel h2 { min-width: 4.25rem; text-align: center }
 .serial { font-family: var(--font-mono, ui-monospace, monospace); font-size: 0.93em; overflow-wrap: anywhere }
-.part-number { overflow-wrap: anywhere }
+.part-number, .takes { overflow-wrap: anywhere }
 span.part-number { display: block; color: var(--muted-foreground); font-size: 0.875em }
 .facing { display: grid; grid-template-columns: repeat(2, minmax(0, 1fr)); gap: 0.75rem }
 .tile { display: grid; align-content: start; justify-items: start; gap: 0.1rem; padding: 0.7rem 0.85rem; border: 1px solid transparent; border-radius: var(--radius); background: var(--muted) }

@@ -45,6 +45,10 @@ export query spares(user: User, db: State, rotor_id: Text) -> List<Spare> {
   db.spares(member, db.rotor(member, rotor_id).takes)
 }
 
+export query spare_count(user: User, db: State, rotor_id: Text) -> Int {
+  spares(user, db, rotor_id).size
+}
+
 pub fn show(db: State, member: Member, serial: Str) -> ShownBlade {
   Blade { weight, damage, part_number } = db.blade(member, serial)
   position = db.place_of(member, serial).map(((rotor_id, slot)) => {

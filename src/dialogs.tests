@@ -18,7 +18,7 @@ fn open(shop: Workshop, form: Form) -> (BrowserTab, Text) {
     :slot_damage => (rig, ["Report damage"], "What's wrong with it?")
     :blade_damage => ("/blades/A", ["Report damage"], "What's wrong with it?")
     :weight => ("/blades/S", ["Reweigh"], "Weight in grams")
-    :settings => (rig, ["More for this rotor", "Edit name or tolerance"], "Name")
+    :settings => (rig, ["More for this rotor", "Edit name, tolerance or part numbers"], "Name")
     :withdrawal => (rig, ["Withdraw approval"], "Reason")
     :new_rotor => ("/", ["New rotor"], "Name")
     :new_blade => ("/blades", ["Register blades"], "Weight in grams")

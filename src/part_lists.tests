@@ -1,10 +1,11 @@
 // A rotor's list of the part numbers that it takes, and what that does to fitting, offers and
 // plans.
 import calls { Seen }
-import server/scenarios
+import test_tabs { BrowserTab, css, role }
+import server/scenarios { becomes_true, wait }
 import ../share/rotor_layout { Slot }
 import ./fitting { Move }
-import ./history
+import ./history { sentences }
 import ./main { play }
 import ./offers
 import ./plans
@@ -96,7 +97,7 @@ test "a list has up to 8 different part numbers, each written as a serial number
       and e.message == "List up to 8 different part numbers."
     wrong: Text = each("FAN A", "", "-A", "A".repeat(33))
     expect shop.set_list(["A", wrong]) fails e
-      and e.message.starts_with("{wrong} isn't a part number.")
+      and e.message.starts_with("“{wrong}” isn't a part number.")
   })
 }
 
@@ -109,5 +110,114 @@ test "a first pair goes by the median of the spares that the rotor takes" {
     )
     for number in 1..=7 { shop.register([("F-{number}", 4500)], part_number: "FAN") }
     expect offered(shop, 1) == ["1 N-3", "2 N-4"]
+  })
+}
+
+// ## Through the page
+
+const list_field = "Part numbers that it takes"
+
+fn heading(tab: BrowserTab) -> List<Text> { tab.texts(css(".takes span")) }
+
+fn open_settings(shop: Workshop) -> BrowserTab {
+  tab = shop.eve.open_tab("/rotors/{shop.rotor_id}")
+  tab.click("More for this rotor")
+  tab.click("Edit name, tolerance or part numbers")
+  tab
+}
+
+test "a rotor's screen counts and lists only the spares that it takes" with test_tabs {
+  play(() => {
+    shop = mixed_stock()
+    tab = shop.tess.open_tab("/rotors/{shop.rotor_id}")
+    expect heading(tab) == ["Takes only FAN", "2 suitable spares in stock"]
+    tab.press_in("Choose a spare", "down")
+    expect tab.texts(role(:option)) == ["F-1 · 100.00 g", "F-2 · 100.40 g"]
+    tab.type("Choose a spare", "N-1")
+    expect tab.is_visible("No such FAN spare")
+
+    shop.set_list([])
+    expect becomes_true(
+      15s,
+      () => heading(tab) == ["Takes any blade", "5 suitable spares in stock"],
+    )
+    shop.fit(2, "N-1")
+    shop.damage("U-1")
+    expect becomes_true(15s, () => heading(tab)[1] == "3 suitable spares in stock")
+  })
+}
+
+test "an engineer sets up a rotor with a list, even if its last entry has no comma" with test_tabs {
+  play(() => {
+    tab = mixed_stock().eve.open_tab("/")
+    tab.click("New rotor")
+    tab.type("Name", "Rig B")
+    tab.type("Slots", "2")
+    tab.type("Tolerance in grams", "1")
+    tab.type(list_field, "noise, fan a,")
+    tab.click("Create rotor")
+    expect tab.has_text(css(".form-error"), "“fan a” isn't a part number.")
+    tab.click("Remove: fan a")
+    tab.type(list_field, "fan")
+    tab.click("Create rotor")
+    expect heading(tab) == ["Takes only FAN or NOISE", "4 suitable spares in stock"]
+    tab.click(css("[role=tab]", text: "History"))
+    expect sentences(tab)
+      == ["Rig B was set up with 2 slots and a tolerance of 1.00 g, to take only FAN or NOISE."]
+  })
+}
+
+test "an engineer edits a list, and is told of a blade that it would leave out" with test_tabs {
+  play(() => {
+    shop = mixed_stock()
+    shop.fit(2, "F-1")
+    tab = open_settings(shop)
+    tab.click("Remove: FAN")
+    tab.type(list_field, "noise")
+    tab.click("Save")
+    expect tab.has_text(css(".field-error"), "F-1 is FAN, and is in slot 2.")
+    tab.type(list_field, "fan")
+    tab.click("Save")
+    expect heading(tab)[0] == "Takes only FAN or NOISE"
+
+    tab.click("More for this rotor")
+    tab.click("Edit name, tolerance or part numbers")
+    for number in ["FAN", "NOISE"] { tab.click("Remove: {number}") }
+    tab.click("Save")
+    tab.click(css("[role=tab]", text: "History"))
+    expect sentences(tab)[..2] == [
+      "Rig A was changed from taking only FAN or NOISE to taking any blade.",
+      "Rig A was changed from taking only FAN to taking only FAN or NOISE.",
+    ]
+  })
+}
+
+test "renaming a rotor doesn't undo someone else's change to its list" with test_tabs {
+  play(() => {
+    shop = mixed_stock()
+    tab = open_settings(shop)
+    tab.type("Name", "Rig One")
+    shop.set_list(["NOISE"])
+    wait(each(0s, 15s))
+    tab.click("Save")
+    tab.click("Save")
+    expect shop.rotor().name == "Rig One" and shop.rotor().layout.takes == ["NOISE"]
+  })
+}
+
+test "when nothing fits, the offer and the plan say which part numbers would do" with test_tabs {
+  play(() => {
+    shop = bare_rig(2, ["FAN-B", "FAN-A"])
+    shop.register([("A-1", 100)], part_number: "FAN-A")
+    shop.register([("N-1", 100)], part_number: "NOISE")
+    shop.fit(1, "A-1")
+    tab = shop.tess.open_tab("/rotors/{shop.rotor_id}")
+    expect tab.texts(css(".offer p")) == [
+      "There are no spares that this rotor takes. It would take one blade of 99.00 to 101.00 g, or two spares within 1.00 g of each other.",
+      "A spare needs the part number FAN-A or FAN-B.",
+    ]
+
+    tab.click("Pair up from stock")
+    expect tab.has_text(css("dialog .alert"), "A spare needs the part number FAN-A or FAN-B.")
   })
 }

@@ -22,6 +22,7 @@ pub type Query =
   | blades
   | blade(serial: Text)
   | spares(rotor_id: Text)
+  | spare_count(rotor_id: Text)
   | rotors
   | rotor(id: Text)
   | advice(rotor_id: Text, slot: Slot)
@@ -81,6 +82,7 @@ fn ask(db: State, user: User, query: Query) {
     :blades => _ = blades.list(user, db)
     :blade(serial) => _ = blades.one(user, db, serial)
     :spares(rotor_id) => _ = blades.spares(user, db, rotor_id)
+    :spare_count(rotor_id) => _ = blades.spare_count(user, db, rotor_id)
     :rotors => _ = rotors.list(user, db)
     :rotor(id) => _ = rotors.one(user, db, id)
     :advice(rotor_id, slot) => _ = offers.advice(user, db, rotor_id, slot)

@@ -94,7 +94,7 @@ fn check_pairs(db: State, member: Member, id: Str, slot_count: SlotCount, tolera
 fn read_list(typed: [Text]) -> PartList {
   if typed.first_where(it => TypedPartNumber.of(it) is none) is some(wrong) {
     fail calls.invalid(
-      "{wrong} isn't a part number. One has up to 32 letters, digits and - . / _ marks, and starts with a letter or a digit.",
+      "“{wrong}” isn't a part number. One has up to 32 letters, digits and - . / _ marks, and starts with a letter or a digit.",
       field: "takes",
     )
   }

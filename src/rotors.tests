@@ -114,13 +114,13 @@ test "a new name keeps the approval, but a new tolerance has to fit and cancels 
     shop.approve()
     tab = shop.eve.open_tab("/rotors/{shop.rotor_id}")
     tab.click("More for this rotor")
-    tab.click("Edit name or tolerance")
+    tab.click("Edit name, tolerance or part numbers")
     tab.type("Name", "Rig One")
     tab.click("Save")
     expect shop.rotor().name == "Rig One" and shop.rotor().stage == :approved
 
     tab.click("More for this rotor")
-    tab.click("Edit name or tolerance")
+    tab.click("Edit name, tolerance or part numbers")
     tab.type("Tolerance in grams", "0.89")
     tab.click("Save")
     expect tab.has_text(css(".field-error"), "The blades in slots 2 and 4 are 0.90 g apart.")

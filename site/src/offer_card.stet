@@ -3,6 +3,7 @@ import calls
 import icons { Icon }
 import widgets/toasts
 import ../../share/measures { Grams, Spare, difference }
+import ../../share/parts { parts_that_would_do }
 import ../../share/rotor_layout { Fitted, Layout, Slot }
 import ../../src/offers { Offer }
 import ../../src/rotors { ShownRotor }
@@ -36,6 +37,7 @@ pub view OfferCard(rotor: ShownRotor, slot: Slot, may_fit: Bool) {
     } else {
       <h3>"Nothing in stock fits"</h3>
       <p>"{why_no_single(@layout, @across, advice.closest)} {what_would_do(@layout, @across)}"</p>
+      if not @layout.takes.is_empty() { <p>{parts_that_would_do(@layout.takes)}</p> }
     }
   </div>
 }
@@ -58,6 +60,10 @@ view AcceptButton(offer: Offer) {
 
 fn why_no_single(layout: Layout, across: Fitted?, closest: Spare?) -> Text {
   blade = across else return "The opposite slot is empty."
+  if closest is none and not layout.takes.is_empty() {
+    return "There are no spares that this rotor takes."
+  }
+
   spare = closest else return "There are no spares."
   gap = difference(spare.weight, blade.weight)
   "No single spare is within {layout.tolerance} g of {blade.serial}. The closest, {spare.serial}, is {gap} g away."

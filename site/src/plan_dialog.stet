@@ -2,6 +2,7 @@
 import calls
 import widgets/dialog
 import widgets/toasts
+import ../../share/parts { parts_that_would_do }
 import ../../share/rotor_layout { Layout }
 import ../../src/plans { Plan }
 import ../../src/rotors { ShownRotor }
@@ -42,6 +43,7 @@ view PlanForm(plan: Plan, layout: Layout, on.close) {
     if @left_empty > 0 {
       <p class="alert warning">
         "{@left_empty.with_noun("slot", "slots")} would stay empty. Choose one on the ring to see what it needs."
+        if not layout.takes.is_empty() { " {parts_that_would_do(layout.takes)}" }
       </p>
     }
     <footer>

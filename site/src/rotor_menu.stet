@@ -10,6 +10,7 @@ import ../../src/rotor_set_up { Settings }
 import ../../src/rotors { ShownRotor }
 import ../../src/state { Action }
 import ./layout { Field, FormButtons }
+import ./part_list_field { PartListField }
 
 pub view RotorMenu(rotor: ShownRotor, allowed: [Action]) {
   live decision = calls.deciding_on(rotor.revision)
@@ -44,7 +45,9 @@ pub view RotorMenu(rotor: ShownRotor, allowed: [Action]) {
   <menus.Menu aria-label="More for this rotor" class="icon">
     view label() { <Icon name={icons.ellipsis}/> }
     if allowed.has(:set_up) {
-      <menus.MenuItem on.click={@is_editing = true}>"Edit name or tolerance"</menus.MenuItem>
+      <menus.MenuItem on.click={@is_editing = true}>
+        "Edit name, tolerance or part numbers"
+      </menus.MenuItem>
     }
     <menus.MenuItem on.click={Window.print()}>"Print build sheet"</menus.MenuItem>
     if allowed.has(:fit) and not @is_empty {
@@ -79,11 +82,12 @@ view SettingsDialog(rotor: ShownRotor, on.close) {
       <Field label="Name" value={edit @draft.name} required autocomplete="off"/>
       <Field
         label="Tolerance in grams"
-        hint="Changing this cancels the rotor's approval."
+        hint="Changing this or the part numbers cancels the rotor's approval."
         value={edit @draft.tolerance}
         inputmode="decimal"
         required
       />
+      <PartListField takes={edit @draft.takes}/>
       <FormButtons submit="Save" on.cancel={on.close()}/>
     </form>
   </dialog.Dialog>

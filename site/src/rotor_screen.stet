@@ -1,8 +1,10 @@
 // One rotor, drawn as a ring.
 import widgets/tabs
 import ../../share/balance { Imbalance }
+import ../../share/parts { describe_list }
 import ../../share/rotor_layout { Layout, Slot }
 import ../../src/account
+import ../../src/blades
 import ../../src/rotors { ShownRotor }
 import ./history_screen { HistoryList }
 import ./layout { Shell }
@@ -15,6 +17,7 @@ import ./standing { StageBadge, StandingBanner }
 view RotorScreen(id: Text, edit slot: Int? = none) at "/rotors/{id}" in Shell {
   live me = await Server.account.me()
   live rotor = await Server.rotors.one(id)
+  live spare_count = await Server.blades.spare_count(id)
   live layout = @rotor.layout
 
   // This doesn't follow the layout, or someone else's change would move the panel from under a
@@ -27,6 +30,11 @@ view RotorScreen(id: Text, edit slot: Int? = none) at "/rotors/{id}" in Shell {
     <hgroup>
       <h1 class="titled">{@rotor.name} <StageBadge stage={@rotor.stage}/></h1>
       <p>"{@layout.slot_count} slots · opposite blades within {@layout.tolerance} g"</p>
+      <p class="takes">
+        <span>"Takes {describe_list(@layout.takes)}"</span>
+        " · "
+        <span>"{@spare_count.with_noun("suitable spare", "suitable spares")} in stock"</span>
+      </p>
     </hgroup>
     <RotorMenu rotor={@rotor} allowed={@me.allowed}/>
   </header>

@@ -1,9 +1,11 @@
 // The first screen, which has a card for each rotor.
+import editing { Draft }
 import icons { Icon }
 import router
 import widgets/dialog
 import ../../src/rotors { ShownRotor, Stage }
 import ./layout { Field, FormButtons, Shell }
+import ./part_list_field { PartListField }
 import ./ring { MiniRing }
 import ./sample { SampleButton }
 import ./standing { StageBadge, stage_label }
@@ -66,9 +68,13 @@ view RotorCard(rotor: ShownRotor) {
 }
 
 view NewRotorDialog(on.close) {
+  var takes = Draft<List<Text>>.blank()
+
   <dialog.Dialog aria-label="Set up a rotor" on.close={on.close()}>
     <h2>"New rotor"</h2>
     <form
+      edits={edit @takes}
+      key="new rotor"
       on.submit={
         id = await Server.rotor_set_up.create(form)
         router.push("/rotors/{id}")
@@ -89,6 +95,7 @@ view NewRotorDialog(on.close) {
         inputmode="decimal"
         required
       />
+      <PartListField takes={edit @takes}/>
       <FormButtons submit="Create rotor" on.cancel={on.close()}/>
     </form>
   </dialog.Dialog>

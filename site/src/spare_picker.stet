@@ -3,6 +3,7 @@ import text_search
 import widgets/combobox
 import widgets/toasts
 import ../../share/measures { Spare, Weight, are_matched, difference }
+import ../../share/parts { either_of }
 import ../../share/rotor_layout { Slot }
 import ../../src/blades
 import ../../src/fitting
@@ -31,15 +32,18 @@ pub view SparePicker(rotor: ShownRotor, slot: Slot) {
         options={@options}
         mode={:auto_highlight}
         placeholder="Choose a spare by serial number"
-        no_options={
-          if @across is none { "No such spare" } else { "No such spare within tolerance" }
-        }
+        no_options={nothing_found(@across, rotor.layout.takes)}
         required
         on.search={@typed = value}
       />
     </div>
     <button>"Fit"</button>
   </form>
+}
+
+fn nothing_found(across: Weight?, takes: [Text]) -> Text {
+  kind: Text = if takes.is_empty() { "spare" } else { "{either_of(takes)} spare" }
+  if across is none { "No such {kind}" } else { "No such {kind} within tolerance" }
 }
 
 // The spares that could go in the slot, with the best first. A serial number that's typed in full
