@@ -3,8 +3,8 @@
 part of state
 
 // `record` is registering and reweighing blades, and reporting damage. `inspect` is passing a
-// damaged blade as sound, or striking one off.
-pub type Action = record | fit | set_up | inspect | approve | administer
+// damaged blade as sound, or striking one off. `renumber` is changing a blade's part number.
+pub type Action = record | fit | set_up | inspect | renumber | approve | administer
 
 // The first row that matches wins.
 pub table may(role: Role, action: Action) -> Bool {
@@ -12,6 +12,7 @@ pub table may(role: Role, action: Action) -> Bool {
   _           | :record             => true
   :technician | :fit                => true
   :engineer   | :set_up or :inspect => true
+  :engineer   | :renumber           => true
   :engineer   | :approve            => true
   :admin      | :approve            => false
   :admin      | _                   => true
@@ -26,6 +27,7 @@ table refusal(action: Action) -> Str {
   :fit        => "Only a technician can fit or remove blades."
   :set_up     => "Only an engineer can set up or change a rotor."
   :inspect    => "Only an engineer can pass a blade as sound, or strike one off."
+  :renumber   => "Only an engineer can change a blade's part number."
   :approve    => "Only an engineer can give or withdraw an approval."
   :administer => "Only an admin can do that."
 }

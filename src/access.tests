@@ -14,6 +14,7 @@ import ./approvals
 import ./rotors
 import ./damage
 import ./offers
+import ./numbering
 
 // The team shares all of its data, so this is about roles. It finds each export by itself, and
 // fails if one serves someone who is `refused` it below.
@@ -58,6 +59,7 @@ test "someone who hasn't been let in can't tell what a blade weighs" with scenar
 fn try_writes(outsiders: [TestClient], rotor_id: Str, serial: Str) {
   for outsider in outsiders {
     _ = outsider.post_call(Server.blades.register_list("X 100"))
+    _ = outsider.post_call(Server.numbering.update_list(serial, "FAN"))
     _ = outsider.post_call(Server.fitting.remove(rotor_id, 1, serial))
     _ = outsider.post_call(Server.rotor_set_up.create("Rig A", 4, 1))
   }
@@ -72,7 +74,7 @@ const not_for_newcomers = """
 
 const not_for_technicians = """
   /_calls/approvals/* /_calls/rotor_set_up/* /_calls/damage/* /_calls/blades/strike_off
-  except /_calls/damage/report
+  /_calls/numbering/* except /_calls/damage/report
   """
 
 const not_for_engineers = """
@@ -109,6 +111,7 @@ fn work_through(tess: TestClient, eve: TestClient, name: Str) {
   // The two customers share one stock, so their blades are kept far apart in weight.
   for index, extra in [0, 0, 5, 5, 6] { text.add("{prefix}-{index} {100 * name.size + extra}\n") }
   _ = tess.send(Server.blades.register_list(text))
+  _ = eve.send(Server.numbering.update_list("{prefix}-4", "FAN"))
   id = eve.send(Server.rotor_set_up.create("{name}'s rig", 2, 1))
   tess.send(Server.fitting.fit(id, 1, "{prefix}-0"))
   tess.send(Server.plans.accept(Seen.of(tess.send(Server.plans.propose(id)))))

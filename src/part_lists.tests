@@ -9,7 +9,6 @@ import ./history { sentences }
 import ./main { play }
 import ./offers
 import ./plans
-import ./state { Event }
 import ./workshop { Workshop, bare_rig }
 
 with scenarios
@@ -22,10 +21,6 @@ fn planned(shop: Workshop) -> List<Text> {
 
 fn offered(shop: Workshop, slot: Slot) -> List<Text> {
   listing(shop.tess.send(Server.offers.advice(shop.rotor_id, slot)).offer?.moves else [])
-}
-
-fn events(shop: Workshop) -> List<Event> {
-  shop.eve.send(Server.history.page(:rotor(shop.rotor_id), none)).entries.map(it => copy it.event)
 }
 
 // The rotor is empty and takes FAN. The spares all match, but only F-1 and F-2 are FAN.
@@ -71,7 +66,7 @@ test "listed designs mix, and only a real change to the list is recorded or canc
 
     shop.set_list(["FAN-C", "FAN-A", "FAN-B"])
     expect shop.rotor().stage == :ready
-    expect events(shop)[..2]
+    expect shop.events(:rotor(shop.rotor_id))[..2]
       == [:approval_cancelled, :list_changed(["FAN-A", "FAN-B"], ["FAN-A", "FAN-B", "FAN-C"])]
   })
 }
@@ -110,6 +105,42 @@ test "a first pair goes by the median of the spares that the rotor takes" {
     )
     for number in 1..=7 { shop.register([("F-{number}", 4500)], part_number: "FAN") }
     expect offered(shop, 1) == ["1 N-3", "2 N-4"]
+  })
+}
+
+test "a pair is offered if no spare that's taken is close, and refused once one is" with test_tabs {
+  play(() => {
+    shop = bare_rig(2, ["FAN"])
+    shop.register([("F-1", 100), ("F-2", 100), ("F-3", 103), ("F-4", 103.5)], part_number: "FAN")
+    shop.register([("N-1", 100)], part_number: "NOISE")
+    shop.fit(1, "F-1")
+    shop.fit(2, "F-2")
+    shop.damage("F-1")
+    expect offered(shop, 1) == ["1 F-3", "2 F-4"]
+    tab = shop.tess.open_tab("/rotors/{shop.rotor_id}")
+    expect tab.has_text(css(".offer"), "The closest, F-3, is 3.00 g away.")
+
+    pair = shop.tess.send(Server.offers.advice(shop.rotor_id, 1)).offer else panic("it's offered")
+    shop.renumber("N-1", "FAN")
+    expect shop.tess.send(Server.offers.accept(Seen.of(pair))) fails e
+      and e.message.starts_with("The offer has changed")
+    expect offered(shop, 1) == ["1 N-1"] and shop.slots() == "F-1 F-2"
+  })
+}
+
+test "a plan is the fullest of the spares that are taken, and is refused once one of them isn't" {
+  play(() => {
+    shop = bare_rig(4, ["FAN"])
+    shop.register([("F-1", 100), ("F-2", 101), ("F-3", 99.2), ("F-4", 100.5)], part_number: "FAN")
+    shop.register([("N-1", 100), ("N-2", 101)], part_number: "NOISE")
+    shop.fit(1, "F-1")
+    shop.fit(2, "F-2")
+    plan = shop.tess.send(Server.plans.propose(shop.rotor_id))
+    expect listing(plan.moves) == ["3 F-3", "4 F-4"]
+    shop.renumber("F-3", "NOISE")
+    expect shop.tess.send(Server.plans.accept(Seen.of(plan))) fails e
+      and e.message.starts_with("The plan has changed")
+    expect shop.slots() == "F-1 F-2 - -"
   })
 }
 

@@ -10,6 +10,7 @@ import ./blades
 import ./damage
 import ./fitting
 import ./history
+import ./numbering
 import ./offers
 import ./plans
 import ./roles
@@ -33,6 +34,8 @@ pub type Mutation =
   | register(serial: TypedSerial, weight: Weight, part_number: TypedPartNumber?)
   | register_list(text: Text, part_number: TypedPartNumber?)
   | reweigh(serial: Text, change: Edit<Weight>)
+  | renumber(serial: Text, change: Edit<numbering.Numbering>)
+  | renumber_list(text: Text, part_number: TypedPartNumber?)
   | strike_off(Seen<blades.ShownBlade>)
   | report_damage(serial: Text, note: Note)
   | pass_as_sound(Seen<blades.ShownBlade>)
@@ -101,6 +104,9 @@ fn send(edit db: State, edit tx: Tx, mutation: Mutation) {
     :register_list(text, part_number) =>
       _ = blades.register_list(edit db, edit tx, text, part_number)
     :reweigh(serial, change) => _ = blades.reweigh(edit db, edit tx, serial, change)
+    :renumber(serial, change) => _ = numbering.update(edit db, edit tx, serial, change)
+    :renumber_list(text, part_number) =>
+      _ = numbering.update_list(edit db, edit tx, text, part_number)
     :strike_off(seen) => blades.strike_off(edit db, edit tx, seen)
     :report_damage(serial, note) => damage.report(edit db, edit tx, serial, note)
     :pass_as_sound(seen) => damage.pass_as_sound(edit db, edit tx, seen)

@@ -8,6 +8,7 @@ import ./blades
 import ./damage
 import ./fitting
 import ./history
+import ./numbering
 import ./offers
 import ./people
 import ./plans
@@ -31,6 +32,7 @@ pub fn add(edit router: backend.Router) {
   damage.add_routes(edit router)
   fitting.add_routes(edit router)
   history.add_routes(edit router)
+  numbering.add_routes(edit router)
   offers.add_routes(edit router)
   people.add_routes(edit router)
   plans.add_routes(edit router)

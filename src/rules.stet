@@ -36,6 +36,15 @@ pub State is saved_state.Stored {
       tx.keeps_rule("only an engineer passes or strikes off a blade", only_inspectors)
     proved require kept_only_inspectors
 
+    only_renumberers = blades.all_changes(before.blades, (_, old_blade, blade) => {
+      is_kept = old_blade is none or blade is none or old_blade?.part_number == blade?.part_number
+      role is :engineer | :admin or is_kept
+    })
+
+    kept_only_renumberers =
+      tx.keeps_rule("only an engineer changes a blade's part number", only_renumberers)
+    proved require kept_only_renumberers
+
     // Reports are only added at the end, until a pass clears them all together.
     keeps_reports = blades.all_changes(before.blades, (serial, old_blade, new_blade) => {
       previous = old_blade else return true

@@ -82,6 +82,7 @@ pub type Event =
   | registered(Weight)
   | registered_as(weight: Weight, part_number: Text)
   | reweighed(was: Weight, now: Weight)
+  | renumbered(was: Text?, now: Text?)
   | damaged(Note)
   | passed
   | struck_off

@@ -150,6 +150,14 @@ test "a rotor holds only blades that it takes" {
   expect broken_by(:admin, db => edit_rig(edit db, rig => { rig.takes = ["FAN"] })) == rule
 }
 
+test "only an engineer changes a blade's part number" {
+  changed: Text? = each(none, "FAN")
+  role = each(Role.technician, Role.engineer, Role.admin)
+  expect broken_by(role, listed_state(), db => force_part_number(edit db, "E", changed))
+    == if role == :technician { "only an engineer changes a blade's part number" } else { "" }
+  expect broken_by(role, db => db.blades.put("F", Blade { weight: 1, part_number: changed })) == ""
+}
+
 test "only an engineer changes a rotor's list, and that cancels its approval" {
   var before = listed_state()
   expect broken_by(:technician, before, db => edit_rig(edit db, rig => { rig.takes = [] }))
@@ -290,6 +298,7 @@ test "any change cancels a rotor's approval" {
   expect broken_by(:admin, before, db => db.fittings.remove(("rig", 1))).contains(rule)
   expect broken_by(:admin, before, db => db.blades.put("A", cracked)).contains(rule)
   expect broken_by(:admin, before, db => db.blades.put("E", cracked)) == ""
+  expect broken_by(:admin, before, db => force_part_number(edit db, "A", "FAN")).contains(rule)
   expect broken_by(:admin, before, db => edit_rig(edit db, rig => { rig.tolerance = 2 }))
     .contains(rule)
 }

@@ -7,10 +7,13 @@ import ./approvals
 import ./blades { ShownBlade }
 import ./damage
 import ./fitting
+import ./history
+import ./numbering
 import ./people { engineer, technician }
 import ./rotors { ShownRotor }
 import ./rotor_set_up
 import ./rotor_set_up { Settings }
+import ./state { Event, Topic }
 
 // Tess is a technician, and Eve is an engineer.
 pub data Workshop { tess: TestClient, eve: TestClient, rotor_id: Text }
@@ -52,6 +55,11 @@ pub fn Workshop.remove(self, slot: Slot, serial: Str) {
 
 pub fn Workshop.damage(self, serial: Str) { @tess.send(Server.damage.report(serial, "Cracked")) }
 
+// `serials` has one to a line.
+pub fn Workshop.renumber(self, serials: Str, part_number: Text?) {
+  _ = @eve.send(Server.numbering.update_list(serials, part_number))
+}
+
 pub fn Workshop.set_list(self, takes: List<Text>) {
   rotor = @rotor()
   was = Settings { name: rotor.name, tolerance: rotor.layout.tolerance, takes: rotor.layout.takes }
@@ -65,6 +73,11 @@ pub fn Workshop.approve(self) {
 pub fn Workshop.blade(self, serial: Str) -> ShownBlade { @eve.send(Server.blades.one(serial)) }
 
 pub fn Workshop.rotor(self) -> ShownRotor { @eve.send(Server.rotors.one(@rotor_id)) }
+
+// The latest come first.
+pub fn Workshop.events(self, topic: Topic) -> List<Event> {
+  @eve.send(Server.history.page(topic, none)).entries.map(entry => copy entry.event)
+}
 
 // The serial number in each slot, with "-" for one that's empty.
 pub fn Workshop.slots(self) -> Text {

@@ -52,6 +52,11 @@ view Sentence(entry: ShownEntry) {
     :reweighed(was, now) => {
       <Blade entry={entry}/>" was reweighed at {now} g, from {was} g."
     }
+    :renumbered(was, now) => {
+      "The part number of "
+      <Blade entry={entry}/>
+      " was changed from {was else "none"} to {now else "none"}."
+    }
     :damaged(note) => { <Blade entry={entry}/>" was reported as damaged: {note}" }
     :passed => { <Blade entry={entry}/>" was passed as sound." }
     :struck_off => { <Blade entry={entry}/>" was struck off the register." }
@@ -105,7 +110,9 @@ view EventIcon(event: Event) {
     :removed(_) => <Icon name={icons.minus}/>
     :approved => <Icon name={icons.badge_check} class="success"/>
     :approval_withdrawn(_) | :approval_cancelled => <Icon name={icons.badge_x} class="warning"/>
-    :renamed(_) | :tolerance_changed(_, _) | :list_changed(_, _) => <Icon name={icons.pencil}/>
+    :renumbered(_, _) | :renamed(_) | :tolerance_changed(_, _) | :list_changed(_, _) => <Icon
+      name={icons.pencil}
+    />
     :set_up(_, _) | :set_up_for(_, _, _) => <Icon name={icons.fan}/>
   }
 }

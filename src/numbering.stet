@@ -1,0 +1,89 @@
+// Setting, changing and clearing the part numbers of blades that are already registered.
+import calls { Edit }
+import unicode
+import server/backend { Tx }
+import ../share/measures { tidy_serial }
+import ../share/parts { TypedPartNumber, describe_list, is_taken, tidy_part_number }
+import ./state { Blade, Member, State }
+
+const max_blades = 1_000
+
+pub data Numbering { part_number: TypedPartNumber? }
+
+export mutation update(
+  edit db: State,
+  edit tx: Tx,
+  serial: Text,
+  change: Edit<Numbering>,
+) -> Numbering {
+  member = state.permit(tx, :renumber)
+  typed = change.over(Numbering { part_number: db.blade(member, serial).part_number })
+  part_number = tidy_part_number(typed.part_number)
+  renumber(edit db, edit tx, serial, part_number, "part_number")
+  Numbering { part_number }
+}
+
+// Gives the part number to every blade in a pasted list, or else to none of them. Returns how many
+// there were.
+export mutation update_list(
+  edit db: State,
+  edit tx: Tx,
+  text: Text,
+  part_number: TypedPartNumber?,
+) -> Int {
+  _ = state.permit(tx, :renumber)
+  serials = serials_in(text)
+  tidied = tidy_part_number(part_number)
+  for serial in serials { renumber(edit db, edit tx, serial, tidied, "text") }
+  serials.size
+}
+
+// There's one to a line. Blank lines and repeats are ignored.
+fn serials_in(text: Str) -> List<Text> {
+  var serials = Set<Text>()
+  for line in text.lines() {
+    serial = tidy_serial(unicode.trim(line))
+    if not serial.is_empty() { serials.add(serial) }
+    if serials.size > max_blades {
+      fail calls.invalid("Paste up to 1,000 blades at a time.", field: "text")
+    }
+  }
+
+  if serials.is_empty() {
+    fail calls.invalid("Enter a line for each blade.", field: "text")
+  }
+
+  serials.into_list()
+}
+
+// Does nothing if the blade already has that part number. `field` is where the form shows a
+// refusal.
+fn renumber(edit db: State, edit tx: Tx, serial: Str, part_number: Text?, field: Str) {
+  member = state.permit(tx, :renumber)
+  if not db.has_blade(member, serial) {
+    fail calls.invalid("{serial} isn't in the register.", field: field)
+  }
+
+  blade = db.blade(member, serial)
+  if blade.part_number == part_number { return }
+  check_rotor_takes(db, member, serial, part_number, field)
+  rotor_id = db.place_of(member, serial)?.0
+  db.put_blade(serial, Blade { ..blade, part_number })
+  db.record(
+    edit tx,
+    :renumbered(blade.part_number, part_number),
+    serial: serial,
+    rotor_id: rotor_id,
+  )
+  if rotor_id is some(id) { db.cancel_approval(edit tx, id) }
+}
+
+fn check_rotor_takes(db: State, member: Member, serial: Str, part_number: Text?, field: Str) {
+  (rotor_id, slot) = db.place_of(member, serial) else return
+  rotor = db.rotor(member, rotor_id)
+  if is_taken(part_number, rotor.takes) { return }
+  fail calls.invalid(
+    "{serial} is in slot {slot} of {rotor.name}, which takes {describe_list(rotor.takes)}.",
+    field: field,
+  )
+}
