@@ -9,7 +9,16 @@ import ./rotor_set_up
 import ./rotor_set_up { Settings }
 import ./workshop { Workshop, full_rig }
 
-type Form = slot_damage | blade_damage | weight | settings | withdrawal | new_rotor | new_blade
+type Form =
+  | slot_damage
+  | blade_damage
+  | weight
+  | part_number
+  | part_numbers
+  | settings
+  | withdrawal
+  | new_rotor
+  | new_blade
 
 // Returns the tab, and the label of a field in the form. A is in slot 1, and S is a spare.
 fn open(shop: Workshop, form: Form) -> (BrowserTab, Text) {
@@ -18,6 +27,8 @@ fn open(shop: Workshop, form: Form) -> (BrowserTab, Text) {
     :slot_damage => (rig, ["Report damage"], "What's wrong with it?")
     :blade_damage => ("/blades/A", ["Report damage"], "What's wrong with it?")
     :weight => ("/blades/S", ["Reweigh"], "Weight in grams")
+    :part_number => ("/blades/A", ["Change part number"], "Part number")
+    :part_numbers => ("/blades", ["Set part numbers"], "Serial numbers")
     :settings => (rig, ["More for this rotor", "Edit name, tolerance or part numbers"], "Name")
     :withdrawal => (rig, ["Withdraw approval"], "Reason")
     :new_rotor => ("/", ["New rotor"], "Name")
@@ -29,7 +40,7 @@ fn open(shop: Workshop, form: Form) -> (BrowserTab, Text) {
   (tab, field)
 }
 
-type Work = damage | remove | replace | strip | withdraw | widen
+type Work = damage | remove | replace | strip | withdraw | widen | renumber
 
 fn do_work(shop: Workshop, work: Work) {
   seen = Seen.of(shop.rotor().revision)
@@ -42,6 +53,7 @@ fn do_work(shop: Workshop, work: Work) {
     }
     :strip => shop.tess.send(Server.fitting.strip(seen))
     :withdraw => shop.eve.send(Server.approvals.withdraw(seen, "Why"))
+    :renumber => shop.renumber("A\nS", "FAN")
     :widen => {
       was = Settings { name: "Rig A", tolerance: 1 }
       change = Edit.of(was, Settings { ..was, tolerance: 2 })

@@ -1,7 +1,9 @@
 import tasks
+import test_tabs { css }
 import server/scenarios { kill, start }
 import ./account { signed_in }
 import ./fitting
+import ./history { sentences }
 import ./main { play }
 import ./people { engineer }
 import ./rotor_set_up
@@ -138,5 +140,55 @@ test "a list is done whole or not at all, even if the server crashes or its disk
     _ = simulate(() => shop.eve.post_call(call))
     expect (part_numbers(shop), shop.rotor().stage) is ("FAN FAN FAN", :approved)
       | ("NOISE NOISE NOISE", :ready)
+  })
+}
+
+// ## Through the page
+
+test "an engineer changes and clears a part number on the blade's screen" with test_tabs {
+  play(() => {
+    shop = approved_rig()
+    expect not shop.tess.open_tab("/blades/F-3").is_visible("Change part number")
+    tab = shop.eve.open_tab("/blades/F-3")
+    for (typed, shown) in [(" noise", "NOISE"), (" ", "None"), ("fan-b", "FAN-B"), ("", "None")] {
+      tab.click("Change part number")
+      tab.type("Part number", typed)
+      tab.click("Save")
+      expect tab.texts(css(".stats dd"))[1] == shown
+    }
+
+    expect sentences(tab)[1..4] == [
+      "The part number of F-3 was changed from none to FAN-B.",
+      "The part number of F-3 was changed from NOISE to none.",
+      "The part number of F-3 was changed from FAN to NOISE.",
+    ]
+
+    tab.visit("/blades/F-2")
+    tab.click("Change part number")
+    expect tab.value("Part number") == "FAN"
+    tab.type("Part number", "NOISE")
+    tab.click("Save")
+    expect tab.texts(css(".field-error")) == ["F-2 is in slot 2 of Rig A, which takes only FAN."]
+  })
+}
+
+test "an engineer pastes serial numbers, to set their part numbers or clear them" with test_tabs {
+  play(() => {
+    shop = approved_rig([])
+    expect not shop.tess.open_tab("/blades").is_visible("Set part numbers")
+    tab = shop.eve.open_tab("/blades")
+    tab.click("Set part numbers")
+    tab.type("Serial numbers", "f-3\nx-9")
+    tab.type("Their part number", "noise")
+    tab.click("Set them all")
+    expect tab.texts(css(".field-error")) == ["X-9 isn't in the register."]
+    tab.type("Serial numbers", "f-3\n\nF-1\nF-3\n")
+    tab.click("Set them all")
+    expect tab.is_visible("Saved for 2 blades.") and part_numbers(shop) == "NOISE FAN NOISE"
+
+    tab.click("Set part numbers")
+    tab.type("Serial numbers", "F-2")
+    tab.click("Clear them all")
+    expect part_numbers(shop) == "NOISE - NOISE"
   })
 }

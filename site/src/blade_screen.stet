@@ -11,12 +11,14 @@ import ../../src/damage
 import ./blade_parts { BladeBadge, DamageButton, DamageDialog, DamageReports, PositionLink }
 import ./history_screen { HistoryList }
 import ./layout { Field, FormButtons, Shell }
+import ./numbering_dialogs { PartNumberDialog }
 
 view BladeScreen(serial: Text) at "/blades/{serial}" in Shell {
   live me = await Server.account.me()
   live blade = await Server.blades.one(serial)
   live is_in_stock = @blade.position is none
   var is_reweighing = false
+  var is_renumbering = false
   var is_reporting = false
 
   <title>{@blade.serial}</title>
@@ -25,6 +27,11 @@ view BladeScreen(serial: Text) at "/blades/{serial}" in Shell {
     <div class="row">
       if @is_in_stock {
         <button on.click={@is_reweighing = true}><Icon name={icons.weight}/>"Reweigh"</button>
+      }
+      if @me.allowed.has(:renumber) {
+        <button on.click={@is_renumbering = true}>
+          <Icon name={icons.tag}/>"Change part number"
+        </button>
       }
       <DamageButton on.click={@is_reporting = true}/>
       if @me.allowed.has(:inspect) { <Inspection blade={@blade}/> }
@@ -53,6 +60,9 @@ view BladeScreen(serial: Text) at "/blades/{serial}" in Shell {
   </section>
   if @is_reporting {
     <DamageDialog serial={@blade.serial} on.close={@is_reporting = false}/>
+  }
+  if @is_renumbering {
+    <PartNumberDialog blade={@blade} on.close={@is_renumbering = false}/>
   }
   if @is_reweighing {
     <ReweighDialog blade={@blade} on.close={@is_reweighing = false}/>

@@ -1,9 +1,11 @@
 // The register of blades.
 import icons { Icon }
 import extra/data_table { DataTable, FilterOption, Query }
+import ../../src/account
 import ../../src/blades { ShownBlade, Status }
 import ./blade_parts { BladeBadge, BladeLink, DamageReports, PositionLink, status_label }
 import ./layout { Shell }
+import ./numbering_dialogs { PartNumbersDialog }
 import ./register_dialog { RegisterDialog }
 
 // The table's search, filter and order are in the address, so Back returns to the same rows.
@@ -14,6 +16,7 @@ view BladesScreen(
   edit page: Int = 1,
   edit page_size: Int = 25,
 ) at "/blades" in Shell {
+  live me = await Server.account.me()
   live listed = await Server.blades.list()
   live query = Query {
     search: @search,
@@ -24,15 +27,23 @@ view BladesScreen(
   }
 
   var is_adding = false
+  var is_renumbering = false
 
   <title>"Blades"</title>
   <header>
     <hgroup>
       <h1>"Blades"</h1><p>"Every trial blade that's been weighed, and where it is."</p>
     </hgroup>
-    <button class="primary" on.click={@is_adding = true}>
-      <Icon name={icons.plus}/>"Register blades"
-    </button>
+    <div class="row">
+      if @me.allowed.has(:renumber) {
+        <button on.click={@is_renumbering = true}>
+          <Icon name={icons.tag}/>"Set part numbers"
+        </button>
+      }
+      <button class="primary" on.click={@is_adding = true}>
+        <Icon name={icons.plus}/>"Register blades"
+      </button>
+    </div>
   </header>
   <dl class="stats">
     <div><dt>"Registered"</dt><dd>"{@listed.size}"</dd></div>
@@ -48,6 +59,7 @@ view BladesScreen(
     on.query={(@search, @filter, @sort, @page, @page_size) = value.parts()}
   />
   if @is_adding { <RegisterDialog on.close={@is_adding = false}/> }
+  if @is_renumbering { <PartNumbersDialog on.close={@is_renumbering = false}/> }
 }
 
 // The table can't search or filter for a blank, so its rows have this in place of one. A real part
