@@ -184,6 +184,20 @@ test "the admin loads sample data, which shows both kinds of offer" {
   })
 }
 
+test "each sample rotor has its own part number, as do its blades and spares" {
+  play(() => {
+    admin = signed_in("admin")
+    tab = admin.open_tab("/")
+    tab.click("Load sample data")
+    tab.click("Load it")
+    (rigs, register) = (admin.send(Server.rotors.list()), admin.send(Server.blades.list()))
+    expect rigs.map(rig => copy rig.layout.takes)
+      == [["FAN-BS4"], ["FAN-CW2"], ["FAN-DM2"], ["FAN-NM1"]]
+    expect rigs.map(rig => admin.send(Server.blades.spare_count(rig.id))) == [4, 8, 0, 0]
+    expect register.all(blade => (blade.part_number else "").contains(blade.serial[..2]))
+  })
+}
+
 test "sample data isn't offered once there's a real blade" {
   play(() => {
     technician().send(Server.blades.register("FB-1", 4500))

@@ -11,19 +11,22 @@ import ../../src/rotor_set_up
 
 // Each rotor gets `pairs` pairs of blades that weigh about `weight`. A case's name starts their
 // serial numbers.
-table Rig | title: Str        | slots: SlotCount | tolerance: Tolerance | weight: Weight | pairs: Int {
-  bs      | "Bird strike rig" | 18               | 1.5                  | 4500           | 9
-  cw      | "Crosswind rig"   | 22               | 2                    | 3860           | 7
-  dm      | "Demonstrator 2"  | 24               | 1.5                  | 5210           | 12
-  nm      | "Noise model"     | 36               | 1.2                  | 310            | 18
+table Rig | title: Str | part: Str | slots: SlotCount | tolerance: Tolerance | weight: Weight | pairs: Int {
+  bs | "Bird strike rig" | "FAN-BS4" | 18 | 1.5 | 4500 | 9
+  cw | "Crosswind rig" | "FAN-CW2" | 22 | 2 | 3860 | 7
+  dm | "Demonstrator 2" | "FAN-DM2" | 24 | 1.5 | 5210 | 12
+  nm | "Noise model" | "FAN-NM1" | 36 | 1.2 | 310 | 18
 }
 
 // Of the two blades that get damaged, one has a single spare here and the other needs a pair.
-const spares = """
+const bird_strike_spares = """
   BS-219 4510.40
   BS-220 4512.15
   BS-221 4526.10
   BS-222 4526.65
+  """
+
+const crosswind_spares = """
   CW-230 3862.40
   CW-231 3863.15
   CW-232 3866.90
@@ -48,14 +51,15 @@ action load() {
     "This adds four rotors and their blades. You can delete them, but they stay in the history."
   if not await dialog.confirm("Load sample data?", detail, accept: "Load it") { return }
   for rig in Rig.all { await build(rig) }
-  _ = await Server.blades.register_list(spares)
+  _ = await Server.blades.register_list(bird_strike_spares, Rig.bs.part)
+  _ = await Server.blades.register_list(crosswind_spares, Rig.cw.part)
   await Server.damage.report("BS-101", "Leading edge dented in run 14")
   await Server.damage.report("BS-107", "Tip curled")
 }
 
 fn build(rig: Rig) {
-  id = await Server.rotor_set_up.create(rig.title, rig.slots, rig.tolerance)
-  _ = await Server.blades.register_list(weigh_list(rig))
+  id = await Server.rotor_set_up.create(rig.title, rig.slots, rig.tolerance, [rig.part])
+  _ = await Server.blades.register_list(weigh_list(rig), rig.part)
 
   // allow(unchecked-edit): nobody is shown this plan, so any will do.
   await Server.plans.accept(Seen.of(await Server.plans.propose(id)))
