@@ -2,53 +2,11 @@
 # Runs the built server at its largest: 10,000 blades, pasted in lists of the longest length, and a
 # rotor with 120 slots. It fills the rotor, pairs it up again from one half, repairs it, and checks
 # it after a restart.
-import contextlib
-import http.cookiejar
-import json
-import os
-import subprocess
 import time
-import urllib.request
-import uuid
 
-URL = os.environ["URL"]
-ADMIN = {"email": "admin@example.com", "password": "a-long-test-password"}
+from built_server import call, server
+
 NOTES = ["Tip nicked", "Root cracked", "Tip nicked"]
-opener = urllib.request.build_opener(
-    urllib.request.ProxyHandler({}),
-    urllib.request.HTTPCookieProcessor(http.cookiejar.CookieJar()),
-)
-
-
-def call(export, **arguments):
-    headers = {"Content-Type": "application/json", "Idempotency-Key": str(uuid.uuid4()), "Origin": URL}
-    request = urllib.request.Request(f"{URL}/_calls/{export}", json.dumps(arguments).encode(), headers)
-    started = time.monotonic()
-    with opener.open(request, timeout=30) as reply:
-        body = reply.read()
-    print(f"{export}: {len(body)} bytes in {time.monotonic() - started:.3f} s")
-    return json.loads(body or "null")
-
-
-def wait_for_server():
-    for _ in range(300):
-        with contextlib.suppress(OSError):
-            return opener.open(f"{URL}/healthz", timeout=5).close()
-        time.sleep(0.1)
-    raise SystemExit("the server didn't start")
-
-
-@contextlib.contextmanager
-def server():
-    settings = {"ADMIN_EMAIL": ADMIN["email"], "ADMIN_PASSWORD": ADMIN["password"]}
-    process = subprocess.Popen([os.environ["PROGRAM"]], env={**os.environ, **settings})
-    try:
-        wait_for_server()
-        call("account/sign_in", **ADMIN)
-        yield
-    finally:
-        process.terminate()
-        process.wait()
 
 
 def checked_serials(rotor_id):
@@ -86,4 +44,4 @@ with server():
     assert checked_serials(rotor_id) == repaired
     assert call("blades/one", serial=built[119])["damage"] == NOTES
     assert len(call("blades/list")) == 10_000
-    assert len(call("blades/spares")) == 10_000 - 121
+    assert len(call("blades/spares", rotor_id=rotor_id)) == 10_000 - 121
