@@ -3,6 +3,7 @@
 import calls { Seen }
 import test_tabs { BrowserTab, css, role }
 import server/scenarios { becomes_true, wait }
+import ../share/measures { Grams }
 import ../share/rotor_layout { Slot }
 import ./fitting { Move }
 import ./history { sentences }
@@ -142,6 +143,44 @@ test "a plan is the fullest of the spares that are taken, and is refused once on
       and e.message.starts_with("The plan has changed")
     expect shop.slots() == "F-1 F-2 - -"
   })
+}
+
+type Tenths = Int where 0 <= it <= 40
+
+data Weighed { tenths: Tenths, is_taken: Bool }
+
+fn everything_offered(shop: Workshop) -> (List<offers.Advice>, plans.Plan) {
+  advice = List.filled_by(6, at => shop.tess.send(Server.offers.advice(shop.rotor_id, at + 1)))
+  (advice, shop.tess.send(Server.plans.propose(shop.rotor_id)))
+}
+
+// The serial numbers of the two kinds are interleaved, since those settle ties.
+test "spares that a rotor doesn't take make no difference to its offers or its plan" (
+  stock: [Weighed; 14],
+  fitted_count: u8,
+  is_damaged: Bool,
+) {
+  set_time_limit(2m)
+  play(() => {
+    shop = bare_rig(6, ["FAN-A", "FAN-B"])
+    for slot in 1..=fitted_count % 3 {
+      shop.register([("IN-{slot}", Grams.units(10_000 + 120 * slot))], part_number: "FAN-A")
+      shop.fit(slot, "IN-{slot}")
+      if is_damaged and slot == 1 { shop.damage("IN-1") }
+    }
+
+    register_some(shop, stock, true, ["FAN-A", "FAN-B"])
+    alone = everything_offered(shop)
+    register_some(shop, stock, false, ["FAN", none])
+    expect everything_offered(shop) == alone
+  })
+}
+
+fn register_some(shop: Workshop, stock: [Weighed], is_taken: Bool, part_numbers: List<Text?>) {
+  for at, blade in stock {
+    if blade.is_taken != is_taken { continue }
+    shop.register([("S-{at}", Grams.units(10_000 + 10 * blade.tenths))], part_numbers[at % 2])
+  }
 }
 
 // ## Through the page

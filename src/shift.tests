@@ -8,6 +8,7 @@ import ./blades
 import ./damage
 import ./fitting
 import ./main { play }
+import ./numbering
 import ./offers
 import ./plans
 import ./rotor_set_up
@@ -25,10 +26,15 @@ const tolerances = [100, 50, 90, 0, 500]
 
 const notes: List<Text> = ["Cracked", "Bent", "Nicked"]
 
+// FAN is the likeliest, so that rotors with a list still get offers.
+const designs: List<Text?> = ["FAN", "FAN-B", "FAN", "NOISE", "FAN", none]
+
+const lists: List<List<Text>> = [[], ["FAN"], ["FAN", "FAN-B"], ["FAN-B", "NOISE"]]
+
 // A position in a list, which wraps around if the list is shorter.
 type Pick = Int where 0 <= it <= 11
 
-type BladeStep = reweigh(Pick) | damage(Pick) | pass | strike_off(comes_back: Bool)
+type BladeStep = reweigh(Pick) | damage(Pick) | pass | strike_off(comes_back_as: Pick?)
 
 type RigStep =
   | fit(slot: Pick, blade: Pick)
@@ -39,9 +45,11 @@ type RigStep =
   | approve
   | withdraw
   | set_tolerance(Pick)
+  | set_list(Pick)
 
 type Step =
-  | register(Pick)
+  | register(weight: Pick, design: Pick)
+  | renumber(blade: Pick, other_blade: Pick, design: Pick)
   | on_blade(Pick, BladeStep)
   | on_first_rig(RigStep)
   | on_second_rig(RigStep)
@@ -49,22 +57,35 @@ type Step =
 // `revisions` has each rig's latest.
 type Shift { shop: Workshop, model: Model, revisions: List<Revision> = [], registered: Int = 0 }
 
-// The first rig is finished. The second has six slots, a tighter tolerance, and one blade.
+// The first rig is finished. The second has six slots, a tighter tolerance, a list, and one blade.
 fn Shift.start() -> Shift {
   shop = full_rig()
-  second_id = shop.eve.send(Server.rotor_set_up.create("Rig B", 6, 0.5))
+  shop.renumber("A\nB\nC\nD", designs[0])
+  second_id = shop.eve.send(Server.rotor_set_up.create("Rig B", 6, 0.5, lists[2]))
   stock = [("A", 10_000), ("B", 11_000), ("C", 10_040), ("D", 10_910)]
   rigs = [
     Rig { id: shop.rotor_id, tolerance: 100, slots: ["A", "B", "C", "D"] },
-    Rig { id: second_id, tolerance: 50, slots: ["N0", none, none, none, none, none] },
+    Rig {
+      id: second_id,
+      tolerance: 50,
+      slots: ["N0", none, none, none, none, none],
+      list: lists[2],
+    },
   ]
 
   var shift = Shift {
     shop,
-    model: Model { hundredths: Map.of(stock, it => (Text(it.0), it.1)), rigs },
+    model: Model {
+      hundredths: Map.of(stock, it => (Text(it.0), it.1)),
+      designs: Map.of(stock, it => (Text(it.0), designs[0])),
+      rigs,
+    },
   }
 
-  for hundredths in [10_100, 10_150, 9_900, 9_950, 10_500, 10_550] { shift.register(hundredths) }
+  for at, hundredths in [10_100, 10_150, 9_900, 9_950, 10_500, 10_550] {
+    shift.register(hundredths, designs[at])
+  }
+
   shift.shop.tess.send(Server.fitting.fit(second_id, 1, "N0"))
   shift.compare()
   shift
@@ -76,9 +97,10 @@ fn attempt<T: Owned>(client: TestClient, call: ExportCall<T>, is_allowed: Bool) 
   is_allowed
 }
 
-fn Shift.register(edit self, hundredths: Int) {
+fn Shift.register(edit self, hundredths: Int, design: Text?) {
   serial: Text = "N{@registered}"
-  @shop.register([(serial, Grams.units(hundredths))])
+  @shop.register([(serial, Grams.units(hundredths))], design)
+  @model.designs[serial] = design
   @model.hundredths[serial] = hundredths
   @registered += 1
 }
@@ -86,6 +108,13 @@ fn Shift.register(edit self, hundredths: Int) {
 fn Shift.serial(self, pick: Pick) -> Text? {
   serials = @model.hundredths.keys()
   serials.get(pick % max(serials.size, 1))
+}
+
+fn Shift.renumber(edit self, serials: [Text], design: Text?) {
+  var changed = copy @model
+  for serial in serials { changed.set_design(serial, design) }
+  call = Server.numbering.update_list(serials.join("\n"), design)
+  if attempt(@shop.eve, call, changed.has_right_blades()) { @model = changed }
 }
 
 fn Shift.work_on_blade(edit self, serial: Text, step: BladeStep) {
@@ -105,12 +134,16 @@ fn Shift.work_on_blade(edit self, serial: Text, step: BladeStep) {
       call = Server.damage.pass_as_sound(Seen.of(@shop.blade(serial)))
       if attempt(@shop.eve, call, is_damaged) { @model.set_reports(serial, []) }
     }
-    :strike_off(comes_back) => {
+    :strike_off(comes_back_as) => {
       blade = @shop.blade(serial)
       if not attempt(@shop.eve, Server.blades.strike_off(Seen.of(blade)), is_in_stock) { return }
 
-      // It's the same blade if it's registered again, so the model has nothing to change.
-      if comes_back { return @shop.register([(serial, blade.weight)]) }
+      // It's the same blade if it's registered again, so the model keeps its reports.
+      if comes_back_as is some(pick) {
+        @model.designs[serial] = designs[pick % designs.size]
+        return @shop.register([(serial, blade.weight)], @model.designs[serial])
+      }
+
       _ = @model.hundredths.swap_remove(serial)
     }
   }
@@ -151,18 +184,26 @@ fn Shift.work_on_rig(edit self, at: Int, step: RigStep) {
       tolerance = tolerances[pick % tolerances.size]
       call = Server.rotor_set_up.update(
         rig.id,
-        Edit.of(settings(at, rig.tolerance), settings(at, tolerance)),
+        Edit.of(settings(at, rig), settings(at, Rig { ..rig, tolerance })),
       )
       if attempt(@shop.eve, call, @model.largest_gap(rig) <= tolerance)
           and tolerance != rig.tolerance {
         @model.rigs[at] = Rig { ..rig, tolerance, is_approved: false }
       }
     }
+    :set_list(pick) => {
+      list = lists[pick % lists.size]
+      var changed = copy @model
+      if list != rig.list { changed.rigs[at] = Rig { ..rig, list, is_approved: false } }
+      typed = Rig { ..rig, list: list.reversed() + list.map(it => it.lower_ascii()) }
+      call = Server.rotor_set_up.update(rig.id, Edit.of(settings(at, rig), settings(at, typed)))
+      if attempt(@shop.eve, call, changed.has_right_blades()) { @model = changed }
+    }
   }
 }
 
-fn settings(at: Int, tolerance: Int) -> Settings {
-  Settings { name: ["Rig A", "Rig B"][at], tolerance: Grams.units(tolerance) }
+fn settings(at: Int, rig: Rig) -> Settings {
+  Settings { name: ["Rig A", "Rig B"][at], tolerance: Grams.units(rig.tolerance), takes: rig.list }
 }
 
 // Checks the offer for a slot, and accepts it.
@@ -217,6 +258,8 @@ fn Shift.compare(edit self) {
   for at, rig in @model.rigs {
     expect shown[at].layout.blades.map(blade => blade.map(it => copy it.serial)) == rig.slots
     expect shown[at].layout.tolerance.units == rig.tolerance
+    expect shown[at].layout.takes == rig.list
+    expect @shop.eve.send(Server.blades.spare_count(rig.id)) == @model.spares(rig).size
     expect shown[at].stage.name == @model.stage(rig)
     expect shown[at].layout.fitted().all(it => it.damage == @model.reports_on(it.serial))
   }
@@ -227,6 +270,7 @@ fn Shift.compare(edit self) {
   for blade in register {
     expect (blade.status == :damaged) == @model.is_damaged(blade.serial)
     expect blade.damage == @model.reports_on(blade.serial)
+    expect blade.part_number == @model.designs[blade.serial]
     expect (blade.position is not none) == @model.is_fitted(blade.serial)
   }
 
@@ -234,15 +278,24 @@ fn Shift.compare(edit self) {
 }
 
 // All that an engineer sees of a rig.
-fn Shift.looks(self, at: Int) -> (Rig, List<List<Text>>) {
+fn Shift.looks(self, at: Int) -> (Rig, List<(List<Text>, Text?)>) {
   rig = @model.rigs[at]
-  (rig, rig.slots.filter_map(held => held).map(serial => @model.reports_on(serial)))
+  (
+    rig,
+    rig.slots
+      .filter_map(held => held)
+      .map(serial => (@model.reports_on(serial), copy @model.designs[serial])),
+  )
 }
 
 fn Shift.take_step(edit self, step: Step) {
   (looks, revisions) = ([@looks(0), @looks(1)], copy @revisions)
   match step {
-    :register(pick) => @register(weights[pick])
+    :register(weight, design) => @register(weights[weight], designs[design % designs.size])
+    :renumber(blade, other_blade, design) => @renumber(
+      [@serial(blade) else return, @serial(other_blade) else return],
+      designs[design % designs.size],
+    )
     :on_blade(pick, work) => @work_on_blade(@serial(pick) else return, work)
     :on_first_rig(work) => @work_on_rig(0, work)
     :on_second_rig(work) => @work_on_rig(1, work)

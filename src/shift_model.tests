@@ -1,11 +1,15 @@
 // A plain model of the workshop, written from NOTES.md. It shares no code with the server, counts
 // in hundredths of a gram, and numbers slots from 0.
 
-pub data Rig { id: Text, tolerance: Int, slots: List<Text?>, is_approved: Bool = false }
+pub data Rig { id: Text, tolerance: Int, slots: List<Text?>, is_approved: Bool = false, list: List<Text> = [] }
 
 pub fn Rig.opposite(self, index: Int) -> Int { (index + @slots.size / 2) % @slots.size }
 
 pub fn Rig.across(self, index: Int) -> Text? { @slots[@opposite(index)] }
+
+pub fn Rig.accepts(self, design: Text?) -> Bool {
+  @list.is_empty() or @list.any(listed => design == listed)
+}
 
 pub fn Rig.set(edit self, index: Int, serial: Text?) {
   @slots[index] = serial
@@ -15,6 +19,7 @@ pub fn Rig.set(edit self, index: Int, serial: Text?) {
 pub data Model {
   hundredths: Map<Text, Int> = Map(),
   reports: Map<Text, List<Text>> = Map(),  // on each blade since it was last passed
+  designs: Map<Text, Text?> = Map(),  // each blade's part number
   rigs: List<Rig> = [],
 }
 
@@ -26,8 +31,21 @@ pub fn Model.reports_on(self, serial: Str) -> List<Text> { @reports.get(serial) 
 
 pub fn Model.is_damaged(self, serial: Str) -> Bool { not @reports_on(serial).is_empty() }
 
-pub fn Model.spares(self) -> List<Text> {
-  @hundredths.keys().filter(serial => not @is_damaged(serial) and not @is_fitted(serial))
+pub fn Model.spares(self, rig: Rig) -> List<Text> {
+  in_stock = @hundredths.keys().filter(serial => not @is_damaged(serial) and not @is_fitted(serial))
+  in_stock.filter(serial => rig.accepts(@designs[serial]))
+}
+
+pub fn Model.has_right_blades(self) -> Bool {
+  @rigs.all(rig => rig.slots.filter_map(held => held).all(serial => rig.accepts(@designs[serial])))
+}
+
+pub fn Model.set_design(edit self, serial: Text, design: Text?) {
+  if @designs[serial] == design { return }
+  @designs[serial] = design
+  for edit rig in @rigs {
+    if rig.slots.has(serial) { rig.is_approved = false }
+  }
 }
 
 pub fn Model.is_sound(self, held: Text?) -> Bool {
@@ -58,13 +76,13 @@ pub fn Model.largest_gap(self, rig: Rig) -> Int {
 
 // The spares that could go in a slot without disturbing the one opposite.
 pub fn Model.candidates(self, rig: Rig, index: Int) -> List<Text> {
-  across = rig.across(index) else return @spares()
-  @spares().filter(serial => @gap(serial, across) <= rig.tolerance)
+  across = rig.across(index) else return @spares(rig)
+  @spares(rig).filter(serial => @gap(serial, across) <= rig.tolerance)
 }
 
 // Every two spares that match, both ways round.
 pub fn Model.pairs(self, rig: Rig) -> List<(Text, Text)> {
-  spares = @spares()
+  spares = @spares(rig)
   spares.flat_map(
     a => spares.filter(b => a != b and @gap(a, b) <= rig.tolerance).map(b => (Text(a), Text(b)))
   )
@@ -81,6 +99,6 @@ fn Model.target(self, rig: Rig, index: Int) -> Int {
   if rig.across(index) is some(serial) { return @hundredths[serial] }
   if rig.slots[index] is some(serial) { return @hundredths[serial] }
   fitted = rig.slots.filter_map(held => held)
-  serials = if fitted.is_empty() { @spares() } else { fitted }
+  serials = if fitted.is_empty() { @spares(rig) } else { fitted }
   serials.map(serial => @hundredths[serial]).sorted()[serials.size / 2]
 }
