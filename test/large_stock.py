@@ -1,12 +1,19 @@
 #!/usr/bin/env python3
 # Runs the built server at its largest: 10,000 blades, pasted in lists of the longest length, and a
 # rotor with 120 slots. It fills the rotor, pairs it up again from one half, repairs it, and checks
-# it after a restart.
+# it after a restart. It then gives the longest part number to 1,000 fitted blades in one list.
 import time
 
 from built_server import call, server
 
 NOTES = ["Tip nicked", "Root cracked", "Tip nicked"]
+PART_NUMBERS = [f"P{n:031}" for n in range(8)]
+
+
+def full_rotor(name):
+    rotor_id = call("rotor_set_up/create", name=name, slot_count=120, tolerance=0.5, takes=PART_NUMBERS)
+    call("plans/accept", seen=call("plans/propose", rotor_id=rotor_id))
+    return rotor_id
 
 
 def checked_serials(rotor_id):
@@ -20,10 +27,10 @@ def checked_serials(rotor_id):
 with server():
     for start in range(0, 10_000, 1_000):
         lines = [f"B{n:031} {4000 + n * 7919 % 100_000 / 100:.2f}" for n in range(start, start + 1_000)]
-        assert call("blades/register_list", text="\n".join(lines)) == 1_000
+        part_number = PART_NUMBERS[start // 1_000 % 8]
+        assert call("blades/register_list", text="\n".join(lines), part_number=part_number) == 1_000
 
-    rotor_id = call("rotor_set_up/create", name="Largest", slot_count=120, tolerance=0.5)
-    call("plans/accept", seen=call("plans/propose", rotor_id=rotor_id))
+    rotor_id = full_rotor("Largest")
 
     # A plan is the most work when 60 blades are waiting for partners.
     for slot, serial in enumerate(checked_serials(rotor_id)[60:], 61):
@@ -45,3 +52,11 @@ with server():
     assert call("blades/one", serial=built[119])["damage"] == NOTES
     assert len(call("blades/list")) == 10_000
     assert len(call("blades/spares", rotor_id=rotor_id)) == 10_000 - 121
+    assert call("blades/spare_count", rotor_id=rotor_id) == 10_000 - 121
+
+    fitted = [serial for n in range(9) for serial in checked_serials(full_rotor(f"Rig {n}"))][:1_000]
+    asked = time.monotonic()
+    assert call("numbering/update_list", text="\n".join(fitted), part_number=PART_NUMBERS[7]) == 1_000
+    assert time.monotonic() - asked < 5
+    part_numbers = {blade["serial"]: blade["part_number"] for blade in call("blades/list")}
+    assert all(part_numbers[serial] == PART_NUMBERS[7] for serial in fitted)
