@@ -73,9 +73,9 @@ pub fn State.spares(self, _member: Member, takes: [Text]) -> List<Spare> {
   claim matching.is_lightest_first(result) and matching.are_distinct(result)
 
   // They're just the undamaged blades that it takes and that are in no slot, as they're registered.
-  claim every spare in result { @is_spare(spare) and is_taken(spare.part_number, takes) }
+  claim every spare in result { @is_spare_for(takes, spare) }
   claim every spare: Spare {
-    if @is_spare(spare) and is_taken(spare.part_number, takes) { result.has(spare) }
+    if @is_spare_for(takes, spare) { result.has(spare) }
   }
 
   var spares = List<Spare>()
@@ -110,6 +110,10 @@ pub spec fn State.is_spare(self, spare: Spare) -> Bool {
   @blades.row(spare.serial)
       == Blade { weight: spare.weight, damage: [], part_number: spare.part_number }
     and @is_in_no_slot(spare.serial)
+}
+
+pub spec fn State.is_spare_for(self, takes: [Text], spare: Spare) -> Bool {
+  @is_spare(spare) and is_taken(spare.part_number, takes)
 }
 
 // ## Rotors

@@ -267,6 +267,20 @@ pub spec fn State.has_matched_pairs(
   every slot in 1..=slot_count { @is_matched(rotor_id, slot, slot_count, tolerance) }
 }
 
+// No rotor holds a blade that it doesn't take.
+spec fn State.has_right_blades(self) -> Bool {
+  every place: Place {
+    if @fittings.row(place) is some(fitting) {
+      @rotors.row(place.0) is some(rotor)
+        and 1 <= place.1 <= rotor.slot_count
+        and @blades.row(fitting.serial) is some(blade)
+        and (rotor.takes.size == 0 or any listed in rotor.takes { blade.part_number == listed })
+    }
+  }
+}
+
+pub proof fn starts_with_right_blades() { claim State {}.has_right_blades() }
+
 pub spec fn State.holds_only(self, rotor_id: Str, slot_count: SlotCount, takes: [Text]) -> Bool {
   every slot in 1..=slot_count { @is_taken_at(rotor_id, slot, takes) }
 }

@@ -16,6 +16,8 @@ export mutation update(
   serial: Text,
   change: Edit<Numbering>,
 ) -> Numbering {
+  claim if succeeds { are_renumbered(old db, db, [serial], result.part_number) }
+
   member = state.permit(tx, :renumber)
   typed = change.over(Numbering { part_number: db.blade(member, serial).part_number })
   part_number = tidy_part_number(typed.part_number)
@@ -34,7 +36,7 @@ export mutation update_list(
   _ = state.permit(tx, :renumber)
   serials = serials_in(text)
   tidied = tidy_part_number(part_number)
-  for serial in serials { renumber(edit db, edit tx, serial, tidied, "text") }
+  renumber_all(edit db, edit tx, serials, tidied)
   serials.size
 }
 
@@ -56,9 +58,30 @@ fn serials_in(text: Str) -> List<Text> {
   serials.into_list()
 }
 
+fn renumber_all(edit db: State, edit tx: Tx, serials: [Text], part_number: Text?) {
+  claim if succeeds { db.is_renumbering_of(old db, part_number, old tx) }
+  claim if succeeds { are_renumbered(old db, db, serials, part_number) }
+
+  _ = state.permit(tx, :renumber)
+  for done, serial in serials {
+    invariant db.is_renumbering_of(old db, part_number, old tx) and state.is_same_change(tx, old tx)
+    invariant are_renumbered(old db, db, serials[..done], part_number)
+
+    spec before = db
+    renumber(edit db, edit tx, serial, part_number, "text")
+    proof state.renumberings_add_up(old db, before, db, part_number, old tx)
+  }
+}
+
 // Does nothing if the blade already has that part number. `field` is where the form shows a
 // refusal.
 fn renumber(edit db: State, edit tx: Tx, serial: Str, part_number: Text?, field: Str) {
+  claim if succeeds {
+    db.is_renumbering_of(old db, part_number, old tx) and state.is_same_change(tx, old tx)
+  }
+
+  claim if succeeds { are_renumbered(old db, db, [Text(serial)], part_number) }
+
   member = state.permit(tx, :renumber)
   if not db.has_blade(member, serial) {
     fail calls.invalid("{serial} isn't in the register.", field: field)
@@ -86,4 +109,21 @@ fn check_rotor_takes(db: State, member: Member, serial: Str, part_number: Text?,
     "{serial} is in slot {slot} of {rotor.name}, which takes {describe_list(rotor.takes)}.",
     field: field,
   )
+}
+
+// ## What the claims mean
+
+// These blades have the part number, and no other has changed. If they all had it, nothing has.
+spec fn are_renumbered(before: State, after: State, serials: [Text], part_number: Text?) -> Bool {
+  are_set = every serial in serials {
+    before.blade_row(serial) is some(was)
+      and after.blade_row(serial) == Blade { ..was, part_number }
+  }
+
+  keeps_others = every serial: Text {
+    serials.has(serial) or after.blade_row(serial) == before.blade_row(serial)
+  }
+
+  is_new = any serial in serials { before.blade_row(serial)?.part_number != part_number }
+  are_set and keeps_others and (is_new or identical(after, before))
 }

@@ -1,4 +1,5 @@
 // The brief's rule on replacements, in terms of the saved rows. `advice` and `accept` claim it.
+// Only the spares that the rotor takes count.
 part of offers
 
 // Whether `found` is just what this slot should be offered.
@@ -11,15 +12,15 @@ spec fn is_right_offer(db: State, rotor_id: Str, slot: Slot, found: Offer?) -> B
 
   far_slot = opposite(slot, rotor.slot_count)
   across = db.blade_in(rotor_id, far_slot)?.weight
-  if across is some(weight) and has_single(db, weight, rotor.tolerance) {
+  if across is some(weight) and has_single(db, weight, rotor) {
     return found is some(offer)
       and offer.moves.size == 1
       and offer.moves[0].slot == slot
-      and is_closest_spare(db, offer.moves[0].incoming, weight)
+      and is_closest_spare(db, offer.moves[0].incoming, weight, rotor)
       and offer.difference == difference(offer.moves[0].incoming.weight, weight)
   }
 
-  offer = found else return not has_pair(db, rotor.tolerance)
+  offer = found else return not has_pair(db, rotor)
   if offer.moves.size != 2 { return false }
   (a, b) = (offer.moves[0].incoming, offer.moves[1].incoming)
 
@@ -27,46 +28,40 @@ spec fn is_right_offer(db: State, rotor_id: Str, slot: Slot, found: Offer?) -> B
   target = if across is none { own?.weight } else { across }
   offer.moves[0].slot == slot
     and offer.moves[1].slot == far_slot
-    and is_pair(db, a, b, rotor.tolerance)
+    and is_pair(db, a, b, rotor)
     and offer.difference == difference(a.weight, b.weight)
-    and if target is some(weight) { is_nearest_pair(db, a, b, weight, rotor.tolerance) }
+    and if target is some(weight) { is_nearest_pair(db, a, b, weight, rotor) }
 }
 
-spec fn has_single(db: State, weight: Weight, tolerance: Tolerance) -> Bool {
+spec fn has_single(db: State, weight: Weight, rotor: Rotor) -> Bool {
   any spare: Spare {
-    db.is_spare(spare) and are_matched(spare.weight, weight, tolerance)
+    db.is_spare_for(rotor.takes, spare) and are_matched(spare.weight, weight, rotor.tolerance)
   }
 }
 
-spec fn is_closest_spare(db: State, chosen: Spare, weight: Weight) -> Bool {
-  db.is_spare(chosen) and every other: Spare {
-    if db.is_spare(other) { matching.is_as_close(chosen, other, weight) }
+spec fn is_closest_spare(db: State, chosen: Spare, weight: Weight, rotor: Rotor) -> Bool {
+  db.is_spare_for(rotor.takes, chosen) and every other: Spare {
+    if db.is_spare_for(rotor.takes, other) { matching.is_as_close(chosen, other, weight) }
   }
 }
 
-spec fn is_pair(db: State, a: Spare, b: Spare, tolerance: Tolerance) -> Bool {
-  db.is_spare(a)
-    and db.is_spare(b)
+spec fn is_pair(db: State, a: Spare, b: Spare, rotor: Rotor) -> Bool {
+  db.is_spare_for(rotor.takes, a)
+    and db.is_spare_for(rotor.takes, b)
     and a.serial != b.serial
-    and are_matched(a.weight, b.weight, tolerance)
+    and are_matched(a.weight, b.weight, rotor.tolerance)
 }
 
-spec fn has_pair(db: State, tolerance: Tolerance) -> Bool {
+spec fn has_pair(db: State, rotor: Rotor) -> Bool {
   any a: Spare {
-    any b: Spare { is_pair(db, a, b, tolerance) }
+    any b: Spare { is_pair(db, a, b, rotor) }
   }
 }
 
-spec fn is_nearest_pair(
-  db: State,
-  a: Spare,
-  b: Spare,
-  target: Weight,
-  tolerance: Tolerance,
-) -> Bool {
+spec fn is_nearest_pair(db: State, a: Spare, b: Spare, target: Weight, rotor: Rotor) -> Bool {
   every c: Spare {
     every d: Spare {
-      if is_pair(db, c, d, tolerance) { matching.is_as_near(a, b, c, d, target) }
+      if is_pair(db, c, d, rotor) { matching.is_as_near(a, b, c, d, target) }
     }
   }
 }

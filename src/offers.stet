@@ -9,7 +9,7 @@ import ./fitting
 import ./fitting { Move }
 import ./matching
 import ./rotors
-import ./state { Member, State }
+import ./state { Member, Rotor, State }
 
 // The first move is for the slot itself. A pair has a second, for the opposite slot. `difference`
 // is how far apart the two slots would then be.

@@ -38,8 +38,11 @@ fn plan_for(db: State, member: Member, rotor_id: Str) -> Plan {
   Plan { rotor_id, moves: pairing.plan(layout, db.spares(member, layout.takes)) }
 }
 
-// A plan disturbs no blade that's fitted, in this rotor or another.
+// A plan disturbs no blade that's fitted, in this rotor or another, and has only spares that the
+// rotor takes.
 spec fn only_fills_gaps(db: State, rotor_id: Str, moves: [Move]) -> Bool {
   fitting.are_spares(db, moves)
     and every move in moves { db.serial_in(rotor_id, move.slot) is none }
+    and db.rotor_row(rotor_id) is some(rotor)
+    and every move in moves { db.is_spare_for(rotor.takes, move.incoming) }
 }

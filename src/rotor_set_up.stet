@@ -35,6 +35,18 @@ fn setting_up(rotor: Rotor) -> Event {
 }
 
 export mutation update(edit db: State, edit tx: Tx, id: Text, change: Edit<Settings>) -> Settings {
+  claim if succeeds { db.rotor_row(id)?.takes == result.takes }
+
+  // Unless the list or the tolerance is new, the approval stands. With no new name either, nothing
+  // is recorded.
+  claim if succeeds
+      and (old db).rotor_row(id) is some(was)
+      and result.takes == was.takes
+      and result.tolerance == was.tolerance {
+    db.rotor_row(id)?.approval == was.approval
+      and (result.name != was.name or db.revision_of(id) == (old db).revision_of(id))
+  }
+
   member = state.permit(tx, :set_up)
   rotor = db.rotor(member, id)
   typed = change.over(Settings { name: rotor.name, tolerance: rotor.tolerance, takes: rotor.takes })

@@ -181,6 +181,11 @@ pub State is saved_state.Stored {
     kept_only_finished =
       checks.keeps_rule("an approved rotor has a sound blade in every slot", only_finished)
     proved require kept_only_finished
+
+    // Those only look at what has changed, but that's enough for every slot of every rotor.
+    proved require if before.has_right_blades() and checks.have_passed() {
+      after.has_right_blades()
+    }
   }
 }
 

@@ -1,7 +1,13 @@
 // A plain model of the workshop, written from NOTES.md. It shares no code with the server, counts
 // in hundredths of a gram, and numbers slots from 0.
 
-pub data Rig { id: Text, tolerance: Int, slots: List<Text?>, is_approved: Bool = false, list: List<Text> = [] }
+pub data Rig {
+  id: Text,
+  tolerance: Int,
+  slots: List<Text?>,
+  is_approved: Bool = false,
+  list: List<Text> = [],
+}
 
 pub fn Rig.opposite(self, index: Int) -> Int { (index + @slots.size / 2) % @slots.size }
 
@@ -19,7 +25,7 @@ pub fn Rig.set(edit self, index: Int, serial: Text?) {
 pub data Model {
   hundredths: Map<Text, Int> = Map(),
   reports: Map<Text, List<Text>> = Map(),  // on each blade since it was last passed
-  designs: Map<Text, Text?> = Map(),  // each blade's part number
+  designs: Map<Text, Text?> = Map(),       // each blade's part number
   rigs: List<Rig> = [],
 }
 

@@ -3,6 +3,7 @@
 part access
 part layout_rules
 part refits
+part renumberings
 part rules
 
 import calls

@@ -11,11 +11,12 @@ import ../../src/rotor_set_up
 
 // Each rotor gets `pairs` pairs of blades that weigh about `weight`. A case's name starts their
 // serial numbers.
-table Rig | title: Str | part: Str | slots: SlotCount | tolerance: Tolerance | weight: Weight | pairs: Int {
+table Rig | title: Str | part: Str | slots: SlotCount | tolerance: Tolerance | weight: Weight
+    | pairs: Int {
   bs | "Bird strike rig" | "FAN-BS4" | 18 | 1.5 | 4500 | 9
-  cw | "Crosswind rig" | "FAN-CW2" | 22 | 2 | 3860 | 7
-  dm | "Demonstrator 2" | "FAN-DM2" | 24 | 1.5 | 5210 | 12
-  nm | "Noise model" | "FAN-NM1" | 36 | 1.2 | 310 | 18
+  cw | "Crosswind rig"   | "FAN-CW2" | 22 | 2   | 3860 | 7
+  dm | "Demonstrator 2"  | "FAN-DM2" | 24 | 1.5 | 5210 | 12
+  nm | "Noise model"     | "FAN-NM1" | 36 | 1.2 | 310  | 18
 }
 
 // Of the two blades that get damaged, one has a single spare here and the other needs a pair.
