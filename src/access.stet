@@ -71,6 +71,7 @@ pub fn State.place_of(self, _member: Member, serial: Str) -> Place? {
 // The blades that could be fitted in a rotor that has this list, with the lightest first.
 pub fn State.spares(self, _member: Member, takes: [Text]) -> List<Spare> {
   claim matching.is_lightest_first(result) and matching.are_distinct(result)
+  claim matching.is_in_order(result)
 
   // They're just the undamaged blades that it takes and that are in no slot, as they're registered.
   claim every spare in result { @is_spare_for(takes, spare) }
@@ -92,7 +93,7 @@ pub fn State.spares(self, _member: Member, takes: [Text]) -> List<Spare> {
     }
   }
 
-  spares.sort_by(spare => spare.weight)
+  spares.sort_by(spare => (spare.weight, spare.serial[..]))
   spares
 }
 
@@ -114,6 +115,15 @@ pub spec fn State.is_spare(self, spare: Spare) -> Bool {
 
 pub spec fn State.is_spare_for(self, takes: [Text], spare: Spare) -> Bool {
   @is_spare(spare) and is_taken(spare.part_number, takes)
+}
+
+// Offers and plans see the stock only through `spares`. So the spares that a rotor doesn't take
+// make no difference to them, even by how a tie is settled.
+pub proof fn other_spares_are_unseen(a: State, b: State, member: Member, takes: [Text]) {
+  require every spare: Spare { a.is_spare_for(takes, spare) == b.is_spare_for(takes, spare) }
+  claim a.spares(member, takes) == b.spares(member, takes)
+
+  matching.has_one_order(a.spares(member, takes), b.spares(member, takes))
 }
 
 // ## Rotors

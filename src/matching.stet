@@ -17,6 +17,27 @@ pub spec fn is_lightest_first(spares: [Spare]) -> Bool {
   }
 }
 
+// By weight, and then by serial number.
+pub spec fn is_in_order(spares: [Spare]) -> Bool {
+  every j in 0..spares.size {
+    every i in 0..j {
+      (spares[i].weight, spares[i].serial) < (spares[j].weight, spares[j].serial)
+    }
+  }
+}
+
+pub proof fn has_one_order(a: [Spare], b: [Spare]) {
+  require is_in_order(a), is_in_order(b)
+  require every spare in a { b.has(spare) }
+  require every spare in b { a.has(spare) }
+  claim a == b
+
+  if a.size > 0 {
+    prove b.size > 0 and a[0] == b[0]
+    has_one_order(a[1..], b[1..])
+  }
+}
+
 // `across` is the weight of the opposite blade, if there is one. A pair is chosen to be near
 // `target`.
 pub fn choose(spares: [Spare], across: Weight?, target: Weight, tolerance: Tolerance) -> Choice? {
