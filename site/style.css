@@ -69,6 +69,7 @@ span.part-number { display: block; color: var(--muted-foreground); font-size: 0.
 .offer.lacking { background: var(--warning-soft) }
 .moves { display: grid; grid-template-columns: auto minmax(0, 1fr) auto; gap: 0.25rem; padding: 0; list-style: none }
 .moves > li { display: grid; grid-column: 1 / -1; grid-template-columns: subgrid; align-items: baseline; gap: 0.75rem; margin: 0; padding: 0.45rem 0.7rem; border-radius: calc(var(--radius) - 2px); background: var(--card); font-variant-numeric: tabular-nums }
+.moves .incoming { display: inline-grid }
 .moves del { color: var(--muted-foreground) }
 .plan .moves { max-height: 50dvh; overflow-y: auto }
 .plan .moves > li { background: var(--muted) }

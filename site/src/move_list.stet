@@ -13,8 +13,10 @@ pub view MoveList(layout: Layout, moves: [Move]) {
             <del class="serial">{serial}</del>
             " → "
           }
-          <BladeLink serial={move.incoming.serial}/>
-          <PartNumber number={move.incoming.part_number}/>
+          <span class="incoming">
+            <BladeLink serial={move.incoming.serial}/>
+            <PartNumber number={move.incoming.part_number}/>
+          </span>
         </span>
         <strong>"{move.incoming.weight} g"</strong>
       </li>
