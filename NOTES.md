@@ -35,13 +35,13 @@ None.
 - Weights are in grams, to two decimal places, and at most 100 kg.
 - A serial number has up to 32 letters, digits and the marks `- . / _`, and starts with a letter or a digit. It's saved in capitals, so `fb-1` and `FB-1` are the same blade.
 - A blade has one part number, or none. It's written and saved just as a serial number is. The one that's given with a pasted list goes to every line, and the form for one blade keeps it for the next. A blade that's registered again has whatever is given then.
-- A part number can be changed on the blade's screen, even if the blade is damaged, or for up to 1,000 blades at once by pasting their serial numbers, one to a line. Blank lines and repeats are ignored, and don't count toward the 1,000. The list is done whole or not at all, and a refusal names the first blade that's unknown or can't be changed. A blank part number clears theirs.
-- A fitted blade's part number can only be changed if its rotor would still take it. Each change is in the history with the old and new numbers.
+- A part number can be changed on the blade's screen, even if the blade is damaged, or for up to 1,000 blades at once by pasting their serial numbers, one to a line. Blank lines and repeats are ignored, and don't count toward the 1,000. The list is done whole or not at all, and a refusal names the first blade that's unknown or can't be changed. A blank part number clears theirs. The blade's own screen asks again if someone else has changed the number meanwhile, but a list replaces whatever is there.
+- A fitted blade's part number can only be changed if its rotor would still take it. Each change is in the history with the old and new numbers. The history also has the part number that a blade was registered with, and the list that a rotor was set up with.
 - A rotor lists up to 8 different part numbers, and order and repeats don't matter. Blades that have them may be mixed freely, even in opposite slots.
 - A new list is refused if the rotor would no longer take a blade that's in it, damaged or not, and the refusal names one such blade and its slot. Otherwise the history has both lists.
 - Saving a list or a part number that's unchanged records nothing, and keeps the approval.
 - Fitting a blade that the rotor doesn't take is refused, saying what it takes, and picking by hand lists only the spares that it takes. When nothing fits, the message gives the part numbers that would do.
-- A blade's part number is on its screen, in the slot's panel, in offers and plans, and in the list of blades, which can be searched and filtered by it, including for none. A rotor's screen shows its list, or "Takes any blade", and how many spares it takes.
+- A blade's part number is on its screen, in the slot's panel, in offers and plans, and in the list of blades, which can be searched and filtered by it, including for "None". A rotor's screen shows its list, or "Takes any blade", and how many spares it takes.
 - Blades that were saved before there were part numbers have none, and rotors have no list.
 - A rotor has an even number of slots, from 2 to 120, which can't be changed. They're numbered clockwise from the top. A rotor can't be given another's name, even in a different case, with more spaces or with invisible marks.
 - Each rotor has a tolerance in grams, which an engineer sets. A difference of exactly the tolerance is allowed. A fitting that would exceed it is refused, and not just flagged.
@@ -57,6 +57,7 @@ None.
 - A damaged blade with an empty opposite is offered a pair or nothing, since a single spare would have no partner.
 - An offer or a plan has a warning if it would leave the rotor's blades more than a tenth apart in weight, or if it replaces them all with blades that far from the old, whatever their part numbers. A spare that's picked by hand has no such warning.
 - An offer reserves nothing, so two slots may be offered the same spare. Whoever accepts first gets it.
+- An offer or a plan is out of date if a spare in it gets a new part number, even one that the rotor takes.
 - A pair goes in all at once or not at all, and the sound blade that it replaces becomes a spare.
 - "Pair up from stock" fills only empty slots, and gives a damaged blade no partner. First it partners as many of the sound blades that have an empty opposite as any choice of spares could. Of the choices that do so, it takes one that fits the most new pairs.
 - Each waiting blade gets the closest spare that's left, in the order of the empty slots, if that makes the rotor as full as it can be. Otherwise its partner may be any that's within tolerance. The same rotor and stock always give the same plan.

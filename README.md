@@ -1,6 +1,6 @@
 # Opposite Slots
 
-An engine test team's register of weighed fan blades. It pairs them across a rotor, draws the rotor as a ring, and finds the least disruptive replacement for a damaged one: the closest single spare, or else a matched pair. Technicians record the work, and an engineer approves the finished layout. [NOTES.md](NOTES.md) has the rules, and who may do what.
+An engine test team's register of weighed fan blades. It pairs them across a rotor, draws the rotor as a ring, and finds the least disruptive replacement for a damaged one: the closest single spare, or else a matched pair. A rotor can list the part numbers that it takes, and is then only offered and fitted with those. Technicians record the work, and an engineer approves the finished layout. [NOTES.md](NOTES.md) has the rules, and who may do what.
 
 ## Starting it
 
@@ -10,6 +10,8 @@ Open http://127.0.0.1:8081, sign in as that admin, and press **Load sample data*
 
 Anyone can create an account, but sees nothing until an admin gives them a role. Admins can demote or disable each other.
 
+Blades that were registered before there were part numbers have none, and their rotors take any blade. To restrict such a rotor, first give its blades and spares their number, with **Set part numbers** under **Blades**, and then list that number in the rotor's settings. Both cancel its approval, so approve it afterwards.
+
 When you paste a list of blades, write each weight with a decimal point. A comma parts the cells, so a line that's only `4512,30` is read as blade 4512, of 30 g, and isn't refused.
 
 A blade can have any number of damage reports. Passing it or striking it off sends them back in one request, so neither works past 2 MB of them, which takes over a thousand of the longest.
@@ -17,23 +19,26 @@ A blade can have any number of damage reports. Passing it or striking it off sen
 ## What's proved
 **Of every change.** `stet prove` shows that no mutation can break these, and the server also checks them on every save (src/rules.stet). No change may skip the proof.
 - A blade is in one slot at most, and a damaged one is never fitted.
+- No rotor holds a blade that it doesn't take, whichever of its fittings, its blades' part numbers and its list is changed.
 - While a blade is registered, its reports of damage are only added to, in order, until a pass clears them all together.
 - A blade can't be registered without the reports that were found in its history since it was last passed. Finding them is only tested.
 - Blades in opposite slots are within their rotor's tolerance, and a rotor's number of slots never changes.
 - Only an engineer approves a rotor, in their own name, and only with a sound blade in every slot.
-- Fitting or removing a blade, reporting damage to a fitted one, or changing the tolerance leaves that rotor unapproved.
-- Without a change to its blades or its tolerance, a rotor only loses its approval if an engineer withdraws it, with a reason in the history.
-- Any change to a rotor, or to a blade in it, adds an entry to that rotor's history. Registering a blade, striking it off, or changing its weight or damage adds one to the blade's.
+- Fitting or removing a blade, reporting damage to a fitted one or changing its part number, or changing the tolerance or the list of part numbers leaves that rotor unapproved.
+- Without a change to its blades, its tolerance or its list, a rotor only loses its approval if an engineer withdraws it, with a reason in the history.
+- Any change to a rotor, or to a blade in it, adds an entry to that rotor's history. Registering a blade, striking it off, or changing its weight, damage or part number adds one to the blade's.
 - An entry in the history is never edited or removed, or added in someone else's name.
-- Only technicians and admins fit and remove blades. Only engineers and admins set up rotors, and pass or strike off blades. Only an admin sets someone else's name.
+- Only technicians and admins fit and remove blades. Only engineers and admins set up rotors and change their lists, change a registered blade's part number, and pass or strike off blades. Only an admin sets someone else's name.
 - Someone who hasn't been let in changes no blade, rotor or entry.
 
 **Of today's queries and mutations,** for any saved rows. One that's added later needs claims of its own.
 - *Approving* (src/approvals.stet, src/rotors.stet). A rotor's screen is sent its saved layout, with the revision that goes with it, and each entry that's recorded about the rotor makes a new revision. An engineer's approval succeeds just when the layout is finished, isn't approved yet, and is still at the revision that they saw.
 - *Recording* (src/damage.stet, src/fitting.stet). A damage report is accepted just when it's from someone on the team, and about a registered blade. It's then saved after the blade's earlier reports, and has an entry with its words in the history of the blade and of any rotor that it's in. Fitting or removing one blade does so in the slot that was named, and changes no other slot.
-- *Passing and striking off* (src/damage.stet, src/blades.stet). A blade's screen is sent its saved weight and revision and all its reports, and each entry that's recorded about the blade makes a new revision. It's only passed or struck off while those are still what was seen, and a pass leaves it with no reports.
-- *Replacing* (src/offer_rules.stet). The spares are exactly the undamaged blades that are in no slot. If any is within tolerance of the opposite blade, the closest is offered by itself. Otherwise the offer is two matched spares, for this slot and its opposite, and it's nothing only if no two match. They're the pair that's nearest to the opposite blade, or else to the damaged one. If both slots are empty they go by a median, which is only tested.
-- *Pairing up* (src/plan_rules.stet, src/plans.stet). A plan puts different spares in different empty slots, and leaves each within tolerance of its opposite. A sound blade is only left without a partner if no spare that's left over would match it.
+- *Passing and striking off* (src/damage.stet, src/blades.stet). A blade's screen is sent its saved weight, part number and revision and all its reports, and each entry that's recorded about the blade makes a new revision. It's only passed or struck off while those are still what was seen, and a pass leaves it with no reports.
+- *Part numbers* (src/numbering.stet, src/rotor_set_up.stet). A change of part number that's accepted gives it to each blade that was named, and changes nothing else about any blade. If they all had it already, nothing is saved. A rotor keeps its approval if it's saved with the same list and tolerance, and with the same name too, nothing is recorded. Reading the pasted serial numbers, and tidying a part number or a list, are only tested.
+- *A rotor's stock* (src/access.stet). Its spares are exactly the undamaged blades that it takes and that are in no slot. Spares that it doesn't take make no difference to that list, or to its order. That they then make none to the whole of an offer or a plan is only tested.
+- *Replacing* (src/offer_rules.stet). Only the rotor's own spares count. If any is within tolerance of the opposite blade, the closest is offered by itself. Otherwise the offer is two matched spares, for this slot and its opposite, and it's nothing only if no two match. They're the pair that's nearest to the opposite blade, or else to the damaged one. If both slots are empty they go by a median, which is only tested.
+- *Pairing up* (src/plan_rules.stet, src/plans.stet). A plan puts different spares that the rotor takes in different empty slots, and leaves each within tolerance of its opposite. A sound blade is only left without a partner if no such spare that's left over would match it.
 - *Accepting* (src/fitting.stet). An offer is only accepted while it's still the right one. Accepting an offer or a plan puts the blades that were shown in their slots, and changes no other slot.
 - *Outsiders* (src/privacy.stet). Someone who hasn't been let in gets one fixed refusal from each export about blades, rotors or the history, whatever is saved.
 
@@ -45,6 +50,8 @@ A blade can have any number of damage reports. Passing it or striking it off sen
 - That each rule refuses a bad change (src/state.tests).
 - What the history says, apart from a report of damage.
 - That a blade which an earlier release saved as damaged keeps its note, as its first report.
+- That data from before part numbers opens with its approvals and its history (test/older_data.py).
+- That a blade is registered, and a rotor set up, with the part numbers that were typed.
 - That other work from a screen that's out of date is refused, such as a plan, a withdrawal or stripping a rotor.
 - That a dialog keeps what's been typed while other people work (src/dialogs.tests). It does close if its blade is struck off or its rotor is deleted.
 - Races, lost replies, crashes and restarts.
@@ -53,18 +60,18 @@ A blade can have any number of damage reports. Passing it or striking it off sen
 
 Pairing up a rotor reduces its imbalance, but doesn't find the least there could be. That figure takes every blade's weight to act at the same radius, so it doesn't replace a balancing run.
 
-`stet test --scripts` runs the tests, including the built server with 10,000 blades and a rotor of 120 slots.
+`stet test --scripts` runs the tests, including the built server with 10,000 blades, rotors of 120 slots, and a new part number for 1,000 fitted blades at once.
 
 ## The code
-- src/ is the server. Start with state.stet for the data, rules.stet for what has to stay true, and access.stet for who may do what. routes.stet lists the files that the page calls. refits.stet, offer_rules.stet, plan_rules.stet and privacy.stet are only for the proofs.
-- site/src/ is the page, which starts in app.stet. share/ has the weights and geometry that both sides use.
-- The page uses Stet's look, data tables, dialogs, menus, tabs, toasts and combobox. It leaves out extra/zoomable, whose arrow keys pan while the ring's move between slots, and extra/sortable, since dragging one blade mustn't shift the others. Its two columns don't need extra/panes, and it has too few commands for shortcuts, and no button that needs a tooltip.
+- src/ is the server. Start with state.stet for the data, rules.stet for what has to stay true, and access.stet for who may do what. routes.stet lists the files that the page calls. refits.stet, renumberings.stet, offer_rules.stet, plan_rules.stet and privacy.stet are only for the proofs.
+- site/src/ is the page, which starts in app.stet. share/ has the weights, part numbers and geometry that both sides use.
+- The page uses Stet's look, data tables, dialogs, menus, tabs, toasts and combobox, with its MultiSelect for a rotor's list. It leaves out extra/zoomable, whose arrow keys pan while the ring's move between slots, and extra/sortable, since dragging one blade mustn't shift the others. Its two columns don't need extra/panes, and it has too few commands for shortcuts, and no button that needs a tooltip.
 - After changing a saved type, run `stet accept` and commit what it writes.
 
 ## Putting it online
 For a hosting service, run `stet release --verify --target x86_64-linux-gnu` and then `stet deploy docker`, which adds a Dockerfile and out/backup. Ship everything in out/, and give it these settings. `stet doc DEPLOY BACKUPS` has the rest.
 - HOST=0.0.0.0 serves other machines, and PORT is 8080 by default. HOSTS lists the names that people call it by, separated by commas, such as notes.example.com or a router's nas.lan or nas.fritz.box. The server refuses any other, apart from an address or a local name such as localhost.
 - STET_BEHIND_PROXY=https says that a proxy in front of it handles TLS. With no proxy, as on a local network, set it to `none`. Passwords and cookies then travel unencrypted.
-- DATA is the folder that it saves in, which has to be on a disk that lasts. After the first start, set DATA_THERE=1, so that it won't start empty if that disk is missing. Back it up with `out/backup --from FOLDER --to NEW_FOLDER`, and never with cp. Do that before an upgrade too, since a release that kept only one report on a blade won't start on newer data.
+- DATA is the folder that it saves in, which has to be on a disk that lasts. After the first start, set DATA_THERE=1, so that it won't start empty if that disk is missing. Back it up with `out/backup --from FOLDER --to NEW_FOLDER`, and never with cp. Do that before an upgrade too, since an older release won't start on data that has part numbers, or a list of reports on a blade.
 - ADMIN_EMAIL and ADMIN_PASSWORD add an admin. Use an address that's yours, since its mail can reset the password. If no admin can sign in, a new address adds another.
 - SMTP is the mail relay's HOST:PORT, and SMTP_LOGIN is user:password@HOST if it needs a login. MAIL_FROM is the sender's address, and SITE_URL is where a mail's links lead.
