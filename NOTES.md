@@ -6,7 +6,7 @@ None.
 ## Rules that always hold
 1. A blade is in one slot at most, and a slot holds one blade at most.
 2. Blades in opposite slots never differ by more than their rotor's tolerance.
-3. A damaged blade is never fitted, or offered. It stays damaged until an engineer or an admin passes it, even if it's struck off and registered again.
+3. A damaged blade is never fitted, swapped into another slot, or offered. It stays damaged until an engineer or an admin passes it, even if it's struck off and registered again.
 4. For a damaged blade, the app offers the spare that's closest in weight to the opposite blade. It offers a matched pair only when no single spare is within tolerance of that blade.
 5. Only an engineer approves a rotor, in their own name, and only when every slot holds an undamaged blade.
 6. An engineer approves the layout that they saw. If it has changed since, they're asked to look again. So is someone who passes or strikes off a blade that has had any work since they saw it.
@@ -18,13 +18,15 @@ None.
 12. If the spares can finish a rotor that has no damaged blade, without moving a fitted one, "Pair up from stock" finishes it.
 13. A rotor never holds a blade that it doesn't take, whatever is changed and in whatever order. A rotor with a list of part numbers takes only blades that have one of them, and one with no list takes any blade.
 14. Spares that a rotor doesn't take make no difference to its offers or plans. Wherever a rule about those says "spare" or "stock", here or in SPEC.md, it means only the spares that the rotor takes.
+15. After a swap, the rotor holds just the blades that it held before, and no other slot, rotor or spare has changed.
+16. A swap happens whole or not at all. A refusal says why, and changes and records nothing.
 
 ### Who may do what
 | | Waiting | Technician | Engineer | Admin |
 |-|-|-|-|-|
 | See the rotors, the blades and the history | | yes | yes | yes |
 | Register blades, with or without a part number, reweigh them, and report damage | | yes | yes | yes |
-| Fit and remove blades | | yes | | yes |
+| Fit, remove and swap blades | | yes | | yes |
 | Set up, edit and delete rotors | | | yes | yes |
 | Set, change or clear a registered blade's part number | | | yes | yes |
 | Pass a damaged blade as sound, or strike one off the register | | | yes | yes |
@@ -51,6 +53,11 @@ None.
 - Wherever a blade's damage is shown, that's all its reports since it was last passed, oldest first. Passing it clears them all together. If it's struck off and registered again, it comes back with them all.
 - A damaged blade stays in its slot until a technician records that it's out.
 - Fitting or removing one blade, or reporting damage, records something that has happened. So it's accepted from a screen that's out of date, as long as it's still possible.
+- A swap starts from a slot that holds a blade, and takes any other slot of the same rotor. The two blades change places, or if the other slot is empty, the blade moves there. Offers and plans never suggest one.
+- The list of slots to swap with shows what each holds, and starts at the opposite one. If every slot holds a blade, the net imbalance is shown as it is and as it would be.
+- Each blade that a swap moves gets one entry, in its own history and the rotor's, and none for being removed or fitted. It's then shown as fitted by whoever swapped it, at that time.
+- A swap is refused if either blade is damaged, or if it would leave opposite blades out of tolerance. Only the layout that it ends with counts. It cancels the approval, even if the two blades weigh the same.
+- A swap is out of date if either of its slots no longer holds the blade that was shown, going by serial number, or is no longer empty. Work on other slots doesn't make it so. If the other slot changes while the dialog is open, the dialog shows that and refuses the next press, and they can then confirm what it now shows.
 - Of two spares that are equally close, the lighter is offered. An empty slot gets an offer too.
 - The pair that's offered is the one that's nearest in weight to the opposite blade, going by whichever of its two is farther. Of two that are equally near, it's the better matched. With no opposite blade, it goes by the damaged one, or else by the rotor's median, or else by the stock's.
 - If the opposite blade is damaged too, a single spare is still offered if one matches it. The offer says that taking the opposite blade out first gets a pair instead.
