@@ -5,6 +5,7 @@ import server/two_worlds
 import ./account { joined, signed_in }
 import ./blades
 import ./fitting
+import ./fitting { Swap }
 import ./main { play }
 import ./people { engineer, invited, technician }
 import ./rotor_set_up
@@ -37,6 +38,12 @@ test "only an admin can tell what a member's email address is" with scenarios {
     )
     shop.fit(1, "A")
     try_writes([copy shop.tess, anonymous()], shop.rotor_id, "A")
+    offer = shop.tess.send(Server.offers.advice(shop.rotor_id, 1)).offer else panic("A matches C")
+    for outsider in [copy shop.tess, anonymous()] {
+      _ = outsider.post_call(Server.blades.strike_off(Seen.of(shop.blade("B"))))
+      _ = outsider.post_call(Server.damage.pass_as_sound(Seen.of(shop.blade("B"))))
+      _ = outsider.post_call(Server.offers.accept(Seen.of(offer)))
+    }
   })
 }
 
@@ -57,9 +64,12 @@ test "someone who hasn't been let in can't tell what a blade weighs" with scenar
 
 // These are the writes that two_worlds can't make up by itself.
 fn try_writes(outsiders: [TestClient], rotor_id: Str, serial: Str) {
+  swap = Swap { rotor_id, slot: 1, serial, other_slot: 2, other_serial: none }
   for outsider in outsiders {
     _ = outsider.post_call(Server.blades.register_list("X 100"))
     _ = outsider.post_call(Server.numbering.update_list(serial, "FAN"))
+    _ = outsider.post_call(Server.fitting.swap(Seen.of(swap)))
+    _ = outsider.post_call(Server.fitting.swap(Seen.of(Swap { ..swap, slot: 2, other_slot: 1 })))
     _ = outsider.post_call(Server.fitting.remove(rotor_id, 1, serial))
     _ = outsider.post_call(Server.rotor_set_up.create("Rig A", 4, 1))
   }
@@ -114,10 +124,12 @@ fn work_through(tess: TestClient, eve: TestClient, name: Str) {
   _ = eve.send(Server.numbering.update_list("{prefix}-4", "FAN"))
   id = eve.send(Server.rotor_set_up.create("{name}'s rig", 2, 1))
   tess.send(Server.fitting.fit(id, 1, "{prefix}-0"))
+  swap = Swap { rotor_id: id, slot: 1, serial: "{prefix}-0", other_slot: 2, other_serial: none }
+  tess.send(Server.fitting.swap(Seen.of(swap)))
   tess.send(Server.plans.accept(Seen.of(tess.send(Server.plans.propose(id)))))
   eve.send(Server.approvals.approve(Seen.of(eve.send(Server.rotors.one(id)).revision)))
   tess.send(Server.damage.report("{prefix}-0", "Cracked"))
-  offer = tess.send(Server.offers.advice(id, 1)).offer else panic("a pair is in stock")
+  offer = tess.send(Server.offers.advice(id, 2)).offer else panic("a pair is in stock")
   tess.send(Server.offers.accept(Seen.of(offer)))
   eve.send(Server.approvals.approve(Seen.of(eve.send(Server.rotors.one(id)).revision)))
 }

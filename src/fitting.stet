@@ -1,5 +1,5 @@
-// Recording that blades have been fitted and removed. Every change to a layout goes through
-// `put_in` or `take_out`.
+// Recording that blades have been fitted, removed and swapped. Every change to a layout goes
+// through `put_in`, `take_out` or `swap`.
 import calls { Seen }
 import server/backend { Tx }
 import ../share/measures { Spare, Weight, are_matched, difference }
@@ -11,6 +11,9 @@ import ./state { Blade, Fitting, Member, Rotor, State }
 
 // Putting a spare in a slot, in place of the blade that's there, if any.
 pub data Move { slot: Slot, outgoing: Text?, incoming: Spare }
+
+// Two slots of one rotor, with the blades that they were shown to hold. The other may be empty.
+pub data Swap { rotor_id: Text, slot: Slot, serial: Text, other_slot: Slot, other_serial: Text? }
 
 export mutation fit(edit db: State, edit tx: Tx, rotor_id: Text, slot: Slot, serial: Text) {
   claim if succeeds { db.changes_only_slot(old db, rotor_id, slot, serial) }
@@ -51,6 +54,22 @@ export mutation strip(edit db: State, edit tx: Tx, seen: Seen<Revision>) {
     take_out(edit db, edit tx, rotor_id, slot)
     proof state.refits_add_up(old db, before, db, rotor_id, old tx)
   }
+}
+
+// The two blades change places, or if the other slot is empty, the one blade moves there.
+export mutation swap(edit db: State, edit tx: Tx, seen: Seen<Swap>) {
+  check_swap(db, state.permit(tx, :fit), seen)
+  Swap { rotor_id, slot, serial, other_slot, other_serial } = seen.value
+
+  // Both come out first, since a blade can't be in two slots even for a moment.
+  db.remove_fitting(rotor_id, slot)
+  db.remove_fitting(rotor_id, other_slot)
+  record_move(edit db, edit tx, rotor_id, serial, slot, other_slot)
+  if other_serial is some(other) {
+    record_move(edit db, edit tx, rotor_id, other, other_slot, slot)
+  }
+
+  db.cancel_approval(edit tx, rotor_id)
 }
 
 // All the old blades come out first, or the first of a pair would have to match one that's leaving.
@@ -101,7 +120,7 @@ fn put_in(edit db: State, edit tx: Tx, rotor_id: Str, slot: Slot, serial: Str) {
 
   member = state.permit(tx, :fit)
   rotor = db.rotor(member, rotor_id)
-  if slot > rotor.slot_count { fail calls.invalid("{rotor.name} has no slot {slot}.") }
+  check_has_slot(rotor, slot)
   if db.fitting(member, rotor_id, slot) is some(other) {
     fail calls.invalid("Slot {slot} already holds {other.serial}.")
   }
@@ -133,6 +152,50 @@ fn take_out(edit db: State, edit tx: Tx, rotor_id: Str, slot: Slot) {
   db.cancel_approval(edit tx, rotor_id)
 }
 
+fn record_move(edit db: State, edit tx: Tx, rotor_id: Str, serial: Str, was: Slot, now: Slot) {
+  db.put_fitting(rotor_id, now, Fitting { serial, fitted_by: tx.user_id, fitted_at: tx.now })
+  db.record(edit tx, :moved(was, now), serial: serial, rotor_id: rotor_id)
+}
+
+fn check_swap(db: State, member: Member, seen: Seen<Swap>) {
+  Swap { rotor_id, slot, serial, other_slot, other_serial } = seen.value
+  rotor = db.rotor(member, rotor_id)
+  check_has_slot(rotor, slot)
+  check_has_slot(rotor, other_slot)
+  if slot == other_slot { fail calls.invalid("Slot {slot} can't be swapped with itself.") }
+  if db.fitting(member, rotor_id, slot)?.serial != serial {
+    fail calls.invalid("{serial} is no longer in slot {slot}.")
+  }
+
+  held = db.fitting(member, rotor_id, other_slot)?.serial
+  seen.check_unchanged(
+    Swap { ..seen.value, other_serial: held },
+    message: "Slot {other_slot} has changed since you saw it. It now holds {held else "no blade"}.",
+  )
+  check_move(db, member, rotor_id, serial, slot, other_slot)
+  if other_serial is some(other) { check_move(db, member, rotor_id, other, other_slot, slot) }
+}
+
+// A blade that's swapped has to suit its new slot, just as a spare would.
+fn check_move(db: State, member: Member, rotor_id: Str, serial: Str, was: Slot, now: Slot) {
+  (rotor, blade) = (db.rotor(member, rotor_id), db.blade(member, serial))
+  if blade.is_damaged() {
+    fail calls.invalid("{serial} is damaged, so it can't be moved to another slot.")
+  }
+
+  check_is_taken(rotor, serial, blade.part_number)
+
+  // If it's going straight across, it will face the blade that it changes places with.
+  facing = opposite(now, rotor.slot_count)
+  across = db.fitting(member, rotor_id, if facing == was { now } else { facing }) else return
+  other_weight = db.blade(member, across.serial).weight
+  if are_matched(blade.weight, other_weight, rotor.tolerance) { return }
+  gap = difference(blade.weight, other_weight)
+  fail calls.invalid(
+    "In slot {now}, {serial} would be opposite {across.serial}, and they differ by {gap} g. The tolerance is {rotor.tolerance} g."
+  )
+}
+
 fn spare_blade(db: State, member: Member, serial: Str) -> Blade {
   blade = db.blade(member, serial)
   if blade.is_damaged() {
@@ -144,6 +207,10 @@ fn spare_blade(db: State, member: Member, serial: Str) -> Blade {
   }
 
   blade
+}
+
+fn check_has_slot(rotor: Rotor, slot: Slot) {
+  if slot > rotor.slot_count { fail calls.invalid("{rotor.name} has no slot {slot}.") }
 }
 
 fn check_is_taken(rotor: Rotor, serial: Str, part_number: Text?) {

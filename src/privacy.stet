@@ -42,6 +42,7 @@ pub type Mutation =
   | fit(rotor_id: Text, slot: Slot, serial: Text)
   | remove(rotor_id: Text, slot: Slot, serial: Text)
   | strip(Seen<Revision>)
+  | swap(Seen<fitting.Swap>)
   | accept_offer(Seen<offers.Offer>)
   | accept_plan(Seen<plans.Plan>)
   | create_rotor(name: RotorName, slot_count: SlotCount, tolerance: Tolerance, takes: List<Text>)
@@ -113,6 +114,7 @@ fn send(edit db: State, edit tx: Tx, mutation: Mutation) {
     :fit(rotor_id, slot, serial) => fitting.fit(edit db, edit tx, rotor_id, slot, serial)
     :remove(rotor_id, slot, serial) => fitting.remove(edit db, edit tx, rotor_id, slot, serial)
     :strip(seen) => fitting.strip(edit db, edit tx, seen)
+    :swap(seen) => fitting.swap(edit db, edit tx, seen)
     :accept_offer(seen) => offers.accept(edit db, edit tx, seen)
     :accept_plan(seen) => plans.accept(edit db, edit tx, seen)
     :create_rotor(name, slot_count, tolerance, takes) =>

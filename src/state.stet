@@ -89,6 +89,7 @@ pub type Event =
   | struck_off
   | fitted(Slot)
   | removed(Slot)
+  | moved(was: Slot, now: Slot)
   | set_up(slot_count: SlotCount, tolerance: Tolerance)
   | set_up_for(slot_count: SlotCount, tolerance: Tolerance, takes: PartList)
   | renamed(was: Text)

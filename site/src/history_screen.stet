@@ -66,6 +66,9 @@ view Sentence(entry: ShownEntry) {
     :removed(slot) => {
       <Blade entry={entry}/>" was removed from slot {slot} of "<Rotor entry={entry}/>"."
     }
+    :moved(was, now) => {
+      <Blade entry={entry}/>" was moved from slot {was} to slot {now} of "<Rotor entry={entry}/>"."
+    }
     :renamed(was) => { "{was} was renamed "<Rotor entry={entry}/>"." }
     :tolerance_changed(was, now) => {
       "The tolerance of "<Rotor entry={entry}/>" was changed from {was} g to {now} g."
@@ -108,6 +111,7 @@ view EventIcon(event: Event) {
     :struck_off | :deleted => <Icon name={icons.trash_2}/>
     :fitted(_) => <Icon name={icons.plus}/>
     :removed(_) => <Icon name={icons.minus}/>
+    :moved(_, _) => <Icon name={icons.repeat}/>
     :approved => <Icon name={icons.badge_check} class="success"/>
     :approval_withdrawn(_) | :approval_cancelled => <Icon name={icons.badge_x} class="warning"/>
     :renumbered(_, _) | :renamed(_) | :tolerance_changed(_, _) | :list_changed(_, _) => <Icon
