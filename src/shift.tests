@@ -7,6 +7,7 @@ import ./approvals
 import ./blades
 import ./damage
 import ./fitting
+import ./fitting { Swap }
 import ./main { play }
 import ./numbering
 import ./offers
@@ -39,6 +40,7 @@ type BladeStep = reweigh(Pick) | damage(Pick) | pass | strike_off(comes_back_as:
 type RigStep =
   | fit(slot: Pick, blade: Pick)
   | remove(Pick)
+  | swap(slot: Pick, other_slot: Pick)
   | strip
   | repair(Pick)
   | pair_up
@@ -168,6 +170,7 @@ fn Shift.work_on_rig(edit self, at: Int, step: RigStep) {
       @shop.tess.send(Server.fitting.strip(seen))
       for index in 0..rig.slots.size { @model.rigs[at].set(index, none) }
     }
+    :swap(slot, other_slot) => @swap(at, slot % rig.slots.size, other_slot % rig.slots.size)
     :repair(slot) => @repair(at, slot % rig.slots.size)
     :pair_up => @pair_up(at)
     :approve => if attempt(
@@ -204,6 +207,25 @@ fn Shift.work_on_rig(edit self, at: Int, step: RigStep) {
 
 fn settings(at: Int, rig: Rig) -> Settings {
   Settings { name: ["Rig A", "Rig B"][at], tolerance: Grams.units(rig.tolerance), takes: rig.list }
+}
+
+// If the first slot is empty, this starts from the next one that isn't.
+fn Shift.swap(edit self, at: Int, first: Int, other_index: Int) {
+  rig = copy @model.rigs[at]
+  clockwise = List.filled_by(rig.slots.size, steps => (first + steps) % rig.slots.size)
+  index = clockwise.first_where(it => rig.slots[it] is not none) else return
+  swap = Swap {
+    rotor_id: rig.id,
+    slot: index + 1,
+    serial: rig.slots[index] else panic("it isn't empty"),
+    other_slot: other_index + 1,
+    other_serial: rig.slots[other_index],
+  }
+
+  call = Server.fitting.swap(Seen.of(swap))
+  if attempt(@shop.tess, call, @model.may_swap(rig, index, other_index)) {
+    @model.rigs[at] = rig.swapped(index, other_index)
+  }
 }
 
 // Checks the offer for a slot, and accepts it.

@@ -22,6 +22,13 @@ pub fn Rig.set(edit self, index: Int, serial: Text?) {
   @is_approved = false
 }
 
+pub fn Rig.swapped(self, index: Int, other_index: Int) -> Rig {
+  var rig = copy self
+  rig.set(index, @slots[other_index])
+  rig.set(other_index, @slots[index])
+  rig
+}
+
 pub data Model {
   hundredths: Map<Text, Int> = Map(),
   reports: Map<Text, List<Text>> = Map(),  // on each blade since it was last passed
@@ -78,6 +85,13 @@ pub fn Model.largest_gap(self, rig: Rig) -> Int {
   }
 
   largest
+}
+
+pub fn Model.may_swap(self, rig: Rig, index: Int, other_index: Int) -> Bool {
+  index != other_index
+    and @is_sound(rig.slots[index])
+    and (rig.slots[other_index] is none or @is_sound(rig.slots[other_index]))
+    and @largest_gap(rig.swapped(index, other_index)) <= rig.tolerance
 }
 
 // The spares that could go in a slot without disturbing the one opposite.
