@@ -55,6 +55,13 @@ pub fn Layout.opposite(self, slot: Slot) -> Slot { opposite(slot, @slot_count) }
 
 pub fn Layout.fitted(self) -> List<Fitted> { @blades.filter_map(blade => blade) }
 
+// The rotor has to have both slots.
+pub fn Layout.swapped(self, slot: Slot, other_slot: Slot) -> Layout {
+  var layout = copy self
+  layout.blades.swap(slot - 1, other_slot - 1)
+  layout
+}
+
 pub fn Layout.needs_blade(self, slot: Slot) -> Bool {
   slot <= @slot_count and (@blade_in(slot) is none or @blade_in(slot)?.is_damaged() == true)
 }

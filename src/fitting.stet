@@ -162,7 +162,10 @@ fn check_swap(db: State, member: Member, seen: Seen<Swap>) {
   rotor = db.rotor(member, rotor_id)
   check_has_slot(rotor, slot)
   check_has_slot(rotor, other_slot)
-  if slot == other_slot { fail calls.invalid("Slot {slot} can't be swapped with itself.") }
+  if slot == other_slot {
+    fail calls.invalid("Slot {slot} can't be swapped with itself.")
+  }
+
   if db.fitting(member, rotor_id, slot)?.serial != serial {
     fail calls.invalid("{serial} is no longer in slot {slot}.")
   }

@@ -1,11 +1,14 @@
 // Swapping two slots of a rotor. The numbered cases are the ticket's.
 import calls { ExportCall, Seen }
 import tasks
+import test_tabs { BrowserTab, css }
 import server/scenarios { kill, start, wait }
 import ../share/rotor_layout { Slot }
 import ./account { signed_in }
+import ./blades
 import ./fitting
 import ./fitting { Swap }
+import ./history { sentences }
 import ./main { play }
 import ./people { technician }
 import ./rotor_set_up
@@ -14,7 +17,7 @@ import ./workshop { Workshop, bare_rig, empty_rig, full_rig }
 with scenarios
 
 // Any two of its four blades match, and an admin has fitted them.
-pub fn even_rig() -> Workshop {
+fn even_rig() -> Workshop {
   shop = bare_rig(4, [])
   shop.register([("A", 100.6), ("B", 100.4), ("C", 100), ("D", 100.1)])
   admin = signed_in("admin")
@@ -213,5 +216,186 @@ test "a swap that's sent again after a restart isn't made twice" {
     start([])
     same_call.send(call)
     expect refusal(shop, call) == "A is no longer in slot 1." and shop.slots() == "B A C D"
+  })
+}
+
+// ## Through the page
+
+fn open_swap(shop: Workshop, slot: Slot) -> BrowserTab {
+  tab = shop.tess.open_tab("/rotors/{shop.rotor_id}?slot={slot}")
+  tab.click("Swap with another slot")
+  tab
+}
+
+// The net imbalance as it is, and as it would be.
+fn imbalances(tab: BrowserTab) -> List<Text> { tab.texts(css("dialog dd")) }
+
+test "case 1: a technician sees what a swap does to the imbalance, and it outlasts a restart"
+    with test_tabs {
+  play(() => {
+    shop = even_rig()
+    tab = open_swap(shop, 2)
+    expect tab.texts(css("option"))
+      == ["Slot 1: A · 100.60 g", "Slot 3: C · 100.00 g", "Slot 4: D · 100.10 g"]
+    expect tab.value("Other slot") == "4" and imbalances(tab) == ["0.67 g", "0.67 g"]
+    tab.type("Other slot", "3")
+    expect imbalances(tab) == ["0.67 g", "0.22 g"]
+    expect tab.is_visible("B goes to slot 3. C goes to slot 2.")
+    tab.click("Swap")
+    expect tab.is_visible("B is in slot 3. C is in slot 2.") and tab.count(css("dialog")) == 0
+
+    kill()
+    start([])
+    expect shop.slots() == "A C B D"
+    for index, name in ["Admin", "tess", "tess", "Admin"] {
+      tab.visit("/rotors/{shop.rotor_id}?slot={index + 1}")
+      expect tab.has_text(css(".fitted-by"), "Fitted by {name}")
+    }
+
+    tab.click(css("[role=tab]", text: "History"))
+    expect sentences(tab)[..3] == [
+      "C was moved from slot 3 to slot 2 of Rig A.",
+      "B was moved from slot 2 to slot 3 of Rig A.",
+      "D was fitted in slot 4 of Rig A.",
+    ]
+
+    tab.visit("/blades/B")
+    expect sentences(tab)[..2]
+      == ["B was moved from slot 2 to slot 3 of Rig A.", "B was fitted in slot 2 of Rig A."]
+  })
+}
+
+test "case 3: it's refused if B is removed, whether or not the page has heard" with test_tabs {
+  play(() => {
+    shop = even_rig()
+    tab = open_swap(shop, 1)
+    tab.type("Other slot", "2")
+    if each(true, false) {
+      shop.remove(2, "B")
+      wait(15s)
+      tab.click("Swap")
+    } else {
+      tab.set_network(:late_request(5s))
+      tab.click("Swap")
+      shop.remove(2, "B")
+      tab.set_network(:ok)
+      wait(15s)
+    }
+
+    expect shop.slots() == "A - C D" and tab.has_text(css("dialog [role=alert]"), "changed")
+
+    // They can then confirm what the dialog now shows.
+    expect tab.is_visible("A goes to slot 2.")
+    tab.click("Swap")
+    expect shop.slots() == "- A C D"
+  })
+}
+
+test "case 3: it's accepted if D is removed instead" with test_tabs {
+  play(() => {
+    shop = even_rig()
+    tab = open_swap(shop, 1)
+    tab.type("Other slot", "2")
+    shop.remove(4, "D")
+    wait(15s)
+    expect imbalances(tab).is_empty()
+    tab.click("Swap")
+    expect shop.slots() == "B A C -"
+  })
+}
+
+test "the dialog stays with its blade, and never swaps one that has taken its place"
+    with test_tabs {
+  play(() => {
+    shop = even_rig()
+    tab = open_swap(shop, 1)
+    swap(shop, 1, 2)
+    wait(15s)
+    expect tab.is_visible("A has left slot 1.") and imbalances(tab).is_empty()
+    for _ in 0..2 { tab.click("Swap") }
+    expect tab.is_visible("A is no longer in slot 1.") and shop.slots() == "B A C D"
+  })
+}
+
+test "case 4: the swap isn't shown to an engineer, or for an empty slot" with test_tabs {
+  play(() => {
+    shop = even_rig()
+    shop.remove(2, "B")
+    for (person, slot, is_shown) in [
+      (copy shop.eve, 1, false),
+      (copy shop.tess, 2, false),
+      (signed_in("admin"), 1, true),
+    ] {
+      tab = person.open_tab("/rotors/{shop.rotor_id}?slot={slot}")
+      expect tab.is_visible("Swap with another slot") == is_shown
+    }
+  })
+}
+
+test "case 5: a swap balances a rotor of six slots, as it said it would" with test_tabs {
+  play(() => {
+    shop = bare_rig(6, [])
+    for slot in 1..=6 {
+      shop.register([("N{slot}", if slot <= 3 { 100.5 } else { 100 })])
+      shop.fit(slot, "N{slot}")
+    }
+
+    tab = open_swap(shop, 2)
+    expect tab.value("Other slot") == "5" and imbalances(tab) == ["1.00 g", "0.00 g"]
+    tab.click("Swap")
+    expect tab.texts(css(".figures dd")).last() == "0.00 g"
+  })
+}
+
+test "case 6: a blade moves to a slot that was shown as empty, unless it's been filled"
+    with test_tabs {
+  play(() => {
+    shop = bare_rig(4, [])
+    shop.register([("A", 100), ("S", 100)])
+    shop.fit(1, "A")
+    tab = open_swap(shop, 1)
+    tab.type("Other slot", "2")
+    expect tab.texts(css("option")) == ["Slot 2: empty", "Slot 3: empty", "Slot 4: empty"]
+    expect imbalances(tab).is_empty()
+    if each(true, false) {
+      shop.fit(2, "S")
+      wait(15s)
+      tab.click("Swap")
+      expect shop.slots() == "A S - -" and tab.has_text(css("dialog [role=alert]"), "changed")
+    } else {
+      tab.click("Swap")
+      expect shop.slots() == "- A - -"
+      expect shop.events(:everything)[..2] == [:moved(1, 2), :fitted(1)]
+      expect shop.tess.send(Server.blades.spares(shop.rotor_id)).map(it => copy it.serial) == ["S"]
+    }
+  })
+}
+
+test "the dialog says why a swap is refused, and starts afresh once it's cancelled" with test_tabs {
+  play(() => {
+    shop = full_rig()
+    shop.approve()
+    tab = open_swap(shop, 1)
+    expect tab.is_visible("This cancels the rotor's approval.")
+    tab.type("Other slot", "2")
+    tab.click("Swap")
+    expect tab.has_text(css("dialog [role=alert]"), "In slot 2, A would be opposite D")
+    tab.click("Cancel")
+    shop.damage("D")
+    wait(15s)
+    tab.click("Swap with another slot")
+    expect tab.value("Other slot") == "3" and tab.count(css("dialog [role=alert]")) == 0
+    expect tab.texts(css("option")).last() == "Slot 4: D · 109.10 g · damaged"
+  })
+}
+
+test "a swap is made once on any network" with test_tabs {
+  play(() => {
+    shop = even_rig()
+    tab = open_swap(shop, 1)
+    tab.set_network(each(:lost_request(1), :lost_reply(1)))
+    tab.click("Swap")
+    wait(45s)
+    expect shop.slots() == "C B A D" and tab.count(css("dialog")) == 0
   })
 }

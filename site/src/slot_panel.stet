@@ -10,12 +10,14 @@ import ../../src/state { Action }
 import ./blade_parts { BladeLink, DamageButton, DamageDialog, DamageReports, PartNumber }
 import ./offer_card { OfferCard }
 import ./spare_picker { SparePicker }
+import ./swap_dialog { SwapDialog }
 
 pub view SlotPanel(rotor: ShownRotor, slot: Slot, allowed: [Action], on.select: Slot) {
   live layout = rotor.layout
   live across = @layout.opposite(slot)
   live blade = @layout.blade_in(slot)
   var reported_serial: Text? = none
+  var swapping: (Slot, Text)? = none
 
   fn step(by_slots: Int) {
     on.select((slot - 1 + by_slots).floor_mod(@layout.slot_count) + 1)
@@ -52,6 +54,9 @@ pub view SlotPanel(rotor: ShownRotor, slot: Slot, allowed: [Action], on.select: 
         <DamageButton on.click={@reported_serial = blade.serial}/>
         if allowed.has(:fit) {
           <RemoveButton rotor={rotor} slot={slot} serial={blade.serial}/>
+          <button on.click={@swapping = (slot, blade.serial)}>
+            <Icon name={icons.repeat}/>"Swap with another slot"
+          </button>
         }
       </div>
     } else if allowed.has(:fit) {
@@ -59,6 +64,9 @@ pub view SlotPanel(rotor: ShownRotor, slot: Slot, allowed: [Action], on.select: 
     }
     if @reported_serial is some(serial) {
       <DamageDialog serial={serial} on.close={@reported_serial = none}/>
+    }
+    if @swapping is some((first_slot, serial)) {
+      <SwapDialog key={rotor.id} rotor={rotor} slot={first_slot} serial={serial} on.close={@swapping = none}/>
     }
   </section>
 }
