@@ -1,7 +1,8 @@
 #!/usr/bin/env python3
 # Runs the built server at its largest: 10,000 blades, pasted in lists of the longest length, and a
-# rotor with 120 slots. It fills the rotor, pairs it up again from one half, repairs it, and checks
-# it after a restart. It then gives the longest part number to 1,000 fitted blades in one list.
+# rotor with 120 slots. It fills the rotor, pairs it up again from one half, repairs it, swaps every
+# pair round, and checks it after a restart. It then gives the longest part number to 1,000 fitted
+# blades in one list.
 import time
 
 from built_server import call, server
@@ -47,8 +48,12 @@ with server():
     repaired = checked_serials(rotor_id)
     assert repaired[119] != built[119] and repaired[:59] == built[:59]
 
+    for slot, (serial, other) in enumerate(zip(repaired, repaired[60:]), 1):
+        blades = {"slot": slot, "serial": serial, "other_slot": slot + 60, "other_serial": other}
+        call("fitting/swap", seen={"rotor_id": rotor_id, **blades})
+
 with server():
-    assert checked_serials(rotor_id) == repaired
+    assert checked_serials(rotor_id) == repaired[60:] + repaired[:60]
     assert call("blades/one", serial=built[119])["damage"] == NOTES
     assert len(call("blades/list")) == 10_000
     assert len(call("blades/spares", rotor_id=rotor_id)) == 10_000 - 121
