@@ -103,7 +103,7 @@ fn State.is_in_stock(self, serial: Str) -> Bool {
   @fittings.count_by(it => it.serial, serial) == 0
 }
 
-spec fn State.is_in_no_slot(self, serial: Str) -> Bool {
+pub spec fn State.is_in_no_slot(self, serial: Str) -> Bool {
   every place: Place { @fittings.row(place)?.serial != serial }
 }
 

@@ -42,6 +42,58 @@ pub spec fn State.changes_only_slot(
     and @fittings.differs_only_at(earlier.fittings, (rotor_id, slot))
 }
 
+// Each of the two slots has what the other had, in the caller's name, and the rotor isn't approved.
+// Apart from the history, nothing else has changed.
+pub spec fn State.is_swap_of(
+  self,
+  earlier: State,
+  rotor_id: Str,
+  a: Slot,
+  b: Slot,
+  tx: Tx,
+) -> Bool {
+  @serial_in(rotor_id, a) == earlier.serial_in(rotor_id, b)
+    and @serial_in(rotor_id, b) == earlier.serial_in(rotor_id, a)
+    and @is_well_fitted((rotor_id, a), tx)
+    and @is_well_fitted((rotor_id, b), tx)
+    and identical(@names, earlier.names)
+    and identical(@blades, earlier.blades)
+    and @keeps_rotors_of(earlier, rotor_id)
+    and not @is_approved(rotor_id)
+    and every place: Place {
+      @fittings.row(place) == earlier.fittings.row(place)
+        or (place.0 == rotor_id and (place.1 == a or place.1 == b))
+    }
+}
+
+// Each blade that moved has one new entry, which says from where to where. Any other is a
+// cancelled approval, and they're all in this rotor's history.
+pub spec fn State.records_swap(self, earlier: State, rotor_id: Str, a: Slot, b: Slot) -> Bool {
+  (from_a, from_b) = (earlier.serial_in(rotor_id, a), earlier.serial_in(rotor_id, b))
+  says_so = every id: Text {
+    if earlier.history.row(id) is none and @history.row(id) is some(entry) {
+      entry.rotor?.id == rotor_id
+        and ((entry.event == :moved(a, b) and entry.serial == from_a)
+          or (entry.event == :moved(b, a) and entry.serial == from_b and from_b is not none)
+          or (entry.event == :approval_cancelled and entry.serial is none))
+    }
+  }
+
+  says_so and @adds_one_entry_about(earlier, from_a) and @adds_one_entry_about(earlier, from_b)
+}
+
+// An empty slot counts.
+spec fn State.adds_one_entry_about(self, earlier: State, held: Text?) -> Bool {
+  serial = held else return true
+  @adds_entry_about_blade(earlier, serial) and every id: Text {
+    every other: Text {
+      if earlier.history.row(id) is none and earlier.history.row(other) is none {
+        id == other or @history.row(id)?.serial != serial or @history.row(other)?.serial != serial
+      }
+    }
+  }
+}
+
 // At most, this rotor has lost its approval.
 spec fn State.keeps_rotors_of(self, earlier: State, rotor_id: Str) -> Bool {
   (was, now) = (earlier.rotors.row(rotor_id), @rotors.row(rotor_id))

@@ -66,7 +66,13 @@ pub view SlotPanel(rotor: ShownRotor, slot: Slot, allowed: [Action], on.select: 
       <DamageDialog serial={serial} on.close={@reported_serial = none}/>
     }
     if @swapping is some((first_slot, serial)) {
-      <SwapDialog key={rotor.id} rotor={rotor} slot={first_slot} serial={serial} on.close={@swapping = none}/>
+      <SwapDialog
+        key={rotor.id}
+        rotor={rotor}
+        slot={first_slot}
+        serial={serial}
+        on.close={@swapping = none}
+      />
     }
   </section>
 }

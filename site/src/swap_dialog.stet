@@ -61,6 +61,7 @@ view SwapForm(rotor: ShownRotor, swap: Swap, on.close) {
 
 view Imbalances(layout: Layout, swap: Swap) {
   if not layout.empty_slots().is_empty() { return }
+
   swapped = layout.swapped(swap.slot, swap.other_slot)
 
   <dl class="stats">
