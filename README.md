@@ -1,6 +1,6 @@
 # Opposite Slots
 
-An engine test team's register of weighed fan blades. It pairs them across a rotor, draws the rotor as a ring, and finds the least disruptive replacement for a damaged one: the closest single spare, or else a matched pair. A rotor can list the part numbers that it takes, and is then only offered and fitted with those. Technicians record the work, and an engineer approves the finished layout. [NOTES.md](NOTES.md) has the rules, and who may do what.
+An engine test team's register of weighed fan blades. It pairs them across a rotor, draws the rotor as a ring, and finds the least disruptive replacement for a damaged one: the closest single spare, or else a matched pair. A rotor can list the part numbers that it takes, and is then only offered and fitted with those. Technicians record the work, which includes swapping two slots to trim the balance, and an engineer approves the finished layout. [NOTES.md](NOTES.md) has the rules, and who may do what.
 
 ## Starting it
 
@@ -24,16 +24,17 @@ A blade can have any number of damage reports. Passing it or striking it off sen
 - A blade can't be registered without the reports that were found in its history since it was last passed. Finding them is only tested.
 - Blades in opposite slots are within their rotor's tolerance, and a rotor's number of slots never changes.
 - Only an engineer approves a rotor, in their own name, and only with a sound blade in every slot.
-- Fitting or removing a blade, reporting damage to a fitted one or changing its part number, or changing the tolerance or the list of part numbers leaves that rotor unapproved.
+- Fitting, removing or moving a blade, reporting damage to a fitted one or changing its part number, or changing the tolerance or the list of part numbers leaves that rotor unapproved.
 - Without a change to its blades, its tolerance or its list, a rotor only loses its approval if an engineer withdraws it, with a reason in the history.
 - Any change to a rotor, or to a blade in it, adds an entry to that rotor's history. Registering a blade, striking it off, or changing its weight, damage or part number adds one to the blade's.
 - An entry in the history is never edited or removed, or added in someone else's name.
-- Only technicians and admins fit and remove blades. Only engineers and admins set up rotors and change their lists, change a registered blade's part number, and pass or strike off blades. Only an admin sets someone else's name.
+- Only technicians and admins fit, remove and move blades. Only engineers and admins set up rotors and change their lists, change a registered blade's part number, and pass or strike off blades. Only an admin sets someone else's name.
 - Someone who hasn't been let in changes no blade, rotor or entry.
 
 **Of today's queries and mutations,** for any saved rows. One that's added later needs claims of its own.
 - *Approving* (src/approvals.stet, src/rotors.stet). A rotor's screen is sent its saved layout, with the revision that goes with it, and each entry that's recorded about the rotor makes a new revision. An engineer's approval succeeds just when the layout is finished, isn't approved yet, and is still at the revision that they saw.
 - *Recording* (src/damage.stet, src/fitting.stet). A damage report is accepted just when it's from someone on the team, and about a registered blade. It's then saved after the blade's earlier reports, and has an entry with its words in the history of the blade and of any rotor that it's in. Fitting or removing one blade does so in the slot that was named, and changes no other slot.
+- *Swapping* (src/fitting.stet, src/refits.stet). A swap is accepted just when it's from a technician or an admin, names two different slots of the rotor that still hold what was seen, and leaves each blade that moves undamaged, taken by the rotor and within tolerance of its new opposite. Each slot then has what the other had, as fitted by the caller at that time, and the rotor is unapproved. It holds just the blades that it held before, and no other slot, rotor or spare has changed. Each blade that moves gets one entry, with both slots, in its own history and the rotor's, and any other new entry is a cancelled approval. A refused swap changes nothing. That the page sends what it showed, and that a crash leaves all of a swap or none, are only tested.
 - *Passing and striking off* (src/damage.stet, src/blades.stet). A blade's screen is sent its saved weight, part number and revision and all its reports, and each entry that's recorded about the blade makes a new revision. It's only passed or struck off while those are still what was seen, and a pass leaves it with no reports.
 - *Part numbers* (src/numbering.stet, src/rotor_set_up.stet). A change of part number that's accepted gives it to each blade that was named, and changes nothing else about any blade. If they all had it already, nothing is saved. A rotor keeps its approval if it's saved with the same list and tolerance, and with the same name too, nothing is recorded. Reading the pasted serial numbers, and tidying a part number or a list, are only tested.
 - *A rotor's stock* (src/access.stet). Its spares are exactly the undamaged blades that it takes and that are in no slot. Spares that it doesn't take make no difference to that list, or to its order. That they then make none to the whole of an offer or a plan is only tested.
@@ -42,13 +43,13 @@ A blade can have any number of damage reports. Passing it or striking it off sen
 - *Accepting* (src/fitting.stet). An offer is only accepted while it's still the right one. Accepting an offer or a plan puts the blades that were shown in their slots, and changes no other slot.
 - *Outsiders* (src/privacy.stet). Someone who hasn't been let in gets one fixed refusal from each export about blades, rotors or the history, whatever is saved.
 
-**Where the proofs stop.** They take the store's word for what its tables and indexes do, and sign-in's for who is calling and in what role. They don't cover the page, or a call that panics. Apart from approving and reporting damage, they'd allow a server that refused everything. Rows that another release saved are checked at start-up and not proved, and only for the rules in `State.invariants`. That a rotor isn't given another's name is checked on every save.
+**Where the proofs stop.** They take the store's word for what its tables and indexes do, and sign-in's for who is calling and in what role. They don't cover the page, or a call that panics. Apart from approving, swapping and reporting damage, they'd allow a server that refused everything. Rows that another release saved are checked at start-up and not proved, and only for the rules in `State.invariants`. That a rotor isn't given another's name is checked on every save.
 
 ## What's only tested
 - That allowed work succeeds. Generated shifts do every kind of work on the blades of two rotors, and compare the server with a plain model after each step (src/shift.tests).
 - That a plan has as many partners as any choice of spares could, and then as many new pairs, and that it takes the closest partners whenever those are as full (src/pairing.tests). Plans for 8 slots are compared with a search of every choice, and rotors of up to 120 have to be finished again from the blades that came out of them. Which pairs it picks, and which way it turns them, have only examples.
 - That each rule refuses a bad change (src/state.tests).
-- What the history says, apart from a report of damage.
+- What the history says, apart from a report of damage or a swap.
 - That a blade which an earlier release saved as damaged keeps its note, as its first report.
 - That data from before part numbers opens with its approvals and its history (test/older_data.py).
 - That a blade is registered, and a rotor set up, with the part numbers that were typed.
@@ -56,7 +57,7 @@ A blade can have any number of damage reports. Passing it or striking it off sen
 - That a dialog keeps what's been typed while other people work (src/dialogs.tests). It does close if its blade is struck off or its rotor is deleted.
 - Races, lost replies, crashes and restarts.
 - That each export refuses visitors and the roles that it isn't for, and that only an admin can tell someone's email address (src/access.tests).
-- Pasted lists, the imbalance figure, and everything that the page shows.
+- Pasted lists, the imbalance figure and its forecast for a swap, and everything that the page shows.
 
 Pairing up a rotor reduces its imbalance, but doesn't find the least there could be. That figure takes every blade's weight to act at the same radius, so it doesn't replace a balancing run.
 
@@ -65,13 +66,13 @@ Pairing up a rotor reduces its imbalance, but doesn't find the least there could
 ## The code
 - src/ is the server. Start with state.stet for the data, rules.stet for what has to stay true, and access.stet for who may do what. routes.stet lists the files that the page calls. refits.stet, renumberings.stet, offer_rules.stet, plan_rules.stet and privacy.stet are only for the proofs.
 - site/src/ is the page, which starts in app.stet. share/ has the weights, part numbers and geometry that both sides use.
-- The page uses Stet's look, data tables, dialogs, menus, tabs, toasts and combobox, with its MultiSelect for a rotor's list. It leaves out extra/zoomable, whose arrow keys pan while the ring's move between slots, and extra/sortable, since dragging one blade mustn't shift the others. Its two columns don't need extra/panes, and it has too few commands for shortcuts, and no button that needs a tooltip.
+- The page uses Stet's look, data tables, dialogs, menus, tabs, toasts and combobox, with its MultiSelect for a rotor's list. It leaves out extra/zoomable, whose arrow keys pan while the ring's move between slots, and extra/sortable, since dragging one blade mustn't shift the others. Its two columns don't need extra/panes, and it has too few commands for shortcuts, and no button that needs a tooltip. A swap's list of slots is a plain select and not a combobox, since it always has one chosen, and the imbalance follows that choice.
 - After changing a saved type, run `stet accept` and commit what it writes.
 
 ## Putting it online
 For a hosting service, run `stet release --verify --target x86_64-linux-gnu` and then `stet deploy docker`, which adds a Dockerfile and out/backup. Ship everything in out/, and give it these settings. `stet doc DEPLOY BACKUPS` has the rest.
 - HOST=0.0.0.0 serves other machines, and PORT is 8080 by default. HOSTS lists the names that people call it by, separated by commas, such as notes.example.com or a router's nas.lan or nas.fritz.box. The server refuses any other, apart from an address or a local name such as localhost.
 - STET_BEHIND_PROXY=https says that a proxy in front of it handles TLS. With no proxy, as on a local network, set it to `none`. Passwords and cookies then travel unencrypted.
-- DATA is the folder that it saves in, which has to be on a disk that lasts. After the first start, set DATA_THERE=1, so that it won't start empty if that disk is missing. Back it up with `out/backup --from FOLDER --to NEW_FOLDER`, and never with cp. Do that before an upgrade too, since an older release won't start on data that has part numbers, or a list of reports on a blade.
+- DATA is the folder that it saves in, which has to be on a disk that lasts. After the first start, set DATA_THERE=1, so that it won't start empty if that disk is missing. Back it up with `out/backup --from FOLDER --to NEW_FOLDER`, and never with cp. Do that before an upgrade too, since an older release won't start on data that has part numbers, a swap, or a list of reports on a blade.
 - ADMIN_EMAIL and ADMIN_PASSWORD add an admin. Use an address that's yours, since its mail can reset the password. If no admin can sign in, a new address adds another.
 - SMTP is the mail relay's HOST:PORT, and SMTP_LOGIN is user:password@HOST if it needs a login. MAIL_FROM is the sender's address, and SITE_URL is where a mail's links lead.
