@@ -31,19 +31,32 @@ A blade can have any number of damage reports. Passing it or striking it off sen
 - Only technicians and admins fit, remove and move blades. Only engineers and admins set up rotors and change their lists, change a registered blade's part number, and pass or strike off blades. Only an admin sets someone else's name.
 - Someone who hasn't been let in changes no blade, rotor or entry.
 
-**Of today's queries and mutations,** for any saved rows. One that's added later needs claims of its own.
-- *Approving* (src/approvals.stet, src/rotors.stet). A rotor's screen is sent its saved layout, with the revision that goes with it, and each entry that's recorded about the rotor makes a new revision. An engineer's approval succeeds just when the layout is finished, isn't approved yet, and is still at the revision that they saw.
-- *Recording* (src/damage.stet, src/fitting.stet). A damage report is accepted just when it's from someone on the team, and about a registered blade. It's then saved after the blade's earlier reports, and has an entry with its words in the history of the blade and of any rotor that it's in. Fitting or removing one blade does so in the slot that was named, and changes no other slot.
-- *Swapping* (src/fitting.stet, src/refits.stet). A swap is accepted just when it's from a technician or an admin, names two different slots of the rotor that still hold what was seen, and leaves each blade that moves undamaged, taken by the rotor and within tolerance of its new opposite. Each slot then has what the other had, as fitted by the caller at that time, and the rotor is unapproved. It holds just the blades that it held before, and no other slot, rotor or spare has changed. Each blade that moves gets one entry, with both slots, in its own history and the rotor's, and any other new entry is a cancelled approval. A refused swap changes nothing. That the page sends what it showed, and that a crash leaves all of a swap or none, are only tested.
-- *Passing and striking off* (src/damage.stet, src/blades.stet). A blade's screen is sent its saved weight, part number and revision and all its reports, and each entry that's recorded about the blade makes a new revision. It's only passed or struck off while those are still what was seen, and a pass leaves it with no reports.
-- *Part numbers* (src/numbering.stet, src/rotor_set_up.stet). A change of part number that's accepted gives it to each blade that was named, and changes nothing else about any blade. If they all had it already, nothing is saved. A rotor keeps its approval if it's saved with the same list and tolerance, and with the same name too, nothing is recorded. Reading the pasted serial numbers, and tidying a part number or a list, are only tested.
-- *A rotor's stock* (src/access.stet). Its spares are exactly the undamaged blades that it takes and that are in no slot. Spares that it doesn't take make no difference to that list, or to its order. That they then make none to the whole of an offer or a plan is only tested.
-- *Replacing* (src/offer_rules.stet). Only the rotor's own spares count. If any is within tolerance of the opposite blade, the closest is offered by itself. Otherwise the offer is two matched spares, for this slot and its opposite, and it's nothing only if no two match. They're the pair that's nearest to the opposite blade, or else to the damaged one. If both slots are empty they go by a median, which is only tested.
-- *Pairing up* (src/plan_rules.stet, src/plans.stet). A plan puts different spares that the rotor takes in different empty slots, and leaves each within tolerance of its opposite. A sound blade is only left without a partner if no such spare that's left over would match it.
-- *Accepting* (src/fitting.stet). An offer is only accepted while it's still the right one. Accepting an offer or a plan puts the blades that were shown in their slots, and changes no other slot.
-- *Outsiders* (src/privacy.stet). Someone who hasn't been let in gets one fixed refusal from each export about blades, rotors or the history, whatever is saved.
+**Of today's queries and mutations,** for any saved rows. One that's added later needs claims of its own. A screen's *revision* is a number that goes up with each entry in its rotor's or blade's history, so it shows whether the screen is out of date.
+- *Approving* (src/approvals.stet, src/rotors.stet). A rotor's screen is sent its saved layout and revision. An engineer's approval succeeds just when the layout is finished, isn't approved yet, and is still at the revision that they saw.
+- *Reporting damage* (src/damage.stet). A report is accepted just when it's from someone on the team, and about a registered blade. It's saved after the blade's earlier reports, and its words go in the history of the blade and of any rotor that it's in.
+- *Fitting and removing* (src/fitting.stet). The blade goes into or out of the slot that was named, and no other slot changes.
+- *Swapping* (src/fitting.stet, src/refits.stet).
+  - A technician's or an admin's swap is accepted just when it names two different slots of the rotor, both still hold what was seen, and each blade suits its new slot. That means that it's undamaged, the rotor takes it, and it's within tolerance of its new opposite. Anyone else's is refused.
+  - Each slot then has what the other had, as fitted by the caller at that time, and the rotor is unapproved. It holds just the blades that it held before, and no other slot, rotor or spare has changed.
+  - Each blade that moves gets one entry, with both slots, in its own history and the rotor's. Any other new entry is a cancelled approval.
+  - A refused swap changes nothing. That a crash leaves all of a swap or none is only tested.
+- *Passing and striking off* (src/damage.stet, src/blades.stet). A blade's screen is sent its saved weight, part number and revision, and all its reports. Passing it or striking it off is refused unless those are still what was seen. A pass leaves it with no reports.
+- *Part numbers* (src/numbering.stet, src/rotor_set_up.stet). A change gives the same part number to each blade that it names, and changes nothing else about any blade. If they all had it already, nothing is saved. A rotor keeps its approval if its list and tolerance stay the same, and if its name does too, nothing is recorded.
+- *A rotor's stock* (src/access.stet). Its spares are exactly the undamaged blades that it takes and that are in no slot. Spares that it doesn't take make no difference to that list, or to its order. It's only tested that they make none to a whole offer or plan, and that the rotor's screen counts and picks from this same list.
+- *Replacing* (src/offer_rules.stet). An empty slot, or one with a damaged blade, is offered the closest of the rotor's spares if any is within tolerance of the opposite blade. Otherwise it's offered two matched spares, for itself and its opposite, and nothing only if no two match. They're the pair that's nearest to the opposite blade, or else to the damaged one. If both slots are empty they go by a median, which is only tested.
+- *Pairing up* (src/plan_rules.stet, src/plans.stet). A plan fills only empty slots, and only with spares that the rotor takes. The planner uses no spare or slot twice, and leaves each within tolerance of its opposite. It only leaves a sound blade without a partner if no spare that's left over would match it. That it's given all the rotor's spares, and that its whole plan is passed on, are only tested.
+- *Accepting* (src/offers.stet, src/plans.stet). An offer is only accepted while it still follows the rule on replacing. Accepting an offer or a plan puts the spares that were shown in their slots, and changes no other slot. That an offer names the right blades as coming out is only tested.
+- *Outsiders* (src/privacy.stet). Someone who has signed in but hasn't been let in gets the same refusal from every call about blades, rotors or the history, whatever is saved.
 
-**Where the proofs stop.** They take the store's word for what its tables and indexes do, and sign-in's for who is calling and in what role. They don't cover the page, or a call that panics. Apart from approving, swapping and reporting damage, they'd allow a server that refused everything. Rows that another release saved are checked at start-up and not proved, and only for the rules in `State.invariants`. That a rotor isn't given another's name is checked on every save.
+**Where the proofs stop.**
+- They don't cover the page. So it's only tested that it shows what the server sent, and sends back what it showed.
+- They go by what's saved. It's only tested that a weight, a tolerance, a part number or a list is saved as it was typed, and that pasted serial numbers are read correctly.
+- It's only tested that approving a rotor, or reporting, passing or striking off a blade, doesn't do the same to another.
+- Apart from approving, swapping and reporting damage, they'd allow a server that refused everything.
+- They say nothing about a call that panics, which saves nothing. A swap checks on every call that each blade is out of every slot before it goes back in, and panics if it isn't.
+- They take the store's word for what its tables and indexes do, and sign-in's for who is calling and in what role.
+- Rows that another release saved aren't proved. They're checked at start-up, and only for the rules in `State.invariants`.
+- That a rotor isn't given another's name isn't proved, but is checked on every save.
 
 ## What's only tested
 - That allowed work succeeds. Generated shifts do every kind of work on the blades of two rotors, and compare the server with a plain model after each step (src/shift.tests).
@@ -52,7 +65,6 @@ A blade can have any number of damage reports. Passing it or striking it off sen
 - What the history says, apart from a report of damage or a swap.
 - That a blade which an earlier release saved as damaged keeps its note, as its first report.
 - That data from before part numbers opens with its approvals and its history (test/older_data.py).
-- That a blade is registered, and a rotor set up, with the part numbers that were typed.
 - That other work from a screen that's out of date is refused, such as a plan, a withdrawal or stripping a rotor.
 - That a dialog keeps what's been typed while other people work (src/dialogs.tests). It does close if its blade is struck off or its rotor is deleted.
 - Races, lost replies, crashes and restarts.
