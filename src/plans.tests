@@ -1,7 +1,9 @@
 import test_tabs { css }
 import server/scenarios
+import ../share/measures { Grams, Weight }
+import ../share/rotor_layout { Slot, SlotCount }
 import ./main { play }
-import ./workshop { empty_rig }
+import ./workshop { Workshop, bare_rig, empty_rig }
 
 with scenarios, test_tabs
 
@@ -60,5 +62,42 @@ test "a plan is refused whole if a slot or a blade in it has been taken" {
     shop.fit(4, "E")
     expect shop.tess.send(accepting) fails e and e.message.starts_with("The plan has changed")
     expect shop.slots() == "- - - E"
+  })
+}
+
+// Fits the plan and then B, and returns the net imbalance that the rotor's screen shows.
+fn imbalance_once_finished(shop: Workshop, last_slot: Slot, last_weight: Weight) -> Text {
+  tab = shop.tess.open_tab("/rotors/{shop.rotor_id}")
+  tab.click("Pair up from stock")
+  tab.click(css("dialog button.primary"))
+  shop.register([("B", last_weight)])
+  shop.fit(last_slot, "B")
+  tab.reload()
+  tab.texts(css(".figures dd"))[3]
+}
+
+test "pairs are turned for the finished rotor, though a blade is left without a partner" {
+  play(() => {
+    (slot_count, imbalance): (SlotCount, Text) = each((8, "0.41 g"), (24, "0.13 g"))
+    shop = bare_rig(slot_count, [])
+    shop.register([("A", 4500)])
+    shop.fit(1, "A")
+    if each(false, true) { shop.damage("A") }
+    for extra in 2..slot_count {
+      shop.register([("S{extra}", Grams.units(450_000 + 100 * extra))])
+    }
+
+    expect imbalance_once_finished(shop, slot_count / 2 + 1, 4500) == imbalance
+  })
+}
+
+test "a new pair offsets the fitted pairs, and not a blade that's waiting for its partner" {
+  play(() => {
+    shop = bare_rig(6, [])
+    shop.register([("A", 100), ("C", 103.8), ("D", 103), ("LIGHT", 106), ("HEAVY", 106.8)])
+    (second, fifth, slots) =
+      each(("C", "D", "A C LIGHT B D HEAVY"), ("D", "C", "A D HEAVY B C LIGHT"))
+    for (slot, serial) in [(1, "A"), (2, second), (5, fifth)] { shop.fit(slot, serial) }
+    expect imbalance_once_finished(shop, 4, 100) == "0.80 g" and shop.slots() == slots
   })
 }
