@@ -108,10 +108,10 @@ fn held(holding: Holding) -> Fitted? {
   Fitted { serial: "F", weight: weight_of(step), damage, fitted_by: "", fitted_at: Moment.epoch() }
 }
 
-fn partly_built(openings: [Opening; 4]) -> Layout {
-  var blades = List<Fitted?>.filled(8, none)
+fn partly_built(openings: [Opening]) -> Layout {
+  var blades = List<Fitted?>.filled(2 * openings.size, none)
   for at, opening in openings {
-    (blades[at], blades[at + 4]) = match opening {
+    (blades[at], blades[at + openings.size]) = match opening {
       :neither => (none, none)
       :near(holding) => (held(holding), none)
       :far(holding) => (none, held(holding))
@@ -119,7 +119,7 @@ fn partly_built(openings: [Opening; 4]) -> Layout {
     }
   }
 
-  Layout { slot_count: 8, tolerance: 1, blades }
+  Layout { slot_count: blades.size, tolerance: 1, blades }
 }
 
 // The weights of the sound blades that have an empty opposite, by the index of that empty slot.
@@ -219,4 +219,47 @@ test "a rotor of any size is finished again from the blades that came out of it"
 
   for move in plan(rotor(fitted), stock(weights)) { fitted[move.slot - 1] = move.incoming.weight }
   expect not fitted.has(none)
+}
+
+// The square of the imbalance of these weights, each of which is at its index's slot.
+fn squared_imbalance(weights: [F64]) -> F64 {
+  var right = 0.0, up = 0.0
+  for at, weight in weights {
+    angle = (360.0 * F64(at) / F64(weights.size)).to_radians()
+    right += weight * angle.sin()
+    up += weight * angle.cos()
+  }
+
+  right * right + up * up
+}
+
+// Averaged over every way of turning the new pairs, the squared imbalance is that of the other
+// blades plus each new pair's squared difference. `extra` makes the spares heavier than the rotor's
+// blades, so that only some of those get a partner.
+test "once it's finished, a planned rotor is balanced at least as well as by turning at random" (
+  openings: [Opening; 60],
+  slot_count: SlotCount,
+  steps: [Step; 30],
+  extra: Step,
+) {
+  half = slot_count / 2
+  layout = partly_built(openings[..half])
+  var planned = layout.blades.map(blade => blade?.weight)
+  weights = steps.map(step => Weight(weight_of(step) + Grams.units(50 * extra + step * step)))
+  for move in plan(layout, stock(weights)) { planned[move.slot - 1] = move.incoming.weight }
+
+  // A blade that's still alone gets a partner of its own weight.
+  finished = List.filled_by(slot_count, at => {
+    F64(planned[at] else planned[(at + half) % slot_count] else 100)
+  })
+
+  var others = copy finished, from_new_pairs = 0.0
+  for at in 0..half {
+    if layout.blades[at] is not none or layout.blades[at + half] is not none { continue }
+    gap = finished[at] - finished[at + half]
+    from_new_pairs += gap * gap
+    others[at] = others[at + half]
+  }
+
+  expect squared_imbalance(finished) <= squared_imbalance(others) + from_new_pairs + 0.000_001
 }
