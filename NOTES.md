@@ -20,6 +20,7 @@ None.
 14. Spares that a rotor doesn't take make no difference to its offers or plans. Wherever a rule about those says "spare" or "stock", here or in SPEC.md, it means only the spares that the rotor takes.
 15. After a swap, the rotor holds just the blades that it held before, and no other slot, rotor or spare has changed.
 16. A swap happens whole or not at all. A refusal says why, and changes and records nothing.
+17. A plan never turns its new pairs to offset a partner that's still to come.
 
 ### Who may do what
 | | Waiting | Technician | Engineer | Admin |
@@ -70,6 +71,7 @@ None.
 - Each waiting blade gets the closest spare that's left, in the order of the empty slots, if that makes the rotor as full as it can be. Otherwise its partner may be any that's within tolerance. The same rotor and stock always give the same plan.
 - A plan reserves nothing for a damaged blade that's still fitted, so it can use up that blade's only single spare.
 - A plan's new pairs needn't be the best matched. They're made from the lightest up, so of 99.1, 100 and 100 g it pairs the first two.
+- A plan's new pairs are turned for the rotor as it will be once it's finished. A blade that the plan leaves with an empty opposite, damaged or not, counts as if it had a partner of its own weight.
 - A rotor's tolerance is at most 1,000 g, and can't be tightened past a pair that's fitted. Renaming a rotor keeps its approval.
 - Someone who becomes an engineer may approve their earlier work. The history shows who fitted each blade.
 - Two people may share a name, and the history can't tell them apart.

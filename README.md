@@ -60,7 +60,8 @@ A blade can have any number of damage reports. Passing it or striking it off sen
 
 ## What's only tested
 - That allowed work succeeds. Generated shifts do every kind of work on the blades of two rotors, and compare the server with a plain model after each step (src/shift.tests).
-- That a plan has as many partners as any choice of spares could, and then as many new pairs, and that it takes the closest partners whenever those are as full (src/pairing.tests). Plans for 8 slots are compared with a search of every choice, and rotors of up to 120 have to be finished again from the blades that came out of them. Which pairs it picks, and which way it turns them, have only examples.
+- That a plan has as many partners as any choice of spares could, and then as many new pairs, and that it takes the closest partners whenever those are as full (src/pairing.tests). Plans for 8 slots are compared with a search of every choice, and rotors of up to 120 have to be finished again from the blades that came out of them. Which pairs it picks has only examples.
+- That a plan's new pairs leave the finished rotor at least as well balanced as turning them at random would on average, even if some blades only get their partners later (src/pairing.tests).
 - That each rule refuses a bad change (src/state.tests).
 - What the history says, apart from a report of damage or a swap.
 - That a blade which an earlier release saved as damaged keeps its note, as its first report.

@@ -47,7 +47,7 @@ fn plan_with(layout: Layout, spares: [Spare], aims: Map<Slot, Weight>) -> List<M
   })
 
   pairs = nearest_pairs(left, layout.tolerance, target, open_slots.size)
-  moves.append(arrange(layout, pairs, open_slots, imbalance_after(layout, moves)))
+  moves.append(arrange(layout, pairs, open_slots, imbalance_to_offset(layout, moves)))
   moves.sorted_by(move => move.slot)
 }
 
@@ -163,9 +163,17 @@ fn arrange(layout: Layout, pairs: [Pair], slots: [Slot], start: Imbalance) -> Li
   moves
 }
 
-fn imbalance_after(layout: Layout, moves: [Move]) -> Imbalance {
-  var imbalance = Imbalance.of(layout)
-  for move in moves {
+// The finished rotor's imbalance, apart from its new pairs. A blade that gets no partner now will
+// have one by then, so it stands in for that partner too.
+fn imbalance_to_offset(layout: Layout, partners: [Move]) -> Imbalance {
+  var with_stand_ins = copy layout
+  for slot in layout.empty_slots() {
+    if partners.any(move => move.slot == slot) { continue }
+    with_stand_ins.blades[slot - 1] = layout.blade_in(layout.opposite(slot))
+  }
+
+  var imbalance = Imbalance.of(with_stand_ins)
+  for move in partners {
     imbalance = imbalance.plus(move.incoming.weight, move.slot, layout.slot_count)
   }
 
