@@ -1,7 +1,10 @@
 // Typing a serial number in "Choose a spare".
 import test_tabs { BrowserTab, css }
 import server/scenarios { wait }
+import ../share/measures { Weight }
+import ./fitting
 import ./main { play }
+import ./rotor_set_up
 import ./workshop { Workshop, bare_rig }
 
 with scenarios, test_tabs
@@ -64,5 +67,76 @@ test "typing a blade that the rotor doesn't take records nothing, even on a slow
     type_and_fit(tab, "K-1")
     wait(15s)
     expect shop.slots() == "- - - -" and tab.is_visible("K-1 is Q, and Rig A takes only P.")
+  })
+}
+
+// What a blade is to slot 3 of a rotor that takes P, and has 100 g in slot 1.
+table Standing | grams: Weight | part_number: Str | reason: Str {
+  unregistered | 100           | "P"              | ""
+  closest      | 100           | "P"              | ""
+  suitable     | 100.9         | "P"              | ""
+  too_heavy    | 101.1         | "P"              | "differs from BASE, in the opposite slot, by 1.10 g."
+  other_design | 100           | "Q"              | "is Q, and Rig A takes only P."
+  damaged      | 100           | "P"              | "is damaged, so it can't be fitted."
+  in_other_rig | 100           | "P"              | "is already in slot"
+}
+
+// A `behind` page hasn't heard that the blade which is typed has been registered.
+type Connection = quick | slow | behind
+
+// Each of these has the first in it, and the last has the second too.
+const serials: List<Text> = ["N-1", "N-12", "AN-1", "N-123"]
+
+type Typed = Int where 0 <= it <= 1
+
+fn add_blade(shop: Workshop, serial: Str, standing: Standing) {
+  if standing == :unregistered { return }
+  shop.register([(serial, standing.grams)], part_number: standing.part_number)
+  if standing == :damaged { shop.damage(serial) }
+  if standing == :in_other_rig {
+    other_id = shop.eve.send(Server.rotor_set_up.create("Rig {serial}", 2, 1))
+    shop.tess.send(Server.fitting.fit(other_id, 1, serial))
+  }
+}
+
+test "typing a registered blade's serial number fits that blade or none, whatever else is in stock" (
+  standings: [Standing; 3],
+  typed_at: Typed,
+  connection: Connection,
+  is_untidy: Bool,
+) {
+  set_time_limit(2m)
+  play(() => {
+    shop = bare_rig(4, ["P"])
+    shop.register([("BASE", 100), (serials[3], 100.5)], part_number: "P")
+    shop.fit(1, "BASE")
+    (serial, standing) = (serials[typed_at], standings[typed_at])
+    for at, other in standings {
+      if at != typed_at or connection != :behind { add_blade(shop, serials[at], other) }
+    }
+
+    tab = open_slot(shop, 3)
+    typed: Text = if is_untidy { " {serial.lower_ascii()} " } else { serial }
+    if connection == :slow {
+      tab.set_network(:late_reply(3s), only: typed, optional: true)
+    }
+
+    if connection == :behind {
+      tab.set_network(:hold_streams)
+      add_blade(shop, serial, standing)
+    }
+
+    type_and_fit(tab, typed)
+    wait(15s)
+    recorded = shop.rotor().layout.blade_in(3)?.serial
+    if standing == :unregistered {
+      expect recorded?.contains(serial) == true
+    } else if not standing.reason.is_empty() {
+      expect recorded is none and tab.has_text(css(".picker"), "{serial} {standing.reason}")
+    } else if connection == :behind {
+      expect recorded is none and tab.has_text(css(".picker"), "You typed {serial}")
+    } else {
+      expect recorded == serial
+    }
   })
 }
