@@ -21,6 +21,7 @@ None.
 15. After a swap, the rotor holds just the blades that it held before, and no other slot, rotor or spare has changed.
 16. A swap happens whole or not at all. A refusal says why, and changes and records nothing.
 17. A plan never turns its new pairs to offset a partner that's still to come.
+18. Typing a registered blade's whole serial number never records a different blade.
 
 ### Who may do what
 | | Waiting | Technician | Engineer | Admin |
@@ -54,6 +55,8 @@ None.
 - Wherever a blade's damage is shown, that's all its reports since it was last passed, oldest first. Passing it clears them all together. If it's struck off and registered again, it comes back with them all.
 - A damaged blade stays in its slot until a technician records that it's out.
 - Fitting or removing one blade, or reporting damage, records something that has happened. So it's accepted from a screen that's out of date, as long as it's still possible.
+- If what's typed in "Choose a spare" is the whole serial number of a registered blade that can't go in the slot, the screen gives one reason in place of the list: it's damaged, it's in a slot, the rotor doesn't take it, or it's out of tolerance. Capitals and spaces at either end don't matter.
+- Enter and Fit then record nothing, however quickly they follow. That's also so if the blade could go in, but the page hadn't heard of it and picked another. A spare that's picked from the list with the arrows or the pointer is fitted, whatever was typed to find it.
 - A swap starts from a slot that holds a blade, and takes any other slot of the same rotor. The two blades change places, or if the other slot is empty, the blade moves there. Offers and plans never suggest one.
 - The list of slots to swap with shows what each holds, and starts at the opposite one. If every slot holds a blade, the net imbalance is shown as it is and as it would be.
 - Each blade that a swap moves gets one entry, in its own history and the rotor's, and none for being removed or fitted. It's then shown as fitted by whoever swapped it, at that time.

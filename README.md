@@ -34,7 +34,7 @@ A blade can have any number of damage reports. Passing it or striking it off sen
 **Of today's queries and mutations,** for any saved rows. One that's added later needs claims of its own. A screen's *revision* is a number that goes up with each entry in its rotor's or blade's history, so it shows whether the screen is out of date.
 - *Approving* (src/approvals.stet, src/rotors.stet). A rotor's screen is sent its saved layout and revision. An engineer's approval succeeds just when the layout is finished, isn't approved yet, and is still at the revision that they saw.
 - *Reporting damage* (src/damage.stet). A report is accepted just when it's from someone on the team, and about a registered blade. It's saved after the blade's earlier reports, and its words go in the history of the blade and of any rotor that it's in.
-- *Fitting and removing* (src/fitting.stet). The blade goes into or out of the slot that was named, and no other slot changes.
+- *Fitting and removing* (src/fitting.stet). The blade goes into or out of the slot that was named, and no other slot changes. If a fitting comes with typed text that's a registered blade's serial number, it fits that blade or none. How that text is tidied, and that the page sends it, are only tested.
 - *Swapping* (src/fitting.stet, src/refits.stet).
   - A technician's or an admin's swap is accepted just when it names two different slots of the rotor, both still hold what was seen, and each blade suits its new slot. That means that it's undamaged, the rotor takes it, and it's within tolerance of its new opposite. Anyone else's is refused.
   - Each slot then has what the other had, as fitted by the caller at that time, and the rotor is unapproved. It holds just the blades that it held before, and no other slot, rotor or spare has changed.
@@ -67,6 +67,7 @@ A blade can have any number of damage reports. Passing it or striking it off sen
 - That a blade which an earlier release saved as damaged keeps its note, as its first report.
 - That data from before part numbers opens with its approvals and its history (test/older_data.py).
 - That other work from a screen that's out of date is refused, such as a plan, a withdrawal or stripping a rotor.
+- That typing a registered blade's serial number in "Choose a spare" fits that blade, or says why not and fits none, even on a page that's slow or out of date (src/picking.tests).
 - That a dialog keeps what's been typed while other people work (src/dialogs.tests). It does close if its blade is struck off or its rotor is deleted.
 - Races, lost replies, crashes and restarts.
 - That each export refuses visitors and the roles that it isn't for, and that only an admin can tell someone's email address (src/access.tests).

@@ -75,7 +75,9 @@ span.part-number { display: block; color: var(--muted-foreground); font-size: 0.
 .plan .moves > li { background: var(--muted) }
 .picker { display: grid; grid-template-columns: minmax(0, 1fr) auto; align-items: start; gap: 0.5rem }
 .picker input { width: 100% }
-.picker > :not(div, button) { grid-column: 1 / -1 }
+.picker > :not(div, button), .picker > [role=status] { grid-column: 1 / -1 }
+.picker > [role=status]:empty { position: absolute }
+.picker .alert { margin: 0; overflow-wrap: anywhere }
 
 /* A phone has no room for the weights, which the slot's panel shows. */
 @media screen and (width < 40rem) {

@@ -37,7 +37,7 @@ test "only an admin can tell what a member's email address is" with scenarios {
       () => admin.post_call(Server.people.invite("Ann", "amy@example.com", :engineer)),
     )
     shop.fit(1, "A")
-    try_writes([copy shop.tess, anonymous()], shop.rotor_id, "A")
+    try_calls([copy shop.tess, anonymous()], shop.rotor_id, "A")
     offer = shop.tess.send(Server.offers.advice(shop.rotor_id, 1)).offer else panic("A matches C")
     for outsider in [copy shop.tess, anonymous()] {
       _ = outsider.post_call(Server.blades.strike_off(Seen.of(shop.blade("B"))))
@@ -58,14 +58,15 @@ test "someone who hasn't been let in can't tell what a blade weighs" with scenar
       () => shop.tess.post_call(Server.blades.register("X", 200)),
     )
     shop.fit(1, "X")
-    try_writes(outsiders, shop.rotor_id, "X")
+    try_calls(outsiders, shop.rotor_id, "X")
   })
 }
 
-// These are the writes that two_worlds can't make up by itself.
-fn try_writes(outsiders: [TestClient], rotor_id: Str, serial: Str) {
+// These are the calls that two_worlds can't make up by itself.
+fn try_calls(outsiders: [TestClient], rotor_id: Str, serial: Str) {
   swap = Swap { rotor_id, slot: 1, serial, other_slot: 2, other_serial: none }
   for outsider in outsiders {
+    _ = outsider.post_call(Server.blades.why_unsuitable(rotor_id, 3, "B"))
     _ = outsider.post_call(Server.blades.register_list("X 100"))
     _ = outsider.post_call(Server.numbering.update_list(serial, "FAN"))
     _ = outsider.post_call(Server.fitting.swap(Seen.of(swap)))

@@ -4,6 +4,8 @@ import fields
 import server/backend { Tx, User }
 import ../share/measures { Spare, TypedSerial, Weight, tidy_serial }
 import ../share/parts { TypedPartNumber, tidy_part_number }
+import ../share/rotor_layout { Slot }
+import ./fitting
 import ./state { Blade, Event, Member, Note, State }
 import ./weigh_list
 
@@ -47,6 +49,21 @@ export query spares(user: User, db: State, rotor_id: Text) -> List<Spare> {
 
 export query spare_count(user: User, db: State, rotor_id: Text) -> Int {
   spares(user, db, rotor_id).size
+}
+
+// If `typed` is the serial number of a blade that can't go in the slot, this says why.
+export query why_unsuitable(
+  user: User,
+  db: State,
+  rotor_id: Text,
+  slot: Slot,
+  typed: Text,
+) -> Text? {
+  member = state.member(user)
+  serial = fitting.as_serial(typed)
+  if not db.has_blade(member, serial) { return none }
+  fitting.check_fit(db, member, rotor_id, slot, serial) catch refusal { return refusal.message }
+  none
 }
 
 pub fn show(db: State, member: Member, serial: Str) -> ShownBlade {

@@ -1,8 +1,9 @@
 // Recording that blades have been fitted, removed and swapped. Every change to a layout goes
 // through `put_in`, `take_out` or `swap`.
 import calls { Seen }
+import unicode
 import server/backend { Tx }
-import ../share/measures { Spare, Weight, are_matched, difference }
+import ../share/measures { Spare, Weight, are_matched, difference, tidy_serial }
 import ../share/parts { describe_blade, describe_list, is_taken }
 import ../share/rotor_layout { Slot, opposite }
 import ./roles
@@ -16,8 +17,27 @@ pub data Move { slot: Slot, outgoing: Text?, incoming: Spare }
 // Two slots of one rotor, with the blades that they were shown to hold. The other may be empty.
 pub data Swap { rotor_id: Text, slot: Slot, serial: Text, other_slot: Slot, other_serial: Text? }
 
-export mutation fit(edit db: State, edit tx: Tx, rotor_id: Text, slot: Slot, serial: Text) {
+// `typed` is the text that the page took to mean `serial`. It may be the whole serial number of
+// another blade, which the page didn't list or hadn't heard of.
+export mutation fit(
+  edit db: State,
+  edit tx: Tx,
+  rotor_id: Text,
+  slot: Slot,
+  serial: Text,
+  typed: Text = "",
+) {
   claim if succeeds { db.changes_only_slot(old db, rotor_id, slot, serial) }
+  claim if succeeds and (old db).blade_row(as_serial(typed)) is not none {
+    serial == as_serial(typed)
+  }
+
+  member = state.permit(tx, :fit)
+  named = as_serial(typed)
+  if named != serial and db.has_blade(member, named) {
+    check_fit(db, member, rotor_id, slot, named)
+    fail calls.invalid("You typed {named}, but {serial} was picked. Choose the spare again.")
+  }
 
   put_in(edit db, edit tx, rotor_id, slot, serial)
 }
@@ -143,7 +163,15 @@ fn put_in(edit db: State, edit tx: Tx, rotor_id: Str, slot: Slot, serial: Str) {
       and db.changes_only_slot(old db, rotor_id, slot, serial)
   }
 
-  member = state.permit(tx, :fit)
+  check_fit(db, state.permit(tx, :fit), rotor_id, slot, serial)
+  db.put_fitting(rotor_id, slot, Fitting { serial, fitted_by: tx.user_id, fitted_at: tx.now })
+  db.record(edit tx, :fitted(slot), serial: serial, rotor_id: rotor_id)
+  db.cancel_approval(edit tx, rotor_id)
+}
+
+pub fn as_serial(typed: Str) -> Text { tidy_serial(unicode.trim(typed)) }
+
+pub fn check_fit(db: State, member: Member, rotor_id: Str, slot: Slot, serial: Str) {
   rotor = db.rotor(member, rotor_id)
   check_has_slot(rotor, slot)
   if db.fitting(member, rotor_id, slot) is some(other) {
@@ -155,10 +183,6 @@ fn put_in(edit db: State, edit tx: Tx, rotor_id: Str, slot: Slot, serial: Str) {
   if db.fitting(member, rotor_id, opposite(slot, rotor.slot_count)) is some(across) {
     check_match(rotor, serial, blade.weight, across.serial, db.blade(member, across.serial).weight)
   }
-
-  db.put_fitting(rotor_id, slot, Fitting { serial, fitted_by: tx.user_id, fitted_at: tx.now })
-  db.record(edit tx, :fitted(slot), serial: serial, rotor_id: rotor_id)
-  db.cancel_approval(edit tx, rotor_id)
 }
 
 // Does nothing if the slot is empty.

@@ -203,8 +203,10 @@ test "a rotor's screen counts and lists only the spares that it takes" with test
     expect heading(tab) == ["Takes only FAN", "2 suitable spares in stock"]
     tab.press_in("Choose a spare", "down")
     expect tab.texts(role(:option)) == ["F-1 · 100.00 g", "F-2 · 100.40 g"]
-    tab.type("Choose a spare", "N-1")
+    tab.type("Choose a spare", "N-")
     expect tab.is_visible("No such FAN spare")
+    tab.type("Choose a spare", "N-1")
+    expect tab.is_visible("N-1 is NOISE, and Rig A takes only FAN.")
 
     shop.set_list([])
     expect becomes_true(

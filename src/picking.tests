@@ -1,5 +1,6 @@
 // Typing a serial number in "Choose a spare".
-import test_tabs { BrowserTab, css }
+import test_server { NetworkMode }
+import test_tabs { BrowserTab, css, role }
 import server/scenarios { wait }
 import ../share/measures { Weight }
 import ./fitting
@@ -30,21 +31,24 @@ fn type_and_fit(tab: BrowserTab, typed: Str) {
   tab.click("Fit")
 }
 
+fn reason(tab: BrowserTab) -> Text { tab.texts(css(".picker .alert")).join("") }
+
 test "typing a blade that can't go in the slot says why, and records nothing" {
   play(() => {
     shop = look_alikes()
     (tab, events) = (open_slot(shop, 3), shop.events(:everything))
-    (typed, reason) = each(
+    (typed, why) = each(
       ("fb-2", "FB-2 is damaged, so it can't be fitted."),
       (
         " FB-3 ",
         "FB-3 differs from FB-4, in the opposite slot, by 200.00 g. The tolerance is 1.00 g.",
       ),
+      ("\u{a0}FB-2", "FB-2 is damaged, so it can't be fitted."),
       ("FB-4", "FB-4 is already in slot 1 of Rig A."),
     )
     type_and_fit(tab, typed)
     expect shop.slots() == "FB-4 - - -" and shop.events(:everything) == events
-    expect tab.is_visible(reason)
+    expect reason(tab) == why
   })
 }
 
@@ -70,6 +74,82 @@ test "typing a blade that the rotor doesn't take records nothing, even on a slow
   })
 }
 
+test "another blade that's listed can be chosen on purpose, with the pointer or the arrows" {
+  play(() => {
+    shop = look_alikes()
+    shop.register([("FB-210", 100)])
+    tab = open_slot(shop, 3)
+
+    // FB-2's look-alikes are only listed until the reason comes.
+    (typed, network): (Text, NetworkMode) = each(("FB-21", :ok), ("FB-2", :late_reply(3s)))
+    tab.set_network(network, only: typed, optional: true)
+    tab.type("Choose a spare", typed)
+    second = tab.texts(role(:option))[1]
+    if each(false, true) {
+      tab.click(second)
+    } else {
+      for key in ["down", "enter"] { tab.press(key) }
+    }
+
+    tab.click("Fit")
+    wait(15s)
+    expect shop.slots() == if typed == "FB-21" { "FB-4 - FB-210 -" } else { "FB-4 - FB-21 -" }
+  })
+}
+
+test "typing on past a blade that can't go in finds the one that can" {
+  play(() => {
+    shop = look_alikes()
+    tab = open_slot(shop, 3)
+    tab.type("Choose a spare", "FB-2")
+    expect reason(tab) != "" and tab.count(role(:option)) == 0
+    for key in ["1", "enter"] { tab.press(key) }
+    tab.click("Fit")
+    expect shop.slots() == "FB-4 - FB-21 -"
+  })
+}
+
+test "a blade that Enter picked before the reason came is refused until it's chosen on purpose" {
+  play(() => {
+    shop = look_alikes()
+    tab = open_slot(shop, 3)
+    tab.set_network(:late_reply(3s), only: "FB-2")
+    tab.type("Choose a spare", "FB-2")
+    if each(false, true) { tab.click("Choose a spare") }
+    tab.press("enter")
+    expect tab.value("Choose a spare") == "FB-21 · 100.10 g"
+    tab.press("enter")
+    wait(15s)
+    for key in ["down", "escape"] { tab.press_in("Choose a spare", key) }
+    tab.click("Fit")
+    expect shop.slots() == "FB-4 - - -" and reason(tab) == "FB-2 is damaged, so it can't be fitted."
+
+    tab.press_in("Choose a spare", "down")
+    tab.click("FB-21 · 100.10 g")
+    expect reason(tab) == ""
+    wait(1s)
+    tab.click("Fit")
+    expect shop.slots() == "FB-4 - FB-21 -"
+  })
+}
+
+test "the reason follows the typing and other people's work, and Enter then picks nothing" {
+  play(() => {
+    shop = look_alikes()
+    shop.register([("FB-210", 100)])
+    tab = open_slot(shop, 3)
+    tab.type("Choose a spare", "FB-21")
+    expect reason(tab) == ""
+    shop.fit(2, "FB-21")
+    wait(15s)
+    expect reason(tab) == "FB-21 is already in slot 2 of Rig A."
+    tab.press("enter")
+    expect tab.value("Choose a spare") == "FB-21"
+    tab.type("Choose a spare", "")
+    expect reason(tab) == ""
+  })
+}
+
 // What a blade is to slot 3 of a rotor that takes P, and has 100 g in slot 1.
 table Standing | grams: Weight | part_number: Str | reason: Str {
   unregistered | 100           | "P"              | ""
@@ -81,7 +161,7 @@ table Standing | grams: Weight | part_number: Str | reason: Str {
   in_other_rig | 100           | "P"              | "is already in slot"
 }
 
-// A `behind` page hasn't heard that the blade which is typed has been registered.
+// A `behind` page is offline until Fit is pressed, and meanwhile the typed blade is registered.
 type Connection = quick | slow | behind
 
 // Each of these has the first in it, and the last has the second too.
@@ -122,11 +202,14 @@ test "typing a registered blade's serial number fits that blade or none, whateve
     }
 
     if connection == :behind {
-      tab.set_network(:hold_streams)
+      tab.set_network(:offline)
       add_blade(shop, serial, standing)
     }
 
-    type_and_fit(tab, typed)
+    tab.type("Choose a spare", typed)
+    tab.press("enter")
+    if connection == :behind { tab.set_network(:ok) }
+    tab.click("Fit")
     wait(15s)
     recorded = shop.rotor().layout.blade_in(3)?.serial
     if standing == :unregistered {

@@ -24,6 +24,7 @@ pub type Query =
   | blade(serial: Text)
   | spares(rotor_id: Text)
   | spare_count(rotor_id: Text)
+  | why_unsuitable(rotor_id: Text, slot: Slot, typed: Text)
   | rotors
   | rotor(id: Text)
   | advice(rotor_id: Text, slot: Slot)
@@ -39,7 +40,7 @@ pub type Mutation =
   | strike_off(Seen<blades.ShownBlade>)
   | report_damage(serial: Text, note: Note)
   | pass_as_sound(Seen<blades.ShownBlade>)
-  | fit(rotor_id: Text, slot: Slot, serial: Text)
+  | fit(rotor_id: Text, slot: Slot, serial: Text, typed: Text)
   | remove(rotor_id: Text, slot: Slot, serial: Text)
   | strip(Seen<Revision>)
   | swap(Seen<fitting.Swap>)
@@ -87,6 +88,8 @@ fn ask(db: State, user: User, query: Query) {
     :blade(serial) => _ = blades.one(user, db, serial)
     :spares(rotor_id) => _ = blades.spares(user, db, rotor_id)
     :spare_count(rotor_id) => _ = blades.spare_count(user, db, rotor_id)
+    :why_unsuitable(rotor_id, slot, typed) =>
+      _ = blades.why_unsuitable(user, db, rotor_id, slot, typed)
     :rotors => _ = rotors.list(user, db)
     :rotor(id) => _ = rotors.one(user, db, id)
     :advice(rotor_id, slot) => _ = offers.advice(user, db, rotor_id, slot)
@@ -111,7 +114,8 @@ fn send(edit db: State, edit tx: Tx, mutation: Mutation) {
     :strike_off(seen) => blades.strike_off(edit db, edit tx, seen)
     :report_damage(serial, note) => damage.report(edit db, edit tx, serial, note)
     :pass_as_sound(seen) => damage.pass_as_sound(edit db, edit tx, seen)
-    :fit(rotor_id, slot, serial) => fitting.fit(edit db, edit tx, rotor_id, slot, serial)
+    :fit(rotor_id, slot, serial, typed) =>
+      fitting.fit(edit db, edit tx, rotor_id, slot, serial, typed)
     :remove(rotor_id, slot, serial) => fitting.remove(edit db, edit tx, rotor_id, slot, serial)
     :strip(seen) => fitting.strip(edit db, edit tx, seen)
     :swap(seen) => fitting.swap(edit db, edit tx, seen)

@@ -14,27 +14,50 @@ const max_options = 50
 pub view SparePicker(rotor: ShownRotor, slot: Slot) {
   live spares = Server.blades.spares(rotor.id)
   live across = rotor.layout.blade_in(rotor.layout.opposite(slot))?.weight
+
+  // A pick empties `search`. Enter can pick before the server has answered, so `typed` stays and
+  // goes with the fitting, unless they picked with the arrows or the pointer.
+  var search = ""
   var typed = ""
-  live options = @spares.map(all => options_for(all, @typed, @across, rotor))
+  var is_choosing = false
+  live answer = Server.blades.why_unsuitable(rotor.id, slot, @typed)
+  live reason: Text? = @answer else none
+
+  // The list would cover the reason.
+  live is_list_hidden = @reason is not none and not @search.is_empty()
+  live options = @spares.map(all => {
+    if @is_list_hidden { [] } else { options_for(all, @search, @across, rotor) }
+  })
 
   action fit(serial: Text) {
     skip if running
 
-    await Server.fitting.fit(rotor.id, slot, serial)
+    await Server.fitting.fit(rotor.id, slot, serial, @typed)
     toasts.show("{serial} is in slot {slot}.", kind: :success)
   }
 
   <form class="picker" on.submit={fit(form)}>
-    <div>
+    <div role="status">
+      if @reason is some(shown) { <p class="alert warning">{shown}</p> }
+    </div>
+    <div
+      on.input={(@typed, @is_choosing) = (copy @search, false)}
+      on.pointerdown={@is_choosing = true}
+    >
       <combobox.SearchableSelect
         aria-label="Choose a spare"
         name="serial"
         options={@options}
         mode={:auto_highlight}
         placeholder="Choose a spare by serial number"
-        no_options={nothing_found(@across, rotor.layout.takes)}
+        no_options={if @is_list_hidden { "" } else { nothing_found(@across, rotor.layout.takes) }}
         required
-        on.search={@typed = value}
+        on.pointerdown={event.stop_propagation()}
+        on.keydown={if event.key is "ArrowDown" | "ArrowUp" { @is_choosing = true }}
+        on.search={
+          @search = value
+          if @is_choosing and value.is_empty() { @typed = "" }
+        }
       />
     </div>
     <button>"Fit"</button>
