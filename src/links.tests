@@ -60,3 +60,26 @@ test "a blade's address can be typed or bookmarked with its slashes escaped" {
     expect_screen(shop.tess.open_tab("/blades/{address}"), awkward[at], 100 + at)
   })
 }
+
+// Every mark that a serial number can have, with more of those that mean something in an address.
+table Piece  | text: Str {
+  slash      | "/"
+  dot        | "."
+  slash_dot  | "/."
+  slash_dots | "/.."
+  dash       | "-"
+  underscore | "_"
+  letter     | "B"
+  digits     | "20"
+  file_type  | ".JS"
+}
+
+type Pieces = List<Piece> where it.size <= 10
+
+test "any serial number's link opens that blade, and outlasts a reload" (pieces: Pieces) {
+  set_time_limit(2m)
+  play(() => {
+    serial: Text = "A{pieces.map(piece => Text(piece.text)).join("")}"
+    expect_link(stocked_with([serial]).tess.open_tab("/blades"), "tbody", serial, 100)
+  })
+}
