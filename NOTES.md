@@ -22,6 +22,7 @@ None.
 16. A swap happens whole or not at all. A refusal says why, and changes and records nothing.
 17. A plan never turns its new pairs to offset a partner that's still to come.
 18. Typing a registered blade's whole serial number never records a different blade.
+19. Every registered blade can be opened from its links.
 
 ### Who may do what
 | | Waiting | Technician | Engineer | Admin |
@@ -38,6 +39,7 @@ None.
 ## Other rules
 - Weights are in grams, to two decimal places, and at most 100 kg.
 - A serial number has up to 32 letters, digits and the marks `- . / _`, and starts with a letter or a digit. It's saved in capitals, so `fb-1` and `FB-1` are the same blade.
+- A blade's address is `/blades/` and its serial number, with any slashes escaped. If that has `.` or `..` by itself after a slash, its slashes are written as `~`, as in `/blades/FB-1~.`.
 - A blade has one part number, or none. It's written and saved just as a serial number is. The one that's given with a pasted list goes to every line, and the form for one blade keeps it for the next. A blade that's registered again has whatever is given then.
 - A part number can be changed on the blade's screen, even if the blade is damaged, or for up to 1,000 blades at once by pasting their serial numbers, one to a line. Blank lines and repeats are ignored, and don't count toward the 1,000. The list is done whole or not at all, and a refusal names the first blade that's unknown or can't be changed. A blank part number clears theirs. The blade's own screen asks again if someone else has changed the number meanwhile, but a list replaces whatever is there.
 - A fitted blade's part number can only be changed if its rotor would still take it. Each change is in the history with the old and new numbers. The history also has the part number that a blade was registered with, and the list that a rotor was set up with.

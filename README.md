@@ -68,6 +68,7 @@ A blade can have any number of damage reports. Passing it or striking it off sen
 - That data from before part numbers opens with its approvals and its history (test/older_data.py).
 - That other work from a screen that's out of date is refused, such as a plan, a withdrawal or stripping a rotor.
 - That typing a registered blade's serial number in "Choose a spare" fits that blade, or says why not and fits none, even on a page that's slow or out of date (src/picking.tests).
+- That a blade's link opens its screen and outlasts a reload, whatever marks its serial number has (src/links.tests).
 - That a dialog keeps what's been typed while other people work (src/dialogs.tests). It does close if its blade is struck off or its rotor is deleted.
 - Races, lost replies, crashes and restarts.
 - That each export refuses visitors and the roles that it isn't for, and that only an admin can tell someone's email address (src/access.tests).

@@ -5,7 +5,17 @@ import ../../src/blades { Position, Status }
 import ../../src/damage
 import ./layout { Field, FormButtons }
 
-pub view BladeLink(serial: Str) { <a class="serial" href="/blades/{serial}">{serial}</a> }
+pub view BladeLink(serial: Str) { <a class="serial" href={address_of(serial)}>{serial}</a> }
+
+// An address can't have `.` or `..` by itself after a slash, even one that's escaped. Such a serial
+// number's slashes are written as `~`, which no serial number has.
+fn address_of(serial: Str) -> Href {
+  plain: Href = "/blades/{serial}"
+  if plain.is_valid() { plain } else { "/blades/{serial.replace("/", "~")}" }
+}
+
+// `name` is what follows "/blades/" in a blade's address.
+pub fn serial_named(name: Str) -> Text { name.replace("~", "/") }
 
 pub view PartNumber(number: Text?) {
   if number is some(shown) { <span class="part-number">{shown}</span> }

@@ -8,14 +8,16 @@ import widgets/toasts
 import ../../src/account
 import ../../src/blades { ShownBlade }
 import ../../src/damage
-import ./blade_parts { BladeBadge, DamageButton, DamageDialog, DamageReports, PositionLink }
+import ./blade_parts {
+  BladeBadge, DamageButton, DamageDialog, DamageReports, PositionLink, serial_named,
+}
 import ./history_screen { HistoryList }
 import ./layout { Field, FormButtons, Shell }
 import ./numbering_dialogs { PartNumberDialog }
 
-view BladeScreen(serial: Text) at "/blades/{serial}" in Shell {
+view BladeScreen(name: Text) at "/blades/{name}" in Shell {
   live me = await Server.account.me()
-  live blade = await Server.blades.one(serial)
+  live blade = await Server.blades.one(serial_named(name))
   live is_in_stock = @blade.position is none
   var is_reweighing = false
   var is_renumbering = false
