@@ -4,7 +4,7 @@ import server/scenarios { becomes_true, wait }
 import ./fitting
 import ./main { play }
 import ./people { technician }
-import ./workshop { Workshop, empty_rig, full_rig }
+import ./workshop { Workshop, bare_rig, empty_rig, full_rig }
 import ./rotor_set_up
 
 with scenarios
@@ -272,5 +272,42 @@ test "an offer says that the blades would be uneven just if they then are" (gram
     shop.tess.send(accepting(shop, 1))
     fitted = shop.rotor().layout.fitted().map(blade => Int(blade.weight.units)).sorted()
     expect has_warning == (10 * fitted[3] > 11 * fitted[0])
+  })
+}
+
+// ## With the opposite blade damaged too
+
+const advice_to_remove =
+  "The opposite blade is damaged too. Remove it first to be offered a pair for both slots."
+
+const no_pair = "The opposite blade is damaged too, and the stock has no matched pair."
+
+// The rotor takes only P, and its two slots hold D and E, which weigh 100 g.
+fn doubly_damaged_rig() -> Workshop {
+  shop = bare_rig(2, ["P"])
+  shop.register([("D", 100), ("E", 100)], part_number: "P")
+  for at, serial in ["D", "E"] {
+    shop.fit(at + 1, serial)
+    shop.damage(serial)
+  }
+
+  shop
+}
+
+test "removing the opposite blade is only advised once the stock has a pair" with test_tabs {
+  play(() => {
+    shop = doubly_damaged_rig()
+    shop.register([("S", 100.2)], part_number: "P")
+    shop.register([("U", 100.3)], part_number: "Q")
+    tab = shop.tess.open_tab("/rotors/{shop.rotor_id}?slot=1")
+    expect card(tab)[2..] == ["Slot 1", "D → S P", "100.20 g", no_pair]
+
+    shop.register([("T", 100.9)], part_number: "P")
+    wait(15s)
+    expect card(tab)[2..] == ["Slot 1", "D → S P", "100.20 g", advice_to_remove]
+
+    shop.remove(2, "E")
+    wait(15s)
+    expect card(tab)[0] == "Matched pair" and tab.texts(css(".offer a.serial")) == ["S", "T"]
   })
 }
