@@ -311,3 +311,29 @@ test "removing the opposite blade is only advised once the stock has a pair" wit
     expect card(tab)[0] == "Matched pair" and tab.texts(css(".offer a.serial")) == ["S", "T"]
   })
 }
+
+type HalfGrams = Int where 0 <= it <= 12
+type Kind = sound | damaged | other_design
+type Others = List<(HalfGrams, Kind)> where it.size <= 4
+
+test "an offer advises removing the opposite blade just if that then gets a pair" (
+  others: Others,
+  is_slot_empty: Bool,
+) with test_tabs {
+  set_time_limit(2m)
+  play(() => {
+    shop = doubly_damaged_rig()
+    if is_slot_empty { shop.remove(1, "D") }
+    shop.register([("S", 100)], part_number: "P")
+    for at, (half_grams, kind) in others {
+      part_number = if kind == :other_design { "Q" } else { "P" }
+      shop.register([("N{at}", Grams.units(10_050 + 50 * half_grams))], part_number: part_number)
+      if kind == :damaged { shop.damage("N{at}") }
+    }
+
+    shown = card(shop.tess.open_tab("/rotors/{shop.rotor_id}?slot=1"))
+    expect shown[0] == "Closest single spare" and incoming(shop, 1) == ["S"]
+    shop.remove(2, "E")
+    expect shown[5..] == [if incoming(shop, 1).size == 2 { advice_to_remove } else { no_pair }]
+  })
+}
