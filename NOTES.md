@@ -66,7 +66,7 @@ None.
 - A swap is out of date if either of its slots no longer holds the blade that was shown, going by serial number, or is no longer empty. Work on other slots doesn't make it so. If the other slot changes while the dialog is open, the dialog shows that and refuses the next press, and they can then confirm what it now shows.
 - Of two spares that are equally close, the lighter is offered. An empty slot gets an offer too.
 - The pair that's offered is the one that's nearest in weight to the opposite blade, going by whichever of its two is farther. Of two that are equally near, it's the better matched. With no opposite blade, it goes by the damaged one, or else by the rotor's median, or else by the stock's.
-- If the opposite blade is damaged too, a single spare is still offered if one matches it. The offer says that taking the opposite blade out first gets a pair instead.
+- If the opposite blade is damaged too, a single spare is still offered if one matches it. If the stock has a matched pair, which may include that spare, the offer says that taking the opposite blade out first gets a pair instead. Otherwise it says that there's no matched pair.
 - A damaged blade with an empty opposite is offered a pair or nothing, since a single spare would have no partner.
 - An offer or a plan has a warning if it would leave the rotor's blades more than a tenth apart in weight, or if it replaces them all with blades that far from the old, whatever their part numbers. A spare that's picked by hand has no such warning.
 - An offer reserves nothing, so two slots may be offered the same spare. Whoever accepts first gets it.

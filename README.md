@@ -43,7 +43,7 @@ A blade can have any number of damage reports. Passing it or striking it off sen
 - *Passing and striking off* (src/damage.stet, src/blades.stet). A blade's screen is sent its saved weight, part number and revision, and all its reports. Passing it or striking it off is refused unless those are still what was seen. A pass leaves it with no reports.
 - *Part numbers* (src/numbering.stet, src/rotor_set_up.stet). A change gives the same part number to each blade that it names, and changes nothing else about any blade. If they all had it already, nothing is saved. A rotor keeps its approval if its list and tolerance stay the same, and if its name does too, nothing is recorded.
 - *A rotor's stock* (src/access.stet). Its spares are exactly the undamaged blades that it takes and that are in no slot. Spares that it doesn't take make no difference to that list, or to its order. It's only tested that they make none to a whole offer or plan, and that the rotor's screen counts and picks from this same list.
-- *Replacing* (src/offer_rules.stet). An empty slot, or one with a damaged blade, is offered the closest of the rotor's spares if any is within tolerance of the opposite blade. Otherwise it's offered two matched spares, for itself and its opposite, and nothing only if no two match. They're the pair that's nearest to the opposite blade, or else to the damaged one. If both slots are empty they go by a median, which is only tested.
+- *Replacing* (src/offer_rules.stet). An empty slot, or one with a damaged blade, is offered the closest of the rotor's spares if any is within tolerance of the opposite blade. Otherwise it's offered two matched spares, for itself and its opposite, and nothing only if no two match. They're the pair that's nearest to the opposite blade, or else to the damaged one. If both slots are empty they go by a median, which is only tested. An offer comes with word that there's a pair in stock just if two of the rotor's spares match.
 - *Pairing up* (src/plan_rules.stet, src/plans.stet). A plan fills only empty slots, and only with spares that the rotor takes. The planner uses no spare or slot twice, and leaves each within tolerance of its opposite. It only leaves a sound blade without a partner if no spare that's left over would match it. That it's given all the rotor's spares, and that its whole plan is passed on, are only tested.
 - *Accepting* (src/offers.stet, src/plans.stet). An offer is only accepted while it still follows the rule on replacing. Accepting an offer or a plan puts the spares that were shown in their slots, and changes no other slot. That an offer names the right blades as coming out is only tested.
 - *Outsiders* (src/privacy.stet). Someone who has signed in but hasn't been let in gets the same refusal from every call about blades, rotors or the history, whatever is saved.

@@ -81,6 +81,14 @@ pub fn closest(spares: [Spare], weight: Weight) -> Spare? {
   spares.min_by(spare => difference(spare.weight, weight))
 }
 
+pub fn has_pair(spares: [Spare], tolerance: Tolerance) -> Bool {
+  proved require is_lightest_first(spares)
+  claim result != has_no_pair(spares, tolerance)
+
+  lightest = spares.first() else return false
+  best_pair(spares, lightest.weight, tolerance) is not none
+}
+
 // Returns the position of the pair's heavier blade. Only neighbors in weight are tried, since a
 // blade that lies between two others makes at least as good a pair with either of them.
 fn best_pair(spares: [Spare], target: Weight, tolerance: Tolerance) -> Size? {

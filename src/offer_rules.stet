@@ -33,6 +33,12 @@ spec fn is_right_offer(db: State, rotor_id: Str, slot: Slot, found: Offer?) -> B
     and if target is some(weight) { is_nearest_pair(db, a, b, weight, rotor) }
 }
 
+// An offer comes with word of a pair just if the rotor's spares have one.
+spec fn is_right_about_pairs(db: State, rotor_id: Str, advice: Advice) -> Bool {
+  rotor = db.rotor_row(rotor_id) else return false
+  advice.offer is none or advice.is_pair_in_stock == has_pair(db, rotor)
+}
+
 spec fn has_single(db: State, weight: Weight, rotor: Rotor) -> Bool {
   any spare: Spare {
     db.is_spare_for(rotor.takes, spare) and are_matched(spare.weight, weight, rotor.tolerance)

@@ -16,11 +16,13 @@ import ./state { Member, Rotor, State }
 pub data Offer { rotor_id: Text, slot: Slot, moves: List<Move>, difference: Grams }
 
 // `closest` is the spare that's nearest to the opposite blade, even if it's out of tolerance. It
-// lets the page say why no single spare would do.
-pub data Advice { offer: Offer?, closest: Spare? }
+// lets the page say why no single spare would do. `is_pair_in_stock` says whether the slot would be
+// offered a pair if the opposite one were empty.
+pub data Advice { offer: Offer?, closest: Spare?, is_pair_in_stock: Bool = false }
 
 export query advice(user: User, db: State, rotor_id: Text, slot: Slot) -> Advice {
   claim if succeeds { is_right_offer(db, rotor_id, slot, result.offer) }
+  claim if succeeds { is_right_about_pairs(db, rotor_id, result) }
 
   advice_for(db, state.member(user), rotor_id, slot)
 }
@@ -50,6 +52,7 @@ fn advice_for(db: State, member: Member, rotor_id: Str, slot: Slot) -> Advice {
   }
 
   claim if succeeds { is_right_offer(db, rotor_id, slot, result.offer) }
+  claim if succeeds { is_right_about_pairs(db, rotor_id, result) }
 
   layout = rotors.layout_of(db, member, rotor_id)
   if not layout.needs_blade(slot) { return Advice { offer: none, closest: none } }
@@ -58,6 +61,7 @@ fn advice_for(db: State, member: Member, rotor_id: Str, slot: Slot) -> Advice {
   Advice {
     offer: offer_for(rotor_id, layout, slot, spares),
     closest: if across is some(blade) { matching.closest(spares, blade.weight) } else { none },
+    is_pair_in_stock: matching.has_pair(spares, layout.tolerance),
   }
 }
 

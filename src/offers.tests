@@ -206,7 +206,7 @@ test "if nothing fits, the card says what would, and follows the stock" with tes
 
     shop.register([("S", 101.4)])
     expect becomes_true(15s, () => tab.is_visible("Closest single spare"))
-    expect tab.has_text(css(".offer"), "The opposite blade is damaged too.")
+    expect tab.has_text(css(".offer"), no_pair)
   })
 }
 

@@ -30,7 +30,11 @@ pub view OfferCard(rotor: ShownRotor, slot: Slot, may_fit: Bool) {
       <MoveList layout={@layout} moves={offer.moves}/>
       if offer.moves.size == 1 and @across?.is_damaged() == true {
         <p class="warning">
-          "The opposite blade is damaged too. Remove it first to be offered a pair for both slots."
+          if advice.is_pair_in_stock {
+            "The opposite blade is damaged too. Remove it first to be offered a pair for both slots."
+          } else {
+            "The opposite blade is damaged too, and the stock has no matched pair."
+          }
         </p>
       }
       if may_fit { <AcceptButton offer={offer}/> }
