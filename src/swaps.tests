@@ -399,3 +399,43 @@ test "a swap is made once on any network" with test_tabs {
     expect shop.slots() == "C B A D" and tab.count(css("dialog")) == 0
   })
 }
+
+// ## A swap that would be refused
+
+fn objection(tab: BrowserTab) -> Text { tab.texts(css("dialog [role=status] .alert")).join("") }
+
+test "the dialog gives the reason against a swap in place of its forecast, and keeps up"
+    with test_tabs {
+  play(() => {
+    shop = full_rig()
+    tab = open_swap(shop, 1)
+    expect imbalances(tab) == ["0.98 g", "0.98 g"] and objection(tab) == ""
+    tab.type("Other slot", "2")
+    expect imbalances(tab) == ["0.98 g"] and not tab.has_text(css("dialog"), "goes to")
+    expect objection(tab)
+      == "In slot 2, A would be opposite D, and they differ by 9.10 g. The tolerance is 1.00 g."
+    tab.type("Other slot", "3")
+    expect imbalances(tab) == ["0.98 g", "0.98 g"] and objection(tab) == ""
+
+    shop.damage("C")
+    wait(15s)
+    expect objection(tab) == "C is damaged, so it can't be moved to another slot."
+    expect imbalances(tab) == ["0.98 g"] and shop.slots() == "A B C D"
+  })
+}
+
+test "it gives the reason at once, though the rotor isn't full" with test_tabs {
+  play(() => {
+    shop = empty_rig()
+    shop.fit(1, "A")
+    shop.fit(2, "B")
+    tab = open_swap(shop, 1)
+    tab.type("Other slot", "4")
+    expect objection(tab)
+      == "In slot 4, A would be opposite B, and they differ by 10.00 g. The tolerance is 1.00 g."
+    tab.type("Other slot", "3")
+    expect objection(tab) == ""
+    tab.click("Swap")
+    expect shop.slots() == "- B A -"
+  })
+}
