@@ -3,6 +3,7 @@ import calls { ExportCall, Seen }
 import tasks
 import test_tabs { BrowserTab, css }
 import server/scenarios { kill, start, wait }
+import ../share/measures { Grams }
 import ../share/rotor_layout { Slot }
 import ./account { signed_in }
 import ./blades
@@ -437,5 +438,49 @@ test "it gives the reason at once, though the rotor isn't full" with test_tabs {
     expect objection(tab) == ""
     tab.click("Swap")
     expect shop.slots() == "- B A -"
+  })
+}
+
+type HalfGrams = Int where 0 <= it <= 4
+type Gap = Int where -2 <= it <= 2
+type Holding = sound | damaged | empty
+type SlotOfSix = Int where 1 <= it <= 6
+type StepsRound = Int where 1 <= it <= 5
+
+// Two opposite slots. The second blade is `gap` half grams heavier than the first.
+data Facing { half_grams: HalfGrams, gap: Gap, first: Holding, second: Holding }
+
+test "the dialog objects to a swap just if the server then refuses it, and in the same words" (
+  facings: [Facing; 3],
+  slot: SlotOfSix,
+  steps_round: StepsRound,
+  is_full: Bool,
+  is_sound: Bool,
+) with test_tabs {
+  set_time_limit(2m)
+  play(() => {
+    shop = bare_rig(6, [])
+    for at, facing in facings {
+      for (place, gap, holding) in [
+        (at + 1, 0, facing.first),
+        (at + 4, facing.gap, facing.second),
+      ] {
+        if holding == :empty and place != slot and not is_full { continue }
+        shop.register([("N{place}", Grams.units(10_000 + 50 * (facing.half_grams + gap)))])
+        shop.fit(place, "N{place}")
+        if holding == :damaged and not is_sound { shop.damage("N{place}") }
+      }
+    }
+
+    other_slot = (slot - 1 + steps_round) % 6 + 1
+    tab = open_swap(shop, slot)
+    tab.type("Other slot", "{other_slot}")
+    (reason, has_forecast) = (objection(tab), tab.is_visible("After the swap"))
+    if reason.is_empty() {
+      expect has_forecast == shop.rotor().layout.empty_slots().is_empty()
+      expect swap(shop, slot, other_slot) succeeds
+    } else {
+      expect not has_forecast and refusal(shop, swapping(shop, slot, other_slot)) == reason
+    }
   })
 }
