@@ -61,6 +61,7 @@ None.
 - Enter and Fit then record nothing, however quickly they follow. That's also so if the blade could go in, but the page hadn't heard of it and picked another. A spare that's picked from the list with the arrows or the pointer is fitted, whatever was typed to find it.
 - A swap starts from a slot that holds a blade, and takes any other slot of the same rotor. The two blades change places, or if the other slot is empty, the blade moves there. Offers and plans never suggest one.
 - The list of slots to swap with shows what each holds, and starts at the opposite one. If every slot holds a blade, the net imbalance is shown as it is and as it would be.
+- While the chosen swap would be refused for damage or tolerance, the dialog gives the reason, and no figure or moves for afterwards. That's so whether or not the rotor is full, and it keeps up with other people's work.
 - Each blade that a swap moves gets one entry, in its own history and the rotor's, and none for being removed or fitted. It's then shown as fitted by whoever swapped it, at that time.
 - A swap is refused if either blade is damaged, or if it would leave opposite blades out of tolerance. Only the layout that it ends with counts. It cancels the approval, even if the two blades weigh the same.
 - A swap is out of date if either of its slots no longer holds the blade that was shown, going by serial number, or is no longer empty. Work on other slots doesn't make it so. If the other slot changes while the dialog is open, the dialog shows that and refuses the next press, and they can then confirm what it now shows.

@@ -72,6 +72,7 @@ A blade can have any number of damage reports. Passing it or striking it off sen
 - That a dialog keeps what's been typed while other people work (src/dialogs.tests). It does close if its blade is struck off or its rotor is deleted.
 - Races, lost replies, crashes and restarts.
 - That each export refuses visitors and the roles that it isn't for, and that only an admin can tell someone's email address (src/access.tests).
+- That the swap's dialog objects to a swap just when the server would refuse it for damage or tolerance (src/swaps.tests).
 - Pasted lists, the imbalance figure and its forecast for a swap, and everything that the page shows.
 
 Pairing up a rotor reduces its imbalance, but doesn't find the least there could be. That figure takes every blade's weight to act at the same radius, so it doesn't replace a balancing run.
@@ -80,7 +81,7 @@ Pairing up a rotor reduces its imbalance, but doesn't find the least there could
 
 ## The code
 - src/ is the server. Start with state.stet for the data, rules.stet for what has to stay true, and access.stet for who may do what. routes.stet lists the files that the page calls. refits.stet, renumberings.stet, offer_rules.stet, plan_rules.stet and privacy.stet are only for the proofs.
-- site/src/ is the page, which starts in app.stet. share/ has the weights, part numbers and geometry that both sides use.
+- site/src/ is the page, which starts in app.stet. share/ has the weights, part numbers, geometry and reasons against a swap that both sides use.
 - The page uses Stet's look, data tables, dialogs, menus, tabs, toasts and combobox, with its MultiSelect for a rotor's list. It leaves out extra/zoomable, whose arrow keys pan while the ring's move between slots, and extra/sortable, since dragging one blade mustn't shift the others. Its two columns don't need extra/panes, and it has too few commands for shortcuts, and no button that needs a tooltip. A swap's list of slots is a plain select and not a combobox, since it always has one chosen, and the imbalance follows that choice.
 - After changing a saved type, run `stet accept` and commit what it writes.
 

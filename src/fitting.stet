@@ -6,6 +6,7 @@ import server/backend { Tx }
 import ../share/measures { Spare, Weight, are_matched, difference, tidy_serial }
 import ../share/parts { describe_blade, describe_list, is_taken }
 import ../share/rotor_layout { Slot, opposite }
+import ../share/swapping { why_not_moved }
 import ./roles
 import ./rotors
 import ./rotors { Revision }
@@ -244,21 +245,17 @@ fn check_swap(db: State, member: Member, seen: Seen<Swap>) {
 // A blade that's swapped has to suit its new slot, just as a spare would.
 fn check_move(db: State, member: Member, rotor_id: Str, serial: Str, was: Slot, now: Slot) {
   (rotor, blade) = (db.rotor(member, rotor_id), db.blade(member, serial))
-  if blade.is_damaged() {
-    fail calls.invalid("{serial} is damaged, so it can't be moved to another slot.")
-  }
-
   check_is_taken(rotor, serial, blade.part_number)
 
   // If it's going straight across, it will face the blade that it changes places with.
   facing = opposite(now, rotor.slot_count)
-  across = db.fitting(member, rotor_id, if facing == was { now } else { facing }) else return
-  other_weight = db.blade(member, across.serial).weight
-  if are_matched(blade.weight, other_weight, rotor.tolerance) { return }
-  gap = difference(blade.weight, other_weight)
-  fail calls.invalid(
-    "In slot {now}, {serial} would be opposite {across.serial}, and they differ by {gap} g. The tolerance is {rotor.tolerance} g."
-  )
+  var across: (Text, Weight)? = none
+  if db.fitting(member, rotor_id, if facing == was { now } else { facing }) is some(other) {
+    across = (other.serial, db.blade(member, other.serial).weight)
+  }
+
+  reason = why_not_moved(serial, blade.weight, blade.is_damaged(), now, across, rotor.tolerance)
+  if reason is some(message) { fail calls.invalid(message) }
 }
 
 fn spare_blade(db: State, member: Member, serial: Str) -> Blade {

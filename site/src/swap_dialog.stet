@@ -4,6 +4,7 @@ import widgets/dialog
 import widgets/toasts
 import ../../share/balance { Imbalance }
 import ../../share/rotor_layout { Fitted, Layout, Slot }
+import ../../share/swapping { why_not_moved }
 import ../../src/fitting { Swap }
 import ../../src/rotors { ShownRotor }
 import ./layout { FormButtons }
@@ -48,9 +49,7 @@ view SwapForm(rotor: ShownRotor, swap: Swap, on.close) {
   >
     <div class="stack" role="status">
       if rotor.layout.blade_in(swap.slot)?.serial == swap.serial {
-        <p>{outcome(swap, "goes to")}</p>
-        <Imbalances layout={rotor.layout} swap={swap}/>
-        if rotor.stage == :approved { <p class="muted">"This cancels the rotor's approval."</p> }
+        <Forecast rotor={rotor} swap={swap}/>
       } else {
         <p class="alert warning">"{swap.serial} has left slot {swap.slot}."</p>
       }
@@ -59,15 +58,35 @@ view SwapForm(rotor: ShownRotor, swap: Swap, on.close) {
   </form>
 }
 
-view Imbalances(layout: Layout, swap: Swap) {
-  if not layout.empty_slots().is_empty() { return }
+view Forecast(rotor: ShownRotor, swap: Swap) {
+  live swapped = rotor.layout.swapped(swap.slot, swap.other_slot)
+  live objection = objection_at(@swapped, swap.other_slot) else objection_at(@swapped, swap.slot)
 
-  swapped = layout.swapped(swap.slot, swap.other_slot)
+  if @objection is some(reason) {
+    <p class="alert warning">{reason}</p>
+  } else {
+    <p>{outcome(swap, "goes to")}</p>
+  }
+  if rotor.layout.empty_slots().is_empty() {
+    <dl class="stats">
+      <Figure label="Net imbalance now" layout={rotor.layout}/>
+      if @objection is none { <Figure label="After the swap" layout={@swapped}/> }
+    </dl>
+  }
+  if @objection is none and rotor.stage == :approved {
+    <p class="muted">"This cancels the rotor's approval."</p>
+  }
+}
 
-  <dl class="stats">
-    <div><dt>"Net imbalance now"</dt><dd>"{Imbalance.of(layout).grams().to_fixed(2)} g"</dd></div>
-    <div><dt>"After the swap"</dt><dd>"{Imbalance.of(swapped).grams().to_fixed(2)} g"</dd></div>
-  </dl>
+view Figure(label: Str, layout: Layout) {
+  <div><dt>{label}</dt><dd>"{Imbalance.of(layout).grams().to_fixed(2)} g"</dd></div>
+}
+
+// Why the blade that a swap has put in this slot, if any, can't go there.
+fn objection_at(swapped: Layout, slot: Slot) -> Text? {
+  blade = try swapped.blade_in(slot)
+  across = swapped.blade_in(swapped.opposite(slot)).map(it => (copy it.serial, it.weight))
+  why_not_moved(blade.serial, blade.weight, blade.is_damaged(), slot, across, swapped.tolerance)
 }
 
 fn contents(fitted: Fitted?) -> Text {
