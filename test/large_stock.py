@@ -2,7 +2,7 @@
 # Runs the built server at its largest: 10,000 blades, pasted in lists of the longest length, and a
 # rotor with 120 slots. It fills the rotor, pairs it up again from one half, repairs it, swaps every
 # pair round, and checks it after a restart. It then gives the longest part number to 1,000 fitted
-# blades in one list.
+# blades in one list, and pairs up a rotor around 30 blades that get no partner.
 import time
 
 from built_server import call, server
@@ -65,3 +65,15 @@ with server():
     assert time.monotonic() - asked < 5
     part_numbers = {blade["serial"]: blade["part_number"] for blade in call("blades/list")}
     assert all(part_numbers[serial] == PART_NUMBERS[7] for serial in fitted)
+
+    # These are far lighter than any other blade, and too far apart to match each other.
+    rotor_id = call("rotor_set_up/create", name="Gaps", slot_count=120, tolerance=0.5, takes=[])
+    call("blades/register_list", text="\n".join(f"L{slot} {10 * slot}" for slot in range(1, 31)))
+    for slot in range(1, 31):
+        call("fitting/fit", rotor_id=rotor_id, slot=slot, serial=f"L{slot}", typed=f"l{slot}")
+    asked = time.monotonic()
+    assert len(call("plans/propose", rotor_id=rotor_id)["moves"]) == 60
+    assert call("offers/advice", rotor_id=rotor_id, slot=61)["is_pair_in_stock"]
+    assert "damaged" in call("blades/why_unsuitable", rotor_id=rotor_id, slot=61, typed=built[119])
+    assert call("blades/why_unsuitable", rotor_id=rotor_id, slot=61, typed="b" * 1_000_000) is None
+    assert time.monotonic() - asked < 2
