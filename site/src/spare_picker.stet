@@ -40,6 +40,7 @@ pub view SparePicker(rotor: ShownRotor, slot: Slot) {
     <div role="status">
       if @reason is some(shown) { <p class="alert warning">{shown}</p> }
     </div>
+    // These hear the field's typing, and a press on its list but not on the field itself.
     <div
       on.input={(@typed, @is_choosing) = (copy @search, false)}
       on.pointerdown={@is_choosing = true}
