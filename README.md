@@ -6,7 +6,7 @@ An engine test team's register of weighed fan blades. It pairs them across a rot
 
     ADMIN_EMAIL=you@example.com ADMIN_PASSWORD=a-long-password stet run --watch
 
-Open http://127.0.0.1:8081, sign in as that admin, and press **Load sample data**. Then invite a technician and an engineer under **People**, since an admin can't approve a rotor. `stet run` prints the mail that it would send, and needs Node 22.15 or later.
+Open http://127.0.0.1:8081, sign in as that admin, and press **Load sample data**. Reloading while it loads leaves only part of it. Then invite a technician and an engineer under **People**, since an admin can't approve a rotor. `stet run` prints the mail that it would send, and needs Node 22.15 or later.
 
 Anyone can create an account, but sees nothing until an admin gives them a role. Admins can demote or disable each other.
 
@@ -14,7 +14,7 @@ Blades that were registered before there were part numbers have none, and their 
 
 When you paste a list of blades, write each weight with a decimal point. A comma parts the cells, so a line that's only `4512,30` is read as blade 4512, of 30 g, and isn't refused.
 
-A blade can have any number of damage reports. Passing it or striking it off sends them back in one request, so neither works past 2 MB of them, which takes over a thousand of the longest.
+A blade can have any number of damage reports. Passing it or striking it off sends them back in one request, so neither works past 2 MB of them, which takes over a thousand of the longest. 1,800 of the longest reports on one blade take 1.4 GB on disk.
 
 ## What's proved
 **Of every change.** `stet prove` shows that no mutation can break these, and the server also checks them on every save (src/rules.stet). No change may skip the proof.
