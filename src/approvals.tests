@@ -7,7 +7,7 @@ import ./fitting
 import ./history { sentences }
 import ./main { play }
 import ./people { engineer }
-import ./workshop { empty_rig, full_rig }
+import ./workshop { empty_rig, full_rig, open_history }
 import ./rotor_set_up
 
 with scenarios
@@ -120,8 +120,7 @@ fn banner(tab: BrowserTab) -> List<Text> { tab.texts(css(".standing strong, .sta
 test "an engineer approves, and sees who cancelled that" with test_tabs {
   play(() => {
     shop = full_rig()
-    address: Text = "/rotors/{shop.rotor_id}"
-    (desk, bench) = (shop.eve.open_tab(address), shop.tess.open_tab(address))
+    (desk, bench) = (shop.open_rotor(shop.eve), shop.open_rotor(shop.tess))
     expect banner(bench) == ["The layout is finished, and needs an engineer's approval."]
     expect not bench.is_visible("Approve layout")
     desk.click("Approve layout")
@@ -133,7 +132,7 @@ test "an engineer approves, and sees who cancelled that" with test_tabs {
     bench.click("Remove")
     expect becomes_true(15s, () => desk.is_visible("1 slot is still empty."))
     expect banner(desk)[1].starts_with("A change by tess cancelled the last approval")
-    desk.click(css("[role=tab]", text: "History"))
+    open_history(desk)
     expect sentences(desk)[..3] == [
       "The approval of Rig A was cancelled by a change.",
       "A was removed from slot 1 of Rig A.",
@@ -146,7 +145,7 @@ test "Approve is stopped once if the layout changed while the screen was open" w
   play(() => {
     shop = full_rig()
     shop.register([("E", 100)])
-    desk = shop.eve.open_tab("/rotors/{shop.rotor_id}")
+    desk = shop.open_rotor(shop.eve)
     shop.remove(1, "A")
     shop.fit(1, "E")
     expect becomes_true(15s, () => desk.is_visible("Slot 1: E, 100.00 g"))
@@ -161,7 +160,7 @@ test "an engineer withdraws an approval, and the team sees why" with test_tabs {
   play(() => {
     shop = full_rig()
     shop.approve()
-    desk = shop.eve.open_tab("/rotors/{shop.rotor_id}")
+    desk = shop.open_rotor(shop.eve)
     desk.click("Withdraw approval")
     desk.type("Reason", "Scales out of calibration")
     desk.click("Withdraw")

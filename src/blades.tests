@@ -264,7 +264,7 @@ test "a slot's panel, an offer and a plan show each blade's part number" with sc
     shop.register([("E", 90)], part_number: "FAN-A")
     shop.register([("F", 90.5)], part_number: "FAN-B")
     shop.fit(1, "E")
-    tab = shop.tess.open_tab("/rotors/{shop.rotor_id}?slot=3")
+    tab = shop.open_slot(shop.tess, 3)
     expect tab.texts(css(".tile .part-number")) == ["FAN-A"]
     expect tab.texts(css(".offer .part-number")) == ["FAN-B"]
     tab.click("Pair up from stock")

@@ -78,7 +78,7 @@ test "passing a blade doesn't clear new damage that's described in the same word
 test "a report that's being typed still goes in if someone takes the blade out" with test_tabs {
   play(() => {
     shop = full_rig()
-    desk = shop.eve.open_tab("/rotors/{shop.rotor_id}?slot=1")
+    desk = shop.open_slot(shop.eve, 1)
     desk.click("Report damage")
     desk.type("What's wrong with it?", "Root cracked")
     shop.remove(1, "A")
@@ -101,7 +101,7 @@ test "a damaged blade is reported again, and every screen and history has both r
   play(() => {
     shop = full_rig()
     shop.approve()
-    slot: Text = "/rotors/{shop.rotor_id}?slot=1"
+    slot = shop.slot_address(1)
     report_on_screen(shop.tess.open_tab(slot), "Tip nicked")
     report_on_screen(signed_in("admin").open_tab(each(slot, "/blades/A")), "Root cracked")
     expect shop.rotor().stage == :damaged and shop.rotor().verdict?.event == :approval_cancelled
@@ -110,7 +110,7 @@ test "a damaged blade is reported again, and every screen and history has both r
     expect reports_on_screen(tab) == ["Tip nicked", "Root cracked"]
     tab.type(css("input[type=search]"), "root")
     expect becomes_true(2s, () => tab.texts(css("tbody .serial")) == ["A"])
-    for address in [slot, "/rotors/{shop.rotor_id}?slot=3", "/blades/A"] {
+    for address in [slot, shop.slot_address(3), "/blades/A"] {
       tab.visit(address)
       expect reports_on_screen(tab) == ["Damaged: Tip nicked", "Damaged: Root cracked"]
     }

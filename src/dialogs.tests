@@ -7,7 +7,7 @@ import ./fitting
 import ./main { play }
 import ./rotor_set_up
 import ./rotor_set_up { Settings }
-import ./workshop { Workshop, full_rig }
+import ./workshop { Workshop, full_rig, open_settings }
 
 type Form =
   | slot_damage
@@ -22,14 +22,14 @@ type Form =
 
 // Returns the tab, and the label of a field in the form. A is in slot 1, and S is a spare.
 fn open(shop: Workshop, form: Form) -> (BrowserTab, Text) {
-  rig: Text = "/rotors/{shop.rotor_id}?slot=1"
+  rig = shop.slot_address(1)
   (address, presses, field): (Text, List<Text>, Text) = match form {
     :slot_damage => (rig, ["Report damage"], "What's wrong with it?")
     :blade_damage => ("/blades/A", ["Report damage"], "What's wrong with it?")
     :weight => ("/blades/S", ["Reweigh"], "Weight in grams")
     :part_number => ("/blades/A", ["Change part number"], "Part number")
     :part_numbers => ("/blades", ["Set part numbers"], "Serial numbers")
-    :settings => (rig, ["More for this rotor", "Edit name, tolerance or part numbers"], "Name")
+    :settings => (rig, [], "Name")
     :withdrawal => (rig, ["Withdraw approval"], "Reason")
     :new_rotor => ("/", ["New rotor"], "Name")
     :new_blade => ("/blades", ["Register blades"], "Weight in grams")
@@ -37,6 +37,7 @@ fn open(shop: Workshop, form: Form) -> (BrowserTab, Text) {
 
   tab = shop.eve.open_tab(address)
   for label in presses { tab.click(label) }
+  if form == :settings { open_settings(tab) }
   (tab, field)
 }
 

@@ -123,7 +123,7 @@ test "the picker offers only spares within tolerance, closest first" with test_t
     shop = empty_rig()
     shop.register([("X1", 99.3), ("X2", 100.1), ("X3", 101.01)])
     shop.fit(1, "A")
-    tab = shop.tess.open_tab("/rotors/{shop.rotor_id}?slot=3")
+    tab = shop.open_slot(shop.tess, 3)
     tab.press_in("Choose a spare", "down")
     expect tab.texts(role(:option)) == ["X2 · 100.10 g", "C · 100.40 g", "X1 · 99.30 g"]
     tab.click("X1 · 99.30 g")
@@ -142,7 +142,7 @@ test "a serial number that's typed in full is picked, and fitted once on any net
   play(() => {
     shop = empty_rig()
     shop.register([("FB-1", 200), ("FB-12", 50)])
-    tab = shop.tess.open_tab("/rotors/{shop.rotor_id}?slot=2")
+    tab = shop.open_slot(shop.tess, 2)
     tab.type("Choose a spare", "fb-1")
     tab.press("enter")
     tab.set_network(each(:ok, :lost_request(1), :lost_reply(1)))
@@ -155,8 +155,7 @@ test "a serial number that's typed in full is picked, and fitted once on any net
 test "a technician removes a blade after confirming, and an engineer sees it go" with test_tabs {
   play(() => {
     shop = full_rig()
-    address: Text = "/rotors/{shop.rotor_id}?slot=2"
-    (bench, desk) = (shop.tess.open_tab(address), shop.eve.open_tab(address))
+    (bench, desk) = (shop.open_slot(shop.tess, 2), shop.open_slot(shop.eve, 2))
     expect not desk.is_visible("Remove blade")
     bench.click("Remove blade")
     bench.click("Cancel")
@@ -172,7 +171,7 @@ test "the table has a row for each two opposite slots" with test_tabs {
   play(() => {
     shop = full_rig()
     shop.remove(4, "D")
-    tab = shop.eve.open_tab("/rotors/{shop.rotor_id}")
+    tab = shop.open_rotor(shop.eve)
     cells = tab.texts(css("tbody td"))
     expect cells[..7] == ["1", "A", "100.00", "3", "C", "100.40", "0.40"]
     expect cells[7..] == ["2", "B", "110.00", "4", "Empty", "", ""]

@@ -1,7 +1,7 @@
 import test_tabs { BrowserTab, css }
 import server/scenarios { wait }
 import ./main { play }
-import ./workshop { empty_rig }
+import ./workshop { empty_rig, open_history }
 import ./rotor_set_up
 
 with scenarios, test_tabs
@@ -15,8 +15,8 @@ test "a rotor's history has only its own entries, latest first, with who and whe
     shop.fit(3, "A")
     wait(2h)
     shop.remove(3, "A")
-    tab = shop.eve.open_tab("/rotors/{shop.rotor_id}")
-    tab.click(css("[role=tab]", text: "History"))
+    tab = shop.open_rotor(shop.eve)
+    open_history(tab)
     expect sentences(tab) == [
       "A was removed from slot 3 of Rig A.",
       "A was fitted in slot 3 of Rig A.",

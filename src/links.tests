@@ -42,7 +42,7 @@ test "such a blade opens from the history and its slot's panel, and can be struc
     tab = shop.eve.open_tab("/history")
     expect_link(tab, ".history", "FB-1/.", 100)
     shop.fit(1, "FB-1/.")
-    tab.visit("/rotors/{shop.rotor_id}?slot=1")
+    tab.visit(shop.slot_address(1))
     expect_link(tab, ".tile", "FB-1/.", 100)
 
     shop.remove(1, "FB-1/.")

@@ -150,7 +150,7 @@ test "a technician reports damage, and fits the spare that's offered" with test_
     shop = full_rig()
     shop.register([("S", 109.35)])
     shop.approve()
-    tab = shop.tess.open_tab("/rotors/{shop.rotor_id}?slot=2")
+    tab = shop.open_slot(shop.tess, 2)
     expect card(tab).is_empty()
     tab.click("Report damage")
     tab.type("What's wrong with it?", "Bird strike")
@@ -177,7 +177,7 @@ test "a pair comes with the reason that no single spare would do" with test_tabs
   play(() => {
     shop = damaged_rig()
     shop.register([("NEAR", 99.1), ("P1", 105), ("P2", 105.3)])
-    tab = shop.tess.open_tab("/rotors/{shop.rotor_id}")
+    tab = shop.open_rotor(shop.tess)
     expect card(tab) == [
       "Matched pair",
       "No single spare is within 1.00 g of C. The closest, NEAR, is 1.30 g away. These two are 0.30 g apart.",
@@ -198,7 +198,7 @@ test "if nothing fits, the card says what would, and follows the stock" with tes
   play(() => {
     shop = damaged_rig()
     shop.damage("C")
-    tab = shop.tess.open_tab("/rotors/{shop.rotor_id}")
+    tab = shop.open_rotor(shop.tess)
     expect card(tab) == [
       "Nothing in stock fits",
       "There are no spares. It would take one blade of 99.40 to 101.40 g, or two spares within 1.00 g of each other.",
@@ -214,7 +214,7 @@ test "a press is stopped once if the offer changed while the screen was open" wi
   play(() => {
     shop = damaged_rig()
     shop.register([("S1", 101)])
-    tab = shop.tess.open_tab("/rotors/{shop.rotor_id}")
+    tab = shop.open_rotor(shop.tess)
     shop.register([("S2", 100.4)])
     expect becomes_true(15s, () => card(tab).has("A → S2"))
     tab.click("Fit this spare")
@@ -229,7 +229,7 @@ test "a pair that's far from the rotor's other blades comes with a warning" with
     shop = damaged_rig()
     weight: Weight = each(99, 120.02)
     shop.register([("P1", weight), ("P2", weight)])
-    tab = shop.tess.open_tab("/rotors/{shop.rotor_id}")
+    tab = shop.open_rotor(shop.tess)
     expect card(tab)[0] == "Matched pair" and tab.has_text(css(".offer"), "over a tenth")
   })
 }
@@ -238,7 +238,7 @@ test "a pair that evens the rotor out has no warning" with test_tabs {
   play(() => {
     shop = damaged_rig()
     shop.register([("P1", 110.01), ("P2", 110.01)])
-    tab = shop.tess.open_tab("/rotors/{shop.rotor_id}")
+    tab = shop.open_rotor(shop.tess)
     expect card(tab)[0] == "Matched pair" and not tab.has_text(css(".offer"), "over a tenth")
   })
 }
@@ -253,7 +253,7 @@ test "if no blade stays, a pair is compared with the one that it replaces" with 
 
     weight: Weight = each(110, 110.01)
     shop.register([("P1", weight), ("P2", weight)])
-    tab = shop.tess.open_tab("/rotors/{shop.rotor_id}")
+    tab = shop.open_rotor(shop.tess)
     expect card(tab)[0] == "Matched pair"
     expect tab.has_text(css(".offer"), "from the old by over a tenth") == (weight > 110)
   })
@@ -267,7 +267,7 @@ test "an offer says that the blades would be uneven just if they then are" (gram
     shop = damaged_rig()
     weight = Weight(Grams.units(100 * grams))
     shop.register([("P1", weight), ("P2", weight)])
-    tab = shop.tess.open_tab("/rotors/{shop.rotor_id}")
+    tab = shop.open_rotor(shop.tess)
     has_warning = tab.has_text(css(".offer"), "would differ in weight by over a tenth")
     shop.tess.send(accepting(shop, 1))
     fitted = shop.rotor().layout.fitted().map(blade => Int(blade.weight.units)).sorted()
@@ -299,7 +299,7 @@ test "removing the opposite blade is only advised once the stock has a pair" wit
     shop = doubly_damaged_rig()
     shop.register([("S", 100.2)], part_number: "P")
     shop.register([("U", 100.3)], part_number: "Q")
-    tab = shop.tess.open_tab("/rotors/{shop.rotor_id}?slot=1")
+    tab = shop.open_slot(shop.tess, 1)
     expect card(tab)[2..] == ["Slot 1", "D → S P", "100.20 g", no_pair]
 
     shop.register([("T", 100.9)], part_number: "P")
@@ -331,7 +331,7 @@ test "an offer advises removing the opposite blade just if that then gets a pair
       if kind == :damaged { shop.damage("N{at}") }
     }
 
-    shown = card(shop.tess.open_tab("/rotors/{shop.rotor_id}?slot=1"))
+    shown = card(shop.open_slot(shop.tess, 1))
     expect shown[0] == "Closest single spare" and incoming(shop, 1) == ["S"]
     shop.remove(2, "E")
     expect shown[5..] == [if incoming(shop, 1).size == 2 { advice_to_remove } else { no_pair }]

@@ -10,7 +10,7 @@ import ./history { sentences }
 import ./main { play }
 import ./offers
 import ./plans
-import ./workshop { Workshop, bare_rig }
+import ./workshop { Workshop, bare_rig, open_history, open_settings }
 
 with scenarios
 
@@ -118,7 +118,7 @@ test "a pair is offered if no spare that's taken is close, and refused once one 
     shop.fit(2, "F-2")
     shop.damage("F-1")
     expect offered(shop, 1) == ["1 F-3", "2 F-4"]
-    tab = shop.tess.open_tab("/rotors/{shop.rotor_id}")
+    tab = shop.open_rotor(shop.tess)
     expect tab.has_text(css(".offer"), "The closest, F-3, is 3.00 g away.")
 
     pair = shop.tess.send(Server.offers.advice(shop.rotor_id, 1)).offer else panic("it's offered")
@@ -189,17 +189,10 @@ const list_field = "Part numbers that it takes"
 
 fn heading(tab: BrowserTab) -> List<Text> { tab.texts(css(".takes span")) }
 
-fn open_settings(shop: Workshop) -> BrowserTab {
-  tab = shop.eve.open_tab("/rotors/{shop.rotor_id}")
-  tab.click("More for this rotor")
-  tab.click("Edit name, tolerance or part numbers")
-  tab
-}
-
 test "a rotor's screen counts and lists only the spares that it takes" with test_tabs {
   play(() => {
     shop = mixed_stock()
-    tab = shop.tess.open_tab("/rotors/{shop.rotor_id}")
+    tab = shop.open_rotor(shop.tess)
     expect heading(tab) == ["Takes only FAN", "2 suitable spares in stock"]
     tab.press_in("Choose a spare", "down")
     expect tab.texts(role(:option)) == ["F-1 · 100.00 g", "F-2 · 100.40 g"]
@@ -233,7 +226,7 @@ test "an engineer sets up a rotor with a list, even if its last entry has no com
     tab.type(list_field, "fan")
     tab.click("Create rotor")
     expect heading(tab) == ["Takes only FAN or NOISE", "4 suitable spares in stock"]
-    tab.click(css("[role=tab]", text: "History"))
+    open_history(tab)
     expect sentences(tab)
       == ["Rig B was set up with 2 slots and a tolerance of 1.00 g, to take only FAN or NOISE."]
   })
@@ -243,7 +236,8 @@ test "an engineer edits a list, and is told of a blade that it would leave out" 
   play(() => {
     shop = mixed_stock()
     shop.fit(2, "F-1")
-    tab = open_settings(shop)
+    tab = shop.open_rotor(shop.eve)
+    open_settings(tab)
     tab.click("Remove: FAN")
     tab.type(list_field, "noise")
     tab.click("Save")
@@ -252,11 +246,10 @@ test "an engineer edits a list, and is told of a blade that it would leave out" 
     tab.click("Save")
     expect heading(tab)[0] == "Takes only FAN or NOISE"
 
-    tab.click("More for this rotor")
-    tab.click("Edit name, tolerance or part numbers")
+    open_settings(tab)
     for number in ["FAN", "NOISE"] { tab.click("Remove: {number}") }
     tab.click("Save")
-    tab.click(css("[role=tab]", text: "History"))
+    open_history(tab)
     expect sentences(tab)[..2] == [
       "Rig A was changed from taking only FAN or NOISE to taking any blade.",
       "Rig A was changed from taking only FAN to taking only FAN or NOISE.",
@@ -267,7 +260,8 @@ test "an engineer edits a list, and is told of a blade that it would leave out" 
 test "renaming a rotor doesn't undo someone else's change to its list" with test_tabs {
   play(() => {
     shop = mixed_stock()
-    tab = open_settings(shop)
+    tab = shop.open_rotor(shop.eve)
+    open_settings(tab)
     tab.type("Name", "Rig One")
     shop.set_list(["NOISE"])
     wait(each(0s, 15s))
@@ -283,7 +277,7 @@ test "when nothing fits, the offer and the plan say which part numbers would do"
     shop.register([("A-1", 100)], part_number: "FAN-A")
     shop.register([("N-1", 100)], part_number: "NOISE")
     shop.fit(1, "A-1")
-    tab = shop.tess.open_tab("/rotors/{shop.rotor_id}")
+    tab = shop.open_rotor(shop.tess)
     expect tab.texts(css(".offer p")) == [
       "There are no spares that this rotor takes. It would take one blade of 99.00 to 101.00 g, or two spares within 1.00 g of each other.",
       "A spare needs the part number FAN-A or FAN-B.",

@@ -21,10 +21,6 @@ fn look_alikes() -> Workshop {
   shop
 }
 
-fn open_slot(shop: Workshop, slot: Int) -> BrowserTab {
-  shop.tess.open_tab("/rotors/{shop.rotor_id}?slot={slot}")
-}
-
 fn type_and_fit(tab: BrowserTab, typed: Str) {
   tab.type("Choose a spare", typed)
   tab.press("enter")
@@ -36,7 +32,7 @@ fn reason(tab: BrowserTab) -> Text { tab.texts(css(".picker .alert")).join("") }
 test "typing a blade that can't go in the slot says why, and records nothing" {
   play(() => {
     shop = look_alikes()
-    (tab, events) = (open_slot(shop, 3), shop.events(:everything))
+    (tab, events) = (shop.open_slot(shop.tess, 3), shop.events(:everything))
     (typed, why) = each(
       ("fb-2", "FB-2 is damaged, so it can't be fitted."),
       (
@@ -56,7 +52,7 @@ test "a spare's whole serial number fits it, and other text fits the best spare 
   play(() => {
     shop = look_alikes()
     (typed, fitted) = each(("FB-21", "FB-21"), ("B-3", "FB-31"))
-    type_and_fit(open_slot(shop, 3), typed)
+    type_and_fit(shop.open_slot(shop.tess, 3), typed)
     expect shop.slots() == "FB-4 - {fitted} -"
   })
 }
@@ -66,7 +62,7 @@ test "typing a blade that the rotor doesn't take records nothing, even on a slow
     shop = bare_rig(4, ["P"])
     shop.register([("K-1", 100)], part_number: "Q")
     shop.register([("K-10", 100)], part_number: "P")
-    tab = open_slot(shop, 1)
+    tab = shop.open_slot(shop.tess, 1)
     tab.set_network(each(:ok, :late_request(3s), :late_reply(3s)), only: "K-1", optional: true)
     type_and_fit(tab, "K-1")
     wait(15s)
@@ -78,7 +74,7 @@ test "another blade that's listed can be chosen on purpose, with the pointer or 
   play(() => {
     shop = look_alikes()
     shop.register([("FB-210", 100)])
-    tab = open_slot(shop, 3)
+    tab = shop.open_slot(shop.tess, 3)
 
     // FB-2's look-alikes are only listed until the reason comes.
     (typed, network): (Text, NetworkMode) = each(("FB-21", :ok), ("FB-2", :late_reply(3s)))
@@ -100,7 +96,7 @@ test "another blade that's listed can be chosen on purpose, with the pointer or 
 test "typing on past a blade that can't go in finds the one that can" {
   play(() => {
     shop = look_alikes()
-    tab = open_slot(shop, 3)
+    tab = shop.open_slot(shop.tess, 3)
     tab.type("Choose a spare", "FB-2")
     expect reason(tab) != "" and tab.count(role(:option)) == 0
     for key in ["1", "enter"] { tab.press(key) }
@@ -112,7 +108,7 @@ test "typing on past a blade that can't go in finds the one that can" {
 test "a blade that Enter picked before the reason came is refused until it's chosen on purpose" {
   play(() => {
     shop = look_alikes()
-    tab = open_slot(shop, 3)
+    tab = shop.open_slot(shop.tess, 3)
     tab.set_network(:late_reply(3s), only: "FB-2")
     tab.type("Choose a spare", "FB-2")
     if each(false, true) { tab.click("Choose a spare") }
@@ -137,7 +133,7 @@ test "the reason follows the typing and other people's work, and Enter then pick
   play(() => {
     shop = look_alikes()
     shop.register([("FB-210", 100)])
-    tab = open_slot(shop, 3)
+    tab = shop.open_slot(shop.tess, 3)
     tab.type("Choose a spare", "FB-21")
     expect reason(tab) == ""
     shop.fit(2, "FB-21")
@@ -195,7 +191,7 @@ test "typing a registered blade's serial number fits that blade or none, whateve
       if at != typed_at or connection != :behind { add_blade(shop, serials[at], other) }
     }
 
-    tab = open_slot(shop, 3)
+    tab = shop.open_slot(shop.tess, 3)
     typed: Text = if is_untidy { " {serial.lower_ascii()} " } else { serial }
     if connection == :slow {
       tab.set_network(:late_reply(3s), only: typed, optional: true)

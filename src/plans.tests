@@ -12,7 +12,7 @@ test "a technician fills a rotor from the stock, and reads off its figures" {
     shop = empty_rig()
     shop.fit(1, "A")
     shop.fit(2, "B")
-    tab = shop.tess.open_tab("/rotors/{shop.rotor_id}")
+    tab = shop.open_rotor(shop.tess)
     expect tab.texts(css(".figures dd")) == ["2 of 4", "210.00 g", "—", "—"]
     expect not shop.eve.open_tab(tab.address()).is_visible("Pair up from stock")
     tab.click("Pair up from stock")
@@ -33,7 +33,7 @@ test "a rotor is finished if the stock can finish it" {
     shop.register([("E", 101), ("F", 99.2), ("G", 100.5)])
     shop.fit(1, "A")
     shop.fit(2, "E")
-    tab = shop.tess.open_tab("/rotors/{shop.rotor_id}")
+    tab = shop.open_rotor(shop.tess)
     tab.click("Pair up from stock")
     expect tab.texts(css("dialog .moves li > *"))
       == ["Slot 3", "F", "99.20 g", "Slot 4", "G", "100.50 g"]
@@ -46,7 +46,7 @@ test "the plan says how many slots it can't fill" {
   play(() => {
     shop = empty_rig()
     shop.damage("D")
-    tab = shop.tess.open_tab("/rotors/{shop.rotor_id}")
+    tab = shop.open_rotor(shop.tess)
     tab.click("Pair up from stock")
     expect tab.has_text(css("dialog .alert"), "2 slots would stay empty.")
     expect tab.is_visible("Fit 2 blades")
@@ -67,7 +67,7 @@ test "a plan is refused whole if a slot or a blade in it has been taken" {
 
 // Fits the plan and then B, and returns the net imbalance that the rotor's screen shows.
 fn imbalance_once_finished(shop: Workshop, last_slot: Slot, last_weight: Weight) -> Text {
-  tab = shop.tess.open_tab("/rotors/{shop.rotor_id}")
+  tab = shop.open_rotor(shop.tess)
   tab.click("Pair up from stock")
   tab.click(css("dialog button.primary"))
   shop.register([("B", last_weight)])

@@ -6,7 +6,7 @@ import ./fitting
 import ./history { sentences }
 import ./main { play }
 import ./people { technician }
-import ./workshop { empty_rig, full_rig }
+import ./workshop { empty_rig, full_rig, open_history, open_settings }
 import ./rotor_set_up
 import ./rotor_set_up { Settings }
 import ./blades
@@ -75,7 +75,7 @@ test "the ring shows each blade in its slot, clockwise from the top" {
   play(() => {
     shop = full_rig()
     shop.remove(2, "B")
-    tab = shop.tess.open_tab("/rotors/{shop.rotor_id}")
+    tab = shop.open_rotor(shop.tess)
     names = ["Slot 1: A, 100.00 g", "Slot 2: empty", "Slot 3: C, 100.40 g", "Slot 4: D, 109.10 g"]
     for index, name in names {
       expect tab.name_of(css("#slot-{index + 1}")) == name
@@ -92,7 +92,7 @@ test "the ring shows each blade in its slot, clockwise from the top" {
 test "choosing a slot marks its opposite, and shows how far apart the two are" {
   play(() => {
     shop = full_rig()
-    tab = shop.tess.open_tab("/rotors/{shop.rotor_id}")
+    tab = shop.open_rotor(shop.tess)
     tab.click("Slot 4: D, 109.10 g")
     expect tab.name_of(css(".across")) == "Slot 2: B, 110.00 g"
     expect tab.texts(css(".hub-text > *")) == ["Slots 4 and 2", "0.90 g", "apart"]
@@ -103,7 +103,7 @@ test "choosing a slot marks its opposite, and shows how far apart the two are" {
     tab.click("Go to slot 2")
     tab.click("Next slot")
     expect tab.is_visible("Slots 3 and 1")
-    tab.visit("/rotors/{shop.rotor_id}?slot={each(0, 5, 999)}")
+    tab.visit(shop.slot_address(each(0, 5, 999)))
     expect tab.is_visible("Slots 1 and 3")
   })
 }
@@ -112,22 +112,20 @@ test "a new name keeps the approval, but a new tolerance has to fit and cancels 
   play(() => {
     shop = full_rig()
     shop.approve()
-    tab = shop.eve.open_tab("/rotors/{shop.rotor_id}")
-    tab.click("More for this rotor")
-    tab.click("Edit name, tolerance or part numbers")
+    tab = shop.open_rotor(shop.eve)
+    open_settings(tab)
     tab.type("Name", "Rig One")
     tab.click("Save")
     expect shop.rotor().name == "Rig One" and shop.rotor().stage == :approved
 
-    tab.click("More for this rotor")
-    tab.click("Edit name, tolerance or part numbers")
+    open_settings(tab)
     tab.type("Tolerance in grams", "0.89")
     tab.click("Save")
     expect tab.has_text(css(".field-error"), "The blades in slots 2 and 4 are 0.90 g apart.")
     expect shop.rotor().stage == :approved
     tab.type("Tolerance in grams", "0.9")
     tab.click("Save")
-    tab.click(css("[role=tab]", text: "History"))
+    open_history(tab)
     expect sentences(tab)[..3] == [
       "The approval of Rig One was cancelled by a change.",
       "The tolerance of Rig One was changed from 1.00 g to 0.90 g.",
@@ -143,7 +141,7 @@ test "a technician strips a rotor, and only then can an engineer delete it" {
     expect shop.eve.send(deleting) fails e
       and e.message == "A technician has to remove the blades from Rig A first."
 
-    bench = shop.tess.open_tab("/rotors/{shop.rotor_id}")
+    bench = shop.open_rotor(shop.tess)
     bench.click("More for this rotor")
     expect bench.texts(css("[role=menuitem]")) == ["Print build sheet", "Remove all blades"]
     bench.click("Remove all blades")

@@ -13,7 +13,7 @@ import ./history { sentences }
 import ./main { play }
 import ./people { technician }
 import ./rotor_set_up
-import ./workshop { Workshop, bare_rig, empty_rig, full_rig }
+import ./workshop { Workshop, bare_rig, empty_rig, full_rig, open_history }
 
 with scenarios
 
@@ -223,7 +223,7 @@ test "a swap that's sent again after a restart isn't made twice" {
 // ## Through the page
 
 fn open_swap(shop: Workshop, slot: Slot) -> BrowserTab {
-  tab = shop.tess.open_tab("/rotors/{shop.rotor_id}?slot={slot}")
+  tab = shop.open_slot(shop.tess, slot)
   tab.click("Swap with another slot")
   tab
 }
@@ -249,11 +249,11 @@ test "case 1: a technician sees what a swap does to the imbalance, and it outlas
     start([])
     expect shop.slots() == "A C B D"
     for index, name in ["Admin", "tess", "tess", "Admin"] {
-      tab.visit("/rotors/{shop.rotor_id}?slot={index + 1}")
+      tab.visit(shop.slot_address(index + 1))
       expect tab.has_text(css(".fitted-by"), "Fitted by {name}")
     }
 
-    tab.click(css("[role=tab]", text: "History"))
+    open_history(tab)
     expect sentences(tab)[..3] == [
       "C was moved from slot 3 to slot 2 of Rig A.",
       "B was moved from slot 2 to slot 3 of Rig A.",
@@ -327,7 +327,7 @@ test "case 4: the swap isn't shown to an engineer, or for an empty slot" with te
       (copy shop.tess, 2, false),
       (signed_in("admin"), 1, true),
     ] {
-      tab = person.open_tab("/rotors/{shop.rotor_id}?slot={slot}")
+      tab = shop.open_slot(person, slot)
       expect tab.is_visible("Swap with another slot") == is_shown
     }
   })

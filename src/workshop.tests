@@ -1,5 +1,6 @@
 // A small team with one rotor, which most scenes start from.
 import calls { Edit, Seen }
+import test_tabs { BrowserTab, css }
 import server/scenarios { TestClient }
 import ../share/measures { Weight }
 import ../share/rotor_layout { Slot, SlotCount }
@@ -83,3 +84,24 @@ pub fn Workshop.events(self, topic: Topic) -> List<Event> {
 pub fn Workshop.slots(self) -> Text {
   @rotor().layout.blades.map(blade => Text(blade?.serial else "-")).join(" ")
 }
+
+// ## Through the page
+
+// The screen chooses a slot by itself.
+pub fn Workshop.open_rotor(self, person: TestClient) -> BrowserTab {
+  person.open_tab("/rotors/{@rotor_id}")
+}
+
+pub fn Workshop.open_slot(self, person: TestClient, slot: Int) -> BrowserTab {
+  person.open_tab(@slot_address(slot))
+}
+
+pub fn Workshop.slot_address(self, slot: Int) -> Text { "/rotors/{@rotor_id}?slot={slot}" }
+
+// The tab has to be at a rotor's screen, as it does for `open_history`.
+pub fn open_settings(tab: BrowserTab) {
+  tab.click("More for this rotor")
+  tab.click("Edit name, tolerance or part numbers")
+}
+
+pub fn open_history(tab: BrowserTab) { tab.click(css("[role=tab]", text: "History")) }
