@@ -40,8 +40,8 @@ test "only an admin can tell what a member's email address is" with scenarios {
     try_calls([copy shop.tess, anonymous()], shop.rotor_id, "A")
     offer = shop.tess.send(Server.offers.advice(shop.rotor_id, 1)).offer else panic("A matches C")
     for outsider in [copy shop.tess, anonymous()] {
-      _ = outsider.post_call(Server.blades.strike_off(Seen.of(shop.blade("B"))))
-      _ = outsider.post_call(Server.damage.pass_as_sound(Seen.of(shop.blade("B"))))
+      _ = outsider.post_call(shop.striking_off("B"))
+      _ = outsider.post_call(shop.passing("B"))
       _ = outsider.post_call(Server.offers.accept(Seen.of(offer)))
     }
   })

@@ -2,13 +2,11 @@ import tasks
 import test_tabs { BrowserTab, css }
 import server/scenarios { becomes_true, kill, start }
 import ./account { signed_in }
-import ./damage
 import ./fitting
 import ./history { sentences }
 import ./main { play }
 import ./people { engineer }
 import ./workshop { empty_rig, full_rig, open_history }
-import ./rotor_set_up
 
 with scenarios
 
@@ -22,7 +20,7 @@ test "only a finished layout can be approved" {
     shop.damage("D")
     expect shop.rotor().stage == :damaged
     expect shop.approve() fails e and e.message == "The blade in slot 4 is damaged."
-    shop.eve.send(Server.damage.pass_as_sound(Seen.of(shop.blade("D"))))
+    shop.pass("D")
     expect shop.rotor().stage == :ready
     shop.approve()
     kill()
@@ -53,7 +51,7 @@ test "a change cancels the approval, and undoing it doesn't bring that back" {
       shop.fit(2, "B")
     } else {
       shop.damage("B")
-      shop.eve.send(Server.damage.pass_as_sound(Seen.of(shop.blade("B"))))
+      shop.pass("B")
     }
 
     expect shop.slots() == "A B C D" and shop.rotor().stage == :ready
@@ -66,9 +64,7 @@ test "work on the stock or on another rotor leaves an approval alone, and so doe
     shop.approve()
     shop.register([("E", 50), ("F", 50)])
     shop.damage("E")
-    shop.tess.send(
-      Server.fitting.fit(shop.eve.send(Server.rotor_set_up.create("Rig B", 2, 1)), 1, "F")
-    )
+    shop.add_rig().fit(1, "F")
     expect shop.remove(1, "B") fails _
     expect shop.rotor().stage == :approved
   })
@@ -173,7 +169,7 @@ test "the first screen counts the rotors at each stage, and opens one at its dam
     with test_tabs {
   play(() => {
     shop = full_rig()
-    for name in ["Zed", "alpha"] { _ = shop.eve.send(Server.rotor_set_up.create(name, 6, 2.5)) }
+    for name in ["Zed", "alpha"] { _ = shop.add_rig(name, 6, 2.5) }
     shop.damage("D")
     shop.damage("B")
     shop.remove(1, "A")

@@ -40,8 +40,7 @@ test "a blade is only reweighed or struck off once it's out of its rotor" with s
     reweighing = Server.blades.reweigh("A", Edit<Weight>.of(100, 99.5))
     refusal = "A has to be removed from slot 1 of Rig A first."
     expect shop.tess.send(reweighing) fails e and e.message == refusal
-    expect shop.eve.send(Server.blades.strike_off(Seen.of(shop.blade("A")))) fails e
-      and e.message == refusal
+    expect shop.strike_off("A") fails e and e.message == refusal
 
     shop.remove(1, "A")
     _ = shop.tess.send(reweighing)
@@ -49,7 +48,7 @@ test "a blade is only reweighed or struck off once it's out of its rotor" with s
     expect shop.eve.send(Server.blades.reweigh("A", Edit<Weight>.of(100, 98))) fails e
       and e.code == "changed_elsewhere"
 
-    striking = Server.blades.strike_off(Seen.of(shop.blade("A")))
+    striking = shop.striking_off("A")
     expect shop.tess.send(striking) fails e and e.kind is :forbidden
     shop.eve.send(striking)
     expect shop.blade("A") fails e and e.kind is :not_found
@@ -137,7 +136,7 @@ fn try_work(shop: Workshop, work: Work) -> Bool {
   (is_damaged, is_fitted) = (not blade.damage.is_empty(), blade.position is not none)
   match work {
     :damage => shop.damage("A")
-    :pass if is_damaged => shop.eve.send(Server.damage.pass_as_sound(Seen.of(blade)))
+    :pass if is_damaged => shop.pass("A")
     :reweigh(is_heavier) if not is_fitted and is_heavier != (blade.weight > 100) => {
       change = Edit<Weight>.of(blade.weight, if is_heavier { 101 } else { 100 })
       _ = shop.tess.send(Server.blades.reweigh("A", change))
@@ -145,7 +144,7 @@ fn try_work(shop: Workshop, work: Work) -> Bool {
     :fit if not is_fitted and not is_damaged => shop.fit(1, "A")
     :remove if is_fitted => shop.remove(1, "A")
     :register_again if not is_fitted => {
-      shop.eve.send(Server.blades.strike_off(Seen.of(blade)))
+      shop.strike_off("A")
       shop.register([("A", blade.weight)])
     }
     else => return false
@@ -202,7 +201,7 @@ test "a blade that's registered again has the part number that's given then, and
     shop.register([("P-1", 100)], part_number: "FAN-A")
     shop.damage("P-1")
     expect shop.blade("P-1").part_number == "FAN-A"
-    shop.eve.send(Server.blades.strike_off(Seen.of(shop.blade("P-1"))))
+    shop.strike_off("P-1")
     given: Text? = each("NOISE", none)
     shop.register([("P-1", 100)], part_number: given)
     expect shop.blade("P-1").part_number == given and shop.blade("P-1").status == :damaged

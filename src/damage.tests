@@ -19,7 +19,7 @@ test "a damaged blade isn't a spare, and can't be fitted until an engineer passe
       == ["C", "D", "B"]
     expect shop.fit(1, "A") fails e and e.message == "A is damaged, so it can't be fitted."
 
-    passing = Server.damage.pass_as_sound(Seen.of(shop.blade("A")))
+    passing = shop.passing("A")
     expect shop.tess.send(passing) fails e and e.kind is :forbidden
     shop.eve.send(passing)
     shop.fit(1, "A")
@@ -40,7 +40,7 @@ test "passing a blade doesn't clear damage that the engineer hasn't seen" {
   play(() => {
     shop = empty_rig()
     shop.damage("A")
-    passing = Server.damage.pass_as_sound(Seen.of(shop.blade("A")))
+    passing = shop.passing("A")
     shop.eve.send(passing)
     expect shop.eve.send(passing) fails e and e.message == "A isn't marked as damaged."
     shop.tess.send(Server.damage.report("A", "Bent"))
@@ -53,12 +53,12 @@ test "a blade that was scrapped is still damaged if an old list brings it back" 
     shop = full_rig()
     shop.damage("A")
     shop.remove(1, "A")
-    shop.eve.send(Server.blades.strike_off(Seen.of(shop.blade("A"))))
+    shop.strike_off("A")
     _ = shop.tess.send(Server.blades.register_list("a 100\nE 50"))
     expect shop.tess.send(Server.offers.advice(shop.rotor_id, 1)).offer is none
     expect shop.blade("A").damage == ["Cracked"] and shop.blade("E").damage.is_empty()
 
-    shop.eve.send(Server.damage.pass_as_sound(Seen.of(shop.blade("A"))))
+    shop.pass("A")
     shop.fit(1, "A")
   })
 }
@@ -67,7 +67,7 @@ test "passing a blade doesn't clear new damage that's described in the same word
   play(() => {
     shop = full_rig()
     shop.damage("A")
-    passing = Server.damage.pass_as_sound(Seen.of(shop.blade("A")))
+    passing = shop.passing("A")
     shop.eve.send(passing)
     shop.damage("A")
     expect shop.eve.send(passing) fails e and e.code == "changed_elsewhere"
@@ -154,7 +154,7 @@ test "a blade that's struck off comes back with every report, even after a resta
   play(() => {
     shop = empty_rig()
     for note in ["Tip nicked", "Root cracked"] { shop.tess.send(Server.damage.report("A", note)) }
-    shop.eve.send(Server.blades.strike_off(Seen.of(shop.blade("A"))))
+    shop.strike_off("A")
     kill()
     start([])
     shop.register([("a", 100)])
@@ -176,7 +176,6 @@ test "a blade has just the reports since it was last passed, whatever is done to
     shop = empty_rig()
     var notes = List<Text>()
     for step in steps {
-      seen = Seen.of(shop.blade("A"))
       match step {
         :report(is_dent) => {
           note = if is_dent { "Dent" } else { "Nick" }
@@ -184,11 +183,11 @@ test "a blade has just the reports since it was last passed, whatever is done to
           notes.push(note)
         }
         :pass => if not notes.is_empty() {
-          shop.eve.send(Server.damage.pass_as_sound(seen))
+          shop.pass("A")
           notes.clear()
         }
         :register_again => {
-          shop.eve.send(Server.blades.strike_off(seen))
+          shop.strike_off("A")
           shop.register([("a", 100)])
         }
       }
@@ -202,7 +201,7 @@ test "reports that race with a pass are all kept" {
   play(() => {
     (shop, bo) = (full_rig(), technician("bo"))
     shop.damage("A")
-    passing = Server.damage.pass_as_sound(Seen.of(shop.blade("A")))
+    passing = shop.passing("A")
     simulate(only: [], () => {
       replies = tasks.map_index(3, i => match i {
         0 => shop.eve.post_call(passing)

@@ -55,11 +55,7 @@ fn do_work(shop: Workshop, work: Work) {
     :strip => shop.tess.send(Server.fitting.strip(seen))
     :withdraw => shop.eve.send(Server.approvals.withdraw(seen, "Why"))
     :renumber => shop.renumber("A\nS", "FAN")
-    :widen => {
-      was = Settings { name: "Rig A", tolerance: 1 }
-      change = Edit.of(was, Settings { ..was, tolerance: 2 })
-      _ = shop.eve.send(Server.rotor_set_up.update(shop.rotor_id, change))
-    }
+    :widen => shop.save_settings(Settings { ..shop.settings(), tolerance: 2 })
   }
 }
 

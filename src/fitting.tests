@@ -4,7 +4,6 @@ import server/scenarios { becomes_true, kill, start, wait }
 import ./main { play }
 import ./people { technician }
 import ./workshop { empty_rig, full_rig }
-import ./rotor_set_up
 
 with scenarios
 
@@ -23,9 +22,8 @@ test "a fitted blade can't go in a second slot, of this rotor or another" {
   play(() => {
     shop = empty_rig()
     shop.fit(1, "A")
-    other_id = shop.eve.send(Server.rotor_set_up.create("Rig B", 2, 1))
-    expect shop.tess.send(Server.fitting.fit(each(shop.rotor_id, other_id), 2, "A")) fails e
-      and e.message == "A is already in slot 1 of Rig A."
+    rig_b = shop.add_rig()
+    expect each(shop, rig_b).fit(2, "A") fails e and e.message == "A is already in slot 1 of Rig A."
   })
 }
 

@@ -2,7 +2,6 @@ import test_tabs { BrowserTab, css }
 import server/scenarios { wait }
 import ./main { play }
 import ./workshop { empty_rig, open_history }
-import ./rotor_set_up
 
 with scenarios, test_tabs
 
@@ -11,7 +10,7 @@ pub fn sentences(tab: BrowserTab) -> List<Text> { tab.texts(css(".history p")) }
 test "a rotor's history has only its own entries, latest first, with who and when" {
   play(() => {
     shop = empty_rig()
-    _ = shop.eve.send(Server.rotor_set_up.create("Rig B", 2, 1))
+    _ = shop.add_rig()
     shop.fit(3, "A")
     wait(2h)
     shop.remove(3, "A")

@@ -1,11 +1,9 @@
 import tasks
 import test_tabs { BrowserTab, css }
 import server/scenarios { becomes_true, wait }
-import ./fitting
 import ./main { play }
 import ./people { technician }
 import ./workshop { Workshop, bare_rig, empty_rig, full_rig }
-import ./rotor_set_up
 
 with scenarios
 
@@ -54,8 +52,7 @@ test "a blade that's damaged, or in another rotor, isn't offered" {
     shop = damaged_rig()
     shop.register([("BENT", 100.4), ("BUSY", 100.4), ("FREE", 101.4)])
     shop.damage("BENT")
-    other_id = shop.eve.send(Server.rotor_set_up.create("Rig B", 2, 1))
-    shop.tess.send(Server.fitting.fit(other_id, 1, "BUSY"))
+    shop.add_rig().fit(1, "BUSY")
     expect incoming(shop, 1) == ["FREE"]
   })
 }

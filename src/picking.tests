@@ -3,9 +3,7 @@ import test_server { NetworkMode }
 import test_tabs { BrowserTab, css, role }
 import server/scenarios { wait }
 import ../share/measures { Weight }
-import ./fitting
 import ./main { play }
-import ./rotor_set_up
 import ./workshop { Workshop, bare_rig }
 
 with scenarios, test_tabs
@@ -169,10 +167,7 @@ fn add_blade(shop: Workshop, serial: Str, standing: Standing) {
   if standing == :unregistered { return }
   shop.register([(serial, standing.grams)], part_number: standing.part_number)
   if standing == :damaged { shop.damage(serial) }
-  if standing == :in_other_rig {
-    other_id = shop.eve.send(Server.rotor_set_up.create("Rig {serial}", 2, 1))
-    shop.tess.send(Server.fitting.fit(other_id, 1, serial))
-  }
+  if standing == :in_other_rig { shop.add_rig("Rig {serial}").fit(1, serial) }
 }
 
 test "typing a registered blade's serial number fits that blade or none, whatever else is in stock" (

@@ -63,12 +63,12 @@ type Shift { shop: Workshop, model: Model, revisions: List<Revision> = [], regis
 fn Shift.start() -> Shift {
   shop = full_rig()
   shop.renumber("A\nB\nC\nD", designs[0])
-  second_id = shop.eve.send(Server.rotor_set_up.create("Rig B", 6, 0.5, lists[2]))
+  rig_b = shop.add_rig("Rig B", 6, 0.5, lists[2])
   stock = [("A", 10_000), ("B", 11_000), ("C", 10_040), ("D", 10_910)]
   rigs = [
     Rig { id: shop.rotor_id, tolerance: 100, slots: ["A", "B", "C", "D"] },
     Rig {
-      id: second_id,
+      id: rig_b.rotor_id,
       tolerance: 50,
       slots: ["N0", none, none, none, none, none],
       list: lists[2],
@@ -88,7 +88,7 @@ fn Shift.start() -> Shift {
     shift.register(hundredths, designs[at])
   }
 
-  shift.shop.tess.send(Server.fitting.fit(second_id, 1, "N0"))
+  rig_b.fit(1, "N0")
   shift.compare()
   shift
 }
@@ -132,13 +132,12 @@ fn Shift.work_on_blade(edit self, serial: Text, step: BladeStep) {
       @shop.tess.send(Server.damage.report(serial, note))
       @model.set_reports(serial, @model.reports_on(serial) + [note])
     }
-    :pass => {
-      call = Server.damage.pass_as_sound(Seen.of(@shop.blade(serial)))
-      if attempt(@shop.eve, call, is_damaged) { @model.set_reports(serial, []) }
+    :pass => if attempt(@shop.eve, @shop.passing(serial), is_damaged) {
+      @model.set_reports(serial, [])
     }
     :strike_off(comes_back_as) => {
       blade = @shop.blade(serial)
-      if not attempt(@shop.eve, Server.blades.strike_off(Seen.of(blade)), is_in_stock) { return }
+      if not attempt(@shop.eve, @shop.striking_off(serial), is_in_stock) { return }
 
       // It's the same blade if it's registered again, so the model keeps its reports.
       if comes_back_as is some(pick) {

@@ -12,7 +12,6 @@ import ./fitting { Swap }
 import ./history { sentences }
 import ./main { play }
 import ./people { technician }
-import ./rotor_set_up
 import ./workshop { Workshop, bare_rig, empty_rig, full_rig, open_history }
 
 with scenarios
@@ -185,7 +184,7 @@ test "a swap cancels the approval for good, but one that's refused keeps it" {
 test "of two swaps that share a slot, one wins, and another rotor never gets their blades" {
   play(() => {
     shop = even_rig()
-    other_id = shop.eve.send(Server.rotor_set_up.create("Rig B", 2, 1))
+    other_id = shop.add_rig().rotor_id
     racers = ["al", "bo", "cy"].map(name => technician(name))
     attempts = [swapping(shop, 1, 2), swapping(shop, 3, 2), Server.fitting.fit(other_id, 1, "B")]
     simulate(only: [], () => {

@@ -1,8 +1,10 @@
-// A small team with one rotor, which most scenes start from.
-import calls { Edit, Seen }
+// A small team with one rotor, which most scenes start from. A helper such as `pass` does the work.
+// One such as `passing` only makes the call, from what's shown now, for a test to send later or as
+// someone else.
+import calls { Edit, ExportCall, Seen }
 import test_tabs { BrowserTab, css }
 import server/scenarios { TestClient }
-import ../share/measures { Weight }
+import ../share/measures { Tolerance, Weight }
 import ../share/rotor_layout { Slot, SlotCount }
 import ./approvals
 import ./blades { ShownBlade }
@@ -40,6 +42,18 @@ pub fn full_rig() -> Workshop {
   shop
 }
 
+// Sets up another rotor, and returns the same team at work on that one.
+pub fn Workshop.add_rig(
+  self,
+  name: Str = "Rig B",
+  slot_count: SlotCount = 2,
+  tolerance: Tolerance = 1,
+  takes: List<Text> = [],
+) -> Workshop {
+  rotor_id = @eve.send(Server.rotor_set_up.create(name, slot_count, tolerance, takes))
+  Workshop { ..self, rotor_id }
+}
+
 pub fn Workshop.register(self, stock: [(Str, Weight)], part_number: Text? = none) {
   for (serial, weight) in stock {
     @tess.send(Server.blades.register(serial, weight, part_number))
@@ -56,15 +70,34 @@ pub fn Workshop.remove(self, slot: Slot, serial: Str) {
 
 pub fn Workshop.damage(self, serial: Str) { @tess.send(Server.damage.report(serial, "Cracked")) }
 
+pub fn Workshop.passing(self, serial: Str) -> ExportCall<()> {
+  Server.damage.pass_as_sound(Seen.of(@blade(serial)))
+}
+
+pub fn Workshop.pass(self, serial: Str) { @eve.send(@passing(serial)) }
+
+pub fn Workshop.striking_off(self, serial: Str) -> ExportCall<()> {
+  Server.blades.strike_off(Seen.of(@blade(serial)))
+}
+
+pub fn Workshop.strike_off(self, serial: Str) { @eve.send(@striking_off(serial)) }
+
 // `serials` has one to a line.
 pub fn Workshop.renumber(self, serials: Str, part_number: Text?) {
   _ = @eve.send(Server.numbering.update_list(serials, part_number))
 }
 
-pub fn Workshop.set_list(self, takes: List<Text>) {
+pub fn Workshop.settings(self) -> Settings {
   rotor = @rotor()
-  was = Settings { name: rotor.name, tolerance: rotor.layout.tolerance, takes: rotor.layout.takes }
-  _ = @eve.send(Server.rotor_set_up.update(@rotor_id, Edit.of(was, Settings { ..was, takes })))
+  Settings { name: rotor.name, tolerance: rotor.layout.tolerance, takes: rotor.layout.takes }
+}
+
+pub fn Workshop.save_settings(self, settings: Settings) {
+  _ = @eve.send(Server.rotor_set_up.update(@rotor_id, Edit.of(@settings(), settings)))
+}
+
+pub fn Workshop.set_list(self, takes: List<Text>) {
+  @save_settings(Settings { ..@settings(), takes })
 }
 
 pub fn Workshop.approve(self) {
