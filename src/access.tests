@@ -38,11 +38,11 @@ test "only an admin can tell what a member's email address is" with scenarios {
     )
     shop.fit(1, "A")
     try_calls([copy shop.tess, anonymous()], shop.rotor_id, "A")
-    offer = shop.tess.send(Server.offers.advice(shop.rotor_id, 1)).offer else panic("A matches C")
+    accepting = shop.accepting_offer(1)
     for outsider in [copy shop.tess, anonymous()] {
       _ = outsider.post_call(shop.striking_off("B"))
       _ = outsider.post_call(shop.passing("B"))
-      _ = outsider.post_call(Server.offers.accept(Seen.of(offer)))
+      _ = outsider.post_call(accepting)
     }
   })
 }

@@ -7,7 +7,6 @@ import ./main { play }
 import ./people { technician }
 import ./state { Topic }
 import ./workshop { empty_rig, full_rig }
-import ./offers
 
 with scenarios
 
@@ -15,8 +14,7 @@ test "a damaged blade isn't a spare, and can't be fitted until an engineer passe
   play(() => {
     shop = empty_rig()
     shop.damage("A")
-    expect shop.tess.send(Server.blades.spares(shop.rotor_id)).map(spare => spare.serial)
-      == ["C", "D", "B"]
+    expect shop.spares() == ["C", "D", "B"]
     expect shop.fit(1, "A") fails e and e.message == "A is damaged, so it can't be fitted."
 
     passing = shop.passing("A")
@@ -55,7 +53,7 @@ test "a blade that was scrapped is still damaged if an old list brings it back" 
     shop.remove(1, "A")
     shop.strike_off("A")
     _ = shop.tess.send(Server.blades.register_list("a 100\nE 50"))
-    expect shop.tess.send(Server.offers.advice(shop.rotor_id, 1)).offer is none
+    expect shop.offer(1) is none
     expect shop.blade("A").damage == ["Cracked"] and shop.blade("E").damage.is_empty()
 
     shop.pass("A")
@@ -161,7 +159,7 @@ test "a blade that's struck off comes back with every report, even after a resta
     expect reports_on_screen(shop.eve.open_tab("/blades/A"))
       == ["Damaged: Tip nicked", "Damaged: Root cracked"]
     expect shop.blade("A").status == :damaged
-    expect shop.tess.send(Server.blades.spares(shop.rotor_id)).all(spare => spare.serial != "A")
+    expect not shop.spares().has("A")
   })
 }
 

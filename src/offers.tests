@@ -7,18 +7,6 @@ import ./workshop { Workshop, bare_rig, empty_rig, full_rig }
 
 with scenarios
 
-fn offer_at(shop: Workshop, slot: Slot) -> Offer? {
-  shop.tess.send(Server.offers.advice(shop.rotor_id, slot)).offer
-}
-
-fn accepting(shop: Workshop, slot: Slot) -> calls.ExportCall<()> {
-  Server.offers.accept(Seen.of(offer_at(shop, slot) else panic("nothing is offered")))
-}
-
-fn incoming(shop: Workshop, slot: Slot) -> List<Text> {
-  (offer_at(shop, slot)?.moves else []).map(move => copy move.incoming.serial)
-}
-
 // A weighs 100 g and is damaged. C, which is opposite it, weighs 100.4 g.
 fn damaged_rig() -> Workshop {
   shop = full_rig()
@@ -30,8 +18,8 @@ test "the single spare is the one that's closest to the opposite blade, not to t
   play(() => {
     shop = damaged_rig()
     shop.register([("LIKE-A", 100), ("LIKE-C", 100.6), ("P1", 105), ("P2", 105)])
-    expect offer_at(shop, 1)?.difference == 0.2
-    shop.tess.send(accepting(shop, 1))
+    expect shop.offer(1)?.difference == 0.2
+    shop.tess.send(shop.accepting_offer(1))
     expect shop.slots() == "LIKE-C B C D"
     expect shop.blade("A").position is none and shop.blade("A").status == :damaged
   })
@@ -41,8 +29,8 @@ test "a pair replaces both blades, and the sound one becomes a spare" {
   play(() => {
     shop = damaged_rig()
     shop.register([("LIKE-A", 99.39), ("P1", 105), ("P2", 105.3)])
-    expect offer_at(shop, 1)?.difference == 0.3
-    shop.tess.send(accepting(shop, 1))
+    expect shop.offer(1)?.difference == 0.3
+    shop.tess.send(shop.accepting_offer(1))
     expect shop.slots() == "P1 B P2 D" and shop.blade("C").status == :spare
   })
 }
@@ -53,7 +41,7 @@ test "a blade that's damaged, or in another rotor, isn't offered" {
     shop.register([("BENT", 100.4), ("BUSY", 100.4), ("FREE", 101.4)])
     shop.damage("BENT")
     shop.add_rig().fit(1, "BUSY")
-    expect incoming(shop, 1) == ["FREE"]
+    expect shop.offered(1) == ["1 FREE"]
   })
 }
 
@@ -61,7 +49,7 @@ test "nothing is offered for a sound blade, or for a slot that doesn't exist" {
   play(() => {
     shop = damaged_rig()
     shop.register([("P1", 100), ("P2", 100)])
-    expect offer_at(shop, each(2, 3, 5, 120)) is none
+    expect shop.offer(each(2, 3, 5, 120)) is none
   })
 }
 
@@ -70,7 +58,7 @@ test "the offer stands if the damaged blade is taken out first" {
     shop = damaged_rig()
     shop.register([("S", 100.5)])
     shop.remove(1, "A")
-    expect incoming(shop, 1) == ["S"]
+    expect shop.offered(1) == ["1 S"]
   })
 }
 
@@ -79,9 +67,9 @@ test "with both blades damaged, a pair is offered once the opposite one is out" 
     shop = damaged_rig()
     shop.damage("C")
     shop.register([("S", 100.5), ("P1", 102), ("P2", 102), ("FAR1", 109), ("FAR2", 109)])
-    expect incoming(shop, 1) == ["S"]
+    expect shop.offered(1) == ["1 S"]
     shop.remove(3, "C")
-    expect incoming(shop, 1) == ["P1", "P2"]
+    expect shop.offered(1) == ["1 P1", "3 P2"]
   })
 }
 
@@ -90,9 +78,9 @@ test "two empty slots are offered a pair that's like the rotor's other blades" {
     shop = empty_rig()
     shop.register([("E", 110.5)])
     shop.fit(2, "B")
-    expect incoming(shop, 1) == ["A", "C"]
+    expect shop.offered(1) == ["1 A", "3 C"]
     shop.register([("F", 110.6)])
-    expect incoming(shop, 1) == ["E", "F"]
+    expect shop.offered(1) == ["1 E", "3 F"]
   })
 }
 
@@ -100,10 +88,10 @@ test "a pair is refused if a single spare has turned up since it was offered" {
   play(() => {
     shop = damaged_rig()
     shop.register([("P1", 105), ("P2", 105)])
-    stale = accepting(shop, 1)
+    stale = shop.accepting_offer(1)
     shop.register([("S", 100.5)])
     expect shop.tess.send(stale) fails e and e.message.starts_with("The offer has changed")
-    expect shop.eve.send(accepting(shop, 1)) fails e and e.kind is :forbidden
+    expect shop.eve.send(shop.accepting_offer(1)) fails e and e.kind is :forbidden
     expect shop.slots() == "A B C D"
   })
 }
@@ -113,7 +101,7 @@ test "two technicians race for the same pair, and the loser's slots are left as 
     (shop, bo) = (damaged_rig(), technician("bo"))
     shop.damage("B")
     shop.register([("P1", 105), ("P2", 105)])
-    (for_a, for_b) = (accepting(shop, 1), accepting(shop, 2))
+    (for_a, for_b) = (shop.accepting_offer(1), shop.accepting_offer(2))
     simulate(only: [], () => {
       _ = tasks.map_index(2, i => if i == 0 {
         shop.tess.post_call(for_a)
@@ -130,7 +118,7 @@ test "a pair is fitted whole or not at all, even if the server crashes or its di
   play(() => {
     shop = damaged_rig()
     shop.register([("P1", 105), ("P2", 105)])
-    (call, same_call) = (accepting(shop, 1), shop.tess.with_header("idempotency-key", "k1"))
+    (call, same_call) = (shop.accepting_offer(1), shop.tess.with_header("idempotency-key", "k1"))
     _ = simulate(() => same_call.post_call(call))
     expect shop.slots() is "A B C D" | "P1 B P2 D"
     same_call.send(call)
@@ -266,7 +254,7 @@ test "an offer says that the blades would be uneven just if they then are" (gram
     shop.register([("P1", weight), ("P2", weight)])
     tab = shop.open_rotor(shop.tess)
     has_warning = tab.has_text(css(".offer"), "would differ in weight by over a tenth")
-    shop.tess.send(accepting(shop, 1))
+    shop.tess.send(shop.accepting_offer(1))
     fitted = shop.rotor().layout.fitted().map(blade => Int(blade.weight.units)).sorted()
     expect has_warning == (10 * fitted[3] > 11 * fitted[0])
   })
@@ -329,8 +317,8 @@ test "an offer advises removing the opposite blade just if that then gets a pair
     }
 
     shown = card(shop.open_slot(shop.tess, 1))
-    expect shown[0] == "Closest single spare" and incoming(shop, 1) == ["S"]
+    expect shown[0] == "Closest single spare" and shop.offered(1) == ["1 S"]
     shop.remove(2, "E")
-    expect shown[5..] == [if incoming(shop, 1).size == 2 { advice_to_remove } else { no_pair }]
+    expect shown[5..] == [if shop.offered(1).size == 2 { advice_to_remove } else { no_pair }]
   })
 }

@@ -1,11 +1,8 @@
 // A rotor's list of the part numbers that it takes, and what that does to fitting, offers and
 // plans.
-import calls { Seen }
 import test_tabs { BrowserTab, css, role }
 import server/scenarios { becomes_true, wait }
 import ../share/measures { Grams }
-import ../share/rotor_layout { Slot }
-import ./fitting { Move }
 import ./history { sentences }
 import ./main { play }
 import ./offers
@@ -13,16 +10,6 @@ import ./plans
 import ./workshop { Workshop, bare_rig, open_history, open_settings }
 
 with scenarios
-
-fn listing(moves: [Move]) -> List<Text> { moves.map(move => "{move.slot} {move.incoming.serial}") }
-
-fn planned(shop: Workshop) -> List<Text> {
-  listing(shop.tess.send(Server.plans.propose(shop.rotor_id)).moves)
-}
-
-fn offered(shop: Workshop, slot: Slot) -> List<Text> {
-  listing(shop.tess.send(Server.offers.advice(shop.rotor_id, slot)).offer?.moves else [])
-}
 
 // The rotor is empty and takes FAN. The spares all match, but only F-1 and F-2 are FAN.
 fn mixed_stock() -> Workshop {
@@ -36,15 +23,13 @@ fn mixed_stock() -> Workshop {
 test "a rotor is only planned or fitted with blades that it takes, until its list is emptied" {
   play(() => {
     shop = mixed_stock()
-    expect planned(shop) == ["1 F-2", "3 F-1"]
+    expect shop.planned() == ["1 F-2", "3 F-1"]
     expect shop.fit(1, "N-1") fails e and e.message == "N-1 is NOISE, and Rig A takes only FAN."
     expect shop.fit(1, "U-1") fails e
       and e.message == "U-1 has no part number, and Rig A takes only FAN."
 
     shop.set_list([])
-    shop.tess.send(
-      Server.plans.accept(Seen.of(shop.tess.send(Server.plans.propose(shop.rotor_id))))
-    )
+    shop.tess.send(shop.accepting_plan())
     expect shop.rotor().stage == :ready
   })
 }
@@ -55,7 +40,7 @@ test "listed designs mix, and only a real change to the list is recorded or canc
     shop.register([("A-1", 100), ("A-2", 100.8)], part_number: "FAN-A")
     shop.register([("B-1", 100.3)], part_number: "FAN-B")
     shop.fit(1, "A-1")
-    expect offered(shop, 2) == ["2 B-1"]
+    expect shop.offered(2) == ["2 B-1"]
     shop.fit(2, "B-1")
     shop.approve()
 
@@ -105,7 +90,7 @@ test "a first pair goes by the median of the spares that the rotor takes" {
       part_number: "NOISE",
     )
     for number in 1..=7 { shop.register([("F-{number}", 4500)], part_number: "FAN") }
-    expect offered(shop, 1) == ["1 N-3", "2 N-4"]
+    expect shop.offered(1) == ["1 N-3", "2 N-4"]
   })
 }
 
@@ -117,15 +102,14 @@ test "a pair is offered if no spare that's taken is close, and refused once one 
     shop.fit(1, "F-1")
     shop.fit(2, "F-2")
     shop.damage("F-1")
-    expect offered(shop, 1) == ["1 F-3", "2 F-4"]
+    expect shop.offered(1) == ["1 F-3", "2 F-4"]
     tab = shop.open_rotor(shop.tess)
     expect tab.has_text(css(".offer"), "The closest, F-3, is 3.00 g away.")
 
-    pair = shop.tess.send(Server.offers.advice(shop.rotor_id, 1)).offer else panic("it's offered")
+    accepting = shop.accepting_offer(1)
     shop.renumber("N-1", "FAN")
-    expect shop.tess.send(Server.offers.accept(Seen.of(pair))) fails e
-      and e.message.starts_with("The offer has changed")
-    expect offered(shop, 1) == ["1 N-1"] and shop.slots() == "F-1 F-2"
+    expect shop.tess.send(accepting) fails e and e.message.starts_with("The offer has changed")
+    expect shop.offered(1) == ["1 N-1"] and shop.slots() == "F-1 F-2"
   })
 }
 
@@ -136,11 +120,10 @@ test "a plan is the fullest of the spares that are taken, and is refused once on
     shop.register([("N-1", 100), ("N-2", 101)], part_number: "NOISE")
     shop.fit(1, "F-1")
     shop.fit(2, "F-2")
-    plan = shop.tess.send(Server.plans.propose(shop.rotor_id))
-    expect listing(plan.moves) == ["3 F-3", "4 F-4"]
+    accepting = shop.accepting_plan()
+    expect shop.planned() == ["3 F-3", "4 F-4"]
     shop.renumber("F-3", "NOISE")
-    expect shop.tess.send(Server.plans.accept(Seen.of(plan))) fails e
-      and e.message.starts_with("The plan has changed")
+    expect shop.tess.send(accepting) fails e and e.message.starts_with("The plan has changed")
     expect shop.slots() == "F-1 F-2 - -"
   })
 }
@@ -150,8 +133,7 @@ type Tenths = Int where 0 <= it <= 40
 data Weighed { tenths: Tenths, is_taken: Bool }
 
 fn everything_offered(shop: Workshop) -> (List<offers.Advice>, plans.Plan) {
-  advice = List.filled_by(6, at => shop.tess.send(Server.offers.advice(shop.rotor_id, at + 1)))
-  (advice, shop.tess.send(Server.plans.propose(shop.rotor_id)))
+  (List.filled_by(6, at => shop.advice(at + 1)), shop.plan())
 }
 
 // The serial numbers of the two kinds are interleaved, since those settle ties.

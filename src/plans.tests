@@ -56,7 +56,7 @@ test "the plan says how many slots it can't fill" {
 test "a plan is refused whole if a slot or a blade in it has been taken" {
   play(() => {
     shop = empty_rig()
-    accepting = Server.plans.accept(Seen.of(shop.tess.send(Server.plans.propose(shop.rotor_id))))
+    accepting = shop.accepting_plan()
     expect shop.eve.send(accepting) fails e and e.kind is :forbidden
     shop.register([("E", 300)])
     shop.fit(4, "E")

@@ -6,7 +6,6 @@ import server/scenarios { kill, start, wait }
 import ../share/measures { Grams }
 import ../share/rotor_layout { Slot }
 import ./account { signed_in }
-import ./blades
 import ./fitting
 import ./fitting { Swap }
 import ./history { sentences }
@@ -366,7 +365,7 @@ test "case 6: a blade moves to a slot that was shown as empty, unless it's been 
       tab.click("Swap")
       expect shop.slots() == "- A - -"
       expect shop.events(:everything)[..2] == [:moved(1, 2), :fitted(1)]
-      expect shop.tess.send(Server.blades.spares(shop.rotor_id)).map(it => copy it.serial) == ["S"]
+      expect shop.spares() == ["S"]
     }
   })
 }

@@ -10,9 +10,14 @@ import ./approvals
 import ./blades { ShownBlade }
 import ./damage
 import ./fitting
+import ./fitting { Move }
 import ./history
 import ./numbering
+import ./offers
+import ./offers { Advice, Offer }
 import ./people { engineer, technician }
+import ./plans
+import ./plans { Plan }
 import ./rotors { ShownRotor }
 import ./rotor_set_up
 import ./rotor_set_up { Settings }
@@ -117,6 +122,34 @@ pub fn Workshop.events(self, topic: Topic) -> List<Event> {
 pub fn Workshop.slots(self) -> Text {
   @rotor().layout.blades.map(blade => Text(blade?.serial else "-")).join(" ")
 }
+
+// The serial numbers of the rotor's spares, with the lightest first.
+pub fn Workshop.spares(self) -> List<Text> {
+  @tess.send(Server.blades.spares(@rotor_id)).map(spare => copy spare.serial)
+}
+
+// ## Offers and plans
+
+pub fn Workshop.advice(self, slot: Slot) -> Advice {
+  @tess.send(Server.offers.advice(@rotor_id, slot))
+}
+
+pub fn Workshop.offer(self, slot: Slot) -> Offer? { @advice(slot).offer }
+
+pub fn Workshop.offered(self, slot: Slot) -> List<Text> { listing(@offer(slot)?.moves else []) }
+
+pub fn Workshop.accepting_offer(self, slot: Slot) -> ExportCall<()> {
+  Server.offers.accept(Seen.of(@offer(slot) else panic("nothing is offered")))
+}
+
+pub fn Workshop.plan(self) -> Plan { @tess.send(Server.plans.propose(@rotor_id)) }
+
+pub fn Workshop.planned(self) -> List<Text> { listing(@plan().moves) }
+
+pub fn Workshop.accepting_plan(self) -> ExportCall<()> { Server.plans.accept(Seen.of(@plan())) }
+
+// Each move's slot and spare, as in "3 FB-1".
+fn listing(moves: [Move]) -> List<Text> { moves.map(move => "{move.slot} {move.incoming.serial}") }
 
 // ## Through the page
 
