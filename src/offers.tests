@@ -297,9 +297,10 @@ test "removing the opposite blade is only advised once the stock has a pair" wit
   })
 }
 
-type HalfGrams = Int where 0 <= it <= 12
+// A spare weighs 100.5 g, and half a gram more for each step.
+type SpareStep = Int where 0 <= it <= 12
 type Kind = sound | damaged | other_design
-type Others = List<(HalfGrams, Kind)> where it.size <= 4
+type Others = List<(SpareStep, Kind)> where it.size <= 4
 
 test "an offer advises removing the opposite blade just if that then gets a pair" (
   others: Others,
@@ -310,9 +311,9 @@ test "an offer advises removing the opposite blade just if that then gets a pair
     shop = doubly_damaged_rig()
     if is_slot_empty { shop.remove(1, "D") }
     shop.register([("S", 100)], part_number: "P")
-    for at, (half_grams, kind) in others {
+    for at, (step, kind) in others {
       part_number = if kind == :other_design { "Q" } else { "P" }
-      shop.register([("N{at}", Grams.units(10_050 + 50 * half_grams))], part_number: part_number)
+      shop.register([("N{at}", Grams.units(10_050 + 50 * step))], part_number: part_number)
       if kind == :damaged { shop.damage("N{at}") }
     }
 

@@ -1,4 +1,4 @@
-// Swapping two slots of a rotor. The numbered cases are the ticket's.
+// Swapping two slots of a rotor.
 import calls { ExportCall, Seen }
 import tasks
 import test_tabs { BrowserTab, css }
@@ -72,7 +72,7 @@ test "two blades change places, and are then fitted by whoever swapped them, at 
   })
 }
 
-test "case 2: swapping back restores the layout, and is recorded too" {
+test "swapping back restores the layout, and is recorded too" {
   play(() => {
     shop = even_rig()
     swap(shop, 1, 2)
@@ -85,7 +85,7 @@ test "case 2: swapping back restores the layout, and is recorded too" {
   })
 }
 
-test "case 4: an engineer is refused, as is a slot with itself or a missing one, but not an admin" {
+test "an engineer is refused, as is a slot with itself or a missing one, but not an admin" {
   play(() => {
     shop = even_rig()
     events = shop.events(:everything)
@@ -229,7 +229,7 @@ fn open_swap(shop: Workshop, slot: Slot) -> BrowserTab {
 // The net imbalance as it is, and as it would be.
 fn imbalances(tab: BrowserTab) -> List<Text> { tab.texts(css("dialog dd")) }
 
-test "case 1: a technician sees what a swap does to the imbalance, and it outlasts a restart"
+test "a technician sees what a swap does to the imbalance, and it outlasts a restart"
     with test_tabs {
   play(() => {
     shop = even_rig()
@@ -264,7 +264,8 @@ test "case 1: a technician sees what a swap does to the imbalance, and it outlas
   })
 }
 
-test "case 3: it's refused if B is removed, whether or not the page has heard" with test_tabs {
+test "a swap is refused if the other blade is removed, whether or not the page has heard"
+    with test_tabs {
   play(() => {
     shop = even_rig()
     tab = open_swap(shop, 1)
@@ -290,7 +291,7 @@ test "case 3: it's refused if B is removed, whether or not the page has heard" w
   })
 }
 
-test "case 3: it's accepted if D is removed instead" with test_tabs {
+test "a swap is accepted if a third slot is emptied while its dialog is open" with test_tabs {
   play(() => {
     shop = even_rig()
     tab = open_swap(shop, 1)
@@ -316,7 +317,7 @@ test "the dialog stays with its blade, and never swaps one that has taken its pl
   })
 }
 
-test "case 4: the swap isn't shown to an engineer, or for an empty slot" with test_tabs {
+test "the swap isn't shown to an engineer, or for an empty slot" with test_tabs {
   play(() => {
     shop = even_rig()
     shop.remove(2, "B")
@@ -331,7 +332,7 @@ test "case 4: the swap isn't shown to an engineer, or for an empty slot" with te
   })
 }
 
-test "case 5: a swap balances a rotor of six slots, as it said it would" with test_tabs {
+test "a swap balances a rotor of six slots, as it said it would" with test_tabs {
   play(() => {
     shop = bare_rig(6, [])
     for slot in 1..=6 {
@@ -346,8 +347,7 @@ test "case 5: a swap balances a rotor of six slots, as it said it would" with te
   })
 }
 
-test "case 6: a blade moves to a slot that was shown as empty, unless it's been filled"
-    with test_tabs {
+test "a blade moves to a slot that was shown as empty, unless it's been filled" with test_tabs {
   play(() => {
     shop = bare_rig(4, [])
     shop.register([("A", 100), ("S", 100)])
@@ -439,14 +439,14 @@ test "it gives the reason at once, though the rotor isn't full" with test_tabs {
   })
 }
 
-type HalfGrams = Int where 0 <= it <= 4
+type HalfGramsOver100 = Int where 0 <= it <= 4
 type Gap = Int where -2 <= it <= 2
-type Holding = sound | damaged | empty
+type Condition = sound | damaged | empty
 type SlotOfSix = Int where 1 <= it <= 6
 type StepsRound = Int where 1 <= it <= 5
 
 // Two opposite slots. The second blade is `gap` half grams heavier than the first.
-data Facing { half_grams: HalfGrams, gap: Gap, first: Holding, second: Holding }
+data Facing { half_grams: HalfGramsOver100, gap: Gap, first: Condition, second: Condition }
 
 test "the dialog objects to a swap just if the server then refuses it, and in the same words" (
   facings: [Facing; 3],
@@ -459,14 +459,14 @@ test "the dialog objects to a swap just if the server then refuses it, and in th
   play(() => {
     shop = bare_rig(6, [])
     for at, facing in facings {
-      for (place, gap, holding) in [
+      for (place, gap, condition) in [
         (at + 1, 0, facing.first),
         (at + 4, facing.gap, facing.second),
       ] {
-        if holding == :empty and place != slot and not is_full { continue }
+        if condition == :empty and place != slot and not is_full { continue }
         shop.register([("N{place}", Grams.units(10_000 + 50 * (facing.half_grams + gap)))])
         shop.fit(place, "N{place}")
-        if holding == :damaged and not is_sound { shop.damage("N{place}") }
+        if condition == :damaged and not is_sound { shop.damage("N{place}") }
       }
     }
 
