@@ -18,6 +18,23 @@ test "a serial number is registered once, however it's typed" with scenarios {
   })
 }
 
+test "a no-break space is trimmed from a pasted serial number, but from no single one"
+    with scenarios {
+  play(() => {
+    shop = empty_rig()
+    expect shop.tess.send(Server.blades.register_list("\u{a0}n-1\u{a0}\t100")) == 1
+    expect shop.blade("N-1").weight == 100
+    expect shop.blade("\u{a0}N-1") fails e and e.kind is :not_found
+
+    // `Server.blades.register` can't be given text that its type rules out.
+    reply = shop.tess.with_header("idempotency-key", "k1")
+      .post("/_calls/blades/register", "\{\"serial\": \"\u{a0}n-2\", \"weight\": 100}")
+    expect reply.status() == 400
+      and reply.body.contains("Enter up to 32 letters, digits and the marks")
+    expect shop.blade("N-2") fails e and e.kind is :not_found
+  })
+}
+
 test "a mistake in a new blade is explained, and what was typed stays" with scenarios, test_tabs {
   play(() => {
     tab = technician().open_tab("/blades")

@@ -61,6 +61,20 @@ test "a blade's address can be typed or bookmarked with its slashes escaped" {
   })
 }
 
+test "a link only has ~ for a slash if it needs to, though any address may" {
+  play(() => {
+    tab = stocked_with(["FB-1/.", "A/B"]).tess.open_tab("/blades")
+    expect tab.attribute(css("a.serial", text: "FB-1/."), "href") == "/blades/FB-1~."
+    expect tab.attribute(css("a.serial", text: "A/B"), "href") == "/blades/A%2FB"
+    tab.visit("/blades/fb-1~.")
+    expect_screen(tab, "FB-1/.", 100)
+    tab.visit("/blades/A~B")
+    expect_screen(tab, "A/B", 101)
+    tab.visit("/blades/NOPE")
+    expect tab.is_visible("That blade isn't in the register.")
+  })
+}
+
 // Every mark that a serial number can have, with more of those that mean something in an address.
 table Piece  | text: Str {
   slash      | "/"

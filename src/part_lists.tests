@@ -2,7 +2,7 @@
 // plans.
 import test_tabs { BrowserTab, css, role }
 import server/scenarios { becomes_true, wait }
-import ../share/measures { Grams }
+import ../share/measures { Grams, Spare }
 import ./history { sentences }
 import ./main { play }
 import ./offers
@@ -125,6 +125,24 @@ test "a plan is the fullest of the spares that are taken, and is refused once on
     shop.renumber("F-3", "NOISE")
     expect shop.tess.send(accepting) fails e and e.message.starts_with("The plan has changed")
     expect shop.slots() == "F-1 F-2 - -"
+  })
+}
+
+test "a tie goes by serial number, and a new part number outdates an offer even if it's taken" {
+  play(() => {
+    shop = bare_rig(2, ["P", "Q"])
+    shop.register([("A", 100), ("S-9", 100.2), ("S-10", 100.2)], part_number: "P")
+    shop.fit(1, "A")
+    expect shop.offered(2) == ["2 S-10"] and shop.planned() == ["2 S-10"]
+    (old_offer, old_plan) = (shop.accepting_offer(2), shop.accepting_plan())
+    shop.renumber("S-10", "Q")
+    expect shop.tess.send(old_offer) fails e and e.message.starts_with("The offer has changed")
+    expect shop.tess.send(old_plan) fails e and e.message.starts_with("The plan has changed")
+
+    expect (shop.offer(2)?.moves else []).map(move => copy move.incoming)
+      == [Spare { serial: "S-10", weight: 100.2, part_number: "Q" }]
+    shop.tess.send(shop.accepting_offer(2))
+    expect shop.slots() == "A S-10"
   })
 }
 

@@ -2,7 +2,7 @@
 import test_server { NetworkMode }
 import test_tabs { BrowserTab, css, role }
 import server/scenarios { wait }
-import ../share/measures { Weight }
+import ../share/measures { Grams, Weight }
 import ./main { play }
 import ./workshop { Workshop, bare_rig }
 
@@ -43,6 +43,55 @@ test "typing a blade that can't go in the slot says why, and records nothing" {
     type_and_fit(tab, typed)
     expect shop.slots() == "FB-4 - - -" and shop.events(:everything) == events
     expect reason(tab) == why
+  })
+}
+
+// The picker gives this reason against X in slot 3, and so does the server if it's fitted there.
+fn expect_reason_against_x(shop: Workshop, why: Str) {
+  tab = shop.open_slot(shop.tess, 3)
+  tab.type("Choose a spare", "x")
+  expect reason(tab) == why
+  expect shop.fit(3, "X") fails e and e.message == why
+  tab.close()
+}
+
+test "of several reasons, damage comes first, then a slot, the part number and the weight" {
+  play(() => {
+    shop = bare_rig(4, ["P"])
+    rig_b = shop.add_rig()
+    shop.register([("A", 100)], part_number: "P")
+    shop.register([("X", 300)], part_number: "Q")
+    shop.fit(1, "A")
+    rig_b.fit(1, "X")
+    shop.damage("X")
+    expect_reason_against_x(shop, "X is damaged, so it can't be fitted.")
+    shop.pass("X")
+    expect_reason_against_x(shop, "X is already in slot 1 of Rig B.")
+    rig_b.remove(1, "X")
+    expect_reason_against_x(shop, "X is Q, and Rig A takes only P.")
+    shop.renumber("X", "P")
+    expect_reason_against_x(
+      shop,
+      "X differs from A, in the opposite slot, by 200.00 g. The tolerance is 1.00 g.",
+    )
+  })
+}
+
+test "only the best 50 spares are listed, and any other is found by typing" {
+  play(() => {
+    shop = bare_rig(2, [])
+    shop.register([("A", 100)])
+    shop.fit(1, "A")
+    for number in 1..=60 {
+      shop.register([("S-{number}", Grams.units(10_000 + number))])
+    }
+
+    tab = shop.open_slot(shop.tess, 2)
+    tab.press_in("Choose a spare", "down")
+    expect tab.texts(role(:option))
+      == List.filled_by(50, at => Text("S-{at + 1} · 100.{(at + 1).zero_pad(2)} g"))
+    type_and_fit(tab, "s-60")
+    expect shop.slots() == "A S-60"
   })
 }
 

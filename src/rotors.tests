@@ -1,12 +1,13 @@
 import calls { Edit, Seen }
-import test_tabs { css }
+import test_tabs { BrowserTab, css }
 import server/scenarios
+import ../share/rotor_layout { SlotCount }
 import ./account { signed_in }
 import ./fitting
 import ./history { sentences }
 import ./main { play }
 import ./people { technician }
-import ./workshop { empty_rig, full_rig, open_history, open_settings }
+import ./workshop { bare_rig, empty_rig, full_rig, open_history, open_settings }
 import ./rotor_set_up
 import ./rotor_set_up { Settings }
 import ./blades
@@ -89,6 +90,32 @@ test "the ring shows each blade in its slot, clockwise from the top" {
   })
 }
 
+// A ring with one blade, which has a long serial number and is in the chosen slot, 1.
+fn ring_of(slot_count: SlotCount) -> BrowserTab {
+  shop = bare_rig(slot_count, [])
+  shop.register([("FAN-2027-000123", 100)])
+  shop.fit(1, "FAN-2027-000123")
+  shop.open_slot(shop.tess, 1)
+}
+
+test "blades have writing on them in a ring of up to 36 slots" {
+  play(() => {
+    (slot_count, writing): (SlotCount, List<Text>) =
+      each((36, ["…-2027-000123", "100.00"]), (38, []))
+    expect ring_of(slot_count).texts(css(".blade-label text")) == writing
+  })
+}
+
+test "a ring of over 60 slots numbers only every fifth, and the chosen pair" {
+  play(() => {
+    (slot_count, numbers): (SlotCount, List<Int>) = each(
+      (60, List.filled_by(60, at => at + 1)),
+      (62, [1, 5, 10, 15, 20, 25, 30, 32, 35, 40, 45, 50, 55, 60]),
+    )
+    expect ring_of(slot_count).texts(css(".slot-number")) == numbers.map(it => Text("{it}"))
+  })
+}
+
 test "choosing a slot marks its opposite, and shows how far apart the two are" {
   play(() => {
     shop = full_rig()
@@ -131,6 +158,34 @@ test "a new name keeps the approval, but a new tolerance has to fit and cancels 
       "The tolerance of Rig One was changed from 1.00 g to 0.90 g.",
       "Rig A was renamed Rig One.",
     ]
+  })
+}
+
+test "a name, a tolerance and a list are saved together or not at all, and cancel one approval" {
+  play(() => {
+    shop = bare_rig(2, [])
+    shop.register([("A", 100), ("B", 100.4)], part_number: "P")
+    shop.fit(1, "A")
+    shop.fit(2, "B")
+    shop.approve()
+    (approved, events) = (shop.rotor(), shop.events(:everything))
+    expect shop.save_settings(Settings { name: "Rig One", tolerance: 0.3, takes: ["Q"] }) fails e
+      and e.message.starts_with("The blades in slots 1 and 2 are 0.40 g apart.")
+    expect shop.save_settings(Settings { name: "Rig One", tolerance: 0.5, takes: ["Q"] }) fails e
+      and e.message.starts_with("A is P, and is in slot 1.")
+    expect shop.rotor() == approved and approved.name == "Rig A" and approved.stage == :approved
+    expect shop.events(:everything) == events
+
+    settings = Settings { name: "Rig One", tolerance: 0.5, takes: ["P"] }
+    shop.save_settings(settings)
+    expect shop.settings() == settings
+    expect shop.events(:everything)
+      == [
+        :approval_cancelled,
+        :list_changed([], ["P"]),
+        :tolerance_changed(1, 0.5),
+        :renamed("Rig A"),
+      ] + events
   })
 }
 

@@ -439,6 +439,26 @@ test "it gives the reason at once, though the rotor isn't full" with test_tabs {
   })
 }
 
+test "if neither blade suits its new slot, the reason is about the one that the swap starts from"
+    with test_tabs {
+  play(() => {
+    shop = full_rig()
+    shop.damage("B")
+    (slot, other_slot, reason) = each(
+      (
+        1,
+        2,
+        "In slot 2, A would be opposite D, and they differ by 9.10 g. The tolerance is 1.00 g.",
+      ),
+      (2, 1, "B is damaged, so it can't be moved to another slot."),
+    )
+    tab = open_swap(shop, slot)
+    tab.type("Other slot", "{other_slot}")
+    expect objection(tab) == reason and refusal(shop, swapping(shop, slot, other_slot)) == reason
+    expect shop.slots() == "A B C D"
+  })
+}
+
 type HalfGramsOver100 = Int where 0 <= it <= 4
 type Gap = Int where -2 <= it <= 2
 type Condition = sound | damaged | empty

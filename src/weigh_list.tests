@@ -21,7 +21,8 @@ test "a row with a blank cell isn't made into a blade from the halves of the oth
   expect parse("A\t1\n{line}") fails e and e.message.starts_with("Line 2: ")
 }
 
-test "a line that's only a weight with a decimal comma is read as two cells" {
+test "a line that's only a weight with a comma in it is read as two cells" {
+  expect parse("4,512.30") == [Spare { serial: "4", weight: 512.3 }]
   expect parse("4512,30") == [Spare { serial: "4512", weight: 30 }]
 }
 
