@@ -1,4 +1,5 @@
 // Serial numbers, weights and tolerances, which the server and the page both use.
+import unicode
 
 // These are exact, so rounding never decides whether two blades match.
 pub type Grams = Decimal(2)
@@ -22,7 +23,13 @@ fn is_serial(text: Str) -> Bool {
 
 fn is_letter_or_digit(byte: u8) -> Bool { byte is 'a'..='z' | 'A'..='Z' | '0'..='9' }
 
+// For a serial number that's given by itself, as a TypedSerial or in an address. This trims just
+// what TypedSerial allows around one, so with a no-break space it still names no blade.
 pub fn tidy_serial(typed: Str) -> Text { typed.trim().upper_ascii() }
+
+// For free text, such as a pasted cell or a search. That has often been copied from a spreadsheet,
+// so any kind of space is trimmed. What's left needn't be a valid serial number.
+pub fn read_serial(text: Str) -> Text { tidy_serial(unicode.trim(text)) }
 
 // The most that two blades in opposite slots may differ by.
 pub type Tolerance = Grams where 0 <= it <= 1_000, "Enter a tolerance from 0 to 1,000 grams."

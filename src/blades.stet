@@ -2,7 +2,7 @@
 import calls { Edit, Seen }
 import fields
 import server/backend { Tx, User }
-import ../share/measures { Spare, TypedSerial, Weight, tidy_serial }
+import ../share/measures { Spare, TypedSerial, Weight, read_serial, tidy_serial }
 import ../share/parts { TypedPartNumber, tidy_part_number }
 import ../share/rotor_layout { Slot }
 import ./fitting
@@ -60,7 +60,7 @@ export query why_unsuitable(
   typed: Text,
 ) -> Text? {
   member = state.member(user)
-  serial = fitting.as_serial(typed)
+  serial = read_serial(typed)
   if not db.has_blade(member, serial) { return none }
   fitting.check_fit(db, member, rotor_id, slot, serial) catch refusal { return refusal.message }
   none

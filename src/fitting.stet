@@ -1,9 +1,8 @@
 // Recording that blades have been fitted, removed and swapped. Every change to a layout goes
 // through `put_in`, `take_out` or `swap`.
 import calls { Seen }
-import unicode
 import server/backend { Tx }
-import ../share/measures { Spare, Weight, are_matched, difference, tidy_serial }
+import ../share/measures { Spare, Weight, are_matched, difference, read_serial }
 import ../share/parts { describe_blade, describe_list, is_taken }
 import ../share/rotor_layout { Slot, opposite }
 import ../share/swapping { why_not_moved }
@@ -29,12 +28,12 @@ export mutation fit(
   typed: Text = "",
 ) {
   claim if succeeds { db.changes_only_slot(old db, rotor_id, slot, serial) }
-  claim if succeeds and (old db).blade_row(as_serial(typed)) is not none {
-    serial == as_serial(typed)
+  claim if succeeds and (old db).blade_row(read_serial(typed)) is not none {
+    serial == read_serial(typed)
   }
 
   member = state.permit(tx, :fit)
-  named = as_serial(typed)
+  named = read_serial(typed)
   if named != serial and db.has_blade(member, named) {
     check_fit(db, member, rotor_id, slot, named)
     fail calls.invalid("You typed {named}, but {serial} was picked. Choose the spare again.")
@@ -169,8 +168,6 @@ fn put_in(edit db: State, edit tx: Tx, rotor_id: Str, slot: Slot, serial: Str) {
   db.record(edit tx, :fitted(slot), serial: serial, rotor_id: rotor_id)
   db.cancel_approval(edit tx, rotor_id)
 }
-
-pub fn as_serial(typed: Str) -> Text { tidy_serial(unicode.trim(typed)) }
 
 pub fn check_fit(db: State, member: Member, rotor_id: Str, slot: Slot, serial: Str) {
   rotor = db.rotor(member, rotor_id)

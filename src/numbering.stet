@@ -1,12 +1,10 @@
 // Setting, changing and clearing the part numbers of blades that are already registered.
 import calls { Edit }
-import unicode
 import server/backend { Tx }
-import ../share/measures { tidy_serial }
+import ../share/measures { read_serial }
 import ../share/parts { TypedPartNumber, describe_list, is_taken, tidy_part_number }
+import ./pasted_lists
 import ./state { Blade, Member, State }
-
-const max_blades = 1_000
 
 pub data Numbering { part_number: TypedPartNumber? }
 
@@ -44,17 +42,12 @@ export mutation update_list(
 fn serials_in(text: Str) -> List<Text> {
   var serials = Set<Text>()
   for line in text.lines() {
-    serial = tidy_serial(unicode.trim(line))
+    serial = read_serial(line)
     if not serial.is_empty() { serials.add(serial) }
-    if serials.size > max_blades {
-      fail calls.invalid("Paste up to 1,000 blades at a time.", field: "text")
-    }
+    pasted_lists.check_not_too_long(serials.size)
   }
 
-  if serials.is_empty() {
-    fail calls.invalid("Enter a line for each blade.", field: "text")
-  }
-
+  pasted_lists.check_not_empty(serials.size)
   serials.into_list()
 }
 

@@ -1,9 +1,9 @@
 // Reading a list of blades that's been pasted from a spreadsheet or a balance's log.
 import calls
 import unicode
-import ../share/measures { Grams, Spare, TypedSerial, Weight, tidy_serial }
+import ../share/measures { Grams, Spare, TypedSerial, Weight, read_serial }
+import ./pasted_lists
 
-const max_blades = 1_000
 const separators: List<u8> = ['\t', ';', ',']
 
 // Each line has a serial number and then a weight. A mistake fails with its line's number.
@@ -17,12 +17,12 @@ pub fn parse(text: Str) -> List<Spare> {
       fail mistake(index + 1, "{blade.serial} is in the list twice.")
     }
 
-    if blades.size == max_blades { fail refusal("Paste up to 1,000 blades at a time.") }
     seen.add(blade.serial)
     blades.push(blade)
+    pasted_lists.check_not_too_long(blades.size)
   }
 
-  if blades.is_empty() { fail refusal("Enter a line for each blade.") }
+  pasted_lists.check_not_empty(blades.size)
   blades
 }
 
@@ -45,16 +45,15 @@ fn parse_cells(cells: [Text], line_number: Int) -> Spare {
     fail mistake(line_number, "Write a serial number and a weight, as in FB-101 4512.30.")
   }
 
-  (typed_serial, typed_weight) = (cells[0], cells[1])
-  serial = TypedSerial.of(typed_serial) else fail mistake(
+  serial = TypedSerial.of(read_serial(cells[0])) else fail mistake(
     line_number,
     "A serial number has up to 32 letters, digits and - . / _ marks.",
   )
 
-  weight = read_weight(typed_weight)
+  weight = read_weight(cells[1])
     else fail mistake(line_number, "A weight is 0.01 to 100000 grams, with up to two decimals.")
 
-  Spare { serial: tidy_serial(serial), weight }
+  Spare { serial, weight }
 }
 
 // `Grams.read` would also take 4.500, which may mean 4500, and 4.51E+03, which a spreadsheet has
@@ -66,7 +65,5 @@ fn read_weight(text: Str) -> Weight? {
 }
 
 fn mistake(line_number: Int, message: Str) -> calls.CallError {
-  refusal("Line {line_number}: {message}")
+  pasted_lists.refusal("Line {line_number}: {message}")
 }
-
-fn refusal(message: Str) -> calls.CallError { calls.invalid(message, field: "text") }
