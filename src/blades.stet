@@ -8,6 +8,7 @@ import ../share/rotor_layout { Slot }
 import ./fitting
 import ./state { Blade, Event, Member, Note, State }
 import ./weigh_list
+import ./weigh_list { NewBlade }
 
 // A damaged blade counts as damaged even while it's in a slot.
 pub type Status = spare | fitted | damaged
@@ -99,7 +100,7 @@ export mutation register(
   add(
     edit db,
     edit tx,
-    [Spare { serial: tidy_serial(serial), weight }],
+    [NewBlade { serial: tidy_serial(serial), weight }],
     tidy_part_number(part_number),
     "serial",
   )
@@ -120,20 +121,20 @@ export mutation register_list(
 
 // A blade that was struck off while damaged comes back damaged. `field` is where the form shows a
 // refusal.
-fn add(edit db: State, edit tx: Tx, listed: [Spare], part_number: Text?, field: Str) {
+fn add(edit db: State, edit tx: Tx, listed: [NewBlade], part_number: Text?, field: Str) {
   member = state.permit(tx, :record)
-  damages = listed.map(spare => db.past_damage(member, spare.serial))
-  for at, spare in listed {
+  damages = listed.map(blade => db.past_damage(member, blade.serial))
+  for at, blade in listed {
     invariant db.keeps_blades_of(old db) and db.keeps_damage_of(old db)
     invariant db.records_blades_since(old db)
 
-    if db.has_blade(member, spare.serial) {
-      fail calls.invalid("{spare.serial} is already in the register.", field: field)
+    if db.has_blade(member, blade.serial) {
+      fail calls.invalid("{blade.serial} is already in the register.", field: field)
     }
 
     spec before = db
-    db.put_blade(spare.serial, Blade { weight: spare.weight, damage: damages[at], part_number })
-    db.record(edit tx, registration(spare.weight, part_number), serial: spare.serial)
+    db.put_blade(blade.serial, Blade { weight: blade.weight, damage: damages[at], part_number })
+    db.record(edit tx, registration(blade.weight, part_number), serial: blade.serial)
     proof state.records_add_up(old db, before, db)
   }
 }

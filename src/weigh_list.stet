@@ -1,14 +1,17 @@
 // Reading a list of blades that's been pasted from a spreadsheet or a balance's log.
 import calls
 import unicode
-import ../share/measures { Grams, Spare, TypedSerial, Weight, read_serial }
+import ../share/measures { Grams, TypedSerial, Weight, read_serial }
 import ./pasted_lists
 
 const separators: List<u8> = ['\t', ';', ',']
 
+// A blade that's being registered. It may not become a spare, since it can come back damaged.
+pub data NewBlade { serial: Text, weight: Weight }
+
 // Each line has a serial number and then a weight. A mistake fails with its line's number.
-pub fn parse(text: Str) -> List<Spare> {
-  var blades = List<Spare>(), seen = Set<Text>()
+pub fn parse(text: Str) -> List<NewBlade> {
+  var blades = List<NewBlade>(), seen = Set<Text>()
   for index, line in text.lines() {
     cells = cells_of(line)
     if cells.is_empty() or (blades.is_empty() and is_heading(cells)) { continue }
@@ -40,7 +43,7 @@ fn is_heading(cells: [Text]) -> Bool {
     and not cells.any(cell => cell.bytes.any(byte => byte.is_digit()))
 }
 
-fn parse_cells(cells: [Text], line_number: Int) -> Spare {
+fn parse_cells(cells: [Text], line_number: Int) -> NewBlade {
   if cells.size != 2 or cells[0].has(' ') {
     fail mistake(line_number, "Write a serial number and a weight, as in FB-101 4512.30.")
   }
@@ -53,7 +56,7 @@ fn parse_cells(cells: [Text], line_number: Int) -> Spare {
   weight = read_weight(cells[1])
     else fail mistake(line_number, "A weight is 0.01 to 100000 grams, with up to two decimals.")
 
-  Spare { serial, weight }
+  NewBlade { serial, weight }
 }
 
 // `Grams.read` would also take 4.500, which may mean 4500, and 4.51E+03, which a spreadsheet has

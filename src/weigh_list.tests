@@ -3,10 +3,10 @@ test "cells may be parted by tabs, commas, semicolons or spaces, under a heading
     "Serial number\tWeight (g)\r\nfb-1\t4512.3\r\n\r\nFB-2, 7\nFB-3;0.01\n  FB-4  100000\n"
   )
     == [
-      Spare { serial: "FB-1", weight: 4512.3 },
-      Spare { serial: "FB-2", weight: 7 },
-      Spare { serial: "FB-3", weight: 0.01 },
-      Spare { serial: "FB-4", weight: 100_000 },
+      NewBlade { serial: "FB-1", weight: 4512.3 },
+      NewBlade { serial: "FB-2", weight: 7 },
+      NewBlade { serial: "FB-3", weight: 0.01 },
+      NewBlade { serial: "FB-4", weight: 100_000 },
     ]
 }
 
@@ -22,8 +22,8 @@ test "a row with a blank cell isn't made into a blade from the halves of the oth
 }
 
 test "a line that's only a weight with a comma in it is read as two cells" {
-  expect parse("4,512.30") == [Spare { serial: "4", weight: 512.3 }]
-  expect parse("4512,30") == [Spare { serial: "4512", weight: 30 }]
+  expect parse("4,512.30") == [NewBlade { serial: "4", weight: 512.3 }]
+  expect parse("4512,30") == [NewBlade { serial: "4512", weight: 30 }]
 }
 
 test "a weight that a spreadsheet has grouped or rounded isn't taken at face value" {
@@ -31,7 +31,7 @@ test "a weight that a spreadsheet has grouped or rounded isn't taken at face val
 }
 
 test "a first line that might be a blade isn't taken for a heading" {
-  expect parse("SERIAL-1 5") == [Spare { serial: "SERIAL-1", weight: 5 }]
+  expect parse("SERIAL-1 5") == [NewBlade { serial: "SERIAL-1", weight: 5 }]
   expect parse("SERIAL-1 heavy\nA 1") fails e and e.message.starts_with("Line 1: ")
 }
 
@@ -43,7 +43,7 @@ test "a list has from 1 to 1,000 blades" {
 }
 
 test "any weight reads back as it's shown" (weight: Weight) {
-  expect parse("A {weight}") == [Spare { serial: "A", weight }]
+  expect parse("A {weight}") == [NewBlade { serial: "A", weight }]
 }
 
 type Kilos = Int where 1 <= it <= 99
@@ -78,7 +78,7 @@ test "a spreadsheet's row is read as the blade that it shows, or else refused" (
           continue
         }
 
-        expect blades == [Spare { serial, weight }]
+        expect blades == [NewBlade { serial, weight }]
       }
     }
   }
