@@ -5,8 +5,8 @@ import server/backend { Tx, User }
 import ../share/measures { Spare, TypedSerial, Weight, read_serial, tidy_serial }
 import ../share/parts { TypedPartNumber, tidy_part_number }
 import ../share/rotor_layout { Slot }
-import ./fitting
 import ./state { Blade, Event, Member, Note, State }
+import ./suitability
 import ./weigh_list
 import ./weigh_list { NewBlade }
 
@@ -60,11 +60,7 @@ export query why_unsuitable(
   slot: Slot,
   typed: Text,
 ) -> Text? {
-  member = state.member(user)
-  serial = read_serial(typed)
-  if not db.has_blade(member, serial) { return none }
-  fitting.check_fit(db, member, rotor_id, slot, serial) catch refusal { return refusal.message }
-  none
+  suitability.why_not_fitted(db, state.member(user), rotor_id, slot, read_serial(typed))
 }
 
 pub fn show(db: State, member: Member, serial: Str) -> ShownBlade {

@@ -10,6 +10,7 @@ import ./roles
 import ./rotors
 import ./rotors { Revision }
 import ./state { Blade, Fitting, Member, Rotor, State }
+import ./suitability
 
 // Putting a spare in a slot, in place of the blade that's there, if any.
 pub data Move { slot: Slot, outgoing: Text?, incoming: Spare }
@@ -35,7 +36,7 @@ export mutation fit(
   member = state.permit(tx, :fit)
   named = read_serial(typed)
   if named != serial and db.has_blade(member, named) {
-    check_fit(db, member, rotor_id, slot, named)
+    suitability.check_fit(db, member, rotor_id, slot, named)
     fail calls.invalid("You typed {named}, but {serial} was picked. Choose the spare again.")
   }
 
@@ -163,24 +164,10 @@ fn put_in(edit db: State, edit tx: Tx, rotor_id: Str, slot: Slot, serial: Str) {
       and db.changes_only_slot(old db, rotor_id, slot, serial)
   }
 
-  check_fit(db, state.permit(tx, :fit), rotor_id, slot, serial)
+  suitability.check_fit(db, state.permit(tx, :fit), rotor_id, slot, serial)
   db.put_fitting(rotor_id, slot, Fitting { serial, fitted_by: tx.user_id, fitted_at: tx.now })
   db.record(edit tx, :fitted(slot), serial: serial, rotor_id: rotor_id)
   db.cancel_approval(edit tx, rotor_id)
-}
-
-pub fn check_fit(db: State, member: Member, rotor_id: Str, slot: Slot, serial: Str) {
-  rotor = db.rotor(member, rotor_id)
-  check_has_slot(rotor, slot)
-  if db.fitting(member, rotor_id, slot) is some(other) {
-    fail calls.invalid("Slot {slot} already holds {other.serial}.")
-  }
-
-  blade = spare_blade(db, member, serial)
-  check_is_taken(rotor, serial, blade.part_number)
-  if db.fitting(member, rotor_id, opposite(slot, rotor.slot_count)) is some(across) {
-    check_match(rotor, serial, blade.weight, across.serial, db.blade(member, across.serial).weight)
-  }
 }
 
 // Does nothing if the slot is empty.
@@ -220,8 +207,8 @@ fn check_swap(db: State, member: Member, seen: Seen<Swap>) {
 
   Swap { rotor_id, slot, serial, other_slot, other_serial } = seen.value
   rotor = db.rotor(member, rotor_id)
-  check_has_slot(rotor, slot)
-  check_has_slot(rotor, other_slot)
+  suitability.check_has_slot(rotor, slot)
+  suitability.check_has_slot(rotor, other_slot)
   if slot == other_slot {
     fail calls.invalid("Slot {slot} can't be swapped with itself.")
   }
@@ -242,7 +229,7 @@ fn check_swap(db: State, member: Member, seen: Seen<Swap>) {
 // A blade that's swapped has to suit its new slot, just as a spare would.
 fn check_move(db: State, member: Member, rotor_id: Str, serial: Str, was: Slot, now: Slot) {
   (rotor, blade) = (db.rotor(member, rotor_id), db.blade(member, serial))
-  check_is_taken(rotor, serial, blade.part_number)
+  suitability.check_is_taken(rotor, serial, blade.part_number)
 
   // If it's going straight across, it will face the blade that it changes places with.
   facing = opposite(now, rotor.slot_count)
@@ -253,38 +240,6 @@ fn check_move(db: State, member: Member, rotor_id: Str, serial: Str, was: Slot, 
 
   reason = why_not_moved(serial, blade.weight, blade.is_damaged(), now, across, rotor.tolerance)
   if reason is some(message) { fail calls.invalid(message) }
-}
-
-fn spare_blade(db: State, member: Member, serial: Str) -> Blade {
-  blade = db.blade(member, serial)
-  if blade.is_damaged() {
-    fail calls.invalid("{serial} is damaged, so it can't be fitted.")
-  }
-
-  if db.place_of(member, serial) is some((rotor_id, slot)) {
-    fail calls.invalid("{serial} is already in slot {slot} of {db.rotor(member, rotor_id).name}.")
-  }
-
-  blade
-}
-
-fn check_has_slot(rotor: Rotor, slot: Slot) {
-  if slot > rotor.slot_count { fail calls.invalid("{rotor.name} has no slot {slot}.") }
-}
-
-fn check_is_taken(rotor: Rotor, serial: Str, part_number: Text?) {
-  if is_taken(part_number, rotor.takes) { return }
-  fail calls.invalid(
-    "{describe_blade(serial, part_number)}, and {rotor.name} takes {describe_list(rotor.takes)}."
-  )
-}
-
-fn check_match(rotor: Rotor, serial: Str, weight: Weight, other_serial: Str, other_weight: Weight) {
-  if are_matched(weight, other_weight, rotor.tolerance) { return }
-  gap = difference(weight, other_weight)
-  fail calls.invalid(
-    "{serial} differs from {other_serial}, in the opposite slot, by {gap} g. The tolerance is {rotor.tolerance} g."
-  )
 }
 
 // ## What the claims mean
