@@ -5,9 +5,8 @@ import calls { Seen }
 import server/backend { Tx, User }
 import ../share/measures { Grams, Spare, Tolerance, Weight, are_matched, difference }
 import ../share/rotor_layout { Layout, Slot, opposite }
-import ./fitting
-import ./fitting { Move }
 import ./matching
+import ./moves { Move, are_made, are_spares, make_moves }
 import ./rotors
 import ./state { Member, Rotor, State }
 
@@ -30,9 +29,7 @@ export query advice(user: User, db: State, rotor_id: Text, slot: Slot) -> Advice
 // This works the offer out again, so a pair isn't fitted if a single spare has turned up since.
 export mutation accept(edit db: State, edit tx: Tx, seen: Seen<Offer>) {
   spec offered = seen.value
-  claim if succeeds {
-    fitting.are_made(old db, db, offered.rotor_id, offered.moves)
-  }
+  claim if succeeds { are_made(old db, db, offered.rotor_id, offered.moves) }
 
   claim if succeeds {
     is_right_offer(old db, offered.rotor_id, offered.slot, offered)
@@ -43,12 +40,12 @@ export mutation accept(edit db: State, edit tx: Tx, seen: Seen<Offer>) {
     else fail calls.invalid("That offer no longer stands, since the slot or the stock has changed.")
 
   seen.check_unchanged(offer, message: "The offer has changed since you saw it. Check the new one.")
-  fitting.make_moves(edit db, edit tx, offer.rotor_id, offer.moves)
+  make_moves(edit db, edit tx, offer.rotor_id, offer.moves)
 }
 
 fn advice_for(db: State, member: Member, rotor_id: Str, slot: Slot) -> Advice {
   claim if succeeds and result.offer is some(offer) {
-    offer.rotor_id == rotor_id and offer.slot == slot and fitting.are_spares(db, offer.moves)
+    offer.rotor_id == rotor_id and offer.slot == slot and are_spares(db, offer.moves)
   }
 
   claim if succeeds { is_right_offer(db, rotor_id, slot, result.offer) }

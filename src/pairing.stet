@@ -5,10 +5,10 @@ part plan_rules
 import ../share/balance { Imbalance }
 import ../share/measures { Grams, Spare, Tolerance, Weight, are_matched, difference }
 import ../share/rotor_layout { Layout, Slot }
-import ./fitting { Move }
 import ./fullest
 import ./fullest { Fullness }
 import ./matching
+import ./moves { Move }
 import ./offers
 
 data Pair { lighter: Spare, heavier: Spare }

@@ -10,8 +10,8 @@ import ./approvals
 import ./blades { ShownBlade }
 import ./damage
 import ./fitting
-import ./fitting { Move }
 import ./history
+import ./moves { Move }
 import ./numbering
 import ./offers
 import ./offers { Advice, Offer }

@@ -1,6 +1,6 @@
 // The blades that an offer or a plan would fit.
 import ../../share/rotor_layout { Fitted, Layout }
-import ../../src/fitting { Move }
+import ../../src/moves { Move }
 import ./blade_parts { BladeLink, PartNumber }
 
 pub view MoveList(layout: Layout, moves: [Move]) {
