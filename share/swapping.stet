@@ -4,7 +4,7 @@ import ./measures { Tolerance, Weight, are_matched, difference }
 import ./rotor_layout { Slot }
 
 // `across` is the serial number and weight of the blade that it would face in its new slot.
-pub fn why_not_moved(
+pub fn why_not_swapped(
   serial: Str,
   weight: Weight,
   is_damaged: Bool,

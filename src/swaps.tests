@@ -1,4 +1,3 @@
-// Swapping two slots of a rotor.
 import calls { ExportCall, Seen }
 import tasks
 import test_tabs { BrowserTab, css }
@@ -41,7 +40,7 @@ fn swapping(shop: Workshop, slot: Slot, other_slot: Slot) -> ExportCall<()> {
   }))
 }
 
-fn swap(shop: Workshop, slot: Slot, other_slot: Slot) {
+fn make_swap(shop: Workshop, slot: Slot, other_slot: Slot) {
   shop.tess.send(swapping(shop, slot, other_slot))
 }
 
@@ -61,7 +60,7 @@ test "two blades change places, and are then fitted by whoever swapped them, at 
     shop = even_rig()
     (before, events) = (shop.rotor().layout.fitted(), shop.events(:rotor(shop.rotor_id)))
     wait(2h)
-    swap(shop, 2, 3)
+    make_swap(shop, 2, 3)
     expect shop.slots() == "A C B D"
     expect shop.events(:rotor(shop.rotor_id)) == [:moved(3, 2), :moved(2, 3)] + events
     after = shop.rotor().layout.fitted()
@@ -75,8 +74,8 @@ test "two blades change places, and are then fitted by whoever swapped them, at 
 test "swapping back restores the layout, and is recorded too" {
   play(() => {
     shop = even_rig()
-    swap(shop, 1, 2)
-    swap(shop, 1, 2)
+    make_swap(shop, 1, 2)
+    make_swap(shop, 1, 2)
     expect shop.slots() == "A B C D"
     expect shop.events(:blade("A")) == [:moved(2, 1), :moved(1, 2), :fitted(1), :registered(100.6)]
     expect shop.events(:blade("B")) == [:moved(1, 2), :moved(2, 1), :fitted(2), :registered(100.4)]
@@ -125,7 +124,7 @@ test "a blade moves to an empty slot, even the one opposite, with one entry" {
     shop = empty_rig()
     shop.fit(1, "A")
     (slot, slots) = each((2, "- A - -"), (3, "- - A -"))
-    swap(shop, 1, slot)
+    make_swap(shop, 1, slot)
     expect shop.slots() == slots
     expect shop.events(:rotor(shop.rotor_id)) == [:moved(1, slot), :fitted(1), :set_up(4, 1)]
   })
@@ -141,7 +140,7 @@ test "either blade may end up a tolerance from its new opposite, but not a hundr
       == "In slot 2, A would be opposite OVER, and they differ by 1.01 g. The tolerance is 1.00 g."
     shop.remove(4, "OVER")
     shop.fit(4, "EDGE")
-    swap(shop, slot, other_slot)
+    make_swap(shop, slot, other_slot)
     expect shop.slots() == "B A C EDGE"
   })
 }
@@ -161,7 +160,7 @@ test "a damaged blade can't be swapped, though the others can, even to face it" 
     call = each(swapping(shop, 1, 2), swapping(shop, 2, 1))
     shop.damage("A")
     expect refusal(shop, call) == "A is damaged, so it can't be moved to another slot."
-    swap(shop, 2, 3)
+    make_swap(shop, 2, 3)
     expect shop.slots() == "A C B D"
   })
 }
@@ -172,10 +171,10 @@ test "a swap cancels the approval for good, but one that's refused keeps it" {
     shop.approve()
     _ = refusal(shop, swapping(shop, 1, 2))
     expect shop.rotor().stage == :approved
-    swap(shop, 1, 3)
+    make_swap(shop, 1, 3)
     expect shop.events(:rotor(shop.rotor_id))[..4]
       == [:approval_cancelled, :moved(3, 1), :moved(1, 3), :approved]
-    swap(shop, 1, 3)
+    make_swap(shop, 1, 3)
     expect shop.slots() == "A B C D" and shop.rotor().stage == :ready
   })
 }
@@ -309,7 +308,7 @@ test "the dialog stays with its blade, and never swaps one that has taken its pl
   play(() => {
     shop = even_rig()
     tab = open_swap(shop, 1)
-    swap(shop, 1, 2)
+    make_swap(shop, 1, 2)
     wait(15s)
     expect tab.is_visible("A has left slot 1.") and imbalances(tab).is_empty()
     for _ in 0..2 { tab.click("Swap") }
@@ -496,7 +495,7 @@ test "the dialog objects to a swap just if the server then refuses it, and in th
     (reason, has_forecast) = (objection(tab), tab.is_visible("After the swap"))
     if reason.is_empty() {
       expect has_forecast == shop.rotor().layout.empty_slots().is_empty()
-      expect swap(shop, slot, other_slot) succeeds
+      expect make_swap(shop, slot, other_slot) succeeds
     } else {
       expect not has_forecast and refusal(shop, swapping(shop, slot, other_slot)) == reason
     }

@@ -4,7 +4,7 @@ import widgets/dialog
 import widgets/toasts
 import ../../share/balance { Imbalance }
 import ../../share/rotor_layout { Fitted, Layout, Slot }
-import ../../share/swapping { why_not_moved }
+import ../../share/swapping { why_not_swapped }
 import ../../src/fitting { Swap }
 import ../../src/rotors { ShownRotor }
 import ./layout { FormButtons }
@@ -86,7 +86,7 @@ view Figure(label: Str, layout: Layout) {
 fn objection_at(swapped: Layout, slot: Slot) -> Text? {
   blade = try swapped.blade_in(slot)
   across = swapped.blade_in(swapped.opposite(slot)).map(it => (copy it.serial, it.weight))
-  why_not_moved(blade.serial, blade.weight, blade.is_damaged(), slot, across, swapped.tolerance)
+  why_not_swapped(blade.serial, blade.weight, blade.is_damaged(), slot, across, swapped.tolerance)
 }
 
 fn contents(fitted: Fitted?) -> Text {
