@@ -2,7 +2,7 @@
 import calls { Edit, Seen }
 import fields
 import server/backend { Tx, User }
-import ../share/measures { Spare, TypedSerial, Weight, read_serial, tidy_serial }
+import ../share/measures { Spare, TypedSerial, Weight, tidy_serial }
 import ../share/parts { TypedPartNumber, tidy_part_number }
 import ../share/rotor_layout { Slot }
 import ./state { Blade, Event, Member, Note, State }
@@ -60,7 +60,7 @@ export query why_unsuitable(
   slot: Slot,
   typed: Text,
 ) -> Text? {
-  suitability.why_not_fitted(db, state.member(user), rotor_id, slot, read_serial(typed))
+  suitability.why_not_fitted(db, state.member(user), rotor_id, slot, typed)
 }
 
 pub fn show(db: State, member: Member, serial: Str) -> ShownBlade {

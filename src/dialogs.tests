@@ -1,5 +1,5 @@
 // Screens follow other people's work, so the data behind a dialog can change while it's open.
-import calls { Edit, Seen }
+import calls { Seen }
 import test_tabs { BrowserTab, css }
 import server/scenarios { wait }
 import ./approvals

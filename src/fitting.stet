@@ -4,14 +4,14 @@ part swaps
 
 import calls { Seen }
 import server/backend { Tx }
-import ../share/measures { Spare, Weight, are_matched, difference, read_serial }
-import ../share/parts { describe_blade, describe_list, is_taken }
+import ../share/measures { Spare, Weight, are_matched, read_serial }
+import ../share/parts { is_taken }
 import ../share/rotor_layout { Slot, opposite }
 import ../share/swapping { why_not_swapped }
 import ./roles
 import ./rotors
 import ./rotors { Revision }
-import ./state { Blade, Fitting, Member, Rotor, State }
+import ./state { Fitting, Member, Rotor, State }
 import ./suitability
 
 // `typed` is the text that the page took to mean `serial`. It may be the whole serial number of
@@ -29,13 +29,7 @@ export mutation fit(
     serial == read_serial(typed)
   }
 
-  member = state.permit(tx, :fit)
-  named = read_serial(typed)
-  if named != serial and db.has_blade(member, named) {
-    suitability.check_fit(db, member, rotor_id, slot, named)
-    fail calls.invalid("You typed {named}, but {serial} was picked. Choose the spare again.")
-  }
-
+  suitability.check_is_as_typed(db, state.permit(tx, :fit), rotor_id, slot, serial, typed)
   put_in(edit db, edit tx, rotor_id, slot, serial)
 }
 

@@ -1,7 +1,7 @@
 // The reasons why a blade can't be fitted in a slot. A fitting is refused with these, and "Choose a
 // spare" gives them beforehand.
 import calls
-import ../share/measures { Weight, are_matched, difference }
+import ../share/measures { Weight, are_matched, difference, read_serial }
 import ../share/parts { describe_blade, describe_list, is_taken }
 import ../share/rotor_layout { Slot, opposite }
 import ./state { Blade, Member, Rotor, State }
@@ -21,11 +21,27 @@ pub fn check_fit(db: State, member: Member, rotor_id: Str, slot: Slot, serial: S
   }
 }
 
-// The words that `check_fit` would refuse it with. This is none if it's not a registered blade.
-pub fn why_not_fitted(db: State, member: Member, rotor_id: Str, slot: Slot, serial: Str) -> Text? {
-  if not db.has_blade(member, serial) { return none }
-  check_fit(db, member, rotor_id, slot, serial) catch refusal { return refusal.message }
+// If `typed` names a registered blade, these are the words that `check_fit` would refuse it with.
+pub fn why_not_fitted(db: State, member: Member, rotor_id: Str, slot: Slot, typed: Str) -> Text? {
+  named = read_serial(typed)
+  if not db.has_blade(member, named) { return none }
+  check_fit(db, member, rotor_id, slot, named) catch refusal { return refusal.message }
   none
+}
+
+// Refuses `picked` if `typed` names another registered blade. Any reason against that one is given.
+pub fn check_is_as_typed(
+  db: State,
+  member: Member,
+  rotor_id: Str,
+  slot: Slot,
+  picked: Str,
+  typed: Str,
+) {
+  named = read_serial(typed)
+  if named == picked or not db.has_blade(member, named) { return }
+  check_fit(db, member, rotor_id, slot, named)
+  fail calls.invalid("You typed {named}, but {picked} was picked. Choose the spare again.")
 }
 
 fn spare_blade(db: State, member: Member, serial: Str) -> Blade {

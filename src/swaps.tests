@@ -5,8 +5,6 @@ import server/scenarios { kill, start, wait }
 import ../share/measures { Grams }
 import ../share/rotor_layout { Slot }
 import ./account { signed_in }
-import ./fitting
-import ./fitting { Swap }
 import ./history { sentences }
 import ./main { play }
 import ./people { technician }
