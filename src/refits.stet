@@ -79,19 +79,9 @@ pub spec fn State.records_swap(self, earlier: State, rotor_id: Str, a: Slot, b: 
     }
   }
 
-  says_so and @adds_one_entry_about(earlier, from_a) and @adds_one_entry_about(earlier, from_b)
-}
-
-// An empty slot counts.
-spec fn State.adds_one_entry_about(self, earlier: State, held: Text?) -> Bool {
-  serial = held else return true
-  @adds_entry_about_blade(earlier, serial) and every id: Text {
-    every other: Text {
-      if earlier.history.row(id) is none and earlier.history.row(other) is none {
-        id == other or @history.row(id)?.serial != serial or @history.row(other)?.serial != serial
-      }
-    }
-  }
+  says_so
+    and @adds_one_entry_about_blade(earlier, from_a)
+    and @adds_one_entry_about_blade(earlier, from_b)
 }
 
 // At most, this rotor has lost its approval.
@@ -155,27 +145,7 @@ proof fn is_counted_once(db: State, serial: Text, place: Place) {
   if places.size > 1 { prove places[0] == place and places[1] == place }
 }
 
-spec fn State.adds_to_history_of(self, earlier: State, tx: Tx) -> Bool {
-  @history.has_same_origin(earlier.history) and every id: Text {
-    @history.row(id) == earlier.history.row(id)
-      or (earlier.history.row(id) is none
-        and @history.row(id)?.author_id == tx.user_id
-        and @history.row(id)?.at == tx.now)
-  }
-}
-
 spec fn State.records_refit_of(self, earlier: State, rotor_id: Str) -> Bool {
-  @adds_entry_about(earlier, rotor_id)
+  @adds_entry_about_rotor(earlier, rotor_id)
     or (identical(@rotors, earlier.rotors) and identical(@fittings, earlier.fittings))
-}
-
-spec fn State.adds_entry_about(self, earlier: State, rotor_id: Str) -> Bool {
-  any id: Text {
-    earlier.history.row(id) is none and @history.row(id)?.rotor?.id == rotor_id
-  }
-}
-
-// Whether they're made by the same person, in the same role, at the same time.
-pub spec fn is_same_change(a: Tx, b: Tx) -> Bool {
-  a.user_id == b.user_id and a.role == b.role and a.now == b.now
 }

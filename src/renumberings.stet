@@ -51,7 +51,7 @@ spec fn State.suits_rotors_since(self, earlier: State) -> Bool {
       @rotors.row(place.0) is some(rotor)
         and rotor.approval is none
         and is_taken(@blades.row(fitting.serial)?.part_number, rotor.takes)
-        and @adds_entry_about(earlier, place.0)
+        and @adds_entry_about_rotor(earlier, place.0)
     }
   }
 }

@@ -189,11 +189,6 @@ pub State is saved_state.Stored {
   }
 }
 
-// Whether these are its first reports, in this order.
-fn Blade.has_reports(self, notes: [Note]) -> Bool {
-  notes.size <= @damage.size and @damage[..notes.size] == notes
-}
-
 fn has_same_set_up(old_rotor: Rotor?, rotor: Rotor?) -> Bool {
   old_rotor?.name == rotor?.name
     and old_rotor?.slot_count == rotor?.slot_count

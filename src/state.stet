@@ -1,6 +1,9 @@
 // What the server saves. Rows are held in memory, and each change is synced to a log on disk before
 // the reply is sent.
 part access
+part damage_rules
+part history_rules
+part layout_facts
 part layout_rules
 part refits
 part renumberings
@@ -195,7 +198,7 @@ pub fn State.record(
 ) {
   claim @adds_to_history_of(old self, old tx)
   claim identical(self, State { ..old self, history: @history })
-  claim if rotor_id is some(id) { @adds_entry_about(old self, id) }
+  claim if rotor_id is some(id) { @adds_entry_about_rotor(old self, id) }
   claim if serial is some(it) { @adds_entry_about_blade(old self, it) }
 
   // That makes a new revision. To a proof, an index stops counting at 2^50 rows.
