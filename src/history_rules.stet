@@ -4,20 +4,11 @@ part of state
 // An engineer approves a revision, which is the number of entries about the rotor. So a change
 // that added none could be approved unseen.
 fn records_changes(before: State, after: State) -> Bool {
-  for_slots = after.fittings.all_changes(before.fittings, (place, _, _) => {
-    after.has_new_rotor_entry(before, place.0)
-  })
-
-  for_blades = after.blades.all_changes(before.blades, (serial, old_blade, _) => {
-    if old_blade is none { return true }
-    (place, _) = after.fittings.find(it => it.serial, serial) else return true
-    after.has_new_rotor_entry(before, place.0)
-  })
-
+  for_slots = all_touched_slots(before, after, place => after.has_new_rotor_entry(before, place.0))
   for_rotors =
     after.rotors.all_changes(before.rotors, (id, _, _) => after.has_new_rotor_entry(before, id))
 
-  for_slots and for_blades and for_rotors
+  for_slots and for_rotors
 }
 
 fn State.has_new_rotor_entry(self, earlier: State, rotor_id: Str) -> Bool {

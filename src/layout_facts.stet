@@ -33,17 +33,15 @@ fn State.are_all_matched(self, rotor_id: Str, rotor: Rotor) -> Bool {
   true
 }
 
-// An empty slot counts.
-fn State.is_taken_at(self, rotor_id: Str, slot: Int, takes: [Text]) -> Bool {
-  blade = @blade_at(rotor_id, slot) else return true
-  is_taken(blade.part_number, takes)
+fn State.has_wrong_blade_in(self, rotor_id: Str, slot: Int, takes: [Text]) -> Bool {
+  @blade_at(rotor_id, slot) is some(blade) and not is_taken(blade.part_number, takes)
 }
 
 fn State.are_all_taken(self, rotor_id: Str, rotor: Rotor) -> Bool {
   claim result == @holds_only(rotor_id, rotor.slot_count, rotor.takes)
 
   for slot in 1..=rotor.slot_count {
-    if not @is_taken_at(rotor_id, slot, rotor.takes) { return false }
+    if @has_wrong_blade_in(rotor_id, slot, rotor.takes) { return false }
   }
 
   true
@@ -123,7 +121,7 @@ spec fn State.has_right_blades(self) -> Bool {
 pub proof fn starts_with_right_blades() { claim State {}.has_right_blades() }
 
 pub spec fn State.holds_only(self, rotor_id: Str, slot_count: SlotCount, takes: [Text]) -> Bool {
-  every slot in 1..=slot_count { @is_taken_at(rotor_id, slot, takes) }
+  every slot in 1..=slot_count { not @has_wrong_blade_in(rotor_id, slot, takes) }
 }
 
 pub spec fn State.keeps_blades_of(self, other: State) -> Bool {

@@ -4,20 +4,12 @@ part of state
 // An approval covers which blade is in each slot, the state of each blade, the tolerance, and the
 // part numbers that the rotor takes.
 fn cancels_approvals(before: State, after: State) -> Bool {
-  for_slots =
-    after.fittings.all_changes(before.fittings, (place, _, _) => { not after.is_approved(place.0) })
-
-  for_blades = after.blades.all_changes(before.blades, (serial, old_blade, _) => {
-    if old_blade is none { return true }  // A blade that's only now being registered is in no slot.
-    (place, _) = after.fittings.find(it => it.serial, serial) else return true
-    not after.is_approved(place.0)
-  })
-
+  for_slots = all_touched_slots(before, after, place => not after.is_approved(place.0))
   for_limits = after.rotors.all_changes(before.rotors, (id, old_rotor, rotor) => {
     has_same_limits(old_rotor, rotor) or not after.is_approved(id)
   })
 
-  for_slots and for_blades and for_limits
+  for_slots and for_limits
 }
 
 fn has_same_limits(old_rotor: Rotor?, rotor: Rotor?) -> Bool {
@@ -81,16 +73,9 @@ fn keeps_pairs_matched(before: State, after: State) -> Bool {
 
 // A rotor can be left with the wrong blade by a new fitting, a new part number or a new list.
 fn keeps_blades_taken(before: State, after: State) -> Bool {
-  for_slots = after.fittings.all_changes(before.fittings, (place, _, _) => {
+  for_slots = all_touched_slots(before, after, counts: is_renumbered, place => {
     rotor = after.rotors.get(place.0) else return true
-    after.is_taken_at(place.0, place.1, rotor.takes)
-  })
-
-  for_blades = after.blades.all_changes(before.blades, (serial, old_blade, blade) => {
-    if old_blade is none or old_blade?.part_number == blade?.part_number { return true }
-    (place, _) = after.fittings.find(it => it.serial, serial) else return true
-    rotor = after.rotors.get(place.0) else return true
-    after.is_taken_at(place.0, place.1, rotor.takes)
+    not after.has_wrong_blade_in(place.0, place.1, rotor.takes)
   })
 
   for_lists = after.rotors.all_changes(before.rotors, (id, old_rotor, new_rotor) => {
@@ -99,5 +84,29 @@ fn keeps_blades_taken(before: State, after: State) -> Bool {
     rotor.takes == previous.takes or after.are_all_taken(id, rotor)
   })
 
-  for_slots and for_blades and for_lists
+  for_slots and for_lists
 }
+
+fn is_renumbered(was: Blade, now: Blade?) -> Bool { was.part_number != now?.part_number }
+
+// Tests each slot that has been filled, emptied or refitted, or whose blade has had an edit that
+// `counts`.
+fn all_touched_slots(
+  before: State,
+  after: State,
+  counts: fn(Blade, Blade?) -> Bool = is_any_edit,
+  is_fine: fn(Place) -> Bool,
+) -> Bool {
+  for_fittings = after.fittings.all_changes(before.fittings, (place, _, _) => is_fine(place))
+  for_blades = after.blades.all_changes(before.blades, (serial, old_blade, blade) => {
+    // A blade that's only now being registered is in no slot.
+    previous = old_blade else return true
+    if not counts(previous, blade) { return true }
+    (place, _) = after.fittings.find(it => it.serial, serial) else return true
+    is_fine(place)
+  })
+
+  for_fittings and for_blades
+}
+
+fn is_any_edit(_was: Blade, _now: Blade?) -> Bool { true }
