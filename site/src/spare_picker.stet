@@ -8,6 +8,7 @@ import ../../share/rotor_layout { Slot }
 import ../../src/blades
 import ../../src/fitting
 import ../../src/rotors { ShownRotor }
+import ./spare_search { SpareSearch }
 
 const max_options = 50
 
@@ -15,18 +16,16 @@ pub view SparePicker(rotor: ShownRotor, slot: Slot) {
   live spares = Server.blades.spares(rotor.id)
   live across = rotor.layout.blade_in(rotor.layout.opposite(slot))?.weight
 
-  // A pick empties `search`. Enter can pick before the server has answered, so `typed` stays and
-  // goes with the fitting, unless they picked with the arrows or the pointer.
-  var search = ""
-  var typed = ""
-  var is_choosing = false
+  var search = SpareSearch()
+  live words = @search.words
+  live typed = @search.typed
   live answer = Server.blades.why_unsuitable(rotor.id, slot, @typed)
   live reason: Text? = @answer else none
 
   // The list would cover the reason.
-  live is_list_hidden = @reason is not none and not @search.is_empty()
+  live is_list_hidden = @reason is not none and not @words.is_empty()
   live options = @spares.map(all => {
-    if @is_list_hidden { [] } else { options_for(all, @search, @across, rotor) }
+    if @is_list_hidden { [] } else { options_for(all, @words, @across, rotor) }
   })
 
   action fit(serial: Text) {
@@ -40,11 +39,9 @@ pub view SparePicker(rotor: ShownRotor, slot: Slot) {
     <div role="status">
       if @reason is some(shown) { <p class="alert warning">{shown}</p> }
     </div>
-    // These hear the field's typing, and a press on its list but not on the field itself.
-    <div
-      on.input={(@typed, @is_choosing) = (copy @search, false)}
-      on.pointerdown={@is_choosing = true}
-    >
+    // The handlers only report gestures. The field keeps its own presses from this div, which then
+    // hears just those on the list.
+    <div on.input={@search.hear(:typing)} on.pointerdown={@search.hear(:browsing)}>
       <combobox.SearchableSelect
         aria-label="Choose a spare"
         name="serial"
@@ -54,11 +51,8 @@ pub view SparePicker(rotor: ShownRotor, slot: Slot) {
         no_options={if @is_list_hidden { "" } else { nothing_found(@across, rotor.layout.takes) }}
         required
         on.pointerdown={event.stop_propagation()}
-        on.keydown={if event.key is "ArrowDown" | "ArrowUp" { @is_choosing = true }}
-        on.search={
-          @search = value
-          if @is_choosing and value.is_empty() { @typed = "" }
-        }
+        on.keydown={if event.key is "ArrowDown" | "ArrowUp" { @search.hear(:browsing) }}
+        on.search={@search.hear(:search(value))}
       />
     </div>
     <button>"Fit"</button>
@@ -74,18 +68,18 @@ fn nothing_found(across: Weight?, takes: [Text]) -> Text {
 // comes before any other, so that Enter never picks FB-12 for FB-1.
 fn options_for(
   spares: [Spare],
-  typed: Str,
+  words: Str,
   across: Weight?,
   rotor: ShownRotor,
 ) -> List<combobox.Option> {
   var fitting_spares = spares.filter(spare => {
-    text_search.contains(spare.serial, typed.trim())
+    text_search.contains(spare.serial, words.trim())
       and (across is not some(weight) or are_matched(spare.weight, weight, rotor.layout.tolerance))
   })
 
   fitting_spares.sort_by(
     spare => (
-      not text_search.equals_no_case(spare.serial, typed.trim()),
+      not text_search.equals_no_case(spare.serial, words.trim()),
       difference(spare.weight, across else spare.weight),
     )
   )
