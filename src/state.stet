@@ -82,6 +82,10 @@ pub FittingIndexes is store.Indexes<Place, Fitting> {
   fn add_keys(edit self, _place: Place, fitting: Fitting) { @serial.add_unique(fitting.serial) }
 }
 
+// These are saved in the history, which is never rewritten. `registered` and `set_up` were being
+// saved before there were part numbers, so they kept their shape, and are still used for a blade
+// with none and a rotor with no list. `registered_as` and `set_up_for` are for the others. Don't
+// merge either pair, since the entries that are already saved have to go on opening.
 pub type Event =
   | registered(Weight)
   | registered_as(weight: Weight, part_number: Text)

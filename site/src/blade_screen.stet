@@ -13,7 +13,7 @@ import ./blade_parts {
 }
 import ./history_screen { HistoryList }
 import ./layout { Field, FormButtons, Shell }
-import ./numbering_dialogs { PartNumberDialog }
+import ./numbering_dialogs { RenumberBladeDialog }
 
 view BladeScreen(name: Text) at "/blades/{name}" in Shell {
   live me = await Server.account.me()
@@ -64,7 +64,7 @@ view BladeScreen(name: Text) at "/blades/{name}" in Shell {
     <DamageDialog serial={@blade.serial} on.close={@is_reporting = false}/>
   }
   if @is_renumbering {
-    <PartNumberDialog blade={@blade} on.close={@is_renumbering = false}/>
+    <RenumberBladeDialog blade={@blade} on.close={@is_renumbering = false}/>
   }
   if @is_reweighing {
     <ReweighDialog blade={@blade} on.close={@is_reweighing = false}/>

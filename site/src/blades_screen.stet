@@ -5,7 +5,7 @@ import ../../src/account
 import ../../src/blades { ShownBlade, Status }
 import ./blade_parts { BladeBadge, BladeLink, DamageReports, PositionLink, status_label }
 import ./layout { Shell }
-import ./numbering_dialogs { PartNumbersDialog }
+import ./numbering_dialogs { RenumberListDialog }
 import ./register_dialog { RegisterDialog }
 
 // The table's search, filter and order are in the address, so Back returns to the same rows.
@@ -59,7 +59,7 @@ view BladesScreen(
     on.query={(@search, @filter, @sort, @page, @page_size) = value.parts()}
   />
   if @is_adding { <RegisterDialog on.close={@is_adding = false}/> }
-  if @is_renumbering { <PartNumbersDialog on.close={@is_renumbering = false}/> }
+  if @is_renumbering { <RenumberListDialog on.close={@is_renumbering = false}/> }
 }
 
 // The table can't search or filter for a blank, so its rows have this in place of one. A real part

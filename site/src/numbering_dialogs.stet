@@ -6,7 +6,7 @@ import ../../src/blades { ShownBlade }
 import ../../src/numbering { Numbering }
 import ./layout { Field, FormButtons }
 
-pub view PartNumberDialog(blade: ShownBlade, on.close) {
+pub view RenumberBladeDialog(blade: ShownBlade, on.close) {
   var draft = Draft.of(Numbering { part_number: blade.part_number })
 
   <dialog.Dialog aria-label="New part number" on.close={on.close()}>
@@ -31,7 +31,7 @@ pub view PartNumberDialog(blade: ShownBlade, on.close) {
 }
 
 // The button says when it would clear them, so that a forgotten field isn't taken for that.
-pub view PartNumbersDialog(on.close) {
+pub view RenumberListDialog(on.close) {
   var part_number = ""
 
   <dialog.Dialog aria-label="New part numbers" on.close={on.close()}>
