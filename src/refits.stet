@@ -1,5 +1,5 @@
-// What fitting and removing blades does to the saved rows. fitting.stet claims this of its loops,
-// so that the rules are proved from one summary instead of from every path through them.
+// What fitting and removing blades does to the saved rows. fitting.stet and moves.stet claim this
+// of their loops, so that the rules are proved from one summary instead of from every path.
 part of state
 
 // Whether the only work since `earlier` has been the caller's, on this rotor's slots.
